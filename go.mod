@@ -1,0 +1,3 @@
+module seriescount
+
+go 1.24
