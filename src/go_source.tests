@@ -1,8 +1,9 @@
 // These tests call the real Go code, in its sandbox.
+import ./recorders
 
 fn problems(files: [(Str, Str)], goroot: List<u8>? = none) -> Text {
   sources = files.map(((name, text)) => File { name, contents: text.bytes })
-  _ = GoSource.check(sources, goroot) catch e { return e.problems.join("\n") }
+  _ = GoSource.check(sources, [], goroot) catch e { return e.problems.join("\n") }
   ""
 }
 
@@ -37,4 +38,40 @@ test "a package that isn't self-contained is rejected" {
 
 test "a missing standard library is reported" {
   expect problems([("a.go", `package p; import _ "fmt"`)], "nowhere".bytes).contains("--goroot")
+}
+
+const declarations = `
+  package p
+  type event struct { Kind string; *origin }
+  type origin struct { region string }
+  type Sink interface { Count(name string, tags ...string) }
+  type counter struct { name string }
+  func (c *counter) add(e event, n int) {}
+  var variable func(device string)
+  `
+
+fn list_problems(list: Str) -> Text {
+  file = File { name: "a.go", contents: declarations.bytes }
+  listed = recorders.parse(list)
+  _ = GoSource.check([file], listed, none) catch e { return e.problems.join("\n") }
+  ""
+}
+
+test "a recorder may be a method, and its labels fields or variadic arguments" {
+  expect list_problems("counter.add $c.name e.Kind e.region n\nSink.Count $name tags[3]") == ""
+}
+
+test "a recorder that doesn't fit the package is rejected" {
+  (line, problem) = each(
+    ("missing m", "package p has no function missing"),
+    ("variable m device", "package p has no function variable"),
+    ("counter.name m", "package p has no function counter.name"),
+    ("counter.add m device", "counter.add: it has no parameter device"),
+    ("counter.add m e.kind", "counter.add: event has no field kind"),
+    ("counter.add m n[0]", "counter.add: n isn't variadic"),
+    ("counter.add m e", "counter.add: a label is a string, a number or a bool, but this is event"),
+    ("Sink.Count m tags", "Sink.Count: tags is variadic, so choose an argument, as in tags[0]"),
+  )
+
+  expect list_problems("\n{line}") == "line 2 of the recorders: {problem}"
 }

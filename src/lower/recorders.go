@@ -1,0 +1,113 @@
+package lower
+
+import (
+	"fmt"
+	"go/types"
+	"strings"
+)
+
+// Recorder is a line of the user's list.
+type Recorder struct {
+	Place    string // the line, for messages
+	Function string
+	Inputs   []Input // the metric's name if it's passed, and then the labels
+}
+
+// Input says where a value is found in a call.
+type Input struct {
+	Parameter string
+	Position  *int
+	Fields    []string
+}
+
+// listing is a Recorder that has been found in the package.
+type listing struct {
+	index    int // its position in the list
+	function *types.Func
+	inputs   []argumentPath
+}
+
+type argumentPath struct {
+	argument int   // its position in the call, or receiverArgument
+	fields   []int // as in types.Selection.Index
+}
+
+const receiverArgument = -1
+
+func (s *Source) Resolve(recorders []Recorder) (listings []listing, problems []string) {
+	for index, recorder := range recorders {
+		function := s.findFunction(recorder.Function)
+		if function == nil {
+			problems = append(problems, fmt.Sprintf(
+				"%s: package %s has no function %s", recorder.Place, s.pkg.Name(), recorder.Function))
+			continue
+		}
+		found := listing{index: index, function: function}
+		for _, input := range recorder.Inputs {
+			path, err := s.findInput(function.Signature(), input)
+			if err != nil {
+				problems = append(problems, fmt.Sprintf("%s: %s: %v", recorder.Place, recorder.Function, err))
+			}
+			found.inputs = append(found.inputs, path)
+		}
+		listings = append(listings, found)
+	}
+	return listings, problems
+}
+
+// findFunction takes a name such as "record" or "Sink.Count", and returns nil if there's none.
+func (s *Source) findFunction(name string) *types.Func {
+	first, method, isMethod := strings.Cut(name, ".")
+	object := s.pkg.Scope().Lookup(first)
+	if isMethod {
+		owner, isType := object.(*types.TypeName)
+		if !isType {
+			return nil
+		}
+		object, _, _ = types.LookupFieldOrMethod(owner.Type(), true, s.pkg, method)
+	}
+	if function, isFunction := object.(*types.Func); isFunction {
+		return function.Origin()
+	}
+	return nil
+}
+
+func (s *Source) findInput(signature *types.Signature, input Input) (argumentPath, error) {
+	var path argumentPath
+	var typ types.Type
+	if receiver := signature.Recv(); receiver != nil && receiver.Name() == input.Parameter {
+		path.argument, typ = receiverArgument, receiver.Type()
+	}
+	for i := range signature.Params().Len() {
+		if parameter := signature.Params().At(i); parameter.Name() == input.Parameter {
+			path.argument, typ = i, parameter.Type()
+		}
+	}
+	if typ == nil {
+		return path, fmt.Errorf("it has no parameter %s", input.Parameter)
+	}
+
+	isVariadic := signature.Variadic() && path.argument == signature.Params().Len()-1
+	switch {
+	case isVariadic && input.Position == nil:
+		return path, fmt.Errorf("%s is variadic, so choose an argument, as in %[1]s[0]", input.Parameter)
+	case isVariadic:
+		path.argument += *input.Position
+		typ = typ.(*types.Slice).Elem()
+	case input.Position != nil:
+		return path, fmt.Errorf("%s isn't variadic", input.Parameter)
+	}
+
+	for _, name := range input.Fields {
+		object, index, _ := types.LookupFieldOrMethod(typ, true, s.pkg, name)
+		field, isField := object.(*types.Var)
+		if !isField {
+			return path, fmt.Errorf("%v has no field %s", typ, name)
+		}
+		path.fields, typ = append(path.fields, index...), field.Type()
+	}
+	if _, isBasic := typ.Underlying().(*types.Basic); !isBasic && !types.IsInterface(typ) {
+		return path, fmt.Errorf("a label is a string, a number or a bool, but this is %v", typ)
+	}
+	return path, nil
+}
