@@ -3,25 +3,27 @@ package main
 
 import (
 	"fmt"
+	"math/big"
 
 	"seriescount/src/lower"
 )
 
 func Allow(folder string) []byte { return []byte(folder) }
 
-func Check(files []File, recorders []Recorder, goroot *[]byte) (string, error) {
+func Lower(files []File, recorders []Recorder, goroot *[]byte) (Program, error) {
 	root := ""
 	if goroot != nil {
 		root = string(*goroot)
 	}
-	source, problems := lower.Load(each(files, fromFile), root)
-	if len(problems) == 0 {
-		_, problems = source.Resolve(each(recorders, fromRecorder))
-	}
+	program, problems := lower.Lower(each(files, fromFile), each(recorders, fromRecorder), root)
 	if len(problems) > 0 {
-		return "", Rejected{Problems: each(problems, validText)}
+		return Program{}, Rejected{Problems: each(problems, validText)}
 	}
-	return source.Name(), nil
+	return Program{
+		Functions: each(program.Functions, toFunction),
+		Texts:     each(program.Texts, func(text string) []byte { return []byte(text) }),
+		Origins:   each(program.Origins, validText),
+	}, nil
 }
 
 func fromFile(file File) lower.File { return lower.File{Name: file.Name, Contents: file.Contents} }
@@ -36,6 +38,64 @@ func fromRecorder(recorder Recorder) lower.Recorder {
 	}
 	place := fmt.Sprintf("line %d of the recorders", recorder.Line)
 	return lower.Recorder{Place: place, Function: recorder.Function, Inputs: inputs}
+}
+
+func toFunction(function lower.Function) Function {
+	return Function{
+		Name:           function.Name,
+		Slots:          each(function.Slots, toKind),
+		ParameterCount: function.ParameterCount,
+		ResultCount:    function.ResultCount,
+		Blocks:         each(function.Blocks, toBlock),
+	}
+}
+
+func toKind(kind lower.Kind) Kind {
+	switch kind.Class {
+	case lower.Text:
+		return KindText{}
+	case lower.Number:
+		low, high := kind.Range()
+		return KindNumber{Range{Low: toI128(low), High: toI128(high)}}
+	}
+	return KindReference{}
+}
+
+func toBlock(block lower.Block) Block {
+	return Block{Steps: each(block.Steps, toStep), Next: block.Next}
+}
+
+func toStep(step lower.Step) Step {
+	return Step{Action: toAction(step), Inputs: each(step.Inputs, toOperand), Outputs: step.Outputs}
+}
+
+func toAction(step lower.Step) Action {
+	switch step.Action {
+	case lower.Assign:
+		return ActionAssign{}
+	case lower.Unknown:
+		return ActionUnknown{step.Index}
+	case lower.Call:
+		return ActionCall{step.Index}
+	case lower.Record:
+		return ActionRecord{step.Index}
+	}
+	panic(fmt.Sprint("no case for action ", step.Action))
+}
+
+func toOperand(operand lower.Operand) Operand {
+	if operand.Constant == nil {
+		return OperandSlot{operand.Slot}
+	}
+	return OperandConstant{toI128(operand.Constant)}
+}
+
+func toI128(n *big.Int) I128 {
+	converted, fits := I128FromBig(n)
+	if !fits {
+		panic("a Go integer has more than 64 bits")
+	}
+	return converted
 }
 
 // A message may quote the source, which needn't be UTF-8.

@@ -1,6 +1,7 @@
 // Reads a Go package with go/parser and go/types. go_source.go answers the port, by way of the Go
 // package in lower/.
 import grants
+import ./program { Program }
 import ./recorders { Recorder }
 
 pub data File { name: Text, contents: List<u8> }
@@ -13,5 +14,5 @@ pub port GoSource {
   allow(folder: grants.Readable) readonly -> List<u8>
 
   // `goroot` is where Go is installed. Without it, an install that's system-wide is looked for.
-  check(files: [File], recorders: [Recorder], goroot: List<u8>?) readonly -> Text fails Rejected
+  lower(files: [File], recorders: [Recorder], goroot: List<u8>?) readonly -> Program fails Rejected
 }

@@ -30,12 +30,10 @@ type Source struct {
 	info  *types.Info
 }
 
-func (s *Source) Name() string { return s.pkg.Name() }
-
 var sizes = types.SizesFor("gc", build.Default.GOARCH)
 
-// Load parses and checks the files that "go build" would use on this machine.
-func Load(files []File, goroot string) (*Source, []string) {
+// load parses and checks the files that "go build" would use on this machine.
+func load(files []File, goroot string) (*Source, []string) {
 	source := &Source{fset: token.NewFileSet(), info: &types.Info{
 		Types:      map[ast.Expr]types.TypeAndValue{},
 		Instances:  map[*ast.Ident]types.Instance{},

@@ -34,7 +34,7 @@ type argumentPath struct {
 
 const receiverArgument = -1
 
-func (s *Source) Resolve(recorders []Recorder) (listings []listing, problems []string) {
+func (s *Source) resolve(recorders []Recorder) (listings []listing, problems []string) {
 	for index, recorder := range recorders {
 		function := s.findFunction(recorder.Function)
 		if function == nil {

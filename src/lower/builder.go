@@ -1,0 +1,118 @@
+package lower
+
+import "go/types"
+
+// builder lowers one function.
+type builder struct {
+	*lowering
+	function  Function
+	blocks    []*block // in the order that they were started
+	current   *block   // nil after a jump
+	exit      *block
+	signature *types.Signature
+	results   []Operand
+	variables map[*types.Var][]Operand
+}
+
+type block struct {
+	index int
+	steps []Step
+	next  []*block
+}
+
+func (l *lowering) newBuilder(name string) *builder {
+	b := &builder{
+		lowering:  l,
+		function:  Function{Name: name},
+		exit:      &block{},
+		variables: map[*types.Var][]Operand{},
+	}
+	b.start(&block{})
+	return b
+}
+
+func (b *builder) finish() Function {
+	b.start(b.exit)
+	for _, built := range b.blocks {
+		finished := Block{Steps: built.steps}
+		for _, next := range built.next {
+			finished.Next = append(finished.Next, next.index)
+		}
+		b.function.Blocks = append(b.function.Blocks, finished)
+	}
+	return b.function
+}
+
+// start makes next the current block, and falls through to it from the one before.
+func (b *builder) start(next *block) {
+	b.jump(next)
+	next.index = len(b.blocks)
+	b.blocks = append(b.blocks, next)
+	b.current = next
+}
+
+func (b *builder) jump(targets ...*block) {
+	if b.current != nil {
+		b.current.next = targets
+	}
+	b.current = nil
+}
+
+// stop ends a path that never goes on, as after a panic.
+func (b *builder) stop() { b.jump() }
+
+func (b *builder) emit(step Step) {
+	if b.current == nil {
+		b.start(&block{}) // Nothing reaches it.
+	}
+	b.current.steps = append(b.current.steps, step)
+}
+
+// either lowers paths of which any one may be taken.
+func (b *builder) either(paths ...func()) {
+	starts, end := make([]*block, len(paths)), &block{}
+	for i := range starts {
+		starts[i] = &block{}
+	}
+	b.jump(starts...)
+	for i, path := range paths {
+		b.start(starts[i])
+		path()
+		b.jump(end)
+	}
+	b.start(end)
+}
+
+// aside lowers work that may happen with the present values, and that nothing here waits for.
+func (b *builder) aside(work func()) {
+	b.either(func() { work(); b.stop() }, func() {})
+}
+
+func (b *builder) newSlots(kinds ...Kind) []Operand {
+	slots := make([]Operand, len(kinds))
+	for i, kind := range kinds {
+		slots[i] = Operand{Slot: len(b.function.Slots)}
+		b.function.Slots = append(b.function.Slots, kind)
+	}
+	return slots
+}
+
+// produce emits a step whose outputs are new slots, and returns those.
+func (b *builder) produce(step Step, kinds ...Kind) []Operand {
+	outputs := b.newSlots(kinds...)
+	step.Outputs = slotNumbers(outputs)
+	b.emit(step)
+	return outputs
+}
+
+func (b *builder) assign(to, from []Operand) {
+	b.emit(Step{Action: Assign, Inputs: from, Outputs: slotNumbers(to)})
+}
+
+func slotNumbers(slots []Operand) []int {
+	numbers := make([]int, len(slots))
+	for i, slot := range slots {
+		numbers[i] = slot.Slot
+	}
+	return numbers
+}

@@ -1,0 +1,42 @@
+package lower
+
+import (
+	"go/ast"
+	"go/types"
+)
+
+// expressions evaluates a list, which may be one expression that has several values.
+func (b *builder) expressions(list []ast.Expr) (values []value) {
+	for _, e := range list {
+		if call, isCall := ast.Unparen(e).(*ast.CallExpr); isCall && b.info.Types[e].Value == nil {
+			values = append(values, b.call(call)...)
+		} else {
+			values = append(values, b.expression(e))
+		}
+	}
+	return values
+}
+
+func (b *builder) expression(e ast.Expr) value {
+	typ := b.info.TypeOf(e)
+	if known := b.info.Types[e].Value; known != nil {
+		return b.constant(typ, known)
+	}
+	if b.info.Types[e].IsNil() {
+		return scalar(types.Typ[types.UntypedNil], zero)
+	}
+
+	switch e := e.(type) {
+	case *ast.ParenExpr:
+		return b.expression(e.X)
+	case *ast.Ident:
+		return b.load(b.place(e))
+	case *ast.CallExpr:
+		return b.call(e)[0]
+	}
+	b.refuse(e)
+	return zeroOf(typ)
+}
+
+// describe names an expression whose value isn't followed.
+func describe(e ast.Expr) origin { return origin{"`" + types.ExprString(e) + "`", e.Pos()} }

@@ -1,0 +1,132 @@
+package lower
+
+import (
+	"fmt"
+	"go/ast"
+	"go/token"
+	"go/types"
+)
+
+// lowering holds what all of a package's functions share.
+type lowering struct {
+	*Source
+	program      Program
+	problems     []string
+	listings     []listing
+	texts        map[string]int
+	origins      map[string]int
+	declarations map[*types.Func]*ast.FuncDecl // those with a body
+	declared     []*types.Func                 // the same, in the source's order
+	functions    map[ast.Node]int
+}
+
+// Lower returns the program for a package, or else what's wrong with the package or the list.
+func Lower(files []File, recorders []Recorder, goroot string) (Program, []string) {
+	source, problems := load(files, goroot)
+	if len(problems) > 0 {
+		return Program{}, problems
+	}
+	listings, problems := source.resolve(recorders)
+	if len(problems) > 0 {
+		return Program{}, problems
+	}
+
+	l := &lowering{
+		Source:       source,
+		listings:     listings,
+		texts:        map[string]int{},
+		origins:      map[string]int{},
+		declarations: map[*types.Func]*ast.FuncDecl{},
+		functions:    map[ast.Node]int{},
+	}
+	l.text("")
+	entry := l.reserveFunction()
+	l.declareFunctions()
+	for _, function := range l.declared {
+		declaration := l.declarations[function]
+		b := l.newBuilder(nameOf(function))
+		b.body(function.Signature(), declaration.Body)
+		l.program.Functions[l.functions[declaration]] = b.finish()
+	}
+	b := l.newBuilder("the package's start-up")
+	b.entryPoints()
+	l.program.Functions[entry] = b.finish()
+	return l.program, l.problems
+}
+
+func (l *lowering) declareFunctions() {
+	for _, file := range l.files {
+		for _, node := range file.Decls {
+			if declaration, ok := node.(*ast.FuncDecl); ok && declaration.Body != nil {
+				function := l.info.Defs[declaration.Name].(*types.Func)
+				l.declarations[function] = declaration
+				l.declared = append(l.declared, function)
+				l.functions[declaration] = l.reserveFunction()
+			}
+		}
+	}
+}
+
+func (l *lowering) reserveFunction() int {
+	l.program.Functions = append(l.program.Functions, Function{})
+	return len(l.program.Functions) - 1
+}
+
+// entryPoints does all that can be done to the package from outside.
+func (b *builder) entryPoints() {
+	for _, function := range b.declared {
+		if b.isEntryPoint(function) {
+			b.callWithAnything(function, "which other packages can call")
+		}
+	}
+	b.stop()
+}
+
+func (l *lowering) isEntryPoint(function *types.Func) bool {
+	isMain := l.pkg.Name() == "main"
+	if function.Name() == "init" || isMain && function.Name() == "main" {
+		return true
+	}
+	return function.Exported() && !isMain && !l.isListed(function)
+}
+
+// nameOf returns a name such as "record" or "Sink.Count".
+func nameOf(function *types.Func) string {
+	if receiver := function.Signature().Recv(); receiver != nil {
+		if named, ok := types.Unalias(pointee(receiver.Type())).(*types.Named); ok {
+			return named.Obj().Name() + "." + function.Name()
+		}
+	}
+	return function.Name()
+}
+
+func (l *lowering) text(text string) Operand {
+	return number(intern(text, l.texts, &l.program.Texts))
+}
+
+// origin tells the user where an unknown value comes from.
+type origin struct {
+	what string
+	at   token.Pos
+}
+
+func (l *lowering) originIndex(from origin) int {
+	position := l.fset.Position(from.at)
+	sentence := fmt.Sprintf("%s (%s:%d)", from.what, position.Filename, position.Line)
+	return intern(sentence, l.origins, &l.program.Origins)
+}
+
+func intern(text string, indexes map[string]int, list *[]string) int {
+	index, isKnown := indexes[text]
+	if !isKnown {
+		index = len(*list)
+		indexes[text] = index
+		*list = append(*list, text)
+	}
+	return index
+}
+
+// refuse reports syntax that has no translation, since skipping it could lose a series.
+func (l *lowering) refuse(node ast.Node) {
+	l.problems = append(l.problems, fmt.Sprintf("%v: can't follow a %T", l.fset.Position(node.Pos()), node))
+}

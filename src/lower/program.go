@@ -1,0 +1,70 @@
+package lower
+
+import "math/big"
+
+// These types mirror those in program.stet, which says what they mean.
+
+type Program struct {
+	Functions []Function
+	Texts     []string
+	Origins   []string
+}
+
+type Function struct {
+	Name           string
+	Slots          []Kind
+	ParameterCount int
+	ResultCount    int
+	Blocks         []Block
+}
+
+type Block struct {
+	Steps []Step
+	Next  []int
+}
+
+type Step struct {
+	Action  Action
+	Index   int // of the action's origin, function or recorder
+	Inputs  []Operand
+	Outputs []int
+}
+
+type Action int
+
+const (
+	Assign Action = iota
+	Unknown
+	Call
+	Record
+)
+
+// Operand is a slot, unless it has a Constant.
+type Operand struct {
+	Slot     int
+	Constant *big.Int
+}
+
+type Kind struct {
+	Class    Class
+	Bits     uint // only for a Number
+	IsSigned bool
+}
+
+type Class int
+
+const (
+	Reference Class = iota
+	Text
+	Number
+)
+
+// Range returns the least and the greatest value of a Number.
+func (k Kind) Range() (low, high *big.Int) {
+	count := new(big.Int).Lsh(big.NewInt(1), k.Bits)
+	low = new(big.Int)
+	if k.IsSigned {
+		low.Rsh(count, 1).Neg(low)
+	}
+	return low, count.Add(count, low).Sub(count, big.NewInt(1))
+}

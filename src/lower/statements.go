@@ -1,0 +1,117 @@
+package lower
+
+import (
+	"go/ast"
+	"go/token"
+	"go/types"
+)
+
+func (b *builder) body(signature *types.Signature, body *ast.BlockStmt) {
+	b.signature = signature
+	arguments := split(signature.Params(), b.newSlots(kindsOf(signature.Params())...))
+	b.function.ParameterCount = len(b.function.Slots)
+	b.results = b.newSlots(kindsOf(signature.Results())...)
+	b.function.ResultCount = len(b.results)
+
+	for i, argument := range arguments {
+		b.store(b.variable(signature.Params().At(i)), argument)
+	}
+	for result := range signature.Results().Variables() {
+		if result.Name() != "" {
+			b.store(b.variable(result), zeroOf(result.Type()))
+		}
+	}
+	b.statements(body.List)
+	if signature.Results().Len() > 0 {
+		b.stop() // The type checker has shown that the end isn't reached.
+	}
+}
+
+func (b *builder) statements(list []ast.Stmt) {
+	for _, s := range list {
+		b.statement(s)
+	}
+}
+
+func (b *builder) statement(s ast.Stmt) {
+	switch s := s.(type) {
+	case nil, *ast.EmptyStmt:
+	case *ast.BlockStmt:
+		b.statements(s.List)
+	case *ast.ExprStmt:
+		b.expressions([]ast.Expr{s.X})
+	case *ast.DeclStmt:
+		for _, spec := range s.Decl.(*ast.GenDecl).Specs {
+			if spec, ok := spec.(*ast.ValueSpec); ok && s.Decl.(*ast.GenDecl).Tok == token.VAR {
+				b.declare(spec)
+			}
+		}
+	case *ast.AssignStmt:
+		if s.Tok != token.ASSIGN && s.Tok != token.DEFINE {
+			b.refuse(s)
+		}
+		places := b.places(s.Lhs)
+		b.storeAll(places, b.expressions(s.Rhs))
+	case *ast.ReturnStmt:
+		b.returnValues(b.expressions(s.Results))
+	default:
+		b.refuse(s)
+	}
+}
+
+func (b *builder) declare(spec *ast.ValueSpec) {
+	var places []*place
+	values := b.expressions(spec.Values)
+	for _, name := range spec.Names {
+		declared := b.variable(b.info.Defs[name].(*types.Var))
+		places = append(places, &declared)
+		if len(spec.Values) == 0 {
+			values = append(values, zeroOf(declared.typ))
+		}
+	}
+	b.storeAll(places, values)
+}
+
+// places gives nil for a blank.
+func (b *builder) places(targets []ast.Expr) []*place {
+	places := make([]*place, len(targets))
+	for i, target := range targets {
+		if !isBlank(target) {
+			found := b.place(target)
+			places[i] = &found
+		}
+	}
+	return places
+}
+
+func isBlank(e ast.Expr) bool {
+	name, isName := ast.Unparen(e).(*ast.Ident)
+	return e == nil || isName && name.Name == "_"
+}
+
+func (b *builder) storeAll(places []*place, values []value) {
+	if len(values) > 1 {
+		for i := range values {
+			values[i] = b.snapshot(values[i])
+		}
+	}
+	for i, target := range places {
+		if target != nil {
+			b.store(*target, values[i])
+		}
+	}
+}
+
+func (b *builder) returnValues(values []value) {
+	var leaves []Operand
+	for i := range b.signature.Results().Len() {
+		result := b.signature.Results().At(i)
+		if len(values) == 0 {
+			leaves = append(leaves, b.load(b.variable(result)).leaves...)
+		} else {
+			leaves = append(leaves, b.convert(values[i], result.Type(), origin{"a result", result.Pos()}).leaves...)
+		}
+	}
+	b.assign(b.results, leaves)
+	b.jump(b.exit)
+}

@@ -1,0 +1,131 @@
+package lower
+
+import (
+	"go/constant"
+	"go/types"
+	"math/big"
+)
+
+// value is a Go value, with an operand for each of its kinds.
+type value struct {
+	typ    types.Type
+	leaves []Operand
+}
+
+func number(n int) Operand { return Operand{Constant: big.NewInt(int64(n))} }
+
+var (
+	zero = number(0)
+	one  = number(1)
+
+	someObject = one // a reference that isn't nil, and of which nothing more is known
+
+	textKind = Kind{Class: Text}
+	boolKind = Kind{Class: Number, Bits: 1}
+)
+
+// kindsOf flattens a type: a struct or a tuple has the kinds of all of its parts, in order.
+func kindsOf(typ types.Type) (kinds []Kind) {
+	switch shape := typ.Underlying().(type) {
+	case *types.Struct:
+		for field := range shape.Fields() {
+			kinds = append(kinds, kindsOf(field.Type())...)
+		}
+	case *types.Tuple:
+		for variable := range shape.Variables() {
+			kinds = append(kinds, kindsOf(variable.Type())...)
+		}
+	default:
+		kinds = []Kind{scalarKind(typ)}
+	}
+	return kinds
+}
+
+// scalarKind calls every type a reference but strings, integers and bools.
+func scalarKind(typ types.Type) Kind {
+	basic, isBasic := types.Default(typ).Underlying().(*types.Basic)
+	switch {
+	case isBasic && basic.Info()&types.IsString != 0:
+		return textKind
+	case isBasic && basic.Info()&types.IsBoolean != 0:
+		return boolKind
+	case isBasic && basic.Info()&types.IsInteger != 0:
+		return Kind{Number, uint(8 * sizes.Sizeof(basic)), basic.Info()&types.IsUnsigned == 0}
+	}
+	return Kind{Class: Reference}
+}
+
+// pointee returns what a pointer points to, and any other type as it is.
+func pointee(typ types.Type) types.Type {
+	if pointer, isPointer := typ.Underlying().(*types.Pointer); isPointer {
+		return pointer.Elem()
+	}
+	return typ
+}
+
+func scalar(typ types.Type, leaf Operand) value { return value{typ, []Operand{leaf}} }
+
+func zeroOf(typ types.Type) value {
+	leaves := make([]Operand, len(kindsOf(typ)))
+	for i := range leaves {
+		leaves[i] = zero
+	}
+	return value{typ, leaves}
+}
+
+func (v value) isNil() bool { return v.typ == types.Typ[types.UntypedNil] }
+
+func (b *builder) constant(typ types.Type, known constant.Value) value {
+	typ = types.Default(typ)
+	switch kind := scalarKind(typ); {
+	case kind == textKind:
+		return scalar(typ, b.text(constant.StringVal(known)))
+	case kind == boolKind && constant.BoolVal(known):
+		return scalar(typ, one)
+	case kind == boolKind:
+		return scalar(typ, zero)
+	case kind.Class == Number:
+		exact, _ := new(big.Int).SetString(constant.ToInt(known).ExactString(), 10)
+		return scalar(typ, Operand{Constant: exact})
+	}
+	return scalar(typ, someObject)
+}
+
+func (b *builder) unknown(typ types.Type, from origin) value {
+	result := value{typ: typ}
+	for _, kind := range kindsOf(typ) {
+		result.leaves = append(result.leaves, b.unknownLeaf(kind, from))
+	}
+	return result
+}
+
+func (b *builder) unknownLeaf(kind Kind, from origin) Operand {
+	return b.produce(Step{Action: Unknown, Index: b.originIndex(from)}, kind)[0]
+}
+
+// snapshot copies a value, so that assigning to its variable doesn't change it.
+func (b *builder) snapshot(v value) value {
+	return value{v.typ, b.produce(Step{Action: Assign, Inputs: v.leaves}, kindsOf(v.typ)...)}
+}
+
+// split takes a tuple's operands apart.
+func split(tuple *types.Tuple, leaves []Operand) (parts []value) {
+	for variable := range tuple.Variables() {
+		width := len(kindsOf(variable.Type()))
+		parts, leaves = append(parts, value{variable.Type(), leaves[:width:width]}), leaves[width:]
+	}
+	return parts
+}
+
+// convert does any conversion, including the implicit one of an assignment or an argument.
+func (b *builder) convert(v value, to types.Type, from origin) value {
+	switch {
+	case v.isNil():
+		return zeroOf(to)
+	case types.Identical(v.typ, to):
+		return v
+	case !types.IsInterface(to) && types.IdenticalIgnoreTags(types.Default(v.typ).Underlying(), to.Underlying()):
+		return value{to, v.leaves}
+	}
+	return b.unknown(to, from)
+}

@@ -1,0 +1,48 @@
+// The small language that a Go package is turned into. It has no structs, closures or statements,
+// only steps on slots that hold one value each. It can do all that the Go code can, and where it
+// doesn't follow Go exactly, it does more: a value is unknown, or either branch is taken.
+import ./values { Origin, Range, Values }
+
+// A Bool is a number from 0 to 1. Any other type is a reference, which is 0 if it's nil.
+pub type Kind = text | reference | number(Range)
+
+pub type Slot = Size
+pub type Operand = slot(Slot) | constant(i128)
+
+pub type Action =
+  | assign           // Copies each input to its output, all at once.
+  | unknown(Origin)  // The output may be anything of its kind.
+  | call(Size)       // Calls the function at this position.
+  | record(Size)     // The inputs are texts for the recorder at this position in the list.
+
+pub data Step { action: Action, inputs: List<Operand>, outputs: List<Slot> }
+
+// Any of the next blocks may follow. With none, the function never returns from here, unless this
+// is its last block.
+pub data Block { steps: List<Step>, next: List<Size> }
+
+// The parameters have the first slots, and the results have the next.
+pub data Function {
+  name: Text,
+  slots: List<Kind>,
+  parameter_count: Size,
+  result_count: Size,
+  blocks: List<Block>,
+}
+
+// The first function does all that the package's own start-up and its callers could do. A text is
+// a position in `texts`, and the first of those is empty, so 0 is the zero value of every kind.
+pub data Program { functions: List<Function>, texts: List<List<u8>>, origins: List<Text> }
+
+// No text or object is ever given this id, so only unknown values include it.
+const last_id: i128 = 1 << 64
+
+pub fn Kind.range(self) -> Range {
+  if self is :number(range) { range } else { Range { low: 0, high: last_id } }
+}
+
+pub fn Kind.anything(self, origin: Origin) -> Values {
+  Values.between(@range().low, @range().high, origin)
+}
+
+pub fn has_unknown_text(texts: Values) -> Bool { texts.has(last_id) }
