@@ -17,6 +17,10 @@ pub type Action =
 
 pub data Step { action: Action, inputs: List<Operand>, outputs: List<Slot> }
 
+pub fn Step.input_slots(self) -> List<Slot> {
+  @inputs.filter_map(input => if input is :slot(slot) { slot } else { none })
+}
+
 // Any of the next blocks may follow. With none, the function never returns from here, unless this
 // is its last block.
 pub data Block { steps: List<Step>, next: List<Size> }
