@@ -1,7 +1,9 @@
 // Lets a test be written as a piece of Go.
+import ./flow { Limits }
 import ./go_source { File, GoSource }
 import ./program { Program }
 import ./recorders
+import ./worlds { World }
 
 pub const usual_list = "record plays a b"
 
@@ -14,4 +16,30 @@ pub fn lowered(source: Str, list: Str = usual_list) -> Program {
   }
 
   GoSource.lower([File { name: "p.go", contents: whole.bytes }], recorders.parse(list), none)
+}
+
+// Returns each combination that may be recorded, in order, as in "phone/h264 tv/*". A star stands
+// for unknown text.
+pub fn combinations(source: Str, list: Str = usual_list, limits: Limits = Limits {}) -> Text {
+  findings = flow.analyze(lowered(source, list), limits)
+  var found = Set<Text>()
+  for _, recorded in findings.recorded {
+    for world in recorded {
+      found.extend(spell(world, 0, findings.texts).map(tail => copy tail[1..]))
+    }
+  }
+
+  found.keys().sorted().join(" ")
+}
+
+fn spell(world: World, column: Size, texts: [List<u8>]) -> List<Text> {
+  if column == world.width() { return [""] }
+  if program.has_unknown_text(world.values(column)) {
+    return spell(world, column + 1, texts).map(tail => "/*{tail}")
+  }
+
+  world.split(column).flat_map(one => {
+    text = texts[Int(one.values(column).list()[0])].utf8_lossy()
+    spell(one, column + 1, texts).map(tail => "/{text}{tail}")
+  })
 }

@@ -1,0 +1,193 @@
+// Runs a program on sets of values, to find every combination that may reach each recorder.
+import ./program { Program, Slot, Step }
+import ./pruning { Plan, PlannedStep }
+import ./values { Values }
+import ./worlds { World }
+
+// Past these limits, less is remembered about which values occur together. That can raise a
+// ceiling, but never lower it.
+pub data Limits {
+  worlds: Size = 1024,  // at one point in a function
+}
+
+pub data Findings {
+  // For each recorder's position in the list, worlds that have a column for each of its inputs.
+  recorded: Map<Size, List<World>> = Map(),
+  texts: List<List<u8>> = [],
+  blurred: Set<Size> = Set(),  // the functions that met a limit
+}
+
+// A function's arguments, and the positions of those that its caller goes on using. A helper such
+// as isKnown(device) has to report what it learns about those, along with its results.
+data Context { function: Size, arguments: World, kept: List<Size> }
+
+type Analysis {
+  whole: read Program,
+  plans: [Plan],
+  limits: Limits,
+  findings: Findings = Findings {},
+  summaries: Map<Context, List<World>> = Map(),
+}
+
+// The worlds at a point in a function. They have a column for each of the slots, and after those,
+// one for each kept argument.
+data State { function: Size, slots: List<Slot>, kept_count: Size, worlds: List<World> }
+
+pub fn analyze(whole: Program, limits: Limits = Limits {}) -> Findings {
+  plans = pruning.plan(whole)
+  var analysis = Analysis { whole, plans, limits }
+  _ = analysis.run(Context { function: 0, arguments: World.of([]), kept: [] })
+  Findings { ..analysis.findings, texts: whole.texts }
+}
+
+fn State.column(self, slot: Slot) -> Size {
+  @slots.find(slot) else panic("a slot that's read is in the plan")
+}
+
+fn State.kept_columns(self) -> List<Size> { positions(@slots.size, @kept_count) }
+
+fn positions(first: Size, count: Size) -> List<Size> { List.filled_by(count, at => first + at) }
+
+// Returns the worlds in which the function returns, with its results and then the kept arguments.
+fn Analysis.run(edit self, context: Context) -> List<World> {
+  blocks = @plans[context.function].blocks
+  var waiting = List.filled(blocks.size, List<World>()), returned = List<World>()
+  waiting[0].push(context.arguments.select(blocks[0].entry + context.kept))
+  for at, block in blocks {
+    arrived = replace(edit waiting[at], [])
+    if arrived.is_empty() { continue }
+    var state = State {
+      function: context.function,
+      slots: block.entry,
+      kept_count: context.kept.size,
+      worlds: @tidy(context.function, arrived, @limits.worlds),
+    }
+
+    for planned in block.steps { @advance(edit state, planned) }
+    for next in block.next {
+      columns = blocks[next].entry.map(slot => state.column(slot)) + state.kept_columns()
+      waiting[next].append(state.worlds.map(world => world.select(columns)))
+    }
+
+    if at == blocks.size - 1 { returned = state.worlds }
+  }
+
+  returned
+}
+
+fn Analysis.tidy(edit self, function: Size, take untidy: List<World>, limit: Size) -> List<World> {
+  merged = worlds.merge(untidy)
+  if merged.size <= limit { return merged }
+  @findings.blurred.add(function)
+  worlds.shrink(merged, limit)
+}
+
+// Does a step in every world. The step sees only its inputs, so worlds that agree on those share
+// its outcomes.
+fn Analysis.advance(edit self, edit state: State, planned: PlannedStep) {
+  step = planned.step
+  survivors = planned.after
+      .filter(slot => not step.outputs.has(slot))
+      .map(slot => state.column(slot))
+    + state.kept_columns()
+
+  read_columns: List<Size?> = step.inputs.map(input => {
+    if input is :slot(slot) { state.column(slot) } else { none }
+  })
+
+  var known = Map<(World, List<Size>), List<World>>(), advanced = List<World>()
+  for world in state.worlds {
+    var kept = List<Size>(), kept_columns = List<Size>()
+    for at, read_column in read_columns {
+      column = read_column else continue
+      if survivors.any(survivor => world.root(survivor) == world.root(column)) {
+        kept.push(at)
+        kept_columns.push(column)
+      }
+    }
+
+    key = (inputs_of(step, read_columns, world), kept)
+    if not known.has(key) {
+      // Every world is paired with each outcome, so the product needs a limit too.
+      limit = min(@limits.worlds, max(1, 16 * @limits.worlds / state.worlds.size))
+      outcomes = @outcomes(state.function, planned, key.0, kept)
+      known[key] = @tidy(state.function, outcomes, limit)
+    }
+
+    columns = columns_after(state, planned, world.width() + kept.size)
+    for outcome in known[key] {
+      advanced.push(world.joined(kept_columns, outcome).select(columns))
+    }
+  }
+
+  state.worlds = @tidy(state.function, advanced, @limits.worlds)
+  state.slots = planned.after
+}
+
+// Returns a world that has a column for each of the step's inputs.
+fn inputs_of(step: Step, read_columns: [Size?], world: World) -> World {
+  var inputs = world.select(read_columns.filter_map(column => column))
+  var order = List<Size>(), slots_seen = Size(0)
+  for input in step.inputs {
+    if input is :constant(value) {
+      order.push(inputs.width())
+      inputs.add(Values.only(value))
+    } else {
+      order.push(slots_seen)
+      slots_seen += 1
+    }
+  }
+
+  inputs.select(order)
+}
+
+// Says where each column of the next state is, in a world that has been joined to an outcome.
+fn columns_after(state: State, planned: PlannedStep, first_output: Size) -> List<Size> {
+  outputs = planned.step.outputs.filter(slot => planned.after.has(slot))
+  planned.after.map(slot => {
+    if outputs.find(slot) is some(at) { Size(first_output + at) } else { state.column(slot) }
+  }) + state.kept_columns()
+}
+
+// Returns worlds that have the kept inputs, and then the outputs that are needed later.
+fn Analysis.outcomes(
+  edit self,
+  function: Size,
+  planned: PlannedStep,
+  inputs: World,
+  kept: [Size],
+) -> List<World> {
+  step = planned.step
+  needed = positions(0, step.outputs.size).filter(at => { planned.after.has(step.outputs[at]) })
+
+  var extended = inputs
+  done: List<World> = match step.action {
+    :assign => {
+      for at in 0..step.inputs.size { extended.add_copy(at) }
+      [extended]
+    }
+    :unknown(origin) => {
+      extended.add(@whole.functions[function].slots[step.outputs[0]].anything(origin))
+      [extended]
+    }
+    :record(recorder) => {
+      @findings.recorded.get_or_insert(recorder, []).push(inputs)
+      [extended]
+    }
+    :call(callee) => {
+      columns = positions(step.outputs.size, kept.size) + needed
+      returned = @call(Context { function: callee, arguments: inputs, kept })
+      return returned.map(world => world.select(columns))
+    }
+  }
+
+  columns = kept + needed.map(at => Size(step.inputs.size + at))
+  done.map(world => world.select(columns))
+}
+
+fn Analysis.call(edit self, context: Context) -> List<World> {
+  if @summaries.get(context) is some(returned) { return returned }
+  returned = @run(context)
+  @summaries[context] = returned
+  returned
+}
