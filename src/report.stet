@@ -1,0 +1,77 @@
+// Writes out each metric's ceiling, its labels and the one to drop.
+import big { Nat }
+import printf
+import unicode
+import ./flow { Findings }
+import ./metrics { Metric }
+import ./program { Program }
+import ./recorders { Recorder }
+import ./series
+
+const values_shown = 4
+
+pub fn write(whole: Program, listed: [Recorder], findings: Findings) -> Text {
+  var sections = metrics.collect(listed, findings)
+    .map(metric => { section(metric, findings.texts, whole.origins) })
+
+  if not findings.blurred.is_empty() {
+    names = findings.blurred.map(index => copy whole.functions[index].name).sorted().join(", ")
+    sections.push(
+      "note: too many combinations to keep apart in {names}, so a ceiling may be high\n"
+    )
+  }
+
+  sections.join("\n")
+}
+
+fn section(metric: Metric, texts: [List<u8>], origins: [Text]) -> Text {
+  title = match metric.name {
+    :known(name) => printf.replace_control_chars(name.utf8_lossy())
+    :unknown(function) => "any name passed to {function}"
+  }
+
+  if metric.groups.is_empty() { return "{title}: never recorded\n" }
+
+  var rows = List<List<Text>>()
+  for at, label in metric.labels {
+    rows.push(
+      if series.values_of(metric.groups, at) is some(ids) {
+        ["  {label.name}", "{ids.size.with_noun("value")}: {examples(ids, texts)}"]
+      } else {
+        origin = label.origin else panic("unknown text has an origin")
+        ["  {label.name}", "unbounded, from {origins[origin]}"]
+      }
+    )
+  }
+
+  ceiling = series.ceiling(metric.groups, series.labels_except(metric.labels.size, []))
+  verdict = if ceiling is some(count) { at_most(count) } else { "unbounded" }
+  "{title}: {verdict}\n{unicode.format_table(rows, [])}{advice(metric, ceiling)}"
+}
+
+fn at_most(count: Nat) -> Text { "at most {count.decimal().with_commas()} series" }
+
+fn examples(ids: [Int], texts: [List<u8>]) -> Text {
+  var shown = ids
+    .map(id => {
+      if id == metrics.absent { "absent" } else { "\"{texts[id].utf8_lossy()}\"" }
+    })
+    .sorted()
+
+  if shown.size > values_shown {
+    shown.truncate(values_shown)
+    shown.push("...")
+  }
+
+  shown.join(", ")
+}
+
+fn advice(metric: Metric, ceiling: Nat?) -> Text {
+  best = series.advice(metric.groups, metric.labels.size) else return ""
+  names = best.labels.map(at => copy metric.labels[at].name).join(" and ")
+  if ceiling == best.leaves {
+    return "  drop {names}, though no one label saves anything\n"
+  }
+
+  "  drop {names} to leave {at_most(best.leaves)}\n"
+}

@@ -1,0 +1,82 @@
+import ./recorders
+import ./samples
+
+fn report(
+  source: Str,
+  list: Str = samples.usual_list,
+  limits: flow.Limits = flow.Limits {},
+) -> Text {
+  whole = samples.lowered(source, list)
+  write(whole, recorders.parse(list), flow.analyze(whole, limits))
+}
+
+test "a combination that's recorded in several places counts once" {
+  source = `
+    func also(b, a string) {}
+    func Play() { record("tv", "eu"); record("tv", "us"); record("web", "eu") }
+    func Pause() { record("tv", "eu"); also("eu", "web"); also("in", "tv") }
+    `
+
+  expect report(source, "record plays a b\nalso plays b a") == `
+    plays: at most 4 series
+      a  2 values: "tv", "web"
+      b  3 values: "eu", "in", "us"
+      drop b to leave at most 2 series
+
+    `
+}
+
+test "an unbounded label is shown with where its text comes from" {
+  expect report(`func Play(title string) { record("tv", title); record("web", "x") }`) == `
+    plays: unbounded
+      a  2 values: "tv", "web"
+      b  unbounded, from parameter title of Play, which other packages can call (p.go:1)
+      drop b to leave at most 2 series
+
+    `
+}
+
+test "if several labels are unbounded, all of them have to go" {
+  expect report(`func Play(x, y string) { record(x, y) }`)
+    .ends_with("  drop a and b to leave at most 1 series\n")
+}
+
+test "a label that one recorder lacks has a value of its own" {
+  source = `func short(a string) {}; func Play() { record("tv", ""); short("tv") }`
+  expect report(source, "record plays a b\nshort plays a") == `
+    plays: at most 2 series
+      a  1 value: "tv"
+      b  2 values: "", absent
+      drop b to leave at most 1 series
+
+    `
+}
+
+test "a metric may have no labels, or never be recorded" {
+  expect report(`func tick() {}; func Play() { tick() }`, "tick ticks\nrecord plays a b")
+    == "plays: never recorded\n\nticks: at most 1 series\n"
+}
+
+test "a recorder may be passed its metric's name, and unknown text may name any metric" {
+  source =
+    `func Play(name string) { record("plays", "tv"); record("stalls", "tv"); record(name, "x") }`
+  expect report(source, "record $a device=b") == `
+    plays: at most 2 series
+      device  2 values: "tv", "x"
+      drop device to leave at most 1 series
+
+    stalls: at most 2 series
+      device  2 values: "tv", "x"
+      drop device to leave at most 1 series
+
+    any name passed to record: unbounded
+      the name  unbounded, from parameter name of Play, which other packages can call (p.go:1)
+      device    1 value: "x"
+      drop the name to leave at most 1 series
+
+    `
+}
+
+test "the source can't put control characters in the report" {
+  expect not report(`func Play() { record("\x1b[2J", "\x1b\xff") }`, "record $a b").contains("\x1b")
+}
