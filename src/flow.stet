@@ -1,4 +1,5 @@
 // Runs a program on sets of values, to find every combination that may reach each recorder.
+import ./comparisons
 import ./program { Program, Slot, Step }
 import ./pruning { Plan, PlannedStep }
 import ./values { Values }
@@ -170,6 +171,7 @@ fn Analysis.outcomes(
       extended.add(@whole.functions[function].slots[step.outputs[0]].anything(origin))
       [extended]
     }
+    :assume(comparison) => comparisons.assume(comparison, inputs)
     :record(recorder) => {
       @findings.recorded.get_or_insert(recorder, []).push(inputs)
       [extended]

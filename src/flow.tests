@@ -47,3 +47,83 @@ test "a recorder that's exported counts only this package's calls" {
   expect combinations(`func Count(a string) {}; func Play() { Count("tv") }`, "Count plays a")
     == "tv"
 }
+
+test "values that are set on the same branch stay together" {
+  expect combinations(`
+    func Play(isTV bool) {
+      device, codec := "phone", "h264"
+      if isTV { device = "tv" }
+      if device == "tv" { codec = "hevc" }
+      record(device, codec)
+    }
+    `)
+    == "phone/h264 tv/hevc"
+}
+
+test "testing outside text twice gives the same answer twice" {
+  expect combinations(`
+    func Play(device string) {
+      a, b := "small", "slow"
+      if device == "tv" { a = "large" }
+      if isTV := !(device != "tv"); isTV { b = "fast" }
+      record(a, b)
+    }
+    `)
+    == "large/fast small/slow"
+}
+
+test "a switch restricts outside text, unless its default lets it through" {
+  expect combinations(`
+    func Play(device string) {
+      switch device {
+      case "tv", "web": record(device, "known")
+      case "old": device = "tv"; fallthrough
+      case "new": record(device, "renamed"); break; record(device, "never")
+      default: record(device, "default")
+      }
+    }
+    `)
+    == "*/default new/renamed tv/known tv/renamed web/known"
+}
+
+test "a helper's test restricts its caller's variable" {
+  expect combinations(`
+    func isKnown(device string) bool { return device == "tv" || device == "web" }
+    func Play(device string, n int) {
+      if isKnown(device) && n > 0 { record(device, "known") }
+      if isKnown(device) || n > 0 { record(device, "either") }
+    }
+    `)
+    == "*/either tv/known web/known"
+}
+
+test "ruling out a few values, or comparing by order, doesn't restrict outside text" {
+  test_of = each(`a != "" && a != "tv"`, `a > "a" && a < "b"`, `a == b`)
+  expect combinations("func Play(a, b string) \{ if {test_of} \{ record(a, \"\") } }") == "*/"
+}
+
+test "a branch that can't be taken adds nothing" {
+  expect combinations(`
+    const verbose = false
+    func Play(title string, status uint8) {
+      if verbose || status > 255 { record(title, "") }
+      switch {
+      case status >= 200: record("high", "")
+      case status >= 210: record(title, "")
+      }
+    }
+    `)
+    == "high/"
+}
+
+test "past the limit on worlds, combinations are added and none is lost" {
+  source = `
+    func Play(n int) {
+      a, b := "a0", "b0"
+      if n == 1 { a, b = "a1", "b1" }
+      record(a, b)
+    }
+    `
+
+  expect combinations(source, limits: Limits { worlds: 1 }) == "a0/b0 a0/b1 a1/b0 a1/b1"
+}

@@ -9,11 +9,15 @@ pub type Kind = text | reference | number(Range)
 pub type Slot = Size
 pub type Operand = slot(Slot) | constant(i128)
 
+// Only numbers are ordered.
+pub type Comparison = equal | not_equal | less | at_most
+
 pub type Action =
-  | assign           // Copies each input to its output, all at once.
-  | unknown(Origin)  // The output may be anything of its kind.
-  | call(Size)       // Calls the function at this position.
-  | record(Size)     // The inputs are texts for the recorder at this position in the list.
+  | assign              // Copies each input to its output, all at once.
+  | unknown(Origin)     // The output may be anything of its kind.
+  | assume(Comparison)  // The path goes on only if this holds of the two inputs.
+  | call(Size)          // Calls the function at this position.
+  | record(Size)        // The inputs are texts for the recorder at this position in the list.
 
 pub data Step { action: Action, inputs: List<Operand>, outputs: List<Slot> }
 

@@ -65,7 +65,7 @@ fn Facts.has_effect(self, step: Step) -> Bool {
   match step.action {
     :record(_) => true
     :call(callee) => @functions[callee].has_effect
-    :assign | :unknown(_) => false
+    :assign | :unknown(_) | :assume(_) => false
   }
 }
 
@@ -119,7 +119,11 @@ fn Facts.plan_steps(edit self, steps: [Step], edit needs: Needs) -> List<Planned
 
 fn Facts.is_needed(self, step: Step, needs: Needs) -> Bool {
   if @has_effect(step) or step.outputs.any(slot => needs.slots.has(slot)) { return true }
-  needs.matters and step.action is :call(callee) and @functions[callee].may_stop
+  needs.matters and match step.action {
+    :assume(_) => true
+    :call(callee) => @functions[callee].may_stop
+    else => false
+  }
 }
 
 // An input that isn't read becomes a constant, which costs nothing to track.

@@ -80,3 +80,20 @@ test "a recorder may be passed its metric's name, and unknown text may name any 
 test "the source can't put control characters in the report" {
   expect not report(`func Play() { record("\x1b[2J", "\x1b\xff") }`, "record $a b").contains("\x1b")
 }
+
+test "a label that's always equal to another adds no series" {
+  source = `func Play(d string) { if d == "tv" || d == "web" { record(d, d) } }`
+  expect report(source) == `
+    plays: at most 2 series
+      a  2 values: "tv", "web"
+      b  2 values: "tv", "web"
+      drop a, though no one label saves anything
+
+    `
+}
+
+test "the report says when a limit has raised a ceiling" {
+  source = `func Play(n int) { a, b := "a", "b"; if n == 1 { a, b = b, a }; record(a, b) }`
+  expect report(source, limits: flow.Limits { worlds: 1 })
+    .ends_with("note: too many combinations to keep apart in Play, so a ceiling may be high\n")
+}

@@ -12,6 +12,7 @@ type builder struct {
 	signature *types.Signature
 	results   []Operand
 	variables map[*types.Var][]Operand
+	enclosing []enclosing
 }
 
 type block struct {

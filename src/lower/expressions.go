@@ -25,6 +25,9 @@ func (b *builder) expression(e ast.Expr) value {
 	if b.info.Types[e].IsNil() {
 		return scalar(types.Typ[types.UntypedNil], zero)
 	}
+	if isCondition(e) {
+		return scalar(types.Default(typ), b.truth(e))
+	}
 
 	switch e := e.(type) {
 	case *ast.ParenExpr:

@@ -25,7 +25,8 @@ type Block struct {
 
 type Step struct {
 	Action  Action
-	Index   int // of the action's origin, function or recorder
+	Index   int    // of the action's origin, function or recorder
+	Name    string // of the action's comparison
 	Inputs  []Operand
 	Outputs []int
 }
@@ -35,8 +36,18 @@ type Action int
 const (
 	Assign Action = iota
 	Unknown
+	Assume
 	Call
 	Record
+)
+
+type Comparison string
+
+const (
+	Equal    Comparison = "equal"
+	NotEqual Comparison = "not_equal"
+	Less     Comparison = "less"
+	AtMost   Comparison = "at_most"
 )
 
 // Operand is a slot, unless it has a Constant.

@@ -54,6 +54,13 @@ func (b *builder) statement(s ast.Stmt) {
 		b.storeAll(places, b.expressions(s.Rhs))
 	case *ast.ReturnStmt:
 		b.returnValues(b.expressions(s.Results))
+	case *ast.IfStmt:
+		b.statement(s.Init)
+		b.branch(s.Cond, func() { b.statement(s.Body) }, func() { b.statement(s.Else) })
+	case *ast.SwitchStmt:
+		b.switchStatement(s, "")
+	case *ast.BranchStmt:
+		b.leave(s)
 	default:
 		b.refuse(s)
 	}
