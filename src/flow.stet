@@ -1,7 +1,9 @@
 // Runs a program on sets of values, to find every combination that may reach each recorder.
 import ./comparisons
+import ./operations
 import ./program { Program, Slot, Step }
 import ./pruning { Plan, PlannedStep }
+import ./texts { Texts }
 import ./values { Values }
 import ./worlds { World }
 
@@ -14,7 +16,7 @@ pub data Limits {
 pub data Findings {
   // For each recorder's position in the list, worlds that have a column for each of its inputs.
   recorded: Map<Size, List<World>> = Map(),
-  texts: List<List<u8>> = [],
+  texts: Texts,
   blurred: Set<Size> = Set(),  // the functions that met a limit
 }
 
@@ -26,7 +28,7 @@ type Analysis {
   whole: read Program,
   plans: [Plan],
   limits: Limits,
-  findings: Findings = Findings {},
+  findings: Findings,
   summaries: Map<Context, List<World>> = Map(),
 }
 
@@ -36,9 +38,15 @@ data State { function: Size, slots: List<Slot>, kept_count: Size, worlds: List<W
 
 pub fn analyze(whole: Program, limits: Limits = Limits {}) -> Findings {
   plans = pruning.plan(whole)
-  var analysis = Analysis { whole, plans, limits }
+  var analysis = Analysis {
+    whole,
+    plans,
+    limits,
+    findings: Findings { texts: Texts.of(whole.texts) },
+  }
+
   _ = analysis.run(Context { function: 0, arguments: World.of([]), kept: [] })
-  Findings { ..analysis.findings, texts: whole.texts }
+  analysis.findings
 }
 
 fn State.column(self, slot: Slot) -> Size {
@@ -161,6 +169,7 @@ fn Analysis.outcomes(
   step = planned.step
   needed = positions(0, step.outputs.size).filter(at => { planned.after.has(step.outputs[at]) })
 
+  kinds = @whole.functions[function].slots
   var extended = inputs
   done: List<World> = match step.action {
     :assign => {
@@ -168,8 +177,11 @@ fn Analysis.outcomes(
       [extended]
     }
     :unknown(origin) => {
-      extended.add(@whole.functions[function].slots[step.outputs[0]].anything(origin))
+      extended.add(kinds[step.outputs[0]].anything(origin))
       [extended]
+    }
+    :compute(operation, origin) => {
+      operations.compute(operation, inputs, kinds[step.outputs[0]], origin, edit @findings.texts)
     }
     :assume(comparison) => comparisons.assume(comparison, inputs)
     :record(recorder) => {

@@ -127,3 +127,40 @@ test "past the limit on worlds, combinations are added and none is lost" {
 
   expect combinations(source, limits: Limits { worlds: 1 }) == "a0/b0 a0/b1 a1/b0 a1/b1"
 }
+
+test "joined and sliced texts stay with their parts" {
+  expect combinations(`
+    func Play(region, title string) {
+      if region == "eu-west" || region == "us-east" {
+        zone := region[3:]
+        zone += "!"
+        record(region[:2], zone)
+      }
+      record("title:" + title[:1], "")
+    }
+    `)
+    == "*/ eu/west! us/east!"
+}
+
+test "a number or a bool is a label too, and a range check bounds it" {
+  source = `
+    func count(class int, isRetry bool) {}
+    func Fetch(status int, id uint64) {
+      if status >= 200 && status < 500 { count(status / 100, status == 429) }
+      count(-int(id % 2), false)
+    }
+    `
+
+  expect combinations(source, "count fetches class isRetry")
+    == "-1/false 0/false 2/false 3/false 4/false 4/true"
+}
+
+test "a number that isn't checked on both sides is unbounded" {
+  source = `func count(n int) {}; func Fetch(status int) { if status > 0 { count(status / 100) } }`
+  expect combinations(source, "count fetches n") == "*"
+}
+
+test "arithmetic wraps as Go's does" {
+  source = `func count(n uint8) {}; func Fetch() { n := uint8(255); n++; count(n - 2) }`
+  expect combinations(source, "count fetches n") == "254"
+}

@@ -75,6 +75,8 @@ func toAction(step lower.Step) Action {
 		return ActionAssign{}
 	case lower.Unknown:
 		return ActionUnknown{step.Index}
+	case lower.Compute:
+		return ActionCompute{Operation(step.Name), step.Index}
 	case lower.Assume:
 		return ActionAssume{Comparison(step.Name)}
 	case lower.Call:

@@ -23,15 +23,14 @@ data Site { labels: List<Text>, world: World }
 
 // Returns the metrics in order of name, and then those whose names are unknown.
 pub fn collect(listed: [Recorder], findings: Findings) -> List<Metric> {
-  var ids = Map<List<u8>, Int>()
-  for id, text in findings.texts { ids[text] = id }
-
   var metrics = List<Metric>()
   for name in known_names(listed, findings) {
     var sites = List<Site>()
     for index, recorder in listed {
       for world in recorded_by(findings, index) {
-        if site_for(recorder, world, name, ids.get(name)) is some(site) { sites.push(site) }
+        if site_for(recorder, world, name, findings.texts.find(name)) is some(site) {
+          sites.push(site)
+        }
       }
     }
 
@@ -63,7 +62,7 @@ fn known_names(listed: [Recorder], findings: Findings) -> List<List<u8>> {
       :named(name) => _ = names.add(name.bytes)
       :passed(_) => for world in recorded_by(findings, index) {
         if program.has_unknown_text(world.values(0)) { continue }
-        for id in world.values(0).list() { _ = names.add(findings.texts[Int(id)]) }
+        for id in world.values(0).list() { _ = names.add(findings.texts.text(id)) }
       }
     }
   }
@@ -73,7 +72,7 @@ fn known_names(listed: [Recorder], findings: Findings) -> List<List<u8>> {
 
 // Returns the part of the world that's recorded under this name, which has an id if the package
 // mentions it. A name that's unknown text may be this one too.
-fn site_for(recorder: Recorder, world: World, name: [u8], id: Int?) -> Site? {
+fn site_for(recorder: Recorder, world: World, name: [u8], id: Size?) -> Site? {
   labels = label_names(recorder)
   if recorder.metric is :named(own) {
     return if own.bytes == name { Site { labels, world } } else { none }

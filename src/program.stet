@@ -12,9 +12,29 @@ pub type Operand = slot(Slot) | constant(i128)
 // Only numbers are ordered.
 pub type Comparison = equal | not_equal | less | at_most
 
+pub type Operation =
+  | add
+  | subtract
+  | multiply
+  | divide
+  | remainder
+  | bit_and
+  | convert
+  | concatenate
+  | slice
+  | length
+  | decimal
+  | lower_case
+  | upper_case
+  | trim_space
+  | has_prefix
+  | has_suffix
+  | contains
+
 pub type Action =
-  | assign              // Copies each input to its output, all at once.
-  | unknown(Origin)     // The output may be anything of its kind.
+  | assign           // Copies each input to its output, all at once.
+  | unknown(Origin)  // The output may be anything of its kind.
+  | compute(Operation, Origin)
   | assume(Comparison)  // The path goes on only if this holds of the two inputs.
   | call(Size)          // Calls the function at this position.
   | record(Size)        // The inputs are texts for the recorder at this position in the list.

@@ -65,7 +65,7 @@ fn Facts.has_effect(self, step: Step) -> Bool {
   match step.action {
     :record(_) => true
     :call(callee) => @functions[callee].has_effect
-    :assign | :unknown(_) | :assume(_) => false
+    :assign | :unknown(_) | :compute(_, _) | :assume(_) => false
   }
 }
 

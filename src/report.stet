@@ -7,6 +7,7 @@ import ./metrics { Metric }
 import ./program { Program }
 import ./recorders { Recorder }
 import ./series
+import ./texts { Texts }
 
 const values_shown = 4
 
@@ -24,7 +25,7 @@ pub fn write(whole: Program, listed: [Recorder], findings: Findings) -> Text {
   sections.join("\n")
 }
 
-fn section(metric: Metric, texts: [List<u8>], origins: [Text]) -> Text {
+fn section(metric: Metric, texts: Texts, origins: [Text]) -> Text {
   title = match metric.name {
     :known(name) => printf.replace_control_chars(name.utf8_lossy())
     :unknown(function) => "any name passed to {function}"
@@ -51,10 +52,10 @@ fn section(metric: Metric, texts: [List<u8>], origins: [Text]) -> Text {
 
 fn at_most(count: Nat) -> Text { "at most {count.decimal().with_commas()} series" }
 
-fn examples(ids: [Int], texts: [List<u8>]) -> Text {
+fn examples(ids: [Int], texts: Texts) -> Text {
   var shown = ids
     .map(id => {
-      if id == metrics.absent { "absent" } else { "\"{texts[id].utf8_lossy()}\"" }
+      if id == metrics.absent { "absent" } else { "\"{texts.text(id).utf8_lossy()}\"" }
     })
     .sorted()
 

@@ -3,6 +3,7 @@ import ./flow { Limits }
 import ./go_source { File, GoSource }
 import ./program { Program }
 import ./recorders
+import ./texts { Texts }
 import ./worlds { World }
 
 pub const usual_list = "record plays a b"
@@ -32,14 +33,14 @@ pub fn combinations(source: Str, list: Str = usual_list, limits: Limits = Limits
   found.keys().sorted().join(" ")
 }
 
-fn spell(world: World, column: Size, texts: [List<u8>]) -> List<Text> {
+fn spell(world: World, column: Size, texts: Texts) -> List<Text> {
   if column == world.width() { return [""] }
   if program.has_unknown_text(world.values(column)) {
     return spell(world, column + 1, texts).map(tail => "/*{tail}")
   }
 
   world.split(column).flat_map(one => {
-    text = texts[Int(one.values(column).list()[0])].utf8_lossy()
+    text = texts.text(one.values(column).list()[0]).utf8_lossy()
     spell(one, column + 1, texts).map(tail => "/{text}{tail}")
   })
 }

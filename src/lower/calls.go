@@ -17,6 +17,9 @@ type invocation struct {
 }
 
 func (b *builder) call(e *ast.CallExpr) []value {
+	if b.info.Types[e.Fun].IsType() {
+		return []value{b.convert(b.expression(e.Args[0]), b.info.TypeOf(e), describe(e))}
+	}
 	name, _ := ast.Unparen(e.Fun).(*ast.Ident)
 	callee, isFunction := b.info.Uses[name].(*types.Func)
 	if !isFunction || callee.Signature().Variadic() || b.declarations[callee] == nil {
@@ -61,14 +64,7 @@ func (l *lowering) isListed(function *types.Func) bool {
 func (b *builder) record(listed listing, call invocation) {
 	var labels []Operand
 	for _, path := range listed.inputs {
-		labels = append(labels, b.asText(call.arguments[path.argument], call.at))
+		labels = append(labels, b.asText(call.arguments[path.argument], origin{"a label", call.at}).leaves[0])
 	}
 	b.emit(Step{Action: Record, Index: listed.index, Inputs: labels})
-}
-
-func (b *builder) asText(v value, at token.Pos) Operand {
-	if scalarKind(v.typ) == textKind {
-		return v.leaves[0]
-	}
-	return b.unknownLeaf(textKind, origin{fmt.Sprintf("a value of type %v", v.typ), at})
 }

@@ -36,6 +36,12 @@ func (b *builder) expression(e ast.Expr) value {
 		return b.load(b.place(e))
 	case *ast.CallExpr:
 		return b.call(e)[0]
+	case *ast.UnaryExpr:
+		return b.unary(e)
+	case *ast.BinaryExpr:
+		return b.operate(e.Op, b.expression(e.X), b.expression(e.Y), describe(e))
+	case *ast.SliceExpr:
+		return b.slice(e)
 	}
 	b.refuse(e)
 	return zeroOf(typ)

@@ -26,7 +26,7 @@ type Block struct {
 type Step struct {
 	Action  Action
 	Index   int    // of the action's origin, function or recorder
-	Name    string // of the action's comparison
+	Name    string // of the action's comparison or operation
 	Inputs  []Operand
 	Outputs []int
 }
@@ -36,6 +36,7 @@ type Action int
 const (
 	Assign Action = iota
 	Unknown
+	Compute
 	Assume
 	Call
 	Record
@@ -48,6 +49,28 @@ const (
 	NotEqual Comparison = "not_equal"
 	Less     Comparison = "less"
 	AtMost   Comparison = "at_most"
+)
+
+type Operation string
+
+const (
+	Add         Operation = "add"
+	Subtract    Operation = "subtract"
+	Multiply    Operation = "multiply"
+	Divide      Operation = "divide"
+	Remainder   Operation = "remainder"
+	BitAnd      Operation = "bit_and"
+	Convert     Operation = "convert"
+	Concatenate Operation = "concatenate"
+	Slice       Operation = "slice"
+	Length      Operation = "length"
+	Decimal     Operation = "decimal"
+	LowerCase   Operation = "lower_case"
+	UpperCase   Operation = "upper_case"
+	TrimSpace   Operation = "trim_space"
+	HasPrefix   Operation = "has_prefix"
+	HasSuffix   Operation = "has_suffix"
+	Contains    Operation = "contains"
 )
 
 // Operand is a slot, unless it has a Constant.

@@ -48,10 +48,13 @@ func (b *builder) statement(s ast.Stmt) {
 		}
 	case *ast.AssignStmt:
 		if s.Tok != token.ASSIGN && s.Tok != token.DEFINE {
-			b.refuse(s)
+			b.update(s.Lhs[0], s.Tok, s.Rhs[0])
+			return
 		}
 		places := b.places(s.Lhs)
 		b.storeAll(places, b.expressions(s.Rhs))
+	case *ast.IncDecStmt:
+		b.update(s.X, s.Tok, nil)
 	case *ast.ReturnStmt:
 		b.returnValues(b.expressions(s.Results))
 	case *ast.IfStmt:

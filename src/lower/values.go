@@ -126,6 +126,8 @@ func (b *builder) convert(v value, to types.Type, from origin) value {
 		return v
 	case !types.IsInterface(to) && types.IdenticalIgnoreTags(types.Default(v.typ).Underlying(), to.Underlying()):
 		return value{to, v.leaves}
+	case scalarKind(v.typ).Class == Number && scalarKind(to).Class == Number:
+		return b.compute(Convert, to, from, v.leaves[0])
 	}
 	return b.unknown(to, from)
 }
