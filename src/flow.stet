@@ -1,5 +1,6 @@
 // Runs a program on sets of values, to find every combination that may reach each recorder.
 import ./comparisons
+import ./loops
 import ./operations
 import ./program { Program, Slot, Step }
 import ./pruning { Plan, PlannedStep }
@@ -36,6 +37,9 @@ type Analysis {
 // one for each kept argument.
 data State { function: Size, slots: List<Slot>, kept_count: Size, worlds: List<World> }
 
+// The worlds that are waiting at a block, and whether any came from the end of a loop.
+data Arrivals { worlds: List<World> = [], is_turn: Bool = false }
+
 pub fn analyze(whole: Program, limits: Limits = Limits {}) -> Findings {
   plans = pruning.plan(whole)
   var analysis = Analysis {
@@ -59,12 +63,19 @@ fn positions(first: Size, count: Size) -> List<Size> { List.filled_by(count, at 
 
 // Returns the worlds in which the function returns, with its results and then the kept arguments.
 fn Analysis.run(edit self, context: Context) -> List<World> {
+  function = @whole.functions[context.function]
   blocks = @plans[context.function].blocks
-  var waiting = List.filled(blocks.size, List<World>()), returned = List<World>()
-  waiting[0].push(context.arguments.select(blocks[0].entry + context.kept))
-  for at, block in blocks {
-    arrived = replace(edit waiting[at], [])
-    if arrived.is_empty() { continue }
+  var waiting = List.filled(blocks.size, Arrivals {}), heads = Map<Size, loops.Head>()
+  waiting[0].worlds.push(context.arguments.select(blocks[0].entry + context.kept))
+
+  // The earliest block goes first, so a loop is finished before the code that follows it.
+  var at = Size(0)
+  while at < blocks.size - 1 {
+    current = at
+    block = blocks[current]
+    at += 1
+    if waiting[current].worlds.is_empty() { continue }
+    Arrivals { worlds: arrived, is_turn } = replace(edit waiting[current], Arrivals {})
     var state = State {
       function: context.function,
       slots: block.entry,
@@ -72,16 +83,26 @@ fn Analysis.run(edit self, context: Context) -> List<World> {
       worlds: @tidy(context.function, arrived, @limits.worlds),
     }
 
-    for planned in block.steps { @advance(edit state, planned) }
-    for next in block.next {
-      columns = blocks[next].entry.map(slot => state.column(slot)) + state.kept_columns()
-      waiting[next].append(state.worlds.map(world => world.select(columns)))
+    if block.is_loop {
+      edit head = heads.get_or_insert_by(
+        current,
+        () => loops.Head(block.entry.map(slot => function.slots[slot])),
+      )
+      state.worlds = head.admit(state.worlds, is_turn, function.origin, @limits.worlds)
+      if head.is_blurred { @findings.blurred.add(context.function) }
     }
 
-    if at == blocks.size - 1 { returned = state.worlds }
+    for planned in block.steps { @advance(edit state, planned) }
+    if state.worlds.is_empty() { continue }
+    for next in block.next {
+      columns = blocks[next].entry.map(slot => state.column(slot)) + state.kept_columns()
+      waiting[next].worlds.append(state.worlds.map(world => world.select(columns)))
+      if next <= current { waiting[next].is_turn = true }
+      at = min(at, next)
+    }
   }
 
-  returned
+  @tidy(context.function, waiting[at].worlds, @limits.worlds)
 }
 
 fn Analysis.tidy(edit self, function: Size, take untidy: List<World>, limit: Size) -> List<World> {

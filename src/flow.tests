@@ -164,3 +164,71 @@ test "arithmetic wraps as Go's does" {
   source = `func count(n uint8) {}; func Fetch() { n := uint8(255); n++; count(n - 2) }`
   expect combinations(source, "count fetches n") == "254"
 }
+
+const counter = "count turns n"
+
+test "a loop with a fixed end gives just its own numbers" {
+  header = each("i := 0; i < 300; i++", "i := 299; i >= 0; i--", "i := range 300")
+  found = combinations("func count(n int) \{}; func Run() \{ for {header} \{ count(i) } }", counter)
+  expect found == List.filled_by(300, n => "{n}").sorted().join(" ")
+}
+
+test "a counter or a text that can grow for ever is unbounded" {
+  expect combinations(
+    `func count(n int) {}; func Run() { for i := 0; ; i++ { count(i) } }`,
+    counter,
+  ) == "*"
+  growth = each(`s += "x"`, `s += s`, `if n > 0 { s += "x" } else { s += "y" }; n = <-next`)
+  source = "func Run(n int, next chan int) \{ s := \"a\"; for \{ {growth}; record(s, \"\") } }"
+  expect combinations(source).starts_with("*/")
+}
+
+test "a loop of unknown length keeps apart the values that it doesn't change" {
+  expect combinations(`
+    func Play(isTV bool, n int) {
+      device, codec := "phone", "h264"
+      if isTV { device, codec = "tv", "hevc" }
+      for i := 0; i < n; i++ {
+        for j := 0; j < i; j++ { record(device, codec) }
+      }
+    }
+    `)
+    == "phone/h264 tv/hevc"
+}
+
+test "a value from one turn of a loop reaches the next" {
+  expect combinations(`
+    func Play(events chan string, done chan bool) {
+      state := "idle"
+    outer:
+      for {
+        before := state
+        select {
+        case event, ok := <-events:
+          if !ok || event != "play" { continue outer }
+          state = event
+        case done <- true: break outer
+        default: state = "stalled"; break
+        }
+        record(before, state)
+      }
+      record(state, "end")
+    }
+    `)
+    == "idle/end idle/play idle/stalled play/end play/play play/stalled stalled/end stalled/play "
+      + "stalled/stalled"
+}
+
+test "goto and type switches are followed" {
+  expect combinations(`
+    func Play(event any) {
+      step := "a"
+    again:
+      switch e := event.(type) {
+      case string: record(step, e)
+      case int: step = "b"; goto again
+      }
+    }
+    `)
+    == "a/* b/*"
+}

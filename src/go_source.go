@@ -43,6 +43,7 @@ func fromRecorder(recorder Recorder) lower.Recorder {
 func toFunction(function lower.Function) Function {
 	return Function{
 		Name:           function.Name,
+		Origin:         function.Origin,
 		Slots:          each(function.Slots, toKind),
 		ParameterCount: function.ParameterCount,
 		ResultCount:    function.ResultCount,

@@ -45,13 +45,14 @@ pub fn Step.input_slots(self) -> List<Slot> {
   @inputs.filter_map(input => if input is :slot(slot) { slot } else { none })
 }
 
-// Any of the next blocks may follow. With none, the function never returns from here, unless this
-// is its last block.
+// Any of the next blocks may follow, and one that doesn't come later starts a loop. With none, the
+// function never returns from here, unless this is its last block, which has no steps.
 pub data Block { steps: List<Step>, next: List<Size> }
 
 // The parameters have the first slots, and the results have the next.
 pub data Function {
   name: Text,
+  origin: Origin,  // for a value that grows without end here
   slots: List<Kind>,
   parameter_count: Size,
   result_count: Size,

@@ -4,7 +4,14 @@ import ./program { Function, Operand, Program, Slot, Step }
 
 // `after` has the slots that a later step may read, in order.
 pub data PlannedStep { step: Step, after: List<Slot> }
-pub data PlannedBlock { entry: List<Slot>, steps: List<PlannedStep>, next: List<Size> }
+
+pub data PlannedBlock {
+  entry: List<Slot>,
+  steps: List<PlannedStep>,
+  next: List<Size>,
+  is_loop: Bool,
+}
+
 pub data Plan { blocks: List<PlannedBlock> }
 
 // What a function's callers need to know. Each field only grows as more of the program is read.
@@ -75,7 +82,7 @@ fn Facts.plan_function(edit self, index: Size, function: Function) -> Plan {
   results = List.filled_by(function.result_count, at => Slot(function.parameter_count + at))
   var needed = List.filled(function.blocks.size, Needs {})
   loop {
-    var blocks = List<PlannedBlock>(), is_settled = true
+    var blocks = List<PlannedBlock>(), loop_starts = Set<Size>(), is_settled = true
     for at, block in reverse function.blocks {
       var needs = if at == exit {
         Needs { slots: Set.of(results), matters: true }
@@ -89,7 +96,9 @@ fn Facts.plan_function(edit self, index: Size, function: Function) -> Plan {
       }
 
       steps = @plan_steps(block.steps, edit needs)
-      blocks.push(PlannedBlock { entry: needs.slots.keys().sorted(), steps, next: block.next })
+      loop_starts.extend(block.next.filter(next => next <= at))
+      entry = needs.slots.keys().sorted()
+      blocks.push(PlannedBlock { entry, steps, next: block.next, is_loop: loop_starts.has(at) })
       if needs != needed[at] { is_settled = false }
       needed[at] = needs
     }

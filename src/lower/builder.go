@@ -1,6 +1,9 @@
 package lower
 
-import "go/types"
+import (
+	"go/token"
+	"go/types"
+)
 
 // builder lowers one function.
 type builder struct {
@@ -13,6 +16,7 @@ type builder struct {
 	results   []Operand
 	variables map[*types.Var][]Operand
 	enclosing []enclosing
+	labels    map[string]*block
 }
 
 type block struct {
@@ -21,10 +25,11 @@ type block struct {
 	next  []*block
 }
 
-func (l *lowering) newBuilder(name string) *builder {
+func (l *lowering) newBuilder(name string, at token.Pos) *builder {
 	b := &builder{
 		lowering:  l,
-		function:  Function{Name: name},
+		function:  Function{Name: name, Origin: l.originIndex(origin{"a value that keeps changing in " + name, at})},
+		labels:    map[string]*block{},
 		exit:      &block{},
 		variables: map[*types.Var][]Operand{},
 	}

@@ -10,11 +10,25 @@ func (b *builder) expressions(list []ast.Expr) (values []value) {
 	for _, e := range list {
 		if call, isCall := ast.Unparen(e).(*ast.CallExpr); isCall && b.info.Types[e].Value == nil {
 			values = append(values, b.call(call)...)
+		} else if pair, isCommaOK := b.info.TypeOf(e).(*types.Tuple); isCommaOK {
+			values = append(values, b.commaOK(ast.Unparen(e), pair)...)
 		} else {
 			values = append(values, b.expression(e))
 		}
 	}
 	return values
+}
+
+func (b *builder) commaOK(e ast.Expr, pair *types.Tuple) []value {
+	switch e := e.(type) {
+	case *ast.UnaryExpr:
+		b.expression(e.X)
+	case *ast.TypeAssertExpr:
+		b.expression(e.X)
+	default:
+		b.refuse(e)
+	}
+	return split(pair, b.unknown(pair, describe(e)).leaves)
 }
 
 func (b *builder) expression(e ast.Expr) value {
@@ -40,6 +54,9 @@ func (b *builder) expression(e ast.Expr) value {
 		return b.unary(e)
 	case *ast.BinaryExpr:
 		return b.operate(e.Op, b.expression(e.X), b.expression(e.Y), describe(e))
+	case *ast.TypeAssertExpr:
+		b.expression(e.X)
+		return b.unknown(typ, describe(e))
 	case *ast.SliceExpr:
 		return b.slice(e)
 	}

@@ -44,11 +44,11 @@ func Lower(files []File, recorders []Recorder, goroot string) (Program, []string
 	l.declareFunctions()
 	for _, function := range l.declared {
 		declaration := l.declarations[function]
-		b := l.newBuilder(nameOf(function))
+		b := l.newBuilder(nameOf(function), function.Pos())
 		b.body(function.Signature(), declaration.Body)
 		l.program.Functions[l.functions[declaration]] = b.finish()
 	}
-	b := l.newBuilder("the package's start-up")
+	b := l.newBuilder("the package's start-up", l.files[0].Package)
 	b.entryPoints()
 	l.program.Functions[entry] = b.finish()
 	return l.program, l.problems

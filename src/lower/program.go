@@ -12,6 +12,7 @@ type Program struct {
 
 type Function struct {
 	Name           string
+	Origin         int
 	Slots          []Kind
 	ParameterCount int
 	ResultCount    int

@@ -60,10 +60,15 @@ func (b *builder) statement(s ast.Stmt) {
 	case *ast.IfStmt:
 		b.statement(s.Init)
 		b.branch(s.Cond, func() { b.statement(s.Body) }, func() { b.statement(s.Else) })
-	case *ast.SwitchStmt:
-		b.switchStatement(s, "")
+	case *ast.ForStmt, *ast.RangeStmt, *ast.SwitchStmt, *ast.TypeSwitchStmt, *ast.SelectStmt:
+		b.breakable(s, "")
+	case *ast.LabeledStmt:
+		b.labeled(s)
 	case *ast.BranchStmt:
-		b.leave(s)
+		b.branchStatement(s)
+	case *ast.SendStmt:
+		channel := b.expression(s.Chan)
+		b.convert(b.expression(s.Value), shapeOf[*types.Chan](channel.typ).Elem(), describe(s.Value))
 	default:
 		b.refuse(s)
 	}

@@ -63,6 +63,40 @@ func pointee(typ types.Type) types.Type {
 	return typ
 }
 
+// shapeOf returns a type's underlying type if that's a T, or else nil. For a type parameter, it
+// looks through the types that the constraint allows.
+func shapeOf[T types.Type](typ types.Type) (shape T) {
+	for _, candidate := range underlyingTypes(typ, isTypeParameter(typ)) {
+		if found, ok := candidate.(T); ok {
+			return found
+		}
+	}
+	return shape
+}
+
+func underlyingTypes(typ types.Type, isConstraint bool) (found []types.Type) {
+	switch shape := typ.Underlying().(type) {
+	case *types.Union:
+		for term := range shape.Terms() {
+			found = append(found, underlyingTypes(term.Type(), true)...)
+		}
+		return found
+	case *types.Interface:
+		if isConstraint {
+			for embedded := range shape.EmbeddedTypes() {
+				found = append(found, underlyingTypes(embedded, true)...)
+			}
+			return found
+		}
+	}
+	return []types.Type{typ.Underlying()}
+}
+
+func isTypeParameter(typ types.Type) bool {
+	_, is := types.Unalias(typ).(*types.TypeParam)
+	return is
+}
+
 func scalar(typ types.Type, leaf Operand) value { return value{typ, []Operand{leaf}} }
 
 func zeroOf(typ types.Type) value {
