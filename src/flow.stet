@@ -1,4 +1,5 @@
 // Runs a program on sets of values, to find every combination that may reach each recorder.
+import ./cells { Cells }
 import ./comparisons
 import ./loops
 import ./operations
@@ -11,8 +12,12 @@ import ./worlds { World }
 // Past these limits, less is remembered about which values occur together. That can raise a
 // ceiling, but never lower it.
 pub data Limits {
-  worlds: Size = 1024,  // at one point in a function
+  worlds: Size = 1024,    // at one point in a function
+  contexts: Size = 4096,  // different calls of one function
 }
+
+// A deeper call is pooled, so that the stack here can't overflow.
+const max_call_depth = 500
 
 pub data Findings {
   // For each recorder's position in the list, worlds that have a column for each of its inputs.
@@ -30,7 +35,11 @@ type Analysis {
   plans: [Plan],
   limits: Limits,
   findings: Findings,
+  cells: Cells,
   summaries: Map<Context, List<World>> = Map(),
+  context_counts: Map<Size, Int> = Map(),
+  stack: List<Size> = [],
+  pooled: List<Size> = [],
 }
 
 // The worlds at a point in a function. They have a column for each of the slots, and after those,
@@ -40,17 +49,25 @@ data State { function: Size, slots: List<Slot>, kept_count: Size, worlds: List<W
 // The worlds that are waiting at a block, and whether any came from the end of a loop.
 data Arrivals { worlds: List<World> = [], is_turn: Bool = false }
 
+// Runs the program in rounds, until one has read each cell's final values. Only that round counts.
 pub fn analyze(whole: Program, limits: Limits = Limits {}) -> Findings {
   plans = pruning.plan(whole)
-  var analysis = Analysis {
-    whole,
-    plans,
-    limits,
-    findings: Findings { texts: Texts.of(whole.texts) },
-  }
+  var cells = Cells(), texts = Texts.of(whole.texts)
+  loop {
+    var analysis = Analysis { whole, plans, limits, cells, findings: Findings { texts } }
+    _ = analysis.enter(Context { function: 0, arguments: World.of([]), kept: [] })
 
-  _ = analysis.run(Context { function: 0, arguments: World.of([]), kept: [] })
-  analysis.findings
+    // One pooled function may pool another.
+    var done = 0
+    while done < analysis.pooled.size {
+      analysis.run_pooled(analysis.pooled[done])
+      done += 1
+    }
+
+    if not analysis.cells.end_round() { return analysis.findings }
+    cells = analysis.cells
+    texts = analysis.findings.texts
+  }
 }
 
 fn State.column(self, slot: Slot) -> Size {
@@ -205,6 +222,14 @@ fn Analysis.outcomes(
       operations.compute(operation, inputs, kinds[step.outputs[0]], origin, edit @findings.texts)
     }
     :assume(comparison) => comparisons.assume(comparison, inputs)
+    :load(cell) => {
+      extended.add(@cells.load(:declared(cell), @whole.cells[cell]))
+      if extended.values(0).is_empty() { [] } else { [extended] }
+    }
+    :store(cell) => {
+      @cells.store(:declared(cell), @whole.cells[cell], inputs.values(0))
+      [extended]
+    }
     :record(recorder) => {
       @findings.recorded.get_or_insert(recorder, []).push(inputs)
       [extended]
@@ -220,9 +245,69 @@ fn Analysis.outcomes(
   done.map(world => world.select(columns))
 }
 
+// Returns worlds that have the results, and then the kept arguments.
 fn Analysis.call(edit self, context: Context) -> List<World> {
   if @summaries.get(context) is some(returned) { return returned }
-  returned = @run(context)
+  if @stack.has(context.function) { return @call_pooled(context) }
+  if @stack.size >= max_call_depth
+      or @context_counts.get_or_insert(context.function, 0) >= @limits.contexts {
+    @findings.blurred.add(context.function)
+    return @call_pooled(context)
+  }
+
+  @context_counts.increment(context.function)
+  returned = @enter(context)
   @summaries[context] = returned
   returned
+}
+
+fn Analysis.enter(edit self, context: Context) -> List<World> {
+  @stack.push(context.function)
+  returned = @run(context)
+  _ = @stack.pop()
+  returned
+}
+
+// All of a function's pooled calls share one run, by way of cells. That ends any recursion, but
+// forgets which arguments and results go together.
+fn Analysis.call_pooled(edit self, context: Context) -> List<World> {
+  function = @whole.functions[context.function]
+  @pooled.push_unique(context.function)
+  @store_slots(context.function, 0, [context.arguments])
+  var results =
+    @load_slots(context.function, function.parameter_count, function.result_count) else return []
+  for position in context.kept { results.add(context.arguments.values(position)) }
+  [results]
+}
+
+fn Analysis.run_pooled(edit self, index: Size) {
+  parameter_count = @whole.functions[index].parameter_count
+  arguments = @load_slots(index, 0, parameter_count) else panic("a pooled function has been called")
+  returned = @enter(Context { function: index, arguments, kept: [] })
+  @store_slots(index, parameter_count, returned)
+}
+
+fn Analysis.store_slots(edit self, function: Size, first: Slot, stored: [World]) {
+  for world in stored {
+    for column in 0..world.width() {
+      slot = first + column
+      @cells.store(
+        :slot(function, slot),
+        @whole.functions[function].cell_for(slot),
+        world.values(column),
+      )
+    }
+  }
+}
+
+// Returns none if nothing has been stored yet.
+fn Analysis.load_slots(edit self, function: Size, first: Slot, count: Size) -> World? {
+  var world = World.of([])
+  for slot in positions(first, count) {
+    values = @cells.load(:slot(function, slot), @whole.functions[function].cell_for(slot))
+    if values.is_empty() { return none }
+    world.add(values)
+  }
+
+  world
 }

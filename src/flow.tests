@@ -232,3 +232,52 @@ test "goto and type switches are followed" {
     `)
     == "a/* b/*"
 }
+
+test "a package's variable has every value that's ever stored in it" {
+  expect combinations(`
+    var mode, fallback = "auto", "off"
+    var previous string
+    func Play() { record(mode, previous) }
+    func Switch() { previous = mode; mode = fallback }
+    `)
+    == "auto/ auto/auto auto/off off/ off/auto off/off"
+}
+
+test "a variable that outside text can reach is unbounded" {
+  source = each(
+    `var Mode = "auto"; func Play() { record(Mode, "") }`,
+    `var mode, next = "auto", ""; func Play() { record(mode, ""); mode = next }; func Set(s string) { next = s }`,
+    `var mode = "auto"; func Play() { record(mode, ""); mode += "x" }`,
+    `import _ "embed"; var mode string; func Play() { record(mode, "") }`,
+  )
+
+  expect combinations(source) == "*/"
+}
+
+test "recursion is followed" {
+  expect combinations(`
+    func parent(region string) string {
+      if region == "paris" { return parent("france") }
+      if region == "france" { return "eu" }
+      return "other"
+    }
+    func even(n int, kind string) { record(kind, parent(kind)); if n > 0 { odd(n - 1) } }
+    func odd(n int) { even(n - 1, "paris") }
+    func Play(n int) { even(n, "first") }
+    `)
+    == "first/other paris/eu"
+}
+
+test "a text that grows by recursion is unbounded" {
+  source = `func grow(s string) { record(s, ""); grow(s + "x") }; func Play() { grow("") }`
+  expect combinations(source) == "*/"
+}
+
+test "past the limit on calls, combinations are added and none is lost" {
+  source = `
+    func note(a, b string) { record(a, b) }
+    func Play() { note("a0", "b0"); note("a1", "b1"); note("a2", "b2") }
+    `
+
+  expect combinations(source, limits: Limits { contexts: 1 }) == "a0/b0 a1/b1 a1/b2 a2/b1 a2/b2"
+}

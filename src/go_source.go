@@ -21,6 +21,7 @@ func Lower(files []File, recorders []Recorder, goroot *[]byte) (Program, error) 
 	}
 	return Program{
 		Functions: each(program.Functions, toFunction),
+		Cells:     each(program.Cells, toCell),
 		Texts:     each(program.Texts, func(text string) []byte { return []byte(text) }),
 		Origins:   each(program.Origins, validText),
 	}, nil
@@ -49,6 +50,10 @@ func toFunction(function lower.Function) Function {
 		ResultCount:    function.ResultCount,
 		Blocks:         each(function.Blocks, toBlock),
 	}
+}
+
+func toCell(cell lower.Cell) Cell {
+	return Cell{Kind: toKind(cell.Kind), Starts: Start(cell.Starts), Origin: cell.Origin}
 }
 
 func toKind(kind lower.Kind) Kind {
@@ -80,6 +85,10 @@ func toAction(step lower.Step) Action {
 		return ActionCompute{Operation(step.Name), step.Index}
 	case lower.Assume:
 		return ActionAssume{Comparison(step.Name)}
+	case lower.Load:
+		return ActionLoad{step.Index}
+	case lower.Store:
+		return ActionStore{step.Index}
 	case lower.Call:
 		return ActionCall{step.Index}
 	case lower.Record:

@@ -36,8 +36,10 @@ pub type Action =
   | unknown(Origin)  // The output may be anything of its kind.
   | compute(Operation, Origin)
   | assume(Comparison)  // The path goes on only if this holds of the two inputs.
-  | call(Size)          // Calls the function at this position.
-  | record(Size)        // The inputs are texts for the recorder at this position in the list.
+  | load(Size)          // The output is any value of the cell at this position.
+  | store(Size)
+  | call(Size)    // Calls the function at this position.
+  | record(Size)  // The inputs are texts for the recorder at this position in the list.
 
 pub data Step { action: Action, inputs: List<Operand>, outputs: List<Slot> }
 
@@ -59,9 +61,24 @@ pub data Function {
   blocks: List<Block>,
 }
 
+// What a cell holds before anything is stored. It's unknown if code that can't be seen may set it.
+pub type Start = empty | zero | unknown
+
+// `origin` is for a value that's unknown from the start, or that grows without end.
+pub data Cell { kind: Kind, starts: Start, origin: Origin }
+
+pub fn Function.cell_for(self, slot: Slot) -> Cell {
+  Cell { kind: @slots[slot], starts: :empty, origin: @origin }
+}
+
 // The first function does all that the package's own start-up and its callers could do. A text is
 // a position in `texts`, and the first of those is empty, so 0 is the zero value of every kind.
-pub data Program { functions: List<Function>, texts: List<List<u8>>, origins: List<Text> }
+pub data Program {
+  functions: List<Function>,
+  cells: List<Cell>,
+  texts: List<List<u8>>,
+  origins: List<Text>,
+}
 
 // No text or object is ever given this id, so only unknown values include it.
 const last_id: i128 = 1 << 64

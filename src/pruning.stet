@@ -22,7 +22,7 @@ data Traits {
   read_slots: Set<Slot> = Set(),
 }
 
-data Facts { functions: List<Traits> }
+data Facts { functions: List<Traits>, read_cells: Set<Size> = Set() }
 
 // What the rest of a path needs. It doesn't matter at all if it stops without having an effect.
 data Needs { slots: Set<Slot> = Set(), matters: Bool = false }
@@ -72,7 +72,8 @@ fn Facts.has_effect(self, step: Step) -> Bool {
   match step.action {
     :record(_) => true
     :call(callee) => @functions[callee].has_effect
-    :assign | :unknown(_) | :compute(_, _) | :assume(_) => false
+    :store(cell) => @read_cells.has(cell)
+    :assign | :unknown(_) | :compute(_, _) | :assume(_) | :load(_) => false
   }
 }
 
@@ -121,6 +122,7 @@ fn Facts.plan_steps(edit self, steps: [Step], edit needs: Needs) -> List<Planned
     for slot in step.outputs { _ = needs.slots.swap_remove(slot) }
     needs.slots.extend(step.input_slots())
     if step.action is :call(callee) { @functions[callee].is_called = true }
+    if step.action is :load(cell) { @read_cells.add(cell) }
   }
 
   planned.reversed()

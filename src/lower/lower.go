@@ -5,6 +5,7 @@ import (
 	"go/ast"
 	"go/token"
 	"go/types"
+	"slices"
 )
 
 // lowering holds what all of a package's functions share.
@@ -18,6 +19,7 @@ type lowering struct {
 	declarations map[*types.Func]*ast.FuncDecl // those with a body
 	declared     []*types.Func                 // the same, in the source's order
 	functions    map[ast.Node]int
+	cells        map[*types.Var][]int
 }
 
 // Lower returns the program for a package, or else what's wrong with the package or the list.
@@ -38,6 +40,7 @@ func Lower(files []File, recorders []Recorder, goroot string) (Program, []string
 		origins:      map[string]int{},
 		declarations: map[*types.Func]*ast.FuncDecl{},
 		functions:    map[ast.Node]int{},
+		cells:        map[*types.Var][]int{},
 	}
 	l.text("")
 	entry := l.reserveFunction()
@@ -74,6 +77,7 @@ func (l *lowering) reserveFunction() int {
 
 // entryPoints does all that can be done to the package from outside.
 func (b *builder) entryPoints() {
+	b.initializeVariables()
 	for _, function := range b.declared {
 		if b.isEntryPoint(function) {
 			b.callWithAnything(function, "which other packages can call")
@@ -82,12 +86,43 @@ func (b *builder) entryPoints() {
 	b.stop()
 }
 
+func (b *builder) initializeVariables() {
+	isInitialized := map[*types.Var]bool{}
+	for _, initializer := range b.info.InitOrder {
+		var places []*place
+		for _, variable := range initializer.Lhs {
+			isInitialized[variable] = true
+			initialized := b.variable(variable)
+			places = append(places, &initialized)
+		}
+		b.aside(func() { b.storeAll(places, b.expressions([]ast.Expr{initializer.Rhs})) })
+	}
+
+	for _, name := range b.pkg.Scope().Names() {
+		if variable, ok := b.pkg.Scope().Lookup(name).(*types.Var); ok && !isInitialized[variable] {
+			first := zeroOf(variable.Type())
+			if b.imports("embed") {
+				first = b.unknown(variable.Type(), origin{"variable " + name + ", which may be embedded", variable.Pos()})
+			}
+			b.store(b.variable(variable), first)
+		}
+	}
+}
+
+func (l *lowering) imports(path string) bool {
+	return slices.ContainsFunc(l.pkg.Imports(), func(pkg *types.Package) bool { return pkg.Path() == path })
+}
+
+// isPublic says whether other packages can name an object that's declared at the top level.
+func (l *lowering) isPublic(object types.Object) bool {
+	return object.Exported() && object.Pkg().Name() != "main"
+}
+
 func (l *lowering) isEntryPoint(function *types.Func) bool {
-	isMain := l.pkg.Name() == "main"
-	if function.Name() == "init" || isMain && function.Name() == "main" {
+	if function.Name() == "init" || l.pkg.Name() == "main" && function.Name() == "main" {
 		return true
 	}
-	return function.Exported() && !isMain && !l.isListed(function)
+	return l.isPublic(function) && !l.isListed(function)
 }
 
 // nameOf returns a name such as "record" or "Sink.Count".

@@ -6,6 +6,7 @@ import "math/big"
 
 type Program struct {
 	Functions []Function
+	Cells     []Cell
 	Texts     []string
 	Origins   []string
 }
@@ -19,6 +20,20 @@ type Function struct {
 	Blocks         []Block
 }
 
+type Cell struct {
+	Kind   Kind
+	Starts Start
+	Origin int
+}
+
+type Start string
+
+const (
+	StartsEmpty   Start = "empty"
+	StartsZero    Start = "zero"
+	StartsUnknown Start = "unknown"
+)
+
 type Block struct {
 	Steps []Step
 	Next  []int
@@ -26,7 +41,7 @@ type Block struct {
 
 type Step struct {
 	Action  Action
-	Index   int    // of the action's origin, function or recorder
+	Index   int    // of the action's origin, cell, function or recorder
 	Name    string // of the action's comparison or operation
 	Inputs  []Operand
 	Outputs []int
@@ -39,6 +54,8 @@ const (
 	Unknown
 	Compute
 	Assume
+	Load
+	Store
 	Call
 	Record
 )
