@@ -281,3 +281,63 @@ test "past the limit on calls, combinations are added and none is lost" {
 
   expect combinations(source, limits: Limits { contexts: 1 }) == "a0/b0 a1/b1 a1/b2 a2/b1 a2/b2"
 }
+
+test "a struct's fields stay together" {
+  expect combinations(`
+    type screen struct{ Device string }
+    type profile struct { screen; codec string; rate float64 }
+    func profileFor(isTV bool) profile {
+      if isTV { return profile{screen{"tv"}, "hevc", 1} }
+      p := profile{codec: "h264"}
+      p.Device = "phone"
+      return p
+    }
+    func Play(isTV bool) {
+      p := profileFor(isTV)
+      copied := p
+      copied.codec = "av1"
+      record(p.Device, p.codec)
+    }
+    `)
+    == "phone/h264 tv/hevc"
+}
+
+test "a label may be a field of the recorder's argument" {
+  source = `
+    type tags struct{ device, codec string }
+    func count(t tags) {}
+    func Play() { count(tags{"tv", "hevc"}); count(tags{device: "web"}) }
+    `
+
+  expect combinations(source, "count plays t.device t.codec") == "tv/hevc web/"
+}
+
+test "behind a pointer, a private field has what the package writes to it, or nothing" {
+  expect combinations(`
+    type Session struct{ device, Title string }
+    func Open() *Session { return &Session{device: "tv"} }
+    func Cast(s *Session) { s.device = "cast" }
+    func Stall(s *Session) { record(s.device, s.Title) }
+    `)
+    == "/* cast/* tv/*"
+}
+
+test "outside text is unbounded, however it's written through a pointer" {
+  write = each(
+    `p := &a.kind; *p = raw`,
+    `p := &a; p.kind = raw`,
+    `p := &a; *p = box{raw}`,
+    `(*twin)(&a).kind = raw`,
+    `all := []*box{{raw}}; a = *all[0]`,
+    `all := map[int]twin{0: {raw}}; a = box(all[0])`,
+    `var all [1]string; some := all[:]; some[0] = raw; a.kind = all[0]`,
+    `s := ""; p := &s; *p = raw; a.kind = s`,
+  )
+
+  expect combinations("""
+    type box struct\{ kind string }
+    type twin struct\{ kind string }
+    func Play(raw string) \{ a := box\{"safe"}; {write}; record(a.kind, "") }
+    """)
+    == "*/"
+}

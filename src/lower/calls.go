@@ -64,7 +64,12 @@ func (l *lowering) isListed(function *types.Func) bool {
 func (b *builder) record(listed listing, call invocation) {
 	var labels []Operand
 	for _, path := range listed.inputs {
-		labels = append(labels, b.asText(call.arguments[path.argument], origin{"a label", call.at}).leaves[0])
+		from := origin{"a label of " + nameOf(listed.function), call.at}
+		argument := call.arguments[path.argument]
+		if !argument.isNil() {
+			argument = b.load(b.selectFields(placeOf(argument, from), path.fields))
+		}
+		labels = append(labels, b.asText(argument, from).leaves[0])
 	}
 	b.emit(Step{Action: Record, Index: listed.index, Inputs: labels})
 }

@@ -25,6 +25,8 @@ func (b *builder) commaOK(e ast.Expr, pair *types.Tuple) []value {
 		b.expression(e.X)
 	case *ast.TypeAssertExpr:
 		b.expression(e.X)
+	case *ast.IndexExpr:
+		b.indexed(e)
 	default:
 		b.refuse(e)
 	}
@@ -46,8 +48,12 @@ func (b *builder) expression(e ast.Expr) value {
 	switch e := e.(type) {
 	case *ast.ParenExpr:
 		return b.expression(e.X)
-	case *ast.Ident:
-		return b.load(b.place(e))
+	case *ast.Ident, *ast.SelectorExpr, *ast.StarExpr, *ast.IndexExpr:
+		if _, isFunction := b.info.Uses[calleeName(e)].(*types.Func); !isFunction {
+			return b.load(b.place(e))
+		}
+	case *ast.CompositeLit:
+		return b.compositeLiteral(e)
 	case *ast.CallExpr:
 		return b.call(e)[0]
 	case *ast.UnaryExpr:
@@ -62,6 +68,21 @@ func (b *builder) expression(e ast.Expr) value {
 	}
 	b.refuse(e)
 	return zeroOf(typ)
+}
+
+// calleeName returns the f of f, x.f or f[T], and nil for any other expression.
+func calleeName(e ast.Expr) *ast.Ident {
+	switch e := ast.Unparen(e).(type) {
+	case *ast.Ident:
+		return e
+	case *ast.SelectorExpr:
+		return e.Sel
+	case *ast.IndexExpr:
+		return calleeName(e.X)
+	case *ast.IndexListExpr:
+		return calleeName(e.X)
+	}
+	return nil
 }
 
 // describe names an expression whose value isn't followed.

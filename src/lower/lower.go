@@ -10,7 +10,7 @@ import (
 
 // lowering holds what all of a package's functions share.
 type lowering struct {
-	*Source
+	*usage
 	program      Program
 	problems     []string
 	listings     []listing
@@ -20,6 +20,8 @@ type lowering struct {
 	declared     []*types.Func                 // the same, in the source's order
 	functions    map[ast.Node]int
 	cells        map[*types.Var][]int
+	fieldCells   map[fieldCell]int
+	openFields   map[fieldKey]int // to an origin
 }
 
 // Lower returns the program for a package, or else what's wrong with the package or the list.
@@ -34,13 +36,15 @@ func Lower(files []File, recorders []Recorder, goroot string) (Program, []string
 	}
 
 	l := &lowering{
-		Source:       source,
+		usage:        newUsage(source),
 		listings:     listings,
 		texts:        map[string]int{},
 		origins:      map[string]int{},
 		declarations: map[*types.Func]*ast.FuncDecl{},
 		functions:    map[ast.Node]int{},
 		cells:        map[*types.Var][]int{},
+		fieldCells:   map[fieldCell]int{},
+		openFields:   map[fieldKey]int{},
 	}
 	l.text("")
 	entry := l.reserveFunction()
@@ -54,6 +58,7 @@ func Lower(files []File, recorders []Recorder, goroot string) (Program, []string
 	b := l.newBuilder("the package's start-up", l.files[0].Package)
 	b.entryPoints()
 	l.program.Functions[entry] = b.finish()
+	l.markOpenFields()
 	return l.program, l.problems
 }
 

@@ -51,14 +51,15 @@ func (b *builder) update(target ast.Expr, operator token.Token, operand ast.Expr
 }
 
 func (b *builder) unary(e *ast.UnaryExpr) value {
+	if e.Op == token.AND {
+		return b.addressOf(b.place(e.X))
+	}
 	x := b.expression(e.X)
 	switch e.Op {
 	case token.ADD:
 		return x
 	case token.SUB:
 		return b.operate(token.SUB, zeroOf(x.typ), x, describe(e))
-	case token.AND:
-		b.refuse(e)
 	}
 	return b.unknown(b.info.TypeOf(e), describe(e))
 }

@@ -11,6 +11,7 @@ type place struct {
 	storage storage
 	slots   []Operand
 	cells   []int
+	field   *field // if it is one
 	from    origin
 }
 
@@ -22,14 +23,34 @@ const (
 	inCells                 // Only this package can reach it, so it holds something that was stored.
 )
 
+// place evaluates whatever it takes to find the place. Any other value gets one that's only read.
 func (b *builder) place(e ast.Expr) place {
-	name, _ := ast.Unparen(e).(*ast.Ident)
-	variable, isVariable := b.info.ObjectOf(name).(*types.Var)
-	if !isVariable {
-		b.refuse(e)
-		return place{typ: b.info.TypeOf(e)}
+	switch e := ast.Unparen(e).(type) {
+	case *ast.Ident:
+		if variable, isVariable := b.info.ObjectOf(e).(*types.Var); isVariable {
+			return b.variable(variable)
+		}
+	case *ast.SelectorExpr:
+		if selection := b.info.Selections[e]; selection != nil && selection.Kind() == types.FieldVal {
+			selected := b.selectFields(b.place(e.X), selection.Index())
+			selected.from = describe(e)
+			return selected
+		}
+		if _, isVariable := b.info.Uses[e.Sel].(*types.Var); isVariable {
+			return place{typ: b.info.TypeOf(e), from: describe(e)} // It's another package's.
+		}
+	case *ast.StarExpr:
+		b.expression(e.X)
+		return place{typ: b.info.TypeOf(e), from: describe(e)}
+	case *ast.IndexExpr:
+		b.indexed(e)
+		return place{typ: b.info.TypeOf(e), from: describe(e)}
 	}
-	return b.variable(variable)
+	return placeOf(b.expression(e), describe(e))
+}
+
+func placeOf(v value, from origin) place {
+	return place{typ: v.typ, storage: inSlots, slots: v.leaves, from: from}
 }
 
 func (b *builder) variable(v *types.Var) place {
@@ -37,6 +58,8 @@ func (b *builder) variable(v *types.Var) place {
 	switch {
 	case isGlobal(v) && b.isPublic(v):
 		p.from.what += ", which other packages can set"
+	case b.isAddressed(v):
+		p.from.what += ", whose address is taken"
 	case isGlobal(v):
 		if b.cells[v] == nil {
 			b.cells[v] = b.newCells(origin{p.from.what + ", which keeps changing", v.Pos()}, kindsOf(p.typ)...)
@@ -72,11 +95,15 @@ func (b *builder) load(p place) value {
 		}
 		return loaded
 	}
+	if cell, isFollowed := b.cellOf(p.field); isFollowed {
+		return scalar(p.typ, b.loadCell(cell))
+	}
 	return b.unknown(p.typ, p.from)
 }
 
 func (b *builder) store(p place, v value) {
 	v = b.convert(v, p.typ, p.from)
+	b.publish(p.field, v)
 	if p.storage == inSlots {
 		b.assign(p.slots, v.leaves)
 	}

@@ -57,7 +57,7 @@ func scalarKind(typ types.Type) Kind {
 
 // pointee returns what a pointer points to, and any other type as it is.
 func pointee(typ types.Type) types.Type {
-	if pointer, isPointer := typ.Underlying().(*types.Pointer); isPointer {
+	if pointer := shapeOf[*types.Pointer](typ); pointer != nil {
 		return pointer.Elem()
 	}
 	return typ
@@ -125,16 +125,29 @@ func (b *builder) constant(typ types.Type, known constant.Value) value {
 	return scalar(typ, someObject)
 }
 
+// unknown returns any value that the type can have in this package.
 func (b *builder) unknown(typ types.Type, from origin) value {
-	result := value{typ: typ}
-	for _, kind := range kindsOf(typ) {
-		result.leaves = append(result.leaves, b.unknownLeaf(kind, from))
+	var parts []value
+	switch shape := typ.Underlying().(type) {
+	case *types.Struct:
+		for i := range shape.NumFields() {
+			parts = append(parts, b.load(b.selectField(place{typ: typ, from: from}, i)))
+		}
+	case *types.Tuple:
+		for variable := range shape.Variables() {
+			parts = append(parts, b.unknown(variable.Type(), from))
+		}
+	default:
+		return value{typ, b.produce(Step{Action: Unknown, Index: b.originIndex(from)}, scalarKind(typ))}
 	}
-	return result
+	return value{typ, leavesOf(parts)}
 }
 
-func (b *builder) unknownLeaf(kind Kind, from origin) Operand {
-	return b.produce(Step{Action: Unknown, Index: b.originIndex(from)}, kind)[0]
+func leavesOf(values []value) (leaves []Operand) {
+	for _, v := range values {
+		leaves = append(leaves, v.leaves...)
+	}
+	return leaves
 }
 
 // snapshot copies a value, so that assigning to its variable doesn't change it.

@@ -1,0 +1,99 @@
+package lower
+
+import (
+	"go/ast"
+	"go/token"
+	"go/types"
+	"slices"
+)
+
+// usage answers questions about how the package's variables are used.
+type usage struct {
+	*Source
+	parents   map[ast.Node]ast.Node
+	uses      map[*types.Var][]*ast.Ident // not counting the declaration
+	addressed map[*types.Var]bool
+}
+
+func newUsage(source *Source) *usage {
+	u := &usage{source, map[ast.Node]ast.Node{}, map[*types.Var][]*ast.Ident{}, map[*types.Var]bool{}}
+	for _, file := range source.files {
+		path := []ast.Node{nil}
+		ast.Inspect(file, func(node ast.Node) bool {
+			if node == nil {
+				path = path[:len(path)-1]
+				return true
+			}
+			u.parents[node] = path[len(path)-1]
+			path = append(path, node)
+			if name, isName := node.(*ast.Ident); isName {
+				if variable, isVariable := source.info.Uses[name].(*types.Var); isVariable {
+					u.uses[variable] = append(u.uses[variable], name)
+					u.addressed[variable] = u.addressed[variable] || u.accessOf(name) == addressed
+				}
+			}
+			return true
+		})
+	}
+	return u
+}
+
+type access int
+
+const (
+	read access = iota
+	written
+	addressed
+)
+
+// accessOf says what's done to the memory that an expression names, or to any part of it.
+func (u *usage) accessOf(e ast.Expr) access {
+	switch parent := u.parents[e].(type) {
+	case *ast.ParenExpr:
+		return u.accessOf(parent)
+	case *ast.SelectorExpr:
+		selection := u.info.Selections[parent]
+		switch {
+		case parent.X != e || selection == nil || selection.Indirect():
+			return read
+		case selection.Kind() == types.FieldVal:
+			return u.accessOf(parent)
+		case hasPointerReceiver(selection.Obj().(*types.Func)):
+			return addressed
+		}
+	case *ast.IndexExpr:
+		if parent.X == e && u.isArray(e) {
+			return u.accessOf(parent)
+		}
+	case *ast.SliceExpr:
+		if parent.X == e && u.isArray(e) {
+			return addressed
+		}
+	case *ast.UnaryExpr:
+		if parent.Op == token.AND {
+			return addressed
+		}
+	case *ast.AssignStmt:
+		if slices.Contains(parent.Lhs, e) {
+			return written
+		}
+	case *ast.RangeStmt:
+		if parent.X != e {
+			return written
+		}
+	case *ast.IncDecStmt:
+		return written
+	}
+	return read
+}
+
+func (u *usage) isArray(e ast.Expr) bool { return shapeOf[*types.Array](u.info.TypeOf(e)) != nil }
+
+func hasPointerReceiver(method *types.Func) bool {
+	receiver := method.Signature().Recv()
+	return receiver != nil && isPointer(receiver.Type())
+}
+
+func isPointer(typ types.Type) bool { return shapeOf[*types.Pointer](typ) != nil }
+
+func (u *usage) isAddressed(v *types.Var) bool { return u.addressed[v] }
