@@ -341,3 +341,101 @@ test "outside text is unbounded, however it's written through a pointer" {
     """)
     == "*/"
 }
+
+test "an enum's String method bounds its label, whatever number it's given" {
+  expect combinations(`
+    type Device int
+    const ( TV Device = iota; Phone )
+    func (d Device) String() string {
+      switch d { case TV: return "tv"; case Phone: return "phone" }
+      return "other"
+    }
+    func Play(d Device) { record(d.String(), "") }
+    `)
+    == "other/ phone/ tv/"
+}
+
+test "an error stays with the value that it's returned beside" {
+  expect combinations(`
+    type unknownDevice struct{}
+    func (unknownDevice) Error() string { return "" }
+    func parse(raw string) (string, error) {
+      if raw == "tv" { return raw, nil }
+      return raw, unknownDevice{}
+    }
+    func mustBeWeb(raw string) { if raw != "web" { panic(raw) } }
+    func Play(raw, other string) {
+      device, err := parse(raw)
+      if err != nil { return }
+      mustBeWeb(other)
+      record(device, other)
+    }
+    `)
+    == "tv/web"
+}
+
+test "a call through an interface reaches each method that may answer it" {
+  expect combinations(`
+    type player interface{ play(codec string) string }
+    type tv struct{}
+    type box[T any] struct{}
+    type other struct{}
+    func (tv) play(codec string) string { record("tv", codec); return "a" }
+    func (*box[T]) play(codec T) string { record("box", ""); return "b" }
+    func (other) play(codec int) string { record("other", ""); return "c" }
+    func Play(p player) { record(p.play("hevc"), "result") }
+    `)
+    == "a/result b/result box/ tv/hevc"
+}
+
+test "a recorder may be an interface's method, and variadic" {
+  source = `
+    type Sink interface{ Count(tags ...any) }
+    type narrower interface{ Count(tags ...any) }
+    func Play(s Sink, n narrower, tags []any) { s.Count("tv", 2); n.Count("web", true, 3) }
+    func Forward(s Sink, tags []any) { s.Count(tags...) }
+    `
+
+  list = "Sink.Count plays tags[0] tags[1]"
+  expect combinations(source.replace("Forward", "unused"), list) == "tv/2 web/true"
+  expect combinations(source, list).starts_with("*/*")
+}
+
+test "min and max bound a number" {
+  source = `func count(n int) {}; func Retry(tries int) { count(max(1, min(tries, 3))) }`
+  expect combinations(source, counter) == "1 2 3"
+}
+
+test "outside text is unbounded, whichever way it's passed" {
+  route = each(
+    `f := record; f(raw, "")`,
+    `f := kind.note; f(kind(raw))`,
+    `f := kind(raw).note; f()`,
+    `var k kind; k.set(raw); k.note()`,
+    `var w wrapper; w.set(raw); w.note()`,
+    `var h holder; h.k.set(raw); h.k.note()`,
+    `var n interface{ note() } = kind(raw); n.note()`,
+    `record(same(raw), "")`,
+    `record(box[string]{raw}.get(), "")`,
+    `b := &box[string]{"safe"}; b.put(raw); record(b.v, "")`,
+    `record(last("safe", raw), "")`,
+    `record(append([]string{}, raw)[0], "")`,
+    `record(string([]byte(raw)), "")`,
+    `record(any(raw).(string), "")`,
+  )
+
+  declarations = `
+    type kind string
+    func (k *kind) set(s string) { *k = kind(s) }
+    func (k kind) note() { record(string(k), "") }
+    type wrapper struct{ kind }
+    type holder struct{ k kind }
+    func same[T any](v T) T { return v }
+    type box[T any] struct{ v T }
+    func (b box[T]) get() T { return b.v }
+    func (b *box[T]) put(v T) { b.v = v }
+    func last(all ...string) string { return all[len(all)-1] }
+    `
+
+  expect combinations("{declarations}\nfunc Play(raw string) \{ {route} }").starts_with("*/")
+}

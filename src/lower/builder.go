@@ -12,6 +12,7 @@ type builder struct {
 	blocks    []*block // in the order that they were started
 	current   *block   // nil after a jump
 	exit      *block
+	isGeneric bool
 	signature *types.Signature
 	results   []Operand
 	variables map[*types.Var][]Operand

@@ -3,73 +3,207 @@ package lower
 import (
 	"fmt"
 	"go/ast"
-	"go/token"
 	"go/types"
-	"slices"
 )
 
 // invocation is a call whose arguments have been evaluated, but not yet converted to the types of
 // the parameters.
 type invocation struct {
 	signature *types.Signature // with any type arguments filled in
+	receiver  *value
 	arguments []value
-	at        token.Pos
+	isSpread  bool // The last argument is a whole slice, as in f(list...).
+	from      origin
 }
 
 func (b *builder) call(e *ast.CallExpr) []value {
 	if b.info.Types[e.Fun].IsType() {
 		return []value{b.convert(b.expression(e.Args[0]), b.info.TypeOf(e), describe(e))}
 	}
-	name, _ := ast.Unparen(e.Fun).(*ast.Ident)
-	callee, isFunction := b.info.Uses[name].(*types.Func)
-	if !isFunction || callee.Signature().Variadic() || b.declarations[callee] == nil {
-		b.refuse(e)
+	named := b.info.Uses[calleeName(e.Fun)]
+	if builtin, isBuiltin := named.(*types.Builtin); isBuiltin {
+		return b.builtin(builtin.Name(), e)
+	}
+
+	call := invocation{
+		signature: shapeOf[*types.Signature](b.info.TypeOf(e.Fun)),
+		isSpread:  e.Ellipsis.IsValid(),
+		from:      origin{"the result of " + describe(e.Fun).what, e.Pos()},
+	}
+	if callee, isFunction := named.(*types.Func); isFunction {
+		call.receiver = b.receiver(e.Fun)
+		if call.receiver != nil || callee.Signature().Recv() == nil {
+			call.arguments = b.expressions(e.Args)
+			return b.invoke(callee.Origin(), call)
+		}
+	}
+	b.expression(e.Fun)
+	call.arguments = b.expressions(e.Args)
+	return b.callOutside(call)
+}
+
+// receiver evaluates the x of x.f, as the method receives it. It returns nil if there's no such x.
+func (b *builder) receiver(e ast.Expr) *value {
+	selector, _ := ast.Unparen(e).(*ast.SelectorExpr)
+	selection := b.info.Selections[selector]
+	if selection == nil || selection.Kind() != types.MethodVal {
 		return nil
 	}
-	return b.invoke(callee, invocation{callee.Signature(), b.expressions(e.Args), e.Pos()})
+	path := selection.Index()
+	owner := b.selectFields(b.place(selector.X), path[:len(path)-1])
+
+	var received value
+	switch wantsPointer := hasPointerReceiver(selection.Obj().(*types.Func)); {
+	case wantsPointer && !isPointer(owner.typ):
+		received = b.addressOf(owner)
+	case !wantsPointer && isPointer(owner.typ):
+		received = b.unknown(pointee(owner.typ), describe(selector.X))
+	default:
+		received = b.load(owner)
+	}
+	return &received
 }
 
 func (b *builder) invoke(callee *types.Func, call invocation) []value {
 	for _, listed := range b.listings {
-		if listed.function == callee {
+		if listed.function == callee || isAbstract(callee) && isAbstract(listed.function) && b.mayAnswer(listed.function, callee, call) {
 			b.record(listed, call)
 		}
 	}
 
-	var inputs []Operand
-	for i, argument := range call.arguments {
-		parameter := call.signature.Params().At(i)
-		inputs = append(inputs, b.convert(argument, parameter.Type(), origin{"an argument", call.at}).leaves...)
+	if declaration := b.declarations[callee]; declaration != nil {
+		return b.callInside(b.functions[declaration], callee.Signature(), call)
 	}
-	step := Step{Action: Call, Index: b.functions[b.declarations[callee]], Inputs: inputs}
-	return split(call.signature.Results(), b.produce(step, kindsOf(call.signature.Results())...))
+	if isAbstract(callee) {
+		return b.dispatch(callee, call)
+	}
+	return b.callOutside(call)
 }
 
-// callWithAnything is for a function whose callers can't be seen.
-func (b *builder) callWithAnything(callee *types.Func, why string) {
+// callInside calls one of the package's own functions. A generic one is declared with other types
+// than it's called with, and values that cross between the two become unknown.
+func (b *builder) callInside(function int, declared *types.Signature, call invocation) []value {
+	var inputs []value
+	if call.receiver != nil {
+		inputs = append(inputs, b.convert(*call.receiver, declared.Recv().Type(), call.from))
+	}
+	for i, argument := range b.parameters(call) {
+		parameter := declared.Params().At(i)
+		inputs = append(inputs, b.convert(argument, parameter.Type(), origin{"generic parameter " + parameter.Name(), parameter.Pos()}))
+	}
+
+	step := Step{Action: Call, Index: function, Inputs: leavesOf(inputs)}
+	results := split(declared.Results(), b.produce(step, kindsOf(declared.Results())...))
+	for i := range results {
+		results[i] = b.convert(results[i], call.signature.Results().At(i).Type(), call.from)
+	}
+	return results
+}
+
+// callOutside calls code that can't be seen. It can only call back through a function value or an
+// exposed method, and those are entry points.
+func (b *builder) callOutside(call invocation) []value {
+	b.parameters(call)
+	return b.unknownResults(call.signature.Results(), call.from)
+}
+
+func (b *builder) unknownResults(results *types.Tuple, from origin) []value {
+	return split(results, b.unknown(results, from).leaves)
+}
+
+// parameters returns a value for each of the call's parameters.
+func (b *builder) parameters(call invocation) (values []value) {
+	for i := range call.signature.Params().Len() {
+		typ := call.signature.Params().At(i).Type()
+		if !call.signature.Variadic() || call.isSpread || i < call.signature.Params().Len()-1 {
+			values = append(values, b.convert(call.arguments[i], typ, call.from))
+			continue
+		}
+		_, itemType := itemTypes(typ)
+		for _, item := range call.arguments[i:] {
+			b.convert(item, itemType, call.from)
+		}
+		values = append(values, b.unknown(typ, call.from))
+	}
+	return values
+}
+
+func isAbstract(function *types.Func) bool {
+	receiver := function.Signature().Recv()
+	return receiver != nil && types.IsInterface(receiver.Type())
+}
+
+// dispatch calls an interface's method, which any method that looks like it may answer.
+func (b *builder) dispatch(method *types.Func, call invocation) []value {
+	results := b.newSlots(kindsOf(call.signature.Results())...)
+	var paths []func()
+	if method.Exported() {
+		paths = append(paths, func() { b.assign(results, leavesOf(b.callOutside(call))) })
+	}
+	for _, candidate := range b.methods[method.Id()] {
+		if b.mayAnswer(candidate, method, call) {
+			paths = append(paths, func() {
+				direct := call
+				direct.receiver = b.unknownReceiver(candidate, "which is called through an interface")
+				b.assign(results, leavesOf(b.invoke(candidate, direct)))
+			})
+		}
+	}
+	b.either(paths...)
+	return split(call.signature.Results(), results)
+}
+
+func (b *builder) mayAnswer(candidate, method *types.Func, call invocation) bool {
+	offered, wanted := candidate.Signature(), call.signature
+	if candidate.Id() != method.Id() {
+		return false
+	}
+	if !b.isGeneric && !isGeneric(offered) {
+		return types.Identical(offered, wanted)
+	}
+	return offered.Params().Len() == wanted.Params().Len() &&
+		offered.Results().Len() == wanted.Results().Len() && offered.Variadic() == wanted.Variadic()
+}
+
+func isGeneric(signature *types.Signature) bool {
+	if receiver := signature.Recv(); receiver != nil {
+		named, isNamed := types.Unalias(pointee(receiver.Type())).(*types.Named)
+		return isNamed && named.TypeParams().Len() > 0
+	}
+	return signature.TypeParams().Len() > 0
+}
+
+// functionValue lowers a function that's named and not called. Where it goes isn't followed.
+func (b *builder) functionValue(e ast.Expr, function *types.Func) value {
+	b.callWithAnything(function.Origin(), b.receiver(e), "which is used as a value")
+	return scalar(b.info.TypeOf(e), someObject)
+}
+
+// callWithAnything is for a function whose callers can't be seen. Its receiver may be known.
+func (b *builder) callWithAnything(callee *types.Func, receiver *value, why string) {
 	b.aside(func() {
-		call := invocation{signature: callee.Signature(), at: callee.Pos()}
-		for parameter := range call.signature.Params().Variables() {
-			what := fmt.Sprintf("parameter %s of %s, %s", parameter.Name(), nameOf(callee), why)
-			call.arguments = append(call.arguments, b.unknown(parameter.Type(), origin{what, parameter.Pos()}))
+		call := b.unknownCall(callee.Signature(), nameOf(callee)+", "+why, callee)
+		if call.receiver = receiver; receiver == nil {
+			call.receiver = b.unknownReceiver(callee, why)
 		}
 		b.invoke(callee, call)
 	})
 }
 
-func (l *lowering) isListed(function *types.Func) bool {
-	return slices.ContainsFunc(l.listings, func(listed listing) bool { return listed.function == function })
+func (b *builder) unknownCall(signature *types.Signature, whose string, at positioned) invocation {
+	call := invocation{signature: signature, isSpread: signature.Variadic(), from: origin{whose, at.Pos()}}
+	for parameter := range signature.Params().Variables() {
+		what := fmt.Sprintf("parameter %s of %s", parameter.Name(), whose)
+		call.arguments = append(call.arguments, b.unknown(parameter.Type(), origin{what, parameter.Pos()}))
+	}
+	return call
 }
 
-func (b *builder) record(listed listing, call invocation) {
-	var labels []Operand
-	for _, path := range listed.inputs {
-		from := origin{"a label of " + nameOf(listed.function), call.at}
-		argument := call.arguments[path.argument]
-		if !argument.isNil() {
-			argument = b.load(b.selectFields(placeOf(argument, from), path.fields))
-		}
-		labels = append(labels, b.asText(argument, from).leaves[0])
+func (b *builder) unknownReceiver(callee *types.Func, why string) *value {
+	receiver := callee.Signature().Recv()
+	if receiver == nil {
+		return nil
 	}
-	b.emit(Step{Action: Record, Index: listed.index, Inputs: labels})
+	received := b.unknown(receiver.Type(), origin{"the receiver of " + nameOf(callee) + ", " + why, callee.Pos()})
+	return &received
 }

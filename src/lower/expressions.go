@@ -49,9 +49,12 @@ func (b *builder) expression(e ast.Expr) value {
 	case *ast.ParenExpr:
 		return b.expression(e.X)
 	case *ast.Ident, *ast.SelectorExpr, *ast.StarExpr, *ast.IndexExpr:
-		if _, isFunction := b.info.Uses[calleeName(e)].(*types.Func); !isFunction {
-			return b.load(b.place(e))
+		if function, isFunction := b.info.Uses[calleeName(e)].(*types.Func); isFunction {
+			return b.functionValue(e, function)
 		}
+		return b.load(b.place(e))
+	case *ast.IndexListExpr:
+		return b.expression(e.X)
 	case *ast.CompositeLit:
 		return b.compositeLiteral(e)
 	case *ast.CallExpr:

@@ -18,6 +18,7 @@ type lowering struct {
 	origins      map[string]int
 	declarations map[*types.Func]*ast.FuncDecl // those with a body
 	declared     []*types.Func                 // the same, in the source's order
+	methods      map[string][]*types.Func      // those that aren't an interface's, by Id
 	functions    map[ast.Node]int
 	cells        map[*types.Var][]int
 	fieldCells   map[fieldCell]int
@@ -41,6 +42,7 @@ func Lower(files []File, recorders []Recorder, goroot string) (Program, []string
 		texts:        map[string]int{},
 		origins:      map[string]int{},
 		declarations: map[*types.Func]*ast.FuncDecl{},
+		methods:      map[string][]*types.Func{},
 		functions:    map[ast.Node]int{},
 		cells:        map[*types.Var][]int{},
 		fieldCells:   map[fieldCell]int{},
@@ -52,6 +54,7 @@ func Lower(files []File, recorders []Recorder, goroot string) (Program, []string
 	for _, function := range l.declared {
 		declaration := l.declarations[function]
 		b := l.newBuilder(nameOf(function), function.Pos())
+		b.isGeneric = isGeneric(function.Signature())
 		b.body(function.Signature(), declaration.Body)
 		l.program.Functions[l.functions[declaration]] = b.finish()
 	}
@@ -70,8 +73,19 @@ func (l *lowering) declareFunctions() {
 				l.declarations[function] = declaration
 				l.declared = append(l.declared, function)
 				l.functions[declaration] = l.reserveFunction()
+				l.addMethod(function)
 			}
 		}
+	}
+	for _, listed := range l.listings {
+		l.addMethod(listed.function) // It may have been promoted from another package.
+	}
+}
+
+func (l *lowering) addMethod(function *types.Func) {
+	known := l.methods[function.Id()]
+	if function.Signature().Recv() != nil && !isAbstract(function) && !slices.Contains(known, function) {
+		l.methods[function.Id()] = append(known, function)
 	}
 }
 
@@ -85,7 +99,7 @@ func (b *builder) entryPoints() {
 	b.initializeVariables()
 	for _, function := range b.declared {
 		if b.isEntryPoint(function) {
-			b.callWithAnything(function, "which other packages can call")
+			b.callWithAnything(function, nil, "which other packages can call")
 		}
 	}
 	b.stop()
@@ -124,6 +138,9 @@ func (l *lowering) isPublic(object types.Object) bool {
 }
 
 func (l *lowering) isEntryPoint(function *types.Func) bool {
+	if function.Signature().Recv() != nil {
+		return function.Exported() && !l.isListed(function)
+	}
 	if function.Name() == "init" || l.pkg.Name() == "main" && function.Name() == "main" {
 		return true
 	}
@@ -149,6 +166,8 @@ type origin struct {
 	what string
 	at   token.Pos
 }
+
+type positioned interface{ Pos() token.Pos }
 
 func (l *lowering) originIndex(from origin) int {
 	position := l.fset.Position(from.at)

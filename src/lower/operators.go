@@ -94,6 +94,8 @@ func (b *builder) length(v value, from origin) value {
 // asText writes a string, an integer or a bool as fmt's %v would if it had no methods.
 func (b *builder) asText(v value, from origin) value {
 	switch kind := scalarKind(v.typ); {
+	case v.isNil():
+		return scalar(stringType, b.text("<nil>"))
 	case kind == textKind:
 		return value{stringType, v.leaves}
 	case kind == boolKind:

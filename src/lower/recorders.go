@@ -3,6 +3,7 @@ package lower
 import (
 	"fmt"
 	"go/types"
+	"slices"
 	"strings"
 )
 
@@ -28,8 +29,10 @@ type listing struct {
 }
 
 type argumentPath struct {
-	argument int   // its position in the call, or receiverArgument
-	fields   []int // as in types.Selection.Index
+	argument   int        // its position in the call, or receiverArgument
+	typ        types.Type // of the parameter, or of its items if it's variadic
+	isVariadic bool
+	fields     []int // as in types.Selection.Index
 }
 
 const receiverArgument = -1
@@ -87,17 +90,18 @@ func (s *Source) findInput(signature *types.Signature, input Input) (argumentPat
 		return path, fmt.Errorf("it has no parameter %s", input.Parameter)
 	}
 
-	isVariadic := signature.Variadic() && path.argument == signature.Params().Len()-1
+	path.isVariadic = signature.Variadic() && path.argument == signature.Params().Len()-1
 	switch {
-	case isVariadic && input.Position == nil:
+	case path.isVariadic && input.Position == nil:
 		return path, fmt.Errorf("%s is variadic, so choose an argument, as in %[1]s[0]", input.Parameter)
-	case isVariadic:
+	case path.isVariadic:
 		path.argument += *input.Position
 		typ = typ.(*types.Slice).Elem()
 	case input.Position != nil:
 		return path, fmt.Errorf("%s isn't variadic", input.Parameter)
 	}
 
+	path.typ = typ
 	for _, name := range input.Fields {
 		object, index, _ := types.LookupFieldOrMethod(typ, true, s.pkg, name)
 		field, isField := object.(*types.Var)
@@ -110,4 +114,33 @@ func (s *Source) findInput(signature *types.Signature, input Input) (argumentPat
 		return path, fmt.Errorf("a label is a string, a number or a bool, but this is %v", typ)
 	}
 	return path, nil
+}
+
+func (l *lowering) isListed(function *types.Func) bool {
+	return slices.ContainsFunc(l.listings, func(listed listing) bool { return listed.function == function })
+}
+
+func (b *builder) record(listed listing, call invocation) {
+	var labels []Operand
+	for _, path := range listed.inputs {
+		from := origin{"an argument of " + nameOf(listed.function), call.from.at}
+		var argument value
+		switch {
+		case path.argument == receiverArgument:
+			argument = *call.receiver
+		case path.isVariadic && call.isSpread:
+			argument = b.unknown(path.typ, origin{"a slice that's passed to " + nameOf(listed.function), from.at})
+		case path.argument >= len(call.arguments):
+			argument = zeroOf(path.typ)
+		default:
+			argument = call.arguments[path.argument]
+		}
+
+		// Otherwise it's left as it is, so that a string passed as an any is still followed.
+		if len(path.fields) > 0 {
+			argument = b.load(b.selectFields(placeOf(b.convert(argument, path.typ, from), from), path.fields))
+		}
+		labels = append(labels, b.asText(argument, from).leaves[0])
+	}
+	b.emit(Step{Action: Record, Index: listed.index, Inputs: labels})
 }

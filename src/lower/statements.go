@@ -4,17 +4,25 @@ import (
 	"go/ast"
 	"go/token"
 	"go/types"
+	"slices"
 )
 
 func (b *builder) body(signature *types.Signature, body *ast.BlockStmt) {
 	b.signature = signature
-	arguments := split(signature.Params(), b.newSlots(kindsOf(signature.Params())...))
+	parameters := slices.Collect(signature.Params().Variables())
+	if signature.Recv() != nil {
+		parameters = slices.Insert(parameters, 0, signature.Recv())
+	}
+	var arguments []value
+	for _, parameter := range parameters {
+		arguments = append(arguments, value{parameter.Type(), b.newSlots(kindsOf(parameter.Type())...)})
+	}
 	b.function.ParameterCount = len(b.function.Slots)
 	b.results = b.newSlots(kindsOf(signature.Results())...)
 	b.function.ResultCount = len(b.results)
 
 	for i, argument := range arguments {
-		b.store(b.variable(signature.Params().At(i)), argument)
+		b.store(b.variable(parameters[i]), argument)
 	}
 	for result := range signature.Results().Variables() {
 		if result.Name() != "" {

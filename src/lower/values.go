@@ -171,7 +171,12 @@ func (b *builder) convert(v value, to types.Type, from origin) value {
 		return zeroOf(to)
 	case types.Identical(v.typ, to):
 		return v
-	case !types.IsInterface(to) && types.IdenticalIgnoreTags(types.Default(v.typ).Underlying(), to.Underlying()):
+	case isTypeParameter(v.typ) || isTypeParameter(to):
+	case types.IsInterface(to) && types.IsInterface(v.typ):
+		return value{to, v.leaves}
+	case types.IsInterface(to):
+		return scalar(to, someObject)
+	case types.IdenticalIgnoreTags(types.Default(v.typ).Underlying(), to.Underlying()):
 		return value{to, v.leaves}
 	case scalarKind(v.typ).Class == Number && scalarKind(to).Class == Number:
 		return b.compute(Convert, to, from, v.leaves[0])
