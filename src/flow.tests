@@ -439,3 +439,35 @@ test "outside text is unbounded, whichever way it's passed" {
 
   expect combinations("{declarations}\nfunc Play(raw string) \{ {route} }").starts_with("*/")
 }
+
+fn main_with(statements: Str) -> Text {
+  `
+    package main
+    import ("encoding/json"; "fmt"; "sync/atomic")
+    func record(a, b string) {}
+    type event struct{ Kind string }
+    type reporter interface{ Write(kind []byte) (int, error) }
+    func (e *event) Write(kind []byte) (int, error) { record(string(kind), "written"); return 0, nil }
+    var _, _, _ = json.Valid, fmt.Sprint, atomic.AddInt32
+    func main() { e := &event{"stall"}; STATEMENTS; record(e.Kind, "kind") }
+    `.replace("STATEMENTS", statements)
+}
+
+test "a type that the package keeps to itself has no callers or writers elsewhere" {
+  expect combinations(main_with("var r reporter = e; _ = r")) == "/kind stall/kind"
+}
+
+test "once a value reaches another package, its exported fields and methods are open" {
+  escape = each(
+    `json.Unmarshal(nil, e)`,
+    `json.Unmarshal(nil, struct{ *event }{e})`,
+    `json.Unmarshal(nil, map[string][]*event{"": {e}})`,
+    `var r reporter = e; fmt.Fprint(r)`,
+    `var r reporter = e; fmt.Println(r.(error))`,
+    `var p atomic.Pointer[event]; p.Store(e)`,
+    `c := make(chan any, 1); c <- e`,
+    `_ = append([]any{}, e)`,
+  )
+
+  expect combinations(main_with(escape)) == "*/kind */written"
+}

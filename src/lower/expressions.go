@@ -25,6 +25,7 @@ func (b *builder) commaOK(e ast.Expr, pair *types.Tuple) []value {
 		b.expression(e.X)
 	case *ast.TypeAssertExpr:
 		b.expression(e.X)
+		b.assertType(e.X, e.Type)
 	case *ast.IndexExpr:
 		b.indexed(e)
 	default:
@@ -65,6 +66,7 @@ func (b *builder) expression(e ast.Expr) value {
 		return b.operate(e.Op, b.expression(e.X), b.expression(e.Y), describe(e))
 	case *ast.TypeAssertExpr:
 		b.expression(e.X)
+		b.assertType(e.X, e.Type)
 		return b.unknown(typ, describe(e))
 	case *ast.SliceExpr:
 		return b.slice(e)

@@ -76,9 +76,6 @@ func (l *lowering) cellOf(f *field) (int, bool) {
 		cell := l.newCells(origin{"field " + f.Name() + ", which keeps changing", f.Pos()}, key.kind)[0]
 		l.program.Cells[cell].Starts = StartsZero // Anyone can make a zero struct.
 		l.fieldCells[key] = cell
-		if f.Exported() {
-			l.openField(f, "which other packages can set")
-		}
 		if l.imports("unsafe") {
 			l.openField(f, "which package unsafe can change")
 		}

@@ -54,7 +54,7 @@ func load(files []File, goroot string) (*Source, []string) {
 	}
 
 	config := types.Config{
-		Importer: newLibrary(goroot),
+		Importer: newLibrary(goroot, source.fset),
 		Sizes:    sizes,
 		Error:    func(err error) { problems = append(problems, err.Error()) },
 	}
@@ -97,7 +97,7 @@ type library struct {
 	packages map[string]*types.Package
 }
 
-func newLibrary(goroot string) *library {
+func newLibrary(goroot string, fset *token.FileSet) *library {
 	context := build.Default
 	context.GOROOT = goroot
 	context.CgoEnabled = false
@@ -105,7 +105,7 @@ func newLibrary(goroot string) *library {
 		context.GOROOT = systemGoroot()
 	}
 	packages := map[string]*types.Package{"unsafe": types.Unsafe}
-	return &library{context, token.NewFileSet(), packages}
+	return &library{context, fset, packages}
 }
 
 // systemGoroot looks where Go's own installer and the Linux distributions put it.

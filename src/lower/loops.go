@@ -99,6 +99,9 @@ func (b *builder) typeSwitch(s *ast.TypeSwitchStmt, label string) {
 	for _, node := range s.Body.List {
 		clause := node.(*ast.CaseClause)
 		hasDefault = hasDefault || clause.List == nil
+		for _, asserted := range clause.List {
+			b.assertType(subject, asserted)
+		}
 		paths = append(paths, func() {
 			if variable, ok := b.info.Implicits[clause].(*types.Var); ok {
 				b.store(b.variable(variable), b.unknown(variable.Type(), describe(subject)))

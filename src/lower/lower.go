@@ -11,6 +11,7 @@ import (
 // lowering holds what all of a package's functions share.
 type lowering struct {
 	*usage
+	exposure
 	program      Program
 	problems     []string
 	listings     []listing
@@ -38,6 +39,7 @@ func Lower(files []File, recorders []Recorder, goroot string) (Program, []string
 
 	l := &lowering{
 		usage:        newUsage(source),
+		exposure:     exposure{map[types.Type]bool{}, map[types.Type][]types.Type{}},
 		listings:     listings,
 		texts:        map[string]int{},
 		origins:      map[string]int{},
@@ -51,6 +53,7 @@ func Lower(files []File, recorders []Recorder, goroot string) (Program, []string
 	l.text("")
 	entry := l.reserveFunction()
 	l.declareFunctions()
+	l.exposeDeclarations()
 	for _, function := range l.declared {
 		declaration := l.declarations[function]
 		b := l.newBuilder(nameOf(function), function.Pos())
@@ -68,13 +71,19 @@ func Lower(files []File, recorders []Recorder, goroot string) (Program, []string
 func (l *lowering) declareFunctions() {
 	for _, file := range l.files {
 		for _, node := range file.Decls {
-			if declaration, ok := node.(*ast.FuncDecl); ok && declaration.Body != nil {
-				function := l.info.Defs[declaration.Name].(*types.Func)
-				l.declarations[function] = declaration
-				l.declared = append(l.declared, function)
-				l.functions[declaration] = l.reserveFunction()
-				l.addMethod(function)
+			declaration, isFunction := node.(*ast.FuncDecl)
+			if !isFunction {
+				continue
 			}
+			function := l.info.Defs[declaration.Name].(*types.Func)
+			l.addMethod(function)
+			if declaration.Body == nil {
+				l.expose(function.Type()) // It's written in assembly.
+				continue
+			}
+			l.declarations[function] = declaration
+			l.declared = append(l.declared, function)
+			l.functions[declaration] = l.reserveFunction()
 		}
 	}
 	for _, listed := range l.listings {
@@ -138,13 +147,11 @@ func (l *lowering) isPublic(object types.Object) bool {
 }
 
 func (l *lowering) isEntryPoint(function *types.Func) bool {
-	if function.Signature().Recv() != nil {
-		return function.Exported() && !l.isListed(function)
-	}
-	if function.Name() == "init" || l.pkg.Name() == "main" && function.Name() == "main" {
+	isRunAtStart := function.Name() == "init" || l.pkg.Name() == "main" && function.Name() == "main"
+	if isRunAtStart && function.Signature().Recv() == nil {
 		return true
 	}
-	return l.isPublic(function) && !l.isListed(function)
+	return l.isReachable(function) && !l.isListed(function)
 }
 
 // nameOf returns a name such as "record" or "Sink.Count".

@@ -172,10 +172,16 @@ func (b *builder) convert(v value, to types.Type, from origin) value {
 	case types.Identical(v.typ, to):
 		return v
 	case isTypeParameter(v.typ) || isTypeParameter(to):
-	case types.IsInterface(to) && types.IsInterface(v.typ):
-		return value{to, v.leaves}
+		b.expose(v.typ)
 	case types.IsInterface(to):
+		b.putInInterface(v.typ, to)
+		if types.IsInterface(v.typ) {
+			return value{to, v.leaves}
+		}
 		return scalar(to, someObject)
+	case isPointer(to) && types.IsInterface(pointee(to)):
+		b.expose(v.typ) // One variable now has two interface types.
+		b.expose(to)
 	case types.IdenticalIgnoreTags(types.Default(v.typ).Underlying(), to.Underlying()):
 		return value{to, v.leaves}
 	case scalarKind(v.typ).Class == Number && scalarKind(to).Class == Number:

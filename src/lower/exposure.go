@@ -1,0 +1,119 @@
+package lower
+
+import (
+	"go/ast"
+	"go/types"
+)
+
+// A type is exposed if other packages can get hold of its values. They can then set its exported
+// fields and call its exported methods, as encoding/json and net/http do even to package main.
+
+type exposure struct {
+	exposed  map[types.Type]bool
+	storedIn map[types.Type][]types.Type // what each of the package's own interfaces may hold
+}
+
+// exposeDeclarations covers the package's API, and whatever it uses of another's. It covers type
+// arguments too, since what generic code does with them isn't followed.
+func (l *lowering) exposeDeclarations() {
+	for _, name := range l.pkg.Scope().Names() {
+		if object := l.pkg.Scope().Lookup(name); l.isPublic(object) {
+			l.expose(object.Type())
+		}
+	}
+	for _, file := range l.files {
+		for node := range ast.Preorder(file) {
+			name, _ := node.(*ast.Ident)
+			if object := l.info.Uses[name]; object != nil && object.Pkg() != l.pkg {
+				l.expose(object.Type())
+			}
+			for argument := range l.info.Instances[name].TypeArgs.Types() {
+				l.expose(argument)
+			}
+		}
+	}
+}
+
+func (l *lowering) expose(typ types.Type) {
+	typ = types.Unalias(typ)
+	if l.exposed[typ] {
+		return
+	}
+	l.exposed[typ] = true
+
+	switch typ := typ.(type) {
+	case *types.Named:
+		l.expose(typ.Origin())
+		l.expose(typ.Origin().Underlying())
+		for method := range typ.Origin().Methods() {
+			if method.Exported() {
+				l.expose(method.Type())
+			}
+		}
+		for _, stored := range l.storedIn[typ] {
+			l.expose(stored)
+		}
+	case *types.Struct:
+		for i := range typ.NumFields() {
+			f := fieldOf(typ, i)
+			if f.Exported() {
+				l.openField(f, "which other packages can set")
+			}
+			if f.Exported() || f.Embedded() {
+				l.expose(f.Type())
+			}
+		}
+	case *types.Interface:
+		for method := range typ.Methods() {
+			l.expose(method.Type())
+		}
+	case *types.Signature:
+		l.expose(typ.Params())
+		l.expose(typ.Results())
+	case *types.Tuple:
+		for variable := range typ.Variables() {
+			l.expose(variable.Type())
+		}
+	case *types.Map:
+		l.expose(typ.Key())
+		l.expose(typ.Elem())
+	case interface{ Elem() types.Type }:
+		l.expose(typ.Elem())
+	}
+}
+
+// putInInterface exposes a type, unless the interface is one that the package keeps to itself.
+func (l *lowering) putInInterface(typ, holder types.Type) {
+	holder = types.Unalias(holder)
+	if l.isOwnType(holder) && !l.exposed[holder] {
+		l.storedIn[holder] = append(l.storedIn[holder], typ)
+	} else {
+		l.expose(typ)
+	}
+}
+
+// assertType notes that a value may move to another interface, or may have been made elsewhere.
+func (l *lowering) assertType(subject, asserted ast.Expr) {
+	typ := l.info.TypeOf(asserted)
+	if types.IsInterface(typ) {
+		l.expose(l.info.TypeOf(subject))
+	}
+	if types.IsInterface(typ) || !l.isOwnType(pointee(typ)) {
+		l.expose(typ)
+	}
+}
+
+func (l *lowering) isOwnType(typ types.Type) bool {
+	named, isNamed := types.Unalias(typ).(*types.Named)
+	return isNamed && named.Obj().Pkg() == l.pkg && named.TypeParams().Len() == 0
+}
+
+// isReachable says whether other packages can call a function by its name.
+func (l *lowering) isReachable(function *types.Func) bool {
+	receiver := function.Signature().Recv()
+	if receiver == nil {
+		return l.isPublic(function)
+	}
+	owner, isNamed := types.Unalias(pointee(receiver.Type())).(*types.Named)
+	return function.Exported() && (!isNamed || l.exposed[owner.Origin()])
+}
