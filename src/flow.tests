@@ -471,3 +471,63 @@ test "once a value reaches another package, its exported fields and methods are 
 
   expect combinations(main_with(escape)) == "*/kind */written"
 }
+
+test "a closure keeps the variables that it captures together" {
+  expect combinations(`
+    func Play(raw string, later func(func())) {
+      device, codec := raw, "hevc"
+      if raw != "tv" { device, codec = "other", "h264" }
+      note := func(prefix string) { record(prefix+device, codec) }
+      note("")
+      go func() { note("go-") }()
+      later(func() { record("later-"+device, codec) })
+    }
+    `)
+    == "go-other/h264 go-tv/hevc later-other/h264 later-tv/hevc other/h264 tv/hevc"
+}
+
+test "a deferred closure sees later changes, and a deferred call's arguments don't" {
+  expect combinations(`
+    func Play(work func()) {
+      outcome := "failed"
+      defer func() { record(outcome, "closure") }()
+      defer record(outcome, "argument")
+      work()
+      outcome = "ok"
+    }
+    `)
+    == "failed/argument failed/closure ok/closure"
+}
+
+test "a function that recovers may return early" {
+  expect combinations(`
+    func named(work func()) (stage string) {
+      defer func() { recover() }()
+      stage = "started"
+      work()
+      return "done"
+    }
+    func unnamed() string { defer quiet(); panic("no") }
+    func quiet() { recover() }
+    func Play(work func()) { record(named(work), unnamed()) }
+    `)
+    == "/ done/ started/"
+}
+
+test "outside text is unbounded, whenever a closure reads or writes it" {
+  route = each(
+    `f := func() { record(a, "") }; a = raw; f()`,
+    `func() { a = raw }(); record(a, "")`,
+    `set := func() { a = raw }; a = "safe"; set(); record(a, "")`,
+    `var f func(); a, f = raw, func() { record(a, "") }; f()`,
+    `for i := 0; i < 2; i++ { if i == 1 { a = raw; break }; defer func() { record(a, "") }() }`,
+    `again: if raw == a + "x" { a = raw + raw + <-c; return }; defer func() { record(a, "") }(); goto again`,
+    `record(func() (s string) { defer func() { s = raw }(); return a }(), "")`,
+    `func() (s string) { defer func() { record(s, a[:0]) }(); return raw }()`,
+    `f := func(s string) { record(s, a[:0]) }; g := f; g(raw)`,
+    `var f func(string); f = func(s string) { record(s, a[:0]); f(raw) }; f("safe")`,
+  )
+
+  source = "func Play(raw string, c chan string) \{ a := \"safe\"; {route} }"
+  expect combinations(source).starts_with("*/")
+}

@@ -1,13 +1,14 @@
 package lower
 
 import (
-	"go/token"
+	"go/ast"
 	"go/types"
 )
 
 // builder lowers one function.
 type builder struct {
 	*lowering
+	syntax    ast.Node
 	function  Function
 	blocks    []*block // in the order that they were started
 	current   *block   // nil after a jump
@@ -26,10 +27,11 @@ type block struct {
 	next  []*block
 }
 
-func (l *lowering) newBuilder(name string, at token.Pos) *builder {
+func (l *lowering) newBuilder(name string, syntax ast.Node) *builder {
 	b := &builder{
 		lowering:  l,
-		function:  Function{Name: name, Origin: l.originIndex(origin{"a value that keeps changing in " + name, at})},
+		syntax:    syntax,
+		function:  Function{Name: name, Origin: l.originIndex(origin{"a value that keeps changing in " + name, syntax.Pos()})},
 		labels:    map[string]*block{},
 		exit:      &block{},
 		variables: map[*types.Var][]Operand{},

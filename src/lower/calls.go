@@ -12,7 +12,8 @@ type invocation struct {
 	signature *types.Signature // with any type arguments filled in
 	receiver  *value
 	arguments []value
-	isSpread  bool // The last argument is a whole slice, as in f(list...).
+	captured  []value // for a function literal
+	isSpread  bool    // The last argument is a whole slice, as in f(list...).
 	from      origin
 }
 
@@ -36,6 +37,10 @@ func (b *builder) call(e *ast.CallExpr) []value {
 			call.arguments = b.expressions(e.Args)
 			return b.invoke(callee.Origin(), call)
 		}
+	}
+	if literal := b.calledLiteral(e); literal != nil {
+		call.arguments = b.expressions(e.Args)
+		return b.callLiteral(literal, call)
 	}
 	b.expression(e.Fun)
 	call.arguments = b.expressions(e.Args)
@@ -92,7 +97,7 @@ func (b *builder) callInside(function int, declared *types.Signature, call invoc
 		inputs = append(inputs, b.convert(argument, parameter.Type(), origin{"generic parameter " + parameter.Name(), parameter.Pos()}))
 	}
 
-	step := Step{Action: Call, Index: function, Inputs: leavesOf(inputs)}
+	step := Step{Action: Call, Index: function, Inputs: leavesOf(append(inputs, call.captured...))}
 	results := split(declared.Results(), b.produce(step, kindsOf(declared.Results())...))
 	for i := range results {
 		results[i] = b.convert(results[i], call.signature.Results().At(i).Type(), call.from)

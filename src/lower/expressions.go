@@ -56,6 +56,8 @@ func (b *builder) expression(e ast.Expr) value {
 		return b.load(b.place(e))
 	case *ast.IndexListExpr:
 		return b.expression(e.X)
+	case *ast.FuncLit:
+		return b.functionLiteral(e)
 	case *ast.CompositeLit:
 		return b.compositeLiteral(e)
 	case *ast.CallExpr:

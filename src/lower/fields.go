@@ -52,7 +52,8 @@ func (b *builder) selectField(p place, index int) place {
 	end := start + len(kindsOf(selected.typ))
 	if p.storage == inSlots {
 		selected.slots = p.slots[start:end]
-	} else {
+	}
+	if p.cells != nil {
 		selected.cells = p.cells[start:end]
 	}
 	return selected

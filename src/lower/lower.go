@@ -21,6 +21,7 @@ type lowering struct {
 	declared     []*types.Func                 // the same, in the source's order
 	methods      map[string][]*types.Func      // those that aren't an interface's, by Id
 	functions    map[ast.Node]int
+	shared       map[*types.Var]bool
 	cells        map[*types.Var][]int
 	fieldCells   map[fieldCell]int
 	openFields   map[fieldKey]int // to an origin
@@ -46,6 +47,7 @@ func Lower(files []File, recorders []Recorder, goroot string) (Program, []string
 		declarations: map[*types.Func]*ast.FuncDecl{},
 		methods:      map[string][]*types.Func{},
 		functions:    map[ast.Node]int{},
+		shared:       map[*types.Var]bool{},
 		cells:        map[*types.Var][]int{},
 		fieldCells:   map[fieldCell]int{},
 		openFields:   map[fieldKey]int{},
@@ -56,12 +58,12 @@ func Lower(files []File, recorders []Recorder, goroot string) (Program, []string
 	l.exposeDeclarations()
 	for _, function := range l.declared {
 		declaration := l.declarations[function]
-		b := l.newBuilder(nameOf(function), function.Pos())
+		b := l.newBuilder(nameOf(function), declaration)
 		b.isGeneric = isGeneric(function.Signature())
-		b.body(function.Signature(), declaration.Body)
+		b.body(function.Signature(), nil, declaration.Body)
 		l.program.Functions[l.functions[declaration]] = b.finish()
 	}
-	b := l.newBuilder("the package's start-up", l.files[0].Package)
+	b := l.newBuilder("the package's start-up", l.files[0].Name)
 	b.entryPoints()
 	l.program.Functions[entry] = b.finish()
 	l.markOpenFields()
@@ -142,7 +144,7 @@ func (l *lowering) imports(path string) bool {
 }
 
 // isPublic says whether other packages can name an object that's declared at the top level.
-func (l *lowering) isPublic(object types.Object) bool {
+func (s *Source) isPublic(object types.Object) bool {
 	return object.Exported() && object.Pkg().Name() != "main"
 }
 

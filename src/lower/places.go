@@ -10,7 +10,7 @@ type place struct {
 	typ     types.Type
 	storage storage
 	slots   []Operand
-	cells   []int
+	cells   []int  // With slots too, these are a copy for closures to read.
 	field   *field // if it is one
 	from    origin
 }
@@ -19,7 +19,7 @@ type storage int
 
 const (
 	inMemory storage = iota // Anything may have written to it.
-	inSlots                 // Only this function can reach it, so it's followed exactly.
+	inSlots                 // Only this function can change it, so it's followed exactly.
 	inCells                 // Only this package can reach it, so it holds something that was stored.
 )
 
@@ -61,17 +61,29 @@ func (b *builder) variable(v *types.Var) place {
 	case b.isAddressed(v):
 		p.from.what += ", whose address is taken"
 	case isGlobal(v):
-		if b.cells[v] == nil {
-			b.cells[v] = b.newCells(origin{p.from.what + ", which keeps changing", v.Pos()}, kindsOf(p.typ)...)
-		}
-		p.storage, p.cells = inCells, b.cells[v]
+		p.storage, p.cells = inCells, b.cellsFor(v)
+	case !b.isShared(v):
+		p.storage, p.slots = inSlots, b.slotsFor(v)
+	case b.isOnlyWriter(v):
+		p.storage, p.slots, p.cells = inSlots, b.slotsFor(v), b.cellsFor(v)
 	default:
-		if b.variables[v] == nil {
-			b.variables[v] = b.newSlots(kindsOf(p.typ)...)
-		}
-		p.storage, p.slots = inSlots, b.variables[v]
+		p.storage, p.cells = inCells, b.cellsFor(v)
 	}
 	return p
+}
+
+func (b *builder) slotsFor(v *types.Var) []Operand {
+	if b.variables[v] == nil {
+		b.variables[v] = b.newSlots(kindsOf(v.Type())...)
+	}
+	return b.variables[v]
+}
+
+func (l *lowering) cellsFor(v *types.Var) []int {
+	if l.cells[v] == nil {
+		l.cells[v] = l.newCells(origin{"variable " + v.Name() + ", which keeps changing", v.Pos()}, kindsOf(v.Type())...)
+	}
+	return l.cells[v]
 }
 
 func isGlobal(v *types.Var) bool { return v.Pkg() != nil && v.Parent() == v.Pkg().Scope() }

@@ -7,9 +7,10 @@ import (
 	"slices"
 )
 
-func (b *builder) body(signature *types.Signature, body *ast.BlockStmt) {
+func (b *builder) body(signature *types.Signature, captured []*types.Var, body *ast.BlockStmt) {
 	b.signature = signature
-	parameters := slices.Collect(signature.Params().Variables())
+	b.shareResults(signature.Results(), body)
+	parameters := append(slices.Collect(signature.Params().Variables()), captured...)
 	if signature.Recv() != nil {
 		parameters = slices.Insert(parameters, 0, signature.Recv())
 	}
@@ -74,6 +75,10 @@ func (b *builder) statement(s ast.Stmt) {
 		b.labeled(s)
 	case *ast.BranchStmt:
 		b.branchStatement(s)
+	case *ast.GoStmt:
+		b.aside(func() { b.call(s.Call) })
+	case *ast.DeferStmt:
+		b.deferStatement(s)
 	case *ast.SendStmt:
 		channel := b.expression(s.Chan)
 		b.convert(b.expression(s.Value), shapeOf[*types.Chan](channel.typ).Elem(), describe(s.Value))
@@ -125,16 +130,20 @@ func (b *builder) storeAll(places []*place, values []value) {
 	}
 }
 
+// With no values, the results are named, or there are none.
 func (b *builder) returnValues(values []value) {
-	var leaves []Operand
-	for i := range b.signature.Results().Len() {
-		result := b.signature.Results().At(i)
-		if len(values) == 0 {
-			leaves = append(leaves, b.load(b.variable(result)).leaves...)
-		} else {
-			leaves = append(leaves, b.convert(values[i], result.Type(), origin{"a result", result.Pos()}).leaves...)
-		}
+	var results []*place
+	for result := range b.signature.Results().Variables() {
+		found := b.variable(result)
+		results = append(results, &found)
 	}
-	b.assign(b.results, leaves)
+	if len(values) > 0 {
+		b.storeAll(results, values)
+	}
+	var returned []value
+	for _, result := range results {
+		returned = append(returned, b.load(*result))
+	}
+	b.assign(b.results, leavesOf(returned))
 	b.jump(b.exit)
 }

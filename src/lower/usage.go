@@ -13,10 +13,18 @@ type usage struct {
 	parents   map[ast.Node]ast.Node
 	uses      map[*types.Var][]*ast.Ident // not counting the declaration
 	addressed map[*types.Var]bool
+	literals  map[*types.Var]*ast.FuncLit // what each is declared with
+	gotos     []token.Pos
 }
 
 func newUsage(source *Source) *usage {
-	u := &usage{source, map[ast.Node]ast.Node{}, map[*types.Var][]*ast.Ident{}, map[*types.Var]bool{}}
+	u := &usage{
+		Source:    source,
+		parents:   map[ast.Node]ast.Node{},
+		uses:      map[*types.Var][]*ast.Ident{},
+		addressed: map[*types.Var]bool{},
+		literals:  map[*types.Var]*ast.FuncLit{},
+	}
 	for _, file := range source.files {
 		path := []ast.Node{nil}
 		ast.Inspect(file, func(node ast.Node) bool {
@@ -26,16 +34,29 @@ func newUsage(source *Source) *usage {
 			}
 			u.parents[node] = path[len(path)-1]
 			path = append(path, node)
-			if name, isName := node.(*ast.Ident); isName {
-				if variable, isVariable := source.info.Uses[name].(*types.Var); isVariable {
-					u.uses[variable] = append(u.uses[variable], name)
-					u.addressed[variable] = u.addressed[variable] || u.accessOf(name) == addressed
-				}
-			}
+			u.note(node)
 			return true
 		})
 	}
 	return u
+}
+
+func (u *usage) note(node ast.Node) {
+	switch node := node.(type) {
+	case *ast.Ident:
+		if variable, isVariable := u.info.Uses[node].(*types.Var); isVariable {
+			u.uses[variable] = append(u.uses[variable], node)
+			u.addressed[variable] = u.addressed[variable] || u.accessOf(node) == addressed
+		}
+	case *ast.FuncLit:
+		if variable := u.variableSetTo(node); variable != nil {
+			u.literals[variable] = node
+		}
+	case *ast.BranchStmt:
+		if node.Tok == token.GOTO {
+			u.gotos = append(u.gotos, node.Pos())
+		}
+	}
 }
 
 type access int
