@@ -38,7 +38,7 @@ pub fn Cells.load(edit self, key: Key, cell: Cell) -> Values {
 pub fn Cells.store(edit self, key: Key, cell: Cell, values: Values) {
   edit contents = @contents.get_or_insert_by(key, () => first_contents(cell))
   if contents.values.has_all(values) { return }
-  contents.values = contents.values.union(values)
+  contents.values = Values.union_of([contents.values, values])
   if contents.was_read { @is_stale = true }
 }
 

@@ -20,10 +20,11 @@ func Lower(files []File, recorders []Recorder, goroot *[]byte) (Program, error) 
 		return Program{}, Rejected{Problems: each(problems, validText)}
 	}
 	return Program{
-		Functions: each(program.Functions, toFunction),
-		Cells:     each(program.Cells, toCell),
-		Texts:     each(program.Texts, func(text string) []byte { return []byte(text) }),
-		Origins:   each(program.Origins, validText),
+		Functions:       each(program.Functions, toFunction),
+		Cells:           each(program.Cells, toCell),
+		Texts:           each(program.Texts, func(text string) []byte { return []byte(text) }),
+		Origins:         each(program.Origins, validText),
+		PublicRecorders: program.PublicRecorders,
 	}, nil
 }
 

@@ -78,6 +78,7 @@ pub data Program {
   cells: List<Cell>,
   texts: List<List<u8>>,
   origins: List<Text>,
+  public_recorders: List<Text>,  // those that other packages can call
 }
 
 // No text or object is ever given this id, so only unknown values include it.

@@ -35,7 +35,7 @@ pub fn plan(whole: Program) -> List<Plan> {
 
   facts.functions[0].is_called = true
   loop {
-    before = facts
+    before = copy facts
     var plans = List<Plan>()
     for index, function in whole.functions {
       facts.learn_from_steps(index, function)

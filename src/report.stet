@@ -12,16 +12,22 @@ import ./texts { Texts }
 const values_shown = 4
 
 pub fn write(whole: Program, listed: [Recorder], findings: Findings) -> Text {
-  var sections = metrics.collect(listed, findings)
-    .map(metric => { section(metric, findings.texts, whole.origins) })
+  var notes = ""
+  if not whole.public_recorders.is_empty() {
+    names = whole.public_recorders.join(", ")
+    notes.add("note: other packages can call {names}, and those calls aren't counted\n")
+  }
 
   if not findings.blurred.is_empty() {
     names = findings.blurred.map(index => copy whole.functions[index].name).sorted().join(", ")
-    sections.push(
-      "note: too many combinations to keep apart in {names}, so a ceiling may be high\n"
-    )
+    notes.add("note: too many combinations to keep apart in {names}, so a ceiling may be high\n")
   }
 
+  var sections = metrics.collect(listed, findings)
+    .map(metric => { section(metric, findings.texts, whole.origins) })
+
+  if sections.is_empty() { sections.push("no metric is recorded\n") }
+  if not notes.is_empty() { sections.push(notes) }
   sections.join("\n")
 }
 

@@ -114,6 +114,12 @@ func (b *builder) entryPoints() {
 		}
 	}
 	b.stop()
+	for _, listed := range b.listings {
+		name := nameOf(listed.function)
+		if b.isReachable(listed.function) && !slices.Contains(b.program.PublicRecorders, name) {
+			b.program.PublicRecorders = append(b.program.PublicRecorders, name)
+		}
+	}
 }
 
 func (b *builder) initializeVariables() {

@@ -5,10 +5,11 @@ import "math/big"
 // These types mirror those in program.stet, which says what they mean.
 
 type Program struct {
-	Functions []Function
-	Cells     []Cell
-	Texts     []string
-	Origins   []string
+	Functions       []Function
+	Cells           []Cell
+	Texts           []string
+	Origins         []string
+	PublicRecorders []string
 }
 
 type Function struct {

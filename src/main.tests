@@ -1,0 +1,50 @@
+// These tests run the real main on a simulated machine.
+import server/scenarios { CommandResult, run_command }
+
+fn with_tool(scene: fn()) {
+  files: [(Str, [u8]); 8] = [
+    ("good/play.go", `package p; func Play() { Count("tv") }`),
+    ("good/count.go", `package p; func Count(device string) {}`),
+    ("good/notes.txt", "not Go"),
+    ("good/old.go/broken.go", "in another folder"),
+    ("bad/play.go", "package p\nvar a, b = c, d"),
+    ("list", "Count plays device"),
+    ("bad-list", "# plays\nCount"),
+    ("empty-list", "# nothing yet"),
+  ]
+
+  scenarios.run(main, autostart: false, files: files, scene)
+}
+
+test "a folder's Go files are counted" with scenarios {
+  with_tool(() => {
+    expect run_command("good list") == CommandResult {
+      stdout: `
+        plays: at most 1 series
+          device  1 value: "tv"
+          drop device, though no one label saves anything
+
+        note: other packages can call Count, and those calls aren't counted
+
+        `,
+    }
+  })
+}
+
+test "what can't be read or understood gives an error and no number" with scenarios {
+  (arguments, exit_code, message) = each(
+    ("missing list", 2, "missing: no such file or folder"),
+    ("good missing", 2, "missing: no such file or folder"),
+    ("good empty-list", 1, "no recorders are listed"),
+    (
+      "good bad-list",
+      1,
+      "line 2 of the recorders: expected a function, a metric and then its labels",
+    ),
+    ("bad list", 1, "play.go:2:12: undefined: c\nseriescount: play.go:2:15: undefined: d"),
+  )
+
+  with_tool(() => {
+    expect run_command(arguments) == CommandResult { exit_code, stderr: "seriescount: {message}\n" }
+  })
+}
