@@ -531,3 +531,56 @@ test "outside text is unbounded, whenever a closure reads or writes it" {
   source = "func Play(raw string, c chan string) \{ a := \"safe\"; {route} }"
   expect combinations(source).starts_with("*/")
 }
+
+const imports = `
+  import ("errors"; "fmt"; "log"; "os"; "strconv"; "strings")
+  var _, _, _, _, _, _ = errors.New, fmt.Sprint, log.Fatal, os.Exit, strconv.Itoa, strings.ToLower
+  `
+
+test "the standard library's usual ways to build and check a label are followed" {
+  expect combinations(
+    imports + `
+
+      var errUnknown = errors.New("unknown device")
+      func parse(raw string) (string, error) {
+        device := strings.ToLower(strings.TrimSpace(raw))
+        if device == "" { return raw, errUnknown }
+        if device != "tv" && device != "tv-box" { return raw, fmt.Errorf("bad: %s", raw) }
+        return device, nil
+      }
+      func Play(raw string, status int) {
+        device, err := parse(raw)
+        if err != nil { log.Fatal(err) }
+        if status < 400 || status > 599 { os.Exit(1) }
+        isBox := strings.HasSuffix(device, "-box")
+        record(strings.ToUpper(device), fmt.Sprintf("%dxx,%v,100%%", status/100, isBox))
+        record(strconv.Itoa(len(device)), fmt.Sprint(nil))
+      }
+      `
+  )
+    == "2/<nil> 6/<nil> TV-BOX/4xx,true,100% TV-BOX/5xx,true,100% TV/4xx,false,100% "
+      + "TV/5xx,false,100%"
+}
+
+test "text from the standard library is unbounded, unless it's made of bounded parts" {
+  label = each(
+    `os.Getenv("REGION")`,
+    `os.Args[1]`,
+    `strings.ToLower(raw)`,
+    `strconv.Itoa(len(raw))`,
+    `errors.New(raw).Error()`,
+    `fmt.Sprintf("id-%s", raw)`,
+    `fmt.Sprintf(raw)`,
+    `fmt.Sprintf("extra", raw)`,
+    `fmt.Sprintf("%[2]s", "a", raw)`,
+    `fmt.Sprint(loud("a"))`,
+  )
+
+  expect combinations("""
+    {imports}
+    type loud string
+    func (loud) String() string \{ return os.Args[0] }
+    func Play(raw string) \{ record({label}, "") }
+    """)
+    == "*/"
+}

@@ -82,7 +82,7 @@ func (b *builder) invoke(callee *types.Func, call invocation) []value {
 	if isAbstract(callee) {
 		return b.dispatch(callee, call)
 	}
-	return b.callOutside(call)
+	return b.callLibrary(callee, call)
 }
 
 // callInside calls one of the package's own functions. A generic one is declared with other types

@@ -131,7 +131,8 @@ func (b *builder) record(listed listing, call invocation) {
 		case path.isVariadic && call.isSpread:
 			argument = b.unknown(path.typ, origin{"a slice that's passed to " + nameOf(listed.function), from.at})
 		case path.argument >= len(call.arguments):
-			argument = zeroOf(path.typ)
+			labels = append(labels, b.text(""))
+			continue
 		default:
 			argument = call.arguments[path.argument]
 		}
@@ -139,6 +140,9 @@ func (b *builder) record(listed listing, call invocation) {
 		// Otherwise it's left as it is, so that a string passed as an any is still followed.
 		if len(path.fields) > 0 {
 			argument = b.load(b.selectFields(placeOf(b.convert(argument, path.typ, from), from), path.fields))
+		}
+		if types.IsInterface(path.typ) {
+			argument = b.formatted(argument, from)
 		}
 		labels = append(labels, b.asText(argument, from).leaves[0])
 	}
