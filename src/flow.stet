@@ -5,6 +5,7 @@ import ./loops
 import ./operations
 import ./program { Program, Slot, Step }
 import ./pruning { Plan, PlannedStep }
+import ./tables
 import ./texts { Texts }
 import ./values { Values }
 import ./worlds { World }
@@ -230,6 +231,7 @@ fn Analysis.outcomes(
       @cells.store(:declared(cell), @whole.cells[cell], inputs.values(0))
       [extended]
     }
+    :look_up => tables.look_up(inputs, step.outputs.size - 1, @whole, edit @cells)
     :record(recorder) => {
       @findings.recorded.get_or_insert(recorder, []).push(inputs)
       [extended]

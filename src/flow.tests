@@ -584,3 +584,91 @@ test "text from the standard library is unbounded, unless it's made of bounded p
     """)
     == "*/"
 }
+
+test "a map that's never changed restricts its keys, and keeps them with their items" {
+  expect combinations(`
+    type profile struct{ codecs []string }
+    var profiles = map[string]profile{"tv": {[]string{"hevc", "av1"}}, "phone": {[]string{"h264"}}}
+    var isKnown = map[string]bool{"web": true, "old": false}
+    var names = map[int]string{1: "one"}
+    func Play(device string, n int) {
+      if p, ok := profiles[device]; ok {
+        for _, codec := range p.codecs { record(device, codec) }
+      }
+      if isKnown[device] { record(device, names[n]) }
+    }
+    `)
+    == "phone/h264 tv/av1 tv/hevc web/ web/one"
+}
+
+test "an array or a slice gives only its items, whatever the index" {
+  expect combinations(`
+    var devices = [...]string{1: "tv", "web"}
+    func Play(i int) {
+      codecs := []string{"none", "hevc", "vp" + "9", "unused"}
+      record(devices[i], codecs[i])
+    }
+    `)
+    == "/none tv/hevc web/vp9"
+}
+
+test "a list of allowed values may be passed to a helper" {
+  expect combinations(`
+    import "slices"
+    var regions = []string{"eu", "us"}
+    func oneOf(raw string, allowed ...string) string {
+      for _, each := range allowed { if raw == each { return raw } }
+      return "other"
+    }
+    func Play(device, region string) {
+      if slices.Contains(regions, region) { record(oneOf(device, "tv"), region) }
+      record("any", oneOf(region, regions...))
+    }
+    `)
+    == "any/eu any/other any/us other/eu other/us tv/eu tv/us"
+}
+
+test "a call that follows an index may be made even if the index is out of range" {
+  source = `
+    var names = []string{"a"}
+    func note(raw string, i int) string { if i != 0 { record(raw, "") }; return "" }
+    func Play(raw string, i int) { _ = names[i] + note(raw, i) }
+    `
+
+  expect combinations(source) == "*/"
+}
+
+test "a table that outside text can get into is unbounded" {
+  change = each(
+    `list[0] = raw`,
+    `list = append(list, raw)`,
+    `copy(list, []string{raw})`,
+    `alias := list; alias[0] = raw`,
+    `part := list[:1]; part[0] = raw`,
+    `p := &list[0]; *p = raw`,
+    `set(list, raw)`,
+    `setAll(raw, list)`,
+    `func() []string { return list }()[0] = raw`,
+    `func() (l []string) { l = list; return }()[0] = raw`,
+    `held := []any{list}; held[0].([]string)[0] = raw`,
+    `held := []*holder{{list}}; held[0].list[0] = raw`,
+    `held := holder{list}; held.set(raw)`,
+    `for _, inner := range [][]string{list} { inner[0] = raw }`,
+    `inner, _ := map[int][]string{0: list}[0]; inner[0] = raw`,
+    `var held any = list; held.([]string)[0] = raw`,
+    `list = []string{raw}`,
+    `for _, list[0] = range []string{raw} {}`,
+  )
+
+  declarations = `
+    var list = []string{"safe"}
+    type holder struct{ list []string }
+    func (h holder) set(s string) { h.list[0] = s }
+    func set(l []string, s string) { l[0] = s }
+    func setAll(s string, all ...[]string) { all[0][0] = s }
+    func Play() { record(list[0], "") }
+    `
+
+  expect combinations(declarations) == "safe/"
+  expect combinations("{declarations}\nfunc Change(raw string) \{ {change} }") == "*/"
+}

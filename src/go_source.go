@@ -22,6 +22,7 @@ func Lower(files []File, recorders []Recorder, goroot *[]byte) (Program, error) 
 	return Program{
 		Functions:       each(program.Functions, toFunction),
 		Cells:           each(program.Cells, toCell),
+		Tables:          each(program.Tables, toTable),
 		Texts:           each(program.Texts, func(text string) []byte { return []byte(text) }),
 		Origins:         each(program.Origins, validText),
 		PublicRecorders: program.PublicRecorders,
@@ -57,6 +58,17 @@ func toCell(cell lower.Cell) Cell {
 	return Cell{Kind: toKind(cell.Kind), Starts: Start(cell.Starts), Origin: cell.Origin}
 }
 
+func toTable(table lower.Table) Table { return Table{Rows: each(table.Rows, toRow)} }
+
+func toRow(row lower.Row) Row { return Row{Key: toI128(row.Key), Items: each(row.Items, toItem)} }
+
+func toItem(item lower.Item) Item {
+	if item.Constant == nil {
+		return ItemCell{item.Cell}
+	}
+	return ItemConstant{toI128(item.Constant)}
+}
+
 func toKind(kind lower.Kind) Kind {
 	switch kind.Class {
 	case lower.Text:
@@ -90,6 +102,8 @@ func toAction(step lower.Step) Action {
 		return ActionLoad{step.Index}
 	case lower.Store:
 		return ActionStore{step.Index}
+	case lower.LookUp:
+		return ActionLookUp{}
 	case lower.Call:
 		return ActionCall{step.Index}
 	case lower.Record:

@@ -38,6 +38,7 @@ pub type Action =
   | assume(Comparison)  // The path goes on only if this holds of the two inputs.
   | load(Size)          // The output is any value of the cell at this position.
   | store(Size)
+  | look_up       // See tables.stet.
   | call(Size)    // Calls the function at this position.
   | record(Size)  // The inputs are texts for the recorder at this position in the list.
 
@@ -71,11 +72,21 @@ pub fn Function.cell_for(self, slot: Slot) -> Cell {
   Cell { kind: @slots[slot], starts: :empty, origin: @origin }
 }
 
+// A map, a slice or an array that's never changed. A row has an item for each part of a struct.
+pub data Table { rows: List<Row> }
+pub data Row { key: i128, items: List<Item> }
+pub type Item = constant(i128) | cell(Size)
+
+// The references that aren't nil: one for every object that isn't followed, and then the tables.
+pub const some_object = 1
+pub const first_table = 2
+
 // The first function does all that the package's own start-up and its callers could do. A text is
 // a position in `texts`, and the first of those is empty, so 0 is the zero value of every kind.
 pub data Program {
   functions: List<Function>,
   cells: List<Cell>,
+  tables: List<Table>,
   texts: List<List<u8>>,
   origins: List<Text>,
   public_recorders: List<Text>,  // those that other packages can call

@@ -33,6 +33,15 @@ pub fn plan(whole: Program) -> List<Plan> {
     functions: whole.functions.map(function => Traits { may_stop: stops(function) }),
   }
 
+  // Which table a lookup will read isn't known yet.
+  for row in whole.tables.flat_map(table => table.rows) {
+    facts.read_cells.extend(row.items.filter_map(item => if item is :cell(cell) {
+      cell
+    } else {
+      none
+    }))
+  }
+
   facts.functions[0].is_called = true
   loop {
     before = copy facts
@@ -73,7 +82,7 @@ fn Facts.has_effect(self, step: Step) -> Bool {
     :record(_) => true
     :call(callee) => @functions[callee].has_effect
     :store(cell) => @read_cells.has(cell)
-    :assign | :unknown(_) | :compute(_, _) | :assume(_) | :load(_) => false
+    :assign | :unknown(_) | :compute(_, _) | :assume(_) | :load(_) | :look_up => false
   }
 }
 

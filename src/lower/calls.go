@@ -92,7 +92,7 @@ func (b *builder) callInside(function int, declared *types.Signature, call invoc
 	if call.receiver != nil {
 		inputs = append(inputs, b.convert(*call.receiver, declared.Recv().Type(), call.from))
 	}
-	for i, argument := range b.parameters(call) {
+	for i, argument := range b.parameters(call, declared) {
 		parameter := declared.Params().At(i)
 		inputs = append(inputs, b.convert(argument, parameter.Type(), origin{"generic parameter " + parameter.Name(), parameter.Pos()}))
 	}
@@ -108,7 +108,7 @@ func (b *builder) callInside(function int, declared *types.Signature, call invoc
 // callOutside calls code that can't be seen. It can only call back through a function value or an
 // exposed method, and those are entry points.
 func (b *builder) callOutside(call invocation) []value {
-	b.parameters(call)
+	b.parameters(call, nil)
 	return b.unknownResults(call.signature.Results(), call.from)
 }
 
@@ -116,8 +116,9 @@ func (b *builder) unknownResults(results *types.Tuple, from origin) []value {
 	return split(results, b.unknown(results, from).leaves)
 }
 
-// parameters returns a value for each of the call's parameters.
-func (b *builder) parameters(call invocation) (values []value) {
+// parameters returns a value for each of the call's parameters. `declared` is nil if the callee
+// can't be seen.
+func (b *builder) parameters(call invocation, declared *types.Signature) (values []value) {
 	for i := range call.signature.Params().Len() {
 		typ := call.signature.Params().At(i).Type()
 		if !call.signature.Variadic() || call.isSpread || i < call.signature.Params().Len()-1 {
@@ -125,10 +126,18 @@ func (b *builder) parameters(call invocation) (values []value) {
 			continue
 		}
 		_, itemType := itemTypes(typ)
-		for _, item := range call.arguments[i:] {
-			b.convert(item, itemType, call.from)
+		var entries []entry
+		for key, item := range call.arguments[i:] {
+			entries = append(entries, entry{number(key), b.convert(item, itemType, call.from)})
 		}
-		values = append(values, b.unknown(typ, call.from))
+		switch {
+		case len(entries) == 0:
+			values = append(values, zeroOf(typ))
+		case declared != nil && b.readers().variableOnlyRead(declared.Params().At(i)):
+			values = append(values, b.newTable(typ, entries, call.from))
+		default:
+			values = append(values, scalar(typ, someObject))
+		}
 	}
 	return values
 }

@@ -144,7 +144,7 @@ func (l *lowering) isShared(v *types.Var) bool {
 
 // isOnlyWriter says whether a shared variable is this function's own, and closures just read it.
 func (b *builder) isOnlyWriter(v *types.Var) bool {
-	if !contains(b.syntax, v.Pos()) || slices.Contains(slices.Collect(b.signature.Results().Variables()), v) {
+	if !contains(b.syntax, v.Pos()) || b.isResult[v] {
 		return false
 	}
 	return !slices.ContainsFunc(b.uses[v], func(use *ast.Ident) bool {

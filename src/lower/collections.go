@@ -22,14 +22,29 @@ func (b *builder) compositeLiteral(e *ast.CompositeLit) value {
 
 func (b *builder) collectionLiteral(e *ast.CompositeLit, typ types.Type) value {
 	keyType, itemType := itemTypes(typ)
+	isMap := shapeOf[*types.Map](typ) != nil
+	isTable := mayBeTable(b.info.TypeOf(e)) && b.readers().onlyRead(e)
+	var entries []entry
+	key := number(-1)
 	for _, element := range e.Elts {
-		if keyed, isKeyed := element.(*ast.KeyValueExpr); isKeyed {
-			b.convert(b.expression(keyed.Key), keyType, describe(keyed.Key))
-			element = keyed.Value
+		if keyed, isKeyed := element.(*ast.KeyValueExpr); !isKeyed {
+			key = number(int(key.Constant.Int64()) + 1)
+		} else if element = keyed.Value; !isMap {
+			key = b.constant(intType, b.info.Types[keyed.Key].Value).leaves[0]
+		} else if given := b.convert(b.expression(keyed.Key), keyType, describe(keyed.Key)); isTable {
+			key = given.leaves[0]
+			isTable = b.info.Types[keyed.Key].Value != nil
 		}
-		b.convert(b.expression(element), itemType, describe(element))
+		entries = append(entries, entry{key, b.convert(b.expression(element), itemType, describe(element))})
 	}
-	return scalar(typ, someObject)
+
+	if isTable && !isMap {
+		entries, isTable = withGapsFilled(typ, entries)
+	}
+	if !isTable {
+		return scalar(typ, someObject)
+	}
+	return b.newTable(typ, entries, describe(e))
 }
 
 // itemTypes takes anything that can be indexed.

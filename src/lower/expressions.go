@@ -27,7 +27,9 @@ func (b *builder) commaOK(e ast.Expr, pair *types.Tuple) []value {
 		b.expression(e.X)
 		b.assertType(e.X, e.Type)
 	case *ast.IndexExpr:
-		b.indexed(e)
+		whole, key := b.indexed(e)
+		item, isFound := b.lookUp(whole, key, describe(e))
+		return []value{item, scalar(pair.At(1).Type(), isFound)}
 	default:
 		b.refuse(e)
 	}

@@ -120,9 +120,10 @@ func (b *builder) structLiteral(e *ast.CompositeLit, shape *types.Struct) value 
 	for i := range parts {
 		parts[i] = zeroOf(shape.Field(i).Type())
 	}
-	for i, element := range e.Elts {
+	for position, element := range e.Elts {
+		i := fieldIndex(shape, e, position)
 		if keyed, isKeyed := element.(*ast.KeyValueExpr); isKeyed {
-			i, element = fieldIndex(shape, keyed.Key.(*ast.Ident).Name), keyed.Value
+			element = keyed.Value
 		}
 		parts[i] = b.convert(b.expression(element), parts[i].typ, describe(element))
 		b.publish(fieldOf(shape, i), parts[i])
@@ -130,9 +131,14 @@ func (b *builder) structLiteral(e *ast.CompositeLit, shape *types.Struct) value 
 	return value{shape, leavesOf(parts)}
 }
 
-func fieldIndex(shape *types.Struct, name string) int {
+// fieldIndex says which field is set by the element at this position in a literal.
+func fieldIndex(shape *types.Struct, literal *ast.CompositeLit, position int) int {
+	keyed, isKeyed := literal.Elts[position].(*ast.KeyValueExpr)
+	if !isKeyed {
+		return position
+	}
 	index := 0
-	for shape.Field(index).Name() != name {
+	for shape.Field(index).Name() != keyed.Key.(*ast.Ident).Name {
 		index++
 	}
 	return index

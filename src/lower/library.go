@@ -34,6 +34,10 @@ func (b *builder) callLibrary(callee *types.Func, call invocation) []value {
 		if text, isFollowed := b.sprintf(call); isFollowed {
 			return []value{text}
 		}
+	case "slices.Contains":
+		if _, item := itemTypes(arguments[0].typ); scalarKind(item).Class != Reference && !arguments[0].isNil() {
+			return []value{b.containsItem(arguments[0], arguments[1].leaves[0], call.from)}
+		}
 	case "errors.New", "fmt.Errorf":
 		return []value{scalar(unknown[0].typ, someObject)}
 	case "os.Exit", "log.Fatal", "log.Fatalf", "log.Fatalln", "log.Panic", "log.Panicf", "log.Panicln":

@@ -38,6 +38,10 @@ func (b *builder) rangeStatement(s *ast.RangeStmt, label string) {
 // anyItem returns a key and a value for a range's two places.
 func (b *builder) anyItem(whole value, places []*place, from origin) []value {
 	item := make([]value, 2)
+	if mayBeTable(whole.typ) {
+		item[0], item[1] = b.anyEntry(whole, from)
+		return item
+	}
 	for i, target := range places {
 		item[i] = zeroOf(intType)
 		if target != nil {

@@ -43,6 +43,9 @@ func (b *builder) place(e ast.Expr) place {
 		b.expression(e.X)
 		return place{typ: b.info.TypeOf(e), from: describe(e)}
 	case *ast.IndexExpr:
+		if b.accessOf(e) == read {
+			return placeOf(b.index(e), describe(e))
+		}
 		b.indexed(e)
 		return place{typ: b.info.TypeOf(e), from: describe(e)}
 	}

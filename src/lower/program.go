@@ -7,6 +7,7 @@ import "math/big"
 type Program struct {
 	Functions       []Function
 	Cells           []Cell
+	Tables          []Table
 	Texts           []string
 	Origins         []string
 	PublicRecorders []string
@@ -35,6 +36,19 @@ const (
 	StartsUnknown Start = "unknown"
 )
 
+type Table struct{ Rows []Row }
+
+type Row struct {
+	Key   *big.Int
+	Items []Item
+}
+
+// Item is a cell, unless it has a Constant.
+type Item struct {
+	Cell     int
+	Constant *big.Int
+}
+
 type Block struct {
 	Steps []Step
 	Next  []int
@@ -57,6 +71,7 @@ const (
 	Assume
 	Load
 	Store
+	LookUp
 	Call
 	Record
 )

@@ -14,6 +14,7 @@ type usage struct {
 	uses      map[*types.Var][]*ast.Ident // not counting the declaration
 	addressed map[*types.Var]bool
 	literals  map[*types.Var]*ast.FuncLit // what each is declared with
+	isResult  map[*types.Var]bool
 	gotos     []token.Pos
 }
 
@@ -23,6 +24,7 @@ func newUsage(source *Source) *usage {
 		parents:   map[ast.Node]ast.Node{},
 		uses:      map[*types.Var][]*ast.Ident{},
 		addressed: map[*types.Var]bool{},
+		isResult:  map[*types.Var]bool{},
 		literals:  map[*types.Var]*ast.FuncLit{},
 	}
 	for _, file := range source.files {
@@ -51,6 +53,14 @@ func (u *usage) note(node ast.Node) {
 	case *ast.FuncLit:
 		if variable := u.variableSetTo(node); variable != nil {
 			u.literals[variable] = node
+		}
+	case *ast.FuncType:
+		if node.Results != nil {
+			for _, group := range node.Results.List {
+				for _, name := range group.Names {
+					u.isResult[u.info.Defs[name].(*types.Var)] = true
+				}
+			}
 		}
 	case *ast.BranchStmt:
 		if node.Tok == token.GOTO {
