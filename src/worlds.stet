@@ -108,39 +108,71 @@ pub fn hull(worlds: [World], column: Size) -> Values {
 
 // Returns the same picks in fewer worlds, by joining those that differ in just one column.
 pub fn merge(take worlds: List<World>) -> List<World> {
-  while worlds.size > 1 {
-    before = worlds.size
-    if worlds[0].width() == 0 { worlds.truncate(1) }
+  if worlds.size <= 1 { return worlds }
+  if worlds[0].width() == 0 { return [worlds[0]] }
+
+  var grid = Grid {}
+  for world in worlds {
+    row = world.entries.map(entry => grid.number(entry))
+    grid.rows.push(row)
+  }
+
+  loop {
+    before = grid.rows.size
     for column in 0..worlds[0].width() {
-      if column == 0 or varies(worlds, column) { worlds = merge_on(worlds, column) }
+      if column == 0 or grid.varies(column) { grid.merge_on(column) }
     }
 
-    if worlds.size == before { break }
+    if grid.rows.size == before { break }
   }
 
-  worlds
+  if grid.rows.size == worlds.size { return worlds }
+  grid.rows.map(row => World { entries: row.map(number => copy grid.entries[number]) })
 }
 
-fn varies(worlds: [World], column: Size) -> Bool {
-  worlds.any(world => world.entries[column] != worlds[0].entries[column])
+// Worlds with a number for each different entry. Most of the program's time goes on merging, and
+// rows of numbers are several times quicker to compare than sets are.
+type Grid {
+  rows: List<List<Int>> = [],
+  entries: List<Entry> = [],
+  numbers: Map<Entry, Int> = Map(),
 }
 
-fn merge_on(take worlds: List<World>, column: Size) -> List<World> {
-  var alike = Map<World, List<Values>>()
-  for taken in take worlds {
-    var world = taken, found = List<Values>()
-    if edit world.entries[column] is :holds(values) {
-      found.push(replace(edit values, Values.empty()))
+fn Grid.number(edit self, entry: Entry) -> Int {
+  if @numbers.get(entry) is some(number) { return number }
+  @numbers[entry] = @entries.size
+  @entries.push(entry)
+  @entries.size - 1
+}
+
+fn Grid.varies(self, column: Size) -> Bool { @rows.any(row => row[column] != @rows[0][column]) }
+
+fn Grid.merge_on(edit self, column: Size) {
+  var places = Map<List<Int>, Size>(), merged = List<List<Int>>(), others = Map<Size, List<Int>>()
+  var key = List<Int>()
+  for row in replace(edit @rows, []) {
+    key.clear()
+    key.extend(row)
+    if @entries[row[column]] is :holds(_) { key[column] = -1 }
+    if places.get(key) is some(place) {
+      others.get_or_insert(place, []).push(row[column])
+    } else {
+      places[key] = merged.size
+      merged.push(row)
     }
-
-    alike.get_or_insert(world, []).append(found)
   }
 
-  alike.map((rest, sets) => {
-    var world = rest
-    if not sets.is_empty() { world.entries[column] = :holds(Values.union_of(sets)) }
-    world
-  })
+  for place, numbers in others {
+    sets = (numbers + [merged[place][column]]).filter_map(number => {
+      if @entries[number] is :holds(values) { copy values } else { none }
+    })
+
+    if not sets.is_empty() {
+      merged[place][column] = @number(:holds(Values.union_of(sets)))
+    }
+  }
+
+  @rows = merged
 }
 
 // Gives the column these values in every world, forgetting what they occurred with.
