@@ -5,6 +5,7 @@ import ./loops
 import ./operations
 import ./program { Program, Slot, Step }
 import ./pruning { Plan, PlannedStep }
+import ./simplify
 import ./tables
 import ./texts { Texts }
 import ./values { Values }
@@ -13,9 +14,12 @@ import ./worlds { World }
 // Past these limits, less is remembered about which values occur together. That can raise a
 // ceiling, but never lower it.
 pub data Limits {
-  worlds: Size = 1024,    // at one point in a function
-  contexts: Size = 4096,  // different calls of one function
+  worlds: Size = 1024,     // at one point in a function
+  contexts: Size = 4096,   // different calls of one function
+  work: Int? = 5_000_000,  // columns of worlds that are made, before the analysis starts again
 }
+
+data TooMuchWork {}
 
 // A deeper call is pooled, so that the stack here can't overflow.
 const max_call_depth = 500
@@ -25,6 +29,7 @@ pub data Findings {
   recorded: Map<Size, List<World>> = Map(),
   texts: Texts,
   blurred: Set<Size> = Set(),  // the functions that met a limit
+  is_simplified: Bool = false,
 }
 
 // A function's arguments, and the positions of those that its caller goes on using. A helper such
@@ -37,6 +42,7 @@ type Analysis {
   limits: Limits,
   findings: Findings,
   cells: Cells,
+  work: Int,
   summaries: Map<Context, List<World>> = Map(),
   context_counts: Map<Size, Int> = Map(),
   stack: List<Size> = [],
@@ -50,12 +56,28 @@ data State { function: Size, slots: List<Slot>, kept_count: Size, worlds: List<W
 // The worlds that are waiting at a block, and whether any came from the end of a loop.
 data Arrivals { worlds: List<World> = [], is_turn: Bool = false }
 
-// Runs the program in rounds, until one has read each cell's final values. Only that round counts.
+// Work is counted and not timed, so that a package gets the same answer on every machine.
 pub fn analyze(whole: Program, limits: Limits = Limits {}) -> Findings {
+  if attempt(whole, limits) is some(findings) { return findings }
+  simpler = simplify.without_arithmetic(whole)
+  more = Limits { ..limits, work: limits.work.map(work => 4 * work) }
+  findings = attempt(simpler, more)
+    else attempt(simpler, Limits { worlds: 16, contexts: 16, work: none })
+    else panic("the last attempt has no limit on its work")
+
+  Findings { ..findings, is_simplified: true }
+}
+
+fn attempt(whole: Program, limits: Limits) -> Findings? {
+  run_rounds(whole, limits) catch TooMuchWork(_) { none }
+}
+
+// Runs the program in rounds, until one has read each cell's final values. Only that round counts.
+fn run_rounds(whole: Program, limits: Limits) -> Findings {
   plans = pruning.plan(whole)
-  var cells = Cells(), texts = Texts.of(whole.texts)
+  var cells = Cells(), texts = Texts.of(whole.texts), work = 0
   loop {
-    var analysis = Analysis { whole, plans, limits, cells, findings: Findings { texts } }
+    var analysis = Analysis { whole, plans, limits, cells, work, findings: Findings { texts } }
     _ = analysis.enter(Context { function: 0, arguments: World.of([]), kept: [] })
 
     // One pooled function may pool another.
@@ -67,6 +89,7 @@ pub fn analyze(whole: Program, limits: Limits = Limits {}) -> Findings {
 
     if not analysis.cells.end_round() { return analysis.findings }
     cells = analysis.cells
+    work = analysis.work
     texts = analysis.findings.texts
   }
 }
@@ -123,7 +146,13 @@ fn Analysis.run(edit self, context: Context) -> List<World> {
   @tidy(context.function, waiting[at].worlds, @limits.worlds)
 }
 
+fn Analysis.spend(edit self, made: [World]) {
+  @work += made.sum(world => world.width() + 1)
+  if @limits.work is some(limit) and @work > limit { fail TooMuchWork {} }
+}
+
 fn Analysis.tidy(edit self, function: Size, take untidy: List<World>, limit: Size) -> List<World> {
+  @spend(untidy)
   merged = worlds.merge(untidy)
   if merged.size <= limit { return merged }
   @findings.blurred.add(function)

@@ -672,3 +672,19 @@ test "a table that outside text can get into is unbounded" {
   expect combinations(declarations) == "safe/"
   expect combinations("{declarations}\nfunc Change(raw string) \{ {change} }") == "*/"
 }
+
+test "past the limit on work, only the arithmetic that labels are made of is followed" {
+  source = `
+    var last int
+    func count(n int) {}
+    func class(status int) int { return status / 100 }
+    func Fetch(status int) {
+      if status >= 200 && status < 400 { last = class(status) }
+      for _, n := range []int{last + 10} { count(n) }
+      if offset := 1; offset + 1 == 3 { count(-1) }
+    }
+    `
+
+  expect combinations(source, counter) == "10 12 13"
+  expect combinations(source, counter, Limits { work: 1 }) == "-1 10 12 13"
+}

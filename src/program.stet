@@ -92,6 +92,11 @@ pub data Program {
   public_recorders: List<Text>,  // those that other packages can call
 }
 
+pub fn Program.table_cells(self) -> List<Size> {
+  items = @tables.flat_map(table => table.rows.flat_map(row => row.items))
+  items.filter_map(item => if item is :cell(cell) { cell } else { none })
+}
+
 // No text or object is ever given this id, so only unknown values include it.
 const last_id: i128 = 1 << 64
 

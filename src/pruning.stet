@@ -34,14 +34,7 @@ pub fn plan(whole: Program) -> List<Plan> {
   }
 
   // Which table a lookup will read isn't known yet.
-  for row in whole.tables.flat_map(table => table.rows) {
-    facts.read_cells.extend(row.items.filter_map(item => if item is :cell(cell) {
-      cell
-    } else {
-      none
-    }))
-  }
-
+  facts.read_cells.extend(whole.table_cells())
   facts.functions[0].is_called = true
   loop {
     before = copy facts

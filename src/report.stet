@@ -18,6 +18,12 @@ pub fn write(whole: Program, listed: [Recorder], findings: Findings) -> Text {
     notes.add("note: other packages can call {names}, and those calls aren't counted\n")
   }
 
+  if findings.is_simplified {
+    notes.add(
+      "note: too much work to follow numbers that aren't labels, so a ceiling may be high\n"
+    )
+  }
+
   if not findings.blurred.is_empty() {
     names = findings.blurred.map(index => copy whole.functions[index].name).sorted().join(", ")
     notes.add("note: too many combinations to keep apart in {names}, so a ceiling may be high\n")

@@ -97,3 +97,8 @@ test "the report says when a limit has raised a ceiling" {
   expect report(source, limits: flow.Limits { worlds: 1 })
     .ends_with("note: too many combinations to keep apart in Play, so a ceiling may be high\n")
 }
+
+test "the report says when numbers weren't followed" {
+  expect report(`func Play() { record("", "") }`, limits: flow.Limits { work: 0 })
+    .contains("note: too much work to follow numbers that aren't labels")
+}
