@@ -1,0 +1,153 @@
+#!/usr/bin/env python3
+"""Writes random Go programs, runs them, and checks the report against what they really record.
+
+To search harder, give a first seed and a number of programs.
+"""
+import math
+import os
+import random
+import re
+import subprocess
+import sys
+
+CASES_PER_PROGRAM = 30
+OUTSIDE = "secret"  # Only text from outside the program has this word.
+
+# Each combination is also the name of a metric, so that the report lists them one by one.
+RECORDERS = "record $metric a b\nspell $combination\n"
+MAIN = """package main
+import ("fmt"; "os"; "slices"; "strconv"; "strings")
+var _, _, _ = slices.Contains[[]int], strconv.Itoa, strings.ToUpper
+func record(metric, a, b string) { spell(metric + "|" + a + "|" + b) }
+func spell(combination string) { fmt.Println(combination) }
+func main() {
+	for _, raw := range os.Args[1:] {
+		for _, number := range os.Args[1:] { run(raw, len(number)-2) }
+	}
+}
+"""
+
+# In these, @ stands for the case's number, and each <word> for something random of that kind.
+DECLARATIONS = """
+type item@ struct { a@, B@ string; n int }
+type kind@ string
+type namer@ interface { name@(s string) string }
+var global@ = <constant>
+var items@ = map[string]item@{"a": {<constant>, <constant>, 1}, "b": {a@: <constant>}}
+var list@ = []string{<constant>, <constant>, 3: <constant>}
+func (k *kind@) set(s string) { *k = kind@(s) }
+func (k kind@) name@(s string) string { return string(k) }
+func (v item@) name@(s string) string { if s == v.a@ { return s }; return <constant> }
+func (v *item@) put(s string) { v.a@ = s }
+func known@(s string) bool { return s == <constant> || s == <constant> }
+func oneOf@(s string, all ...string) string { for _, each := range all { if s == each { return s } }; return "z" }
+func same@[T any](v T) T { return v }
+func helper@(s, t string, n, fuel int) (r, q string) { if fuel < 0 { return }; <locals>; <block>; return <text>, <text> }
+func case@(raw string, n int) (r, q string) { s, t, fuel := <start>, <start>, 2; <locals>; <block>; record("m@", <text>, <text>); return }
+"""
+
+# The first two choices of each kind are always allowed, and a case picks some of the others.
+GRAMMAR = {
+    "constant": ['"a"', '"b"', '"c"', '""', '"Ab"'],
+    "start": ["<constant>", 'oneOf@(raw, "a", "b")', "raw"],
+    "locals": ["v, k, m := item@{a@: <constant>}, kind@(<constant>), uint8(1); p := &item@{}; "
+               "_, _, _, _, _, _, _ = v, k, m, p, s, t, fuel"],
+    "variable": ["s", "t", "r", "q", "v.a@", "v.B@", "p.a@", "p.B@", "global@", "list@[1]"],
+    "text": [
+        "<constant>", "<variable>", "<variable>", "<text> + <constant>", "strings.ToUpper(<text>)",
+        "string(k)", "items@[<text>].a@", "list@[n+<small>]", "strconv.Itoa(<number>)",
+        "oneOf@(<text>, list@...)", "oneOf@(<text>, <text>, <constant>)", "same@(<text>)",
+        'fmt.Sprintf("%s%v", <text>, <test>)', "v.name@(<text>)", "p.name@(<text>)",
+        "namer@(v).name@(<text>)", "namer@(k).name@(<text>)", "<variable>[<small>:]",
+        "func() (r string) { <block>; return <text> }()", "[2]string{<text>}[m%2]",
+    ],
+    "small": ["0", "1", "2", "3"],
+    "number": ["<small>", "n%3", "n", "int(m)", "v.n", "p.n", "len(<text>)", "(<number>)+n%2",
+               "(<number>)/2", "(<number>)&3", "min(<number>, 2)", "max(<number>, 0)"],
+    "test": [
+        "<variable> == <text>", "n > <small>", "<variable> != <text>", "<number> <= <number>",
+        "!(<test>)", "(<test> && <test>)", "(<test> || <test>)", "known@(<text>)",
+        "slices.Contains(list@, <text>)", "strings.HasPrefix(<text>, <constant>)",
+    ],
+    "block": ["<statement>; <statement>", "<statement>", "<statement>; <statement>; <statement>"],
+    "statement": [
+        "<variable> = <text>", 'record("m@", <text>, <text>)', "s, t = t, s",
+        "if (<test>) { <block> }", "if (<test>) { <block> } else { <block> }",
+        "if (<test>) { return }", "if (<test>) { panic(<text>) }", "n++", "m -= 2", "v.n = <number>",
+        'switch <variable> { case "a": <block>; fallthrough; case "b": <block>; default: <block> }',
+        "for i := 0; i < n%4; i++ { if (<test>) { continue }; <block>; if (<test>) { break } }",
+        "for i := range 3 { n := i; _ = n; <block> }", "for _, t = range list@ { <block> }",
+        "for key, each := range items@ { s, v = key, each; <block> }",
+        "if each, ok := items@[s]; ok { v = each }", "items@[<text>] = v",
+        "s, t = helper@(<text>, <text>, <number>, fuel-1)", "r, _ = helper@(s, s, n, fuel-1)",
+        "v = item@{<text>, <text>, <number>}", "*p = v", "v = *p", "p = &v", "p.put(<text>)",
+        "k.set(<text>)", "k = kind@(<text>)", "{ to := &<variable>; <block>; *to = <text> }",
+        "{ alias := list@; alias[0] = <text> }", "{ f := func() { <block> }; <block>; f() }",
+        "{ f := p.put; f(<text>) }", "defer func() { <block> }()", "defer func() { recover() }()",
+        'defer record("m@", <text>, <text>)', "fmt.Sscan(<text>, &p.B@)",
+    ],
+}
+
+
+def write_case(rng, number):
+    allowed = {kind: choices[:2] + [c for c in choices[2:] if kind == "constant" or rng.random() < 0.4]
+               for kind, choices in GRAMMAR.items()}
+
+    def expand(template, depth):
+        def choose(match):
+            choices = allowed[match[1]]
+            return expand(rng.choice(choices if depth < 5 else choices[:2 if depth < 8 else 1]), depth + 1)
+        return re.sub(r"<(\w+)>", choose, template)
+
+    return expand(DECLARATIONS, 0).replace("@", str(number))
+
+
+def read_report(text):
+    """Returns each metric's ceiling, and then its labels' value counts. None means unbounded."""
+    def count(line):
+        found = re.search(r"(?:: at most|^  \w+ ) *([\d,]+) ", line)
+        return int(found[1].replace(",", "")) if found else 0 if "never" in line else None
+
+    sections = [section.splitlines() for section in text.split("\n\n")]
+    return {lines[0].split(": ")[0]: [count(line) for line in lines[:3]] for lines in sections}
+
+
+def check(seed):
+    """Returns how many of the program's metrics were recorded and had a ceiling."""
+    rng = random.Random(seed)
+    cases = range(CASES_PER_PROGRAM)
+    calls = "".join(f"func() {{ defer func() {{ recover() }}(); case{n}(raw, n) }}()\n" for n in cases)
+    os.makedirs("service", exist_ok=True)
+    with open("service/main.go", "w") as file:
+        file.write(MAIN + f"func run(raw string, n int) {{\n{calls}}}\n")
+        file.writelines(write_case(rng, n) for n in cases)
+    with open("recorders", "w") as file:
+        file.write(RECORDERS)
+
+    def output(*command):
+        return subprocess.run(command, check=True, stdout=subprocess.PIPE, text=True).stdout
+
+    words = ["", "a", "b", "c", "Ab", "abc", "abcd", "abcde", OUTSIDE * 3]
+    real = set(output("go", "run", "service/main.go", *words).splitlines())
+    report = read_report(output(os.environ["PROGRAM"], "service", "recorders"))
+    bounded = set()
+    for combination in real:
+        metric, *labels = combination.split("|")
+        ceiling, *counts = report[metric]
+        where = f"seed {seed}, {combination}"
+        for label, count in zip(labels, counts):
+            assert count is None or OUTSIDE not in label.lower(), f"{where}: outside text is bounded"
+        if ceiling is not None:
+            assert combination in report, f"{where}: not found"
+            assert sum(each.startswith(metric + "|") for each in real) <= ceiling, f"{where}: too low"
+            assert ceiling <= math.prod(counts), f"{where}: above the product"
+            bounded.add(metric)
+    return len(bounded)
+
+
+first, count = map(int, sys.argv[1:]) if len(sys.argv) > 1 else (0, 8)
+with_ceilings = sum(check(seed) for seed in range(first, first + count))
+print(f"{with_ceilings} of {count * CASES_PER_PROGRAM} metrics had a ceiling")
+
+# A tool that called everything unbounded would pass all of the checks above.
+assert with_ceilings > count * CASES_PER_PROGRAM // 3
