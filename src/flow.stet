@@ -14,7 +14,7 @@ import ./worlds { World }
 // Past these limits, less is remembered about which values occur together. That can raise a
 // ceiling, but never lower it.
 pub data Limits {
-  worlds: Size = 1024,     // at one point in a function
+  worlds: Size = 4096,     // at one point in a function
   contexts: Size = 4096,   // different calls of one function
   work: Int? = 5_000_000,  // columns of worlds that are made, before the analysis starts again
 }
@@ -186,7 +186,7 @@ fn Analysis.advance(edit self, edit state: State, planned: PlannedStep) {
     key = (inputs_of(step, read_columns, world), kept)
     if not known.has(key) {
       // Every world is paired with each outcome, so the product needs a limit too.
-      limit = min(@limits.worlds, max(1, 16 * @limits.worlds / state.worlds.size))
+      limit = min(@limits.worlds, max(1, 4 * @limits.worlds / state.worlds.size))
       outcomes = @outcomes(state.function, planned, key.0, kept)
       known[key] = @tidy(state.function, outcomes, limit)
     }

@@ -23,70 +23,52 @@ data Site { labels: List<Text>, world: World }
 
 // Returns the metrics in order of name, and then those whose names are unknown.
 pub fn collect(listed: [Recorder], findings: Findings) -> List<Metric> {
-  var metrics = List<Metric>()
-  for name in known_names(listed, findings) {
-    var sites = List<Site>()
-    for index, recorder in listed {
-      for world in recorded_by(findings, index) {
-        if site_for(recorder, world, name, findings.texts.find(name)) is some(site) {
-          sites.push(site)
-        }
+  var named = Map<List<u8>, List<Site>>(), unnamed = List<(Text, List<Site>)>()
+  for index, recorder in listed {
+    labels = recorder.labels.map(label => copy label.name)
+    recorded: [World] = if findings.recorded.get(index) is some(found) { found } else { [] }
+    if recorder.metric is :named(name) {
+      named.get_or_insert(name.bytes, []).append(recorded.map(world => Site { labels, world }))
+      continue
+    }
+
+    var open = List<Site>()
+    for world in recorded {
+      site = Site { labels: ["the name"] + labels, world }
+      if program.has_unknown_text(world.values(0)) {
+        open.push(site)
+        continue
+      }
+
+      for id in world.values(0).list() {
+        named.get_or_insert(findings.texts.text(id), []).push(site.under_name(id))
       }
     }
 
-    metrics.push(metric_of(:known(name), sites))
+    if not open.is_empty() { unnamed.push((recorder.function, open)) }
   }
 
-  for index, recorder in listed {
-    if recorder.metric is not :passed(_) { continue }
-    sites = recorded_by(findings, index)
-      .filter(world => program.has_unknown_text(world.values(0)))
-      .map(world => Site { labels: ["the name"] + label_names(recorder), world })
-
-    if not sites.is_empty() { metrics.push(metric_of(:unknown(recorder.function), sites)) }
-  }
-
-  metrics
-}
-
-fn recorded_by(findings: Findings, index: Size) -> [World] {
-  if findings.recorded.get(index) is some(recorded) { recorded } else { [] }
-}
-
-fn label_names(recorder: Recorder) -> List<Text> { recorder.labels.map(label => copy label.name) }
-
-fn known_names(listed: [Recorder], findings: Findings) -> List<List<u8>> {
-  var names = Set<List<u8>>()
-  for index, recorder in listed {
-    match recorder.metric {
-      :named(name) => _ = names.add(name.bytes)
-      :passed(_) => for world in recorded_by(findings, index) {
-        if program.has_unknown_text(world.values(0)) { continue }
-        for id in world.values(0).list() { _ = names.add(findings.texts.text(id)) }
+  // A name that's unknown text may be any of the known ones too.
+  for name, edit sites in named {
+    id = findings.texts.find(name).map(known => i128(known)) else program.last_id
+    for (_, open) in unnamed {
+      for site in open {
+        if site.world.values(0).has(id) { sites.push(site.under_name(id)) }
       }
     }
   }
 
-  names.keys().sorted()
+  named.keys().sorted().map(name => metric_of(:known(name), named[name]))
+    + unnamed.map(((function, sites)) => metric_of(:unknown(function), sites))
 }
 
-// Returns the part of the world that's recorded under this name, which has an id if the package
-// mentions it. A name that's unknown text may be this one too.
-fn site_for(recorder: Recorder, world: World, name: [u8], id: Size?) -> Site? {
-  labels = label_names(recorder)
-  if recorder.metric is :named(own) {
-    return if own.bytes == name { Site { labels, world } } else { none }
+// Takes a site whose first label is the metric's name, and returns its part for just one name.
+fn Site.under_name(self, id: i128) -> Site {
+  world = @world.narrowed(0, Values.only(id)) else panic("the site may have this name")
+  Site {
+    labels: @labels[1..],
+    world: world.select(List.filled_by(@labels.size - 1, at => Size(at + 1))),
   }
-
-  matching = if id is some(known) {
-    try world.narrowed(0, Values.only(known))
-  } else if program.has_unknown_text(world.values(0)) {
-    world
-  } else {
-    return none
-  }
-
-  Site { labels, world: matching.select(List.filled_by(labels.size, at => Size(at + 1))) }
 }
 
 fn metric_of(take name: Name, sites: [Site]) -> Metric {

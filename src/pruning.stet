@@ -36,21 +36,18 @@ pub fn plan(whole: Program) -> List<Plan> {
   // Which table a lookup will read isn't known yet.
   facts.read_cells.extend(whole.table_cells())
   facts.functions[0].is_called = true
+  var plans = List.filled(whole.functions.size, Plan { blocks: [] })
+  var order: List<Size> = List.filled_by(whole.functions.size, index => index)
   loop {
     before = copy facts
-    var plans = List<Plan>()
-    for index, function in whole.functions {
+    for index in order {
+      function = whole.functions[index]
       facts.learn_from_steps(index, function)
-      plans.push(
-        if facts.functions[index].is_called {
-          facts.plan_function(index, function)
-        } else {
-          Plan { blocks: [] }
-        }
-      )
+      if facts.functions[index].is_called { plans[index] = facts.plan_function(index, function) }
     }
 
     if facts == before { return plans }
+    order.reverse()  // Facts pass both up and down a chain of calls.
   }
 }
 
