@@ -688,3 +688,50 @@ test "past the limit on work, only the arithmetic that labels are made of is fol
   expect combinations(source, counter) == "10 12 13"
   expect combinations(source, counter, Limits { work: 1 }) == "-1 10 12 13"
 }
+
+const event = `
+  type Event struct{ Device string }
+  var current *Event
+  func isKnown(device string) bool { known := device == "tv"; return known }
+  func change(raw string) string { current.Device = raw; return "" }
+  `
+
+test "a field behind a pointer that has been tested is the same when it's read again" {
+  expect combinations(
+    event + `
+
+      func Play(e *Event) {
+        switch e.Device { case "web", "box": record(e.Device, "switch") }
+        if !isKnown(e.Device) { return }
+        record(e.Device, "helper")
+      }
+      `
+  ) == "box/switch tv/helper web/switch"
+}
+
+test "it isn't the same if anything between may have changed it" {
+  use = each(
+    `other.Device = raw; record(e.Device, "")`,
+    `*other = Event{raw}; record(e.Device, "")`,
+    `e = other; record(e.Device, "")`,
+    `change(raw); record(e.Device, "")`,
+    `record(e.Device, change(raw))`,
+    `if raw != "" { run(nil) }; record(e.Device, "")`,
+    `<-c; record(e.Device, "")`,
+    `_, _ = <-c; record(e.Device, "")`,
+    `c <- ""; record(e.Device, "")`,
+    `select { case c <- "": if e.Device != "tv" { record(e.Device, "") } }`,
+    `for i := 0; i < 2; i++ { if i == 1 { record(e.Device, "") }; change(raw) }`,
+    `for range run { if e.Device == "tv" { record(e.Device, ""); break }; return }; record(e.Device, "")`,
+    `{ e := other; record(e.Device, "") }`,
+  )
+
+  expect combinations("""
+    {event}
+    func Play(e, other *Event, raw string, c chan string, run func(func() bool)) \{
+      if e.Device != "tv" \{ return }
+      {use}
+    }
+    """)
+    == "*/"
+}

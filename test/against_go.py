@@ -73,6 +73,7 @@ GRAMMAR = {
     "statement": [
         "<variable> = <text>", 'record("m@", <text>, <text>)', "s, t = t, s",
         "if (<test>) { <block> }", "if (<test>) { <block> } else { <block> }",
+        "if known@(p.a@) { <block>; s = p.a@ }", 'if global@ == "a" { record("m@", global@, <text>) }',
         "if (<test>) { return }", "if (<test>) { panic(<text>) }", "n++", "m -= 2", "v.n = <number>",
         'switch <variable> { case "a": <block>; fallthrough; case "b": <block>; default: <block> }',
         "for i := 0; i < n%4; i++ { if (<test>) { continue }; <block>; if (<test>) { break } }",

@@ -17,14 +17,17 @@ type builder struct {
 	signature *types.Signature
 	results   []Operand
 	variables map[*types.Var][]Operand
+	readings  readings
 	enclosing []enclosing
 	labels    map[string]*block
 }
 
 type block struct {
-	index int
-	steps []Step
-	next  []*block
+	index     int
+	steps     []Step
+	next      []*block
+	readings  readings
+	isReached bool
 }
 
 func (l *lowering) newBuilder(name string, syntax ast.Node) *builder {
@@ -36,7 +39,7 @@ func (l *lowering) newBuilder(name string, syntax ast.Node) *builder {
 		exit:      &block{},
 		variables: map[*types.Var][]Operand{},
 	}
-	b.start(&block{})
+	b.start(&block{isReached: true})
 	return b
 }
 
@@ -57,12 +60,24 @@ func (b *builder) start(next *block) {
 	b.jump(next)
 	next.index = len(b.blocks)
 	b.blocks = append(b.blocks, next)
-	b.current = next
+	b.current, b.readings = next, next.readings
+}
+
+// startLoop is for a block that may also be jumped to from further on.
+func (b *builder) startLoop(head *block) {
+	b.start(head)
+	head.isReached = true
+	b.forgetReadings()
 }
 
 func (b *builder) jump(targets ...*block) {
 	if b.current != nil {
 		b.current.next = targets
+		for _, target := range targets {
+			if b.current.isReached {
+				target.arrive(b.readings)
+			}
+		}
 	}
 	b.current = nil
 }

@@ -18,6 +18,9 @@ type invocation struct {
 }
 
 func (b *builder) call(e *ast.CallExpr) []value {
+	if b.mayChangeMemory(e) {
+		defer b.forgetReadings()
+	}
 	if b.info.Types[e.Fun].IsType() {
 		return []value{b.convert(b.expression(e.Args[0]), b.info.TypeOf(e), describe(e))}
 	}

@@ -215,23 +215,19 @@ func (l *lowering) mayRecover(call *ast.CallExpr) bool {
 }
 
 func (l *lowering) callsRecover(function ast.Node) bool {
-	for node := range ast.Preorder(function) {
-		if name, _ := node.(*ast.Ident); l.info.Uses[name] == types.Universe.Lookup("recover") {
-			return true
-		}
-	}
-	return false
+	return hasNode(function, func(node ast.Node) bool {
+		name, _ := node.(*ast.Ident)
+		return l.info.Uses[name] == types.Universe.Lookup("recover")
+	})
 }
 
 // shareResults puts a named result in cells if it may be seen at any moment: by a closure, which
 // doesn't know when a return sets it, or by the caller after a panic.
 func (l *lowering) shareResults(results *types.Tuple, body *ast.BlockStmt) {
-	recovers := false
-	for node := range ast.Preorder(body) {
-		if s, isDefer := node.(*ast.DeferStmt); isDefer && l.mayRecover(s.Call) {
-			recovers = true
-		}
-	}
+	recovers := hasNode(body, func(node ast.Node) bool {
+		s, isDefer := node.(*ast.DeferStmt)
+		return isDefer && l.mayRecover(s.Call)
+	})
 	for result := range results.Variables() {
 		l.shared[result] = result.Name() != "" && (recovers || len(l.capturers(result)) > 0)
 	}

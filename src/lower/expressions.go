@@ -23,6 +23,7 @@ func (b *builder) commaOK(e ast.Expr, pair *types.Tuple) []value {
 	switch e := e.(type) {
 	case *ast.UnaryExpr:
 		b.expression(e.X)
+		b.forgetReadings()
 	case *ast.TypeAssertExpr:
 		b.expression(e.X)
 		b.assertType(e.X, e.Type)
@@ -55,7 +56,7 @@ func (b *builder) expression(e ast.Expr) value {
 		if function, isFunction := b.info.Uses[calleeName(e)].(*types.Func); isFunction {
 			return b.functionValue(e, function)
 		}
-		return b.load(b.place(e))
+		return b.read(e)
 	case *ast.IndexListExpr:
 		return b.expression(e.X)
 	case *ast.FuncLit:

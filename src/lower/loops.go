@@ -9,7 +9,7 @@ import (
 func (b *builder) forStatement(s *ast.ForStmt, label string) {
 	head, body, post, end := &block{}, &block{}, &block{}, &block{}
 	b.statement(s.Init)
-	b.start(head)
+	b.startLoop(head)
 	if s.Cond != nil {
 		b.condition(s.Cond, body, end)
 	}
@@ -25,7 +25,7 @@ func (b *builder) forStatement(s *ast.ForStmt, label string) {
 func (b *builder) rangeStatement(s *ast.RangeStmt, label string) {
 	head, body, end := &block{}, &block{}, &block{}
 	whole := b.snapshot(b.expression(s.X))
-	b.start(head)
+	b.startLoop(head)
 	b.jump(body, end)
 	b.start(body)
 	places := b.places([]ast.Expr{s.Key, s.Value})
@@ -33,6 +33,7 @@ func (b *builder) rangeStatement(s *ast.RangeStmt, label string) {
 	b.inside(enclosing{label: label, end: end, next: head}, s.Body.List)
 	b.jump(head)
 	b.start(end)
+	b.forgetReadings() // An iterator goes on running after a break.
 }
 
 // anyItem returns a key and a value for a range's two places.
@@ -57,7 +58,7 @@ func (b *builder) anyItem(whole value, places []*place, from origin) []value {
 }
 
 func (b *builder) labeled(s *ast.LabeledStmt) {
-	b.start(b.label(s.Label))
+	b.startLoop(b.label(s.Label))
 	b.breakable(s.Stmt, s.Label.Name)
 }
 
@@ -134,6 +135,7 @@ func (b *builder) selectStatement(s *ast.SelectStmt, label string) {
 			b.statement(clause.Comm)
 		}
 		paths = append(paths, func() {
+			b.forgetReadings()
 			receive()
 			b.inside(enclosing{label: label, end: end}, clause.Body)
 		})

@@ -21,6 +21,7 @@ type lowering struct {
 	declared     []*types.Func                 // the same, in the source's order
 	methods      map[string][]*types.Func      // those that aren't an interface's, by Id
 	functions    map[ast.Node]int
+	quiet        map[*types.Func]bool
 	shared       map[*types.Var]bool
 	cells        map[*types.Var][]int
 	fieldCells   map[fieldCell]int
@@ -47,6 +48,7 @@ func Lower(files []File, recorders []Recorder, goroot string) (Program, []string
 		declarations: map[*types.Func]*ast.FuncDecl{},
 		methods:      map[string][]*types.Func{},
 		functions:    map[ast.Node]int{},
+		quiet:        map[*types.Func]bool{},
 		shared:       map[*types.Var]bool{},
 		cells:        map[*types.Var][]int{},
 		fieldCells:   map[fieldCell]int{},

@@ -58,6 +58,8 @@ func (b *builder) unary(e *ast.UnaryExpr) value {
 	switch e.Op {
 	case token.ADD:
 		return x
+	case token.ARROW:
+		b.forgetReadings()
 	case token.SUB:
 		return b.operate(token.SUB, zeroOf(x.typ), x, describe(e))
 	}

@@ -3,6 +3,7 @@ package lower
 import (
 	"go/ast"
 	"go/types"
+	"slices"
 )
 
 // place is somewhere that a value is read from or assigned to.
@@ -119,6 +120,9 @@ func (b *builder) load(p place) value {
 func (b *builder) store(p place, v value) {
 	v = b.convert(v, p.typ, p.from)
 	b.publish(p.field, v)
+	if p.storage != inSlots || slices.Contains(kindsOf(p.typ), Kind{Class: Reference}) {
+		b.forgetReadings() // It's memory, or it may be a pointer that was read through.
+	}
 	if p.storage == inSlots {
 		b.assign(p.slots, v.leaves)
 	}

@@ -82,6 +82,7 @@ func (b *builder) statement(s ast.Stmt) {
 	case *ast.SendStmt:
 		channel := b.expression(s.Chan)
 		b.convert(b.expression(s.Value), shapeOf[*types.Chan](channel.typ).Elem(), describe(s.Value))
+		b.forgetReadings()
 	default:
 		b.refuse(s)
 	}

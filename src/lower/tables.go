@@ -114,7 +114,7 @@ func (b *builder) index(e *ast.IndexExpr) value {
 	item, isFound := b.lookUp(whole, key, describe(e))
 	switch {
 	case shapeOf[*types.Map](whole.typ) != nil:
-	case !b.hasLaterCall(e):
+	case !b.hasLater(e, b.isCall):
 		b.assume(Equal, isFound, found)
 	default:
 		b.when(Equal, isFound, missing, func() {
@@ -125,25 +125,9 @@ func (b *builder) index(e *ast.IndexExpr) value {
 	return item
 }
 
-func (u *usage) hasLaterCall(e ast.Expr) bool {
-	var whole ast.Node = e
-	for isEvaluatedTogether(u.parents[whole]) {
-		whole = u.parents[whole]
-	}
-	for node := range ast.Preorder(whole) {
-		if call, isCall := node.(*ast.CallExpr); isCall && call.Pos() >= e.End() && !u.info.Types[call.Fun].IsType() {
-			return true
-		}
-	}
-	return false
-}
-
-func isEvaluatedTogether(node ast.Node) bool {
-	switch node.(type) {
-	case ast.Expr, *ast.AssignStmt, *ast.ReturnStmt, *ast.SendStmt, *ast.ValueSpec:
-		return true
-	}
-	return false
+func (u *usage) isCall(node ast.Node) bool {
+	call, isCall := node.(*ast.CallExpr)
+	return isCall && !u.info.Types[call.Fun].IsType()
 }
 
 // containsItem lowers slices.Contains. It may always be false, which restricts nothing.

@@ -128,3 +128,29 @@ func hasPointerReceiver(method *types.Func) bool {
 func isPointer(typ types.Type) bool { return shapeOf[*types.Pointer](typ) != nil }
 
 func (u *usage) isAddressed(v *types.Var) bool { return u.addressed[v] }
+
+func hasNode(root ast.Node, isWanted func(ast.Node) bool) bool {
+	for node := range ast.Preorder(root) {
+		if isWanted(node) {
+			return true
+		}
+	}
+	return false
+}
+
+// hasLater looks at what follows an expression among the operands that are evaluated with it.
+func (u *usage) hasLater(e ast.Expr, isWanted func(ast.Node) bool) bool {
+	var whole ast.Node = e
+	for isEvaluatedTogether(u.parents[whole]) {
+		whole = u.parents[whole]
+	}
+	return hasNode(whole, func(node ast.Node) bool { return node.Pos() >= e.End() && isWanted(node) })
+}
+
+func isEvaluatedTogether(node ast.Node) bool {
+	switch node.(type) {
+	case ast.Expr, *ast.AssignStmt, *ast.ReturnStmt, *ast.SendStmt, *ast.ValueSpec:
+		return true
+	}
+	return false
+}
