@@ -10,6 +10,7 @@ pub data Group { choices: List<Choice> }
 // A label, and each value that some group gives it.
 data Column { label: Size, values: List<Int> }
 
+// The claims use this in place of `allows`, so that they share no code with the count.
 spec fn Group.gives(self, label: Size, value: Int) -> Bool {
   @choices.get(label) is some(:listed(values)) and values.has(value)
 }
@@ -212,6 +213,14 @@ pub fn advice(groups: [Group], label_count: Size) -> Advice? {
     }
   }
 
+  claim if result is some(best) and (any label in 0..label_count { is_unbounded(groups, label) }) {
+    every label in best.labels { is_unbounded(groups, label) }
+  }
+
+  claim if result is some(best) {
+    every label in best.labels { label < label_count }
+  }
+
   claim if result is some(best)
       and not (any label in 0..label_count { is_unbounded(groups, label) }) {
     best.labels.size == 1 and every label in 0..label_count {
@@ -238,6 +247,8 @@ pub fn labels_except(label_count: Size, dropped: [Size]) -> List<Size> {
   claim every label: Size {
     result.has(label) == (label < label_count and not dropped.has(label))
   }
+
+  claim every at in 1..result.size { result[at - 1] < result[at] }
 
   var labels = List<Size>()
   for label in 0..label_count {
