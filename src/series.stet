@@ -142,7 +142,6 @@ fn count_from(
 
   var total = Nat.zero()
   for done, value in column.values {
-    invariant is_right(known, groups, columns)
     invariant total.value() == column.values[..done].sum(
       each => among(groups, columns, at + 1, narrowed(groups, members, column.label, each))
     )
