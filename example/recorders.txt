@@ -1,0 +1,3 @@
+# function  metric           labels
+countStart  playback_starts  device codec region
+countError  playback_errors  device kind

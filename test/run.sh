@@ -1,0 +1,64 @@
+#!/bin/sh
+# Runs the built program, $PROGRAM, on the example and on two large packages.
+set -eu
+example=$(dirname "$0")/../example
+
+"$PROGRAM" "$example/playback" "$example/recorders.txt" > out
+diff - out <<'END'
+playback_errors: unbounded
+  device  3 values: "other", "phone", "tv"
+  kind    unbounded, from the result of `err.Error` (playback.go:43)
+  drop kind to leave at most 3 series
+
+playback_starts: at most 20 series
+  device  3 values: "other", "phone", "tv"
+  codec   3 values: "av1", "h264", "hevc"
+  region  4 values: "apac", "eu", "other", "us"
+  drop region to leave at most 5 series
+END
+
+# With --goroot, that folder is the only place where the standard library is looked for.
+"$PROGRAM" "$example/playback" "$example/recorders.txt" --goroot "$(go env GOROOT)" | diff - out
+if "$PROGRAM" "$example/playback" "$example/recorders.txt" --goroot . 2> err; then exit 1; fi
+grep -q "standard library wasn't found" err
+
+# Writes a function that restricts text to a table's keys, and returns each key's group with it.
+restriction() {
+  echo "var $1Groups = map[string]string{"
+  seq "$2" | awk -v groups="$3" '{ printf "\"key%d\": \"group%d\",\n", $1, $1 % groups }'
+  echo "}"
+  echo "func $1(s string) (string, string) {"
+  echo "  if group, ok := $1Groups[s]; ok { return s, group }"
+  echo '  return "other", "other"'
+  echo "}"
+}
+
+# 401 devices, 251 countries and 1,000 events, each of which is recorded in two places.
+mkdir wide
+{
+  echo 'package wide'
+  echo 'func count(device, family, country, continent, event string) {}'
+  restriction device 400 8
+  restriction country 250 6
+  seq 2000 | awk '{
+    printf "func Event%d(a, b string) { d, f := device(a); c, r := country(b); ", $1
+    printf "count(d, f, c, r, \"event%d\") }\n", $1 % 1000
+  }'
+} > wide/wide.go
+echo 'count events device family country continent event' > list
+"$PROGRAM" wide list > out
+grep -qx 'events: at most 100,651,000 series' out
+grep -qx '  drop event to leave at most 100,651 series' out
+
+# A table of 50,000 titles, whose result goes down a chain of 3,000 calls.
+mkdir deep
+{
+  echo 'package deep'
+  restriction title 50000 1000
+  echo 'func Play(s string) { name, _ := title(s); step1(name) }'
+  seq 3000 | awk '{ printf "func step%d(s string) { step%d(s) }\n", $1, $1 + 1 }'
+  echo 'func step3001(s string) {}'
+} > deep/deep.go
+echo 'step3001 plays title=s' > list
+"$PROGRAM" deep list > out
+grep -qx 'plays: at most 50,001 series' out
