@@ -14,3 +14,21 @@
 4. A metric's ceiling never exceeds the product of its labels' separate value counts.
 5. No other label would save me more than the one that I'm told to drop.
 6. If my package or my list of recorders can't be understood, I get an error and not a number.
+
+## Other rules
+- Counting starts from `init`, `main`, the variables' initializers, and whatever other packages can
+  call. Code that nothing can reach adds no series.
+- Files are chosen as `go build` would on this machine, so tests and other systems' files are left out.
+- Other packages may set an exported variable, and may set the exported fields and call the exported
+  methods of any type that reaches them. That covers a value passed as an `any`, even in package main.
+- A function that's used as a value is taken to be called with anything.
+- If a metric has several recorders, it has all of their labels. A label that one of them lacks is
+  "absent" there, which is a value of its own. A variadic argument that's left out is empty text.
+- If a metric's name is outside text, it's reported as "any name passed to" its recorder, and its
+  combinations count toward every known metric that it could name.
+- If several labels are unbounded, the advice is to drop all of them. A tie goes to the label that's
+  listed first.
+- A label is reported as unbounded if it's a number with more than 65,536 possible values, or text
+  that's built from more than 65,536 combinations of parts, or joined to more than 4,096 bytes.
+- Text that's still gaining values after 16 turns of a loop is taken to be unbounded.
+- Limits are on work done and not on time, so the same package always gets the same report.
