@@ -31,10 +31,11 @@ type block struct {
 }
 
 func (l *lowering) newBuilder(name string, syntax ast.Node) *builder {
+	changing := l.originIndex(origin{"a value that keeps changing in " + name, syntax.Pos()})
 	b := &builder{
 		lowering:  l,
 		syntax:    syntax,
-		function:  Function{Name: name, Origin: l.originIndex(origin{"a value that keeps changing in " + name, syntax.Pos()})},
+		function:  Function{Name: name, Origin: changing},
 		labels:    map[string]*block{},
 		exit:      &block{},
 		variables: map[*types.Var][]Operand{},

@@ -74,7 +74,9 @@ func (b *builder) receiver(e ast.Expr) *value {
 
 func (b *builder) invoke(callee *types.Func, call invocation) []value {
 	for _, listed := range b.listings {
-		if listed.function == callee || isAbstract(callee) && isAbstract(listed.function) && b.mayAnswer(listed.function, callee, call) {
+		// A listed interface's value may be called through another interface that has the method.
+		areAbstract := isAbstract(callee) && isAbstract(listed.function)
+		if listed.function == callee || areAbstract && b.mayAnswer(listed.function, callee, call) {
 			b.record(listed, call)
 		}
 	}
@@ -97,7 +99,8 @@ func (b *builder) callInside(function int, declared *types.Signature, call invoc
 	}
 	for i, argument := range b.parameters(call, declared) {
 		parameter := declared.Params().At(i)
-		inputs = append(inputs, b.convert(argument, parameter.Type(), origin{"generic parameter " + parameter.Name(), parameter.Pos()}))
+		from := origin{"generic parameter " + parameter.Name(), parameter.Pos()}
+		inputs = append(inputs, b.convert(argument, parameter.Type(), from))
 	}
 
 	step := Step{Action: Call, Index: function, Inputs: leavesOf(append(inputs, call.captured...))}
