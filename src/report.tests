@@ -102,3 +102,154 @@ test "the report says when numbers weren't followed" {
   expect report(`func Play() { record("", "") }`, limits: flow.Limits { work: 0 })
     .contains("note: too much work to follow numbers that aren't labels")
 }
+
+const service = `
+  package service
+
+  type sink interface {
+    count(device, kind string)
+    flush()
+  }
+
+  type statsd struct{}
+
+  func (s *statsd) count(d, k string) {}
+  func (s *statsd) flush()            {}
+
+  func play(to sink) { to.count("tv", "stall") }
+
+  `
+
+const sink_list = "sink.count playback_errors device kind"
+
+test "outside text is unbounded when an interface's method is called straight on a type" {
+  source = `
+    func Run(err error) {
+      s := &statsd{}
+      play(s)
+      s.count("tv", err.Error())
+    }
+    `
+
+  expect report(service + source, sink_list) == """
+    playback_errors: unbounded
+      device  1 value: "tv"
+      kind    unbounded, from the result of `err.Error` (p.go:17)
+      drop kind to leave at most 1 series
+
+    """
+}
+
+test "a combination that's recorded through an interface and on its type counts once" {
+  source = `
+    func Run() {
+      s := &statsd{}
+      play(s)
+      s.count("tv", "stall")
+      s.count("tv", "drm")
+      s.count("phone", "decode")
+    }
+    `
+
+  expect report(service + source, sink_list) == `
+    playback_errors: at most 3 series
+      device  2 values: "phone", "tv"
+      kind    3 values: "decode", "drm", "stall"
+      drop kind to leave at most 2 series
+
+    `
+}
+
+test "an interface's method counts from other methods, by embedding and after an assertion" {
+  source = `
+    type client struct{ *statsd }
+    func (s *statsd) dropped() { s.count("server", "dropped") }
+    func Run() {
+      c := client{&statsd{}}
+      play(c)
+      c.dropped()
+      c.count("phone", "stall")
+      var to sink = c.statsd
+      to.(*statsd).count("web", "stall")
+    }
+    `
+
+  expect report(service + source, sink_list) == `
+    playback_errors: at most 4 series
+      device  4 values: "phone", "server", "tv", "web"
+      kind    2 values: "dropped", "stall"
+      drop device to leave at most 2 series
+
+    `
+}
+
+test "a type that has the method but doesn't satisfy the interface records nothing" {
+  source = `
+    type tally struct{}
+    func (tally) count(device, kind string) {}
+    func Run(raw string) { play(&statsd{}); tally{}.count(raw, raw) }
+    `
+
+  expect report(service + source, sink_list) == `
+    playback_errors: at most 1 series
+      device  1 value: "tv"
+      kind    1 value: "stall"
+      drop device, though no one label saves anything
+
+    `
+}
+
+test "labels go by their position in the interface, whatever a type calls them" {
+  source = `
+    type logger struct{}
+    func (logger) count(kind, device string) {}
+    func (logger) flush()                    {}
+    func Run() { play(&statsd{}); logger{}.count("phone", "stall") }
+    `
+
+  expect report(service + source, sink_list) == `
+    playback_errors: at most 2 series
+      device  2 values: "phone", "tv"
+      kind    1 value: "stall"
+      drop device to leave at most 1 series
+
+    `
+}
+
+test "so does a metric's name that's passed" {
+  source = `
+    package service
+    type sink interface{ count(name string, tags ...string) }
+    type statsd struct{}
+    func (s *statsd) count(metric string, values ...string) {}
+    func Run(path string) {
+      s := &statsd{}
+      s.count("starts", "tv")
+      s.count("requests", path)
+      var to sink = s
+      to.count("starts", "phone")
+    }
+    `
+
+  expect report(source, "sink.count $name tag=tags[0]") == `
+    requests: unbounded
+      tag  unbounded, from parameter path of Run, which other packages can call (p.go:5)
+      drop tag to leave at most 1 series
+
+    starts: at most 2 series
+      tag  2 values: "phone", "tv"
+      drop tag to leave at most 1 series
+
+    `
+}
+
+test "listing the type's method as well counts nothing twice" {
+  source = `func Run() { s := &statsd{}; play(s); s.count("tv", "drm") }`
+  expect report(service + source, "{sink_list}\nstatsd.count playback_errors device=d kind=k") == `
+    playback_errors: at most 2 series
+      device  1 value: "tv"
+      kind    2 values: "drm", "stall"
+      drop kind to leave at most 1 series
+
+    `
+}
