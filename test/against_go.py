@@ -28,10 +28,16 @@ func main() {
 """
 
 # In these, @ stands for the case's number, and each <word> for something random of that kind.
+CASE_RECORDER = "sink@.count@ m@ a b\nsink@.count@ $combination\n"
 DECLARATIONS = """
 type item@ struct { a@, B@ string; n int }
 type kind@ string
 type namer@ interface { name@(s string) string }
+type sink@ interface { count@(combination, a, b string); flush@() }
+type statsd@ struct{}
+type tally@ struct{}
+type client@ struct{ tally@ }
+type box@[T ~string] struct{}
 var global@ = <constant>
 var items@ = map[string]item@{"a": {<constant>, <constant>, 1}, "b": {a@: <constant>}}
 var list@ = []string{<constant>, <constant>, 3: <constant>}
@@ -39,6 +45,12 @@ func (k *kind@) set(s string) { *k = kind@(s) }
 func (k kind@) name@(s string) string { return string(k) }
 func (v item@) name@(s string) string { if s == v.a@ { return s }; return <constant> }
 func (v *item@) put(s string) { v.a@ = s }
+func (*statsd@) count@(c, b, a string) { fmt.Println(c) }
+func (tally@) count@(c, _, _ string) { fmt.Println(c) }
+func (box@[T]) count@(c, d string, k T) { fmt.Println(c) }
+func (*statsd@) flush@() {}
+func (client@) flush@() {}
+func (box@[T]) flush@() {}
 func known@(s string) bool { return s == <constant> || s == <constant> }
 func oneOf@(s string, all ...string) string { for _, each := range all { if s == each { return s } }; return "z" }
 func same@[T any](v T) T { return v }
@@ -61,6 +73,9 @@ GRAMMAR = {
         "namer@(v).name@(<text>)", "namer@(k).name@(<text>)", "<variable>[<small>:]",
         "func() (r string) { <block>; return <text> }()", "[2]string{<text>}[m%2]",
     ],
+    "sink": ["new(statsd@)", "(client@{})", "(box@[string]{})", "sink@(<sink>)",
+             "(struct{ *statsd@ }{})", "any(new(statsd@)).(*statsd@)"],
+    "labels": ['a, b := <text>, <text>; c := "m@|" + a + "|" + b'],
     "small": ["0", "1", "2", "3"],
     "number": ["<small>", "n%3", "n", "int(m)", "v.n", "p.n", "len(<text>)", "(<number>)+n%2",
                "(<number>)/2", "(<number>)&3", "min(<number>, 2)", "max(<number>, 0)"],
@@ -86,6 +101,8 @@ GRAMMAR = {
         "{ alias := list@; alias[0] = <text> }", "{ f := func() { <block> }; <block>; f() }",
         "{ f := p.put; f(<text>) }", "defer func() { <block> }()", "defer func() { recover() }()",
         'defer record("m@", <text>, <text>)', "fmt.Sscan(<text>, &p.B@)",
+        "{ <labels>; <sink>.count@(c, a, b) }", "{ <labels>; defer <sink>.count@(c, a, b) }",
+        "{ <labels>; f := <sink>.count@; f(c, a, b) }",
     ],
 }
 
@@ -124,6 +141,7 @@ def check(seed):
         file.writelines(write_case(rng, n) for n in cases)
     with open("recorders", "w") as file:
         file.write(RECORDERS)
+        file.writelines(CASE_RECORDER.replace("@", str(n)) for n in cases)
 
     def output(*command):
         return subprocess.run(command, check=True, stdout=subprocess.PIPE, text=True).stdout

@@ -1,0 +1,85 @@
+// When the list names an interface's method, each kind of type is tried with each kind of call.
+import ./samples { combinations }
+
+const sink_list = "sink.count plays device kind"
+
+const parts = `
+  type sink interface{ count(device, kind string); flush() }
+  type statsd struct{}
+  func (*statsd) count(kind, device string) {}
+  func (*statsd) flush() {}
+  type tally struct{}
+  func (tally) count(_, _ string) {}
+  type flusher struct{}
+  func (flusher) flush() {}
+  type client struct{ tally; flusher }
+  type box[T any] struct{}
+  func (*box[T]) count(d string, k T) {}
+  func (*box[T]) flush() {}
+
+  `
+
+// Each of these declares the type `subject`.
+const recording_types: List<Text> = [
+  `type subject = statsd`,
+  `type subject = client`,
+  `type subject = box[string]`,
+  `type subject int; func (subject) count(string, string) {}; func (subject) flush() {}`,
+  `type subject func(); func (subject) count(d, k string); func (*subject) flush() {}`,
+  `type subject struct{ *statsd }`,
+  `type subject struct{ sink }`,
+  `type subject struct{ statsd; flush int }`,
+  `type subject struct{ client; flush int }`,
+  `type subject struct{ tally }; func (*subject) flush() {}`,
+  `type subject = struct{ *tally; flusher }`,
+  `type subject = pair[int]; type pair[T any] struct{ tally; flusher }`,
+]
+
+const other_types: List<Text> = [
+  `type subject = tally`,
+  `type subject = box[any]`,
+  `type subject struct{ tally }`,
+  `type subject struct{ tally; flush func() }`,
+  `type subject struct{ tally }; func (subject) flush(now bool) {}`,
+  `type subject struct{ statsd }; func (subject) count(d, k any) {}`,
+  `type subject struct{ tally; flusher; twin }; type twin struct{ flusher }; func (twin) flush() {}`,
+]
+
+const calls: List<Text> = [
+  `v.count("tv", KIND)`,
+  `(&v).count("tv", KIND)`,
+  `(v.count)("tv", KIND)`,
+  `defer v.count("tv", KIND)`,
+  `go v.count("tv", KIND)`,
+  `func() { v.count("tv", KIND) }()`,
+  `v.count(func() (string, string) { return "tv", KIND }())`,
+  `any(&v).(*subject).count("tv", KIND)`,
+  `switch found := any(&v).(type) { case *subject: found.count("tv", KIND) }`,
+  `type outer struct{ *subject }; outer{&v}.count("tv", KIND)`,
+]
+
+// A function that's used as a value is taken to be called with anything.
+const uses_as_value: List<Text> = [
+  `f := v.count; f("tv", KIND)`,
+  `f := (*subject).count; f(&v, "tv", KIND)`,
+  `(*subject).count(&v, "tv", KIND)`,
+]
+
+fn found(declaration: Str, use: Str, kind: Str) -> Text {
+  play = "func Play(raw string) \{ var v subject; {use.replace("KIND", kind)} }"
+  combinations("{parts}{declaration}\n{play}", sink_list)
+}
+
+test "every call on a type that satisfies the interface is counted" {
+  (declaration, call) = (each(recording_types), each(calls))
+  expect found(declaration, call, `"stall"`) == "tv/stall"
+  expect found(declaration, call, "raw") == "tv/*"
+}
+
+test "so is every use of its method as a value" {
+  expect found(each(recording_types), each(uses_as_value), "raw") == "*/*"
+}
+
+test "nothing is counted on a type that doesn't satisfy it" {
+  expect found(each(other_types), each(calls + uses_as_value), "raw") == ""
+}
