@@ -9,8 +9,9 @@
 
 ## Rules that must always hold
 1. The service never emits more series than the ceiling that I was given.
-2. A label fed by unrestricted outside text is always reported as unbounded.
-3. A combination recorded in several places counts once.
+2. A label fed by unrestricted outside text is always reported as unbounded, whether or not the call
+   goes through an interface.
+3. A combination recorded in several places counts once, even through an interface and on its type.
 4. A metric's ceiling never exceeds the product of its labels' separate value counts.
 5. No other label would save me more than the one that I'm told to drop.
 6. If my package or my list of recorders can't be understood, I get an error and not a number.
@@ -22,6 +23,11 @@
 - Other packages may set an exported variable, and may set the exported fields and call the exported
   methods of any type that reaches them. That covers a value passed as an `any`, even in package main.
 - A function that's used as a value is taken to be called with anything.
+- A type satisfies a listed interface if it has all of its methods, in which a type parameter may
+  stand for any type. If it gets the method by embedding a type that doesn't satisfy the interface,
+  only the calls on the outer type count.
+- A call through any interface that has a listed interface's method counts, whatever it holds.
+- Listing a method that a struct gets from an embedded interface lists that interface's method.
 - If a metric has several recorders, it has all of their labels. A label that one of them lacks is
   "absent" there, which is a value of its own. A variadic argument that's left out is empty text.
 - If a metric's name is outside text, it's reported as "any name passed to" its recorder, and its

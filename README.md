@@ -37,8 +37,17 @@ Each line has a function or a method, its metric, and its labels. `#` begins a c
     Sink.Count    $name            device=tags[0] region=tags[1]
 
 A label is a parameter or the receiver, a field of one, or one variadic argument, and may be renamed
-with `=`. `$name` takes the metric's name from a parameter. A recorder may be an interface's method.
-Labels that are passed in a map aren't supported, so list a function that calls that recorder.
+with `=`. `$name` takes the metric's name from a parameter. Labels that are passed in a map aren't
+supported, so list a function that calls that recorder.
+
+A recorder may be an interface's method. That method of each of the package's types that satisfies
+the interface, itself or by its pointer, is then the same recorder, however it's called. Labels and a
+passed name go by their position in the interface's parameters, whatever the type calls its own. A
+direct call on a type that doesn't satisfy the interface records nothing.
+
+So a wrapper that satisfies the interface and cleans up labels is counted by what it's given, as well
+as by what it passes on, and may be reported as unbounded. To count only what it passes on, list the
+inner type's method instead of the interface's.
 
 ## What it follows
 It follows constants, branches, loops, helpers, structs, closures, defer and the package's variables,

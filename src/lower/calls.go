@@ -10,11 +10,14 @@ import (
 // the parameters.
 type invocation struct {
 	signature *types.Signature // with any type arguments filled in
+	selection *types.Selection // of the method, if it's named as x.f
 	receiver  *value
 	arguments []value
 	captured  []value // for a function literal
 	isSpread  bool    // The last argument is a whole slice, as in f(list...).
 	from      origin
+
+	isDispatched bool // The callee is one of those that may answer the selected interface method.
 }
 
 func (b *builder) call(e *ast.CallExpr) []value {
@@ -31,6 +34,7 @@ func (b *builder) call(e *ast.CallExpr) []value {
 
 	call := invocation{
 		signature: shapeOf[*types.Signature](b.info.TypeOf(e.Fun)),
+		selection: b.selectionOf(e.Fun),
 		isSpread:  e.Ellipsis.IsValid(),
 		from:      origin{"the result of " + describe(e.Fun).what, e.Pos()},
 	}
@@ -48,6 +52,12 @@ func (b *builder) call(e *ast.CallExpr) []value {
 	b.expression(e.Fun)
 	call.arguments = b.expressions(e.Args)
 	return b.callOutside(call)
+}
+
+// selectionOf returns nil unless the expression names a method or a field.
+func (s *Source) selectionOf(e ast.Expr) *types.Selection {
+	selector, _ := ast.Unparen(e).(*ast.SelectorExpr)
+	return s.info.Selections[selector]
 }
 
 // receiver evaluates the x of x.f, as the method receives it. It returns nil if there's no such x.
@@ -73,14 +83,7 @@ func (b *builder) receiver(e ast.Expr) *value {
 }
 
 func (b *builder) invoke(callee *types.Func, call invocation) []value {
-	for _, listed := range b.listings {
-		// A listed interface's value may be called through another interface that has the method.
-		areAbstract := isAbstract(callee) && isAbstract(listed.function)
-		if listed.function == callee || areAbstract && b.mayAnswer(listed.function, callee, call) {
-			b.record(listed, call)
-		}
-	}
-
+	b.recordCall(callee, call)
 	if declaration := b.declarations[callee]; declaration != nil {
 		return b.callInside(b.functions[declaration], callee.Signature(), call)
 	}
@@ -164,6 +167,7 @@ func (b *builder) dispatch(method *types.Func, call invocation) []value {
 		if b.mayAnswer(candidate, method, call) {
 			paths = append(paths, func() {
 				direct := call
+				direct.isDispatched = true
 				direct.receiver = b.unknownReceiver(candidate, "which is called through an interface")
 				b.assign(results, leavesOf(b.invoke(candidate, direct)))
 			})
@@ -195,14 +199,15 @@ func isGeneric(signature *types.Signature) bool {
 
 // functionValue lowers a function that's named and not called. Where it goes isn't followed.
 func (b *builder) functionValue(e ast.Expr, function *types.Func) value {
-	b.callWithAnything(function.Origin(), b.receiver(e), "which is used as a value")
+	b.callWithAnything(function.Origin(), b.selectionOf(e), b.receiver(e), "which is used as a value")
 	return scalar(b.info.TypeOf(e), someObject)
 }
 
 // callWithAnything is for a function whose callers can't be seen. Its receiver may be known.
-func (b *builder) callWithAnything(callee *types.Func, receiver *value, why string) {
+func (b *builder) callWithAnything(callee *types.Func, selection *types.Selection, receiver *value, why string) {
 	b.aside(func() {
 		call := b.unknownCall(callee.Signature(), nameOf(callee)+", "+why, callee)
+		call.selection = selection
 		if call.receiver = receiver; receiver == nil {
 			call.receiver = b.unknownReceiver(callee, why)
 		}

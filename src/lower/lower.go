@@ -112,7 +112,7 @@ func (b *builder) entryPoints() {
 	b.initializeVariables()
 	for _, function := range b.declared {
 		if b.isEntryPoint(function) {
-			b.callWithAnything(function, nil, "which other packages can call")
+			b.callWithAnything(function, nil, nil, "which other packages can call")
 		}
 	}
 	b.stop()

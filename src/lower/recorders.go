@@ -25,6 +25,7 @@ type Input struct {
 type listing struct {
 	index    int // its position in the list
 	function *types.Func
+	contract *types.Interface // if the function is an interface's method
 	inputs   []argumentPath
 }
 
@@ -39,13 +40,13 @@ const receiverArgument = -1
 
 func (s *Source) resolve(recorders []Recorder) (listings []listing, problems []string) {
 	for index, recorder := range recorders {
-		function := s.findFunction(recorder.Function)
+		function, contract := s.findFunction(recorder.Function)
 		if function == nil {
 			problems = append(problems, fmt.Sprintf(
 				"%s: package %s has no function %s", recorder.Place, s.pkg.Name(), recorder.Function))
 			continue
 		}
-		found := listing{index: index, function: function}
+		found := listing{index: index, function: function, contract: contract}
 		for _, input := range recorder.Inputs {
 			path, err := s.findInput(function.Signature(), input)
 			if err != nil {
@@ -59,20 +60,24 @@ func (s *Source) resolve(recorders []Recorder) (listings []listing, problems []s
 }
 
 // findFunction takes a name such as "record" or "Sink.Count", and returns nil if there's none.
-func (s *Source) findFunction(name string) *types.Func {
+// For an interface's method it returns the whole interface too, which may embed the method's own.
+func (s *Source) findFunction(name string) (_ *types.Func, contract *types.Interface) {
 	first, method, isMethod := strings.Cut(name, ".")
 	object := s.pkg.Scope().Lookup(first)
 	if isMethod {
 		owner, isType := object.(*types.TypeName)
 		if !isType {
-			return nil
+			return nil, nil
 		}
-		object, _, _ = types.LookupFieldOrMethod(owner.Type(), true, s.pkg, method)
+		var index []int
+		if object, index, _ = types.LookupFieldOrMethod(owner.Type(), true, s.pkg, method); object != nil {
+			contract = shapeOf[*types.Interface](owners(owner.Type(), index)[len(index)-1])
+		}
 	}
 	if function, isFunction := object.(*types.Func); isFunction {
-		return function.Origin()
+		return function.Origin(), contract
 	}
-	return nil
+	return nil, nil
 }
 
 func (s *Source) findInput(signature *types.Signature, input Input) (argumentPath, error) {
@@ -118,6 +123,15 @@ func (s *Source) findInput(signature *types.Signature, input Input) (argumentPat
 
 func (l *lowering) isListed(function *types.Func) bool {
 	return slices.ContainsFunc(l.listings, func(listed listing) bool { return listed.function == function })
+}
+
+// recordCall records a call for each line of the list that names what it calls.
+func (b *builder) recordCall(callee *types.Func, call invocation) {
+	for _, listed := range b.listings {
+		if listed.contract == nil && listed.function == callee || !call.isDispatched && b.selects(listed, call) {
+			b.record(listed, call)
+		}
+	}
 }
 
 func (b *builder) record(listed listing, call invocation) {

@@ -1,0 +1,105 @@
+package lower
+
+import (
+	"go/types"
+	"slices"
+)
+
+// When the list names an interface's method, that method of each of the package's types that
+// satisfies the interface is the same recorder. A call is judged by the types that it's selected
+// from and not by the function that it runs, since a type that satisfies the interface may get the
+// method by embedding one that doesn't.
+
+// selects says whether a call is of a listed interface's method.
+func (b *builder) selects(listed listing, call invocation) bool {
+	if listed.contract == nil || call.selection == nil {
+		return false
+	}
+	method := call.selection.Obj().(*types.Func)
+	if isAbstract(method) {
+		// A listed interface's value may be called through another interface that has the method.
+		return method.Origin() == listed.function || b.mayAnswer(listed.function, method, call)
+	}
+	return method.Id() == listed.function.Id() &&
+		slices.ContainsFunc(owners(call.selection.Recv(), call.selection.Index()), func(owner types.Type) bool {
+			return b.satisfies(owner, listed.contract)
+		})
+}
+
+// owners returns a type, and then each embedded type that its method is promoted from.
+func owners(typ types.Type, index []int) []types.Type {
+	found := []types.Type{pointee(typ)}
+	for _, at := range index[:len(index)-1] {
+		embedded := shapeOf[*types.Struct](found[len(found)-1]).Field(at)
+		found = append(found, pointee(embedded.Type()))
+	}
+	return found
+}
+
+// satisfies says whether a type is the package's, and it or its pointer has an interface's methods.
+// Unlike types.Implements, it allows for whatever a type parameter may stand for.
+func (s *Source) satisfies(typ types.Type, contract *types.Interface) bool {
+	if !s.declares(typ) {
+		return false
+	}
+	for wanted := range contract.Methods() {
+		object, _, _ := types.LookupFieldOrMethod(typ, true, wanted.Pkg(), wanted.Name())
+		offered, isMethod := object.(*types.Func)
+		if !isMethod || !mayBeIdentical(offered.Signature(), wanted.Signature()) {
+			return false
+		}
+	}
+	return true
+}
+
+// declares covers the types that can have methods, which a struct with no name can by embedding.
+func (s *Source) declares(typ types.Type) bool {
+	switch typ := types.Unalias(typ).(type) {
+	case *types.Named:
+		return typ.Obj().Pkg() == s.pkg
+	case *types.Struct:
+		return typ.NumFields() > 0 && typ.Field(0).Pkg() == s.pkg
+	}
+	return false
+}
+
+func mayBeIdentical(a, b *types.Signature) bool {
+	mayMatch := func(a, b types.Type) bool {
+		return types.Identical(a, b) || hasTypeParameter(a) || hasTypeParameter(b)
+	}
+	return a.Variadic() == b.Variadic() &&
+		slices.EqualFunc(partsOf(a.Params()), partsOf(b.Params()), mayMatch) &&
+		slices.EqualFunc(partsOf(a.Results()), partsOf(b.Results()), mayMatch)
+}
+
+func hasTypeParameter(typ types.Type) bool {
+	return isTypeParameter(typ) || slices.ContainsFunc(partsOf(typ), hasTypeParameter)
+}
+
+// partsOf returns the types that a type is written with.
+func partsOf(typ types.Type) (parts []types.Type) {
+	switch typ := types.Unalias(typ).(type) {
+	case *types.Named:
+		parts = slices.Collect(typ.TypeArgs().Types())
+	case *types.Struct:
+		for field := range typ.Fields() {
+			parts = append(parts, field.Type())
+		}
+	case *types.Interface:
+		parts = slices.Collect(typ.EmbeddedTypes())
+		for method := range typ.ExplicitMethods() {
+			parts = append(parts, method.Type())
+		}
+	case *types.Signature:
+		parts = []types.Type{typ.Params(), typ.Results()}
+	case *types.Tuple:
+		for variable := range typ.Variables() {
+			parts = append(parts, variable.Type())
+		}
+	case *types.Map:
+		parts = []types.Type{typ.Key(), typ.Elem()}
+	case interface{ Elem() types.Type }:
+		parts = []types.Type{typ.Elem()}
+	}
+	return parts
+}
