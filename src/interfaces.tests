@@ -83,3 +83,63 @@ test "so is every use of its method as a value" {
 test "nothing is counted on a type that doesn't satisfy it" {
   expect found(each(other_types), each(calls + uses_as_value), "raw") == ""
 }
+
+test "generic code may call a type that satisfies the interface for some type arguments" {
+  source = each(
+    `func (b *box[T]) note(k T) { b.count("tv", k) }; func note(raw string) { new(box[string]).note(raw) }`,
+    `func note[T any](k T) { new(box[T]).count("tv", k) }`,
+    `func note[T any](k T) { type local struct{ box[T] }; new(local).count("tv", k) }`,
+    `func via[S sink](s S, k string) { s.count("tv", k) }; func note(k string) { via(&statsd{}, k) }`,
+    `func note(k string) { _ = new(box[string]).count }`,
+  )
+
+  expect combinations("{parts}{source}\nfunc Play(raw string) \{ note(raw) }", sink_list)
+    .ends_with("/*")
+}
+
+test "the listed interface may be generic, embed the method's own, or be embedded in a struct" {
+  declaration = each(
+    `type named[T any] interface{ count(device string, kind T); flush() }`,
+    `type named interface{ counter; flush() }`,
+    `type named interface{ generic[string]; flush() }`,
+    `type named struct{ sink; other int }`,
+    `type named = sink`,
+  )
+
+  source = `
+    type counter interface{ count(device, kind string) }
+    type generic[T any] interface{ count(device string, kind T) }
+    type numbers struct{ flusher }
+    func (numbers) count(a, b int) {}
+    func Play(raw string) {
+      new(statsd).count("tv", "stall")
+      tally{}.count(raw, raw)
+      numbers{}.count(1, 2)
+    }
+    `
+
+  expect combinations("{parts}{declaration}\n{source}", "named.count plays device kind")
+    == "tv/stall"
+}
+
+test "another package's type isn't a recorder, but one that embeds it is" {
+  source = `
+    import "strings"
+    type writer interface{ WriteString(text string) (int, error) }
+    type buffer struct{ strings.Builder }
+    func Play(raw string) { new(strings.Builder).WriteString(raw); new(buffer).WriteString("tv") }
+    `
+
+  expect combinations(source, "writer.WriteString writes text") == "tv"
+}
+
+test "a wrapper is counted by what it's given, unless the inner type's method is listed instead" {
+  source = parts + `
+    type cleaner struct{ *statsd }
+    func (c cleaner) count(device, kind string) { c.statsd.count(device, "other") }
+    func Play(raw string) { cleaner{}.count("tv", raw) }
+    `
+
+  expect combinations(source, sink_list) == "tv/*"
+  expect combinations(source, "statsd.count plays kind device") == "tv/other"
+}
