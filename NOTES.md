@@ -1,11 +1,7 @@
 # Notes
 
 ## Open questions
-- **What is a self-contained package?** Here it's one folder that imports only Go's standard
-  library. A package that imports anything else, or uses cgo, is refused.
-- **May other packages call a recorder that's exported?** If they might, all of its labels would be
-  unbounded, and the report would say nothing. So only this package's calls are counted, and the
-  report says so. Every other exported function is taken to be called with anything.
+None.
 
 ## Rules that must always hold
 1. The service never emits more series than the ceiling that I was given.
@@ -17,6 +13,11 @@
 6. If my package or my list of recorders can't be understood, I get an error and not a number.
 
 ## Other rules
+- A self-contained package is one folder that imports only Go's standard library. A package that
+  imports anything else, or uses cgo, is refused.
+- If other packages can call a recorder, only this package's calls are counted, and the report's note
+  says so. That goes for a type's method that's a recorder because of a listed interface too. Every
+  other exported function is taken to be called with anything.
 - Counting starts from `init`, `main`, the variables' initializers, and whatever other packages can
   call. Code that nothing can reach adds no series.
 - Files are chosen as `go build` would on this machine, so tests and other systems' files are left out.
@@ -25,7 +26,7 @@
 - A function that's used as a value is taken to be called with anything.
 - A type satisfies a listed interface if it has all of its methods, in which a type parameter may
   stand for any type. If it gets the method by embedding a type that doesn't satisfy the interface,
-  only the calls on the outer type count.
+  only the calls on the outer type count, and the embedded type's method is an ordinary function.
 - A call through any interface that has a listed interface's method counts, whatever it holds.
 - Listing a method that a struct gets from an embedded interface lists that interface's method.
 - If a metric has several recorders, it has all of their labels. A label that one of them lacks is

@@ -253,3 +253,58 @@ test "listing the type's method as well counts nothing twice" {
 
     `
 }
+
+const exported_list = "sink.Count plays a b"
+
+const exported_sink = `
+  type sink interface{ Count(a, b string); Flush() }
+  type statsd struct{ next sink }
+  func (s *statsd) Count(x, y string) { s.next.Count(x, y) }
+  func (s *statsd) Flush() {}
+  func Play() { new(statsd).Count("tv", "hevc") }
+
+  `
+
+test "if other packages can call a type's method, only this package's calls count, with a note" {
+  (declarations, names) = each(
+    (`func New() *statsd { return nil }`, "statsd.Count"),
+    (`func New() any { return &statsd{} }`, "statsd.Count"),
+    (`func New() sink { return &statsd{} }`, "sink.Count, statsd.Count"),
+    (`type Client struct{ *statsd }`, "statsd.Count"),
+    (
+      `type Box[T any] struct{ *statsd }; func (Box[T]) Count(x, y T) {}`,
+      "statsd.Count, Box.Count",
+    ),
+    (
+      `type base int; func (base) Count(x, y string) {}; type Log struct{ base }; func (Log) Flush() {}`,
+      "base.Count",
+    ),
+  )
+
+  expect report(exported_sink + declarations, exported_list) == """
+    plays: at most 1 series
+      a  1 value: "tv"
+      b  1 value: "hevc"
+      drop a, though no one label saves anything
+
+    note: other packages can call {names}, and those calls aren't counted
+
+    """
+}
+
+test "there's no note for a type that they can't reach, or that doesn't satisfy the interface" {
+  source = exported_sink + `type Tally struct{}; func (Tally) Count(x, y string) {}`
+  expect report(source, exported_list).ends_with("though no one label saves anything\n")
+}
+
+test "an exported method that isn't a recorder may still be called with anything" {
+  source = `
+    type Tally struct{}
+    func (Tally) Count(x, y string) { new(statsd).Count("tv", y) }
+    type client struct{ Tally }
+    func (client) Flush() {}
+    `
+
+  expect report(exported_sink + source, exported_list)
+    .contains("b  unbounded, from parameter y of Tally.Count, which other packages can call")
+}

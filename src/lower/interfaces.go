@@ -1,6 +1,7 @@
 package lower
 
 import (
+	"cmp"
 	"go/types"
 	"slices"
 )
@@ -26,6 +27,21 @@ func (b *builder) selects(listed listing, call invocation) bool {
 		})
 }
 
+// exposedMethods returns the methods by which other packages can call a listed interface's method on
+// this package's types, in the source's order.
+func (l *lowering) exposedMethods(listed listing) (methods []*types.Func) {
+	if listed.contract == nil || !listed.function.Exported() {
+		return nil
+	}
+	for typ := range l.exposed {
+		if l.satisfies(typ, listed.contract) {
+			methods = append(methods, methodOf(typ, listed.function).Origin())
+		}
+	}
+	slices.SortFunc(methods, func(a, b *types.Func) int { return cmp.Compare(a.Pos(), b.Pos()) })
+	return methods
+}
+
 // owners returns a type, and then each embedded type that its method is promoted from.
 func owners(typ types.Type, index []int) []types.Type {
 	found := []types.Type{pointee(typ)}
@@ -43,13 +59,19 @@ func (s *Source) satisfies(typ types.Type, contract *types.Interface) bool {
 		return false
 	}
 	for wanted := range contract.Methods() {
-		object, _, _ := types.LookupFieldOrMethod(typ, true, wanted.Pkg(), wanted.Name())
-		offered, isMethod := object.(*types.Func)
-		if !isMethod || !mayBeIdentical(offered.Signature(), wanted.Signature()) {
+		offered := methodOf(typ, wanted)
+		if offered == nil || !mayBeIdentical(offered.Signature(), wanted.Signature()) {
 			return false
 		}
 	}
 	return true
+}
+
+// methodOf returns the method of a type or its pointer that has the same name as another, or nil.
+func methodOf(typ types.Type, wanted *types.Func) *types.Func {
+	object, _, _ := types.LookupFieldOrMethod(typ, true, wanted.Pkg(), wanted.Name())
+	method, _ := object.(*types.Func)
+	return method
 }
 
 // declares covers the types that can have methods, which a struct with no name can by embedding.

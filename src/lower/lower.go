@@ -117,9 +117,14 @@ func (b *builder) entryPoints() {
 	}
 	b.stop()
 	for _, listed := range b.listings {
-		name := nameOf(listed.function)
-		if b.isReachable(listed.function) && !slices.Contains(b.program.PublicRecorders, name) {
-			b.program.PublicRecorders = append(b.program.PublicRecorders, name)
+		public := b.exposedMethods(listed)
+		if b.isReachable(listed.function) {
+			public = slices.Insert(public, 0, listed.function)
+		}
+		for _, function := range public {
+			if name := nameOf(function); !slices.Contains(b.program.PublicRecorders, name) {
+				b.program.PublicRecorders = append(b.program.PublicRecorders, name)
+			}
 		}
 	}
 }

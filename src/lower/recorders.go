@@ -122,7 +122,13 @@ func (s *Source) findInput(signature *types.Signature, input Input) (argumentPat
 }
 
 func (l *lowering) isListed(function *types.Func) bool {
-	return slices.ContainsFunc(l.listings, func(listed listing) bool { return listed.function == function })
+	receiver := function.Signature().Recv()
+	return slices.ContainsFunc(l.listings, func(listed listing) bool {
+		if listed.contract == nil || receiver == nil {
+			return listed.function == function
+		}
+		return function.Id() == listed.function.Id() && l.satisfies(pointee(receiver.Type()), listed.contract)
+	})
 }
 
 // recordCall records a call for each line of the list that names what it calls.
