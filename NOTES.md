@@ -27,6 +27,10 @@ None.
 - A type satisfies a listed interface if it has all of its methods, in which a type parameter may
   stand for any type. If it gets the method by embedding a type that doesn't satisfy the interface,
   only the calls on the outer type count, and the embedded type's method is an ordinary function.
+- If an interface's line and a type's have the same metric, and one reads every argument and field
+  that the other does, only that one counts the call. If they read the same ones, the labels have the
+  interface's names. If each reads something that the other doesn't, they're different series. A call
+  through the interface still counts by the interface's line if another type may answer it.
 - A call through any interface that has a listed interface's method counts, whatever it holds.
 - Listing a method that a struct gets from an embedded interface lists that interface's method.
 - If a metric has several recorders, it has all of their labels. A label that one of them lacks is

@@ -43,7 +43,8 @@ supported, so list a function that calls that recorder.
 A recorder may be an interface's method. That method of each of the package's types that satisfies
 the interface, itself or by its pointer, is then the same recorder, however it's called. Labels and a
 passed name go by their position in the interface's parameters, whatever the type calls its own. A
-direct call on a type that doesn't satisfy the interface records nothing.
+direct call on a type that doesn't satisfy the interface records nothing. You may list the type's
+method as well, and a call that both lines describe counts once.
 
 So a wrapper that satisfies the interface and cleans up labels is counted by what it's given, as well
 as by what it passes on, and may be reported as unbounded. To count only what it passes on, list the

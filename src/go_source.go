@@ -32,15 +32,19 @@ func Lower(files []File, recorders []Recorder, goroot *[]byte) (Program, error) 
 func fromFile(file File) lower.File { return lower.File{Name: file.Name, Contents: file.Contents} }
 
 func fromRecorder(recorder Recorder) lower.Recorder {
+	var name string
 	var inputs []lower.Input
-	if passed, isPassed := recorder.Metric.(MetricPassed); isPassed {
-		inputs = append(inputs, lower.Input(passed.Value))
+	switch metric := recorder.Metric.(type) {
+	case MetricNamed:
+		name = metric.Value
+	case MetricPassed:
+		inputs = append(inputs, lower.Input(metric.Value))
 	}
 	for _, label := range recorder.Labels {
 		inputs = append(inputs, lower.Input(label.Source))
 	}
 	place := fmt.Sprintf("line %d of the recorders", recorder.Line)
-	return lower.Recorder{Place: place, Function: recorder.Function, Inputs: inputs}
+	return lower.Recorder{Place: place, Function: recorder.Function, Metric: name, Inputs: inputs}
 }
 
 func toFunction(function lower.Function) Function {

@@ -308,3 +308,35 @@ test "an exported method that isn't a recorder may still be called with anything
   expect report(exported_sink + source, exported_list)
     .contains("b  unbounded, from parameter y of Tally.Count, which other packages can call")
 }
+
+const both_ways = `func Run() { s := &statsd{}; play(s); s.count("tv", "drm") }`
+
+test "nor does it if the type's line has other names, another order or fewer labels" {
+  line = "statsd.count playback_errors {each("d k", "k d", "device=k kind=d", "device=d", "")}"
+  list = each("{sink_list}\n{line}", "{line}\n{sink_list}")
+  expect report(service + both_ways, list) == report(service + both_ways, sink_list)
+}
+
+test "nor if the metric's name is passed, and is outside text" {
+  source = service + `func Run(raw string) { new(statsd).count(raw, "drm") }`
+  list = "sink.count $device kind"
+  expect report(source, "{list}\nstatsd.count $d kind=k") == report(source, list)
+}
+
+test "a type's line with more labels counts its calls, and the interface's counts the others" {
+  list = "sink.count playback_errors device\nstatsd.count playback_errors device=d kind=k"
+  expect report(service + both_ways, list) == report(service + both_ways, sink_list)
+  logger = `; type logger struct{ *statsd }; func (logger) count(d, k string) {}`
+  expect report(service + both_ways + logger, list).contains(`3 values: "drm", "stall", absent`)
+}
+
+test "a type's line counts for itself if it has another metric, or reads something else" {
+  (list, expected) = each(
+    ("sink.count m device kind\nstatsd.count other d k", "tv/drm tv/stall"),
+    ("sink.count m device\nstatsd.count m k", "drm stall tv"),
+    ("sink.count $device kind\nstatsd.count $k d", "drm/tv stall/tv tv/drm tv/stall"),
+  )
+
+  expect samples.combinations(service + both_ways, list) == expected
+  expect not report(service + both_ways, list).contains("never recorded")
+}

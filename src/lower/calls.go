@@ -83,7 +83,12 @@ func (b *builder) receiver(e ast.Expr) *value {
 }
 
 func (b *builder) invoke(callee *types.Func, call invocation) []value {
-	b.recordCall(callee, call)
+	for _, listed := range b.listings {
+		if b.counts(listed, callee, call) {
+			b.record(listed, call)
+		}
+	}
+
 	if declaration := b.declarations[callee]; declaration != nil {
 		return b.callInside(b.functions[declaration], callee.Signature(), call)
 	}
@@ -163,18 +168,26 @@ func (b *builder) dispatch(method *types.Func, call invocation) []value {
 	if method.Exported() {
 		paths = append(paths, func() { b.assign(results, leavesOf(b.callOutside(call))) })
 	}
-	for _, candidate := range b.methods[method.Id()] {
-		if b.mayAnswer(candidate, method, call) {
-			paths = append(paths, func() {
-				direct := call
-				direct.isDispatched = true
-				direct.receiver = b.unknownReceiver(candidate, "which is called through an interface")
-				b.assign(results, leavesOf(b.invoke(candidate, direct)))
-			})
-		}
+	for _, candidate := range b.answers(method, call) {
+		paths = append(paths, func() {
+			direct := call
+			direct.isDispatched = true
+			direct.receiver = b.unknownReceiver(candidate, "which is called through an interface")
+			b.assign(results, leavesOf(b.invoke(candidate, direct)))
+		})
 	}
 	b.either(paths...)
 	return split(call.signature.Results(), results)
+}
+
+// answers returns the package's methods that a call of an interface's method may run.
+func (b *builder) answers(method *types.Func, call invocation) (found []*types.Func) {
+	for _, candidate := range b.methods[method.Id()] {
+		if b.mayAnswer(candidate, method, call) {
+			found = append(found, candidate)
+		}
+	}
+	return found
 }
 
 func (b *builder) mayAnswer(candidate, method *types.Func, call invocation) bool {

@@ -11,6 +11,7 @@ import (
 type Recorder struct {
 	Place    string // the line, for messages
 	Function string
+	Metric   string  // empty if it's passed
 	Inputs   []Input // the metric's name if it's passed, and then the labels
 }
 
@@ -26,6 +27,7 @@ type listing struct {
 	index    int // its position in the list
 	function *types.Func
 	contract *types.Interface // if the function is an interface's method
+	metric   string
 	inputs   []argumentPath
 }
 
@@ -46,7 +48,7 @@ func (s *Source) resolve(recorders []Recorder) (listings []listing, problems []s
 				"%s: package %s has no function %s", recorder.Place, s.pkg.Name(), recorder.Function))
 			continue
 		}
-		found := listing{index: index, function: function, contract: contract}
+		found := listing{index: index, function: function, contract: contract, metric: recorder.Metric}
 		for _, input := range recorder.Inputs {
 			path, err := s.findInput(function.Signature(), input)
 			if err != nil {
@@ -131,13 +133,48 @@ func (l *lowering) isListed(function *types.Func) bool {
 	})
 }
 
-// recordCall records a call for each line of the list that names what it calls.
-func (b *builder) recordCall(callee *types.Func, call invocation) {
-	for _, listed := range b.listings {
-		if listed.contract == nil && listed.function == callee || !call.isDispatched && b.selects(listed, call) {
-			b.record(listed, call)
+// counts says whether a line of the list counts a call. If the call has both an interface's line and
+// a type's, and one covers the other, just that one counts it. A tie goes to the interface's.
+func (b *builder) counts(listed listing, callee *types.Func, call invocation) bool {
+	if listed.contract != nil {
+		return !call.isDispatched && b.selects(listed, call) && !b.isLeftToTypes(listed, callee, call)
+	}
+	return listed.function == callee && !slices.ContainsFunc(b.listings, func(other listing) bool {
+		return b.selects(other, call) && other.covers(listed)
+	})
+}
+
+// isLeftToTypes says whether each method that may run has a line with more labels than the interface's.
+func (b *builder) isLeftToTypes(listed listing, callee *types.Func, call invocation) bool {
+	hasFullerLine := func(method *types.Func) bool {
+		return slices.ContainsFunc(b.listings, func(own listing) bool {
+			return own.function == method && own.covers(listed) && !listed.covers(own)
+		})
+	}
+	if !isAbstract(callee) {
+		return hasFullerLine(callee)
+	}
+	answers := b.answers(callee, call)
+	return !callee.Exported() && len(answers) > 0 && !slices.ContainsFunc(answers, func(method *types.Func) bool {
+		return !hasFullerLine(method)
+	})
+}
+
+// covers says whether a line has another's metric, and reads all that the other reads from a call.
+func (l listing) covers(other listing) bool {
+	if l.metric != other.metric || l.metric == "" && !l.inputs[0].equals(other.inputs[0]) {
+		return false
+	}
+	for _, path := range other.inputs {
+		if !slices.ContainsFunc(l.inputs, path.equals) {
+			return false
 		}
 	}
+	return true
+}
+
+func (p argumentPath) equals(other argumentPath) bool {
+	return p.argument == other.argument && slices.Equal(p.fields, other.fields)
 }
 
 func (b *builder) record(listed listing, call invocation) {
