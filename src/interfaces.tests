@@ -143,3 +143,12 @@ test "a wrapper is counted by what it's given, unless the inner type's method is
   expect combinations(source, sink_list) == "tv/*"
   expect combinations(source, "statsd.count plays kind device") == "tv/other"
 }
+
+test "a generic interface's method that's used as a value reaches the recorder" {
+  source = `
+    type generic[T any] interface{ count(device string, kind T) }
+    func Play(raw string) { var to generic[string] = &statsd{}; f := to.count; f("tv", raw) }
+    `
+
+  expect combinations(parts + source, sink_list) == "*/*"
+}
