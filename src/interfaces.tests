@@ -152,3 +152,31 @@ test "a generic interface's method that's used as a value reaches the recorder" 
 
   expect combinations(parts + source, sink_list) == "*/*"
 }
+
+test "outside text is unbounded through any interface that holds the type, whichever is listed" {
+  holder = each(
+    `type holder = sink`,
+    `type holder interface{ sink }`,
+    `type holder = interface{ count(a, b string) }`,
+    `type holder = generic[string]`,
+    `type holder interface{ generic[string]; flush() }`,
+    `type holder = alias[string]; type alias[T any] = interface{ count(a, b T) }`,
+  )
+
+  use = each(
+    `to.count("tv", raw)`,
+    `f := to.count; f("tv", raw)`,
+    `holder.count(to, "tv", raw)`,
+    `f := struct{ holder }{to}.count; f("tv", raw)`,
+    `via(to, raw)`,
+  )
+
+  source = """
+    {parts}{holder}
+    type generic[T any] interface\{ count(device string, kind T) }
+    func via[T any, S generic[T]](to S, kind T) \{ f := to.count; f("tv", kind) }
+    func Play(raw string) \{ var to holder = &statsd\{}; {use} }
+    """
+
+  expect combinations(source, each(sink_list, "statsd.count plays kind device")).ends_with("/*")
+}
