@@ -196,7 +196,7 @@ func (b *builder) mayAnswer(candidate, method *types.Func, call invocation) bool
 		return false
 	}
 	if !b.isGeneric && !isGeneric(offered) {
-		return types.Identical(offered, wanted)
+		return mayBeIdentical(offered, wanted)
 	}
 	return offered.Params().Len() == wanted.Params().Len() &&
 		offered.Results().Len() == wanted.Results().Len() && offered.Variadic() == wanted.Variadic()
