@@ -1,5 +1,5 @@
 #!/bin/sh
-# Runs the built program, $PROGRAM, on the example and on two large packages.
+# Runs the built program, $PROGRAM, on the example and on three large packages.
 set -eu
 example=$(dirname "$0")/../example
 
@@ -62,3 +62,20 @@ mkdir deep
 echo 'step3001 plays title=s' > list
 "$PROGRAM" deep list > out
 grep -qx 'plays: at most 50,001 series' out
+
+# 3,000 types that satisfy a listed interface, each of which is called directly.
+mkdir many
+{
+  echo 'package many'
+  echo 'type sink interface { Count(device, kind string); flush() }'
+  echo 'func Play() { sink(&Type1{}).Count("tv", "kind1") }'
+  seq 3000 | awk '{
+    printf "type Type%d struct{}; func (*Type%d) Count(d, k string) {}; ", $1, $1
+    printf "func (t *Type%d) flush() { t.Count(\"tv\", \"kind%d\") }; ", $1, $1
+    printf "func Flush%d(t *Type%d) { t.flush() }\n", $1, $1
+  }'
+} > many/many.go
+echo 'sink.Count errors device kind' > list
+"$PROGRAM" many list > out
+grep -qx 'errors: at most 3,000 series' out
+grep -q '^note: other packages can call Type1.Count, Type2.Count, .*, Type3000.Count, and' out
