@@ -1,7 +1,10 @@
 # Notes
 
 ## Open questions
-None.
+- **Does a call on an embedded type count, if only the outer type satisfies the listed interface?**
+  Say `client` embeds `tally` for `count`, and adds `flush`. Here `c.count(…)` counts. But
+  `c.tally.count(…)` doesn't, nor does a call in one of `tally`'s own methods, since each is a direct
+  call on a type that doesn't satisfy the interface. Listing `tally.count` as well counts them.
 
 ## Rules that must always hold
 1. The service never emits more series than the ceiling that I was given.
@@ -26,7 +29,7 @@ None.
 - A function that's used as a value is taken to be called with anything.
 - A type satisfies a listed interface if it has all of its methods, in which a type parameter may
   stand for any type. If it gets the method by embedding a type that doesn't satisfy the interface,
-  only the calls on the outer type count, and the embedded type's method is an ordinary function.
+  that type's method is an ordinary function, which other packages may call with anything.
 - If an interface's line and a type's have the same metric, and one reads every argument and field
   that the other does, only that one counts the call. If they read the same ones, the labels have the
   interface's names. If each reads something that the other doesn't, they're different series. A call

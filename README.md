@@ -44,7 +44,8 @@ A recorder may be an interface's method. That method of each of the package's ty
 the interface, itself or by its pointer, is then the same recorder, however it's called. Labels and a
 passed name go by their position in the interface's parameters, whatever the type calls its own. A
 direct call on a type that doesn't satisfy the interface records nothing. You may list the type's
-method as well, and a call that both lines describe counts once.
+method as well. If both lines have the same metric, and one takes all the arguments that the other
+does, a call on the type counts once.
 
 So a wrapper that satisfies the interface and cleans up labels is counted by what it's given, as well
 as by what it passes on, and may be reported as unbounded. To count only what it passes on, list the
@@ -80,8 +81,9 @@ Once the combinations that may be recorded have been found, these hold for every
 Finding the combinations, sorting them into metrics and printing them are only tested, and so is all
 of the Go code. So it's tested, and not proved, that outside text is always found to be unlimited,
 and that a service never emits more than its ceiling. src/flow.tests has examples of each part of
-Go, and test/against_go.py runs random Go programs and checks that each ceiling takes in every
-combination that they really record. Indexes and overflow are checked as the program runs.
+Go, and src/interfaces.tests of each way to call a listed interface's method. test/against_go.py runs
+random Go programs and checks that each ceiling takes in every combination that they really record.
+Indexes and overflow are checked as the program runs.
 
 A ceiling assumes Go 1.22 or later, no data races, no variables set by the linker or through package
 unsafe, and none read before its initializer has run.
