@@ -229,11 +229,29 @@ pub fn advice(groups: [Group], label_count: Size) -> Advice? {
     }
   }
 
+  // Any label that's listed earlier would leave more series.
+  claim if result is some(best) and best.labels is [chosen] and not is_unbounded(groups, chosen) {
+    every label in 0..chosen {
+      if ceiling(groups, labels_except(label_count, [label])) is some(other) {
+        best.leaves.value() < other.value()
+      }
+    }
+  }
+
   unbounded = labels_except(label_count, []).filter(label => values_of(groups, label) is none)
   if not unbounded.is_empty() { return dropping(groups, label_count, unbounded) }
 
   var best: Advice? = none
   for label in 0..label_count {
+    // This saves the prover a long search.
+    invariant if best is some(held) and held.labels is [chosen] {
+      every earlier in 0..chosen {
+        if ceiling(groups, labels_except(label_count, [earlier])) is some(other) {
+          held.leaves.value() < other.value()
+        }
+      }
+    }
+
     candidate = dropping(groups, label_count, [label])
     if best is some(held) and held.leaves.compare(candidate.leaves) <= 0 { continue }
     best = candidate

@@ -34,6 +34,11 @@ test "the ceiling and the advice match a list of every combination" (drawn: List
   expect advice(groups, 3) == Advice { labels: [best], leaves: left[best] }
 }
 
+test "a tie goes to the label that's listed first, even after one that saves less" {
+  group = Group { choices: [listed([1]), listed([1, 2]), listed([3, 4]), listed([5, 6])] }
+  expect advice([group], 4) == Advice { labels: [1], leaves: Nat.from_u64(4) }
+}
+
 test "every unbounded label has to be dropped" {
   groups = [
     Group { choices: [:unlimited, listed([1, 2]), listed([1])] },
