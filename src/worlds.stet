@@ -8,7 +8,31 @@ type Entry = holds(Values) | same_as(Size)
 
 pub type World { entries: List<Entry> }
 
+spec fn Entry.allows(self, pick: [i128], column: Int) -> Bool {
+  pick.get(column) is some(value) and match self {
+    :holds(values) => values.holds(value)
+    :same_as(other) => pick.get(other) == value
+  }
+}
+
+// What a world means. A pick has a value for each column.
+pub spec fn World.has(self, pick: [i128]) -> Bool {
+  pick.size == @entries.size and every column, entry in @entries { entry.allows(pick, column) }
+}
+
+pub spec fn any_has(worlds: [World], pick: [i128]) -> Bool { worlds.any(world => world.has(pick)) }
+
+// The values that a pick has in these columns.
+pub spec fn selected(pick: [i128], columns: [Size]) -> [i128] {
+  columns.map(column => pick.get(column) else 0)
+}
+
 pub fn World.of(columns: [Values]) -> World {
+  claim every pick: List<i128> {
+    result.has(pick)
+      == (pick.size == columns.size and every at, values in columns { values.holds(pick[at]) })
+  }
+
   World { entries: columns.map(values => Entry.holds(values)) }
 }
 
@@ -16,22 +40,55 @@ pub fn World.width(self) -> Size { @entries.size }
 
 // Two columns are copies of each other if they have the same root.
 pub fn World.root(self, column: Size) -> Size {
+  claim column < @width() and result < @width() and @entries[result] is :holds(_)
+  claim every pick: List<i128> {
+    if @has(pick) { pick[result] == pick[column] }
+  }
+
   var root = column
-  while @entries[root] is :same_as(other) { root = other }
+  while @entries[root] is :same_as(other) {
+    invariant root == column or column < @width()
+    invariant every pick: List<i128> {
+      if @has(pick) { pick.get(root) == pick.get(column) }
+    }
+
+    root = other
+  }
+
   root
 }
 
 pub fn World.values(self, column: Size) -> read Values {
+  claim every pick: List<i128> {
+    if @has(pick) { result.holds(pick[column]) }
+  }
+
   :holds(values) = @entries[@root(column)] else panic("a root holds values")
   values
 }
 
-pub fn World.add(edit self, take values: Values) { @entries.push(:holds(values)) }
+pub fn World.add(edit self, take values: Values) {
+  claim every pick: List<i128>, value: i128 {
+    if (old self).has(pick) and (old values).holds(value) { @has(pick + [value]) }
+  }
 
-pub fn World.add_copy(edit self, column: Size) { @entries.push(:same_as(column)) }
+  @entries.push(:holds(values))
+}
+
+pub fn World.add_copy(edit self, column: Size) {
+  claim every pick: List<i128> {
+    if (old self).has(pick) and column < pick.size { @has(pick + [pick[column]]) }
+  }
+
+  @entries.push(:same_as(column))
+}
 
 // Keeps the picks in which the column has one of these values, or returns none if there are none.
 pub fn World.narrowed(self, column: Size, allowed: Values) -> World? {
+  claim every pick: List<i128> {
+    (result is some(world) and world.has(pick)) == (@has(pick) and allowed.holds(pick[column]))
+  }
+
   values = @values(column).intersection(allowed)
   if values.is_empty() { return none }
   var world = self
@@ -41,6 +98,10 @@ pub fn World.narrowed(self, column: Size, allowed: Values) -> World? {
 
 // Keeps the picks in which the two columns are equal.
 pub fn World.equated(self, a: Size, b: Size) -> World? {
+  claim every pick: List<i128> {
+    if @has(pick) and pick[a] == pick[b] { result is some(world) and world.has(pick) }
+  }
+
   var world = try @narrowed(a, @values(b))
   if @root(a) != @root(b) { world.entries[@root(b)] = :same_as(@root(a)) }
   world
@@ -48,6 +109,8 @@ pub fn World.equated(self, a: Size, b: Size) -> World? {
 
 // Returns a world for each of the column's values. The caller checks that there are few enough.
 pub fn World.split(self, column: Size) -> List<World> {
+  claim every pick: List<i128> { any_has(result, pick) == @has(pick) }
+
   @values(column).list().map(value => {
     root = @root(column)
     World {
@@ -61,8 +124,32 @@ pub fn World.split(self, column: Size) -> List<World> {
 // Returns these columns in this order. The first of several copies holds their values, so worlds
 // that come from here can be compared.
 pub fn World.select(self, columns: [Size]) -> World {
+  claim result.width() == columns.size
+  claim every pick: List<i128> {
+    if @has(pick) { result.has(selected(pick, columns)) }
+  }
+
   var entries = List<Entry>(), placed: List<Size?> = List.filled(@width(), none)
-  for column in columns {
+  for done, column in columns {
+    invariant entries.size == done and placed.size == @width()
+    invariant every root, place in placed {
+      if place is some(first) { first < done }
+    }
+
+    invariant every pick: List<i128> {
+      if @has(pick) {
+        every root, place in placed {
+          if place is some(first) { pick.get(columns[first]) == pick[root] }
+        }
+      }
+    }
+
+    invariant every pick: List<i128> {
+      if @has(pick) {
+        every at, entry in entries { entry.allows(selected(pick, columns), at) }
+      }
+    }
+
     root = @root(column)
     if placed[root] is some(first) {
       entries.push(:same_as(first))
@@ -78,6 +165,12 @@ pub fn World.select(self, columns: [Size]) -> World {
 // Adds the outcome's columns after this world's. The outcome's first columns are narrower versions
 // of `updated`, and take their place.
 pub fn World.joined(self, updated: [Size], outcome: World) -> World {
+  claim every pick: List<i128>, more: List<i128> {
+    if @has(pick) and outcome.has(more) and selected(pick, updated).is_prefix_of(more) {
+      result.has(pick + more)
+    }
+  }
+
   var world = self
   for entry in outcome.entries {
     world.entries.push(if entry is :same_as(other) { :same_as(@width() + other) } else { entry })
@@ -89,6 +182,12 @@ pub fn World.joined(self, updated: [Size], outcome: World) -> World {
 
 // Returns true only if each of the other's picks is one of this world's.
 pub fn World.covers(self, other: World) -> Bool {
+  claim if result and @width() == other.width() {
+    every pick: List<i128> {
+      if other.has(pick) { @has(pick) }
+    }
+  }
+
   for column, entry in @entries {
     is_covered = match entry {
       :holds(values) => values.has_all(other.values(column))
@@ -103,6 +202,10 @@ pub fn World.covers(self, other: World) -> Bool {
 
 // Returns every value that the column has in any world.
 pub fn hull(worlds: [World], column: Size) -> Values {
+  claim every pick: List<i128> {
+    if any_has(worlds, pick) { result.holds(pick[column]) }
+  }
+
   Values.union_of(worlds.map(world => copy world.values(column)))
 }
 
