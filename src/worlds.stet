@@ -132,7 +132,7 @@ pub fn World.select(self, columns: [Size]) -> World {
   var entries = List<Entry>(), placed: List<Size?> = List.filled(@width(), none)
   for done, column in columns {
     invariant entries.size == done and placed.size == @width()
-    invariant every root, place in placed {
+    invariant every place in placed {
       if place is some(first) { first < done }
     }
 
@@ -211,18 +211,34 @@ pub fn hull(worlds: [World], column: Size) -> Values {
 
 // Returns the same picks in fewer worlds, by joining those that differ in just one column.
 pub fn merge(take worlds: List<World>) -> List<World> {
+  require every world in worlds { world.width() == worlds[0].width() }
+  claim every pick: List<i128> {
+    if any_has(old worlds, pick) { any_has(result, pick) }
+  }
+
   if worlds.size <= 1 { return worlds }
   if worlds[0].width() == 0 { return [worlds[0]] }
 
   var grid = Grid {}
-  for world in worlds {
-    row = world.entries.map(entry => grid.number(entry))
-    grid.rows.push(row)
+  for done, world in worlds {
+    invariant every pick: List<i128> {
+      if any_has(worlds[..done], pick) { grid.has(pick) }
+    }
+
+    grid.add(world)
   }
 
   loop {
+    invariant every pick: List<i128> {
+      if any_has(worlds, pick) { grid.has(pick) }
+    }
+
     before = grid.rows.size
     for column in 0..worlds[0].width() {
+      invariant every pick: List<i128> {
+        if any_has(worlds, pick) { grid.has(pick) }
+      }
+
       if column == 0 or grid.varies(column) { grid.merge_on(column) }
     }
 
@@ -240,8 +256,40 @@ type Grid {
   entries: List<Entry> = [],
   numbers: Map<Entry, Int> = Map(),
 }
+  claim every entry, number in @numbers { @entries.get(number) == entry }
+  claim every row in @rows {
+    every number in row { 0 <= number < @entries.size }
+  }
+
+spec fn row_has(entries: [Entry], row: [Int], pick: [i128]) -> Bool {
+  row.size == pick.size and every column, number in row {
+    entries.get(number) is some(entry) and entry.allows(pick, column)
+  }
+}
+
+spec fn Grid.has(self, pick: [i128]) -> Bool { @rows.any(row => row_has(@entries, row, pick)) }
+
+fn Grid.add(edit self, world: World) {
+  claim every pick: List<i128> {
+    if (old self).has(pick) or world.has(pick) { @has(pick) }
+  }
+
+  var row = List<Int>()
+  for done, entry in world.entries {
+    invariant @rows == old @rows and (old @entries).is_prefix_of(@entries)
+    invariant row.size == done
+      and every at, number in row { @entries.get(number) == world.entries[at] }
+
+    row.push(@number(entry))
+  }
+
+  @rows.push(row)
+}
 
 fn Grid.number(edit self, entry: Entry) -> Int {
+  claim @entries.get(result) == entry
+  claim @rows == old @rows and (old @entries).is_prefix_of(@entries)
+
   if @numbers.get(entry) is some(number) { return number }
   @numbers[entry] = @entries.size
   @entries.push(entry)
@@ -251,35 +299,123 @@ fn Grid.number(edit self, entry: Entry) -> Int {
 fn Grid.varies(self, column: Size) -> Bool { @rows.any(row => row[column] != @rows[0][column]) }
 
 fn Grid.merge_on(edit self, column: Size) {
+  claim every pick: List<i128> {
+    if (old self).has(pick) { @has(pick) }
+  }
+
+  var (merged, others) = @match_rows(column)
+  spec first = merged
+  for place, numbers in others {
+    invariant (old @entries).is_prefix_of(@entries)
+    invariant merged.size == first.size
+    invariant every row in merged {
+      every number in row { 0 <= number < @entries.size }
+    }
+
+    invariant every at in 0..merged.size {
+      if _rest.has(at) { merged[at] == first[at] }
+    }
+
+    invariant every pick: List<i128> {
+      every at, row in merged {
+        if (not _rest.has(at)) and place_has(old @entries, first, others, column, at, pick) {
+          row_has(@entries, row, pick)
+        }
+      }
+    }
+
+    merged[place][column] = @union_of(numbers + [merged[place][column]])
+  }
+
+  @rows = merged
+}
+
+// Returns the number of a set that has all the values of these sets.
+fn Grid.union_of(edit self, numbers: [Int]) -> Int {
+  claim @rows == old @rows and (old @entries).is_prefix_of(@entries)
+  claim @entries.get(result) is some(:holds(union)) and every number in numbers {
+    (old @entries).get(number) is some(:holds(values)) and every value: i128 {
+      if values.holds(value) { union.holds(value) }
+    }
+  }
+
+  sets = numbers.map(number => {
+    :holds(values) = @entries[number] else panic("only sets are joined")
+    copy values
+  })
+
+  @number(:holds(Values.union_of(sets)))
+}
+
+// Whether a row from `match_rows` has the pick, with its own set in the column or another's.
+spec fn place_has(
+  entries: [Entry],
+  rows: [List<Int>],
+  others: Map<Size, List<Int>>,
+  column: Size,
+  place: Int,
+  pick: [i128],
+) -> Bool {
+  rows.get(place) is some(row)
+    and (row_has(entries, row, pick)
+      or (column < row.size
+        and others.get(place) is some(numbers)
+        and any number in numbers { row_has(entries, row.with_item_at(column, number), pick) }))
+}
+
+// Returns the first row of each group that differs only in which set this column has. By that row's
+// position, it also returns the sets that the rest of its group have there.
+fn Grid.match_rows(self, column: Size) -> (List<List<Int>>, Map<Size, List<Int>>) {
+  claim every row in result.0 { @rows.has(row) }
+  claim every pick: List<i128> {
+    if @has(pick) {
+      any place in 0..result.0.size { place_has(@entries, result.0, result.1, column, place, pick) }
+    }
+  }
+
   var places = Map<List<Int>, Size>(), merged = List<List<Int>>(), others = Map<Size, List<Int>>()
   var key = List<Int>()
-  for row in replace(edit @rows, []) {
+  for done, row in @rows {
+    invariant every kept in merged { @rows.has(kept) }
+    invariant every known, place in places {
+      merged.get(place) is some(kept)
+        and column < kept.size
+        and (known == kept or known == kept.with_item_at(column, -1))
+    }
+
+    invariant every earlier in @rows[..done] {
+      any place, kept in merged {
+        kept == earlier
+          or (column < kept.size
+            and others.get(place) is some(numbers)
+            and numbers.has(earlier[column])
+            and earlier == kept.with_item_at(column, earlier[column]))
+      }
+    }
+
+    is_set = @entries[row[column]] is :holds(_)
     key.clear()
     key.extend(row)
-    if @entries[row[column]] is :holds(_) { key[column] = -1 }
+    if is_set { key[column] = -1 }
     if places.get(key) is some(place) {
-      others.get_or_insert(place, []).push(row[column])
+      if is_set { others.get_or_insert(place, []).push(row[column]) }
     } else {
       places[key] = merged.size
       merged.push(row)
     }
   }
 
-  for place, numbers in others {
-    sets = (numbers + [merged[place][column]]).filter_map(number => {
-      if @entries[number] is :holds(values) { copy values } else { none }
-    })
-
-    if not sets.is_empty() {
-      merged[place][column] = @number(:holds(Values.union_of(sets)))
-    }
-  }
-
-  @rows = merged
+  (merged, others)
 }
 
 // Gives the column these values in every world, forgetting what they occurred with.
 pub fn loosen(worlds: [World], column: Size, values: Values) -> List<World> {
+  claim every pick: List<i128> {
+    if any_has(worlds, pick) and pick.get(column) is some(value) and values.holds(value) {
+      any_has(result, pick)
+    }
+  }
+
   merge(worlds.map(world => {
     var wider = world
     wider.add(values)
@@ -291,8 +427,16 @@ pub fn loosen(worlds: [World], column: Size, values: Values) -> List<World> {
 // value. The columns that vary the most are the first to be loosened.
 pub fn shrink(take worlds: List<World>, limit: Size) -> List<World> {
   require limit > 0
+  claim result.size <= limit
+  claim every pick: List<i128> {
+    if any_has(old worlds, pick) { any_has(result, pick) }
+  }
 
   while worlds.size > limit {
+    invariant every pick: List<i128> {
+      if any_has(old worlds, pick) { any_has(worlds, pick) }
+    }
+
     variety = List.filled_by(worlds[0].width(), column => {
       Set.of(worlds.map(world => copy world.entries[column])).size
     })
