@@ -38,3 +38,9 @@ test "large sets lose no pick that passes" (comparison: Comparison, shift: Small
     }
   }
 }
+
+test "a value that's compared with a copy of itself is equal to it" (comparison: Comparison) {
+  var world = World.of([Values.between(0, 1000)])
+  world.add_copy(0)
+  expect assume(comparison, world) == if holds(comparison, 0, 0) { [world] } else { [] }
+}

@@ -54,3 +54,37 @@ fn on_text(operation: Operation, text: Str) -> Text {
 expect on_text(:lower_case, "ZÜRICH İ ΟΔΟΣ") == "zürich i οδοσ"
 expect on_text(:upper_case, "straße é") == "STRAßE É"
 expect on_text(:trim_space, "\u{a0}\x0b a b\n\u{85}") == "a b"
+
+test "a test on text has Go's answer, and either answer if the text is unknown" {
+  (operation, part, answer) = each(
+    (Operation.has_prefix, "eu", 1),
+    (:has_prefix, "west", 0),
+    (:has_suffix, "west", 1),
+    (:has_suffix, "eu", 0),
+    (:contains, "u-w", 1),
+    (:contains, "", 1),
+    (:contains, "eu-west-1", 0),
+  )
+
+  var texts = Texts.of(["eu-west".bytes, part.bytes])
+  bool = Kind.number(Range { low: 0, high: 1 })
+  known = World.of([Values.only(0), Values.only(1)])
+  expect worlds.hull(compute(operation, known, bool, 0, edit texts), 2) == Values.only(answer)
+  unknown = World.of([Kind.text.anything(0), Values.only(1)])
+  expect worlds.hull(compute(operation, unknown, bool, 0, edit texts), 2) == Values.between(0, 1)
+}
+
+test "a slice that Go would panic on gives empty text, so that the path goes on" {
+  (low, high): (i128, i128) = each((-1, 1), (2, 1), (0, 3), (0, 1 << 63))
+  var texts = Texts.of([[], "tv".bytes])
+  inputs = World.of([Values.only(1), Values.only(low), Values.only(high)])
+  expect worlds.hull(compute(:slice, inputs, :text, 0, edit texts), 3) == Values.only(0)
+}
+
+test "a conversion keeps the gaps in a large set, unless some of it wraps" {
+  var texts = Texts.of([])
+  fits = Values.between(0, 2000).union(Values.only(9000))
+  expect worlds.hull(compute(:convert, World.of([fits]), int16, 0, edit texts), 1) == fits
+  wraps = World.of([fits.union(Values.only(40_000))])
+  expect worlds.hull(compute(:convert, wraps, int16, 0, edit texts), 1) == int16.anything(0)
+}

@@ -104,7 +104,13 @@ pub fn Kind.range(self) -> Range {
   if self is :number(range) { range } else { Range { low: 0, high: last_id } }
 }
 
+pub spec fn Kind.allows(self, value: i128) -> Bool {
+  if self is :number(range) { range.low <= value <= range.high } else { 0 <= value <= last_id }
+}
+
 pub fn Kind.anything(self, origin: Origin) -> Values {
+  claim every value: i128 { result.holds(value) == @allows(value) }
+
   Values.between(@range().low, @range().high, origin)
 }
 

@@ -1,7 +1,7 @@
 // Keeps track of which values occur together. A world has a column for each variable, and stands
 // for every way to pick one value for each. A list of worlds stands for all of their picks, so
 // "tv with hevc, or phone with h264" is two worlds, and four codecs on any device is one.
-import ./values { Values }
+import ./values { Range, Values }
 
 // A column may be a copy of another, so that a test on either one narrows both.
 type Entry = holds(Values) | same_as(Size)
@@ -22,16 +22,17 @@ pub spec fn World.has(self, pick: [i128]) -> Bool {
 
 pub spec fn any_has(worlds: [World], pick: [i128]) -> Bool { worlds.any(world => world.has(pick)) }
 
+pub spec fn is_pick_of(columns: [Values], pick: [i128]) -> Bool {
+  pick.size == columns.size and every at, values in columns { values.holds(pick[at]) }
+}
+
 // The values that a pick has in these columns.
 pub spec fn selected(pick: [i128], columns: [Size]) -> [i128] {
   columns.map(column => pick.get(column) else 0)
 }
 
 pub fn World.of(columns: [Values]) -> World {
-  claim every pick: List<i128> {
-    result.has(pick)
-      == (pick.size == columns.size and every at, values in columns { values.holds(pick[at]) })
-  }
+  claim every pick: List<i128> { result.has(pick) == is_pick_of(columns, pick) }
 
   World { entries: columns.map(values => Entry.holds(values)) }
 }
@@ -65,6 +66,26 @@ pub fn World.values(self, column: Size) -> read Values {
 
   :holds(values) = @entries[@root(column)] else panic("a root holds values")
   values
+}
+
+// Returns each column's values, forgetting which are copies.
+pub fn World.columns(self) -> List<Values> {
+  claim every pick: List<i128> {
+    if @has(pick) { is_pick_of(result, pick) }
+  }
+
+  List.filled_by(@width(), at => copy @values(at))
+}
+
+// For a column that has been split. If it had other values, taking just one would lose series.
+pub fn World.only_value(self, column: Size) -> i128 {
+  claim every pick: List<i128> {
+    if @has(pick) { pick[column] == result }
+  }
+
+  Range { low, high } = @values(column).bounds() else panic("a world has no empty column")
+  if low != high { panic("the column has been split") }
+  low
 }
 
 pub fn World.add(edit self, take values: Values) {
@@ -119,6 +140,12 @@ pub fn World.split(self, column: Size) -> List<World> {
       }),
     }
   })
+}
+
+pub fn split_all(worlds: [World], column: Size) -> List<World> {
+  claim every pick: List<i128> { any_has(result, pick) == any_has(worlds, pick) }
+
+  worlds.flat_map(world => world.split(column))
 }
 
 // Returns these columns in this order. The first of several copies holds their values, so worlds
