@@ -209,7 +209,8 @@ pub fn World.joined(self, updated: [Size], outcome: World) -> World {
 
 // Returns true only if each of the other's picks is one of this world's.
 pub fn World.covers(self, other: World) -> Bool {
-  claim if result and @width() == other.width() {
+  require @width() == other.width()
+  claim if result {
     every pick: List<i128> {
       if other.has(pick) { @has(pick) }
     }
@@ -239,32 +240,24 @@ pub fn hull(worlds: [World], column: Size) -> Values {
 // Returns the same picks in fewer worlds, by joining those that differ in just one column.
 pub fn merge(take worlds: List<World>) -> List<World> {
   require every world in worlds { world.width() == worlds[0].width() }
-  claim every pick: List<i128> {
-    if any_has(old worlds, pick) { any_has(result, pick) }
-  }
+  claim every pick: List<i128> { any_has(result, pick) == any_has(old worlds, pick) }
 
   if worlds.size <= 1 { return worlds }
   if worlds[0].width() == 0 { return [worlds[0]] }
 
   var grid = Grid {}
   for done, world in worlds {
-    invariant every pick: List<i128> {
-      if any_has(worlds[..done], pick) { grid.has(pick) }
-    }
+    invariant every pick: List<i128> { grid.has(pick) == any_has(worlds[..done], pick) }
 
     grid.add(world)
   }
 
   loop {
-    invariant every pick: List<i128> {
-      if any_has(worlds, pick) { grid.has(pick) }
-    }
+    invariant every pick: List<i128> { grid.has(pick) == any_has(worlds, pick) }
 
     before = grid.rows.size
     for column in 0..worlds[0].width() {
-      invariant every pick: List<i128> {
-        if any_has(worlds, pick) { grid.has(pick) }
-      }
+      invariant every pick: List<i128> { grid.has(pick) == any_has(worlds, pick) }
 
       if column == 0 or grid.varies(column) { grid.merge_on(column) }
     }
@@ -297,9 +290,7 @@ spec fn row_has(entries: [Entry], row: [Int], pick: [i128]) -> Bool {
 spec fn Grid.has(self, pick: [i128]) -> Bool { @rows.any(row => row_has(@entries, row, pick)) }
 
 fn Grid.add(edit self, world: World) {
-  claim every pick: List<i128> {
-    if (old self).has(pick) or world.has(pick) { @has(pick) }
-  }
+  claim every pick: List<i128> { @has(pick) == ((old self).has(pick) or world.has(pick)) }
 
   var row = List<Int>()
   for done, entry in world.entries {
@@ -326,9 +317,7 @@ fn Grid.number(edit self, entry: Entry) -> Int {
 fn Grid.varies(self, column: Size) -> Bool { @rows.any(row => row[column] != @rows[0][column]) }
 
 fn Grid.merge_on(edit self, column: Size) {
-  claim every pick: List<i128> {
-    if (old self).has(pick) { @has(pick) }
-  }
+  claim every pick: List<i128> { @has(pick) == (old self).has(pick) }
 
   var (merged, others) = @match_rows(column)
   spec first = merged
@@ -345,25 +334,33 @@ fn Grid.merge_on(edit self, column: Size) {
 
     invariant every pick: List<i128> {
       every at, row in merged {
-        if (not _rest.has(at)) and place_has(old @entries, first, others, column, at, pick) {
-          row_has(@entries, row, pick)
+        if not _rest.has(at) {
+          row_has(@entries, row, pick) == place_has(old @entries, first, others, column, at, pick)
         }
       }
     }
 
-    merged[place][column] = @union_of(numbers + [merged[place][column]])
+    union = @union_of(numbers + [merged[place][column]])
+    prove every pick: List<i128> {
+      row_has(@entries, first[place].with_item_at(column, union), pick)
+        == place_has(old @entries, first, others, column, place, pick)
+    } by {
+      union_joins_rows(old @entries, @entries, first[place], column, numbers, union, pick)
+    }
+
+    merged[place][column] = union
   }
 
   @rows = merged
 }
 
-// Returns the number of a set that has all the values of these sets.
+// Returns the number of the union of these sets.
 fn Grid.union_of(edit self, numbers: [Int]) -> Int {
   claim @rows == old @rows and (old @entries).is_prefix_of(@entries)
-  claim @entries.get(result) is some(:holds(union)) and every number in numbers {
-    (old @entries).get(number) is some(:holds(values)) and every value: i128 {
-      if values.holds(value) { union.holds(value) }
-    }
+  claim every number in numbers { (old @entries).get(number) is some(:holds(_)) }
+  claim @entries.get(result) is some(:holds(_)) and every value: i128 {
+    set_holds(@entries, result, value)
+      == any number in numbers { set_holds(old @entries, number, value) }
   }
 
   sets = numbers.map(number => {
@@ -372,6 +369,45 @@ fn Grid.union_of(edit self, numbers: [Int]) -> Int {
   })
 
   @number(:holds(Values.union_of(sets)))
+}
+
+spec fn set_holds(entries: [Entry], number: Int, value: i128) -> Bool {
+  entries.get(number) is some(:holds(values)) and values.holds(value)
+}
+
+proof fn union_joins_rows(
+  before: [Entry],
+  entries: [Entry],
+  row: [Int],
+  column: Size,
+  numbers: [Int],
+  union: Int,
+  pick: [i128],
+) {
+  require before.is_prefix_of(entries), column < row.size
+  require every number in row { 0 <= number < before.size }
+  require before.get(row[column]) is some(:holds(_)), entries.get(union) is some(:holds(_))
+  require every number in numbers { before.get(number) is some(:holds(_)) }
+  require every value: i128 {
+    set_holds(entries, union, value)
+      == (set_holds(before, row[column], value)
+        or any number in numbers { set_holds(before, number, value) })
+  }
+
+  claim row_has(entries, row.with_item_at(column, union), pick)
+    == (row_has(before, row, pick)
+      or any number in numbers { row_has(before, row.with_item_at(column, number), pick) })
+
+  if row.size == pick.size {
+    rest = every at, number in row { at == column or before[number].allows(pick, at) }
+    prove row_has(entries, row.with_item_at(column, union), pick)
+      == (rest and set_holds(entries, union, pick[column]))
+    prove row_has(before, row, pick) == (rest and set_holds(before, row[column], pick[column]))
+    prove every number in numbers {
+      row_has(before, row.with_item_at(column, number), pick)
+        == (rest and set_holds(before, number, pick[column]))
+    }
+  }
 }
 
 // Whether a row from `match_rows` has the pick, with its own set in the column or another's.
@@ -393,10 +429,14 @@ spec fn place_has(
 // Returns the first row of each group that differs only in which set this column has. By that row's
 // position, it also returns the sets that the rest of its group have there.
 fn Grid.match_rows(self, column: Size) -> (List<List<Int>>, Map<Size, List<Int>>) {
+  claim every _, numbers in result.1 {
+    every number in numbers { 0 <= number < @entries.size }
+  }
+
   claim every row in result.0 { @rows.has(row) }
   claim every pick: List<i128> {
-    if @has(pick) {
-      any place in 0..result.0.size { place_has(@entries, result.0, result.1, column, place, pick) }
+    @has(pick) == any place in 0..result.0.size {
+      place_has(@entries, result.0, result.1, column, place, pick)
     }
   }
 
@@ -410,10 +450,16 @@ fn Grid.match_rows(self, column: Size) -> (List<List<Int>>, Map<Size, List<Int>>
         and (known == kept or known == kept.with_item_at(column, -1))
     }
 
+    invariant every place, numbers in others {
+      merged.get(place) is some(kept)
+        and column < kept.size
+        and every number in numbers { @rows.has(kept.with_item_at(column, number)) }
+    }
+
     invariant every earlier in @rows[..done] {
       any place, kept in merged {
         kept == earlier
-          or (column < kept.size
+          or (column < kept.size == earlier.size
             and others.get(place) is some(numbers)
             and numbers.has(earlier[column])
             and earlier == kept.with_item_at(column, earlier[column]))
