@@ -19,7 +19,25 @@ pub type Cells { contents: Map<Key, Contents> = Map(), is_stale: Bool = false }
 
 pub fn Cells.new() -> Cells { Cells {} }
 
+pub spec fn Cells.holds(self, key: Key, value: i128) -> Bool {
+  @contents.get(key) is some(contents) and contents.values.holds(value)
+}
+
+// Whether a reader that was given these values has missed nothing, or else will get another round.
+pub spec fn Cells.is_fair_to(self, key: Key, given: Values) -> Bool {
+  @is_stale
+    or (@contents.get(key) is some(contents) and contents.was_read and every value: i128 {
+      if contents.values.holds(value) { given.holds(value) }
+    })
+}
+
 fn first_contents(cell: Cell) -> Contents {
+  claim every value: i128 {
+    if cell.starts is :unknown and cell.kind.allows(value) or cell.starts is :zero and value == 0 {
+      result.values.holds(value)
+    }
+  }
+
   values = match cell.starts {
     :empty => Values.empty()
     :zero => Values.only(0)
@@ -30,12 +48,34 @@ fn first_contents(cell: Cell) -> Contents {
 }
 
 pub fn Cells.load(edit self, key: Key, cell: Cell) -> Values {
+  claim every value: i128 { result.holds(value) == @holds(key, value) }
+  claim @is_fair_to(key, result)
+  claim every other: Key, value: i128 {
+    if (old self).holds(other, value) { @holds(other, value) }
+  }
+
+  claim every other: Key, given: Values {
+    if (old self).is_fair_to(other, given) { @is_fair_to(other, given) }
+  }
+
   edit contents = @contents.get_or_insert_by(key, () => first_contents(cell))
   contents.was_read = true
   contents.values
 }
 
 pub fn Cells.store(edit self, key: Key, cell: Cell, values: Values) {
+  claim every value: i128 {
+    if values.holds(value) { @holds(key, value) }
+  }
+
+  claim every other: Key, value: i128 {
+    if (old self).holds(other, value) { @holds(other, value) }
+  }
+
+  claim every other: Key, given: Values {
+    if (old self).is_fair_to(other, given) { @is_fair_to(other, given) }
+  }
+
   edit contents = @contents.get_or_insert_by(key, () => first_contents(cell))
   if contents.values.has_all(values) { return }
   contents.values = Values.union_of([contents.values, values])
@@ -44,6 +84,11 @@ pub fn Cells.store(edit self, key: Key, cell: Cell, values: Values) {
 
 // Returns true if a cell grew after it was read, so that the program has to be run again.
 pub fn Cells.end_round(edit self) -> Bool {
+  claim result == old @is_stale
+  claim every other: Key, value: i128 {
+    if (old self).holds(other, value) { @holds(other, value) }
+  }
+
   for _, edit contents in @contents {
     if contents.values != contents.before_round {
       contents.growth += 1

@@ -219,6 +219,22 @@ test "a value from one turn of a loop reaches the next" {
       + "stalled/stalled"
 }
 
+test "a loop that takes hundreds of turns to repeat itself loses none of them" {
+  source = `
+    func count(i, j, k int) {}
+    func Run() { for i, j, k := 0, 0, 0; ; i, j, k = (i+1)%7, (j+1)%8, (k+1)%9 { count(i, j, k) } }
+    `
+
+  expect combinations(source, "count turns i j k")
+    == List.filled_by(7 * 8 * 9, turn => "{turn % 7}/{turn % 8}/{turn % 9}").sorted().join(" ")
+}
+
+test "past the limit on worlds, a loop's body runs for the combinations that are added too" {
+  source = `func Run() { for a, b := "x", "y"; ; a, b = b, a { record(a, b) } }`
+  expect combinations(source) == "x/y y/x"
+  expect combinations(source, limits: Limits { worlds: 1 }) == "x/x x/y y/x y/y"
+}
+
 test "goto and type switches are followed" {
   expect combinations(`
     func Play(event any) {

@@ -1,7 +1,7 @@
 // Brings the analysis of a loop to an end, even if the loop itself has none.
 import ./program { Kind }
 import ./values { Origin, Values }
-import ./worlds { World }
+import ./worlds { World, any_has }
 
 // A variable that has gained values this many times is taken to go on doing so.
 pub const max_growth = 16
@@ -20,6 +20,8 @@ pub type Head {
 
 // `kinds` are those of the columns that the loop could change, which come first.
 pub fn Head.new(take kinds: List<Kind>) -> Head {
+  claim result.seen.is_empty()
+
   growth: List<Size> = List.filled(kinds.size, 0)
   Head { kinds, growth }
 }
@@ -34,11 +36,25 @@ pub fn Head.admit(
   origin: Origin,
   limit: Size,
 ) -> List<World> {
+  // A pick is only skipped if it has been seen, and it's only seen once it has been let in.
+  claim every pick: List<i128> {
+    if any_has(arrived, pick) { any_has(result, pick) or any_has(old @seen, pick) }
+  }
+
+  claim every pick: List<i128> {
+    if any_has(@seen, pick) { any_has(result, pick) or any_has(old @seen, pick) }
+  }
+
   var fresh = arrived.filter(world => not @seen.any(known => known.covers(world)))
   if fresh.is_empty() { return fresh }
   if is_turn and not @seen.is_empty() {
     @turns += 1
     for column, kind in @kinds {
+      invariant @seen == old @seen
+      invariant every pick: List<i128> {
+        if any_has(arrived, pick) { any_has(fresh, pick) or any_has(@seen, pick) }
+      }
+
       known = worlds.hull(@seen, column)
       grown = known.union(worlds.hull(fresh, column))
       has_grown = not known.has_all(grown)
@@ -66,12 +82,16 @@ pub fn Head.admit(
 // Returns all of `grown`, and enough besides that it can only be widened once or twice more. A
 // counter keeps the end that it started from, so that the loop's own test can bound the other.
 pub fn widen(known: Values, grown: Values, kind: Kind, origin: Origin) -> Values {
+  claim every value: i128 {
+    if grown.holds(value) { result.holds(value) }
+  }
+
   blamed = grown.origin else origin
   if kind is :number(whole) and known.bounds() is some(before) and grown.bounds() is some(after) {
     low = if after.low < before.low { whole.low } else { after.low }
     high = if after.high > before.high { whole.high } else { after.high }
-    return Values.between(low, high, blamed)
+    return Values.between(low, high, blamed).union(grown)
   }
 
-  kind.anything(blamed)
+  kind.anything(blamed).union(grown)
 }
