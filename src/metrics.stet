@@ -1,11 +1,15 @@
 // Sorts what each recorder was given into metrics. Several recorders may share a metric, and one
 // recorder may serve several.
+import big { Nat }
 import ./flow { Findings }
 import ./program
 import ./recorders { Recorder }
 import ./series { Choice, Group }
+import ./texts { Texts }
 import ./values { Origin, Values, max_listed }
 import ./worlds { World, any_has }
+
+part sites
 
 // A recorder that's passed unknown text as a name may record any number of metrics. They're shown
 // as one, whose first label is the name.
@@ -17,6 +21,8 @@ pub data Metric { name: Name, labels: List<Label>, groups: List<Group> }
 
 // The value of a label that one of a metric's recorders doesn't have.
 pub const absent = -1
+
+const name_label: Text = "the name"
 
 // No id is as large as unknown text, so only an unlimited choice takes that in.
 spec fn takes_in(choice: Choice, value: Int) -> Bool {
@@ -33,6 +39,7 @@ spec fn value_of(label: Text, labels: [Text], pick: [i128]) -> i128 {
 
 // Whether the metric has these labels, and counts this pick of them.
 spec fn Metric.counts(self, labels: [Text], pick: [i128]) -> Bool {
+  opaque
   (every name in labels { @labels.any(label => label.name == name) }) and any group in @groups {
     group.choices.size == @labels.size and every at, label in @labels {
       takes_in(group.choices[at], value_of(label.name, labels, pick))
@@ -40,75 +47,96 @@ spec fn Metric.counts(self, labels: [Text], pick: [i128]) -> Bool {
   }
 }
 
+// Returns none if there's no limit.
+pub fn Metric.ceiling(self) -> Nat? {
+  claim every labels: List<Text>, pick: List<i128>, label: Text {
+    if @counts(labels, pick) and value_of(label, labels, pick) == program.last_id { result is none }
+  }
+
+  series.ceiling(@groups, series.labels_except(@labels.size, []))
+}
+
 // One way that a metric is recorded. The world has a column for each label.
-data Site { labels: List<Text>, world: World }
+data Site { labels: List<Text>, world: World } where labels.size == world.width()
+
+// Whether a value may be this text. Text that has no id is among the unknown.
+spec fn stands_for(value: i128, text: [u8], texts: Texts) -> Bool {
+  (0 <= value < texts.by_id.size and texts.by_id[Int(value)] == text)
+    or (value == program.last_id and not texts.by_id.has(text))
+}
+
+spec fn names_of(recorder: Recorder) -> [Text] { recorder.labels.map(label => label.name) }
+
+// Whether a call of the recorder counts toward its metric. If the call passes a name, it counts
+// toward each metric that it could name, and if that may be none, toward "any name".
+spec fn is_counted(metrics: [Metric], recorder: Recorder, call: [i128], texts: Texts) -> Bool {
+  labels = names_of(recorder)
+  match recorder.metric {
+    :named(name) => any metric in metrics {
+      metric.name is :known(known) and known == name.bytes and metric.counts(labels, call)
+    }
+    :passed(_) => call.size > 0
+      and ((every metric in metrics {
+        if metric.name is :known(name) and stands_for(call[0], name, texts) {
+          metric.counts(labels, call[1..])
+        }
+      })
+        and any metric in metrics {
+          match metric.name {
+            :known(name) => stands_for(call[0], name, texts)
+            :unknown(function) =>
+              function == recorder.function and metric.counts([name_label] + labels, call)
+          }
+        })
+  }
+}
 
 // Returns the metrics in order of name, and then those whose names are unknown.
 pub fn collect(listed: [Recorder], findings: Findings) -> List<Metric> {
-  var named = Map<List<u8>, List<Site>>(), unnamed = List<(Text, List<Site>)>()
+  claim every index, recorder in listed {
+    every call: List<i128> {
+      if findings.recorded.get(index) is some(found) and any_has(found, call) {
+        is_counted(result, recorder, call, findings.texts)
+      }
+    }
+  }
+
+  // A metric's series aren't divided between two ceilings.
+  claim every j in 0..result.size {
+    every i in 0..j {
+      if result[j].name is :known(_) { result[i].name != result[j].name }
+    }
+  }
+
+  var sites = Sites {}
   for index, recorder in listed {
-    labels = recorder.labels.map(label => copy label.name)
+    invariant every earlier in 0..index {
+      every call: List<i128> {
+        if findings.recorded.get(earlier) is some(found) and any_has(found, call) {
+          sites.has_call(listed[earlier], call, findings.texts)
+        }
+      }
+    }
+
     recorded: [World] = if findings.recorded.get(index) is some(found) { found } else { [] }
-    if recorder.metric is :named(name) {
-      named.get_or_insert(name.bytes, []).append(recorded.map(world => Site { labels, world }))
-      continue
-    }
-
-    var open = List<Site>()
-    for world in recorded {
-      site = Site { labels: ["the name"] + labels, world }
-      if program.has_unknown_text(world.values(0)) {
-        open.push(site)
-        continue
-      }
-
-      for id in world.values(0).list() {
-        named.get_or_insert(findings.texts.text(id), []).push(site.under_name(id))
-      }
-    }
-
-    if not open.is_empty() { unnamed.push((recorder.function, open)) }
+    sites.add(recorder, recorded, findings.texts)
   }
 
-  // A name that's unknown text may be any of the known ones too.
-  for name, edit sites in named {
-    id = findings.texts.find(name).map(known => i128(known)) else program.last_id
-    for (_, open) in unnamed {
-      for site in open {
-        if site.world.values(0).has(id) { sites.push(site.under_name(id)) }
-      }
-    }
-  }
-
-  named.keys().sorted().map(name => metric_of(:known(name), named[name]))
-    + unnamed.map(((function, sites)) => metric_of(:unknown(function), sites))
+  sites.share_unknown_names(findings.texts)
+  sites.metrics()
 }
 
-// Takes a site whose first label is the metric's name, and returns its part for just one name.
-fn Site.under_name(self, id: i128) -> Site {
-  claim result.labels == @labels[1..]
-  claim every pick: List<i128> {
-    if @world.has(pick) and pick.size == @labels.size and pick[0] == id {
-      result.world.has(pick[1..])
+spec fn Metric.counts_all(self, sites: [Site]) -> Bool {
+  every site in sites {
+    every pick: List<i128> {
+      if site.world.has(pick) { @counts(site.labels, pick) }
     }
   }
-
-  world = @world.narrowed(0, Values.only(id)) else panic("the site may have this name")
-  columns = List.filled_by(@labels.size - 1, at => Size(at + 1))
-  prove every pick: List<i128> {
-    if pick.size == @labels.size { worlds.selected(pick, columns) == pick[1..] }
-  }
-
-  Site { labels: @labels[1..], world: world.select(columns) }
 }
 
 fn metric_of(take name: Name, sites: [Site]) -> Metric {
   claim result.name == old name
-  claim every site in sites {
-    every pick: List<i128> {
-      if site.world.has(pick) { result.counts(site.labels, pick) }
-    }
-  }
+  claim result.counts_all(sites)
 
   names = label_names(sites)
   var aligned = List<World>()

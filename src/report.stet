@@ -57,7 +57,7 @@ fn section(metric: Metric, texts: Texts, origins: [Text]) -> Text {
     )
   }
 
-  ceiling = series.ceiling(metric.groups, series.labels_except(metric.labels.size, []))
+  ceiling = metric.ceiling()
   verdict = if ceiling is some(count) { at_most(count) } else { "unbounded" }
   "{title}: {verdict}\n{unicode.format_table(rows, [])}{advice(metric, ceiling)}"
 }

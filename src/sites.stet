@@ -1,0 +1,169 @@
+// Finds which metrics each recorded world belongs to.
+part of metrics
+
+// The sites of each metric, and those of each recorder that may be passed unknown text as a name.
+data Sites { named: Map<List<u8>, List<Site>> = Map(), unnamed: List<(Text, List<Site>)> = [] }
+
+spec fn any_records(sites: [Site], labels: [Text], pick: [i128]) -> Bool {
+  sites.any(site => site.labels == labels and site.world.has(pick))
+}
+
+spec fn Sites.has_named(self, name: List<u8>, labels: [Text], pick: [i128]) -> Bool {
+  @named.get(name) is some(sites) and any_records(sites, labels, pick)
+}
+
+spec fn Sites.has_unnamed(self, function: Text, labels: [Text], pick: [i128]) -> Bool {
+  @unnamed.any(each => each.0 == function and any_records(each.1, labels, pick))
+}
+
+// Takes a call whose first value is the metric's name.
+spec fn Sites.has_by_name(self, labels: [Text], call: [i128], texts: Texts) -> Bool {
+  call.first() is some(id)
+    and 0 <= id < texts.by_id.size
+    and @has_named(texts.by_id[Int(id)], labels, call[1..])
+}
+
+spec fn Sites.has_call(self, recorder: Recorder, call: [i128], texts: Texts) -> Bool {
+  labels = names_of(recorder)
+  match recorder.metric {
+    :named(name) => @has_named(name.bytes, labels, call)
+    :passed(_) => @has_unnamed(recorder.function, [name_label] + labels, call)
+      or @has_by_name(labels, call, texts)
+  }
+}
+
+spec fn Sites.keeps(self, before: Sites) -> Bool {
+  before.unnamed.is_prefix_of(@unnamed) and every name, sites in before.named {
+    @named.get(name) is some(more) and sites.is_prefix_of(more)
+  }
+}
+
+fn Sites.add(edit self, recorder: Recorder, recorded: [World], texts: Texts) {
+  claim @keeps(old self)
+  claim every call: List<i128> {
+    if any_has(recorded, call) { @has_call(recorder, call, texts) }
+  }
+
+  labels = recorder.labels.map(label => copy label.name)
+  if recorder.metric is :named(name) {
+    @named.get_or_insert(name.bytes, []).append(recorded.map(world => Site { labels, world }))
+    return
+  }
+
+  var open = List<Site>()
+  for done, world in recorded {
+    invariant @keeps(old self)
+    invariant every call: List<i128> {
+      if any_has(recorded[..done], call) {
+        any_records(open, [name_label] + labels, call) or @has_call(recorder, call, texts)
+      }
+    }
+
+    site = Site { labels: [name_label] + labels, world }
+    if program.has_unknown_text(world.values(0)) {
+      open.push(site)
+    } else {
+      @add_by_name(site, texts)
+    }
+  }
+
+  if not open.is_empty() { @unnamed.push((recorder.function, open)) }
+}
+
+// Takes a site whose first label is the metric's name, and is never unknown text.
+fn Sites.add_by_name(edit self, site: Site, texts: Texts) {
+  claim @keeps(old self)
+  claim every call: List<i128> {
+    if site.world.has(call) { @has_by_name(site.labels[1..], call, texts) }
+  }
+
+  ids = site.world.values(0).list()
+  for done, id in ids {
+    invariant @keeps(old self)
+    invariant every call: List<i128> {
+      if site.world.has(call) and call.first() is some(name) and ids[..done].has(name) {
+        @has_by_name(site.labels[1..], call, texts)
+      }
+    }
+
+    @named.get_or_insert(texts.text(id), []).push(site.under_name(id))
+  }
+}
+
+// A name that's unknown text may be any of the known ones too.
+fn Sites.share_unknown_names(edit self, texts: Texts) {
+  claim @keeps(old self) and @unnamed == old @unnamed
+  claim every name, sites in @named {
+    every open in @unnamed { shares(sites, open.1, name, texts) }
+  }
+
+  for name, edit sites in @named {
+    for (_, open) in @unnamed { sites.append(parts_named(open, name, texts)) }
+  }
+}
+
+spec fn shares(sites: [Site], open: [Site], name: [u8], texts: Texts) -> Bool {
+  every site in open {
+    every call: List<i128> {
+      if site.world.has(call) and call.first() is some(id) and stands_for(id, name, texts) {
+        any_records(sites, site.labels[1..], call[1..])
+      }
+    }
+  }
+}
+
+// Returns the part of each site that may have this name.
+fn parts_named(open: [Site], name: [u8], texts: Texts) -> List<Site> {
+  claim shares(result, open, name, texts)
+
+  id = texts.find(name).map(known => i128(known)) else program.last_id
+  var sites = List<Site>()
+  for done, site in open {
+    invariant shares(sites, open[..done], name, texts)
+
+    if site.world.values(0).has(id) { sites.push(site.under_name(id)) }
+  }
+
+  sites
+}
+
+fn Sites.metrics(self) -> List<Metric> {
+  claim every name, _ in @named {
+    any metric in result { metric.name is :known(known) and known == name }
+  }
+
+  claim every metric in result {
+    if metric.name is :known(name) { @named.get(name) is some(sites) and metric.counts_all(sites) }
+  }
+
+  claim every open in @unnamed {
+    any metric in result {
+      metric.name is :unknown(function) and function == open.0 and metric.counts_all(open.1)
+    }
+  }
+
+  claim every j in 0..result.size {
+    every i in 0..j {
+      if result[j].name is :known(_) { result[i].name != result[j].name }
+    }
+  }
+
+  @named.keys().sorted().map(name => metric_of(:known(name), @named[name]))
+    + @unnamed.map(((function, sites)) => metric_of(:unknown(function), sites))
+}
+
+// Takes a site whose first label is the metric's name, and returns its part for just one name.
+fn Site.under_name(self, id: i128) -> Site {
+  claim result.labels == @labels[1..]
+  claim every pick: List<i128> {
+    if @world.has(pick) and pick[0] == id { result.world.has(pick[1..]) }
+  }
+
+  world = @world.narrowed(0, Values.only(id)) else panic("the site may have this name")
+  columns = List.filled_by(@labels.size - 1, at => Size(at + 1))
+  prove every pick: List<i128> {
+    if pick.size == @labels.size { worlds.selected(pick, columns) == pick[1..] }
+  }
+
+  Site { labels: @labels[1..], world: world.select(columns) }
+}
