@@ -23,6 +23,12 @@ pub spec fn Cells.holds(self, key: Key, value: i128) -> Bool {
   @contents.get(key) is some(contents) and contents.values.holds(value)
 }
 
+pub spec fn Cells.keeps(self, before: Cells) -> Bool {
+  every key: Key, value: i128 {
+    if before.holds(key, value) { @holds(key, value) }
+  }
+}
+
 // Whether a reader that was given these values has missed nothing, or else will get another round.
 pub spec fn Cells.is_fair_to(self, key: Key, given: Values) -> Bool {
   @is_stale
@@ -50,10 +56,7 @@ fn first_contents(cell: Cell) -> Contents {
 pub fn Cells.load(edit self, key: Key, cell: Cell) -> Values {
   claim every value: i128 { result.holds(value) == @holds(key, value) }
   claim @is_fair_to(key, result)
-  claim every other: Key, value: i128 {
-    if (old self).holds(other, value) { @holds(other, value) }
-  }
-
+  claim @keeps(old self)
   claim every other: Key, given: Values {
     if (old self).is_fair_to(other, given) { @is_fair_to(other, given) }
   }
@@ -68,10 +71,7 @@ pub fn Cells.store(edit self, key: Key, cell: Cell, values: Values) {
     if values.holds(value) { @holds(key, value) }
   }
 
-  claim every other: Key, value: i128 {
-    if (old self).holds(other, value) { @holds(other, value) }
-  }
-
+  claim @keeps(old self)
   claim every other: Key, given: Values {
     if (old self).is_fair_to(other, given) { @is_fair_to(other, given) }
   }
@@ -85,9 +85,7 @@ pub fn Cells.store(edit self, key: Key, cell: Cell, values: Values) {
 // Returns true if a cell grew after it was read, so that the program has to be run again.
 pub fn Cells.end_round(edit self) -> Bool {
   claim result == old @is_stale
-  claim every other: Key, value: i128 {
-    if (old self).holds(other, value) { @holds(other, value) }
-  }
+  claim @keeps(old self)
 
   for _, edit contents in @contents {
     if contents.values != contents.before_round {
