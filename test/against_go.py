@@ -3,6 +3,7 @@
 
 To search harder, give a first seed and a number of programs.
 """
+import collections
 import math
 import os
 import random
@@ -13,13 +14,15 @@ import sys
 CASES_PER_PROGRAM = 30
 OUTSIDE = "secret"  # Only text from outside the program has this word.
 
-# Each combination is also the name of a metric, so that the report lists them one by one.
-RECORDERS = "record $metric a b\nspell $combination\n"
+# A recorder emits each series that it records, as in "m3|a=tv|b=eu". Most also spell it, which a
+# second list of recorders takes as the name of a metric, so that a report lists them one by one.
 MAIN = """package main
 import ("fmt"; "os"; "slices"; "strconv"; "strings")
 var _, _, _ = slices.Contains[[]int], strconv.Itoa, strings.ToUpper
-func record(metric, a, b string) { spell(metric + "|" + a + "|" + b) }
-func spell(combination string) { fmt.Println(combination) }
+func record(metric, a, b string) { both(metric + "|a=" + a + "|b=" + b) }
+func both(series string) { emit(series); spell(series) }
+func emit(series string) { fmt.Println("emitted", series) }
+func spell(series string) { fmt.Println("spelled", series) }
 func main() {
 	for _, raw := range os.Args[1:] {
 		for _, number := range os.Args[1:] { run(raw, len(number)-2) }
@@ -28,7 +31,8 @@ func main() {
 """
 
 # In these, @ stands for the case's number, and each <word> for something random of that kind.
-CASE_RECORDER = "sink@.count@ m@ a b\nsink@.count@ $combination\n"
+LABELS = "sink@.count@ m@ a b\n"
+SPELLINGS = "sink@.count@ $combination\n"
 DECLARATIONS = """
 type item@ struct { a@, B@ string; n int }
 type kind@ string
@@ -45,9 +49,9 @@ func (k *kind@) set(s string) { *k = kind@(s) }
 func (k kind@) name@(s string) string { return string(k) }
 func (v item@) name@(s string) string { if s == v.a@ { return s }; return <constant> }
 func (v *item@) put(s string) { v.a@ = s }
-func (*statsd@) count@(c, b, a string) { fmt.Println(c) }
-func (tally@) count@(c, _, _ string) { fmt.Println(c) }
-func (box@[T]) count@(c, d string, k T) { fmt.Println(c) }
+func (*statsd@) count@(c, b, a string) { emit(c); fmt.Println("spelled", c) }
+func (tally@) count@(c, _, _ string) { emit(c); fmt.Println("spelled", c) }
+func (box@[T]) count@(c, d string, k T) { emit(c); fmt.Println("spelled", c) }
 func (*statsd@) flush@() {}
 func (client@) flush@() {}
 func (box@[T]) flush@() {}
@@ -75,7 +79,7 @@ GRAMMAR = {
     ],
     "sink": ["new(statsd@)", "(client@{})", "(box@[string]{})", "sink@(<sink>)",
              "(struct{ *statsd@ }{})", "any(new(statsd@)).(*statsd@)"],
-    "labels": ['a, b := <text>, <text>; c := "m@|" + a + "|" + b'],
+    "labels": ['a, b := <text>, <text>; c := "m@|a=" + a + "|b=" + b'],
     "small": ["0", "1", "2", "3"],
     "number": ["<small>", "n%3", "n", "int(m)", "v.n", "p.n", "len(<text>)", "(<number>)+n%2",
                "(<number>)/2", "(<number>)&3", "min(<number>, 2)", "max(<number>, 0)"],
@@ -121,13 +125,44 @@ def write_case(rng, number):
 
 
 def read_report(text):
-    """Returns each metric's ceiling, and then its labels' value counts. None means unbounded."""
-    def count(line):
-        found = re.search(r"(?:: at most|^  \w+ ) *([\d,]+) ", line)
-        return int(found[1].replace(",", "")) if found else 0 if "never" in line else None
+    """Returns each metric's ceiling, and each of its labels' count and examples. None is unbounded."""
+    def count(words):
+        found = re.match(r"(?:at most )?([\d,]+) ", words)
+        return int(found[1].replace(",", "")) if found else 0 if words == "never recorded" else None
 
-    sections = [section.splitlines() for section in text.split("\n\n")]
-    return {lines[0].split(": ")[0]: [count(line) for line in lines[:3]] for lines in sections}
+    metrics = {}
+    for section in text.split("\n\n"):
+        name, verdict = section.splitlines()[0].split(": ", 1)
+        rows = re.findall(r"^  (\w+)  +(.*)", section, re.MULTILINE)
+        labels = {label: (count(words), words.split(": ")[-1].split(", ")) for label, words in rows}
+        metrics[name] = count(verdict), labels
+    return metrics
+
+
+def output(*command):
+    return subprocess.run(command, check=True, stdout=subprocess.PIPE, text=True).stdout
+
+
+def report_for(recorders):
+    with open("recorders", "w") as file:
+        file.write(recorders)
+    return read_report(output(os.environ["PROGRAM"], "service", "recorders"))
+
+
+def check_metric(where, real, ceiling, labels):
+    """Takes each series that was emitted, as a dict."""
+    assert all(series.keys() <= labels.keys() for series in real), f"{where}: a label is missing"
+    for label, (count, examples) in labels.items():
+        values = {f'"{series[label]}"' if label in series else "absent" for series in real}
+        if count is not None:
+            assert OUTSIDE not in str(values).lower(), f"{where}: outside text in {label} is bounded"
+            assert len(values) <= count, f"{where}: {label} has more values"
+            assert "..." in examples or values <= set(examples), f"{where}: {label} has other values"
+    counts = [count for count, _ in labels.values()]
+    assert (ceiling is None) == (None in counts), f"{where}: the labels and the ceiling disagree"
+    if ceiling is not None:
+        assert len(real) <= ceiling, f"{where}: too low"
+        assert ceiling <= math.prod(counts), f"{where}: above the product"
 
 
 def check(seed):
@@ -139,29 +174,28 @@ def check(seed):
     with open("service/main.go", "w") as file:
         file.write(MAIN + f"func run(raw string, n int) {{\n{calls}}}\n")
         file.writelines(write_case(rng, n) for n in cases)
-    with open("recorders", "w") as file:
-        file.write(RECORDERS)
-        file.writelines(CASE_RECORDER.replace("@", str(n)) for n in cases)
-
-    def output(*command):
-        return subprocess.run(command, check=True, stdout=subprocess.PIPE, text=True).stdout
 
     words = ["", "a", "b", "c", "Ab", "abc", "abcd", "abcde", OUTSIDE * 3]
-    real = set(output("go", "run", "service/main.go", *words).splitlines())
-    report = read_report(output(os.environ["PROGRAM"], "service", "recorders"))
-    bounded = set()
-    for combination in real:
-        metric, *labels = combination.split("|")
-        ceiling, *counts = report[metric]
-        where = f"seed {seed}, {combination}"
-        for label, count in zip(labels, counts):
-            assert count is None or OUTSIDE not in label.lower(), f"{where}: outside text is bounded"
+    real, spelled = collections.defaultdict(list), collections.defaultdict(list)
+    for line in sorted(set(output("go", "run", "service/main.go", *words).splitlines())):
+        verb, series = line.split(" ", 1)
+        metric, *labels = series.split("|")
+        if verb == "emitted":
+            real[metric].append(dict(label.split("=", 1) for label in labels))
+        else:
+            spelled[metric].append(series)
+
+    report = report_for("record $metric a b\n" + "".join(LABELS.replace("@", str(n)) for n in cases))
+    names = report_for("spell $series\n" + "".join(SPELLINGS.replace("@", str(n)) for n in cases))
+    bounded = 0
+    for metric, emitted in real.items():
+        ceiling, labels = report[metric]
+        check_metric(f"seed {seed}, {metric}", emitted, ceiling, labels)
         if ceiling is not None:
-            assert combination in report, f"{where}: not found"
-            assert sum(each.startswith(metric + "|") for each in real) <= ceiling, f"{where}: too low"
-            assert ceiling <= math.prod(counts), f"{where}: above the product"
-            bounded.add(metric)
-    return len(bounded)
+            bounded += 1
+            for series in spelled[metric]:
+                assert series in names, f"seed {seed}, {series}: not found"
+    return bounded
 
 
 first, count = map(int, sys.argv[1:]) if len(sys.argv) > 1 else (0, 8)
