@@ -23,6 +23,7 @@ func record(metric, a, b string) { both(metric + "|a=" + a + "|b=" + b) }
 func both(series string) { emit(series); spell(series) }
 func emit(series string) { fmt.Println("emitted", series) }
 func spell(series string) { fmt.Println("spelled", series) }
+func at[T any](all []T, i int) string { if i >= len(all) { return "" }; return fmt.Sprint(all[i]) }
 func main() {
 	for _, raw := range os.Args[1:] {
 		for _, number := range os.Args[1:] { run(raw, len(number)-2) }
@@ -31,7 +32,19 @@ func main() {
 """
 
 # In these, @ stands for the case's number, and each <word> for something random of that kind.
-LABELS = "sink@.count@ m@ a b\n"
+LABELS = """
+sink@.count@ m@ a b
+item@.send@ m@ a=v.a@ b=v.B@
+item@.post@ m@ b=v.B@ z
+kind@.note@ m@ a=k
+nested@ $e.metric a=e.a@ b=e.by.B@
+tagged@ m@ a=tags[0] b=tags[1]
+anything@ m@ z=tags[1]
+second@ m@ b=all[1].B@
+swapped@ m@ b a
+numbered@ m@ a z
+bare@ m@
+"""
 SPELLINGS = "sink@.count@ $combination\n"
 DECLARATIONS = """
 type item@ struct { a@, B@ string; n int }
@@ -42,6 +55,7 @@ type statsd@ struct{}
 type tally@ struct{}
 type client@ struct{ tally@ }
 type box@[T ~string] struct{}
+type event@ struct { metric string; item@; by item@ }
 var global@ = <constant>
 var items@ = map[string]item@{"a": {<constant>, <constant>, 1}, "b": {a@: <constant>}}
 var list@ = []string{<constant>, <constant>, 3: <constant>}
@@ -55,11 +69,21 @@ func (box@[T]) count@(c, d string, k T) { emit(c); fmt.Println("spelled", c) }
 func (*statsd@) flush@() {}
 func (client@) flush@() {}
 func (box@[T]) flush@() {}
+func (v item@) send@() { both("m@|a=" + v.a@ + "|b=" + v.B@) }
+func (v *item@) post@(z string) { both("m@|b=" + v.B@ + "|z=" + z) }
+func (k kind@) note@() { both("m@|a=" + string(k)) }
+func nested@(e event@) { both(e.metric + "|a=" + e.a@ + "|b=" + e.by.B@) }
+func tagged@(_ int, tags ...string) { emit("m@|a=" + at(tags, 0) + "|b=" + at(tags, 1)) }
+func anything@(tags ...any) { emit("m@|z=" + at(tags, 1)) }
+func second@(all ...item@) { emit("m@|b=" + all[1].B@) }
+func swapped@(b, a string) { both("m@|a=" + a + "|b=" + b) }
+func numbered@(a int, z bool) { both(fmt.Sprintf("m@|a=%d|z=%t", a, z)) }
+func bare@() { emit("m@") }
 func known@(s string) bool { return s == <constant> || s == <constant> }
 func oneOf@(s string, all ...string) string { for _, each := range all { if s == each { return s } }; return "z" }
 func same@[T any](v T) T { return v }
 func helper@(s, t string, n, fuel int) (r, q string) { if fuel < 0 { return }; <locals>; <block>; return <text>, <text> }
-func case@(raw string, n int) (r, q string) { s, t, fuel := <start>, <start>, 2; <locals>; <block>; record("m@", <text>, <text>); return }
+func case@(raw string, n int) (r, q string) { s, t, fuel := <start>, <start>, 2; <locals>; <block>; <record>; return }
 """
 
 # The first two choices of each kind are always allowed, and a case picks some of the others.
@@ -90,7 +114,7 @@ GRAMMAR = {
     ],
     "block": ["<statement>; <statement>", "<statement>", "<statement>; <statement>; <statement>"],
     "statement": [
-        "<variable> = <text>", 'record("m@", <text>, <text>)', "s, t = t, s",
+        "<variable> = <text>", "<record>", "s, t = t, s",
         "if (<test>) { <block> }", "if (<test>) { <block> } else { <block> }",
         "if known@(p.a@) { <block>; s = p.a@ }", 'if global@ == "a" { record("m@", global@, <text>) }',
         "if (<test>) { return }", "if (<test>) { panic(<text>) }", "n++", "m -= 2", "v.n = <number>",
@@ -107,7 +131,22 @@ GRAMMAR = {
         'defer record("m@", <text>, <text>)', "fmt.Sscan(<text>, &p.B@)",
         "{ <labels>; <sink>.count@(c, a, b) }", "{ <labels>; defer <sink>.count@(c, a, b) }",
         "{ <labels>; f := <sink>.count@; f(c, a, b) }",
+        "{ f := v.send@; <block>; f() }", "{ f := p.post@; <block>; f(<text>) }",
+        "{ f := tagged@; f(0, <text>) }",
     ],
+    "record": ['record("m@", <text>, <text>)', "<call>", "<call>", "defer <call>"],
+    "call": [
+        "swapped@(<text>, <text>)", "tagged@(n, <text>, <text>)", "<item>.send@()", "p.send@()",
+        "v.post@(<text>)", "p.post@(<text>)", "k.note@()", "kind@(<text>).note@()",
+        'nested@(event@{"m@", <item>, <item>})', "(event@{item@: <item>}).send@()",
+        "(&event@{item@: <item>}).post@(<text>)", "item@.send@(<item>)",
+        "interface{ send@() }(<item>).send@()", "interface{ note@() }(k).note@()",
+        "tagged@(n)", "tagged@(n, <text>)", "tagged@(n, <text>, <text>, s)", "tagged@(n, list@...)",
+        "tagged@(func() (int, string, string) { return n, <text>, <text> }())",
+        "anything@(s, <text>)", "anything@(<text>)", "anything@(nil, <number>)", "anything@(nil, k)",
+        "second@(<item>, <item>)", "numbered@(<number>, <test>)", "bare@()",
+    ],
+    "item": ["v", "(item@{<text>, <text>, 0})", "(*p)", "items@[<text>]"],
 }
 
 
