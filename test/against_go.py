@@ -12,6 +12,7 @@ import subprocess
 import sys
 
 CASES_PER_PROGRAM = 30
+PLAIN_CASES = 15  # These come after the others.
 OUTSIDE = "secret"  # Only text from outside the program has this word.
 
 # A recorder emits each series that it records, as in "m3|a=tv|b=eu". Most also spell it, which a
@@ -33,7 +34,6 @@ func main() {
 
 # In these, @ stands for the case's number, and each <word> for something random of that kind.
 LABELS = """
-sink@.count@ m@ a b
 item@.send@ m@ a=v.a@ b=v.B@
 item@.post@ m@ b=v.B@ z
 kind@.note@ m@ a=k
@@ -46,6 +46,19 @@ numbered@ m@ a z
 bare@ m@
 """
 SPELLINGS = "sink@.count@ $combination\n"
+
+# A case lists the interface's method, a type's, or both. After the lines comes what a call then
+# records on statsd, whose parameters have each other's names, and on the other types.
+WHOLE = 'emit(c); fmt.Println("spelled", c)'
+SINKS = [
+    ("sink@.count@ m@ a b", WHOLE, WHOLE),
+    ("sink@.count@ m@ a b\nstatsd@.count@ m@ x=a y=b", WHOLE, WHOLE),
+    ("statsd@.count@ m@ a\nsink@.count@ m@ a b", WHOLE, WHOLE),
+    ("tally@.count@ m@ d\nsink@.count@ m@ a b\nbox@.count@ m@ k d", WHOLE, WHOLE),
+    ("sink@.count@ m@ a\nstatsd@.count@ m@ a=b b=a", WHOLE, 'emit("m@|a=" + d)'),
+    ("sink@.count@ m@ a\nstatsd@.count@ m@ b=a", 'emit("m@|a=" + b); emit("m@|b=" + a)', 'emit("m@|a=" + d)'),
+    ("statsd@.count@ m@ a=b b=a", WHOLE, ""),
+]
 DECLARATIONS = """
 type item@ struct { a@, B@ string; n int }
 type kind@ string
@@ -63,9 +76,9 @@ func (k *kind@) set(s string) { *k = kind@(s) }
 func (k kind@) name@(s string) string { return string(k) }
 func (v item@) name@(s string) string { if s == v.a@ { return s }; return <constant> }
 func (v *item@) put(s string) { v.a@ = s }
-func (*statsd@) count@(c, b, a string) { emit(c); fmt.Println("spelled", c) }
-func (tally@) count@(c, _, _ string) { emit(c); fmt.Println("spelled", c) }
-func (box@[T]) count@(c, d string, k T) { emit(c); fmt.Println("spelled", c) }
+func (*statsd@) count@(c, b, a string) { <statsd> }
+func (tally@) count@(c, d, _ string) { <others> }
+func (box@[T]) count@(c, d string, k T) { <others> }
 func (*statsd@) flush@() {}
 func (client@) flush@() {}
 func (box@[T]) flush@() {}
@@ -149,10 +162,29 @@ GRAMMAR = {
     "item": ["v", "(item@{<text>, <text>, 0})", "(*p)", "items@[<text>]"],
 }
 
+# A plain case has no branches or pointers, and is run with each value, so its report must be exact.
+PLAIN = {
+    "text": ["<constant>", "s"],
+    "number": ["<small>"],
+    "test": ["s == <constant>"],
+    "item": GRAMMAR["item"][:2],
+    "block": ["<statement>; <statement>; <statement>"],
+    "statement": ["<record>", "{ <labels>; <sink>.count@(c, a, b) }"],
+    "call": [call for call in GRAMMAR["call"] if not re.search(r"p\.|post|item@\.|interface|\.\.\.", call)],
+}
+
+Case = collections.namedtuple("Case", "source recorders is_plain")
+
 
 def write_case(rng, number):
+    lines, statsd, others = rng.choice(SINKS)
+    is_plain = number >= CASES_PER_PROGRAM
+    grammar = {**GRAMMAR, **(PLAIN if is_plain else {}), "statsd": [statsd], "others": [others]}
+    if is_plain and statsd != others:
+        # A call through the interface would count for each type that may answer it.
+        grammar["sink"] = [sink for sink in grammar["sink"] if not sink.startswith("sink")]
     allowed = {kind: choices[:2] + [c for c in choices[2:] if kind == "constant" or rng.random() < 0.4]
-               for kind, choices in GRAMMAR.items()}
+               for kind, choices in grammar.items()}
 
     def expand(template, depth):
         def choose(match):
@@ -160,11 +192,12 @@ def write_case(rng, number):
             return expand(rng.choice(choices if depth < 5 else choices[:2 if depth < 8 else 1]), depth + 1)
         return re.sub(r"<(\w+)>", choose, template)
 
-    return expand(DECLARATIONS, 0).replace("@", str(number))
+    source, recorders = (text.replace("@", str(number)) for text in [expand(DECLARATIONS, 0), LABELS + lines])
+    return Case(source, recorders, is_plain)
 
 
 def read_report(text):
-    """Returns each metric's ceiling, and each of its labels' count and examples. None is unbounded."""
+    """Returns each metric's ceiling, its labels' counts and examples, and its advice. None is unbounded."""
     def count(words):
         found = re.match(r"(?:at most )?([\d,]+) ", words)
         return int(found[1].replace(",", "")) if found else 0 if words == "never recorded" else None
@@ -174,7 +207,7 @@ def read_report(text):
         name, verdict = section.splitlines()[0].split(": ", 1)
         rows = re.findall(r"^  (\w+)  +(.*)", section, re.MULTILINE)
         labels = {label: (count(words), words.split(": ")[-1].split(", ")) for label, words in rows}
-        metrics[name] = count(verdict), labels
+        metrics[name] = count(verdict), labels, section.splitlines()[-1].strip()
     return metrics
 
 
@@ -204,15 +237,33 @@ def check_metric(where, real, ceiling, labels):
         assert ceiling <= math.prod(counts), f"{where}: above the product"
 
 
+def check_exactly(where, real, ceiling, labels, advice):
+    """Checks that the report is no higher than the truth, and has the best advice."""
+    def without(dropped):
+        return len({tuple(series.get(label) for label in labels if label not in dropped) for series in real})
+
+    outside = [label for label in labels if any(OUTSIDE in series.get(label, "") for series in real)]
+    assert ceiling == (None if outside else len(real)), f"{where}: the ceiling isn't exact"
+    for label, (count, _) in labels.items():
+        exact = None if label in outside else len({series.get(label) for series in real})
+        assert count == exact, f"{where}: the count of {label} isn't exact"
+    if labels:
+        best = outside or [min(labels, key=lambda label: without([label]))]
+        saving = (", though no one label saves anything" if without(best) == ceiling
+                  else f" to leave at most {without(best)} series")
+        assert advice == f"drop {' and '.join(best)}{saving}", f"{where}: other advice is better"
+
+
 def check(seed):
-    """Returns how many of the program's metrics were recorded and had a ceiling."""
+    """Returns how many of the program's metrics were recorded and had a ceiling, and weren't plain."""
     rng = random.Random(seed)
-    cases = range(CASES_PER_PROGRAM)
-    calls = "".join(f"func() {{ defer func() {{ recover() }}(); case{n}(raw, n) }}()\n" for n in cases)
+    numbers = range(CASES_PER_PROGRAM + PLAIN_CASES)
+    cases = {f"m{n}": write_case(rng, n) for n in numbers}
+    calls = "".join(f"func() {{ defer func() {{ recover() }}(); case{n}(raw, n) }}()\n" for n in numbers)
     os.makedirs("service", exist_ok=True)
     with open("service/main.go", "w") as file:
         file.write(MAIN + f"func run(raw string, n int) {{\n{calls}}}\n")
-        file.writelines(write_case(rng, n) for n in cases)
+        file.writelines(case.source for case in cases.values())
 
     words = ["", "a", "b", "c", "Ab", "abc", "abcd", "abcde", OUTSIDE * 3]
     real, spelled = collections.defaultdict(list), collections.defaultdict(list)
@@ -224,14 +275,16 @@ def check(seed):
         else:
             spelled[metric].append(series)
 
-    report = report_for("record $metric a b\n" + "".join(LABELS.replace("@", str(n)) for n in cases))
-    names = report_for("spell $series\n" + "".join(SPELLINGS.replace("@", str(n)) for n in cases))
+    report = report_for("record $metric a b" + "".join(case.recorders for case in cases.values()))
+    names = report_for("spell $series\n" + "".join(SPELLINGS.replace("@", str(n)) for n in numbers))
     bounded = 0
     for metric, emitted in real.items():
-        ceiling, labels = report[metric]
+        ceiling, labels, advice = report[metric]
         check_metric(f"seed {seed}, {metric}", emitted, ceiling, labels)
+        if cases[metric].is_plain:
+            check_exactly(f"seed {seed}, {metric}", emitted, ceiling, labels, advice)
         if ceiling is not None:
-            bounded += 1
+            bounded += not cases[metric].is_plain
             for series in spelled[metric]:
                 assert series in names, f"seed {seed}, {series}: not found"
     return bounded
@@ -241,5 +294,5 @@ first, count = map(int, sys.argv[1:]) if len(sys.argv) > 1 else (0, 8)
 with_ceilings = sum(check(seed) for seed in range(first, first + count))
 print(f"{with_ceilings} of {count * CASES_PER_PROGRAM} metrics had a ceiling")
 
-# A tool that called everything unbounded would pass all of the checks above.
+# A tool that gave up on all but the plain cases would pass the checks above.
 assert with_ceilings > count * CASES_PER_PROGRAM // 3
