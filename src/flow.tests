@@ -470,7 +470,11 @@ fn main_with(statements: Str) -> Text {
 }
 
 test "a type that the package keeps to itself has no callers or writers elsewhere" {
-  expect combinations(main_with("var r reporter = e; _ = r")) == "/kind stall/kind"
+  use = each(
+    `var r reporter = e; _ = r`,
+    `var r reporter; for r = range make(chan *event) { _ = r }`,
+  )
+  expect combinations(main_with(use)) == "/kind stall/kind"
 }
 
 test "once a value reaches another package, its exported fields and methods are open" {
@@ -483,6 +487,10 @@ test "once a value reaches another package, its exported fields and methods are 
     `var p atomic.Pointer[event]; p.Store(e)`,
     `c := make(chan any, 1); c <- e`,
     `_ = append([]any{}, e)`,
+    `c := make(chan *event, 1); c <- e; var x any; for x = range c { fmt.Println(x) }`,
+    `var x any; for _, x = range func(yield func(int, *event) bool) { yield(0, e) } {}; fmt.Println(x)`,
+    `var x any; for x = range map[*event]int{e: 0} { fmt.Println(x) }`,
+    `var x any; for _, x = range &[1]*event{e} { fmt.Println(x) }`,
   )
 
   expect combinations(main_with(escape)) == "*/kind */written"

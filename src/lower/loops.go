@@ -44,8 +44,12 @@ func (b *builder) anyItem(whole value, places []*place, from origin) []value {
 		return item
 	}
 	for i, target := range places {
-		item[i] = zeroOf(intType)
-		if target != nil {
+		switch {
+		case target == nil:
+			item[i] = zeroOf(intType)
+		case types.IsInterface(target.typ):
+			item[i] = b.unknown(rangeTypes(whole.typ)[i], from) // Storing it may expose its type.
+		default:
 			item[i] = b.unknown(target.typ, from)
 		}
 	}
@@ -55,6 +59,24 @@ func (b *builder) anyItem(whole value, places []*place, from origin) []value {
 		b.assume(Less, item[0].leaves[0], whole.leaves[0])
 	}
 	return item
+}
+
+// rangeTypes returns the types of the one or two values that a range gives on each turn.
+func rangeTypes(typ types.Type) []types.Type {
+	if channel := shapeOf[*types.Chan](typ); channel != nil {
+		return []types.Type{channel.Elem()}
+	}
+	if iterator := shapeOf[*types.Signature](typ); iterator != nil {
+		return partsOf(shapeOf[*types.Signature](iterator.Params().At(0).Type()).Params())
+	}
+	switch basic := shapeOf[*types.Basic](typ); {
+	case basic == nil:
+		key, item := itemTypes(typ)
+		return []types.Type{key, item}
+	case basic.Info()&types.IsString != 0:
+		return []types.Type{intType, types.Typ[types.Rune]}
+	}
+	return []types.Type{typ}
 }
 
 func (b *builder) labeled(s *ast.LabeledStmt) {
