@@ -17,14 +17,17 @@ OUTSIDE = "secret"  # Only text from outside the program has this word.
 
 # A recorder emits each series that it records, as in "m3|a=tv|b=eu". Most also spell it, which a
 # second list of recorders takes as the name of a metric, so that a report lists them one by one.
-MAIN = """package main
+SHARED = """
 import ("fmt"; "os"; "slices"; "strconv"; "strings")
-var _, _, _ = slices.Contains[[]int], strconv.Itoa, strings.ToUpper
+var _, _, _, _ = slices.Contains[[]int], strconv.Itoa, strings.ToUpper, os.Exit
 func record(metric, a, b string) { both(metric + "|a=" + a + "|b=" + b) }
 func both(series string) { emit(series); spell(series) }
 func emit(series string) { fmt.Println("emitted", series) }
 func spell(series string) { fmt.Println("spelled", series) }
 func at[T any](all []T, i int) string { if i >= len(all) { return "" }; return fmt.Sprint(all[i]) }
+"""
+MAIN = """
+func try(work func()) { defer func() { recover() }(); work() }
 func main() {
 	for _, raw := range os.Args[1:] {
 		for _, number := range os.Args[1:] { run(raw, len(number)-2) }
@@ -70,12 +73,15 @@ type client@ struct{ tally@ }
 type box@[T ~string] struct{}
 type event@ struct { metric string; item@; by item@ }
 var global@ = <constant>
+var shared@ = &item@{B@: <constant>}
 var items@ = map[string]item@{"a": {<constant>, <constant>, 1}, "b": {a@: <constant>}}
 var list@ = []string{<constant>, <constant>, 3: <constant>}
 func (k *kind@) set(s string) { *k = kind@(s) }
 func (k kind@) name@(s string) string { return string(k) }
 func (v item@) name@(s string) string { if s == v.a@ { return s }; return <constant> }
 func (v *item@) put(s string) { v.a@ = s }
+func (*item@) Use@(s string) { <entry> }
+func Read@() { for _, s := range []string{global@, list@[1], items@["a"].B@, shared@.a@, shared@.B@} { record("door@", s, "") } }
 func (*statsd@) count@(c, b, a string) { <statsd> }
 func (tally@) count@(c, d, _ string) { <others> }
 func (box@[T]) count@(c, d string, k T) { <others> }
@@ -96,7 +102,57 @@ func known@(s string) bool { return s == <constant> || s == <constant> }
 func oneOf@(s string, all ...string) string { for _, each := range all { if s == each { return s } }; return "z" }
 func same@[T any](v T) T { return v }
 func helper@(s, t string, n, fuel int) (r, q string) { if fuel < 0 { return }; <locals>; <block>; return <text>, <text> }
-func case@(raw string, n int) (r, q string) { s, t, fuel := <start>, <start>, 2; <locals>; <block>; <record>; return }
+func Case@(raw string, n int) (r, q string) { s, t, fuel := <start>, <start>, 2; <locals>; <block>; <record>; return }
+"""
+
+# A library is run by another package. Each pair is something that the library exports, and a way for
+# that package to get text in by it. The text is also recorded as it is, in the metric "door@".
+ENTRY = ('record("door@", s, ""); s, t, n, fuel, r, q := oneOf@(s, "a"), "b", 0, 0, "", ""; '
+         '_, _, _ = n, r, q; <locals>; <block>; <record>')
+EXPORTS = [
+    ("func Set@(s string) { <entry> }", "Set@(raw)"),
+    ("func Store@(s string) { global@ = s }", "Store@(raw)"),
+    ("func Put@(all ...string) { s := all[0]; <entry> }", "Put@(raw)"),
+    ("func Generic@[T ~string](text T) { s := string(text); <entry> }", "Generic@(raw)"),
+    ("func Later@() func(string) { return func(s string) { <entry> } }", "Later@()(raw)"),
+    ("func Putter@() func(string) { return shared@.put }", "Putter@()(raw)"),
+    ("var Hook@ = func(s string) { <entry> }", "Hook@(raw)"),
+    ("var Mode@ = <constant>; func Run@() { s := Mode@; <entry> }", "Mode@ = raw; Run@()"),
+    ("var Queue@ = make(chan string, 1); func Take@() { s := <-Queue@; <entry> }", "Queue@ <- raw; Take@()"),
+    ("func Ask@(ask func() string) { s := ask(); <entry> }", "Ask@(func() string { return raw })"),
+    ("func Show@(x interface{ String() string }) { s := x.String(); <entry> }", "Show@(word(raw))"),
+    ("type Pair@ struct{ a, B string }; func Pass@(x Pair@) { s := x.a + x.B; <entry> }", "Pass@(Pair@{B: raw})"),
+    ("func List@() []string { return list@ }", "List@()[1] = raw"),
+    ("var All@ = items@", 'x := All@["a"]; x.B@ = raw; All@["a"] = x'),
+    ("func Global@() *string { return &global@ }", "*Global@() = raw"),
+    ("func Private@() *string { return &shared@.a@ }", "*Private@() = raw"),
+    ("func New@() *item@ { return shared@ }", "New@().B@ = raw"),
+    ("func New@() *item@ { return shared@ }", "New@().Use@(raw)"),
+    ("func Each@(visit func(*item@)) { visit(shared@) }", "each(Each@, raw)"),
+    ("func Any@() any { return shared@ }", 'set(Any@(), "B@", raw)'),
+    ("func Any@() any { return shared@ }", "Any@().(interface{ Use@(string) }).Use@(raw)"),
+    ("func Namer@() namer@ { return shared@ }", 'set(Namer@(), "B@", raw)'),
+    ("func Nested@() any { return map[int][]*item@{0: {shared@}} }", "fill(reflect.ValueOf(Nested@()), raw)"),
+    ("func Fail@() { panic(shared@) }", 'defer func() { set(recover(), "B@", raw) }(); Fail@()'),
+    ("func Next@() (x any) { c := make(chan *item@, 1); c <- shared@; close(c); for x = range c {}; return }",
+     'set(Next@(), "B@", raw)'),
+    ("func First@() (x any) { for x = range func(yield func(*item@) bool) { yield(shared@) } {}; return }",
+     'set(First@(), "B@", raw)'),
+    ("type Outer@ struct{ *item@ }; var Whole@ = Outer@{shared@}", "Whole@.Use@(raw)"),
+]
+CALLER = """package main
+import ("os"; "reflect"; . "check/service")
+type word string
+func (w word) String() string { return string(w) }
+func set(object any, field, to string) { reflect.ValueOf(object).Elem().FieldByName(field).SetString(to) }
+func each[T any](all func(func(T)), to string) { all(func(one T) { fill(reflect.ValueOf(one), to) }) }
+func fill(v reflect.Value, to string) {
+	switch v.Kind() {
+	case reflect.Map: for _, item := range v.Seq2() { fill(item, to) }
+	case reflect.Slice: fill(v.Index(0), to)
+	case reflect.Pointer: v.Elem().Field(1).SetString(to)
+	}
+}
 """
 
 # The first two choices of each kind are always allowed, and a case picks some of the others.
@@ -105,7 +161,8 @@ GRAMMAR = {
     "start": ["<constant>", 'oneOf@(raw, "a", "b")', "raw"],
     "locals": ["v, k, m := item@{a@: <constant>}, kind@(<constant>), uint8(1); p := &item@{}; "
                "_, _, _, _, _, _, _ = v, k, m, p, s, t, fuel"],
-    "variable": ["s", "t", "r", "q", "v.a@", "v.B@", "p.a@", "p.B@", "global@", "list@[1]"],
+    "variable": ["s", "t", "r", "q", "v.a@", "v.B@", "p.a@", "p.B@", "global@", "list@[1]",
+                 "shared@.a@", "shared@.B@"],
     "text": [
         "<constant>", "<variable>", "<variable>", "<text> + <constant>", "strings.ToUpper(<text>)",
         "string(k)", "items@[<text>].a@", "list@[n+<small>]", "strconv.Itoa(<number>)",
@@ -137,7 +194,8 @@ GRAMMAR = {
         "for key, each := range items@ { s, v = key, each; <block> }",
         "if each, ok := items@[s]; ok { v = each }", "items@[<text>] = v",
         "s, t = helper@(<text>, <text>, <number>, fuel-1)", "r, _ = helper@(s, s, n, fuel-1)",
-        "v = item@{<text>, <text>, <number>}", "*p = v", "v = *p", "p = &v", "p.put(<text>)",
+        "v = item@{<text>, <text>, <number>}", "*p = v", "v = *p", "p = &v", "p = shared@",
+        "p.put(<text>)",
         "k.set(<text>)", "k = kind@(<text>)", "{ to := &<variable>; <block>; *to = <text> }",
         "{ alias := list@; alias[0] = <text> }", "{ f := func() { <block> }; <block>; f() }",
         "{ f := p.put; f(<text>) }", "defer func() { <block> }()", "defer func() { recover() }()",
@@ -173,13 +231,13 @@ PLAIN = {
     "call": [call for call in GRAMMAR["call"] if not re.search(r"p\.|post|item@\.|interface|\.\.\.", call)],
 }
 
-Case = collections.namedtuple("Case", "source recorders is_plain")
+Case = collections.namedtuple("Case", "source recorders uses is_plain")
 
 
-def write_case(rng, number):
+def write_case(rng, number, is_library):
     lines, statsd, others = rng.choice(SINKS)
     is_plain = number >= CASES_PER_PROGRAM
-    grammar = {**GRAMMAR, **(PLAIN if is_plain else {}), "statsd": [statsd], "others": [others]}
+    grammar = {**GRAMMAR, **(PLAIN if is_plain else {}), "statsd": [statsd], "others": [others], "entry": [ENTRY]}
     if is_plain and statsd != others:
         # A call through the interface would count for each type that may answer it.
         grammar["sink"] = [sink for sink in grammar["sink"] if not sink.startswith("sink")]
@@ -192,8 +250,26 @@ def write_case(rng, number):
             return expand(rng.choice(choices if depth < 5 else choices[:2 if depth < 8 else 1]), depth + 1)
         return re.sub(r"<(\w+)>", choose, template)
 
-    source, recorders = (text.replace("@", str(number)) for text in [expand(DECLARATIONS, 0), LABELS + lines])
-    return Case(source, recorders, is_plain)
+    export, use = rng.choice(EXPORTS) if is_library and not is_plain else ("", "")
+    source = expand(DECLARATIONS + export + "\n", 0)
+    uses = f"try(func() {{ {use} }}); try(Read@); try(func() {{ Case@(raw, n) }})\n"
+    return Case(*(text.replace("@", str(number)) for text in [source, LABELS + lines, uses]), is_plain)
+
+
+def write_program(cases, is_library):
+    """Returns the folder to run."""
+    service = SHARED + "".join(case.source for case in cases)
+    main = MAIN + "func run(raw string, n int) {\n" + "".join(case.uses for case in cases) + "}\n"
+    write("go.mod", "module check\ngo 1.24\n")
+    write("service/service.go", "package service" + service if is_library else "package main" + service + main)
+    write("caller/main.go", CALLER + main)
+    return "./caller" if is_library else "./service"
+
+
+def write(path, text):
+    os.makedirs(os.path.dirname(path) or ".", exist_ok=True)
+    with open(path, "w") as file:
+        file.write(text)
 
 
 def read_report(text):
@@ -216,8 +292,7 @@ def output(*command):
 
 
 def report_for(recorders):
-    with open("recorders", "w") as file:
-        file.write(recorders)
+    write("recorders", recorders)
     return read_report(output(os.environ["PROGRAM"], "service", "recorders"))
 
 
@@ -254,20 +329,15 @@ def check_exactly(where, real, ceiling, labels, advice):
         assert advice == f"drop {' and '.join(best)}{saving}", f"{where}: other advice is better"
 
 
-def check(seed):
+def check(seed, is_library):
     """Returns how many of the program's metrics were recorded and had a ceiling, and weren't plain."""
     rng = random.Random(seed)
     numbers = range(CASES_PER_PROGRAM + PLAIN_CASES)
-    cases = {f"m{n}": write_case(rng, n) for n in numbers}
-    calls = "".join(f"func() {{ defer func() {{ recover() }}(); case{n}(raw, n) }}()\n" for n in numbers)
-    os.makedirs("service", exist_ok=True)
-    with open("service/main.go", "w") as file:
-        file.write(MAIN + f"func run(raw string, n int) {{\n{calls}}}\n")
-        file.writelines(case.source for case in cases.values())
-
+    cases = {f"m{n}": write_case(rng, n, is_library) for n in numbers}
+    folder = write_program(cases.values(), is_library)
     words = ["", "a", "b", "c", "Ab", "abc", "abcd", "abcde", OUTSIDE * 3]
     real, spelled = collections.defaultdict(list), collections.defaultdict(list)
-    for line in sorted(set(output("go", "run", "service/main.go", *words).splitlines())):
+    for line in sorted(set(output("go", "run", folder, *words).splitlines())):
         verb, series = line.split(" ", 1)
         metric, *labels = series.split("|")
         if verb == "emitted":
@@ -279,20 +349,28 @@ def check(seed):
     names = report_for("spell $series\n" + "".join(SPELLINGS.replace("@", str(n)) for n in numbers))
     bounded = 0
     for metric, emitted in real.items():
+        where = f"seed {seed}, {'library' if is_library else 'main'}, {metric}"
         ceiling, labels, advice = report[metric]
-        check_metric(f"seed {seed}, {metric}", emitted, ceiling, labels)
+        check_metric(where, emitted, ceiling, labels)
+        if metric.startswith("door"):
+            continue
         if cases[metric].is_plain:
-            check_exactly(f"seed {seed}, {metric}", emitted, ceiling, labels, advice)
+            check_exactly(where, emitted, ceiling, labels, advice)
         if ceiling is not None:
             bounded += not cases[metric].is_plain
             for series in spelled[metric]:
-                assert series in names, f"seed {seed}, {series}: not found"
+                assert series in names, f"{where}: {series} wasn't found"
     return bounded
 
 
-first, count = map(int, sys.argv[1:]) if len(sys.argv) > 1 else (0, 8)
-with_ceilings = sum(check(seed) for seed in range(first, first + count))
-print(f"{with_ceilings} of {count * CASES_PER_PROGRAM} metrics had a ceiling")
+# Go ignores a go.mod at the top of TMPDIR, which may be where this starts.
+os.makedirs("check", exist_ok=True)
+os.chdir("check")
 
-# A tool that gave up on all but the plain cases would pass the checks above.
-assert with_ceilings > count * CASES_PER_PROGRAM // 3
+first, count = map(int, sys.argv[1:]) if len(sys.argv) > 1 else (0, 8)
+for is_library in [False, True]:
+    with_ceilings = sum(check(seed, is_library) for seed in range(first, first + count))
+    print(f"{with_ceilings} of {count * CASES_PER_PROGRAM} metrics had a ceiling")
+
+    # A tool that gave up on all but the plain cases would pass the checks above.
+    assert with_ceilings > count * CASES_PER_PROGRAM // (6 if is_library else 3)
