@@ -19,8 +19,9 @@
 - A self-contained package is one folder that imports only Go's standard library. A package that
   imports anything else, or uses cgo, is refused.
 - If other packages can call a recorder, only this package's calls are counted, and the report's note
-  says so. That goes for a type's method that's a recorder because of a listed interface too. Every
-  other exported function is taken to be called with anything.
+  says so. That goes for a type's method that's a recorder because of a listed interface too. But if
+  such a recorder keeps an argument in a variable or a field, that may hold anything. Every other
+  exported function is taken to be called with anything.
 - Counting starts from `init`, `main`, the variables' initializers, and whatever other packages can
   call. Code that nothing can reach adds no series.
 - Files are chosen as `go build` would on this machine, so tests and other systems' files are left out.

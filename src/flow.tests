@@ -48,6 +48,38 @@ test "a recorder that's exported counts only this package's calls" {
     == "tv"
 }
 
+test "but what other packages pass to it may be kept, and reach a call that's counted" {
+  (recorder, list) = each(
+    (`func Count(a string) { last = a }`, "Count plays a"),
+    (`func Count(a string) { keep(a, 2) }`, "Count plays a"),
+    (`func Count(a string) { func() { current.kind = a }() }`, "Count plays a"),
+    (`func Count(a ...string) { last = a[0] }`, "Count plays a[0]"),
+    (`func (p *Player) Count(a string) { p.kind = a }`, "Player.Count plays a"),
+    (`func (p *Player) Count(a string) { p.kind = a }`, "sink.Count plays a"),
+  )
+
+  declarations = `
+    type sink interface{ Count(a string) }
+    type Player struct{ kind string }
+    var last, current = "", &Player{}
+    func keep(s string, n int) { if n > 0 { keep(s, n-1) } else { last = s } }
+    func Stop() { record(last + current.kind, "stop") }
+    `
+
+  expect combinations("{declarations}\n{recorder}", "{list}\nrecord stops a b") == "*/stop"
+}
+
+test "the recorders that it calls in turn count only this package's calls too" {
+  source = `
+    var last string
+    func Count(a string) { last = "set"; note(a) }
+    func note(a string) { record(a, last) }
+    func Play() { Count("tv") }
+    `
+
+  expect combinations(source, "Count plays a\nrecord stops a b") == "tv tv/ tv/set"
+}
+
 test "values that are set on the same branch stay together" {
   expect combinations(`
     func Play(isTV bool) {

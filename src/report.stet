@@ -25,7 +25,8 @@ pub fn write(whole: Program, listed: [Recorder], findings: Findings) -> Text {
   }
 
   if not findings.blurred.is_empty() {
-    names = findings.blurred.map(index => copy whole.functions[index].name).sorted().join(", ")
+    functions = Set.of(findings.blurred.map(index => copy whole.functions[index].name))
+    names = functions.keys().sorted().join(", ")
     notes.add("note: too many combinations to keep apart in {names}, so a ceiling may be high\n")
   }
 

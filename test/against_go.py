@@ -24,6 +24,8 @@ func record(metric, a, b string) { both(metric + "|a=" + a + "|b=" + b) }
 func both(series string) { emit(series); spell(series) }
 func emit(series string) { fmt.Println("emitted", series) }
 func spell(series string) { fmt.Println("spelled", series) }
+type forgetful struct{}
+func (forgetful) keep(string) {}
 func at[T any](all []T, i int) string { if i >= len(all) { return "" }; return fmt.Sprint(all[i]) }
 """
 MAIN = """
@@ -47,6 +49,7 @@ second@ m@ b=all[1].B@
 swapped@ m@ b a
 numbered@ m@ a z
 bare@ m@
+Public@.Count uncounted s
 """
 SPELLINGS = "sink@.count@ $combination\n"
 
@@ -71,6 +74,7 @@ type statsd@ struct{}
 type tally@ struct{}
 type client@ struct{ tally@ }
 type box@[T ~string] struct{}
+type Public@ struct{ forgetful }
 type event@ struct { metric string; item@; by item@ }
 var global@ = <constant>
 var shared@ = &item@{B@: <constant>}
@@ -98,6 +102,7 @@ func second@(all ...item@) { emit("m@|b=" + all[1].B@) }
 func swapped@(b, a string) { both("m@|a=" + a + "|b=" + b) }
 func numbered@(a int, z bool) { both(fmt.Sprintf("m@|a=%d|z=%t", a, z)) }
 func bare@() { emit("m@") }
+func (p Public@) Count(s string) { p.keep(s) }
 func known@(s string) bool { return s == <constant> || s == <constant> }
 func oneOf@(s string, all ...string) string { for _, each := range all { if s == each { return s } }; return "z" }
 func same@[T any](v T) T { return v }
@@ -112,6 +117,8 @@ ENTRY = ('record("door@", s, ""); s, t, n, fuel, r, q := oneOf@(s, "a"), "b", 0,
 EXPORTS = [
     ("func Set@(s string) { <entry> }", "Set@(raw)"),
     ("func Store@(s string) { global@ = s }", "Store@(raw)"),
+    ("func (Public@) keep(s string) { global@ = s }", "Public@{}.Count(raw)"),
+    ("func (Public@) keep(s string) { shared@.put(s) }", "Public@{}.Count(raw)"),
     ("func Put@(all ...string) { s := all[0]; <entry> }", "Put@(raw)"),
     ("func Generic@[T ~string](text T) { s := string(text); <entry> }", "Generic@(raw)"),
     ("func Later@() func(string) { return func(s string) { <entry> } }", "Later@()(raw)"),

@@ -21,6 +21,7 @@ type lowering struct {
 	declared     []*types.Func                 // the same, in the source's order
 	methods      map[string][]*types.Func      // those that aren't an interface's, by Id
 	functions    map[ast.Node]int
+	uncounted    map[int]int // each function's copy that records nothing
 	quiet        map[*types.Func]bool
 	shared       map[*types.Var]bool
 	cells        map[*types.Var][]int
@@ -48,6 +49,7 @@ func Lower(files []File, recorders []Recorder, goroot string) (Program, []string
 		declarations: map[*types.Func]*ast.FuncDecl{},
 		methods:      map[string][]*types.Func{},
 		functions:    map[ast.Node]int{},
+		uncounted:    map[int]int{},
 		quiet:        map[*types.Func]bool{},
 		shared:       map[*types.Var]bool{},
 		cells:        map[*types.Var][]int{},
@@ -113,6 +115,8 @@ func (b *builder) entryPoints() {
 	for _, function := range b.declared {
 		if b.isEntryPoint(function) {
 			b.callWithAnything(function, nil, nil, "which other packages can call")
+		} else if b.isReachable(function) {
+			b.callUncounted(function)
 		}
 	}
 	b.stop()
