@@ -243,11 +243,12 @@ pub fn advice(groups: [Group], label_count: Size) -> Advice? {
 
   var best: Advice? = none
   for label in 0..label_count {
-    // This saves the prover a long search.
-    invariant if best is some(held) and held.labels is [chosen] {
-      every earlier in 0..chosen {
+    // These save the prover a long search.
+    invariant (best is none) == (label == 0)
+    invariant if best is some(held) {
+      held.labels.size == 1 and held.labels[0] < label and every earlier in 0..label {
         if ceiling(groups, labels_except(label_count, [earlier])) is some(other) {
-          held.leaves.value() < other.value()
+          held.leaves.value() + Int(earlier < held.labels[0]) <= other.value()
         }
       }
     }
