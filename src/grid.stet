@@ -26,7 +26,6 @@ fn Grid.add(edit self, world: World) {
 
   var row = List<Int>()
   for done, entry in world.entries {
-    invariant @rows == old @rows and (old @entries).is_prefix_of(@entries)
     invariant row.size == done
       and every at, number in row { @entries.get(number) == world.entries[at] }
 
@@ -140,7 +139,6 @@ fn Grid.match_rows(self, column: Size) -> (List<List<Int>>, Map<Size, List<Int>>
   var places = Map<List<Int>, Size>(), merged = List<List<Int>>(), others = Map<Size, List<Int>>()
   var key = List<Int>()
   for done, row in @rows {
-    invariant every kept in merged { @rows.has(kept) }
     invariant every known, place in places {
       merged.get(place) is some(kept)
         and column < kept.size
@@ -200,15 +198,4 @@ proof fn union_joins_rows(
   claim row_has(entries, row.with_item_at(column, union), pick)
     == (row_has(before, row, pick)
       or any number in numbers { row_has(before, row.with_item_at(column, number), pick) })
-
-  if row.size == pick.size {
-    rest = every at, number in row { at == column or before[number].allows(pick, at) }
-    prove row_has(entries, row.with_item_at(column, union), pick)
-      == (rest and set_holds(entries, union, pick[column]))
-    prove row_has(before, row, pick) == (rest and set_holds(before, row[column], pick[column]))
-    prove every number in numbers {
-      row_has(before, row.with_item_at(column, number), pick)
-        == (rest and set_holds(before, number, pick[column]))
-    }
-  }
 }

@@ -50,11 +50,6 @@ pub fn Head.admit(
   if is_turn and not @seen.is_empty() {
     @turns += 1
     for column, kind in @kinds {
-      invariant @seen == old @seen
-      invariant every pick: List<i128> {
-        if any_has(arrived, pick) { any_has(fresh, pick) or any_has(@seen, pick) }
-      }
-
       known = worlds.hull(@seen, column)
       grown = known.union(worlds.hull(fresh, column))
       has_grown = not known.has_all(grown)

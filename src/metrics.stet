@@ -199,8 +199,6 @@ fn with_copies_split(world: World) -> List<World> {
 
   var parts: List<World> = [world]
   for column in 0..world.width() {
-    invariant every pick: List<i128> { any_has(parts, pick) == world.has(pick) }
-
     if world.root(column) != column and world.values(column).size() * parts.size <= max_listed {
       parts = worlds.split_all(parts, column)
     }

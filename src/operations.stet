@@ -103,10 +103,6 @@ fn each_pick(world: World, limit: Int) -> List<World>? {
 
   var picks: List<World> = [world]
   for column in 0..world.width() {
-    invariant every pick: List<i128> {
-      if world.has(pick) { any_has(picks, pick) }
-    }
-
     if world.root(column) != column or world.values(column).size() == 1 { continue }
     if world.values(column).size() * picks.size > limit { return none }
     picks = worlds.split_all(picks, column)
@@ -220,6 +216,4 @@ proof fn product_within(a: Range, b: Range, x: Int, y: Int) {
 proof fn quotient_within(a: Range, b: Range, x: Int, y: Int) {
   require a.low <= x <= a.high, 0 < b.low <= y <= b.high
   claim min(a.low / b.low, a.low / b.high) <= x / y <= max(a.high / b.low, a.high / b.high)
-
-  prove a.low / y <= x / y <= a.high / y
 }

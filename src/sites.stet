@@ -118,9 +118,7 @@ fn parts_named(open: [Site], name: [u8], texts: Texts) -> List<Site> {
 
   id = texts.find(name).map(known => i128(known)) else program.last_id
   var sites = List<Site>()
-  for done, site in open {
-    invariant shares(sites, open[..done], name, texts)
-
+  for site in open {
     if site.world.values(0).has(id) { sites.push(site.under_name(id)) }
   }
 
@@ -161,9 +159,6 @@ fn Site.under_name(self, id: i128) -> Site {
 
   world = @world.narrowed(0, Values.only(id)) else panic("the site may have this name")
   columns = List.filled_by(@labels.size - 1, at => Size(at + 1))
-  prove every pick: List<i128> {
-    if pick.size == @labels.size { worlds.selected(pick, columns) == pick[1..] }
-  }
 
   Site { labels: @labels[1..], world: world.select(columns) }
 }

@@ -73,7 +73,6 @@ pub fn Values.union_of(sets: [Values]) -> Values {
 
   all.sort_by(range => range.low)
   for done, range in all {
-    invariant are_apart(joined)
     invariant if joined.last() is some(last) {
       every later in all[done..] { last.low <= later.low }
     }
@@ -103,8 +102,6 @@ pub fn Values.intersection(self, other: Values) -> Values {
 
   var common = List<Range>(), mine = 0, theirs = 0
   while @ranges.value.get(mine) is some(a) and other.ranges.value.get(theirs) is some(b) {
-    invariant 0 <= mine <= @ranges.value.size and 0 <= theirs <= other.ranges.value.size
-    invariant are_apart(common)
     invariant every range in common {
       (every i in mine..@ranges.value.size {
         every j in theirs..other.ranges.value.size {
@@ -139,7 +136,6 @@ pub fn Values.without(self, other: Values) -> Values {
   for done, range in other.ranges.value {
     invariant are_apart(gaps) and whole.low <= low and every gap in gaps { gap.high + 1 < low }
     invariant every earlier in other.ranges.value[..done] { earlier.high < low }
-    invariant low == whole.low or (done > 0 and low == other.ranges.value[done - 1].high + 1)
     invariant every value: i128 {
       is_within(gaps, value) == (whole.low <= value < low and not other.holds(value))
     }

@@ -51,9 +51,6 @@ pub fn World.root(self, column: Size) -> Size {
   var root = column
   while @entries[root] is :same_as(other) {
     invariant root == column or column < @width()
-    invariant every pick: List<i128> {
-      if @has(pick) { pick.get(root) == pick.get(column) }
-    }
 
     root = other
   }
@@ -160,7 +157,6 @@ pub fn World.select(self, columns: [Size]) -> World {
 
   var entries = List<Entry>(), placed: List<Size?> = List.filled(@width(), none)
   for done, column in columns {
-    invariant entries.size == done and placed.size == @width()
     invariant every place in placed {
       if place is some(first) { first < done }
     }
@@ -170,12 +166,6 @@ pub fn World.select(self, columns: [Size]) -> World {
         every root, place in placed {
           if place is some(first) { pick.get(columns[first]) == pick[root] }
         }
-      }
-    }
-
-    invariant every pick: List<i128> {
-      if @has(pick) {
-        every at, entry in entries { entry.allows(selected(pick, columns), at) }
       }
     }
 
@@ -259,8 +249,6 @@ pub fn merge(take worlds: List<World>) -> List<World> {
 
     before = grid.rows.size
     for column in 0..worlds[0].width() {
-      invariant every pick: List<i128> { grid.has(pick) == any_has(worlds, pick) }
-
       if column == 0 or grid.varies(column) { grid.merge_on(column) }
     }
 
@@ -296,10 +284,6 @@ pub fn shrink(take worlds: List<World>, limit: Size) -> List<World> {
   }
 
   while worlds.size > limit {
-    invariant every pick: List<i128> {
-      if any_has(old worlds, pick) { any_has(worlds, pick) }
-    }
-
     variety = List.filled_by(worlds[0].width(), column => {
       Set.of(worlds.map(world => copy world.entries[column])).size
     })
