@@ -68,25 +68,66 @@ the arguments of a recursive call are each followed separately, and such a field
 empty. The report has a note if a package was too large to follow in full detail.
 
 ## What's proved
-Once the combinations that may be recorded have been found, these hold for every metric
-(src/series.stet):
+The analysis runs a package on sets of values. It's proved that each of these steps loses no
+combination that it's given:
+- Set operations, and merging the combinations found on different paths, which adds none either
+  (src/values.stet, src/worlds.stet, src/grid.stet).
+- Forgetting which values go together, when a limit is reached (src/worlds.stet).
+- A comparison, which keeps each combination that passes it (src/comparisons.stet).
+- Integer arithmetic and conversion, whose results include the one that Go gives. Outside text
+  that's joined, sliced, trimmed or changed in case is still outside text (src/operations.stet).
+- The start of a loop, which only skips a combination that it has already let in, however much it
+  widens (src/loops.stet).
+- Shared variables and fields, which keep all that's stored in them. If one gains a value after it
+  was read, that's reported, so that the analysis can go round again (src/cells.stet).
+- A lookup in a known table, which gives each row that the key may match, and zero for any other
+  key (src/tables.stet).
+
+Whatever was found to reach a recorder is then counted (src/metrics.stet, src/sites.stet):
+- It counts toward its metric, with each value under its own label, and "absent" for the others. If
+  it passes a name, it counts toward every reported metric that it could name, and there's always
+  one of those or an "any name".
+- No metric is reported twice under one name, and equal texts are one value (src/texts.stet).
+- If outside text was found in a label, the metric has no ceiling.
+
+These hold for the combinations that each metric ends up with (src/series.stet):
 - Its ceiling is exactly the number of different combinations, so one that's recorded in several
   places counts once.
 - Its ceiling never exceeds the product of its labels' separate value counts.
 - It has no ceiling exactly when one of its labels was found to be unlimited.
-- If any labels are unlimited, the advice is to drop just those. Otherwise it's one label, and no
-  other would leave fewer series. The number that it leaves is the ceiling without those labels.
+- If any labels are unlimited, the advice is to drop just those. Otherwise it's one label, no other
+  would leave fewer series, and each one that's listed earlier would leave more. The number that it
+  leaves is the ceiling without those labels.
+
+The proofs are about runs that finish. It isn't proved that the program ends, or never panics.
+
+## What's checked as it runs
+If one of these fails, the program stops and prints no report: indexes and overflow, that
+combinations which are merged or compared have as many values as each other, that a recorder is given
+one value for each label, that a set which is worked on as a single value has just one, and that
+outside text is never read as if it were known. The proofs rely on these checks.
 
 ## What's only tested
-Finding the combinations, sorting them into metrics and printing them are only tested, and so is all
-of the Go code. So it's tested, and not proved, that outside text is always found to be unlimited,
-and that a service never emits more than its ceiling. src/flow.tests has examples of each part of
-Go, and src/interfaces.tests of each way to call a listed interface's method. test/against_go.py runs
-random Go programs and checks that each ceiling takes in every combination that they really record.
-Indexes and overflow are checked as the program runs.
+The steps above are proved one by one, and the code that joins them isn't. So from end to end it's
+tested, and not proved, that outside text is always found to be unlimited, and that a service never
+emits more than its ceiling. These parts are only tested:
+- All of the Go code, including which calls count, and what other packages can reach.
+- Running the steps in order through branches, calls and rounds (src/flow.stet), and leaving out
+  those that can't affect a label (src/pruning.stet, src/simplify.stet).
+- What a function gives for known text, writing a number as text, and which table a reference names.
+- That a ceiling isn't needlessly high. Most of the steps' proofs allow a step to add combinations,
+  and so do those of sorting into metrics.
+- Reading the list, refusing what can't be understood, and printing the report.
+
+src/flow.tests has examples of each part of Go, and src/interfaces.tests of each way to call a listed
+interface's method. src/runs.tests checks the analysis against runs of random programs in its own
+small language, under tight limits. test/against_go.py runs random Go commands and libraries, with
+each kind of label and list, and checks that each report takes in every series that they really
+record. For those with no branches or pointers, it checks that the counts and the advice are exact.
 
 A ceiling assumes Go 1.22 or later, no data races, no variables set by the linker or through package
-unsafe, and none read before its initializer has run.
+unsafe, and none read before its initializer has run. It also assumes that no label changes the case
+of a letter that's newer than your Go's version of Unicode.
 
 ## Where things are
 src/lower/ is the Go code. It parses and checks the package in a sandbox, and turns it into the small
