@@ -74,8 +74,9 @@ combination that it's given:
   (src/values.stet, src/worlds.stet, src/grid.stet).
 - Forgetting which values go together, when a limit is reached (src/worlds.stet).
 - A comparison, which keeps each combination that passes it (src/comparisons.stet).
-- Integer arithmetic and conversion, whose results include the one that Go gives. Outside text
-  that's joined, sliced, trimmed or changed in case is still outside text (src/operations.stet).
+- `+`, `-`, `*`, `/`, `%`, `&` and conversions on integers, whose results include the one that Go
+  gives. Outside text that's joined, sliced, trimmed or changed in case is still outside text
+  (src/operations.stet).
 - The start of a loop, which only skips a combination that it has already let in, however much it
   widens (src/loops.stet).
 - Shared variables and fields, which keep all that's stored in them. If one gains a value after it
@@ -85,9 +86,9 @@ combination that it's given:
 
 Whatever was found to reach a recorder is then counted (src/metrics.stet, src/sites.stet):
 - It counts toward its metric, with each value under its own label, and "absent" for the others. If
-  it passes a name, it counts toward every reported metric that it could name, and there's always
+  it passes a name, it counts toward every known metric that it could name, and there's always
   one of those or an "any name".
-- No metric is reported twice under one name, and equal texts are one value (src/texts.stet).
+- No two metrics have the same known name, and equal texts are one value (src/texts.stet).
 - If outside text was found in a label, the metric has no ceiling.
 
 These hold for the combinations that each metric ends up with (src/series.stet):
