@@ -780,6 +780,9 @@ test "it isn't the same if anything between may have changed it" {
     `for i := 0; i < 2; i++ { if i == 1 { record(e.Device, "") }; change(raw) }`,
     `for range run { if e.Device == "tv" { record(e.Device, ""); break }; return }; record(e.Device, "")`,
     `{ e := other; record(e.Device, "") }`,
+    `defer isKnown(change(raw)); record(e.Device, "")`,
+    `go isKnown(change(raw)); record(e.Device, "")`,
+    `out: for { for range run { if e.Device == "tv" { break out } }; return }; record(e.Device, "")`,
   )
 
   expect combinations("""
@@ -790,4 +793,11 @@ test "it isn't the same if anything between may have changed it" {
     }
     """)
     == "*/"
+}
+
+test "a call that's deferred or started doesn't come between" {
+  use = each(`defer change(raw)`, `go change(raw)`, `defer func() { change(raw) }()`)
+  source =
+    "func Play(e *Event, raw string) \{ if e.Device == \"tv\" \{ {use}; record(e.Device, \"\") } }"
+  expect combinations("{event}\n{source}") == "tv/"
 }
