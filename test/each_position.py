@@ -1,0 +1,144 @@
+#!/usr/bin/env python3
+"""Runs Go's corners for real, and checks that each report takes in what's recorded.
+
+Random programs seldom put the right two things side by side, so here they're crossed in full.
+"""
+import collections
+import itertools
+import re
+
+from reports import OUTSIDE, check_metric, output, report_for, write
+
+# Each has a place for a string expression, X, and one for a statement, S.
+POSITIONS = """
+_ = X; S
+S; _ = X
+var _ = X; S
+_, _ = X, 0; S
+cells[len(X)%1] = 0; S
+cells[len(X)%1]++; S
+cells[0] += len(X); S
+use(X); S
+curry(X)(); S
+use(any(X).(string)); S
+_ = []string{X}; S
+_ = map[string]int{X: 0}; S
+_ = word(X).use; S
+_ = &struct{ s string }{X}; S
+_ = len([1]string{X}); S
+_ = yes || X == ""; S
+_ = yes && X == ""; S
+func(string) { S }(X)
+defer use(X); S
+defer curry(X)(); S
+defer word(X).use(); S
+defer func(string) {}(X); S
+defer delete(map[string]int{}, X); S
+go use(X); S
+go curry(X)(); S
+go word(X).use(); S
+go func(string) {}(X); S
+make(chan string, 1) <- X; S
+<-ready(X); S
+if _ = X; yes { S }
+if X == "" { S }
+if !yes {} else if X == "" { S }
+for _ = X; ; { S; break }
+for X == "" { S; break }
+for i := 0; i < 2; _ = X { S; i++ }
+for i := 0; i < 2; i++ { S; _ = X }
+for range len(X) + 1 { S }
+for range []string{X} { S }
+for range [1]string{X} { S }
+for i := range &[1]string{X} { _ = i; S }
+for _, _ = range [1]string{X} { S }
+for _, s := range [1]string{X} { _ = s; S }
+for range ready(X) {}; S
+for cells[len(X)%1] = range 1 { S }
+for range then(func() { _ = X }) { S }
+for range then(func() { _ = X }) { S; break }
+for range then(func() { _ = X }) { S; goto out }; return; out:
+out: for { for range then(func() { _ = X }) { S; break out }; return }
+out: switch { default: for range then(func() { _ = X }) { S; break out }; return }
+again: S; if !done { done = true; _ = X; goto again }
+switch X { default: S }
+switch _ = X; { default: S }
+switch { case X == "": S }
+switch { default: S; case X != "": }
+switch { case !yes: S; case X == "": S }
+switch any(X).(type) { case string: S }
+select { case <-ready(X): S }
+select { default: S; case <-never(X): }
+select { default: S; case never("") <- X: }
+select { case <-ready(""): S; case _ = <-never(X): }
+select { default: S; case cells[len(X)%1] = <-(chan int)(nil): }
+""".strip().splitlines()
+
+SHARED = """
+import ("fmt"; "os")
+type word string
+var yes, cells = len(os.Args) > 0, []int{0}
+func record(metric, value string) { fmt.Println(metric, value) }
+func try(work func(string)) { defer func() { recover() }(); work(os.Args[1]) }
+func use(string) {}
+func (word) use() {}
+func curry(string) func() { return func() {} }
+func never(string) chan string { return nil }
+func ready(string) chan string { c := make(chan string); close(c); return c }
+func then(last func()) func(func() bool) { return func(yield func() bool) { yield(); last() } }
+"""
+
+# A case is some declarations and a function's body. In it, @ stands for the case's number, and
+# note(v) records v in a metric of its own.
+Case = collections.namedtuple("Case", "declarations body")
+
+
+def placed(position, expression, statement):
+    filled = re.sub(r"\b[XS]\b", lambda hole: expression if hole[0] == "X" else statement, position)
+    return "done := false; _ = done; " + filled
+
+
+def changes_after_a_test():
+    """Memory that has passed a test may be changed before it's read again."""
+    setter = '(s string) string { V = s; return "" }'
+    memories = {
+        "v@": Case(f'var v@ = "tv"; func set@{setter}', ""),
+        "p@.f@": Case(f'var p@ = &struct{{ f@ string }}{{"tv"}}; func set@{setter}', ""),
+        "v": Case("", f'v := "tv"; set@ := func{setter}'),
+    }
+    test, change = 'if V != "tv" { return }', "set@(raw)"
+    orders = [(test, change, ""), (test, '""', change), ("", change, test)]
+    for memory, position, (first, *holes) in itertools.product(memories, POSITIONS, orders):
+        declarations, start = memories[memory]
+        body = f"{start}; {first}; {placed(position, *holes)}; note(V)"
+        yield Case(declarations.replace("V", memory), body.replace("V", memory))
+
+
+def check(family):
+    cases = list(family())
+    source = "package main" + SHARED
+    for number, case in enumerate(cases):
+        text = f"{case.declarations}\nfunc case@(raw string) {{ {case.body} }}\n"
+        source += text.replace("note(", 'record("@", ').replace("@", str(number))
+    source += "func main() {\n" + "".join(f"try(case{n})\n" for n in range(len(cases))) + "}\n"
+    write("service/go.mod", "module check\ngo 1.24\n")
+    write("service/service.go", source)
+
+    real = collections.defaultdict(list)
+    for line in sorted(set(output("go", "run", "-C", "service", ".", OUTSIDE).splitlines())):
+        metric, value = line.split(" ")
+        real[metric].append({"value": value})
+
+    report = report_for("record $metric value")
+    for metric, emitted in real.items():
+        where = " ".join(cases[int(metric)])
+        assert metric in report, f"{where}: it's never recorded"
+        check_metric(where, emitted, *report[metric][:2])
+
+    # Cases that recorded nothing, or a tool that gave up on them all, would pass the checks above.
+    bounded = sum(report[metric][0] is not None for metric in real)
+    print(f"{family.__name__}: {len(real)} of {len(cases)} recorded, and {bounded} had a ceiling")
+    assert real and (bounded > 0 or all(OUTSIDE in str(emitted) for emitted in real.values()))
+
+
+check(changes_after_a_test)
