@@ -12,6 +12,8 @@ type enclosing struct {
 	end     *block
 	next    *block // where continue goes, in a loop
 	through *block // where fallthrough goes, in a switch
+
+	hasIterator bool // It's a range over a function, which goes on running when the loop is left.
 }
 
 func (b *builder) assume(comparison Comparison, x, y Operand) {
@@ -161,6 +163,9 @@ func (b *builder) inside(statement enclosing, body []ast.Stmt) {
 
 func (b *builder) leave(s *ast.BranchStmt) {
 	for _, statement := range slices.Backward(b.enclosing) {
+		if statement.hasIterator {
+			b.forgetReadings()
+		}
 		target := statement.end
 		switch s.Tok {
 		case token.CONTINUE:

@@ -8,12 +8,13 @@ import (
 
 var anyType = types.Universe.Lookup("any").Type()
 
-func (b *builder) builtin(name string, e *ast.CallExpr) []value {
-	typ, from := b.info.TypeOf(e), describe(e)
-	arguments := b.expressions(slices.DeleteFunc(slices.Clone(e.Args), func(argument ast.Expr) bool {
-		return b.info.Types[argument].IsType()
-	}))
+// withoutTypes leaves out the first argument of make or new.
+func (s *Source) withoutTypes(arguments []ast.Expr) []ast.Expr {
+	return slices.DeleteFunc(slices.Clone(arguments), func(e ast.Expr) bool { return s.info.Types[e].IsType() })
+}
 
+func (b *builder) builtin(name string, e *ast.CallExpr, arguments []value) []value {
+	typ, from := b.info.TypeOf(e), describe(e)
 	switch {
 	case name == "len":
 		return []value{b.length(arguments[0], from)}

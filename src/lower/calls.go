@@ -24,12 +24,19 @@ func (b *builder) call(e *ast.CallExpr) []value {
 	if b.mayChangeMemory(e) {
 		defer b.forgetReadings()
 	}
+	return b.prepare(e)()
+}
+
+// prepare evaluates a call's operands, which defer and go do at once, and returns the rest of it.
+func (b *builder) prepare(e *ast.CallExpr) func() []value {
 	if b.info.Types[e.Fun].IsType() {
-		return []value{b.convert(b.expression(e.Args[0]), b.info.TypeOf(e), describe(e))}
+		operand := b.expression(e.Args[0])
+		return func() []value { return []value{b.convert(operand, b.info.TypeOf(e), describe(e))} }
 	}
 	named := b.info.Uses[calleeName(e.Fun)]
 	if builtin, isBuiltin := named.(*types.Builtin); isBuiltin {
-		return b.builtin(builtin.Name(), e)
+		arguments := b.expressions(b.withoutTypes(e.Args))
+		return func() []value { return b.builtin(builtin.Name(), e, arguments) }
 	}
 
 	call := invocation{
@@ -42,16 +49,22 @@ func (b *builder) call(e *ast.CallExpr) []value {
 		call.receiver = b.receiver(e.Fun)
 		if call.receiver != nil || callee.Signature().Recv() == nil {
 			call.arguments = b.expressions(e.Args)
-			return b.invoke(callee.Origin(), call)
+			return func() []value { return b.invoke(callee.Origin(), call) }
 		}
 	}
 	if literal := b.calledLiteral(e); literal != nil {
 		call.arguments = b.expressions(e.Args)
-		return b.callLiteral(literal, call)
+		return func() []value { return b.callLiteral(literal, call) }
 	}
 	b.expression(e.Fun)
 	call.arguments = b.expressions(e.Args)
-	return b.callOutside(call)
+	return func() []value { return b.callOutside(call) }
+}
+
+// callLater lowers the call of a defer or a go statement.
+func (b *builder) callLater(e *ast.CallExpr) {
+	rest := b.prepare(e)
+	b.aside(func() { rest() })
 }
 
 // selectionOf returns nil unless the expression names a method or a field.

@@ -187,7 +187,7 @@ func (u *usage) statementOf(node ast.Node) ast.Node {
 
 // A deferred call that recovers makes its function return from any point after the defer.
 func (b *builder) deferStatement(s *ast.DeferStmt) {
-	b.aside(func() { b.call(s.Call) })
+	b.callLater(s.Call)
 	if b.mayRecover(s.Call) {
 		b.aside(func() {
 			results := b.signature.Results()

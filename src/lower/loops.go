@@ -30,10 +30,10 @@ func (b *builder) rangeStatement(s *ast.RangeStmt, label string) {
 	b.start(body)
 	places := b.places([]ast.Expr{s.Key, s.Value})
 	b.storeAll(places, b.anyItem(whole, places, origin{"an item of " + describe(s.X).what, s.X.Pos()}))
-	b.inside(enclosing{label: label, end: end, next: head}, s.Body.List)
+	hasIterator := shapeOf[*types.Signature](whole.typ) != nil
+	b.inside(enclosing{label: label, end: end, next: head, hasIterator: hasIterator}, s.Body.List)
 	b.jump(head)
 	b.start(end)
-	b.forgetReadings() // An iterator goes on running after a break.
 }
 
 // anyItem returns a key and a value for a range's two places.

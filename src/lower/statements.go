@@ -76,7 +76,7 @@ func (b *builder) statement(s ast.Stmt) {
 	case *ast.BranchStmt:
 		b.branchStatement(s)
 	case *ast.GoStmt:
-		b.aside(func() { b.call(s.Call) })
+		b.callLater(s.Call)
 	case *ast.DeferStmt:
 		b.deferStatement(s)
 	case *ast.SendStmt:
