@@ -555,6 +555,18 @@ test "a deferred closure sees later changes, and a deferred call's arguments don
     == "failed/argument failed/closure ok/closure"
 }
 
+test "a closure sees a struct that's rebuilt from its own fields" {
+  expect combinations(`
+    type change struct{ from, to string }
+    func Play(raw string) {
+      c := change{"none", raw}
+      defer func() { record(c.from, "") }()
+      c = change{from: c.to, to: "stopped"}
+    }
+    `)
+    == "*/"
+}
+
 test "a function that recovers may return early" {
   expect combinations(`
     func named(work func()) (stage string) {
