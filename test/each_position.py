@@ -114,6 +114,18 @@ def changes_after_a_test():
         yield Case(declarations.replace("V", memory), body.replace("V", memory))
 
 
+def assignments():
+    """A value may be made from the parts of the variable that it's assigned to."""
+    forms = ["v = pair@{A, B}", "v = pair@{b@: B, a@: A}", "v.a@, v.b@ = A, B", "v, _ = pair@{A, B}, 0",
+             "v = func() pair@ { return pair@{A, B} }()", "for _, v = range []pair@{{A, B}} {}"]
+    readers = ["S; note(v.F)", "defer func() { note(v.F) }(); S", "f := func() { note(v.F) }; S; f()",
+               "p := &v; S; note(p.F)"]
+    starts, parts = ['"a", raw', 'raw, "b"'], ["v.a@", "v.b@", '"c"']
+    for form, reader, start, a, b, field in itertools.product(forms, readers, starts, parts, parts, ["a@", "b@"]):
+        body = reader.replace("F", field).replace("S", form.replace("A", a).replace("B", b))
+        yield Case("type pair@ struct{ a@, b@ string }", f"v := pair@{{{start}}}; {body}")
+
+
 def check(family):
     cases = list(family())
     source = "package main" + SHARED
@@ -142,3 +154,4 @@ def check(family):
 
 
 check(changes_after_a_test)
+check(assignments)
