@@ -123,11 +123,11 @@ func (b *builder) store(p place, v value) {
 	if p.storage != inSlots || slices.Contains(kindsOf(p.typ), Kind{Class: Reference}) {
 		b.forgetReadings() // It's memory, or it may be a pointer that was read through.
 	}
-	if p.storage == inSlots {
-		b.assign(p.slots, v.leaves)
-	}
 	for i, cell := range p.cells {
 		b.storeCell(cell, v.leaves[i])
+	}
+	if p.storage == inSlots {
+		b.assign(p.slots, v.leaves) // This comes last, since the value may be made of the same slots.
 	}
 }
 
