@@ -594,9 +594,12 @@ test "outside text is unbounded, whenever a closure reads or writes it" {
     `func() (s string) { defer func() { record(s, a[:0]) }(); return raw }()`,
     `f := func(s string) { record(s, a[:0]) }; g := f; g(raw)`,
     `var f func(string); f = func(s string) { record(s, a[:0]); f(raw) }; f("safe")`,
+    `var f func(); switch { default: a = raw; case keep(&f, func() { record(a, "") }) != nil: }; f()`,
+    `var f func(); select { default: a = raw; case <-keep(&f, func() { record(a, "") }): }; f()`,
   )
 
-  source = "func Play(raw string, c chan string) \{ a := \"safe\"; {route} }"
+  keep = `func keep(to *func(), f func()) chan int { *to = f; return nil }`
+  source = "{keep}\nfunc Play(raw string, c chan string) \{ a := \"safe\"; {route} }"
   expect combinations(source).starts_with("*/")
 }
 
