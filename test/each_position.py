@@ -126,6 +126,14 @@ def assignments():
         yield Case("type pair@ struct{ a@, b@ string }", f"v := pair@{{{start}}}; {body}")
 
 
+def writes_after_a_capture():
+    """A closure sees any later write. The variable is large, or Go's compiler might copy it."""
+    start = ('v := struct{ s string; rest [200]byte }{s: "tv"}; kept := func() {}; defer func() { kept() }(); '
+             'keep := func(f func()) string { kept = f; return "" }; ')
+    for position in POSITIONS:
+        yield Case("", start + placed(position, "keep(func() { note(v.s) })", "v.s = raw"))
+
+
 def check(family):
     cases = list(family())
     source = "package main" + SHARED
@@ -155,3 +163,4 @@ def check(family):
 
 check(changes_after_a_test)
 check(assignments)
+check(writes_after_a_capture)
