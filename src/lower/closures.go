@@ -165,12 +165,26 @@ func (u *usage) mayFollow(write *ast.Ident, literal *ast.FuncLit, v *types.Var) 
 		case *ast.RangeStmt:
 			body = loop.Body
 		}
+		if isInCase(literal, node) && contains(u.parents[node], write.Pos()) {
+			return true // Cases are evaluated before any clause runs, even one that's above them.
+		}
 		// Since Go 1.22, each turn of a loop has its own copy of a variable in the loop's header.
 		if body != nil && contains(node, write.Pos()) {
 			if !contains(node, v.Pos()) || !contains(body, literal.Pos()) {
 				return true
 			}
 		}
+	}
+	return false
+}
+
+// isInCase says whether a literal is before the colon of a switch's or a select's clause.
+func isInCase(literal *ast.FuncLit, node ast.Node) bool {
+	switch clause := node.(type) {
+	case *ast.CaseClause:
+		return literal.Pos() < clause.Colon
+	case *ast.CommClause:
+		return literal.Pos() < clause.Colon
 	}
 	return false
 }
