@@ -449,6 +449,14 @@ test "a recorder may be an interface's method, and variadic" {
   expect combinations(source, list).starts_with("*/*")
 }
 
+test "false is false in generic code too" {
+  expect combinations(`
+    func once[B ~bool](raw string) { var seen B = false; if !seen { record(raw, "") } }
+    func Play(raw string) { once[bool](raw) }
+    `)
+    == "*/"
+}
+
 test "min and max bound a number" {
   source = `func count(n int) {}; func Retry(tries int) { count(max(1, min(tries, 3))) }`
   expect combinations(source, counter) == "1 2 3"
