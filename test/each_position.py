@@ -134,6 +134,20 @@ def writes_after_a_capture():
         yield Case("", start + placed(position, "keep(func() { note(v.s) })", "v.s = raw"))
 
 
+def constants():
+    """A constant means the same whatever type it's given, even a type parameter."""
+    kinds = [("bool", ["false", "true", "1 > 2"], ["v", "!v", "v == true", "v || v"]),
+             ("int", ["0", "1", "2"], ["v == 0", "v < 2", "int(v) == 1"]),
+             ("string", ['""', '"a"'], ['v == ""', "len(v) == 0", 'string(v) == "a"'])]
+    starts = ["var v T = C", "v := T(C)", "var v T; v = C", "v := []T{C}[0]", "v := func() T { return C }()"]
+    for basic, values, tests in kinds:
+        for value, test, start in itertools.product(values, tests, starts):
+            body = f'{start.replace("C", value)}; if {test} {{ note("yes") }} else {{ note("no") }}'
+            yield Case("", f"type T = {basic}; {body}")
+            yield Case("", f"type T {basic}; {body}")
+            yield Case(f"func generic@[T ~{basic}]() {{ {body} }}", f"generic@[{basic}]()")
+
+
 def check(family):
     cases = list(family())
     source = "package main" + SHARED
@@ -164,3 +178,4 @@ def check(family):
 check(changes_after_a_test)
 check(assignments)
 check(writes_after_a_capture)
+check(constants)
