@@ -114,9 +114,10 @@ func (b *builder) constant(typ types.Type, known constant.Value) value {
 	switch kind := scalarKind(typ); {
 	case kind == textKind:
 		return scalar(typ, b.text(constant.StringVal(known)))
-	case kind == boolKind && constant.BoolVal(known):
-		return scalar(typ, one)
-	case kind == boolKind:
+	case known.Kind() == constant.Bool: // Its type may be a type parameter, which a branch can test.
+		if constant.BoolVal(known) {
+			return scalar(typ, one)
+		}
 		return scalar(typ, zero)
 	case kind.Class == Number:
 		exact, _ := new(big.Int).SetString(constant.ToInt(known).ExactString(), 10)
