@@ -717,6 +717,15 @@ test "a call that follows an index may be made even if the index is out of range
   expect combinations(source) == "*/"
 }
 
+test "a range over just an array's indexes runs even if the array isn't there" {
+  expect combinations(`
+    import "strconv"
+    var rows [][2]string
+    func Play() { for i := range rows[0] { record(strconv.Itoa(i), "") } }
+    `)
+    == "0/ 1/"
+}
+
 test "a table that outside text can get into is unbounded" {
   change = each(
     `list[0] = raw`,
