@@ -77,7 +77,7 @@ select { default: S; case cells[len(X)%1] = <-(chan int)(nil): }
 SHARED = """
 import ("fmt"; "os")
 type word string
-var yes, cells = len(os.Args) > 0, []int{0}
+var yes, cells, none = len(os.Args) > 0, []int{0}, []string(nil)
 func record(metric, value string) { fmt.Println(metric, value) }
 func try(work func(string)) { defer func() { recover() }(); work(os.Args[1]) }
 func use(string) {}
@@ -148,6 +148,13 @@ def constants():
             yield Case(f"func generic@[T ~{basic}]() {{ {body} }}", f"generic@[{basic}]()")
 
 
+def indexes_out_of_range():
+    """Go doesn't evaluate every expression, and so may go on past one that would panic."""
+    for position in POSITIONS:
+        yield Case("", placed(position, "none[0]", "note(raw)"))
+        yield Case("", placed(position, "none[0]", "") + "; note(raw)")
+
+
 def check(family):
     cases = list(family())
     source = "package main" + SHARED
@@ -179,3 +186,4 @@ check(changes_after_a_test)
 check(assignments)
 check(writes_after_a_capture)
 check(constants)
+check(indexes_out_of_range)
