@@ -24,7 +24,7 @@ func (b *builder) forStatement(s *ast.ForStmt, label string) {
 // rangeStatement takes any of the items, any number of times, and in any order.
 func (b *builder) rangeStatement(s *ast.RangeStmt, label string) {
 	head, body, end := &block{}, &block{}, &block{}
-	whole := b.snapshot(b.expression(s.X))
+	whole := b.snapshot(b.rangedOver(s))
 	b.startLoop(head)
 	b.jump(body, end)
 	b.start(body)
@@ -34,6 +34,17 @@ func (b *builder) rangeStatement(s *ast.RangeStmt, label string) {
 	b.inside(enclosing{label: label, end: end, next: head, hasIterator: hasIterator}, s.Body.List)
 	b.jump(head)
 	b.start(end)
+}
+
+// rangedOver gives an array's length if only its indexes are used. Go may not evaluate the array
+// then, so the loop runs even if that would panic.
+func (b *builder) rangedOver(s *ast.RangeStmt) value {
+	array := shapeOf[*types.Array](pointee(b.info.TypeOf(s.X)))
+	if array == nil || !isBlank(s.Value) {
+		return b.expression(s.X)
+	}
+	b.aside(func() { b.expression(s.X) })
+	return scalar(intType, number(int(array.Len())))
 }
 
 // anyItem returns a key and a value for a range's two places.
