@@ -48,3 +48,36 @@ test "what can't be read or understood gives an error and no number" with scenar
     expect run_command(arguments) == CommandResult { exit_code, stderr: "seriescount: {message}\n" }
   })
 }
+
+const late_reader = `
+  package p
+  func record(device string) {}
+  func Play(devices []string) {
+    for _, device := range devices {
+      if device == "tv" { defer func() { record(device) }() }
+    }
+  }
+  `
+
+test "before Go 1.22, a closure sees the later values of a loop's variable" with scenarios {
+  (module, constraint, verdict) = each(
+    ("go 1.21", "", "unbounded"),
+    ("go 1.9 // old", "", "unbounded"),
+    ("", "", "unbounded"),
+    ("go 1.24.1", "//go:build go1.18", "unbounded"),
+    ("go 1.22", "", "at most 1 series"),
+    ("go 1.22rc1", "//go:build !plan9", "at most 1 series"),
+    ("go 1.21", "//go:build go1.22", "at most 1 series"),
+  )
+
+  (go_mod, source) = ("module p\n\n{module}\n", "{constraint}\n\n{late_reader}")
+  files: [(Str, [u8]); 3] = [
+    ("p/go.mod", go_mod.bytes),
+    ("p/p.go", source.bytes),
+    ("list", "record plays device"),
+  ]
+
+  scenarios.run(main, autostart: false, files: files, () => {
+    expect run_command("p list").stdout.starts_with("plays: {verdict}\n")
+  })
+}
