@@ -155,14 +155,26 @@ def indexes_out_of_range():
         yield Case("", placed(position, "none[0]", "") + "; note(raw)")
 
 
-def check(family):
+def loop_variables():
+    """A closure may outlive its turn of a loop. What it then sees depends on the version of Go."""
+    loops = ['for _, v := range []string{"tv", raw} { S }', 'for v := "tv"; v != raw; v = raw { S }',
+             'for i, v := 0, "tv"; i < 2; i++ { if i == 1 { v = raw }; S }',
+             'for i := range [2]int{} { v := []string{"tv", raw}[i]; S }',
+             'c := make(chan string, 2); c <- "tv"; c <- raw; close(c); for v := range c { S }']
+    uses = ["func() { note(v) }()", "defer func() { note(v) }()", "defer note(v)", "kept = func() { note(v) }",
+            "f := func() { note(v) }; defer f()", "func() { kept = func() { note(v) } }()"]
+    for loop, use in itertools.product(loops, uses):
+        yield Case("", "kept := func() {}; " + loop.replace("S", f'if v == "tv" {{ {use} }}') + "; kept()")
+
+
+def check(family, module="go 1.24", constraint=""):
     cases = list(family())
-    source = "package main" + SHARED
+    source = f"{constraint}\n\npackage main{SHARED}"
     for number, case in enumerate(cases):
         text = f"{case.declarations}\nfunc case@(raw string) {{ {case.body} }}\n"
         source += text.replace("note(", 'record("@", ').replace("@", str(number))
     source += "func main() {\n" + "".join(f"try(case{n})\n" for n in range(len(cases))) + "}\n"
-    write("service/go.mod", "module check\ngo 1.24\n")
+    write("service/go.mod", f"module check\n{module}\n")
     write("service/service.go", source)
 
     real = collections.defaultdict(list)
@@ -187,3 +199,7 @@ check(assignments)
 check(writes_after_a_capture)
 check(constants)
 check(indexes_out_of_range)
+check(loop_variables)
+check(loop_variables, module="go 1.21")
+check(loop_variables, constraint="//go:build go1.21")
+check(loop_variables, module="go 1.21", constraint="//go:build go1.22")
