@@ -126,9 +126,10 @@ small language, under tight limits. test/against_go.py runs random Go commands a
 each kind of label and list, and checks that each report takes in every series that they really
 record. For those with no branches or pointers, it checks that the counts and the advice are exact.
 
-A ceiling assumes Go 1.22 or later, no data races, no variables set by the linker or through package
-unsafe, and none read before its initializer has run. It also assumes that no label changes the case
-of a letter that's newer than your Go's version of Unicode.
+A ceiling assumes no data races, no variables set by the linker or through package unsafe, and none
+read before its initializer has run. If go.mod isn't in the package's own folder, it assumes that
+its `go` line says 1.22 or later. It also assumes that no label changes the case of a letter that's
+newer than your Go's version of Unicode.
 
 ## Where things are
 src/lower/ is the Go code. It parses and checks the package in a sandbox, and turns it into the small

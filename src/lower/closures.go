@@ -134,7 +134,7 @@ func (u *usage) capturers(v *types.Var) (literals []*ast.FuncLit) {
 func (l *lowering) isShared(v *types.Var) bool {
 	if _, isKnown := l.shared[v]; !isKnown {
 		l.shared[v] = slices.ContainsFunc(l.capturers(v), func(literal *ast.FuncLit) bool {
-			return slices.ContainsFunc(l.uses[v], func(use *ast.Ident) bool {
+			return l.seesLaterTurns(literal, v) || slices.ContainsFunc(l.uses[v], func(use *ast.Ident) bool {
 				return l.accessOf(use) == written && l.mayFollow(use, literal, v)
 			})
 		})
@@ -158,24 +158,38 @@ func (u *usage) mayFollow(write *ast.Ident, literal *ast.FuncLit, v *types.Var) 
 		return true
 	}
 	for node := u.parents[literal]; node != nil; node = u.parents[node] {
-		var body *ast.BlockStmt
-		switch loop := node.(type) {
-		case *ast.ForStmt:
-			body = loop.Body
-		case *ast.RangeStmt:
-			body = loop.Body
-		}
 		if isInCase(literal, node) && contains(u.parents[node], write.Pos()) {
 			return true // Cases are evaluated before any clause runs, even one that's above them.
 		}
-		// Since Go 1.22, each turn of a loop has its own copy of a variable in the loop's header.
-		if body != nil && contains(node, write.Pos()) {
+		// Unless seesLaterTurns says otherwise, each turn has its own copy of a variable in the header.
+		if body := loopBody(node); body != nil && contains(node, write.Pos()) {
 			if !contains(node, v.Pos()) || !contains(body, literal.Pos()) {
 				return true
 			}
 		}
 	}
 	return false
+}
+
+// seesLaterTurns says whether a literal captures a variable that its loop goes on to set again.
+func (u *usage) seesLaterTurns(literal *ast.FuncLit, v *types.Var) bool {
+	for node := u.parents[literal]; node != nil; node = u.parents[node] {
+		if body := loopBody(node); body != nil && u.isReusedByLoop(v, node, body) {
+			return true
+		}
+	}
+	return false
+}
+
+// loopBody returns nil for anything but a loop.
+func loopBody(node ast.Node) *ast.BlockStmt {
+	switch loop := node.(type) {
+	case *ast.ForStmt:
+		return loop.Body
+	case *ast.RangeStmt:
+		return loop.Body
+	}
+	return nil
 }
 
 // isInCase says whether a literal is before the colon of a switch's or a select's clause.

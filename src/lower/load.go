@@ -28,6 +28,8 @@ type Source struct {
 	files []*ast.File
 	pkg   *types.Package
 	info  *types.Info
+
+	goVersion string // empty unless the folder has a go.mod
 }
 
 var sizes = types.SizesFor("gc", build.Default.GOARCH)
@@ -44,7 +46,11 @@ func load(files []File, goroot string) (*Source, []string) {
 	}}
 	var problems []string
 	for _, file := range files {
-		problems = append(problems, source.parse(file)...)
+		if file.Name == "go.mod" {
+			source.goVersion = moduleVersion(file.Contents)
+		} else {
+			problems = append(problems, source.parse(file)...)
+		}
 	}
 	if len(problems) > 0 {
 		return nil, problems
