@@ -22,6 +22,21 @@ END
 if "$PROGRAM" "$example/playback" "$example/recorders.txt" --goroot . 2> err; then exit 1; fi
 grep -q "standard library wasn't found" err
 
+# A file that Go leaves out by its name isn't opened. Emacs marks an unsaved file with such a link.
+cp -R "$example/playback" edited
+chmod u+w edited
+for name in '.#playback.go' _old.go player_test.go player_plan9.go; do
+  ln -s user@host.1234 "edited/$name"
+  "$PROGRAM" edited "$example/recorders.txt" | diff - out
+done
+
+# Any other has to be read, since it may record something.
+ln -s missing edited/player.go
+status=0
+"$PROGRAM" edited "$example/recorders.txt" 2> err || status=$?
+test "$status" = 2
+grep -q 'player.go: no such file' err
+
 # Writes a function that restricts text to a table's keys, and returns each key's group with it.
 restriction() {
   echo "var $1Groups = map[string]string{"
