@@ -25,6 +25,7 @@
 - Counting starts from `init`, `main`, the variables' initializers, and whatever other packages can
   call. Code that nothing can reach adds no series.
 - Files are chosen as `go build` would on this machine, so tests and other systems' files are left out.
+  A file that's a link to somewhere outside the package's folder is refused.
 - All turns of a loop share its variables if the file's `//go:build` line asks for Go before 1.22, or
   names no version while a go.mod in the package's folder does. A closure then sees all their values.
 - Other packages may set an exported variable, and may set the exported fields and call the exported

@@ -10,6 +10,8 @@ import (
 
 func Allow(folder string) []byte { return []byte(folder) }
 
+func IsNeeded(name string) bool { return lower.IsNeeded(name) }
+
 func Lower(files []File, recorders []Recorder, goroot *[]byte) (Program, error) {
 	root := ""
 	if goroot != nil {

@@ -25,7 +25,7 @@ type Failure { exit_code: u8, messages: List<Text> }
 fn read_package(folder: Path) -> List<File> {
   var files = List<File>()
   for entry in io.list(folder) {
-    if (entry.name.ends_with(".go") or entry.name == "go.mod") and entry.stat.kind is not :folder {
+    if entry.stat.kind is not :folder and GoSource.is_needed(entry.name) {
       files.push(File { name: entry.name, contents: io.read("{folder}/{entry.name}") })
     }
   }

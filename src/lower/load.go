@@ -32,6 +32,8 @@ type Source struct {
 	goVersion string // empty unless the folder has a go.mod
 }
 
+const moduleFile = "go.mod"
+
 var sizes = types.SizesFor("gc", build.Default.GOARCH)
 
 // load parses and checks the files that "go build" would use on this machine.
@@ -46,7 +48,7 @@ func load(files []File, goroot string) (*Source, []string) {
 	}}
 	var problems []string
 	for _, file := range files {
-		if file.Name == "go.mod" {
+		if file.Name == moduleFile {
 			source.goVersion = moduleVersion(file.Contents)
 		} else {
 			problems = append(problems, source.parse(file)...)
@@ -68,15 +70,25 @@ func load(files []File, goroot string) (*Source, []string) {
 	return source, problems
 }
 
-func (s *Source) parse(file File) (problems []string) {
+// IsNeeded says whether a file of this name has to be read and passed to Lower.
+func IsNeeded(name string) bool {
+	mayBeBuilt, _ := File{name, []byte("package p")}.isBuilt() // Only the contents can be malformed.
+	return mayBeBuilt || name == moduleFile
+}
+
+func (file File) isBuilt() (bool, error) {
+	if !strings.HasSuffix(file.Name, ".go") || strings.HasSuffix(file.Name, "_test.go") {
+		return false, nil
+	}
 	context := build.Default
 	context.OpenFile = func(string) (io.ReadCloser, error) {
 		return io.NopCloser(bytes.NewReader(file.Contents)), nil
 	}
-	if strings.HasSuffix(file.Name, "_test.go") {
-		return nil
-	}
-	if isBuilt, err := context.MatchFile("", file.Name); err != nil {
+	return context.MatchFile("", file.Name)
+}
+
+func (s *Source) parse(file File) (problems []string) {
+	if isBuilt, err := file.isBuilt(); err != nil {
 		return []string{err.Error()}
 	} else if !isBuilt {
 		return nil
