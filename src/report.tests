@@ -98,6 +98,27 @@ test "the report says when a limit has raised a ceiling" {
     .ends_with("note: too many combinations to keep apart in Play, so a ceiling may be high\n")
 }
 
+// Declares a map in which each key has an item of its own.
+fn table_of(name: Str, size: Size) -> Text {
+  rows = List.filled_by(size, row => "\"key{row}\": \"item{row}\"")
+  "var {name} = map[string]string\{{rows.join(", ")}}\n"
+}
+
+test "two tables that have too many combinations still bound their keys" {
+  source = table_of("models", 100) + table_of("countries", 100) + `
+    func count(device, model, code, country string) {}
+    func Play(device, code string) {
+      model, ok := models[device]
+      if !ok { return }
+      country, ok := countries[code]
+      if !ok { return }
+      count(device, model, code, country)
+    }
+    `
+
+  expect report(source, "count plays device model code country").contains("code     100 values")
+}
+
 test "the report says when numbers weren't followed" {
   expect report(`func Play() { record("", "") }`, limits: flow.Limits { work: 0 })
     .contains("note: too much work to follow numbers that aren't labels")
