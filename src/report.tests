@@ -119,6 +119,36 @@ test "two tables that have too many combinations still bound their keys" {
   expect report(source, "count plays device model code country").contains("code     100 values")
 }
 
+type RowCount = Int where 1 <= it <= 12
+type WorldLimit = Int where 4 <= it <= 64
+
+test "a limit on combinations doesn't make a checked label unbounded" (
+  sizes: [RowCount; 3],
+  worlds: WorldLimit,
+) {
+  check = each(
+    `item, ok := TABLE[key]; if !ok { return }`,
+    `item, ok := TABLE[key]; if !ok { key, item = "other", "other" }`,
+    `item := ""; if found, ok := TABLE[key]; ok { item = found } else { panic(key) }`,
+  )
+
+  var tables = "", checks = ""
+  for at, size in sizes {
+    tables += table_of("t{at}", size)
+    checks += check.replace("TABLE", "t{at}").replace("key", "k{at}").replace("item", "i{at}")
+      + "\n"
+  }
+
+  labels = "k0, i0, k1, i1, k2, i2"
+  source = """
+    {tables}func count({labels} string) \{}
+    func Play(k0, k1, k2 string) \{ {checks}count({labels}) }
+    """
+
+  list = "count plays {labels.replace(",", "")}"
+  expect report(source, list, flow.Limits { worlds }).starts_with("plays: at most")
+}
+
 test "the report says when numbers weren't followed" {
   expect report(`func Play() { record("", "") }`, limits: flow.Limits { work: 0 })
     .contains("note: too much work to follow numbers that aren't labels")
