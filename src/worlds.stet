@@ -284,13 +284,45 @@ pub fn shrink(take worlds: List<World>, limit: Size) -> List<World> {
   }
 
   while worlds.size > limit {
+    parts = by_unknown_columns(worlds, limit)
     variety = List.filled_by(worlds[0].width(), column => {
-      Set.of(worlds.map(world => copy world.entries[column])).size
+      parts.sum(part => Set.of(part.map(world => copy world.entries[column])).size)
     })
 
     column = variety.find_max_by(count => count) else return merge(worlds)
-    worlds = loosen(worlds, column, hull(worlds, column))
+    worlds = loosen_each(parts, column)
   }
 
   worlds
+}
+
+fn loosen_each(parts: [List<World>], column: Size) -> List<World> {
+  claim every pick: List<i128> {
+    if parts.any(part => any_has(part, pick)) { any_has(result, pick) }
+  }
+
+  var loosened = List<World>()
+  for done, part in parts {
+    invariant every pick: List<i128> {
+      if parts[..done].any(earlier => any_has(earlier, pick)) { any_has(loosened, pick) }
+    }
+
+    loosened.append(loosen(part, column, hull(part, column)))
+  }
+
+  loosened
+}
+
+// Sorts worlds by which of their columns have unknown values, unless that takes too many parts. A
+// key that was found in a table would be unbounded if it were loosened along with one that wasn't.
+fn by_unknown_columns(worlds: [World], limit: Size) -> List<List<World>> {
+  claim every pick: List<i128> {
+    result.any(part => any_has(part, pick)) == any_has(worlds, pick)
+  }
+
+  parts = worlds.group_by(world => {
+    List.filled_by(world.width(), column => world.values(column).origin is not none)
+  })
+
+  if parts.size <= limit { parts.values() } else { [copy worlds] }
 }
