@@ -1,5 +1,5 @@
 #!/bin/sh
-# Runs the built program, $PROGRAM, on the example and on three large packages.
+# Runs the built program, $PROGRAM, on the example and on large packages.
 set -eu
 example=$(dirname "$0")/../example
 
@@ -94,3 +94,18 @@ echo 'sink.Count errors device kind' > list
 "$PROGRAM" many list > out
 grep -qx 'errors: at most 3,000 series' out
 grep -q '^note: other packages can call Type1.Count, Type2.Count, .*, Type3000.Count, and' out
+
+# A table of 5,000 items that aren't constants. Each is an item of another table.
+mkdir computed
+{
+  echo 'package computed'
+  echo 'func count(family string) {}'
+  echo 'var names = []string{"phone", "tv"}'
+  echo 'var families = map[int]string{'
+  seq 5000 | awk '{ printf "%d: names[%d],\n", $1, $1 % 2 }'
+  echo '}'
+  echo 'func Play(model int) { count(families[model]) }'
+} > computed/computed.go
+echo 'count plays family' > list
+timeout 30 "$PROGRAM" computed list > out
+grep -qx 'plays: at most 3 series' out
