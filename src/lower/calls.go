@@ -153,15 +153,15 @@ func (b *builder) parameters(call invocation, declared *types.Signature) (values
 			continue
 		}
 		_, itemType := itemTypes(typ)
-		var entries []entry
+		var rows []Row
 		for key, item := range call.arguments[i:] {
-			entries = append(entries, entry{number(key), b.convert(item, itemType, call.from)})
+			rows = append(rows, b.newRow(number(key), b.convert(item, itemType, call.from), call.from))
 		}
 		switch {
-		case len(entries) == 0:
+		case len(rows) == 0:
 			values = append(values, zeroOf(typ))
 		case declared != nil && b.readers().variableOnlyRead(declared.Params().At(i)):
-			values = append(values, b.newTable(typ, entries, call.from))
+			values = append(values, b.newTable(typ, rows))
 		default:
 			values = append(values, scalar(typ, someObject))
 		}

@@ -24,8 +24,8 @@ func (b *builder) collectionLiteral(e *ast.CompositeLit, typ types.Type) value {
 	keyType, itemType := itemTypes(typ)
 	isMap := shapeOf[*types.Map](typ) != nil
 	isTable := mayBeTable(b.info.TypeOf(e)) && b.readers().onlyRead(e)
-	var entries []entry
-	key := number(-1)
+	var rows []Row
+	key, from := number(-1), describe(e)
 	for _, element := range e.Elts {
 		if keyed, isKeyed := element.(*ast.KeyValueExpr); !isKeyed {
 			key = number(int(key.Constant.Int64()) + 1)
@@ -35,16 +35,18 @@ func (b *builder) collectionLiteral(e *ast.CompositeLit, typ types.Type) value {
 			key = given.leaves[0]
 			isTable = b.info.Types[keyed.Key].Value != nil
 		}
-		entries = append(entries, entry{key, b.convert(b.expression(element), itemType, describe(element))})
+		if item := b.convert(b.expression(element), itemType, describe(element)); isTable {
+			rows = append(rows, b.newRow(key, item, from))
+		}
 	}
 
 	if isTable && !isMap {
-		entries, isTable = withGapsFilled(typ, entries)
+		rows, isTable = b.withGapsFilled(typ, rows, from)
 	}
 	if !isTable {
 		return scalar(typ, someObject)
 	}
-	return b.newTable(typ, entries, describe(e))
+	return b.newTable(typ, rows)
 }
 
 // itemTypes takes anything that can be indexed.

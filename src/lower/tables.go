@@ -3,7 +3,6 @@ package lower
 import (
 	"go/ast"
 	"go/types"
-	"math/big"
 )
 
 // A literal map, slice or array that's never changed becomes a table, and a reference to it is its
@@ -16,28 +15,24 @@ var (
 	notATable = number(2)
 )
 
-type entry struct {
-	key  Operand
-	item value
+// newRow keeps each part of an item that isn't a constant in a cell. Call it as soon as the item has
+// been evaluated, or the analysis has to track all of a table's items at once.
+func (b *builder) newRow(key Operand, item value, from origin) Row {
+	row, kinds := Row{Key: key.Constant}, kindsOf(item.typ)
+	for i, leaf := range item.leaves {
+		part := Item{Constant: leaf.Constant}
+		if leaf.Constant == nil {
+			part.Cell = b.newCells(from, kinds[i])[0]
+			b.storeCell(part.Cell, leaf)
+		}
+		row.Items = append(row.Items, part)
+	}
+	return row
 }
 
-// newTable keeps each part of an item that isn't a constant in a cell.
-func (b *builder) newTable(typ types.Type, entries []entry, from origin) value {
-	var table Table
-	for _, each := range entries {
-		row, kinds := Row{Key: each.key.Constant}, kindsOf(each.item.typ)
-		for i, leaf := range each.item.leaves {
-			item := Item{Constant: leaf.Constant}
-			if leaf.Constant == nil {
-				item.Cell = b.newCells(from, kinds[i])[0]
-				b.storeCell(item.Cell, leaf)
-			}
-			row.Items = append(row.Items, item)
-		}
-		table.Rows = append(table.Rows, row)
-	}
-	b.program.Tables = append(b.program.Tables, table)
-	return scalar(typ, number(firstTable+len(b.program.Tables)-1))
+func (l *lowering) newTable(typ types.Type, rows []Row) value {
+	l.program.Tables = append(l.program.Tables, Table{rows})
+	return scalar(typ, number(firstTable+len(l.program.Tables)-1))
 }
 
 // mayBeTable says whether values of the type are looked up. A map's keys have to be followed.
@@ -55,25 +50,25 @@ func mayBeTable(typ types.Type) bool {
 const maxGaps = 1 << 16
 
 // withGapsFilled adds the zero items that a literal array or slice leaves out.
-func withGapsFilled(typ types.Type, entries []entry) (filled []entry, isSmall bool) {
+func (b *builder) withGapsFilled(typ types.Type, rows []Row, from origin) (filled []Row, isSmall bool) {
 	length, isGiven := int64(0), map[int64]bool{}
 	if array, isArray := typ.Underlying().(*types.Array); isArray {
 		length = array.Len()
 	}
-	for _, each := range entries {
-		isGiven[each.key.Constant.Int64()] = true
-		length = max(length, each.key.Constant.Int64()+1)
+	for _, row := range rows {
+		isGiven[row.Key.Int64()] = true
+		length = max(length, row.Key.Int64()+1)
 	}
-	if length-int64(len(entries)) > maxGaps {
+	if length-int64(len(rows)) > maxGaps {
 		return nil, false
 	}
 	_, itemType := itemTypes(typ)
 	for key := range length {
 		if !isGiven[key] {
-			entries = append(entries, entry{Operand{Constant: big.NewInt(key)}, zeroOf(itemType)})
+			rows = append(rows, b.newRow(number(int(key)), zeroOf(itemType), from))
 		}
 	}
-	return entries, true
+	return rows, true
 }
 
 // lookUp returns an item, and a leaf that's 1 if the key is there. If it isn't, the item is zero.
