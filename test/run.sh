@@ -95,14 +95,14 @@ echo 'sink.Count errors device kind' > list
 grep -qx 'errors: at most 3,000 series' out
 grep -q '^note: other packages can call Type1.Count, Type2.Count, .*, Type3000.Count, and' out
 
-# A table of 5,000 items that aren't constants. Each is an item of another table.
+# A table of 20,000 items that aren't constants. Each is an item of another table.
 mkdir computed
 {
   echo 'package computed'
   echo 'func count(family string) {}'
   echo 'var names = []string{"phone", "tv"}'
   echo 'var families = map[int]string{'
-  seq 5000 | awk '{ printf "%d: names[%d],\n", $1, $1 % 2 }'
+  seq 20000 | awk '{ printf "%d: names[%d],\n", $1, $1 % 2 }'
   echo '}'
   echo 'func Play(model int) { count(families[model]) }'
 } > computed/computed.go

@@ -27,6 +27,8 @@ type lowering struct {
 	cells        map[*types.Var][]int
 	fieldCells   map[fieldCell]int
 	openFields   map[fieldKey]int // to an origin
+
+	calls, changes search
 }
 
 // Lower returns the program for a package, or else what's wrong with the package or the list.
@@ -56,6 +58,7 @@ func Lower(files []File, recorders []Recorder, goroot string) (Program, []string
 		fieldCells:   map[fieldCell]int{},
 		openFields:   map[fieldKey]int{},
 	}
+	l.calls, l.changes = newSearch(l.isCall), newSearch(l.mayChangeMemory)
 	l.text("")
 	entry := l.reserveFunction()
 	l.declareFunctions()

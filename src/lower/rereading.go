@@ -29,7 +29,7 @@ func (b *builder) read(e ast.Expr) value {
 
 	// Go may put off a read until it has made the statement's later calls.
 	key := reading{root, types.ExprString(e)}
-	if leaf, isKnown := b.readings[key]; isKnown && !b.hasLater(e, b.mayChangeMemory) {
+	if leaf, isKnown := b.readings[key]; isKnown && !b.hasLater(e, b.changes) {
 		return scalar(p.typ, leaf)
 	}
 	loaded := b.load(p)

@@ -109,7 +109,7 @@ func (b *builder) index(e *ast.IndexExpr) value {
 	item, isFound := b.lookUp(whole, key, describe(e))
 	switch {
 	case shapeOf[*types.Map](whole.typ) != nil:
-	case !b.hasLater(e, b.isCall):
+	case !b.hasLater(e, b.calls):
 		b.assume(Equal, isFound, found)
 	default:
 		b.when(Equal, isFound, missing, func() {

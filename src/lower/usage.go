@@ -138,13 +138,33 @@ func hasNode(root ast.Node, isWanted func(ast.Node) bool) bool {
 	return false
 }
 
+// search remembers where each statement's last wanted node starts, since a large table is one
+// statement, and every row may ask.
+type search struct {
+	isWanted func(ast.Node) bool
+	last     map[ast.Node]token.Pos
+}
+
+func newSearch(isWanted func(ast.Node) bool) search {
+	return search{isWanted, map[ast.Node]token.Pos{}}
+}
+
 // hasLater looks at what follows an expression among the operands that are evaluated with it.
-func (u *usage) hasLater(e ast.Expr, isWanted func(ast.Node) bool) bool {
+func (u *usage) hasLater(e ast.Expr, s search) bool {
 	var whole ast.Node = e
 	for isEvaluatedTogether(u.parents[whole]) {
 		whole = u.parents[whole]
 	}
-	return hasNode(whole, func(node ast.Node) bool { return node.Pos() >= e.End() && isWanted(node) })
+	last, isKnown := s.last[whole]
+	if !isKnown {
+		for node := range ast.Preorder(whole) {
+			if s.isWanted(node) {
+				last = max(last, node.Pos())
+			}
+		}
+		s.last[whole] = last
+	}
+	return last >= e.End()
 }
 
 func isEvaluatedTogether(node ast.Node) bool {
