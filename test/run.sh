@@ -109,3 +109,16 @@ mkdir computed
 echo 'count plays family' > list
 timeout 30 "$PROGRAM" computed list > out
 grep -qx 'plays: at most 3 series' out
+
+# 100 closures, each of which calls the one before it twice.
+mkdir nested
+{
+  echo 'package nested'
+  echo 'func count(device string) {}'
+  echo 'func Play() { device := "tv"; step0 := func() { count(device) }'
+  seq 100 | awk '{ printf "step%d := func() { step%d(); step%d() }\n", $1, $1 - 1, $1 - 1 }'
+  echo 'step100() }'
+} > nested/nested.go
+echo 'count plays device' > list
+timeout 30 "$PROGRAM" nested list > out
+grep -qx 'plays: at most 1 series' out
