@@ -87,7 +87,11 @@ func (u *usage) targetOf(e ast.Expr) ast.Expr {
 }
 
 // passedVariables includes those of the other literals that this one calls.
-func (l *lowering) passedVariables(literal *ast.FuncLit) (passed []*types.Var) {
+func (l *lowering) passedVariables(literal *ast.FuncLit) []*types.Var {
+	passed, isKnown := l.passed[literal]
+	if isKnown {
+		return passed
+	}
 	add := func(v *types.Var) {
 		if !contains(literal, v.Pos()) && !l.isShared(v) && !l.isAddressed(v) && !slices.Contains(passed, v) {
 			passed = append(passed, v)
@@ -107,6 +111,7 @@ func (l *lowering) passedVariables(literal *ast.FuncLit) (passed []*types.Var) {
 			}
 		}
 	}
+	l.passed[literal] = passed
 	return passed
 }
 

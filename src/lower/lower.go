@@ -24,6 +24,7 @@ type lowering struct {
 	uncounted    map[int]int // each function's copy that records nothing
 	quiet        map[*types.Func]bool
 	shared       map[*types.Var]bool
+	passed       map[*ast.FuncLit][]*types.Var
 	cells        map[*types.Var][]int
 	fieldCells   map[fieldCell]int
 	openFields   map[fieldKey]int // to an origin
@@ -54,6 +55,7 @@ func Lower(files []File, recorders []Recorder, goroot string) (Program, []string
 		uncounted:    map[int]int{},
 		quiet:        map[*types.Func]bool{},
 		shared:       map[*types.Var]bool{},
+		passed:       map[*ast.FuncLit][]*types.Var{},
 		cells:        map[*types.Var][]int{},
 		fieldCells:   map[fieldCell]int{},
 		openFields:   map[fieldKey]int{},
