@@ -122,3 +122,15 @@ mkdir nested
 echo 'count plays device' > list
 timeout 30 "$PROGRAM" nested list > out
 grep -qx 'plays: at most 1 series' out
+
+# The most values that a label can have, each of which goes with just one value of another label.
+mkdir pairs
+{
+  echo 'package pairs'
+  echo 'import "strconv"'
+  echo 'func count(port, peer string) {}'
+  echo 'func Listen(n uint16) { port := strconv.Itoa(int(n)); count(port, port) }'
+} > pairs/pairs.go
+echo 'count sockets port peer' > list
+timeout 30 "$PROGRAM" pairs list > out
+grep -qx 'sockets: at most 65,536 series' out
