@@ -10,14 +10,7 @@ pub data Group { choices: List<Choice> }
 // A label, and each value that some group gives it.
 data Column { label: Size, values: List<Int> }
 
-// The claims use this in place of `allows`, so that they share no code with the count.
 spec fn Group.gives(self, label: Size, value: Int) -> Bool {
-  @choices.get(label) is some(:listed(values)) and values.has(value)
-}
-
-fn Group.allows(self, label: Size, value: Int) -> Bool {
-  claim result == @gives(label, value)
-
   @choices.get(label) is some(:listed(values)) and values.has(value)
 }
 
@@ -124,6 +117,14 @@ spec fn is_right(known: Known, groups: [Group], columns: [Column]) -> Bool {
   every key, count in known { count.value() == among(groups, columns, key.0, key.1) }
 }
 
+spec fn are_complete(columns: [Column], groups: [Group]) -> Bool {
+  every column in columns {
+    column.values.all_distinct(value => value) and every value: Int {
+      if groups.any(group => group.gives(column.label, value)) { column.values.has(value) }
+    }
+  }
+}
+
 // Counts the combinations of the columns from `at` on that are in any of the groups in `members`.
 // Most values of a column leave the same groups, so `known` saves counting each combination singly.
 fn count_from(
@@ -133,27 +134,87 @@ fn count_from(
   members: List<Size>,
   edit known: Known,
 ) -> Nat {
-  proved require is_right(known, groups, columns)
+  proved require is_right(known, groups, columns), are_complete(columns, groups)
   claim is_right(known, groups, columns)
   claim result.value() == among(groups, columns, at, members)
 
   column = columns.get(at) else return Nat.from_u64(if members.is_empty() { 0 } else { 1 })
   if known.get((at, members)) is some(count) { return count }
 
+  givers = members_by_value(groups, members, column.label)
+  values = givers.keys()
   var total = Nat.zero()
-  for done, value in column.values {
-    invariant total.value() == column.values[..done].sum(
+  for done, value in values {
+    invariant total.value() == values[..done].sum(
       each => among(groups, columns, at + 1, narrowed(groups, members, column.label, each))
     )
 
-    left = members.filter(
-      member => groups.get(member) is some(group) and group.allows(column.label, value)
-    )
-    total = total.add(count_from(groups, columns, at + 1, left, edit known))
+    total = total.add(count_from(groups, columns, at + 1, givers[value], edit known))
   }
+
+  // The column's other values leave no group, and so add nothing.
+  proof none_among(groups, columns, at + 1)
+  proof sum_of_part(
+    column.values,
+    values,
+    each => among(groups, columns, at + 1, narrowed(groups, members, column.label, each)),
+  )
 
   known[(at, members)] = total
   total
+}
+
+// Returns each value that a member gives the label, with the members that do.
+fn members_by_value(groups: [Group], members: [Size], label: Size) -> Map<Int, List<Size>> {
+  claim every value: Int {
+    if result.get(value) is some(givers) {
+      givers == narrowed(groups, members, label, value) and not givers.is_empty()
+    } else {
+      narrowed(groups, members, label, value).is_empty()
+    }
+  }
+
+  var found = Map<Int, List<Size>>()
+  for done, member in members {
+    invariant every _, givers in found { not givers.is_empty() }
+    invariant every value: Int {
+      (found.get(value) else []) == narrowed(groups, members[..done], label, value)
+    }
+
+    :listed(values) = groups[member].choices[label] else panic("a column's label is bounded")
+    for value in values {
+      invariant every _, givers in found { not givers.is_empty() }
+      invariant every other: Int {
+        (found.get(other) else [])
+          == narrowed(groups, members[..done], label, other)
+            + if values.has(other) and not _rest.has(other) { [member] } else { [] }
+      }
+
+      found.get_or_insert(value, []).push(member)
+    }
+  }
+
+  found
+}
+
+proof fn none_among(groups: [Group], columns: [Column], at: Int) {
+  claim among(groups, columns, at, []) == 0
+  decreases columns.size - at
+
+  if columns.get(at) is not none { none_among(groups, columns, at + 1) }
+}
+
+proof fn sum_of_part(all: [Int], some_of: [Int], f: fn(Int) -> Int) {
+  require all.all_distinct(value => value), some_of.all_distinct(value => value)
+  require every value in some_of { all.has(value) }
+  require every value in all { some_of.has(value) or f(value) == 0 }
+  claim all.sum(f) == some_of.sum(f)
+  decreases some_of.size
+
+  if some_of.first() is some(first) and all.find(first) is some(at) {
+    sum_without(all, at, f)
+    sum_of_part(all.without(at), some_of[1..], f)
+  }
 }
 
 proof fn counts_agree(groups: [Group], columns: [Column], chosen: [Int], members: [Size]) {
