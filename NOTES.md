@@ -5,6 +5,21 @@
   Say `client` embeds `tally` for `count`, and adds `flush`. Here `c.count(…)` counts. But
   `c.tally.count(…)` doesn't, nor does a call in one of `tally`'s own methods, since each is a direct
   call on a type that doesn't satisfy the interface. Listing `tally.count` as well counts them.
+- **Should what an exported recorder goes on to record be counted?** Say `Start` is listed, only other
+  packages call it, and it passes their text to `countTitle`, which is listed too. Here the titles are
+  "never recorded", with the note that other packages' calls of `Start` aren't counted. So is what a
+  closure records that `Start` leaves to run later. Counting those would be nearer to rule 2, but
+  would make every exported wrapper's metric unbounded. Leaving `Start` off the list counts them.
+- **Is the service built with tags, or for another system?** A file with `//go:build prod` is left
+  out with no note, whatever `GOFLAGS` and `GOOS` say, so its series are missed. That would need an option.
+- **May the command read go.mod in the folders above the package?** It reads only the folders that
+  it's given. So if a go.mod further up asks for Go before 1.22, a closure that outlives its turn of
+  a loop may record values that aren't counted, even outside text.
+- **Does any service read a variable before its initializer has run?** Go allows that through an
+  interface's method. The empty value is then missed, and if a variable's own initializer reads it,
+  so is all that follows any read of it. Allowing for it would add an empty value to many labels.
+- **Which version of Unicode should `ToLower` and `ToUpper` follow?** Here it's Stet's, which may be
+  newer than the service's Go. They differ only on recently added letters, such as Garay's.
 
 ## Rules that must always hold
 1. The service never emits more series than the ceiling that I was given.
@@ -48,5 +63,7 @@
   listed first.
 - A label is reported as unbounded if it's a number with more than 65,536 possible values, or text
   that's built from more than 65,536 combinations of parts, or joined to more than 4,096 bytes.
+- Arithmetic on more than 1,024 combinations of numbers forgets which result goes with which number,
+  with no note. So `n` and `n/100` may be counted as if every pair occurred.
 - Text that's still gaining values after 16 turns of a loop is taken to be unbounded.
 - Limits are on work done and not on time, so the same package always gets the same report.

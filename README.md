@@ -116,15 +116,19 @@ emits more than its ceiling. These parts are only tested:
 - Running the steps in order through branches, calls and rounds (src/flow.stet), and leaving out
   those that can't affect a label (src/pruning.stet, src/simplify.stet).
 - What a function gives for known text, writing a number as text, and which table a reference names.
-- That a ceiling isn't needlessly high. Most of the steps' proofs allow a step to add combinations,
-  and so do those of sorting into metrics.
-- Reading the list, refusing what can't be understood, and printing the report.
+- What a shared variable or a field holds before anything is stored in it.
+- That a ceiling isn't needlessly high, or a label needlessly unbounded. Most of the steps' proofs
+  allow a step to add combinations, and so do those of sorting into metrics.
+- Reading the list, and refusing what can't be understood.
+- Passing a metric's labels to the count, and printing the ceiling and the advice that come back.
 
 src/flow.tests has examples of each part of Go, and src/interfaces.tests of each way to call a listed
 interface's method. src/runs.tests checks the analysis against runs of random programs in its own
 small language, under tight limits. test/against_go.py runs random Go commands and libraries, with
 each kind of label and list, and checks that each report takes in every series that they really
 record. For those with no branches or pointers, it checks that the counts and the advice are exact.
+test/each_position.py checks reports against real runs of Go's corners, such as a write or a closure
+at each position in each kind of statement, and loops from before and after Go 1.22.
 
 A ceiling assumes no data races, no variables set by the linker or through package unsafe, and none
 read before its initializer has run. If go.mod isn't in the package's own folder, it assumes that
