@@ -204,6 +204,7 @@ proof fn none_among(groups: [Group], columns: [Column], at: Int) {
   if columns.get(at) is not none { none_among(groups, columns, at + 1) }
 }
 
+// A sum may leave out the items that add nothing, and take the rest in any order.
 proof fn sum_of_part(all: [Int], some_of: [Int], f: fn(Int) -> Int) {
   require all.all_distinct(value => value), some_of.all_distinct(value => value)
   require every value in some_of { all.has(value) }
@@ -212,7 +213,6 @@ proof fn sum_of_part(all: [Int], some_of: [Int], f: fn(Int) -> Int) {
   decreases some_of.size
 
   if some_of.first() is some(first) and all.find(first) is some(at) {
-    sum_without(all, at, f)
     sum_of_part(all.without(at), some_of[1..], f)
   }
 }

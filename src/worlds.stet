@@ -302,13 +302,7 @@ fn loosen_each(parts: [List<World>], column: Size) -> List<World> {
   }
 
   var loosened = List<World>()
-  for done, part in parts {
-    invariant every pick: List<i128> {
-      if parts[..done].any(earlier => any_has(earlier, pick)) { any_has(loosened, pick) }
-    }
-
-    loosened.append(loosen(part, column, hull(part, column)))
-  }
+  for part in parts { loosened.append(loosen(part, column, hull(part, column))) }
 
   loosened
 }
