@@ -391,3 +391,87 @@ test "a type's line counts for itself if it has another metric, or reads somethi
   expect samples.combinations(service + both_ways, list) == expected
   expect not report(service + both_ways, list).contains("never recorded")
 }
+
+test "what an exported recorder passes on counts toward another metric" {
+  source = `
+    package service
+
+    func countTitle(title string) {}
+
+    func Start(device, title string) { countTitle(title) }
+
+    func Demo() { Start("tv", "trailer") }
+    `
+
+  expect report(source, "Start playback_starts device\ncountTitle playback_titles title") == `
+    playback_starts: at most 1 series
+      device  1 value: "tv"
+      drop device, though no one label saves anything
+
+    playback_titles: unbounded
+      title  unbounded, from parameter title of Start, which other packages can call (p.go:5)
+      drop title to leave at most 1 series
+
+    note: other packages can call Start, and those calls aren't counted
+
+    `
+}
+
+test "an exported wrapper's own metric stays bounded" {
+  source = `
+    func send(device string)    {}
+    func countTier(tier string) {}
+    func tierOf(device string) string {
+      if device == "tv" { return "large" }
+      return "small"
+    }
+    func Start(device string) {
+      defer countTier(tierOf(device))
+      send(device)
+    }
+    func Demo() { Start("tv") }
+    `
+
+  list = "Start playback_starts device\nsend playback_starts device\ncountTier playback_tiers tier"
+  expect report(source, list) == `
+    playback_starts: at most 1 series
+      device  1 value: "tv"
+      drop device, though no one label saves anything
+
+    playback_tiers: at most 2 series
+      tier  2 values: "large", "small"
+      drop tier to leave at most 1 series
+
+    note: other packages can call Start, and those calls aren't counted
+
+    `
+}
+
+test "two lines that take a passed name have the same metric" {
+  source = `
+    package service
+
+    func send(name, device string) {}
+    func countName(name string)    {}
+
+    func Count(name, device string) {
+      send(name, device)
+      countName(name)
+    }
+
+    func Demo() { Count("playback_starts", "tv") }
+    `
+
+  expect report(source, "Count $name device\nsend $name device\ncountName metric_names name") == `
+    metric_names: unbounded
+      name  unbounded, from parameter name of Count, which other packages can call (p.go:6)
+      drop name to leave at most 1 series
+
+    playback_starts: at most 1 series
+      device  1 value: "tv"
+      drop device, though no one label saves anything
+
+    note: other packages can call Count, and those calls aren't counted
+
+    `
+}
