@@ -118,6 +118,7 @@ EXPORTS = [
     ("func Store@(s string) { global@ = s }", "Store@(raw)"),
     ("func (Public@) keep(s string) { global@ = s }", "Public@{}.Count(raw)"),
     ("func (Public@) keep(s string) { shared@.put(s) }", "Public@{}.Count(raw)"),
+    ("func (Public@) keep(s string) { <entry> }", "Public@{}.Count(raw)"),
     ("func Put@(all ...string) { s := all[0]; <entry> }", "Put@(raw)"),
     ("func Generic@[T ~string](text T) { s := string(text); <entry> }", "Generic@(raw)"),
     ("func Later@() func(string) { return func(s string) { <entry> } }", "Later@()(raw)"),
