@@ -5,11 +5,6 @@
   Say `client` embeds `tally` for `count`, and adds `flush`. Here `c.count(…)` counts. But
   `c.tally.count(…)` doesn't, nor does a call in one of `tally`'s own methods, since each is a direct
   call on a type that doesn't satisfy the interface. Listing `tally.count` as well counts them.
-- **Should what an exported recorder goes on to record be counted?** Say `Start` is listed, only other
-  packages call it, and it passes their text to `countTitle`, which is listed too. Here the titles are
-  "never recorded", with the note that other packages' calls of `Start` aren't counted. So is what a
-  closure records that `Start` leaves to run later. Counting those would be nearer to rule 2, but
-  would make every exported wrapper's metric unbounded. Leaving `Start` off the list counts them.
 - **Is the service built with tags, or for another system?** A file with `//go:build prod` is left
   out with no note, whatever `GOFLAGS` and `GOOS` say, so its series are missed. That would need an option.
 - **May the command read go.mod in the folders above the package?** It reads only the folders that
@@ -24,7 +19,7 @@
 ## Rules that must always hold
 1. The service never emits more series than the ceiling that I was given.
 2. A label fed by unrestricted outside text is always reported as unbounded, whether or not the call
-   goes through an interface.
+   goes through an interface, and even if an exported recorder passes it on from another metric.
 3. A combination recorded in several places counts once, even through an interface and on its type.
 4. A metric's ceiling never exceeds the product of its labels' separate value counts.
 5. No other label would save me more than the one that I'm told to drop.
@@ -33,10 +28,9 @@
 ## Other rules
 - A self-contained package is one folder that imports only Go's standard library. A package that
   imports anything else, or uses cgo, is refused.
-- If other packages can call a recorder, only this package's calls are counted, and the report's note
-  says so. That goes for a type's method that's a recorder because of a listed interface too. But if
-  such a recorder keeps an argument in a variable or a field, that may hold anything. Every other
-  exported function is taken to be called with anything.
+- An exported function is taken to be called with anything. If it's a recorder, those calls don't count
+  toward its own metric. But if it keeps an argument in a variable or a field, that may hold anything,
+  whichever metric it then reaches.
 - Counting starts from `init`, `main`, the variables' initializers, and whatever other packages can
   call. Code that nothing can reach adds no series.
 - Files are chosen as `go build` would on this machine, so tests and other systems' files are left out.

@@ -51,6 +51,16 @@ So a wrapper that satisfies the interface and cleans up labels is counted by wha
 as by what it passes on, and may be reported as unbounded. To count only what it passes on, list the
 inner type's method instead of the interface's.
 
+If other packages can call a recorder, their calls don't count toward its own metric, directly or
+through any recorder that it reaches, and the report has a note. So an exported wrapper stays bounded.
+Toward every other metric they count, as if it were called with anything. That goes for a method
+that's a recorder because of a listed interface too.
+
+Which metric is a recorder's own goes by the list, and one with several lines owns each one's. Two
+lines have the same metric if they name the same one, or if both take a passed name. So if a `$name`
+recorder calls another with a different name, other packages' calls are missed there too. And they do
+count between a `$name` line and one that names its metric, even if the names turn out the same.
+
 ## What it follows
 It follows constants, branches, loops, helpers, structs, closures, defer and the package's variables,
 range checks and arithmetic on integers, and literal maps, slices and arrays that are never changed.
@@ -123,7 +133,8 @@ emits more than its ceiling. These parts are only tested:
 - Passing a metric's labels to the count, and printing the ceiling and the advice that come back.
 
 src/flow.tests has examples of each part of Go, and src/interfaces.tests of each way to call a listed
-interface's method. src/runs.tests checks the analysis against runs of random programs in its own
+interface's method. src/exported.tests draws calls among exported recorders, and checks which metrics
+they count toward. src/runs.tests checks the analysis against runs of random programs in its own
 small language, under tight limits. test/against_go.py runs random Go commands and libraries, with
 each kind of label and list, and checks that each report takes in every series that they really
 record. For those with no branches or pointers, it checks that the counts and the advice are exact.

@@ -69,7 +69,7 @@ test "but what other packages pass to it may be kept, and reach a call that's co
   expect combinations("{declarations}\n{recorder}", "{list}\nrecord stops a b") == "*/stop"
 }
 
-test "the recorders that it calls in turn count only this package's calls too" {
+test "the recorders that it calls in turn count only this package's calls, if they share its metric" {
   source = `
     var last string
     func Count(a string) { last = "set"; note(a) }
@@ -77,7 +77,8 @@ test "the recorders that it calls in turn count only this package's calls too" {
     func Play() { Count("tv") }
     `
 
-  expect combinations(source, "Count plays a\nrecord stops a b") == "tv tv/ tv/set"
+  expect combinations(source, "Count plays a\nrecord plays a b") == "tv tv/ tv/set"
+  expect combinations(source, "Count plays a\nrecord stops a b") == "*/ */set tv"
 }
 
 test "values that are set on the same branch stay together" {

@@ -95,6 +95,22 @@ echo 'sink.Count errors device kind' > list
 grep -qx 'errors: at most 3,000 series' out
 grep -q '^note: other packages can call Type1.Count, Type2.Count, .*, Type3000.Count, and' out
 
+# 2,000 exported recorders, each with its own metric, that share a chain of 2,000 helpers.
+mkdir wrappers
+{
+  echo 'package wrappers'
+  seq 2000 | awk '{
+    printf "func Count%d(s string) { send%d(s); step1(s) }; func send%d(s string) {}; ", $1, $1, $1
+    printf "func step%d(s string) { step%d(s) }\n", $1, $1 + 1
+  }'
+  echo 'func step2001(s string) {}'
+} > wrappers/wrappers.go
+seq 2000 | awk '{ printf "Count%d metric%d s\nsend%d metric%d s\n", $1, $1, $1, $1 }' > list
+echo 'step2001 titles s' >> list
+timeout 30 "$PROGRAM" wrappers list > out
+grep -qx 'titles: unbounded' out
+test "$(grep -c ': never recorded$' out)" = 2000
+
 # A table of 20,000 items that aren't constants. Each is an item of another table.
 mkdir computed
 {

@@ -21,7 +21,6 @@ type lowering struct {
 	declared     []*types.Func                 // the same, in the source's order
 	methods      map[string][]*types.Func      // those that aren't an interface's, by Id
 	functions    map[ast.Node]int
-	uncounted    map[int]int // each function's copy that records nothing
 	quiet        map[*types.Func]bool
 	shared       map[*types.Var]bool
 	passed       map[*ast.FuncLit][]*types.Var
@@ -52,7 +51,6 @@ func Lower(files []File, recorders []Recorder, goroot string) (Program, []string
 		declarations: map[*types.Func]*ast.FuncDecl{},
 		methods:      map[string][]*types.Func{},
 		functions:    map[ast.Node]int{},
-		uncounted:    map[int]int{},
 		quiet:        map[*types.Func]bool{},
 		shared:       map[*types.Var]bool{},
 		passed:       map[*ast.FuncLit][]*types.Var{},
@@ -117,11 +115,12 @@ func (l *lowering) reserveFunction() int {
 // entryPoints does all that can be done to the package from outside.
 func (b *builder) entryPoints() {
 	b.initializeVariables()
+	copies := b.newCopier()
 	for _, function := range b.declared {
 		if b.isEntryPoint(function) {
 			b.callWithAnything(function, nil, nil, "which other packages can call")
 		} else if b.isReachable(function) {
-			b.callUncounted(function)
+			b.callFromOutside(function, copies)
 		}
 	}
 	b.stop()
@@ -175,7 +174,7 @@ func (l *lowering) isEntryPoint(function *types.Func) bool {
 	if isRunAtStart && function.Signature().Recv() == nil {
 		return true
 	}
-	return l.isReachable(function) && !l.isListed(function)
+	return l.isReachable(function) && len(l.ownMetrics(function)) == 0
 }
 
 // nameOf returns a name such as "record" or "Sink.Count".

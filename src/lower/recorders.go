@@ -123,14 +123,24 @@ func (s *Source) findInput(signature *types.Signature, input Input) (argumentPat
 	return path, nil
 }
 
-func (l *lowering) isListed(function *types.Func) bool {
-	receiver := function.Signature().Recv()
-	return slices.ContainsFunc(l.listings, func(listed listing) bool {
-		if listed.contract == nil || receiver == nil {
-			return listed.function == function
+// ownMetrics returns the metrics of the lines that make a function a recorder. All lines that take a
+// passed name have the same one, which is empty.
+func (l *lowering) ownMetrics(function *types.Func) (metrics []string) {
+	for _, listed := range l.listings {
+		if l.isListedBy(listed, function) {
+			metrics = append(metrics, listed.metric)
 		}
-		return function.Id() == listed.function.Id() && l.satisfies(pointee(receiver.Type()), listed.contract)
-	})
+	}
+	slices.Sort(metrics)
+	return slices.Compact(metrics)
+}
+
+func (l *lowering) isListedBy(listed listing, function *types.Func) bool {
+	receiver := function.Signature().Recv()
+	if listed.contract == nil || receiver == nil {
+		return listed.function == function
+	}
+	return function.Id() == listed.function.Id() && l.satisfies(pointee(receiver.Type()), listed.contract)
 }
 
 // counts says whether a line of the list counts a call. If the call has both an interface's line and

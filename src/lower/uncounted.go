@@ -1,44 +1,105 @@
 package lower
 
 import (
+	"fmt"
 	"go/types"
 	"slices"
 )
 
-// callUncounted is for a recorder that other packages can call. Their calls aren't counted, but
-// what it keeps of their arguments, in a variable or a field, may reach a call that is.
-func (b *builder) callUncounted(recorder *types.Func) {
+// Other packages' calls of a recorder count toward every metric but its own. They run a copy of the
+// recorder, and of all that it calls, that leaves those metrics out.
+
+// copier makes the copies. All of the package's functions have to have been lowered.
+type copier struct {
+	*lowering
+	callers   map[int][]int
+	recording map[string][]int     // the functions that have a step that records each metric
+	omissions map[string]*omission // by their metrics
+}
+
+// omission is the copies that leave some metrics out.
+type omission struct {
+	metrics  []string
+	affected map[int]bool // the functions that can reach a step that records one of them
+	copies   map[int]int
+}
+
+func (l *lowering) newCopier() copier {
+	c := copier{l, map[int][]int{}, map[string][]int{}, map[string]*omission{}}
+	for index, function := range l.program.Functions {
+		for _, block := range function.Blocks {
+			for _, step := range block.Steps {
+				switch step.Action {
+				case Call:
+					c.callers[step.Index] = append(c.callers[step.Index], index)
+				case Record:
+					metric := l.listings[step.Index].metric
+					c.recording[metric] = append(c.recording[metric], index)
+				}
+			}
+		}
+	}
+	return c
+}
+
+// callFromOutside is for a recorder that other packages can call.
+func (b *builder) callFromOutside(recorder *types.Func, c copier) {
 	const why = "which other packages can call"
+	copied := c.copyOf(b.functions[b.declarations[recorder]], c.omitting(b.ownMetrics(recorder)))
 	b.aside(func() {
 		call := b.unknownCall(recorder.Signature(), nameOf(recorder)+", "+why, recorder)
 		call.receiver = b.unknownReceiver(recorder, why)
-		b.callInside(b.withoutRecords(b.functions[b.declarations[recorder]]), recorder.Signature(), call)
+		b.callInside(copied, recorder.Signature(), call)
 	})
 }
 
-// withoutRecords returns a copy of a function, and of all that it calls, that records nothing. The
-// function has to have been lowered.
-func (l *lowering) withoutRecords(index int) int {
-	if copied, exists := l.uncounted[index]; exists {
+func (c copier) omitting(metrics []string) *omission {
+	key := fmt.Sprintf("%q", metrics)
+	if c.omissions[key] == nil {
+		affected := map[int]bool{}
+		var add func(functions []int)
+		add = func(functions []int) {
+			for _, function := range functions {
+				if !affected[function] {
+					affected[function] = true
+					add(c.callers[function])
+				}
+			}
+		}
+		for _, metric := range metrics {
+			add(c.recording[metric])
+		}
+		c.omissions[key] = &omission{metrics, affected, map[int]int{}}
+	}
+	return c.omissions[key]
+}
+
+// copyOf gives all recorders the same copy of a function that has nothing to leave out. It's still a
+// copy, or a recursive helper would pool other packages' arguments with this one's.
+func (c copier) copyOf(index int, without *omission) int {
+	if !without.affected[index] {
+		without = c.omitting(nil)
+	}
+	if copied, exists := without.copies[index]; exists {
 		return copied
 	}
-	copied := l.reserveFunction()
-	l.uncounted[index] = copied
+	copied := c.reserveFunction()
+	without.copies[index] = copied
 
-	function := l.program.Functions[index]
+	function := c.program.Functions[index]
 	function.Blocks = slices.Clone(function.Blocks)
 	for i, original := range function.Blocks {
 		var steps []Step
 		for _, step := range original.Steps {
 			if step.Action == Call {
-				step.Index = l.withoutRecords(step.Index)
+				step.Index = c.copyOf(step.Index, without)
 			}
-			if step.Action != Record {
+			if step.Action != Record || !slices.Contains(without.metrics, c.listings[step.Index].metric) {
 				steps = append(steps, step)
 			}
 		}
 		function.Blocks[i].Steps = steps
 	}
-	l.program.Functions[copied] = function
+	c.program.Functions[copied] = function
 	return copied
 }
