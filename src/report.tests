@@ -475,3 +475,72 @@ test "two lines that take a passed name have the same metric" {
 
     `
 }
+
+const embedding_service = `
+  package service
+
+  type sink interface {
+    count(device, kind string)
+    flush()
+  }
+
+  type tally struct{}
+
+  func (tally) count(d, k string) {}
+
+  type client struct{ tally }
+
+  func (client) flush() {}
+
+  func play(to sink) { to.count("tv", "stall") }
+
+  `
+
+test "a method that a satisfying type gets by embedding counts in the embedded type's methods" {
+  source = `
+
+    func (t tally) fail(err error) { t.count("tv", err.Error()) }
+
+    func Run(err error) {
+      c := client{}
+      play(c)
+      c.fail(err)
+    }
+    `
+
+  expect report(embedding_service + source, sink_list) == """
+    playback_errors: unbounded
+      device  1 value: "tv"
+      kind    unbounded, from the result of `err.Error` (p.go:18)
+      drop kind to leave at most 1 series
+
+    """
+}
+
+test "it counts once wherever it's called, and one that's overridden doesn't count" {
+  source = `
+    type debug struct{}
+    func (debug) count(d, k string) {}
+    type quiet struct{ debug }
+    func (quiet) count(d, k string) {}
+    func (quiet) flush()            {}
+    func Run(raw string) {
+      c := client{}
+      play(c)
+      c.tally.count("tv", "stall")
+      c.tally.count("tv", "drm")
+      tally{}.count("phone", "decode")
+      quiet{}.debug.count(raw, raw)
+    }
+    `
+
+  list =
+    sink_list + each("", "\ntally.count playback_errors d k", "\nclient.count playback_errors k")
+  expect report(embedding_service + source, list) == `
+    playback_errors: at most 3 series
+      device  2 values: "phone", "tv"
+      kind    3 values: "decode", "drm", "stall"
+      drop kind to leave at most 2 series
+
+    `
+}
