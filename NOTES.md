@@ -1,10 +1,6 @@
 # Notes
 
 ## Open questions
-- **Does a call on an embedded type count, if only the outer type satisfies the listed interface?**
-  Say `client` embeds `tally` for `count`, and adds `flush`. Here `c.count(…)` counts. But
-  `c.tally.count(…)` doesn't, nor does a call in one of `tally`'s own methods, since each is a direct
-  call on a type that doesn't satisfy the interface. Listing `tally.count` as well counts them.
 - **Is the service built with tags, or for another system?** A file with `//go:build prod` is left
   out with no note, whatever `GOFLAGS` and `GOOS` say, so its series are missed. That would need an option.
 - **May the command read go.mod in the folders above the package?** It reads only the folders that
@@ -20,7 +16,8 @@
 1. The service never emits more series than the ceiling that I was given.
 2. A label fed by unrestricted outside text is always reported as unbounded, whether or not the call
    goes through an interface, and even if an exported recorder passes it on from another metric.
-3. A combination recorded in several places counts once, even through an interface and on its type.
+3. A combination recorded in several places counts once, even through an interface and on its type,
+   or on a type that one embeds.
 4. A metric's ceiling never exceeds the product of its labels' separate value counts.
 5. No other label would save me more than the one that I'm told to drop.
 6. If my package or my list of recorders can't be understood, I get an error and not a number.
@@ -41,8 +38,9 @@
   methods of any type that reaches them. That covers a value passed as an `any`, even in package main.
 - A function that's used as a value is taken to be called with anything.
 - A type satisfies a listed interface if it has all of its methods, in which a type parameter may
-  stand for any type. If it gets the method by embedding a type that doesn't satisfy the interface,
-  that type's method is an ordinary function, which other packages may call with anything.
+  stand for any type. Local types and structs with no name count, even if none is ever made.
+- If such a type gets the method by embedding another package's type, such as `strings.Builder`, this
+  package's calls of that method count on any value of that type.
 - If an interface's line and a type's have the same metric, and one reads every argument and field
   that the other does, only that one counts the call. If they read the same ones, the labels have the
   interface's names. If each reads something that the other doesn't, they're different series. A call

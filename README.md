@@ -41,11 +41,13 @@ with `=`. `$name` takes the metric's name from a parameter. Labels that are pass
 supported, so list a function that calls that recorder.
 
 A recorder may be an interface's method. That method of each of the package's types that satisfies
-the interface, itself or by its pointer, is then the same recorder, however it's called. Labels and a
-passed name go by their position in the interface's parameters, whatever the type calls its own. A
-direct call on a type that doesn't satisfy the interface records nothing. You may list the type's
-method as well. If both lines have the same metric, and one takes all the arguments that the other
-does, a call on the type counts once.
+the interface, itself or by its pointer, is then the same recorder, however it's called. So is a
+method that such a type gets by embedding, at any depth, even when it's called on a value that's
+embedded in nothing. A look-alike that no satisfying type gets, such as one that the outer type
+overrides, records nothing. Labels and a passed name go by their position in the interface's
+parameters, whatever the type calls its own. You may list the type's method as well. If both lines
+have the same metric, and one takes all the arguments that the other does, a call on the type counts
+once.
 
 So a wrapper that satisfies the interface and cleans up labels is counted by what it's given, as well
 as by what it passes on, and may be reported as unbounded. To count only what it passes on, list the
@@ -140,6 +142,7 @@ each kind of label and list, and checks that each report takes in every series t
 record. For those with no branches or pointers, it checks that the counts and the advice are exact.
 test/each_position.py checks reports against real runs of Go's corners, such as a write or a closure
 at each position in each kind of statement, and loops from before and after Go 1.22.
+test/embedding.py checks that the methods which count are those that Go runs for the interface.
 
 A ceiling assumes no data races, no variables set by the linker or through package unsafe, and none
 read before its initializer has run. If go.mod isn't in the package's own folder, it assumes that

@@ -97,6 +97,14 @@ test "so do their calls of a method, whether it's listed itself or by an interfa
   expect samples.combinations(player, list) == "stalls/*"
 }
 
+test "a method that a satisfying type gets by embedding owns the interface's metric" {
+  source = player.replace("Count(s string) }", "Count(s string); flush() }")
+    + "\ntype client struct\{ Player }; func (client) flush() \{}"
+
+  list = "sink.Count plays s\nsend plays s\nrecord stalls a b"
+  expect samples.combinations(source, list) == "stalls/*"
+}
+
 test "a method owns the metrics of its own line and of its interface's" {
   (own, other) = each(("plays", "stalls"), ("stalls", "plays"))
   list = "Player.Count {own} s\nsink.Count {other} s\nsend plays s\nrecord stalls a b"

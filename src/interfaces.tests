@@ -16,6 +16,11 @@ const parts = `
   type box[T any] struct{}
   func (*box[T]) count(d string, k T) {}
   func (*box[T]) flush() {}
+  type cell[T any] struct{}
+  func (cell[T]) count(d string, k T) {}
+  type sheet struct{ cell[string]; flusher }
+  type debug struct{}
+  func (debug) count(_, _ string) {}
 
   `
 
@@ -33,16 +38,22 @@ const recording_types: List<Text> = [
   `type subject struct{ tally }; func (*subject) flush() {}`,
   `type subject = struct{ *tally; flusher }`,
   `type subject = pair[int]; type pair[T any] struct{ tally; flusher }`,
+
+  // These don't satisfy the interface, but a type that does gets the same method by embedding.
+  `type subject = tally`,
+  `type subject struct{ tally }`,
+  `type subject = cell[string]`,
 ]
 
 const other_types: List<Text> = [
-  `type subject = tally`,
+  `type subject = debug`,
   `type subject = box[any]`,
-  `type subject struct{ tally }`,
-  `type subject struct{ tally; flush func() }`,
-  `type subject struct{ tally }; func (subject) flush(now bool) {}`,
+  `type subject = cell[any]`,
+  `type subject struct{ debug }`,
+  `type subject struct{ debug; flush func() }`,
+  `type subject struct{ debug }; func (subject) flush(now bool) {}`,
   `type subject struct{ statsd }; func (subject) count(d, k any) {}`,
-  `type subject struct{ tally; flusher; twin }; type twin struct{ flusher }; func (twin) flush() {}`,
+  `type subject struct{ debug; flusher; twin }; type twin struct{ flusher }; func (twin) flush() {}`,
 ]
 
 const calls: List<Text> = [
@@ -70,7 +81,7 @@ fn found(declaration: Str, use: Str, kind: Str) -> Text {
   combinations("{parts}{declaration}\n{play}", sink_list)
 }
 
-test "every call on a type that satisfies the interface is counted" {
+test "every call of a satisfying type's method is counted" {
   (declaration, call) = (each(recording_types), each(calls))
   expect found(declaration, call, `"stall"`) == "tv/stall"
   expect found(declaration, call, "raw") == "tv/*"
@@ -80,7 +91,7 @@ test "so is every use of its method as a value" {
   expect found(each(recording_types), each(uses_as_value), "raw") == "*/*"
 }
 
-test "nothing is counted on a type that doesn't satisfy it" {
+test "nothing is counted for a method that no satisfying type has" {
   expect found(each(other_types), each(calls + uses_as_value), "raw") == ""
 }
 
@@ -113,7 +124,7 @@ test "the listed interface may be generic, embed the method's own, or be embedde
     func (numbers) count(a, b int) {}
     func Play(raw string) {
       new(statsd).count("tv", "stall")
-      tally{}.count(raw, raw)
+      debug{}.count(raw, raw)
       numbers{}.count(1, 2)
     }
     `
@@ -122,15 +133,19 @@ test "the listed interface may be generic, embed the method's own, or be embedde
     == "tv/stall"
 }
 
-test "another package's type isn't a recorder, but one that embeds it is" {
+test "another package's method isn't a recorder, unless a satisfying type gets it by embedding" {
   source = `
-    import "strings"
+    import ("bytes"; "strings")
     type writer interface{ WriteString(text string) (int, error) }
     type buffer struct{ strings.Builder }
-    func Play(raw string) { new(strings.Builder).WriteString(raw); new(buffer).WriteString("tv") }
+    func Play(raw string) {
+      new(bytes.Buffer).WriteString(raw)
+      new(buffer).WriteString("tv")
+      new(strings.Builder).WriteString("web")
+    }
     `
 
-  expect combinations(source, "writer.WriteString writes text") == "tv"
+  expect combinations(source, "writer.WriteString writes text") == "tv web"
 }
 
 test "a wrapper is counted by what it's given, unless the inner type's method is listed instead" {

@@ -330,6 +330,10 @@ test "if other packages can call a type's method, only this package's calls coun
       `type base int; func (base) Count(x, y string) {}; type Log struct{ base }; func (Log) Flush() {}`,
       "base.Count",
     ),
+    (
+      `type Base int; func (Base) Count(x, y string) { new(statsd).Count(x, y) }; type log struct{ Base }; func (log) Flush() {}`,
+      "Base.Count",
+    ),
   )
 
   expect report(exported_sink + declarations, exported_list) == """
@@ -353,6 +357,7 @@ test "an exported method that isn't a recorder may still be called with anything
     type Tally struct{}
     func (Tally) Count(x, y string) { new(statsd).Count("tv", y) }
     type client struct{ Tally }
+    func (client) Count(x, y string) {}
     func (client) Flush() {}
     `
 

@@ -2,14 +2,14 @@ package lower
 
 import (
 	"cmp"
+	"go/ast"
 	"go/types"
 	"slices"
 )
 
 // When the list names an interface's method, that method of each of the package's types that
-// satisfies the interface is the same recorder. A call is judged by the types that it's selected
-// from and not by the function that it runs, since a type that satisfies the interface may get the
-// method by embedding one that doesn't.
+// satisfies the interface is the same recorder. That includes a method that such a type gets by
+// embedding, wherever it's called.
 
 // selects says whether a call is of a listed interface's method.
 func (b *builder) selects(listed listing, call invocation) bool {
@@ -21,10 +21,51 @@ func (b *builder) selects(listed listing, call invocation) bool {
 		// A listed interface's value may be called through another interface that has the method.
 		return method.Origin() == listed.function || b.mayAnswer(listed.function, method, call)
 	}
-	return method.Id() == listed.function.Id() &&
-		slices.ContainsFunc(owners(call.selection.Recv(), call.selection.Index()), func(owner types.Type) bool {
-			return b.satisfies(owner, listed.contract)
-		})
+	return b.implements(method, listed)
+}
+
+// implements says whether a type that satisfies a listed interface has this as the listed method.
+func (s *Source) implements(method *types.Func, listed listing) bool {
+	receiver := method.Signature().Recv()
+	if listed.contract == nil || receiver == nil || method.Id() != listed.function.Id() {
+		return false
+	}
+	if listed.promoted[method.Origin()] {
+		// A generic type's method may have other parameters here than where it's embedded.
+		return mayBeIdentical(method.Signature(), methodOf(listed.contract, listed.function).Signature())
+	}
+	return s.satisfies(pointee(receiver.Type()), listed.contract)
+}
+
+func (s *Source) promotedMethods(listed listing, declared []types.Type) map[*types.Func]bool {
+	promoted := map[*types.Func]bool{}
+	for _, typ := range declared {
+		object, index, _ := types.LookupFieldOrMethod(typ, true, listed.function.Pkg(), listed.function.Name())
+		if len(index) > 1 && s.satisfies(typ, listed.contract) {
+			promoted[object.(*types.Func).Origin()] = true
+		}
+	}
+	return promoted
+}
+
+// declaredTypes includes local types, and structs that have no name. A struct that just defines a
+// named type is left out, since that type's own methods override the ones that it embeds.
+func (s *Source) declaredTypes() (declared []types.Type) {
+	definitions := map[ast.Expr]bool{}
+	for _, file := range s.files {
+		for node := range ast.Preorder(file) {
+			switch node := node.(type) {
+			case *ast.TypeSpec:
+				definitions[ast.Unparen(node.Type)] = true
+				declared = append(declared, s.info.Defs[node.Name].Type())
+			case *ast.StructType:
+				if !definitions[node] {
+					declared = append(declared, s.info.TypeOf(node))
+				}
+			}
+		}
+	}
+	return declared
 }
 
 // exposedMethods returns the methods by which other packages can call a listed interface's method on
@@ -36,6 +77,11 @@ func (l *lowering) exposedMethods(listed listing) (methods []*types.Func) {
 	for typ := range l.exposed {
 		if l.satisfies(typ, listed.contract) {
 			methods = append(methods, methodOf(typ, listed.function).Origin())
+		}
+	}
+	for method := range listed.promoted {
+		if l.isReachable(method) {
+			methods = append(methods, method)
 		}
 	}
 	slices.SortFunc(methods, func(a, b *types.Func) int { return cmp.Compare(a.Pos(), b.Pos()) })

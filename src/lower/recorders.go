@@ -26,7 +26,8 @@ type Input struct {
 type listing struct {
 	index    int // its position in the list
 	function *types.Func
-	contract *types.Interface // if the function is an interface's method
+	contract *types.Interface     // if the function is an interface's method
+	promoted map[*types.Func]bool // the methods that the contract's types get for it by embedding
 	metric   string
 	inputs   []argumentPath
 }
@@ -41,6 +42,7 @@ type argumentPath struct {
 const receiverArgument = -1
 
 func (s *Source) resolve(recorders []Recorder) (listings []listing, problems []string) {
+	declared := s.declaredTypes()
 	for index, recorder := range recorders {
 		function, contract := s.findFunction(recorder.Function)
 		if function == nil {
@@ -49,6 +51,9 @@ func (s *Source) resolve(recorders []Recorder) (listings []listing, problems []s
 			continue
 		}
 		found := listing{index: index, function: function, contract: contract, metric: recorder.Metric}
+		if contract != nil {
+			found.promoted = s.promotedMethods(found, declared)
+		}
 		for _, input := range recorder.Inputs {
 			path, err := s.findInput(function.Signature(), input)
 			if err != nil {
@@ -127,20 +132,12 @@ func (s *Source) findInput(signature *types.Signature, input Input) (argumentPat
 // passed name have the same one, which is empty.
 func (l *lowering) ownMetrics(function *types.Func) (metrics []string) {
 	for _, listed := range l.listings {
-		if l.isListedBy(listed, function) {
+		if listed.function == function || l.implements(function, listed) {
 			metrics = append(metrics, listed.metric)
 		}
 	}
 	slices.Sort(metrics)
 	return slices.Compact(metrics)
-}
-
-func (l *lowering) isListedBy(listed listing, function *types.Func) bool {
-	receiver := function.Signature().Recv()
-	if listed.contract == nil || receiver == nil {
-		return listed.function == function
-	}
-	return function.Id() == listed.function.Id() && l.satisfies(pointee(receiver.Type()), listed.contract)
 }
 
 // counts says whether a line of the list counts a call. If the call has both an interface's line and
