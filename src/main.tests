@@ -81,3 +81,73 @@ test "before Go 1.22, a closure sees the later values of a loop's variable" with
     expect run_command("p list").stdout.starts_with("plays: {verdict}\n")
   })
 }
+
+fn report_on(files: [(Str, Str)], options: Str = "") -> CommandResult {
+  var result = CommandResult {}
+  scenarios.run(
+    main,
+    autostart: false,
+    files: files.map(((name, text)) => (name, text.bytes)),
+    () => { result = run_command("{options} service list") },
+  )
+
+  result
+}
+
+test "the report names the files that the build leaves out" with scenarios {
+  expect report_on([
+    (
+      "service/service.go",
+      `package service; func countStart(device string) {}; func Play() { countStart("tv") }`,
+    ),
+    (
+      "service/prod.go",
+      "//go:build prod && !canary\n\n"
+        + `package service; func Seen(agent string) { countStart(agent) }`,
+    ),
+    ("service/tv_windows.go", `package service; func Desktop() { countStart("pc") }`),
+    ("service/service_test.go", `package service; func sample() { countStart("test") }`),
+    ("service/_draft.go", "not Go yet"),
+    ("list", "countStart playback_starts device"),
+  ])
+    == CommandResult {
+      stdout: `
+        playback_starts: at most 1 series
+          device  1 value: "tv"
+          drop device, though no one label saves anything
+
+        note: left out of this build, and not counted: prod.go, tv_windows.go
+
+        `,
+    }
+}
+
+test "--tags chooses the files, and that note comes last" with scenarios {
+  files: [(Str, Str); 4] = [
+    (
+      "service/service.go",
+      `package service; func Start(device string) {}; func Play() { Start("tv") }`,
+    ),
+    (
+      "service/prod.go",
+      "//go:build prod && eu\n\n" + `package service; func Mobile() { Start("phone") }`,
+    ),
+    (
+      "service/dev.go",
+      "//go:build !prod\n\n" + `package service; func Fake(device string) { Start(device) }`,
+    ),
+    ("list", "Start playback_starts device"),
+  ]
+
+  expect report_on(files, "--tags prod,eu") == CommandResult {
+    stdout: `
+      playback_starts: at most 2 series
+        device  2 values: "phone", "tv"
+        drop device to leave at most 1 series
+
+      note: other packages can call Start, and those calls aren't counted
+      note: left out of this build, and not counted: dev.go
+
+      `,
+  }
+}
