@@ -1,8 +1,6 @@
 # Notes
 
 ## Open questions
-- **Is the service built with tags, or for another system?** A file with `//go:build prod` is left
-  out with no note, whatever `GOFLAGS` and `GOOS` say, so its series are missed. That would need an option.
 - **May the command read go.mod in the folders above the package?** It reads only the folders that
   it's given. So if a go.mod further up asks for Go before 1.22, a closure that outlives its turn of
   a loop may record values that aren't counted, even outside text.
@@ -21,6 +19,7 @@
 4. A metric's ceiling never exceeds the product of its labels' separate value counts.
 5. No other label would save me more than the one that I'm told to drop.
 6. If my package or my list of recorders can't be understood, I get an error and not a number.
+7. If the build leaves out one of my source files, the report names it.
 
 ## Other rules
 - A self-contained package is one folder that imports only Go's standard library. A package that
@@ -30,8 +29,9 @@
   whichever metric it then reaches.
 - Counting starts from `init`, `main`, the variables' initializers, and whatever other packages can
   call. Code that nothing can reach adds no series.
-- Files are chosen as `go build` would on this machine, so tests and other systems' files are left out.
-  A file that's a link to somewhere outside the package's folder is refused.
+- Tags may also be separated by spaces, as for `go build`. They don't choose the standard library's
+  files, and `GOFLAGS` and `GOOS` aren't read.
+- A file that's a link to somewhere outside the package's folder is refused.
 - All turns of a loop share its variables if the file's `//go:build` line asks for Go before 1.22, or
   names no version while a go.mod in the package's folder does. A closure then sees all their values.
 - Other packages may set an exported variable, and may set the exported fields and call the exported

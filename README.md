@@ -29,6 +29,11 @@ system-wide install of Go. For any other install, add `--goroot DIR`. The exit c
 report, even of an unbounded metric, 1 if the package or the list has a mistake, 2 if either can't
 be read, and 3 if the report couldn't be written.
 
+Files are chosen as `go build` would on this machine, or with `--tags a,b` as `go build -tags a,b`
+would. If any are left out for their build line, or for a system or a processor in their name, the
+report's last line names them. They needn't compile. Tests, and names that begin with `.` or `_`, are
+never counted or named.
+
 ## The list of recorders
 Each line has a function or a method, its metric, and its labels. `#` begins a comment.
 
@@ -124,7 +129,7 @@ outside text is never read as if it were known. The proofs rely on these checks.
 The steps above are proved one by one, and the code that joins them isn't. So from end to end it's
 tested, and not proved, that outside text is always found to be unlimited, and that a service never
 emits more than its ceiling. These parts are only tested:
-- All of the Go code, including which calls count, and what other packages can reach.
+- All of the Go code, including which files and calls count, and what other packages can reach.
 - Running the steps in order through branches, calls and rounds (src/flow.stet), and leaving out
   those that can't affect a label (src/pruning.stet, src/simplify.stet).
 - What a function gives for known text, writing a number as text, and which table a reference names.
@@ -143,6 +148,7 @@ record. For those with no branches or pointers, it checks that the counts and th
 test/each_position.py checks reports against real runs of Go's corners, such as a write or a closure
 at each position in each kind of statement, and loops from before and after Go 1.22.
 test/embedding.py checks that the methods which count are those that Go runs for the interface.
+test/build_tags.py checks the files that are counted, and those that are named, against `go list`.
 
 A ceiling assumes no data races, no variables set by the linker or through package unsafe, and none
 read before its initializer has run. If go.mod isn't in the package's own folder, it assumes that

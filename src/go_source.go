@@ -10,14 +10,14 @@ import (
 
 func Allow(folder string) []byte { return []byte(folder) }
 
-func IsNeeded(name string) bool { return lower.IsNeeded(name) }
+func IsNeeded(name string, tags []string) bool { return lower.IsNeeded(name, tags) }
 
-func Lower(files []File, recorders []Recorder, goroot *[]byte) (Program, error) {
+func Lower(files []File, recorders []Recorder, goroot *[]byte, tags []string) (Program, error) {
 	root := ""
 	if goroot != nil {
 		root = string(*goroot)
 	}
-	program, problems := lower.Lower(each(files, fromFile), each(recorders, fromRecorder), root)
+	program, problems := lower.Lower(each(files, fromFile), each(recorders, fromRecorder), root, tags)
 	if len(problems) > 0 {
 		return Program{}, Rejected{Problems: each(problems, validText)}
 	}
@@ -28,6 +28,7 @@ func Lower(files []File, recorders []Recorder, goroot *[]byte) (Program, error) 
 		Texts:           each(program.Texts, func(text string) []byte { return []byte(text) }),
 		Origins:         each(program.Origins, validText),
 		PublicRecorders: program.PublicRecorders,
+		LeftOut:         program.LeftOut,
 	}, nil
 }
 

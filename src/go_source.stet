@@ -13,9 +13,11 @@ pub port GoSource {
   // Lets the Go code read this folder from now on, and returns its path.
   allow(folder: grants.Readable) readonly -> List<u8>
 
-  // Whether `lower` needs a file of this name. Go leaves some out without opening them.
-  is_needed(name: Str) readonly -> Bool
+  // Whether `lower` needs the contents of a file of this name. Go leaves some out without opening
+  // them.
+  is_needed(name: Str, tags: [Text]) readonly -> Bool
 
   // `goroot` is where Go is installed. Without it, an install that's system-wide is looked for.
-  lower(files: [File], recorders: [Recorder], goroot: List<u8>?) readonly -> Program fails Rejected
+  lower(files: [File], recorders: [Recorder], goroot: List<u8>?, tags: [Text]) readonly -> Program
+    fails Rejected
 }

@@ -4,7 +4,7 @@ import ./recorders
 
 fn problems(files: [(Str, Str)], goroot: List<u8>? = none) -> Text {
   sources = files.map(((name, text)) => File { name, contents: text.bytes })
-  _ = GoSource.lower(sources, [], goroot) catch e { return e.problems.join("\n") }
+  _ = GoSource.lower(sources, [], goroot, []) catch e { return e.problems.join("\n") }
   ""
 }
 
@@ -54,7 +54,7 @@ const declarations = `
 fn list_problems(list: Str) -> Text {
   file = File { name: "a.go", contents: declarations.bytes }
   listed = recorders.parse(list)
-  _ = GoSource.lower([file], listed, none) catch e { return e.problems.join("\n") }
+  _ = GoSource.lower([file], listed, none, []) catch e { return e.problems.join("\n") }
   ""
 }
 
@@ -80,7 +80,7 @@ test "a recorder that doesn't fit the package is rejected" {
 test "a call of a recorder becomes a step that has its labels" {
   source = `package p; func record(n int, kind string) {}; func Play() { record(1, "a" + "b") }`
   listed = recorders.parse("record plays kind")
-  lowered = GoSource.lower([File { name: "a.go", contents: source.bytes }], listed, none)
+  lowered = GoSource.lower([File { name: "a.go", contents: source.bytes }], listed, none, [])
   expect lowered.texts == ["".bytes, "ab".bytes]
   expect lowered.functions[2].blocks[0].steps[0]
     == Step { action: :record(0), inputs: [:constant(1)], outputs: [] }

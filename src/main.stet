@@ -14,28 +14,42 @@ data Options {
   package: cli.File,    // the folder of a package that imports only the standard library
   recorders: cli.File,  // a file with a line for each recorder: FUNCTION METRIC LABEL...
   goroot: cli.File?,    // where Go is installed, if that isn't system-wide
+  tags: Text = "",      // the build tags, as for go build -tags
 }
 
 Options is cli.Cli {
-  package as "PACKAGE", recorders as "RECORDERS", goroot as "--goroot DIR"
+  package as "PACKAGE", recorders as "RECORDERS", goroot as "--goroot DIR", tags as "--tags A,B"
 }
 
 type Failure { exit_code: u8, messages: List<Text> }
 
-fn read_package(folder: Path) -> List<File> {
+// The go command also takes an older form, with spaces between the tags and quotes around them.
+fn split_tags(text: Str) -> List<Text> {
+  text.split_in(ascii_set(", '\"")).filter(tag => not tag.is_empty()).map(tag => copy tag)
+}
+
+// A file that isn't needed is still listed, with no contents, so that the report can name it.
+fn read_package(folder: Path, tags: [Text]) -> List<File> {
   var files = List<File>()
   for entry in io.list(folder) {
-    if entry.stat.kind is not :folder and GoSource.is_needed(entry.name) {
-      files.push(File { name: entry.name, contents: io.read("{folder}/{entry.name}") })
+    if entry.stat.kind is :folder { continue }
+    name = entry.name
+    contents: List<u8> = if GoSource.is_needed(name, tags) {
+      io.read("{folder}/{name}")
+    } else {
+      []
     }
+
+    files.push(File { name, contents })
   }
 
   files
 }
 
 fn run(options: Options) {
+  tags = split_tags(options.tags)
   (files, list) = (
-    read_package(options.package.path()),
+    read_package(options.package.path(), tags),
     io.read_text(options.recorders.path()),
   ) catch e {
     fail Failure { exit_code: 2, messages: [e.unquoted()] }
@@ -50,7 +64,7 @@ fn run(options: Options) {
   }
 
   goroot = options.goroot.map(folder => GoSource.allow(grants.readable(folder.path())))
-  whole = GoSource.lower(files, listed, goroot) catch e {
+  whole = GoSource.lower(files, listed, goroot, tags) catch e {
     fail Failure { exit_code: 1, messages: e.problems }
   }
 

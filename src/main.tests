@@ -151,3 +151,11 @@ test "--tags chooses the files, and that note comes last" with scenarios {
       `,
   }
 }
+
+test "a file's name can't put control characters in the report" with scenarios {
+  expect report_on([
+    ("service/service.go", "package service; func count() \{}"),
+    ("service/a\n\x1b_plan9.go", ""),
+    ("list", "count plays"),
+  ]).stdout.ends_with("not counted: a\u{fffd}\u{fffd}_plan9.go\n")
+}

@@ -90,6 +90,7 @@ pub data Program {
   texts: List<List<u8>>,
   origins: List<Text>,
   public_recorders: List<Text>,  // those that other packages can call
+  left_out: List<Text> = [],     // the source files that this build doesn't use
 }
 
 pub fn Program.table_cells(self) -> List<Size> {

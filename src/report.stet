@@ -30,6 +30,11 @@ pub fn write(whole: Program, listed: [Recorder], findings: Findings) -> Text {
     notes.add("note: too many combinations to keep apart in {names}, so a ceiling may be high\n")
   }
 
+  if not whole.left_out.is_empty() {
+    names = printf.replace_control_chars(whole.left_out.sorted().join(", "))
+    notes.add("note: left out of this build, and not counted: {names}\n")
+  }
+
   var sections = metrics.collect(listed, findings)
     .map(metric => { section(metric, findings.texts, whole.origins) })
 

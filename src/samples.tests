@@ -16,7 +16,7 @@ pub fn lowered(source: Str, list: Str = usual_list) -> Program {
     "package p; {source}\nfunc record(a, b string) \{}"
   }
 
-  GoSource.lower([File { name: "p.go", contents: whole.bytes }], recorders.parse(list), none)
+  GoSource.lower([File { name: "p.go", contents: whole.bytes }], recorders.parse(list), none, [])
 }
 
 // Returns each combination that may be recorded, in order, as in "phone/h264 tv/*". A star stands

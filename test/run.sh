@@ -25,10 +25,14 @@ grep -q "standard library wasn't found" err
 # A file that Go leaves out by its name isn't opened. Emacs marks an unsaved file with such a link.
 cp -R "$example/playback" edited
 chmod u+w edited
-for name in '.#playback.go' _old.go player_test.go player_plan9.go; do
+for name in '.#playback.go' _old.go player_test.go; do
   ln -s user@host.1234 "edited/$name"
   "$PROGRAM" edited "$example/recorders.txt" | diff - out
 done
+
+ln -s missing edited/player_plan9.go
+printf '\nnote: left out of this build, and not counted: player_plan9.go\n' | cat out - > noted
+"$PROGRAM" edited "$example/recorders.txt" | diff - noted
 
 # Any other has to be read, since it may record something.
 ln -s missing edited/player.go

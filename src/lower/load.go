@@ -29,15 +29,16 @@ type Source struct {
 	pkg   *types.Package
 	info  *types.Info
 
-	goVersion string // empty unless the folder has a go.mod
+	goVersion string   // empty unless the folder has a go.mod
+	leftOut   []string // the source files that this build doesn't use
 }
 
 const moduleFile = "go.mod"
 
 var sizes = types.SizesFor("gc", build.Default.GOARCH)
 
-// load parses and checks the files that "go build" would use on this machine.
-func load(files []File, goroot string) (*Source, []string) {
+// load parses and checks the files that "go build" would use on this machine, with these tags.
+func load(files []File, goroot string, tags []string) (*Source, []string) {
 	source := &Source{fset: token.NewFileSet(), info: &types.Info{
 		Types:      map[ast.Expr]types.TypeAndValue{},
 		Instances:  map[*ast.Ident]types.Instance{},
@@ -50,8 +51,8 @@ func load(files []File, goroot string) (*Source, []string) {
 	for _, file := range files {
 		if file.Name == moduleFile {
 			source.goVersion = moduleVersion(file.Contents)
-		} else {
-			problems = append(problems, source.parse(file)...)
+		} else if isSource(file.Name) {
+			problems = append(problems, source.parse(file, tags)...)
 		}
 	}
 	if len(problems) > 0 {
@@ -70,27 +71,32 @@ func load(files []File, goroot string) (*Source, []string) {
 	return source, problems
 }
 
-// IsNeeded says whether a file of this name has to be read and passed to Lower.
-func IsNeeded(name string) bool {
-	mayBeBuilt, _ := File{name, []byte("package p")}.isBuilt() // Only the contents can be malformed.
-	return mayBeBuilt || name == moduleFile
+// IsNeeded says whether Lower needs the contents of a file of this name.
+func IsNeeded(name string, tags []string) bool {
+	mayBeBuilt, _ := File{name, []byte("package p")}.isBuilt(tags) // Only the contents can be malformed.
+	return isSource(name) && mayBeBuilt || name == moduleFile
 }
 
-func (file File) isBuilt() (bool, error) {
-	if !strings.HasSuffix(file.Name, ".go") || strings.HasSuffix(file.Name, "_test.go") {
-		return false, nil
-	}
+// isSource says whether a file of this name could be part of any build.
+func isSource(name string) bool {
+	return strings.HasSuffix(name, ".go") && !strings.HasSuffix(name, "_test.go") &&
+		!strings.HasPrefix(name, ".") && !strings.HasPrefix(name, "_")
+}
+
+func (file File) isBuilt(tags []string) (bool, error) {
 	context := build.Default
+	context.BuildTags = tags
 	context.OpenFile = func(string) (io.ReadCloser, error) {
 		return io.NopCloser(bytes.NewReader(file.Contents)), nil
 	}
 	return context.MatchFile("", file.Name)
 }
 
-func (s *Source) parse(file File) (problems []string) {
-	if isBuilt, err := file.isBuilt(); err != nil {
+func (s *Source) parse(file File, tags []string) (problems []string) {
+	if isBuilt, err := file.isBuilt(tags); err != nil {
 		return []string{err.Error()}
 	} else if !isBuilt {
+		s.leftOut = append(s.leftOut, file.Name)
 		return nil
 	}
 

@@ -32,8 +32,8 @@ type lowering struct {
 }
 
 // Lower returns the program for a package, or else what's wrong with the package or the list.
-func Lower(files []File, recorders []Recorder, goroot string) (Program, []string) {
-	source, problems := load(files, goroot)
+func Lower(files []File, recorders []Recorder, goroot string, tags []string) (Program, []string) {
+	source, problems := load(files, goroot, tags)
 	if len(problems) > 0 {
 		return Program{}, problems
 	}
@@ -45,6 +45,7 @@ func Lower(files []File, recorders []Recorder, goroot string) (Program, []string
 	l := &lowering{
 		usage:        newUsage(source),
 		exposure:     exposure{map[types.Type]bool{}, map[types.Type][]types.Type{}},
+		program:      Program{LeftOut: source.leftOut},
 		listings:     listings,
 		texts:        map[string]int{},
 		origins:      map[string]int{},

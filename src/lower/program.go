@@ -11,6 +11,7 @@ type Program struct {
 	Texts           []string
 	Origins         []string
 	PublicRecorders []string
+	LeftOut         []string
 }
 
 type Function struct {
