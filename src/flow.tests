@@ -303,6 +303,43 @@ test "a variable that outside text can reach is unbounded" {
   expect combinations(source) == "*/"
 }
 
+const namer = `
+  import ("fmt"; "os")
+  var _, _ = fmt.Sprint, os.Getenv
+  type namer interface{ name() string }
+  type config struct{}
+  func (config) name() string { return "" }
+  func (config) String() string { return "" }
+  func (config) Play() { record(region, "") }
+  func Play() { config{}.Play() }
+  func eu(_ ...string) string { return "eu" }
+
+  `
+
+test "a variable that its own initializer reads may be empty too" {
+  source = `
+    type early struct{}
+    func (early) name() string { return region }
+    var region = eu(namer(early{}).name())
+    `
+
+  expect combinations(namer + source) == "/ eu/"
+}
+
+test "no other variable gains an empty value" {
+  source = each(
+    `var region = eu(namer(config{}).name())`,
+    `var region = eu(fmt.Sprint(config{}))`,
+    `var region = eu(); var other = region + namer(config{}).name()`,
+    `var play = Play; var region = eu(os.Getenv("REGION")); func Run() { go apply(play) }; func apply(func()) {}`,
+    `type late struct{}; func (late) String() string { return region }; var shown fmt.Stringer = late{}; var region = eu(fmt.Sprint(1))`,
+    `type late struct{}; func (late) name() string { region = "eu"; return "" }; var region = eu(namer(late{}).name())`,
+    `type early struct{}; func (early) name() string { return other }; var region, other = func() (string, string) { return "eu", namer(early{}).name() }()`,
+  )
+
+  expect combinations(namer + source) == "eu/"
+}
+
 test "recursion is followed" {
   expect combinations(`
     func parent(region string) string {

@@ -75,7 +75,8 @@ select { default: S; case cells[len(X)%1] = <-(chan int)(nil): }
 """.strip().splitlines()
 
 SHARED = """
-import ("fmt"; "os")
+import ("fmt"; "io"; "os")
+var _ io.Writer
 type word string
 var yes, cells, none = len(os.Args) > 0, []int{0}, []string(nil)
 func record(metric, value string) { fmt.Println(metric, value) }
@@ -167,6 +168,36 @@ def loop_variables():
         yield Case("", "kept := func() {}; " + loop.replace("S", f'if v == "tv" {{ {use} }}') + "; kept()")
 
 
+def reads_by_an_initializer():
+    """An initializer may read its own variable, by a method that Go doesn't know it calls."""
+    variables = [("var v@ = X", "v@"), ("var _, v@ = func() (int, string) { return 0, X }()", "v@"),
+                 ("var v@ = struct{ n int; s@ string }{1, X}", "v@.s@"), ("var v@ = len(X)", "fmt.Sprintf(`%d`, v@)"),
+                 ("var v@ = map[int]string{0: X}", "v@[0]"), ("var first@ = X; var v@ = first@", "v@")]
+    routes = [("", "namer@(config@{}).name@()"), ("", "namer@(config@{}).Name@()"),
+              ("", "namer@.name@(config@{})"), ("", "f := namer@(config@{}).name@; f()"),
+              ("", "defer namer@(config@{}).name@()"), ("", "struct{ namer@ }{config@{}}.name@()"),
+              ("", "c := make(chan string); go func() { c <- namer@(config@{}).name@() }(); <-c"),
+              ("func via@[T namer@](from T) { from.name@() }", "via@(config@{})"),
+              ("var get@ = namer@(config@{}).name@", "get@()"),
+              ("", "fmt.Fprint(io.Discard, config@{})"), ("", "fmt.Fprint(io.Discard, []*config@{{}})"),
+              ("", "fmt.Fprint(io.Discard, struct{ C config@ }{})"),
+              ("var from@ namer@ = config@{}", "fmt.Fprint(io.Discard, from@)"),
+              ("func via@[T any](from T) { fmt.Fprint(io.Discard, from) }", "via@(config@{})"),
+              ("var to@ io.Writer = config@{}", "fmt.Fprint(to@)")]
+    methods = """
+        type namer@ interface{ name@() string; Name@() string }
+        type config@ struct{}
+        func (config@) name@() string { note(READ); return READ }
+        func (c config@) Name@() string { return c.name@() }
+        func (c config@) String() string { return c.name@() }
+        func (c config@) Write([]byte) (int, error) { c.name@(); return 0, nil }
+        """
+    for (variable, read), (helper, route) in itertools.product(variables, routes):
+        start = f'func start@() string {{ {route}; return "eu" }}'
+        declarations = "\n".join([methods.replace("READ", read), helper, start, variable.replace("X", "start@()")])
+        yield Case(declarations, f'note({read} + "-later")')
+
+
 def check(family, module="go 1.24", constraint=""):
     cases = list(family())
     source = f"{constraint}\n\npackage main{SHARED}"
@@ -199,6 +230,7 @@ check(assignments)
 check(writes_after_a_capture)
 check(constants)
 check(indexes_out_of_range)
+check(reads_by_an_initializer)
 check(loop_variables)
 check(loop_variables, module="go 1.21")
 check(loop_variables, constraint="//go:build go1.21")
