@@ -4,9 +4,6 @@
 - **May the command read go.mod in the folders above the package?** It reads only the folders that
   it's given. So if a go.mod further up asks for Go before 1.22, a closure that outlives its turn of
   a loop may record values that aren't counted, even outside text.
-- **Does any service read a variable before its initializer has run?** Go allows that through an
-  interface's method. The empty value is then missed, and if a variable's own initializer reads it,
-  so is all that follows any read of it. Allowing for it would add an empty value to many labels.
 - **Which version of Unicode should `ToLower` and `ToUpper` follow?** Here it's Stet's, which may be
   newer than the service's Go. They differ only on recently added letters, such as Garay's.
 
@@ -37,6 +34,9 @@
 - Other packages may set an exported variable, and may set the exported fields and call the exported
   methods of any type that reaches them. That covers a value passed as an `any`, even in package main.
 - A function that's used as a value is taken to be called with anything.
+- An initializer that calls another package or a function value is taken to call the function values
+  that it makes, and methods such as `String` on what it lets other packages have. That includes those
+  from the initializers of the variables that it reads. If one reads its variable, that may be empty.
 - A type satisfies a listed interface if it has all of its methods, in which a type parameter may
   stand for any type. Local types and structs with no name count, even if none is ever made.
 - If such a type gets the method by embedding another package's type, such as `strings.Builder`, this

@@ -82,7 +82,8 @@ through a `switch` or a table before it's recorded.
 
 A ceiling can be higher than the truth. Fields behind pointers, variables that functions share, and
 the arguments of a recursive call are each followed separately, and such a field may always be
-empty. The report has a note if a package was too large to follow in full detail.
+empty. So may a variable that its own initializer may read, by way of an interface's method, directly
+or through other variables' initializers. The report has a note if a package was too large to follow in full detail.
 
 ## What's proved
 The analysis runs a package on sets of values. It's proved that each of these steps loses no
@@ -133,7 +134,8 @@ emits more than its ceiling. These parts are only tested:
 - Running the steps in order through branches, calls and rounds (src/flow.stet), and leaving out
   those that can't affect a label (src/pruning.stet, src/simplify.stet).
 - What a function gives for known text, writing a number as text, and which table a reference names.
-- What a shared variable or a field holds before anything is stored in it.
+- What a shared variable or a field holds before anything is stored in it, including which variables
+  their own initializers read.
 - That a ceiling isn't needlessly high, or a label needlessly unbounded. Most of the steps' proofs
   allow a step to add combinations, and so do those of sorting into metrics.
 - Reading the list, and refusing what can't be understood.
@@ -146,14 +148,16 @@ small language, under tight limits. test/against_go.py runs random Go commands a
 each kind of label and list, and checks that each report takes in every series that they really
 record. For those with no branches or pointers, it checks that the counts and the advice are exact.
 test/each_position.py checks reports against real runs of Go's corners, such as a write or a closure
-at each position in each kind of statement, and loops from before and after Go 1.22.
+at each position in each kind of statement, loops from before and after Go 1.22, and initializers
+that read their own variables.
 test/embedding.py checks that the methods which count are those that Go runs for the interface.
 test/build_tags.py checks the files that are counted, and those that are named, against `go list`.
 
 A ceiling assumes no data races, no variables set by the linker or through package unsafe, and none
-read before its initializer has run. If go.mod isn't in the package's own folder, it assumes that
-its `go` line says 1.22 or later. It also assumes that no label changes the case of a letter that's
-newer than your Go's version of Unicode.
+read before its initializer has run, except by that initializer. Such a read is also missed if it's in
+a callback that an earlier initializer registered as a side effect, as `log.SetOutput` does. If go.mod
+isn't in the package's own folder, it assumes that its `go` line says 1.22 or later. It also assumes
+that no label changes the case of a letter that's newer than your Go's version of Unicode.
 
 ## Where things are
 src/lower/ is the Go code. It parses and checks the package in a sandbox, and turns it into the small

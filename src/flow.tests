@@ -334,6 +334,8 @@ test "no other variable gains an empty value" {
     `var play = Play; var region = eu(os.Getenv("REGION")); func Run() { go apply(play) }; func apply(func()) {}`,
     `type late struct{}; func (late) String() string { return region }; var shown fmt.Stringer = late{}; var region = eu(fmt.Sprint(1))`,
     `type late struct{}; func (late) name() string { region = "eu"; return "" }; var region = eu(namer(late{}).name())`,
+    `type late struct{}; func (late) String() string { fmt.Print(); return region }; var region, _ = func() (string, any) { return "eu", late{} }()`,
+    `type late struct{}; func (late) name() string { return region }; var region, _ = func() (string, any) { return "eu", namer(late{}).name }()`,
     `type early struct{}; func (early) name() string { return other }; var region, other = func() (string, string) { return "eu", namer(early{}).name() }()`,
   )
 

@@ -179,6 +179,9 @@ def reads_by_an_initializer():
               ("", "c := make(chan string); go func() { c <- namer@(config@{}).name@() }(); <-c"),
               ("func via@[T namer@](from T) { from.name@() }", "via@(config@{})"),
               ("var get@ = namer@(config@{}).name@", "get@()"),
+              ("", "for range func(func() bool) { namer@(config@{}).name@() } {}"),
+              ("", "[]func(){func() { namer@(config@{}).name@() }}[0]()"),
+              ("", "fmt.Fprint(io.Discard, namer@(config@{}).(fmt.Stringer))"),
               ("", "fmt.Fprint(io.Discard, config@{})"), ("", "fmt.Fprint(io.Discard, []*config@{{}})"),
               ("", "fmt.Fprint(io.Discard, struct{ C config@ }{})"),
               ("var from@ namer@ = config@{}", "fmt.Fprint(io.Discard, from@)"),

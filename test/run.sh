@@ -130,6 +130,21 @@ echo 'count plays family' > list
 timeout 30 "$PROGRAM" computed list > out
 grep -qx 'plays: at most 3 series' out
 
+# 3,000 variables in one cycle. The first one's initializer reads the last through an interface.
+mkdir cycle
+{
+  echo 'package cycle'
+  echo 'func count(region string) {}'
+  echo 'type config struct{}; func (config) name() string { return region3000 }'
+  echo 'func pick(from interface{ name() string }) string { from.name(); return "eu" }'
+  echo 'var region0 = pick(config{})'
+  seq 3000 | awk '{ printf "var region%d = region%d\n", $1, $1 - 1 }'
+  echo 'func Play() { count(region3000) }'
+} > cycle/cycle.go
+echo 'count plays region' > list
+timeout 30 "$PROGRAM" cycle list > out
+grep -qx 'plays: at most 2 series' out
+
 # 100 closures, each of which calls the one before it twice.
 mkdir nested
 {

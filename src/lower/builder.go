@@ -9,6 +9,7 @@ import (
 type builder struct {
 	*lowering
 	syntax    ast.Node
+	dependent dependency // the function, or the initializer or function value in it
 	function  Function
 	blocks    []*block // in the order that they were started
 	current   *block   // nil after a jump
@@ -30,11 +31,12 @@ type block struct {
 	isReached bool
 }
 
-func (l *lowering) newBuilder(name string, syntax ast.Node) *builder {
+func (l *lowering) newBuilder(index int, name string, syntax ast.Node) *builder {
 	changing := l.originIndex(origin{"a value that keeps changing in " + name, syntax.Pos()})
 	b := &builder{
 		lowering:  l,
 		syntax:    syntax,
+		dependent: functionIndex(index),
 		function:  Function{Name: name, Origin: changing},
 		labels:    map[string]*block{},
 		exit:      &block{},

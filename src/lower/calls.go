@@ -124,6 +124,7 @@ func (b *builder) callInside(function int, declared *types.Signature, call invoc
 		inputs = append(inputs, b.convert(argument, parameter.Type(), from))
 	}
 
+	b.dependOn(functionIndex(function))
 	step := Step{Action: Call, Index: function, Inputs: leavesOf(append(inputs, call.captured...))}
 	results := split(declared.Results(), b.produce(step, kindsOf(declared.Results())...))
 	for i := range results {
@@ -135,6 +136,7 @@ func (b *builder) callInside(function int, declared *types.Signature, call invoc
 // callOutside calls code that can't be seen. It can only call back through a function value or an
 // exposed method, and those are entry points.
 func (b *builder) callOutside(call invocation) []value {
+	b.dependOn(unseenCode{})
 	b.parameters(call, nil)
 	return b.unknownResults(call.signature.Results(), call.from)
 }
@@ -225,7 +227,8 @@ func isGeneric(signature *types.Signature) bool {
 
 // functionValue lowers a function that's named and not called. Where it goes isn't followed.
 func (b *builder) functionValue(e ast.Expr, function *types.Func) value {
-	b.callWithAnything(function.Origin(), b.selectionOf(e), b.receiver(e), "which is used as a value")
+	receiver := b.receiver(e)
+	b.asValue(e, func() { b.callWithAnything(function.Origin(), b.selectionOf(e), receiver, "which is used as a value") })
 	return scalar(b.info.TypeOf(e), someObject)
 }
 

@@ -14,7 +14,7 @@ func (b *builder) functionLiteral(e *ast.FuncLit) value {
 	signature := b.info.TypeOf(e).(*types.Signature)
 	if b.literalOf(b.variableSetTo(e)) == nil {
 		b.aside(func() {
-			b.callLiteral(e, b.unknownCall(signature, "a function literal that's used as a value", e))
+			b.asValue(e, func() { b.callLiteral(e, b.unknownCall(signature, "a function literal that's used as a value", e)) })
 		})
 	}
 	return scalar(signature, someObject)
@@ -26,7 +26,7 @@ func (b *builder) callLiteral(e *ast.FuncLit, call invocation) []value {
 	if !isLowered {
 		index = b.reserveFunction()
 		b.functions[e] = index
-		inner := b.newBuilder("a function literal in "+b.function.Name, e)
+		inner := b.newBuilder(index, "a function literal in "+b.function.Name, e)
 		inner.isGeneric = b.isGeneric
 		inner.body(signature, captured, e.Body)
 		b.program.Functions[index] = inner.finish()

@@ -83,23 +83,26 @@ func (l *lowering) expose(typ types.Type) {
 }
 
 // putInInterface exposes a type, unless the interface is one that the package keeps to itself.
-func (l *lowering) putInInterface(typ, holder types.Type) {
+func (b *builder) putInInterface(typ, holder types.Type) {
 	holder = types.Unalias(holder)
-	if l.isOwnType(holder) && !l.exposed[holder] {
-		l.storedIn[holder] = append(l.storedIn[holder], typ)
-	} else {
-		l.expose(typ)
+	if !b.isOwnType(holder) {
+		b.handOver(typ)
+		return
+	}
+	b.storedIn[holder] = append(b.storedIn[holder], typ)
+	if b.exposed[holder] {
+		b.expose(typ)
 	}
 }
 
 // assertType notes that a value may move to another interface, or may have been made elsewhere.
-func (l *lowering) assertType(subject, asserted ast.Expr) {
-	typ := l.info.TypeOf(asserted)
+func (b *builder) assertType(subject, asserted ast.Expr) {
+	typ := b.info.TypeOf(asserted)
 	if types.IsInterface(typ) {
-		l.expose(l.info.TypeOf(subject))
+		b.handOver(b.info.TypeOf(subject))
 	}
-	if types.IsInterface(typ) || !l.isOwnType(pointee(typ)) {
-		l.expose(typ)
+	if types.IsInterface(typ) || !b.isOwnType(pointee(typ)) {
+		b.expose(typ)
 	}
 }
 

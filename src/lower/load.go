@@ -24,10 +24,11 @@ type File struct {
 
 // Source is a package that has passed the type checker.
 type Source struct {
-	fset  *token.FileSet
-	files []*ast.File
-	pkg   *types.Package
-	info  *types.Info
+	fset    *token.FileSet
+	files   []*ast.File
+	pkg     *types.Package
+	info    *types.Info
+	library *library
 
 	goVersion string   // empty unless the folder has a go.mod
 	leftOut   []string // the source files that this build doesn't use
@@ -62,8 +63,9 @@ func load(files []File, goroot string, tags []string) (*Source, []string) {
 		return nil, []string{"the folder has no Go files to build"}
 	}
 
+	source.library = newLibrary(goroot, source.fset)
 	config := types.Config{
-		Importer: newLibrary(goroot, source.fset),
+		Importer: source.library,
 		Sizes:    sizes,
 		Error:    func(err error) { problems = append(problems, err.Error()) },
 	}

@@ -31,6 +31,9 @@ func (b *builder) rangeStatement(s *ast.RangeStmt, label string) {
 	places := b.places([]ast.Expr{s.Key, s.Value})
 	b.storeAll(places, b.anyItem(whole, places, origin{"an item of " + describe(s.X).what, s.X.Pos()}))
 	hasIterator := shapeOf[*types.Signature](whole.typ) != nil
+	if hasIterator {
+		b.dependOn(unseenCode{})
+	}
 	b.inside(enclosing{label: label, end: end, next: head, hasIterator: hasIterator}, s.Body.List)
 	b.jump(head)
 	b.start(end)

@@ -27,6 +27,7 @@ type lowering struct {
 	cells        map[*types.Var][]int
 	fieldCells   map[fieldCell]int
 	openFields   map[fieldKey]int // to an origin
+	dependencies map[dependency][]dependency
 
 	calls, changes search
 }
@@ -58,6 +59,7 @@ func Lower(files []File, recorders []Recorder, goroot string, tags []string) (Pr
 		cells:        map[*types.Var][]int{},
 		fieldCells:   map[fieldCell]int{},
 		openFields:   map[fieldKey]int{},
+		dependencies: map[dependency][]dependency{},
 	}
 	l.calls, l.changes = newSearch(l.isCall), newSearch(l.mayChangeMemory)
 	l.text("")
@@ -66,15 +68,16 @@ func Lower(files []File, recorders []Recorder, goroot string, tags []string) (Pr
 	l.exposeDeclarations()
 	for _, function := range l.declared {
 		declaration := l.declarations[function]
-		b := l.newBuilder(nameOf(function), declaration)
+		b := l.newBuilder(l.functions[declaration], nameOf(function), declaration)
 		b.isGeneric = isGeneric(function.Signature())
 		b.body(function.Signature(), nil, declaration.Body)
 		l.program.Functions[l.functions[declaration]] = b.finish()
 	}
-	b := l.newBuilder("the package's start-up", l.files[0].Name)
+	b := l.newBuilder(entry, "the package's start-up", l.files[0].Name)
 	b.entryPoints()
 	l.program.Functions[entry] = b.finish()
 	l.markOpenFields()
+	l.markSelfReads()
 	return l.program, l.problems
 }
 
@@ -139,8 +142,9 @@ func (b *builder) entryPoints() {
 }
 
 func (b *builder) initializeVariables() {
-	isInitialized := map[*types.Var]bool{}
+	isInitialized, startUp := map[*types.Var]bool{}, b.dependent
 	for _, initializer := range b.info.InitOrder {
+		b.dependent = initializer
 		var places []*place
 		for _, variable := range initializer.Lhs {
 			isInitialized[variable] = true
@@ -149,6 +153,7 @@ func (b *builder) initializeVariables() {
 		}
 		b.aside(func() { b.storeAll(places, b.expressions([]ast.Expr{initializer.Rhs})) })
 	}
+	b.dependent = startUp
 
 	for _, name := range b.pkg.Scope().Names() {
 		if variable, ok := b.pkg.Scope().Lookup(name).(*types.Var); ok && !isInitialized[variable] {

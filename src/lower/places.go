@@ -132,6 +132,7 @@ func (b *builder) store(p place, v value) {
 }
 
 func (b *builder) loadCell(cell int) Operand {
+	b.dependOn(cellIndex(cell))
 	return b.produce(Step{Action: Load, Index: cell}, b.program.Cells[cell].Kind)[0]
 }
 

@@ -173,7 +173,7 @@ func (b *builder) convert(v value, to types.Type, from origin) value {
 	case types.Identical(v.typ, to):
 		return v
 	case isTypeParameter(v.typ) || isTypeParameter(to):
-		b.expose(v.typ)
+		b.handOver(v.typ)
 	case types.IsInterface(to):
 		b.putInInterface(v.typ, to)
 		if types.IsInterface(v.typ) {
