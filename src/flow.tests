@@ -326,6 +326,17 @@ test "a variable that its own initializer reads may be empty too" {
   expect combinations(namer + source) == "/ eu/"
 }
 
+test "if its value is a literal, the parts that need no call may be there already" {
+  expect combinations(`
+    type config struct{}
+    func (config) name() string { return regions[0] }
+    func pick(from interface{ name() string }) string { return from.name() + "-west" }
+    var regions = []string{"eu", pick(config{})}
+    func Play(title string) { if regions[1] == "eu-west" { record(title, "") } }
+    `)
+    == "*/"
+}
+
 test "no other variable gains an empty value" {
   source = each(
     `var region = eu(namer(config{}).name())`,
