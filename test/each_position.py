@@ -172,7 +172,9 @@ def reads_by_an_initializer():
     """An initializer may read its own variable, by a method that Go doesn't know it calls."""
     variables = [("var v@ = X", "v@"), ("var _, v@ = func() (int, string) { return 0, X }()", "v@"),
                  ("var v@ = struct{ n int; s@ string }{1, X}", "v@.s@"), ("var v@ = len(X)", "fmt.Sprintf(`%d`, v@)"),
-                 ("var v@ = map[int]string{0: X}", "v@[0]"), ("var first@ = X; var v@ = first@", "v@")]
+                 ("var v@ = map[int]string{0: X}", "v@[0]"), ("var first@ = X; var v@ = first@", "v@"),
+                 ('var v@ = []string{"tv", X}', "v@[0] + v@[1]"), ('var v@ = [][]string{{"tv"}, {X}}', "v@[0][0]"),
+                 ('var v@ = struct{ a@ []string; b@ string }{[]string{"tv"}, X}', "v@.a@[0] + v@.b@")]
     routes = [("", "namer@(config@{}).name@()"), ("", "namer@(config@{}).Name@()"),
               ("", "namer@.name@(config@{})"), ("", "f := namer@(config@{}).name@; f()"),
               ("", "defer namer@(config@{}).name@()"), ("", "struct{ namer@ }{config@{}}.name@()"),
