@@ -37,6 +37,8 @@
 - An initializer that calls another package or a function value is taken to call the function values
   that it makes, and methods such as `String` on what it lets other packages have. That includes those
   from the initializers of the variables that it reads. If one reads its variable, that may be empty.
+- If a variable is set to a literal, and its initializer reads it, each part of the literal that needs a
+  call may also be empty.
 - A type satisfies a listed interface if it has all of its methods, in which a type parameter may
   stand for any type. Local types and structs with no name count, even if none is ever made.
 - If such a type gets the method by embedding another package's type, such as `strings.Builder`, this

@@ -21,6 +21,8 @@ type builder struct {
 	readings  readings
 	enclosing []enclosing
 	labels    map[string]*block
+
+	isUnfinished bool // A literal's parts are zero if they need a call.
 }
 
 type block struct {

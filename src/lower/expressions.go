@@ -45,6 +45,9 @@ func (b *builder) expression(e ast.Expr) value {
 	if b.info.Types[e].IsNil() {
 		return scalar(types.Typ[types.UntypedNil], zero)
 	}
+	if b.isUnfinished && !isLiteral(e) && hasNode(e, b.isCall) {
+		return zeroOf(typ)
+	}
 	if isCondition(e) {
 		return scalar(types.Default(typ), b.truth(e))
 	}

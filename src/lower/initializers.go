@@ -107,6 +107,28 @@ func (l *lowering) zeroCellsOnCycle(component []dependency) {
 	}
 }
 
+// Go's compiler may fill in a literal's other parts before it makes any calls. So an initializer may
+// find its own variable half made, with an item where an empty slice would panic.
+func (b *builder) storeUnfinishedLiterals() {
+	isReadEarly := func(cell int) bool { return b.program.Cells[cell].Starts == StartsZero }
+	b.isUnfinished = true
+	for _, initializer := range b.info.InitOrder {
+		if variable := initializer.Lhs[0]; isLiteral(initializer.Rhs) && slices.ContainsFunc(b.cells[variable], isReadEarly) {
+			b.aside(func() { b.store(b.variable(variable), b.expression(initializer.Rhs)) })
+		}
+	}
+	b.isUnfinished = false
+}
+
+// isLiteral covers a composite literal and its address.
+func isLiteral(e ast.Expr) bool {
+	if address, isUnary := ast.Unparen(e).(*ast.UnaryExpr); isUnary && address.Op == token.AND {
+		e = address.X
+	}
+	_, is := ast.Unparen(e).(*ast.CompositeLit)
+	return is
+}
+
 // calledBackOn returns a type's methods that have one of these Ids, and the types that it holds.
 func (l *lowering) calledBackOn(typ types.Type, ids map[string]bool) (found []dependency) {
 	held := partsOf(typ)

@@ -77,7 +77,6 @@ func Lower(files []File, recorders []Recorder, goroot string, tags []string) (Pr
 	b.entryPoints()
 	l.program.Functions[entry] = b.finish()
 	l.markOpenFields()
-	l.markSelfReads()
 	return l.program, l.problems
 }
 
@@ -119,6 +118,8 @@ func (l *lowering) reserveFunction() int {
 // entryPoints does all that can be done to the package from outside.
 func (b *builder) entryPoints() {
 	b.initializeVariables()
+	b.markSelfReads()
+	b.storeUnfinishedLiterals()
 	copies := b.newCopier()
 	for _, function := range b.declared {
 		if b.isEntryPoint(function) {
