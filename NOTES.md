@@ -1,12 +1,5 @@
 # Notes
 
-## Open questions
-- **May the command read go.mod in the folders above the package?** It reads only the folders that
-  it's given. So if a go.mod further up asks for Go before 1.22, a closure that outlives its turn of
-  a loop may record values that aren't counted, even outside text.
-- **Which version of Unicode should `ToLower` and `ToUpper` follow?** Here it's Stet's, which may be
-  newer than the service's Go. They differ only on recently added letters, such as Garay's.
-
 ## Rules that must always hold
 1. The service never emits more series than the ceiling that I was given.
 2. A label fed by unrestricted outside text is always reported as unbounded, whether or not the call
