@@ -82,8 +82,9 @@ through a `switch` or a table before it's recorded.
 
 A ceiling can be higher than the truth. Fields behind pointers, variables that functions share, and
 the arguments of a recursive call are each followed separately, and such a field may always be
-empty. So may a variable that its own initializer may read, by way of an interface's method, directly
-or through other variables' initializers. The report has a note if a package was too large to follow in full detail.
+empty. So may a variable that its own initializer can read by way of an interface's method, directly
+or through other variables' initializers. The report has a note if a package was too large to follow
+in full detail.
 
 ## What's proved
 The analysis runs a package on sets of values. It's proved that each of these steps loses no
@@ -149,15 +150,15 @@ each kind of label and list, and checks that each report takes in every series t
 record. For those with no branches or pointers, it checks that the counts and the advice are exact.
 test/each_position.py checks reports against real runs of Go's corners, such as a write or a closure
 at each position in each kind of statement, loops from before and after Go 1.22, and initializers
-that read their own variables.
-test/embedding.py checks that the methods which count are those that Go runs for the interface.
-test/build_tags.py checks the files that are counted, and those that are named, against `go list`.
+that read their own variables. test/embedding.py checks that the methods which count are those that
+Go runs for the interface. test/build_tags.py checks the files that are counted, and those that are
+named, against `go list`.
 
 A ceiling assumes no data races, no variables set by the linker or through package unsafe, and none
-read before its initializer has run, except by that initializer. Such a read is also missed if it's in
-a callback that an earlier initializer registered as a side effect, as `log.SetOutput` does. If go.mod
-isn't in the package's own folder, it assumes that its `go` line says 1.22 or later. It also assumes
-that no label changes the case of a letter that's newer than your Go's version of Unicode.
+read before its initializer has run, except by that initializer. Even that read is missed if it's in a
+callback that an earlier initializer registered as a side effect, as with `log.SetOutput`. If go.mod
+isn't in the package's own folder, a ceiling assumes that its `go` line says 1.22 or later. It also
+assumes that no label changes the case of a letter that's newer than your Go's version of Unicode.
 
 ## Where things are
 src/lower/ is the Go code. It parses and checks the package in a sandbox, and turns it into the small
