@@ -3,13 +3,17 @@
 ## Rules that must always hold
 1. The service never emits more series than the ceiling that I was given.
 2. A label fed by unrestricted outside text is always reported as unbounded, whether or not the call
-   goes through an interface, and even if an exported recorder passes it on from another metric.
+   goes through an interface, and even if an exported recorder passes it on from another metric. If a
+   call may record outside text as a key or a value, its metric is unbounded.
 3. A combination recorded in several places counts once, even through an interface and on its type,
-   or on a type that one embeds.
+   or on a type that one embeds. Calls with the same keys and values make one series, whatever their
+   order, their form or their recorder.
 4. A metric's ceiling never exceeds the product of its labels' separate value counts.
 5. No other label would save me more than the one that I'm told to drop.
 6. If my package or my list of recorders can't be understood, I get an error and not a number.
 7. If the build leaves out one of my source files, the report names it.
+8. No change to a label set is missed, even one made through a second variable, a helper, or an append
+   to shared storage.
 
 ## Other rules
 - A self-contained package is one folder that imports only Go's standard library. A package that
@@ -44,6 +48,16 @@
 - Listing a method that a struct gets from an embedded interface lists that interface's method.
 - If a metric has several recorders, it has all of their labels. A label that one of them lacks is
   "absent" there, which is a value of its own. A variadic argument that's left out is empty text.
+- A label set may be the receiver, or have a type parameter that allows only label sets. A field, an
+  index or an `=` after `*` is a mistake. When lines are compared, a variadic set reads all of its
+  arguments.
+- A key that's an ordinary label only on a line that's never called comes after the other ordinary
+  labels, and before the other keys.
+- A lost set counts as if it had no entries, until a key is set in it. What's appended to a lost list
+  isn't counted either, since it could be keys or values.
+- If a map literal has a constant entry after a computed one with the same key, either value counts,
+  since Go may set them in either order.
+- Another package's version of a listed interface is taken to change no set in any of its methods.
 - If a metric's name is outside text, it's reported as "any name passed to" its recorder, and its
   combinations count toward every known metric that it could name.
 - If several labels are unbounded, the advice is to drop all of them. A tie goes to the label that's
