@@ -74,7 +74,7 @@ test "other packages' calls count toward each metric that they reach, but the ca
     })
 
     found = recorded.get(index) else []
-    expect found.any(world => program.has_unknown_text(world.values(0))) == is_counted
+    expect found.any(made => program.has_unknown_text(made.world.values(0))) == is_counted
   }
 }
 

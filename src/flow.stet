@@ -1,6 +1,7 @@
 // Runs a program on sets of values, to find every combination that may reach each recorder.
 import ./cells { Cells }
 import ./comparisons
+import ./labels { LabelName }
 import ./loops
 import ./operations
 import ./program { Program, Slot, Step }
@@ -24,9 +25,12 @@ data TooMuchWork {}
 // A deeper call is pooled, so that the stack here can't overflow.
 const max_call_depth = 500
 
+// Calls of a recorder. The world has a column for any name that's passed, for each ordinary label,
+// and then for each of these keys.
+pub data Calls { world: World, keys: List<LabelName> = [] }
+
 pub data Findings {
-  // For each recorder's position in the list, worlds that have a column for each of its inputs.
-  recorded: Map<Size, List<World>> = Map(),
+  recorded: Map<Size, List<Calls>> = Map(),  // by the recorder's position in the list
   texts: Texts,
   blurred: Set<Size> = Set(),  // the functions that met a limit
   is_simplified: Bool = false,
@@ -262,7 +266,7 @@ fn Analysis.outcomes(
     }
     :look_up => tables.look_up(inputs, step.outputs.size - 1, @whole, edit @cells)
     :record(recorder) => {
-      @findings.recorded.get_or_insert(recorder, []).push(inputs)
+      @findings.recorded.get_or_insert(recorder, []).push(Calls { world: inputs })
       [extended]
     }
     :call(callee) => {

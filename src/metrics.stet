@@ -1,7 +1,8 @@
 // Sorts what each recorder was given into metrics. Several recorders may share a metric, and one
 // recorder may serve several.
 import big { Nat }
-import ./flow { Findings }
+import ./flow { Calls, Findings }
+import ./labels { LabelName, absent }
 import ./program
 import ./recorders { Recorder }
 import ./series { Choice, Group }
@@ -16,13 +17,10 @@ part sites
 pub type Name = known(List<u8>) | unknown(function: Text)
 
 // `origin` is where unknown text gets into the label, if any does.
-pub data Label { name: Text, origin: Origin? }
+pub data Label { name: LabelName, origin: Origin? }
 pub data Metric { name: Name, labels: List<Label>, groups: List<Group> }
 
-// The value of a label that one of a metric's recorders doesn't have.
-pub const absent = -1
-
-const name_label: Text = "the name"
+const name_label = LabelName.metric_name
 
 // No id is as large as unknown text, so only an unlimited choice takes that in.
 spec fn takes_in(choice: Choice, value: Int) -> Bool {
@@ -32,13 +30,18 @@ spec fn takes_in(choice: Choice, value: Int) -> Bool {
   }
 }
 
-// The value that a recorder with these labels gives to one of its metric's.
-spec fn value_of(label: Text, labels: [Text], pick: [i128]) -> i128 {
+// The value that a call with these labels gives to one of its metric's. Keys come after ordinary
+// labels, and if the call has both, the key's value wins.
+spec fn value_of(label: LabelName, labels: [LabelName], pick: [i128]) -> i128 {
+  if labels.find_last(label) is some(at) and pick.get(at) is some(value) and value != absent {
+    return value
+  }
+
   if labels.find(label) is some(at) and pick.get(at) is some(value) { value } else { absent }
 }
 
 // Whether the metric has these labels, and counts this pick of them.
-spec fn Metric.counts(self, labels: [Text], pick: [i128]) -> Bool {
+spec fn Metric.counts(self, labels: [LabelName], pick: [i128]) -> Bool {
   opaque
   (every name in labels { @labels.any(label => label.name == name) }) and any group in @groups {
     group.choices.size == @labels.size and every at, label in @labels {
@@ -49,15 +52,17 @@ spec fn Metric.counts(self, labels: [Text], pick: [i128]) -> Bool {
 
 // Returns none if there's no limit.
 pub fn Metric.ceiling(self) -> Nat? {
-  claim every labels: List<Text>, pick: List<i128>, label: Text {
+  claim every labels: List<LabelName>, pick: List<i128>, label: LabelName {
     if @counts(labels, pick) and value_of(label, labels, pick) == program.last_id { result is none }
   }
 
   series.ceiling(@groups, series.labels_except(@labels.size, []))
 }
 
-// One way that a metric is recorded. The world has a column for each label.
-data Site { labels: List<Text>, world: World } where labels.size == world.width()
+// One way that a metric is recorded. The world has a column for each label, and the last of
+// those are keys.
+data Site { labels: List<LabelName>, key_count: Size, world: World }
+  where labels.size == world.width()
 
 // Whether a value may be this text. Text that has no id is among the unknown.
 spec fn stands_for(value: i128, text: [u8], texts: Texts) -> Bool {
@@ -65,12 +70,20 @@ spec fn stands_for(value: i128, text: [u8], texts: Texts) -> Bool {
     or (value == program.last_id and not texts.by_id.has(text))
 }
 
-spec fn names_of(recorder: Recorder) -> [Text] { recorder.labels.map(label => label.name) }
+spec fn names_of(recorder: Recorder, keys: [LabelName]) -> [LabelName] {
+  recorder.labels.map(label => LabelName.named(label.name.bytes)) + keys
+}
 
 // Whether a call of the recorder counts toward its metric. If the call passes a name, it counts
 // toward each metric that it could name, and if that may be none, toward "any name".
-spec fn is_counted(metrics: [Metric], recorder: Recorder, call: [i128], texts: Texts) -> Bool {
-  labels = names_of(recorder)
+spec fn is_counted(
+  metrics: [Metric],
+  recorder: Recorder,
+  keys: [LabelName],
+  call: [i128],
+  texts: Texts,
+) -> Bool {
+  labels = names_of(recorder, keys)
   match recorder.metric {
     :named(name) => any metric in metrics {
       metric.name is :known(known) and known == name.bytes and metric.counts(labels, call)
@@ -91,12 +104,16 @@ spec fn is_counted(metrics: [Metric], recorder: Recorder, call: [i128], texts: T
   }
 }
 
+spec fn has_call(found: [Calls], keys: [LabelName], call: [i128]) -> Bool {
+  found.any(calls => calls.keys == keys and calls.world.has(call))
+}
+
 // Returns the metrics in order of name, and then those whose names are unknown.
 pub fn collect(listed: [Recorder], findings: Findings) -> List<Metric> {
   claim every index, recorder in listed {
-    every call: List<i128> {
-      if findings.recorded.get(index) is some(found) and any_has(found, call) {
-        is_counted(result, recorder, call, findings.texts)
+    every keys: List<LabelName>, call: List<i128> {
+      if findings.recorded.get(index) is some(found) and has_call(found, keys, call) {
+        is_counted(result, recorder, keys, call, findings.texts)
       }
     }
   }
@@ -111,14 +128,14 @@ pub fn collect(listed: [Recorder], findings: Findings) -> List<Metric> {
   var sites = Sites {}
   for index, recorder in listed {
     invariant every earlier in 0..index {
-      every call: List<i128> {
-        if findings.recorded.get(earlier) is some(found) and any_has(found, call) {
-          sites.has_call(listed[earlier], call, findings.texts)
+      every keys: List<LabelName>, call: List<i128> {
+        if findings.recorded.get(earlier) is some(found) and has_call(found, keys, call) {
+          sites.has_call(listed[earlier], keys, call, findings.texts)
         }
       }
     }
 
-    recorded: [World] = if findings.recorded.get(index) is some(found) { found } else { [] }
+    recorded: [Calls] = if findings.recorded.get(index) is some(found) { found } else { [] }
     sites.add(recorder, recorded, findings.texts)
   }
 
@@ -134,11 +151,12 @@ spec fn Metric.counts_all(self, sites: [Site]) -> Bool {
   }
 }
 
-fn metric_of(take name: Name, sites: [Site]) -> Metric {
+// `listed` has the ordinary labels of the lines that name the metric, even if they're never called.
+fn metric_of(take name: Name, sites: [Site], listed: [LabelName]) -> Metric {
   claim result.name == old name
   claim result.counts_all(sites)
 
-  names = label_names(sites)
+  names = label_names(sites, listed)
   var aligned = List<World>()
   for done, site in sites {
     invariant every earlier in sites[..done] {
@@ -160,8 +178,9 @@ fn metric_of(take name: Name, sites: [Site]) -> Metric {
   }
 }
 
-// Returns each label that any of the sites has, in the order that they're first listed.
-fn label_names(sites: [Site]) -> List<Text> {
+// Returns each label that any of the sites has: the ordinary ones in the order that they're first
+// listed, then the other keys in byte order, and then "any key".
+fn label_names(sites: [Site], listed: [LabelName]) -> List<LabelName> {
   claim every site in sites {
     every label in site.labels { result.has(label) }
   }
@@ -170,27 +189,41 @@ fn label_names(sites: [Site]) -> List<Text> {
     every i in 0..j { result[i] != result[j] }
   }
 
-  var names = List<Text>()
+  var names = List<LabelName>()
   for site in sites {
     for label in site.labels { names.push_unique(label) }
   }
 
-  names
+  ordinary = sites.flat_map(site => copy site.labels[..site.labels.size - site.key_count]) + listed
+  names.sorted_by(name => {
+    bytes: List<u8> = if name is :named(key) { key } else { [] }
+    (ordinary.find(name) else ordinary.size, name is :any_key, bytes)
+  })
 }
 
-spec fn in_order(names: [Text], labels: [Text], pick: [i128]) -> [i128] {
+spec fn in_order(names: [LabelName], labels: [LabelName], pick: [i128]) -> [i128] {
   names.map(name => value_of(name, labels, pick))
 }
 
 // Takes a world with a column for each of `labels`, and returns one with a column for each name.
-fn align(world: World, labels: [Text], names: [Text]) -> World {
+fn align(world: World, labels: [LabelName], names: [LabelName]) -> World {
   claim every pick: List<i128> {
     if world.has(pick) { result.has(in_order(names, labels, pick)) }
   }
 
-  World.of(names.map(name => {
-    if labels.find(name) is some(at) { copy world.values(at) } else { Values.only(absent) }
-  }))
+  World.of(names.map(name => label_values(world, labels, name)))
+}
+
+fn label_values(world: World, labels: [LabelName], name: LabelName) -> Values {
+  claim every pick: List<i128> {
+    if world.has(pick) { result.holds(value_of(name, labels, pick)) }
+  }
+
+  (some(first), some(last)) =
+    (labels.find(name), labels.find_last(name)) else return Values.only(absent)
+  keyed = world.values(last)
+  if first == last or not keyed.has(absent) { return keyed }
+  keyed.without(Values.only(absent)).union(world.values(first))
 }
 
 // A group has no way to say that two labels are always equal, so each value gets its own.

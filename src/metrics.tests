@@ -3,8 +3,10 @@ type Labels = neither | a | b | a_b | b_a
 type Passed = [Word; 3]  // a name, and two labels
 
 // A recorder whose metric is passed if it has none, and its calls. A call may take either of two
-// values for its last argument.
-type Line { metric: Known?, labels: Labels, calls: List<(Passed, Word)> }
+// values for its last argument, and may have a key.
+type Line { metric: Known?, labels: Labels, calls: List<(Passed, Word, Keyed?)> }
+type Keyed { key: KeyName, value: Word, is_optional: Bool }
+type KeyName = a | b
 type Known = plays | stalls
 
 table label_list(labels: Labels) -> Str {
@@ -24,10 +26,20 @@ fn collected(lines: [Line]) -> List<Metric> {
   for index, line in lines {
     list.add("f{index} {line.metric?.name else "$name"} {label_list(line.labels)}\n")
     first = if line.metric is none { 0 } else { 1 }
-    findings.recorded[index] = line.calls.map(((words, other)) => {
+    findings.recorded[index] = line.calls.map(((words, other, keyed)) => {
       var columns = words[..].map(values_for)
       columns[2] = columns[2].union(values_for(other))
-      World.of(columns[first..=label_list(line.labels).words().count()])
+      var calls = Calls {
+        world: World.of(columns[first..=label_list(line.labels).words().count()]),
+      }
+
+      if keyed is some(Keyed { key, value, is_optional }) {
+        lacking = if is_optional { Values.only(absent) } else { Values.empty() }
+        calls.world.add(values_for(value).union(lacking))
+        calls.keys.push(:named(key.name.bytes))
+      }
+
+      calls
     })
   }
 
@@ -38,7 +50,7 @@ fn collected(lines: [Line]) -> List<Metric> {
 fn model(lines: [Line], metric: Known) -> Set<(Word?, Word?)>? {
   var seen = Set<(Word?, Word?)>()
   for line in lines {
-    for (words, other) in line.calls {
+    for (words, other, keyed) in line.calls {
       name = line.metric?.name else words[0].name
       if name != metric.name and name != "outside" { continue }
       for last in [words[2], other] {
@@ -50,13 +62,17 @@ fn model(lines: [Line], metric: Known) -> Set<(Word?, Word?)>? {
           :b_a => (last, words[1])
         }
 
-        if pair.0 == :outside or pair.1 == :outside { return none }
+        if keyed is some(Keyed { key, value, is_optional }) {
+          seen.add(if key is :a { (value, pair.1) } else { (pair.0, value) })
+          if not is_optional { continue }
+        }
+
         seen.add(pair)
       }
     }
   }
 
-  seen
+  if seen.any(pair => pair.0 == :outside or pair.1 == :outside) { none } else { seen }
 }
 
 test "recorders that share a metric count each series once, whatever their labels" (
@@ -70,4 +86,17 @@ test "recorders that share a metric count each series once, whatever their label
       expect metric.ceiling() is none
     }
   }
+}
+
+fn key(name: Str) -> LabelName { :named(name.bytes) }
+
+test "ordinary labels come first, then the other keys in byte order, and then any key" {
+  var findings = Findings { texts: Texts.of(["".bytes]) }
+  keys = [LabelName.any_key, key("b"), key("idle"), key("Z"), key("x"), key(""), key("any key")]
+  findings.recorded[1] = [Calls { world: World.of(List.filled(keys.size, Values.only(0))), keys }]
+  findings.recorded[2] = [Calls { world: World.of(List.filled(2, Values.only(0))) }]
+  [metric] = collect(recorders.parse("f plays x idle never\ng plays\nh plays y x"), findings)
+    else panic("one metric is listed")
+  expect metric.labels.map(label => label.name)
+    == ["y", "x", "idle", "", "Z", "any key", "b"].map(key) + [LabelName.any_key]
 }

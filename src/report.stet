@@ -3,6 +3,7 @@ import big { Nat }
 import printf
 import unicode
 import ./flow { Findings }
+import ./labels { LabelName }
 import ./metrics { Metric }
 import ./program { Program }
 import ./recorders { Recorder }
@@ -55,10 +56,10 @@ fn section(metric: Metric, texts: Texts, origins: [Text]) -> Text {
   for at, label in metric.labels {
     rows.push(
       if series.values_of(metric.groups, at) is some(ids) {
-        ["  {label.name}", "{ids.size.with_noun("value")}: {examples(ids, texts)}"]
+        ["  {shown_name(label.name)}", "{ids.size.with_noun("value")}: {examples(ids, texts)}"]
       } else {
         origin = label.origin else panic("unknown text has an origin")
-        ["  {label.name}", "unbounded, from {origins[origin]}"]
+        ["  {shown_name(label.name)}", "unbounded, from {origins[origin]}"]
       }
     )
   }
@@ -68,12 +69,23 @@ fn section(metric: Metric, texts: Texts, origins: [Text]) -> Text {
   "{title}: {verdict}\n{unicode.format_table(rows, [])}{advice(metric, ceiling)}"
 }
 
+fn shown_name(name: LabelName) -> Text {
+  match name {
+    :metric_name => "the name"
+    :any_key => "any key"
+    :named(bytes) => {
+      text = printf.replace_control_chars(bytes.utf8_lossy())
+      if text.is_empty() or text.has(' ') { "\"{text}\"" } else { text }
+    }
+  }
+}
+
 fn at_most(count: Nat) -> Text { "at most {count.decimal().with_commas()} series" }
 
 fn examples(ids: [Int], texts: Texts) -> Text {
   var shown = ids
     .map(id => {
-      if id == metrics.absent { "absent" } else { "\"{texts.text(id).utf8_lossy()}\"" }
+      if id == labels.absent { "absent" } else { "\"{texts.text(id).utf8_lossy()}\"" }
     })
     .sorted()
 
@@ -87,7 +99,7 @@ fn examples(ids: [Int], texts: Texts) -> Text {
 
 fn advice(metric: Metric, ceiling: Nat?) -> Text {
   best = series.advice(metric.groups, metric.labels.size) else return ""
-  names = best.labels.map(at => copy metric.labels[at].name).join(" and ")
+  names = best.labels.map(at => shown_name(metric.labels[at].name)).join(" and ")
   if ceiling == best.leaves {
     return "  drop {names}, though no one label saves anything\n"
   }

@@ -235,7 +235,7 @@ fn check(seed: Int, limits: Limits) -> Size {
   findings = flow.analyze(whole, limits)
   for (recorder, pair) in machine.recorded {
     expect findings.recorded.get(recorder) is some(found)
-      and found.any(world => has_pair(world, pair))
+      and found.any(calls => has_pair(calls.world, pair))
   }
 
   machine.recorded.size

@@ -25,7 +25,7 @@ pub fn combinations(source: Str, list: Str = usual_list, limits: Limits = Limits
   findings = flow.analyze(lowered(source, list), limits)
   var found = Set<Text>()
   for _, recorded in findings.recorded {
-    for world in worlds.merge(recorded) {
+    for world in worlds.merge(recorded.map(calls => calls.world)) {
       found.extend(spell(world, 0, findings.texts).map(tail => copy tail[1..]))
     }
   }

@@ -2,29 +2,39 @@
 part of metrics
 
 // The sites of each metric, and those of each recorder that may be passed unknown text as a name.
-data Sites { named: Map<List<u8>, List<Site>> = Map(), unnamed: List<(Text, List<Site>)> = [] }
+data Sites {
+  named: Map<List<u8>, List<Site>> = Map(),
+  unnamed: List<(Text, List<Site>)> = [],
+  listed: Map<List<u8>, List<LabelName>> = Map(),  // the labels of the lines that name each metric
+}
 
-spec fn any_records(sites: [Site], labels: [Text], pick: [i128]) -> Bool {
+spec fn any_records(sites: [Site], labels: [LabelName], pick: [i128]) -> Bool {
   sites.any(site => site.labels == labels and site.world.has(pick))
 }
 
-spec fn Sites.has_named(self, name: List<u8>, labels: [Text], pick: [i128]) -> Bool {
+spec fn Sites.has_named(self, name: List<u8>, labels: [LabelName], pick: [i128]) -> Bool {
   @named.get(name) is some(sites) and any_records(sites, labels, pick)
 }
 
-spec fn Sites.has_unnamed(self, function: Text, labels: [Text], pick: [i128]) -> Bool {
+spec fn Sites.has_unnamed(self, function: Text, labels: [LabelName], pick: [i128]) -> Bool {
   @unnamed.any(each => each.0 == function and any_records(each.1, labels, pick))
 }
 
 // Takes a call whose first value is the metric's name.
-spec fn Sites.has_by_name(self, labels: [Text], call: [i128], texts: Texts) -> Bool {
+spec fn Sites.has_by_name(self, labels: [LabelName], call: [i128], texts: Texts) -> Bool {
   call.first() is some(id)
     and 0 <= id < texts.by_id.size
     and @has_named(texts.by_id[Int(id)], labels, call[1..])
 }
 
-spec fn Sites.has_call(self, recorder: Recorder, call: [i128], texts: Texts) -> Bool {
-  labels = names_of(recorder)
+spec fn Sites.has_call(
+  self,
+  recorder: Recorder,
+  keys: [LabelName],
+  call: [i128],
+  texts: Texts,
+) -> Bool {
+  labels = names_of(recorder, keys)
   match recorder.metric {
     :named(name) => @has_named(name.bytes, labels, call)
     :passed(_) => @has_unnamed(recorder.function, [name_label] + labels, call)
@@ -38,29 +48,32 @@ spec fn Sites.keeps(self, before: Sites) -> Bool {
   }
 }
 
-fn Sites.add(edit self, recorder: Recorder, recorded: [World], texts: Texts) {
+fn Sites.add(edit self, recorder: Recorder, recorded: [Calls], texts: Texts) {
   claim @keeps(old self)
-  claim every call: List<i128> {
-    if any_has(recorded, call) { @has_call(recorder, call, texts) }
+  claim every keys: List<LabelName>, call: List<i128> {
+    if has_call(recorded, keys, call) { @has_call(recorder, keys, call, texts) }
   }
 
-  labels = recorder.labels.map(label => copy label.name)
+  labels = recorder.labels.map(label => LabelName.named(label.name.bytes))
   if recorder.metric is :named(name) {
-    @named.get_or_insert(name.bytes, []).append(recorded.map(world => Site { labels, world }))
+    @named.get_or_insert(name.bytes, []).append(recorded.map(calls => site_of(labels, calls)))
+    @listed.get_or_insert(name.bytes, []).append(labels)
     return
   }
 
+  ordinary = [name_label] + labels
   var open = List<Site>()
-  for done, world in recorded {
+  for done, calls in recorded {
     invariant @keeps(old self)
-    invariant every call: List<i128> {
-      if any_has(recorded[..done], call) {
-        any_records(open, [name_label] + labels, call) or @has_call(recorder, call, texts)
+    invariant every keys: List<LabelName>, call: List<i128> {
+      if has_call(recorded[..done], keys, call) {
+        any_records(open, [name_label] + names_of(recorder, keys), call)
+          or @has_call(recorder, keys, call, texts)
       }
     }
 
-    site = Site { labels: [name_label] + labels, world }
-    if program.has_unknown_text(world.values(0)) {
+    site = site_of(ordinary, calls)
+    if program.has_unknown_text(site.world.values(0)) {
       open.push(site)
     } else {
       @add_by_name(site, texts)
@@ -68,6 +81,10 @@ fn Sites.add(edit self, recorder: Recorder, recorded: [World], texts: Texts) {
   }
 
   if not open.is_empty() { @unnamed.push((recorder.function, open)) }
+}
+
+fn site_of(ordinary: [LabelName], calls: Calls) -> Site {
+  Site { labels: ordinary + calls.keys, key_count: calls.keys.size, world: calls.world }
 }
 
 // Takes a site whose first label is the metric's name, and is never unknown text.
@@ -146,8 +163,10 @@ fn Sites.metrics(self) -> List<Metric> {
     }
   }
 
-  @named.keys().sorted().map(name => metric_of(:known(name), @named[name]))
-    + @unnamed.map(((function, sites)) => metric_of(:unknown(function), sites))
+  @named.keys()
+      .sorted()
+      .map(name => metric_of(:known(name), @named[name], @listed.get(name) else []))
+    + @unnamed.map(((function, sites)) => metric_of(:unknown(function), sites, []))
 }
 
 // Takes a site whose first label is the metric's name, and returns its part for just one name.
@@ -160,5 +179,5 @@ fn Site.under_name(self, id: i128) -> Site {
   world = @world.narrowed(0, Values.only(id)) else panic("the site may have this name")
   columns = List.filled_by(@labels.size - 1, at => Size(at + 1))
 
-  Site { labels: @labels[1..], world: world.select(columns) }
+  Site { labels: @labels[1..], key_count: @key_count, world: world.select(columns) }
 }

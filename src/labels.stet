@@ -1,0 +1,9 @@
+// The names of a metric's labels. A key is the same label as an ordinary one of that name.
+
+pub type LabelName =
+  | named(List<u8>)
+  | metric_name  // of a metric whose name is outside text
+  | any_key      // stands for all of the keys that aren't known
+
+// The value of a label that a call doesn't have.
+pub const absent = -1
