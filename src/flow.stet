@@ -266,7 +266,9 @@ fn Analysis.outcomes(
     }
     :look_up => tables.look_up(inputs, step.outputs.size - 1, @whole, edit @cells)
     :record(recorder) => {
-      @findings.recorded.get_or_insert(recorder, []).push(Calls { world: inputs })
+      has_set = step.inputs.last() is some(:slot(slot)) and kinds[slot] is :label_set
+      calls = Calls { world: inputs, keys: if has_set { [:any_key] } else { [] } }
+      @findings.recorded.get_or_insert(recorder, []).push(calls)
       [extended]
     }
     :call(callee) => {

@@ -47,7 +47,7 @@ func fromRecorder(recorder Recorder) lower.Recorder {
 		inputs = append(inputs, lower.Input(label.Source))
 	}
 	place := fmt.Sprintf("line %d of the recorders", recorder.Line)
-	return lower.Recorder{Place: place, Function: recorder.Function, Metric: name, Inputs: inputs}
+	return lower.Recorder{Place: place, Function: recorder.Function, Metric: name, Inputs: inputs, Set: recorder.LabelSet}
 }
 
 func toFunction(function lower.Function) Function {
@@ -80,6 +80,8 @@ func toKind(kind lower.Kind) Kind {
 	switch kind.Class {
 	case lower.Text:
 		return KindText{}
+	case lower.LabelSet:
+		return KindLabelSet{}
 	case lower.Number:
 		low, high := kind.Range()
 		return KindNumber{Range{Low: toI128(low), High: toI128(high)}}

@@ -48,6 +48,10 @@ const declarations = `
   type Sink interface { Count(name string, tags ...string) }
   type counter struct { name string }
   func (c *counter) add(e event, n int) {}
+  type word string
+  type labels map[word]word
+  func (l labels) send(pairs []word, weights map[string]int, two [2]string, to *labels, all ...any) {}
+  func generic[S ~[]T, T ~string, U any](pairs S, other map[T]U, thing U) {}
   var variable func(device string)
   `
 
@@ -62,12 +66,34 @@ test "a recorder may be a method, and its labels fields or variadic arguments" {
   expect list_problems("counter.add $c.name e.Kind e.region n\nSink.Count $name tags[3]") == ""
 }
 
+test "a label set is a map or a list of strings, of any name" {
+  line =
+    each("Sink.Count $name *tags", "labels.send m *l", "labels.send m *pairs", "generic m *pairs")
+  expect list_problems(line) == ""
+}
+
+test "any other parameter is refused as a set" {
+  (function, parameter) = each(
+    ("Sink.Count", "name"),
+    ("counter.add", "e"),
+    ("labels.send", "weights"),
+    ("labels.send", "two"),
+    ("labels.send", "to"),
+    ("labels.send", "all"),
+    ("generic", "other"),
+    ("generic", "thing"),
+  )
+
+  expect list_problems("{function} m *{parameter}").contains("list of strings, but {parameter} is ")
+}
+
 test "a recorder that doesn't fit the package is rejected" {
   (line, problem) = each(
     ("missing m", "package p has no function missing"),
     ("variable m device", "package p has no function variable"),
     ("counter.name m", "package p has no function counter.name"),
     ("counter.add m device", "counter.add: it has no parameter device"),
+    ("counter.add m *tags", "counter.add: it has no parameter tags"),
     ("counter.add m e.kind", "counter.add: event has no field kind"),
     ("counter.add m n[0]", "counter.add: n isn't variadic"),
     ("counter.add m e", "counter.add: a label is a string, a number or a bool, but this is event"),

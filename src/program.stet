@@ -3,8 +3,9 @@
 // doesn't follow Go exactly, it does more: a value is unknown, or either branch is taken.
 import ./values { Origin, Range, Values }
 
-// A Bool is a number from 0 to 1. Any other type is a reference, which is 0 if it's nil.
-pub type Kind = text | reference | number(Range)
+// A Bool is a number from 0 to 1. Any other type is a reference, which is 0 if it's nil. A label
+// set is 0 if it's empty.
+pub type Kind = text | reference | number(Range) | label_set
 
 pub type Slot = Size
 pub type Operand = slot(Slot) | constant(i128)
@@ -40,7 +41,7 @@ pub type Action =
   | store(Size)
   | look_up       // See tables.stet.
   | call(Size)    // Calls the function at this position.
-  | record(Size)  // The inputs are texts for the recorder at this position in the list.
+  | record(Size)  // The inputs are texts, and then any set, for the recorder at this position.
 
 pub data Step { action: Action, inputs: List<Operand>, outputs: List<Slot> }
 

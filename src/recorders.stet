@@ -1,5 +1,6 @@
 // Reads the list of functions that record metrics. Each line has a function, a metric and its
-// labels, as in `Sink.Count $name device region=event.Region kind=tags[0]`.
+// labels, as in `Sink.Count $name device region=event.Region kind=tags[0]` or
+// `count $name *labels`.
 
 // Where a value is found in a call: a parameter, one of its arguments if it's variadic, and then
 // any fields.
@@ -7,9 +8,22 @@ pub data Source { parameter: Text, position: Size? = none, fields: List<Text> = 
 
 pub type Metric = named(Text) | passed(Source)
 pub data Label { name: Text, source: Source }
-pub data Recorder { line: Int, function: Text, metric: Metric, labels: List<Label> }
 
-pub type Problem = no_metric | bad_label(Text) | repeated_label(Text)
+pub data Recorder {
+  line: Int,
+  function: Text,
+  metric: Metric,
+  labels: List<Label>,
+  label_set: Text? = none,  // the parameter that has labels by key
+}
+
+pub type Problem =
+  | no_metric
+  | bad_label(Text)
+  | repeated_label(Text)
+  | bad_set(Text)
+  | second_set(Text)
+
 pub data InvalidLine { line: Int, problem: Problem }
 
 pub fn InvalidLine.message(self) -> Text {
@@ -18,6 +32,8 @@ pub fn InvalidLine.message(self) -> Text {
     :bad_label(word) =>
       "expected a parameter, as in device, event.Region or tags[0], but got {word}"
     :repeated_label(name) => "the label {name} is there twice"
+    :bad_set(word) => "expected just a parameter after *, as in *labels, but got {word}"
+    :second_set(word) => "a line may have one label set, but {word} is a second"
   }
 }
 
@@ -42,14 +58,21 @@ fn parse_recorder(line: Int, words: [Str]) -> Recorder {
     :named(name)
   }
 
-  var labels = List<Label>()
+  var labels = List<Label>(), label_set: Text? = none
   for word in words[2..] {
+    if word.strip_prefix("*") is some(parameter) {
+      if not is_name(parameter) { fail Problem.bad_set(word) }
+      if label_set is not none { fail Problem.second_set(word) }
+      label_set = parameter
+      continue
+    }
+
     label = parse_label(word) else fail Problem.bad_label(word)
     if labels.any(other => other.name == label.name) { fail Problem.repeated_label(label.name) }
     labels.push(label)
   }
 
-  Recorder { line, function, metric, labels }
+  Recorder { line, function, metric, labels, label_set }
 }
 
 fn parse_label(word: Str) -> Label? {

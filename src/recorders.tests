@@ -33,6 +33,18 @@ test "a label that can't be read is refused" {
   expect parse("f m {word}") fails InvalidLine { line: 1, problem: :bad_label(_) }
 }
 
+test "a line may have one label set, among its ordinary labels" {
+  [recorder] = parse("count $name device *labels region") else panic("there's one line")
+  expect recorder.label_set == "labels"
+  expect recorder.labels.map(label => label.name) == ["device", "region"]
+  expect parse("f m *a b *c") fails InvalidLine { line: 1, problem: :second_set("*c") }
+}
+
+test "only a parameter may come after a star" {
+  word = each("*", "**a", "*a.b", "*a[0]", "*a=b", "*$a")
+  expect parse("f m {word}") fails InvalidLine { line: 1, problem: :bad_set(_) }
+}
+
 test "no list makes the parser panic" (text: Text) {
   _ = parse(text) catch _ { [] }
 }

@@ -585,3 +585,14 @@ test "what follows a read of a variable is counted, even if its own initializer 
 
     `
 }
+
+test "a set from outside may have any key" {
+  source = `func count(device string, labels map[string]string) {}; func Play(l map[string]string) { count("tv", l) }`
+  expect report(source, "count plays *labels device") == `
+    plays: unbounded
+      device   1 value: "tv"
+      any key  unbounded, from an argument of count (p.go:1)
+      drop any key to leave at most 1 series
+
+    `
+}

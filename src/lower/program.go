@@ -126,6 +126,7 @@ const (
 	Reference Class = iota
 	Text
 	Number
+	LabelSet
 )
 
 // Range returns the least and the greatest value of a Number.

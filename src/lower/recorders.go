@@ -13,6 +13,7 @@ type Recorder struct {
 	Function string
 	Metric   string  // empty if it's passed
 	Inputs   []Input // the metric's name if it's passed, and then the labels
+	Set      *string // the parameter that's a label set
 }
 
 // Input says where a value is found in a call.
@@ -29,13 +30,14 @@ type listing struct {
 	contract *types.Interface     // if the function is an interface's method
 	promoted map[*types.Func]bool // the methods that the contract's types get for it by embedding
 	metric   string
-	inputs   []argumentPath
+	inputs   []argumentPath // A label set comes last.
 }
 
 type argumentPath struct {
 	argument   int        // its position in the call, or receiverArgument
 	typ        types.Type // of the parameter, or of its items if it's variadic
 	isVariadic bool
+	isSet      bool  // If it's variadic too, it's all of those arguments.
 	fields     []int // as in types.Selection.Index
 }
 
@@ -54,12 +56,17 @@ func (s *Source) resolve(recorders []Recorder) (listings []listing, problems []s
 		if contract != nil {
 			found.promoted = s.promotedMethods(found, declared)
 		}
-		for _, input := range recorder.Inputs {
-			path, err := s.findInput(function.Signature(), input)
+		add := func(path argumentPath, err error) {
 			if err != nil {
 				problems = append(problems, fmt.Sprintf("%s: %s: %v", recorder.Place, recorder.Function, err))
 			}
 			found.inputs = append(found.inputs, path)
+		}
+		for _, input := range recorder.Inputs {
+			add(s.findInput(function.Signature(), input))
+		}
+		if recorder.Set != nil {
+			add(findSet(function.Signature(), *recorder.Set))
 		}
 		listings = append(listings, found)
 	}
@@ -87,22 +94,55 @@ func (s *Source) findFunction(name string) (_ *types.Func, contract *types.Inter
 	return nil, nil
 }
 
-func (s *Source) findInput(signature *types.Signature, input Input) (argumentPath, error) {
-	var path argumentPath
-	var typ types.Type
-	if receiver := signature.Recv(); receiver != nil && receiver.Name() == input.Parameter {
-		path.argument, typ = receiverArgument, receiver.Type()
+func findParameter(signature *types.Signature, name string) (path argumentPath, _ error) {
+	if receiver := signature.Recv(); receiver != nil && receiver.Name() == name {
+		path.argument, path.typ = receiverArgument, receiver.Type()
 	}
 	for i := range signature.Params().Len() {
-		if parameter := signature.Params().At(i); parameter.Name() == input.Parameter {
-			path.argument, typ = i, parameter.Type()
+		if parameter := signature.Params().At(i); parameter.Name() == name {
+			path.argument, path.typ = i, parameter.Type()
 		}
 	}
-	if typ == nil {
-		return path, fmt.Errorf("it has no parameter %s", input.Parameter)
+	if path.typ == nil {
+		return path, fmt.Errorf("it has no parameter %s", name)
+	}
+	path.isVariadic = signature.Variadic() && path.argument == signature.Params().Len()-1
+	return path, nil
+}
+
+func findSet(signature *types.Signature, name string) (argumentPath, error) {
+	path, err := findParameter(signature, name)
+	if err == nil && !isAlways(path.typ, isLabelSet) {
+		err = fmt.Errorf("a label set is a map or a list of strings, but %s is %v", name, path.typ)
+	}
+	path.isSet = true
+	return path, err
+}
+
+func isLabelSet(shape types.Type) bool {
+	isText := func(shape types.Type) bool { return scalarKind(shape) == textKind }
+	switch shape := shape.(type) {
+	case *types.Map:
+		return isAlways(shape.Key(), isText) && isAlways(shape.Elem(), isText)
+	case *types.Slice:
+		return isAlways(shape.Elem(), isText)
+	}
+	return false
+}
+
+// isAlways tests a type's underlying type, or each one that a type parameter allows.
+func isAlways(typ types.Type, test func(shape types.Type) bool) bool {
+	shapes := underlyingTypes(typ, isTypeParameter(typ))
+	return len(shapes) > 0 && !slices.ContainsFunc(shapes, func(shape types.Type) bool { return !test(shape) })
+}
+
+func (s *Source) findInput(signature *types.Signature, input Input) (argumentPath, error) {
+	path, err := findParameter(signature, input.Parameter)
+	if err != nil {
+		return path, err
 	}
 
-	path.isVariadic = signature.Variadic() && path.argument == signature.Params().Len()-1
+	typ := path.typ
 	switch {
 	case path.isVariadic && input.Position == nil:
 		return path, fmt.Errorf("%s is variadic, so choose an argument, as in %[1]s[0]", input.Parameter)
@@ -173,7 +213,7 @@ func (l listing) covers(other listing) bool {
 		return false
 	}
 	for _, path := range other.inputs {
-		if !slices.ContainsFunc(l.inputs, path.equals) {
+		if !slices.ContainsFunc(l.inputs, path.isWithin) {
 			return false
 		}
 	}
@@ -181,7 +221,11 @@ func (l listing) covers(other listing) bool {
 }
 
 func (p argumentPath) equals(other argumentPath) bool {
-	return p.argument == other.argument && slices.Equal(p.fields, other.fields)
+	return p.argument == other.argument && p.isSet == other.isSet && slices.Equal(p.fields, other.fields)
+}
+
+func (p argumentPath) isWithin(other argumentPath) bool {
+	return p.equals(other) || p.isVariadic && other.isVariadic && other.isSet
 }
 
 func (b *builder) record(listed listing, call invocation) {
@@ -190,6 +234,9 @@ func (b *builder) record(listed listing, call invocation) {
 		from := origin{"an argument of " + nameOf(listed.function), call.from.at}
 		var argument value
 		switch {
+		case path.isSet:
+			labels = append(labels, b.produce(Step{Action: Unknown, Index: b.originIndex(from)}, Kind{Class: LabelSet})...)
+			continue
 		case path.argument == receiverArgument:
 			argument = *call.receiver
 		case path.isVariadic && call.isSpread:
