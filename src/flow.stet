@@ -1,11 +1,13 @@
 // Runs a program on sets of values, to find every combination that may reach each recorder.
 import ./cells { Cells }
 import ./comparisons
+import ./frames { Frame, Place }
 import ./labels { LabelName }
 import ./loops
 import ./operations
-import ./program { Program, Slot, Step }
+import ./program { Kind, Program, Slot, Step }
 import ./pruning { Plan, PlannedStep }
+import ./sets
 import ./simplify
 import ./tables
 import ./texts { Texts }
@@ -38,7 +40,7 @@ pub data Findings {
 
 // A function's arguments, and the positions of those that its caller goes on using. A helper such
 // as isKnown(device) has to report what it learns about those, along with its results.
-data Context { function: Size, arguments: World, kept: List<Size> }
+data Context { function: Size, arguments: Frame, kept: List<Size> }
 
 type Analysis {
   whole: read Program,
@@ -47,18 +49,20 @@ type Analysis {
   findings: Findings,
   cells: Cells,
   work: Int,
-  summaries: Map<Context, List<World>> = Map(),
+  summaries: Map<Context, Frame> = Map(),
   context_counts: Map<Size, Int> = Map(),
   stack: List<Size> = [],
   pooled: List<Size> = [],
 }
 
-// The worlds at a point in a function. They have a column for each of the slots, and after those,
-// one for each kept argument.
-data State { function: Size, slots: List<Slot>, kept_count: Size, worlds: List<World> }
+// The worlds at a point in a function. They have a column for each of the slots, then one for each
+// kept argument, and then those for the parts of label sets.
+data State { function: Size, slots: List<Slot>, kept_count: Size, frame: Frame }
 
 // The worlds that are waiting at a block, and whether any came from the end of a loop.
-data Arrivals { worlds: List<World> = [], is_turn: Bool = false }
+data Arrivals { frames: List<Frame> = [], is_turn: Bool = false }
+
+data Loop { head: loops.Head, places: List<Place> }
 
 // Work is counted and not timed, so that a package gets the same answer on every machine.
 pub fn analyze(whole: Program, limits: Limits = Limits {}) -> Findings {
@@ -82,7 +86,11 @@ fn run_rounds(whole: Program, limits: Limits) -> Findings {
   var cells = Cells(), texts = Texts.of(whole.texts), work = 0
   loop {
     var analysis = Analysis { whole, plans, limits, cells, work, findings: Findings { texts } }
-    _ = analysis.enter(Context { function: 0, arguments: World.of([]), kept: [] })
+    _ = analysis.enter(Context {
+      function: 0,
+      arguments: Frame { worlds: [World.of([])] },
+      kept: [],
+    })
 
     // One pooled function may pool another.
     var done = 0
@@ -107,11 +115,10 @@ fn State.kept_columns(self) -> List<Size> { positions(@slots.size, @kept_count) 
 fn positions(first: Size, count: Size) -> List<Size> { List.filled_by(count, at => first + at) }
 
 // Returns the worlds in which the function returns, with its results and then the kept arguments.
-fn Analysis.run(edit self, context: Context) -> List<World> {
-  function = @whole.functions[context.function]
+fn Analysis.run(edit self, context: Context) -> Frame {
   blocks = @plans[context.function].blocks
-  var waiting = List.filled(blocks.size, Arrivals {}), heads = Map<Size, loops.Head>()
-  waiting[0].worlds.push(context.arguments.select(blocks[0].entry + context.kept))
+  var waiting = List.filled(blocks.size, Arrivals {}), started = Map<Size, Loop>()
+  waiting[0].frames.push(context.arguments.select(blocks[0].entry + context.kept))
 
   // The earliest block goes first, so a loop is finished before the code that follows it.
   var at = Size(0)
@@ -119,35 +126,71 @@ fn Analysis.run(edit self, context: Context) -> List<World> {
     current = at
     block = blocks[current]
     at += 1
-    if waiting[current].worlds.is_empty() { continue }
-    Arrivals { worlds: arrived, is_turn } = replace(edit waiting[current], Arrivals {})
+    if waiting[current].frames.is_empty() { continue }
+    Arrivals { frames: arrived, is_turn } = replace(edit waiting[current], Arrivals {})
     var state = State {
       function: context.function,
       slots: block.entry,
       kept_count: context.kept.size,
-      worlds: @tidy(context.function, arrived, @limits.worlds),
+      frame: @tidy(context.function, arrived, @limits.worlds),
     }
 
-    if block.is_loop {
-      edit head = heads.get_or_insert_by(
-        current,
-        () => loops.Head(block.entry.map(slot => function.slots[slot])),
-      )
-      state.worlds = head.admit(state.worlds, is_turn, function.origin, @limits.worlds)
-      if head.is_blurred { @findings.blurred.add(context.function) }
+    if block.is_loop { @admit(edit state, edit started, current, is_turn) }
+    for planned in block.steps {
+      if planned.step.action is :record(_) { @pair_up(edit state, planned.step.input_slots()) }
+      @advance(edit state, planned)
     }
 
-    for planned in block.steps { @advance(edit state, planned) }
-    if state.worlds.is_empty() { continue }
+    if state.frame.worlds.is_empty() { continue }
     for next in block.next {
       columns = blocks[next].entry.map(slot => state.column(slot)) + state.kept_columns()
-      waiting[next].worlds.append(state.worlds.map(world => world.select(columns)))
+      waiting[next].frames.push(state.frame.select(columns))
       if next <= current { waiting[next].is_turn = true }
       at = min(at, next)
     }
   }
 
-  @tidy(context.function, waiting[at].worlds, @limits.worlds)
+  @tidy(context.function, waiting[at].frames, @limits.worlds)
+}
+
+// Leaves the worlds that a loop's body has yet to run in. If a set has gained a part, the loop
+// starts afresh. That comes to an end, since parts are limited and are never taken away here.
+fn Analysis.admit(
+  edit self,
+  edit state: State,
+  edit started: Map<Size, Loop>,
+  block: Size,
+  is_turn: Bool,
+) {
+  function = @whole.functions[state.function]
+  @pair_up(edit state, copy state.slots)
+  if state.frame.worlds.is_empty() { return }
+  if started.get(block) is some(earlier) {
+    state.frame = frames.join([state.frame], function.crowded, earlier.places)
+    if state.frame.places != earlier.places { started.swap_remove(block) }
+  }
+
+  edit entered = started.get_or_insert_by(block, () => {
+    var kinds: List<Kind?> = state.slots.map(slot => function.slots[slot])
+    kinds.grow_by(state.kept_count, none)
+    kinds.grow_by(state.frame.places.size, Kind.text)
+    Loop { head: loops.Head(kinds), places: state.frame.places }
+  })
+
+  state.frame.worlds =
+    entered.head.admit(state.frame.worlds, is_turn, function.origin, @limits.worlds)
+  if entered.head.is_blurred { @findings.blurred.add(state.function) }
+}
+
+// Turns the items of any lists in these slots into entries, but for an odd one at the end.
+fn Analysis.pair_up(edit self, edit state: State, slots: [Slot]) {
+  for slot in slots {
+    if @whole.functions[state.function].slots[slot] is not :label_set { continue }
+    while state.frame.parts_of(state.column(slot)).has(:item(1)) {
+      step = Step { action: :change(:pair), inputs: [:slot(slot)], outputs: [slot] }
+      @advance(edit state, PlannedStep { step, after: copy state.slots })
+    }
+  }
 }
 
 fn Analysis.spend(edit self, made: [World]) {
@@ -155,57 +198,90 @@ fn Analysis.spend(edit self, made: [World]) {
   if @limits.work is some(limit) and @work > limit { fail TooMuchWork {} }
 }
 
-fn Analysis.tidy(edit self, function: Size, take untidy: List<World>, limit: Size) -> List<World> {
-  @spend(untidy)
-  merged = worlds.merge(untidy)
-  if merged.size <= limit { return merged }
+fn Analysis.tidy(edit self, function: Size, take untidy: List<Frame>, limit: Size) -> Frame {
+  Frame { places, worlds: joined } = frames.join(untidy, @whole.functions[function].crowded)
+  @spend(joined)
+  merged = worlds.merge(joined)
+  if merged.size <= limit { return Frame { places, worlds: merged } }
   @findings.blurred.add(function)
-  worlds.shrink(merged, limit)
+  Frame { places, worlds: worlds.shrink(merged, limit) }
 }
 
 // Does a step in every world. The step sees only its inputs, so worlds that agree on those share
 // its outcomes.
 fn Analysis.advance(edit self, edit state: State, planned: PlannedStep) {
   step = planned.step
-  survivors = planned.after
-      .filter(slot => not step.outputs.has(slot))
-      .map(slot => state.column(slot))
-    + state.kept_columns()
-
-  read_columns: List<Size?> = step.inputs.map(input => {
+  unchanged =
+    planned.after.filter(slot => not step.outputs.has(slot)).map(slot => state.column(slot))
+  (_, survivors) = frames.selection(state.frame.places, unchanged + state.kept_columns())
+  input_columns: List<Size?> = step.inputs.map(input => {
     if input is :slot(slot) { state.column(slot) } else { none }
   })
 
-  var known = Map<(World, List<Size>), List<World>>(), advanced = List<World>()
-  for world in state.worlds {
+  has_sets = (step.input_slots() + step.outputs.filter(slot => planned.after.has(slot))).any(
+    slot => @whole.functions[state.function].slots[slot] is :label_set
+  )
+
+  var known = Map<(Frame, List<Size>), Frame>(), advanced = Map<List<Place>, List<World>>()
+  for world in state.frame.worlds {
+    (places, read_columns) = with_parts(input_columns, state.frame.places, world)
     var kept = List<Size>(), kept_columns = List<Size>()
     for at, read_column in read_columns {
       column = read_column else continue
+
+      // There's nothing to learn about one value, and a part that's a copy keeps worlds apart.
+      if has_sets and world.values(column).size() == 1 { continue }
       if survivors.any(survivor => world.root(survivor) == world.root(column)) {
         kept.push(at)
         kept_columns.push(column)
       }
     }
 
-    key = (inputs_of(step, read_columns, world), kept)
+    key = (Frame { places, worlds: [inputs_of(step, read_columns, world)] }, kept)
     if not known.has(key) {
       // Every world is paired with each outcome, so the product needs a limit too.
-      limit = min(@limits.worlds, max(1, 4 * @limits.worlds / state.worlds.size))
+      limit = min(@limits.worlds, max(1, 4 * @limits.worlds / state.frame.worlds.size))
       outcomes = @outcomes(state.function, planned, key.0, kept)
       known[key] = @tidy(state.function, outcomes, limit)
     }
 
-    columns = columns_after(state, planned, world.width() + kept.size)
-    for outcome in known[key] {
-      advanced.push(world.joined(kept_columns, outcome).select(columns))
+    outcomes = known[key]
+    added = outcomes.places.map(place => {
+      Place { ..place, owner: world.width() + place.owner, column: world.width() + place.column }
+    })
+
+    (moved, columns) = frames.selection(
+      copy state.frame.places + added,
+      columns_after(state, planned, world.width() + kept.size),
+    )
+
+    edit made = advanced.get_or_insert(moved, [])
+    for outcome in outcomes.worlds {
+      made.push(world.joined(kept_columns, outcome).select(columns))
     }
   }
 
-  state.worlds = @tidy(state.function, advanced, @limits.worlds)
+  untidy = advanced.into_list().map(((places, made)) => Frame { places, worlds: made })
+  state.frame = @tidy(state.function, untidy, @limits.worlds)
   state.slots = planned.after
 }
 
-// Returns a world that has a column for each of the step's inputs.
+// Adds to a step's inputs the parts that their sets may have in this world, and says which they
+// are.
+fn with_parts(inputs: [Size?], places: [Place], world: World) -> (List<Place>, List<Size?>) {
+  var added = List<Place>(), columns = copy inputs
+  for owner, input in inputs {
+    for place in places {
+      if place.owner != input or frames.is_absent(world, place.column) { continue }
+      added.push(Place { owner, part: place.part, column: columns.size })
+      columns.push(place.column)
+    }
+  }
+
+  (added, columns)
+}
+
+// Returns a world that has a column for each of the step's inputs, and then for their parts.
 fn inputs_of(step: Step, read_columns: [Size?], world: World) -> World {
   var inputs = world.select(read_columns.filter_map(column => column))
   var order = List<Size>(), slots_seen = Size(0)
@@ -219,6 +295,7 @@ fn inputs_of(step: Step, read_columns: [Size?], world: World) -> World {
     }
   }
 
+  order.append(positions(slots_seen, read_columns.size - step.inputs.size))
   inputs.select(order)
 }
 
@@ -235,18 +312,23 @@ fn Analysis.outcomes(
   edit self,
   function: Size,
   planned: PlannedStep,
-  inputs: World,
+  given: Frame,
   kept: [Size],
-) -> List<World> {
+) -> List<Frame> {
   step = planned.step
+  inputs = given.worlds[0]
   needed = positions(0, step.outputs.size).filter(at => { planned.after.has(step.outputs[at]) })
 
   kinds = @whole.functions[function].slots
+  columns = kept + needed.map(at => Size(inputs.width() + at))
   var extended = inputs
   done: List<World> = match step.action {
     :assign => {
       for at in 0..step.inputs.size { extended.add_copy(at) }
       [extended]
+    }
+    :unknown(origin) if kinds[step.outputs[0]] is :label_set => {
+      return [sets.lost(given, origin).select(columns)]
     }
     :unknown(origin) => {
       extended.add(kinds[step.outputs[0]].anything(origin))
@@ -264,26 +346,49 @@ fn Analysis.outcomes(
       @cells.store(:declared(cell), @whole.cells[cell], inputs.values(0))
       [extended]
     }
+    :change(how) => {
+      changed = sets.change(how, given, step.inputs.size, @whole.functions[function].crowded)
+      return changed.map(frame => frame.select(columns))
+    }
     :look_up => tables.look_up(inputs, step.outputs.size - 1, @whole, edit @cells)
     :record(recorder) => {
       has_set = step.inputs.last() is some(:slot(slot)) and kinds[slot] is :label_set
-      calls = Calls { world: inputs, keys: if has_set { [:any_key] } else { [] } }
+      calls = if has_set {
+        @calls_with_set(given, step.inputs.size - 1)
+      } else {
+        Calls { world: inputs }
+      }
+
       @findings.recorded.get_or_insert(recorder, []).push(calls)
       [extended]
     }
     :call(callee) => {
-      columns = positions(step.outputs.size, kept.size) + needed
-      returned = @call(Context { function: callee, arguments: inputs, kept })
-      return returned.map(world => world.select(columns))
+      returned = @call(Context { function: callee, arguments: given, kept })
+      return [returned.select(positions(step.outputs.size, kept.size) + needed)]
     }
   }
 
-  columns = kept + needed.map(at => Size(step.inputs.size + at))
-  done.map(world => world.select(columns))
+  [Frame { worlds: done.map(world => world.select(columns)) }]
+}
+
+// Takes a recorder's inputs, the last of which is a set that has been paired up.
+fn Analysis.calls_with_set(self, inputs: Frame, set_column: Size) -> Calls {
+  var columns = positions(0, set_column), keys = List<LabelName>()
+  for place in inputs.places {
+    keys.push(match place.part {
+      :key(id) => :named(@findings.texts.text(id))
+      :any_key | :rest => :any_key
+      :item(_) => continue
+    })
+
+    columns.push(place.column)
+  }
+
+  Calls { world: inputs.worlds[0].select(columns), keys }
 }
 
 // Returns worlds that have the results, and then the kept arguments.
-fn Analysis.call(edit self, context: Context) -> List<World> {
+fn Analysis.call(edit self, context: Context) -> Frame {
   if @summaries.get(context) is some(returned) { return returned }
   if @stack.has(context.function) { return @call_pooled(context) }
   if @stack.size >= max_call_depth
@@ -298,7 +403,7 @@ fn Analysis.call(edit self, context: Context) -> List<World> {
   returned
 }
 
-fn Analysis.enter(edit self, context: Context) -> List<World> {
+fn Analysis.enter(edit self, context: Context) -> Frame {
   @stack.push(context.function)
   returned = @run(context)
   _ = @stack.pop()
@@ -307,21 +412,21 @@ fn Analysis.enter(edit self, context: Context) -> List<World> {
 
 // All of a function's pooled calls share one run, by way of cells. That ends any recursion, but
 // forgets which arguments and results go together.
-fn Analysis.call_pooled(edit self, context: Context) -> List<World> {
+fn Analysis.call_pooled(edit self, context: Context) -> Frame {
   function = @whole.functions[context.function]
   @pooled.push_unique(context.function)
-  @store_slots(context.function, 0, [context.arguments])
-  var results =
-    @load_slots(context.function, function.parameter_count, function.result_count) else return []
-  for position in context.kept { results.add(context.arguments.values(position)) }
-  [results]
+  @store_slots(context.function, 0, context.arguments.worlds)
+  var results = @load_slots(context.function, function.parameter_count, function.result_count)
+    else return Frame {}
+  for position in context.kept { results.add(context.arguments.worlds[0].values(position)) }
+  Frame { worlds: [results] }
 }
 
 fn Analysis.run_pooled(edit self, index: Size) {
   parameter_count = @whole.functions[index].parameter_count
   arguments = @load_slots(index, 0, parameter_count) else panic("a pooled function has been called")
-  returned = @enter(Context { function: index, arguments, kept: [] })
-  @store_slots(index, parameter_count, returned)
+  returned = @enter(Context { function: index, arguments: Frame { worlds: [arguments] }, kept: [] })
+  @store_slots(index, parameter_count, returned.worlds)
 }
 
 fn Analysis.store_slots(edit self, function: Size, first: Slot, stored: [World]) {

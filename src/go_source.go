@@ -54,6 +54,7 @@ func toFunction(function lower.Function) Function {
 	return Function{
 		Name:           function.Name,
 		Origin:         function.Origin,
+		Crowded: function.Crowded,
 		Slots:          each(function.Slots, toKind),
 		ParameterCount: function.ParameterCount,
 		ResultCount:    function.ResultCount,
@@ -111,6 +112,8 @@ func toAction(step lower.Step) Action {
 		return ActionLoad{step.Index}
 	case lower.Store:
 		return ActionStore{step.Index}
+	case lower.List:
+		return ActionChange{Change("list")}
 	case lower.LookUp:
 		return ActionLookUp{}
 	case lower.Call:

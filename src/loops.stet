@@ -11,15 +11,15 @@ const max_turns = 256
 
 // The start of a loop. `seen` has every world that has been let in.
 pub type Head {
-  kinds: List<Kind>,
+  kinds: List<Kind?>,
   seen: List<World> = [],
   growth: List<Size>,
   turns: Size = 0,
   pub readonly is_blurred: Bool = false,
 }
 
-// `kinds` are those of the columns that the loop could change, which come first.
-pub fn Head.new(take kinds: List<Kind>) -> Head {
+// `kinds` has none for a column that the loop can't change.
+pub fn Head.new(take kinds: List<Kind?>) -> Head {
   claim result.seen.is_empty()
 
   growth: List<Size> = List.filled(kinds.size, 0)
@@ -49,7 +49,8 @@ pub fn Head.admit(
   if fresh.is_empty() { return fresh }
   if is_turn and not @seen.is_empty() {
     @turns += 1
-    for column, kind in @kinds {
+    for column, changing in @kinds {
+      kind = changing else continue
       known = worlds.hull(@seen, column)
       grown = known.union(worlds.hull(fresh, column))
       has_grown = not known.has_all(grown)

@@ -4,7 +4,7 @@
 import ./values { Origin, Range, Values }
 
 // A Bool is a number from 0 to 1. Any other type is a reference, which is 0 if it's nil. A label
-// set is 0 if it's empty.
+// set has parts, as frames.stet explains, and the constant 0 is an empty one.
 pub type Kind = text | reference | number(Range) | label_set
 
 pub type Slot = Size
@@ -32,6 +32,11 @@ pub type Operation =
   | has_suffix
   | contains
 
+// Each of these gives a label set.
+pub type Change =
+  | list  // The inputs are its items.
+  | pair  // The input is a list, whose first two items become an entry.
+
 pub type Action =
   | assign           // Copies each input to its output, all at once.
   | unknown(Origin)  // The output may be anything of its kind.
@@ -39,6 +44,7 @@ pub type Action =
   | assume(Comparison)  // The path goes on only if this holds of the two inputs.
   | load(Size)          // The output is any value of the cell at this position.
   | store(Size)
+  | change(Change)
   | look_up       // See tables.stet.
   | call(Size)    // Calls the function at this position.
   | record(Size)  // The inputs are texts, and then any set, for the recorder at this position.
@@ -56,7 +62,8 @@ pub data Block { steps: List<Step>, next: List<Size> }
 // The parameters have the first slots, and the results have the next.
 pub data Function {
   name: Text,
-  origin: Origin,  // for a value that grows without end here
+  origin: Origin,       // for a value that grows without end here
+  crowded: Origin = 0,  // for a label set that has too many keys here
   slots: List<Kind>,
   parameter_count: Size,
   result_count: Size,

@@ -596,3 +596,30 @@ test "a set from outside may have any key" {
 
     `
 }
+
+test "a list has pairs, in any order" {
+  source = `
+    package service
+
+    import "fmt"
+
+    func count(pairs ...string) { fmt.Println(pairs) }
+
+    func Play(err error) {
+      count("device", "tv", "region", "eu")
+      count("region", "eu", "device", "tv")
+      count("device", err.Error(), "region", "eu", "device", "tv")
+      count("device", "tv")
+      count("device", "tv", "region")
+      count("region", "tv")
+    }
+    `
+
+  expect report(source, "count playback_starts *pairs") == `
+    playback_starts: at most 4 series
+      device  2 values: "tv", absent
+      region  4 values: "", "eu", "tv", absent
+      drop region to leave at most 2 series
+
+    `
+}

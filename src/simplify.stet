@@ -57,7 +57,7 @@ fn moves(whole: Program, function: Size, step: Step) -> List<(Holder, Holder)> {
     :slot(slot) = input else continue
     to: Holder = match step.action {
       :assign => :slot(function, step.outputs[at])
-      :compute(_, _) => :slot(function, step.outputs[0])
+      :compute(_, _) | :change(_) => :slot(function, step.outputs[0])
       :store(cell) => :cell(cell)
       :call(callee) => :slot(callee, at)
       else => continue

@@ -17,6 +17,7 @@ type Program struct {
 type Function struct {
 	Name           string
 	Origin         int
+	Crowded int
 	Slots          []Kind
 	ParameterCount int
 	ResultCount    int
@@ -75,6 +76,7 @@ const (
 	LookUp
 	Call
 	Record
+	List
 )
 
 type Comparison string
