@@ -27,6 +27,10 @@ data TooMuchWork {}
 // A deeper call is pooled, so that the stack here can't overflow.
 const max_call_depth = 500
 
+// Lists are paired up once there are more worlds than this, or one has more items.
+const max_unpaired_worlds = 16
+const max_unpaired_items = 64
+
 // Calls of a recorder. The world has a column for any name that's passed, for each ordinary label,
 // and then for each of these keys.
 pub data Calls { world: World, keys: List<LabelName> = [] }
@@ -137,7 +141,7 @@ fn Analysis.run(edit self, context: Context) -> Frame {
 
     if block.is_loop { @admit(edit state, edit started, current, is_turn) }
     for planned in block.steps {
-      if planned.step.action is :record(_) { @pair_up(edit state, planned.step.input_slots()) }
+      @pair_up(edit state, state.lists_to_pair(planned.step))
       @advance(edit state, planned)
     }
 
@@ -180,6 +184,24 @@ fn Analysis.admit(
   state.frame.worlds =
     entered.head.admit(state.frame.worlds, is_turn, function.origin, @limits.worlds)
   if entered.head.is_blurred { @findings.blurred.add(state.function) }
+}
+
+// A list keeps its items in order for as long as that's cheap, in case it's appended to one that
+// ends with a key. Returns the slots whose lists have to be paired up before this step.
+fn State.lists_to_pair(self, step: Step) -> List<Slot> {
+  if @frame.places.is_empty() { return [] }
+  if @frame.worlds.size > max_unpaired_worlds
+      or @frame.places.any(place => place.part == :item(max_unpaired_items)) {
+    return @slots
+  }
+
+  has_entries = step.inputs.last() is some(:slot(last))
+    and @frame.parts_of(@column(last)).any(part => part is :key(_) | :any_key)
+  match step.action {
+    :record(_) => step.input_slots()
+    :change(:append(_)) if has_entries => step.input_slots()
+    else => []
+  }
 }
 
 // Turns the items of any lists in these slots into entries, but for an odd one at the end.
@@ -323,10 +345,7 @@ fn Analysis.outcomes(
   columns = kept + needed.map(at => Size(inputs.width() + at))
   var extended = inputs
   done: List<World> = match step.action {
-    :assign => {
-      for at in 0..step.inputs.size { extended.add_copy(at) }
-      [extended]
-    }
+    :assign => return [given.select(kept + needed)]
     :unknown(origin) if kinds[step.outputs[0]] is :label_set => {
       return [sets.lost(given, origin).select(columns)]
     }

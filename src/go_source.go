@@ -113,7 +113,7 @@ func toAction(step lower.Step) Action {
 	case lower.Store:
 		return ActionStore{step.Index}
 	case lower.List:
-		return ActionChange{Change("list")}
+		return ActionChange{ChangeList{}}
 	case lower.LookUp:
 		return ActionLookUp{}
 	case lower.Call:

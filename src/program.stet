@@ -34,8 +34,12 @@ pub type Operation =
 
 // Each of these gives a label set.
 pub type Change =
-  | list  // The inputs are its items.
-  | pair  // The input is a list, whose first two items become an entry.
+  | list            // The inputs are its items.
+  | pair            // The input is a list, whose first two items become an entry.
+  | put             // The inputs are a map, a key and a value.
+  | delete          // The inputs are a map and a key.
+  | overlay         // The inputs are two maps, and the second's entries win.
+  | append(Origin)  // The inputs are two lists. The origin is for when they can't be joined.
 
 pub type Action =
   | assign           // Copies each input to its output, all at once.

@@ -6,6 +6,9 @@ import ./program { Change, Kind }
 import ./values { Origin, Values }
 import ./worlds { World }
 
+// Past this many outcomes, an overlay forgets which value goes with which of its inputs.
+const max_overlays = 64
+
 // A set that's being made, with the column of each of its parts.
 data Draft { world: World, parts: Map<Part, Size> }
 
@@ -22,6 +25,10 @@ pub fn change(how: Change, inputs: Frame, count: Size, crowded: Origin) -> List<
     ]
     :pair =>
       first.with_each_length(first.parts).flat_map(((draft, items)) => draft.paired(items, crowded))
+    :put => first.put(1, 2, crowded)
+    :delete => first.without_key(1)
+    :overlay => first.overlaid(columns_of(inputs, 1))
+    :append(origin) => first.appended(columns_of(inputs, 1), origin)
   }
 
   drafts.map(draft => draft.finished(inputs))
@@ -102,4 +109,70 @@ fn Draft.put(take self, key: Size, value: Size, crowded: Origin) -> List<Draft> 
     parts[:key(world.only_value(key))] = value
     Draft { world, parts }
   })
+}
+
+fn Draft.without_key(self, key: Size) -> List<Draft> {
+  var drafts = List<Draft>(), others = copy @world.values(key)
+  for part, _ in @parts {
+    :key(id) = part else continue
+    world = @world.narrowed(key, Values.only(id)) else continue
+    drafts.push(Draft { world, parts: @parts.filter((other, _) => other != part) })
+    others = others.without(Values.only(id))
+  }
+
+  if @world.narrowed(key, others) is some(world) { drafts.push(Draft { world, parts: @parts }) }
+  drafts
+}
+
+// Takes each of the other's parts where it's present, but for its items.
+fn Draft.overlaid(self, other: Map<Part, Size>) -> List<Draft> {
+  var drafts: List<Draft> = [self]
+  for part, column in other {
+    if part is :item(_) { continue }
+    is_split = drafts.size < max_overlays
+    drafts = drafts.flat_map(draft => draft.with_part(part, column, is_split))
+  }
+
+  drafts
+}
+
+fn Draft.with_part(take self, part: Part, column: Size, is_split: Bool) -> List<Draft> {
+  (some(held), (some(lacking), having)) = (@parts.get(part), by_presence(@world, column)) else {
+    @parts[part] = column
+    return [self]
+  }
+
+  world = having else return [self]
+  if not is_split {
+    @set(part, world.values(column).union(@world.values(held)))
+    return [self]
+  }
+
+  var parts = @parts
+  parts[part] = column
+  [Draft { world: lacking, parts: @parts }, Draft { world, parts }]
+}
+
+// What's added to a lost list could be keys or values, so it's left out.
+fn Draft.appended(self, other: Map<Part, Size>, origin: Origin) -> List<Draft> {
+  (known, open) = by_presence(@world, @parts.get(:rest))
+  var drafts = List<Draft>()
+  if open is some(world) { drafts.push(Draft { world, parts: @parts }) }
+  world = known else return drafts
+  has_entries = other.any((part, _) => part is :key(_) | :any_key)
+  for (draft, items) in (Draft { world, parts: @parts }).with_each_length(@parts) {
+    if has_entries and not items.is_empty() {
+      // The other's keys would become values, and their order has been forgotten.
+      var unknown = draft
+      unknown.set(:rest, Kind.text.anything(origin))
+      drafts.push(unknown)
+      continue
+    }
+
+    for (joined, more) in draft.with_each_length(other) {
+      drafts.append(joined.with_items(items + more).overlaid(other))
+    }
+  }
+
+  drafts
 }
