@@ -54,7 +54,7 @@ func toFunction(function lower.Function) Function {
 	return Function{
 		Name:           function.Name,
 		Origin:         function.Origin,
-		Crowded: function.Crowded,
+		Crowded:        function.Crowded,
 		Slots:          each(function.Slots, toKind),
 		ParameterCount: function.ParameterCount,
 		ResultCount:    function.ResultCount,
@@ -114,6 +114,14 @@ func toAction(step lower.Step) Action {
 		return ActionStore{step.Index}
 	case lower.List:
 		return ActionChange{ChangeList{}}
+	case lower.Put:
+		return ActionChange{ChangePut{}}
+	case lower.Delete:
+		return ActionChange{ChangeDelete{}}
+	case lower.Overlay:
+		return ActionChange{ChangeOverlay{}}
+	case lower.Append, lower.AppendAny:
+		return ActionChange{ChangeAppend{step.Index}}
 	case lower.LookUp:
 		return ActionLookUp{}
 	case lower.Call:

@@ -591,7 +591,7 @@ test "a set from outside may have any key" {
   expect report(source, "count plays *labels device") == `
     plays: unbounded
       device   1 value: "tv"
-      any key  unbounded, from an argument of count (p.go:1)
+      any key  unbounded, from variable l (p.go:1)
       drop any key to leave at most 1 series
 
     `
@@ -620,6 +620,70 @@ test "a list has pairs, in any order" {
       device  2 values: "tv", absent
       region  4 values: "", "eu", "tv", absent
       drop region to leave at most 2 series
+
+    `
+}
+
+test "a key is the same label as an ordinary one, and its value wins" {
+  source = `
+    package service
+
+    func plain(region, device string)           {}
+    func byMap(labels map[string]string)        {}
+    func byPairs(region string, pairs []string) {}
+
+    func Play(err error) {
+      plain("eu", "tv")
+      byMap(map[string]string{"device": "tv", "region": "eu"})
+      byPairs("eu", []string{"device", "tv"})
+      byPairs(err.Error(), []string{"device", "tv", "region", "eu"})
+      byMap(map[string]string{"device": "tv", "region": "us"})
+      byPairs("eu", []string{"cdn", "edge", "device", "tv"})
+    }
+    `
+
+  expect report(
+    source,
+    "byMap playback_starts *labels\nplain playback_starts region device\nbyPairs playback_starts region *pairs",
+  ) == `
+    playback_starts: at most 3 series
+      region  2 values: "eu", "us"
+      device  1 value: "tv"
+      cdn     2 values: "edge", absent
+      drop region to leave at most 2 series
+
+    `
+}
+
+test "a key that may be outside text is reported as any key" {
+  source = `
+    package service
+
+    func count(labels map[string]string) {}
+
+    func Fail(isTV bool, err error) {
+      labels := make(map[string]string)
+      labels["error class"] = "network"
+      labels["device"] = "phone"
+      if isTV {
+        labels["device"] = "tv"
+      }
+      labels[err.Error()] = "1"
+      count(labels)
+    }
+
+    func Stop(err error) {
+      count(map[string]string{"device": "web", "reason": err.Error()})
+    }
+    `
+
+  expect report(source, "count playback_errors *labels") == `
+    playback_errors: unbounded
+      device         3 values: "phone", "tv", "web"
+      "error class"  2 values: "network", absent
+      reason         unbounded, from the result of `err.Error` (p.go:17)
+      any key        unbounded, from the result of `err.Error` (p.go:12)
+      drop reason and any key to leave at most 3 series
 
     `
 }

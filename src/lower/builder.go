@@ -44,7 +44,7 @@ func (l *lowering) newBuilder(index int, name string, syntax ast.Node) *builder 
 		exit:      &block{},
 		variables: map[*types.Var][]Operand{},
 	}
-	if l.hasSets() {
+	if l.hasSets {
 		b.function.Crowded = l.originIndex(origin{"a label set with too many keys in " + name, syntax.Pos()})
 	}
 	b.start(&block{isReached: true})

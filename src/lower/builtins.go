@@ -18,18 +18,29 @@ func (b *builder) builtin(name string, e *ast.CallExpr, arguments []value) []val
 	switch {
 	case name == "len":
 		return []value{b.length(arguments[0], from)}
-	case name == "make" || name == "new":
+	case name == "make":
+		return []value{{typ, append([]Operand{someObject}, b.madeSets(typ, arguments, from)...)}}
+	case name == "new":
+		for _, first := range arguments {
+			b.escape(first, from)
+		}
 		return []value{scalar(typ, someObject)}
 	case (name == "min" || name == "max") && scalarKind(typ).Class == Number:
 		return []value{b.extreme(name == "max", typ, arguments)}
 	case name == "panic":
 		b.convert(arguments[0], anyType, from)
 		b.stop()
-	case name == "append" && !e.Ellipsis.IsValid():
-		_, itemType := itemTypes(typ)
-		for _, item := range arguments[1:] {
-			b.convert(item, itemType, from)
+	case name == "append":
+		if _, itemType := itemTypes(typ); !e.Ellipsis.IsValid() {
+			for _, item := range arguments[1:] {
+				b.convert(item, itemType, from)
+			}
 		}
+		return []value{{typ, append(b.unknown(typ, from).leaves, b.appendedSets(e, arguments)...)}}
+	case name == "delete" && len(arguments[0].sets()) > 0:
+		b.changeMap(Delete, arguments[0], from, arguments[1].leaves[0])
+	case name != "cap" && name != "print" && name != "println" && len(arguments) > 0:
+		b.escape(arguments[0], from) // It's clear, copy or one of package unsafe's.
 	}
 	if results, isTuple := typ.(*types.Tuple); isTuple {
 		return b.unknownResults(results, from)

@@ -31,7 +31,7 @@ func (b *builder) call(e *ast.CallExpr) []value {
 func (b *builder) prepare(e *ast.CallExpr) func() []value {
 	if b.info.Types[e.Fun].IsType() {
 		operand := b.expression(e.Args[0])
-		return func() []value { return []value{b.convert(operand, b.info.TypeOf(e), describe(e))} }
+		return func() []value { return []value{b.pass(operand, b.info.TypeOf(e), describe(e))} }
 	}
 	named := b.info.Uses[calleeName(e.Fun)]
 	if builtin, isBuiltin := named.(*types.Builtin); isBuiltin {
@@ -64,7 +64,7 @@ func (b *builder) prepare(e *ast.CallExpr) func() []value {
 // callLater lowers the call of a defer or a go statement.
 func (b *builder) callLater(e *ast.CallExpr) {
 	rest := b.prepare(e)
-	b.aside(func() { rest() })
+	b.later(describe(e), func() { rest() })
 }
 
 // selectionOf returns nil unless the expression names a method or a field.
@@ -137,6 +137,9 @@ func (b *builder) callInside(function int, declared *types.Signature, call invoc
 // exposed method, and those are entry points.
 func (b *builder) callOutside(call invocation) []value {
 	b.dependOn(unseenCode{})
+	if call.receiver != nil {
+		b.escape(*call.receiver, call.from)
+	}
 	b.parameters(call, nil)
 	return b.unknownResults(call.signature.Results(), call.from)
 }
@@ -234,7 +237,7 @@ func (b *builder) functionValue(e ast.Expr, function *types.Func) value {
 
 // callWithAnything is for a function whose callers can't be seen. Its receiver may be known.
 func (b *builder) callWithAnything(callee *types.Func, selection *types.Selection, receiver *value, why string) {
-	b.aside(func() {
+	b.later(origin{at: callee.Pos()}, func() {
 		call := b.unknownCall(callee.Signature(), nameOf(callee)+", "+why, callee)
 		call.selection = selection
 		if call.receiver = receiver; receiver == nil {

@@ -13,7 +13,7 @@ import (
 func (b *builder) functionLiteral(e *ast.FuncLit) value {
 	signature := b.info.TypeOf(e).(*types.Signature)
 	if b.literalOf(b.variableSetTo(e)) == nil {
-		b.aside(func() {
+		b.later(describe(e), func() {
 			b.asValue(e, func() { b.callLiteral(e, b.unknownCall(signature, "a function literal that's used as a value", e)) })
 		})
 	}
@@ -32,7 +32,7 @@ func (b *builder) callLiteral(e *ast.FuncLit, call invocation) []value {
 		b.program.Functions[index] = inner.finish()
 	}
 	for _, variable := range captured {
-		call.captured = append(call.captured, b.load(b.variable(variable)))
+		call.captured = append(call.captured, b.escape(b.load(b.variable(variable)), call.from))
 	}
 	return b.callInside(index, signature, call)
 }

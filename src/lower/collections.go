@@ -17,7 +17,7 @@ func (b *builder) compositeLiteral(e *ast.CompositeLit) value {
 	if isPointer(typ) {
 		return scalar(typ, someObject)
 	}
-	return b.convert(built, typ, describe(e))
+	return b.pass(built, typ, describe(e))
 }
 
 func (b *builder) collectionLiteral(e *ast.CompositeLit, typ types.Type) value {
@@ -25,28 +25,32 @@ func (b *builder) collectionLiteral(e *ast.CompositeLit, typ types.Type) value {
 	isMap := shapeOf[*types.Map](typ) != nil
 	isTable := mayBeTable(b.info.TypeOf(e)) && b.readers().onlyRead(e)
 	var rows []Row
+	var elements []element
 	key, from := number(-1), describe(e)
-	for _, element := range e.Elts {
-		if keyed, isKeyed := element.(*ast.KeyValueExpr); !isKeyed {
+	for _, part := range e.Elts {
+		if keyed, isKeyed := part.(*ast.KeyValueExpr); !isKeyed {
 			key = number(int(key.Constant.Int64()) + 1)
-		} else if element = keyed.Value; !isMap {
+		} else if part = keyed.Value; !isMap {
 			key = b.constant(intType, b.info.Types[keyed.Key].Value).leaves[0]
-		} else if given := b.convert(b.expression(keyed.Key), keyType, describe(keyed.Key)); isTable {
+		} else if given := b.convert(b.expression(keyed.Key), keyType, describe(keyed.Key)); len(given.leaves) > 0 {
 			key = given.leaves[0]
-			isTable = b.info.Types[keyed.Key].Value != nil
+			isTable = isTable && b.info.Types[keyed.Key].Value != nil
 		}
-		if item := b.convert(b.expression(element), itemType, describe(element)); isTable {
+		given := b.expression(part)
+		if item := b.convert(given, itemType, describe(part)); isTable {
 			rows = append(rows, b.newRow(key, item, from))
 		}
+		elements = append(elements, element{key, given})
 	}
 
 	if isTable && !isMap {
 		rows, isTable = b.withGapsFilled(typ, rows, from)
 	}
-	if !isTable {
-		return scalar(typ, someObject)
+	made := scalar(typ, someObject)
+	if isTable {
+		made = b.newTable(typ, rows)
 	}
-	return b.newTable(typ, rows)
+	return value{typ, append(made.leaves, b.literalSets(typ, elements, from)...)}
 }
 
 // itemTypes takes anything that can be indexed.

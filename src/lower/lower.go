@@ -15,6 +15,7 @@ type lowering struct {
 	program      Program
 	problems     []string
 	listings     []listing
+	hasSets      bool
 	texts        map[string]int
 	origins      map[string]int
 	declarations map[*types.Func]*ast.FuncDecl // those with a body
@@ -48,6 +49,7 @@ func Lower(files []File, recorders []Recorder, goroot string, tags []string) (Pr
 		exposure:     exposure{map[types.Type]bool{}, map[types.Type][]types.Type{}},
 		program:      Program{LeftOut: source.leftOut},
 		listings:     listings,
+		hasSets:      slices.ContainsFunc(listings, listing.hasSet),
 		texts:        map[string]int{},
 		origins:      map[string]int{},
 		declarations: map[*types.Func]*ast.FuncDecl{},
@@ -77,6 +79,9 @@ func Lower(files []File, recorders []Recorder, goroot string, tags []string) (Pr
 	b.entryPoints()
 	l.program.Functions[entry] = b.finish()
 	l.markOpenFields()
+	if l.hasSets {
+		l.addLosses()
+	}
 	return l.program, l.problems
 }
 

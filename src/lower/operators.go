@@ -79,7 +79,7 @@ func (b *builder) slice(e *ast.SliceExpr) value {
 	high := bound(e.High, func() Operand { return b.length(whole, describe(e)).leaves[0] })
 	bound(e.Max, func() Operand { return zero })
 	if !isText {
-		return b.unknown(typ, describe(e))
+		return value{typ, append(b.unknown(typ, describe(e)).leaves, b.slicedSets(whole, describe(e))...)}
 	}
 	return b.compute(Slice, types.Default(typ), describe(e), whole.leaves[0], low, high)
 }

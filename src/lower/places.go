@@ -13,7 +13,13 @@ type place struct {
 	slots   []Operand
 	cells   []int  // With slots too, these are a copy for closures to read.
 	field   *field // if it is one
+	entry   *entry // if it's in a map that's followed as a set
 	from    origin
+}
+
+type entry struct {
+	whole value
+	key   Operand
 }
 
 type storage int
@@ -47,8 +53,14 @@ func (b *builder) place(e ast.Expr) place {
 		if b.accessOf(e) == read {
 			return placeOf(b.index(e), describe(e))
 		}
-		b.indexed(e)
-		return place{typ: b.info.TypeOf(e), from: describe(e)}
+		whole, key := b.indexed(e)
+		item := place{typ: b.info.TypeOf(e), from: describe(e)}
+		if len(whole.sets()) > 0 && shapeOf[*types.Map](whole.typ) != nil {
+			item.entry = &entry{whole, key.leaves[0]}
+		} else {
+			b.escape(whole, item.from)
+		}
+		return item
 	}
 	return placeOf(b.expression(e), describe(e))
 }
@@ -68,7 +80,7 @@ func (b *builder) variable(v *types.Var) place {
 		p.storage, p.cells = inCells, b.cellsFor(v)
 	case !b.isShared(v):
 		p.storage, p.slots = inSlots, b.slotsFor(v)
-	case b.isOnlyWriter(v):
+	case b.isOnlyWriter(v) && len(b.setKinds(v.Type())) == 0:
 		p.storage, p.slots, p.cells = inSlots, b.slotsFor(v), b.cellsFor(v)
 	default:
 		p.storage, p.cells = inCells, b.cellsFor(v)
@@ -78,7 +90,7 @@ func (b *builder) variable(v *types.Var) place {
 
 func (b *builder) slotsFor(v *types.Var) []Operand {
 	if b.variables[v] == nil {
-		b.variables[v] = b.newSlots(kindsOf(v.Type())...)
+		b.variables[v] = b.newSlots(b.variableKinds(v.Type())...)
 	}
 	return b.variables[v]
 }
@@ -118,7 +130,14 @@ func (b *builder) load(p place) value {
 }
 
 func (b *builder) store(p place, v value) {
-	v = b.convert(v, p.typ, p.from)
+	if p.storage == inSlots && p.field == nil {
+		v = b.pass(v, p.typ, p.from)
+	} else {
+		v = b.convert(v, p.typ, p.from)
+	}
+	if p.entry != nil {
+		b.changeMap(Put, p.entry.whole, p.from, p.entry.key, v.leaves[0])
+	}
 	b.publish(p.field, v)
 	if p.storage != inSlots || slices.Contains(kindsOf(p.typ), Kind{Class: Reference}) {
 		b.forgetReadings() // It's memory, or it may be a pointer that was read through.

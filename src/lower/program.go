@@ -17,7 +17,7 @@ type Program struct {
 type Function struct {
 	Name           string
 	Origin         int
-	Crowded int
+	Crowded        int
 	Slots          []Kind
 	ParameterCount int
 	ResultCount    int
@@ -59,6 +59,7 @@ type Block struct {
 type Step struct {
 	Action  Action
 	Index   int    // of the action's origin, cell, function or recorder
+	Blame   int    // the origin of any other set that it changes
 	Name    string // of the action's comparison or operation
 	Inputs  []Operand
 	Outputs []int
@@ -77,6 +78,16 @@ const (
 	Call
 	Record
 	List
+	Put
+	Delete
+	Overlay
+	Append
+	AppendAny // is an Append whose second list may be empty
+
+	// These are gone once the losses have been added.
+	Clone   // is an Assign that shares no storage
+	Reslice // is an Unknown that shares its input's storage
+	Escape  // lets anything change its input from now on
 )
 
 type Comparison string

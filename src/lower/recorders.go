@@ -260,21 +260,4 @@ func (b *builder) record(listed listing, call invocation) {
 	b.emit(Step{Action: Record, Index: listed.index, Inputs: labels})
 }
 
-func (l *lowering) hasSets() bool {
-	return slices.ContainsFunc(l.listings, func(listed listing) bool {
-		return len(listed.inputs) > 0 && listed.inputs[len(listed.inputs)-1].isSet
-	})
-}
-
-// A list gets an empty item at its end. That's the value of a last key that has none, and is
-// otherwise ignored.
-func (b *builder) recordedSet(path argumentPath, call invocation, from origin) Operand {
-	if !path.isVariadic || call.isSpread {
-		return b.produce(Step{Action: Unknown, Index: b.originIndex(from)}, Kind{Class: LabelSet})[0]
-	}
-	var items []Operand
-	for _, item := range call.arguments[path.argument:] {
-		items = append(items, b.asText(item, from).leaves[0])
-	}
-	return b.produce(Step{Action: List, Inputs: append(items, b.text(""))}, Kind{Class: LabelSet})[0]
-}
+func (l listing) hasSet() bool { return len(l.inputs) > 0 && l.inputs[len(l.inputs)-1].isSet }

@@ -24,7 +24,7 @@ type readings map[reading]Operand
 func (b *builder) read(e ast.Expr) value {
 	p, root := b.place(e), b.rootOf(e)
 	if root == nil || p.storage == inSlots || scalarKind(p.typ).Class == Reference {
-		return b.load(p)
+		return b.withSets(b.load(p), p.from)
 	}
 
 	// Go may put off a read until it has made the statement's later calls.

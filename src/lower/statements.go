@@ -124,9 +124,12 @@ func (b *builder) storeAll(places []*place, values []value) {
 			values[i] = b.snapshot(values[i])
 		}
 	}
-	for i, target := range places {
-		if target != nil {
-			b.store(*target, values[i])
+	// Entries go first, since their maps and keys may be in variables that are about to be set.
+	for _, isEntry := range []bool{true, false} {
+		for i, target := range places {
+			if target != nil && (target.entry != nil) == isEntry {
+				b.store(*target, values[i])
+			}
 		}
 	}
 }
@@ -143,7 +146,7 @@ func (b *builder) returnValues(values []value) {
 	}
 	var returned []value
 	for _, result := range results {
-		returned = append(returned, b.load(*result))
+		returned = append(returned, b.escape(b.load(*result), result.from))
 	}
 	b.assign(b.results, leavesOf(returned))
 	b.jump(b.exit)

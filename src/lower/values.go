@@ -6,7 +6,7 @@ import (
 	"math/big"
 )
 
-// value is a Go value, with an operand for each of its kinds.
+// value is a Go value, with an operand for each of its kinds, and then for any sets.
 type value struct {
 	typ    types.Type
 	leaves []Operand
@@ -153,7 +153,7 @@ func leavesOf(values []value) (leaves []Operand) {
 
 // snapshot copies a value, so that assigning to its variable doesn't change it.
 func (b *builder) snapshot(v value) value {
-	return value{v.typ, b.produce(Step{Action: Assign, Inputs: v.leaves}, kindsOf(v.typ)...)}
+	return value{v.typ, b.produce(Step{Action: Assign, Inputs: v.leaves}, b.variableKinds(v.typ)[:len(v.leaves)]...)}
 }
 
 // split takes a tuple's operands apart.
@@ -165,8 +165,10 @@ func split(tuple *types.Tuple, leaves []Operand) (parts []value) {
 	return parts
 }
 
-// convert does any conversion, including the implicit one of an assignment or an argument.
+// convert does any conversion, including the implicit one of an assignment or an argument. It loses
+// a set, which pass doesn't.
 func (b *builder) convert(v value, to types.Type, from origin) value {
+	v = b.escape(v, from)
 	switch {
 	case v.isNil():
 		return zeroOf(to)

@@ -1,0 +1,166 @@
+// Examples of each way that Go makes, changes and shares a label set.
+import ./labels { absent }
+import ./metrics { Label }
+import ./recorders
+import ./samples
+import ./series { Choice }
+import ./texts { Texts }
+import ./flow
+
+const parts = `
+  type L map[string]string
+  type P []string
+  func count(labels L) {}
+  func pairs(list ...string) {}
+  func either(flag bool, a, b string) string { if flag { return a }; return b }
+
+  `
+
+const set_list = "count plays *labels\npairs plays *list"
+
+// Returns each series in order, as in "a=1,b=2 a=*". A star is unknown text, and "?" is any key.
+fn found(body: Str, declarations: Str = "", list: Str = set_list) -> Text {
+  imports = ["encoding/json", "fmt", "log", "log/slog", "maps", "slices", "sort", "strings"]
+    .filter(
+      path => "{body}{declarations}".contains(
+        "{path.trim_prefix("encoding/").trim_prefix("log/")}."
+      )
+    )
+    .filter(path => path != "log" or " {body} {declarations}".contains(" log."))
+    .map(path => "import \"{path}\"; ")
+  source = "{imports.join("")}{parts}{declarations}\nfunc Play(raw string, x, y bool) \{ {body} }"
+  findings = flow.analyze(samples.lowered(source, list))
+  var all = Set<Text>()
+  for metric in metrics.collect(recorders.parse(list), findings) {
+    for group in metric.groups {
+      var spelled: List<Text> = [""]
+      for at, label in metric.labels {
+        endings = spell(label, group.choices[at], findings.texts)
+        spelled = spelled.flat_map(start => endings.map(ending => start + ending))
+      }
+
+      all.extend(spelled.map(series => if series.is_empty() { "-" } else { copy series[1..] }))
+    }
+  }
+
+  all.keys().sorted().join(" ")
+}
+
+fn spell(label: Label, choice: Choice, texts: Texts) -> List<Text> {
+  :listed(ids) =
+    choice else return [if label.name is :named(key) { ",{key.utf8_lossy()}=*" } else { ",?" }]
+  ids.map(id => {
+    if label.name is :named(key) and id != absent {
+      ",{key.utf8_lossy()}={texts.text(id).utf8_lossy()}"
+    } else {
+      ""
+    }
+  })
+}
+
+test "a set may be a literal, nil or newly made" {
+  (body, series) = each(
+    (`count(L{"b": "2", "a": "1"}); pairs("a", "1", "b", "2")`, "a=1,b=2"),
+    (`count(nil); count(L{}); count(make(L, 9)); pairs(); pairs(nil...); var m L; count(m)`, "-"),
+    (`pairs(make(P, 0, len(raw))...)`, "-"),
+    (`pairs(make(P, 1000)...); pairs(make(P, 3)...)`, "="),
+    (`pairs(append(make(P, 1001), "1")...)`, "=1"),
+    (`pairs(P{2: "a", "1", 0: "b"}...)`, "a=1,b="),
+    (`pairs(func() (string, string) { return "a", "1" }())`, "a=1"),
+    (`count(map[string]string{"a": raw})`, "a=*"),
+  )
+
+  expect found(body) == series
+}
+
+test "keys are followed as values are" {
+  (body, series) = each(
+    (`count(L{either(x, "a", "b"): "1"})`, "a=1 b=1"),
+    (`k := either(x, "a", "b"); pairs(k, k + "1")`, "a=a1 b=b1"),
+    (`v := either(x, "1", "2"); m := L{"a": v}; m["b"] = v; count(m)`, "a=1,b=1 a=2,b=2"),
+    (`v := either(x, "1", "2"); m := L{"a": v}; if v == "1" { count(m) }`, "a=1"),
+    (`m := L{"a": raw}; if raw == "1" { count(m) }`, "a=1"),
+    (`if raw == "a" { pairs(raw, "1") }`, "a=1"),
+    (`pairs("a", "1", raw, "2", "b", "3")`, "a=1,b=3,?"),
+    (`k := "a"; count(L{"a": "1", k: "2"})`, "a=2"),
+    (`k := "a"; count(L{k: "2", "a": "1"})`, "a=1 a=2"),
+  )
+
+  expect found(body) == series
+}
+
+test "a local set counts as it stands at each call" {
+  (body, series) = each(
+    (`m := L{}; count(m); m["a"] = "1"`, "-"),
+    (`m := L{"a": raw}; m["a"] = "1"; count(m)`, "a=1"),
+    (`m := L{"a": raw, "b": "2"}; delete(m, "a"); count(m)`, "b=2"),
+    (`m := L{"a": "1", "b": "2"}; delete(m, raw); count(m)`, "a=1 a=1,b=2 b=2"),
+    (`m := L{}; m["a"], m["b"] = "1", "2"; count(m)`, "a=1,b=2"),
+    (`m, k := L{}, "a"; k, m[k] = "b", "1"; count(m)`, "a=1"),
+    (`m := L{}; m, m["a"] = L{}, raw; count(m)`, "-"),
+    (`m := L{"a": "1"}; m["a"] += "2"; count(m)`, "a=*"),
+    (
+      `m := L{}; for _, k := range []string{"a", "b"} { m[k] = "1" }; count(m)`,
+      "- a=1 a=1,b=1 b=1",
+    ),
+    (`for range raw { m := L{}; if x { m["a"] = "1" }; count(m) }`, "- a=1"),
+    (`var p P; for range raw { p = append(p, "a", "1") }; pairs(p...)`, "- a=1"),
+    (`p := P{"a"}; p = append(p, "1", "b"); pairs(p...)`, "a=1,b="),
+    (`p := P{"1"}; p = append(p, "b", "2"); pairs(append(P{"a"}, p...)...)`, "a=1,b=2"),
+    (`p := P{"a", "1"}; q := append(p, "b", "2"); _ = append(p, raw); pairs(q...)`, "a=1,b=2"),
+    (`p := make(P, 0, 9); q := append(p, "b", "2"); _ = append(q, raw); pairs(q...)`, "b=2"),
+    (
+      `m := L{"a": "1"}; for k := range m { println(k, m[k], len(m), m == nil, m) }; count(m)`,
+      "a=1",
+    ),
+    (`p := P{"a", "1"}; for q := p; len(q) > 1; q = q[2:] { copy(P{}, q) }; pairs(p...)`, "a=1"),
+  )
+
+  expect found(body) == series
+}
+
+test "no change to a map is missed" {
+  change = each(
+    `n := m; n["a"] = raw`,
+    `n := L{}; if x { n = m }; delete(n, "a")`,
+    `n := L{}; for range raw { n["a"] = raw; n = m }`,
+    `n, o := L{}, m; n, o = o, n; n["a"] = raw`,
+    `clear(m)`,
+    `p := &m; (*p)["a"] = raw`,
+    `s := struct{ L }{m}; s.L["a"] = raw`,
+    `var s struct{ l L }; s.l = m; s.l["a"] = raw`,
+    `any(m).(L)["a"] = raw`,
+    `[]L{m}[0]["a"] = raw`,
+    `append([]L{}, m)[0]["a"] = raw`,
+    `c := make(chan L, 1); c <- m; (<-c)["a"] = raw`,
+    `func() { m["a"] = raw }()`,
+    `f := func() { m["a"] = raw }; g := f; g()`,
+    `defer func() { m["a"] = raw }()`,
+    `maps.DeleteFunc(m, func(k, v string) bool { return x })`,
+    `json.Unmarshal([]byte(raw), &m)`,
+  )
+
+  expect found(`m := L{"a": "1"}; ` + change + "; count(m)").contains("?")
+}
+
+test "no change to a list is missed" {
+  change = each(
+    `q[1] = raw`,
+    `p[1] = raw`,
+    `q[1:][0] = raw`,
+    `_ = append(p, "b", raw)`,
+    `_ = append(p, P{"b", raw}...)`,
+    `_ = append(q[:1], raw)`,
+    `_ = append(append(p, P{}...), raw)`,
+    `p[:4][3] = raw`,
+    `copy(q, P{raw})`,
+    `*(&q[1]) = raw`,
+    `(*[2]string)(q)[1] = raw`,
+    `for _, q[1] = range (P{raw}) {}`,
+    `sort.Strings(q)`,
+    `sort.StringSlice(q).Sort()`,
+  )
+
+  start = `p := append(make(P, 0, 9), "a", "1"); q := append(p, "b", "2"); `
+  expect found(start + change + "; pairs(q...)").contains("?")
+}

@@ -1,0 +1,183 @@
+package lower
+
+import (
+	"maps"
+	"slices"
+)
+
+// In the small language each slot has a set of its own, but in Go they may share one. This last pass
+// finds each slot whose set may be changed by way of another, and adds a step that loses it there.
+
+func (l *lowering) addLosses() {
+	for index, function := range l.program.Functions {
+		l.program.Functions[index].Blocks = newTracer(function).trace()
+	}
+}
+
+// tracer follows what's shared through one function.
+type tracer struct {
+	sharing
+	function Function
+	entries  []map[int]bool // for each block, the sets that may still be read when it starts
+	dying    [][][]int      // for each step, the sets that are never read after it
+	lost     map[int]int    // from a slot to its origin, for the step that's under way
+	steps    []Step
+}
+
+func (f Function) isSet(slot int) bool { return f.Slots[slot].Class == LabelSet }
+
+func (f Function) setsIn(operands []Operand) (slots []int) {
+	for _, operand := range operands {
+		if operand.Constant == nil && f.isSet(operand.Slot) {
+			slots = append(slots, operand.Slot)
+		}
+	}
+	return slots
+}
+
+func newTracer(function Function) *tracer {
+	count := len(function.Blocks)
+	t := &tracer{function: function, entries: make([]map[int]bool, count), dying: make([][][]int, count), lost: map[int]int{}}
+	for hasGrown := true; hasGrown; {
+		hasGrown = false
+		for at := count - 1; at >= 0; at-- {
+			live := t.findDying(at)
+			hasGrown = hasGrown || len(live) > len(t.entries[at])
+			t.entries[at] = live
+		}
+	}
+	return t
+}
+
+// findDying returns the sets that may still be read when the block starts.
+func (t *tracer) findDying(at int) map[int]bool {
+	block, live := t.function.Blocks[at], map[int]bool{}
+	for _, next := range block.Next {
+		maps.Copy(live, t.entries[next])
+	}
+	t.dying[at] = make([][]int, len(block.Steps))
+	for i, step := range slices.Backward(block.Steps) {
+		inputs := t.function.setsIn(step.Inputs)
+		for _, slot := range slices.Concat(inputs, step.Outputs) {
+			if t.function.isSet(slot) && !live[slot] {
+				t.dying[at][i] = append(t.dying[at][i], slot)
+			}
+		}
+		for _, slot := range step.Outputs {
+			delete(live, slot)
+		}
+		for _, slot := range inputs {
+			live[slot] = true
+		}
+	}
+	return live
+}
+
+// trace returns the function's blocks, with only steps that the small language has.
+func (t *tracer) trace() []Block {
+	blocks := slices.Clone(t.function.Blocks)
+	starts, isStale := make([]sharing, len(blocks)), make([]bool, len(blocks))
+	for at := range blocks {
+		starts[at], isStale[at] = newSharing(), true
+	}
+	for at := 0; at < len(blocks); {
+		current := at
+		at++
+		if !isStale[current] {
+			continue
+		}
+		isStale[current], t.sharing, t.steps = false, newSharing(), nil
+		t.include(starts[current])
+		t.forget(func(each holder) bool { return each.role == inSlot && !t.entries[current][each.index] })
+		for i, step := range t.function.Blocks[current].Steps {
+			t.step(step)
+			t.settle(step.Outputs, t.dying[current][i])
+		}
+		blocks[current].Steps = t.steps
+		for _, next := range blocks[current].Next {
+			if starts[next].include(t.sharing) {
+				isStale[next], at = true, min(at, next)
+			}
+		}
+	}
+	return blocks
+}
+
+func slotOf(operand Operand) holder { return holder{inSlot, operand.Slot} }
+
+// step leaves its outputs to be settled. One that nothing is said about is new, and fills its storage.
+func (t *tracer) step(step Step) {
+	output := holder{asOutput, 0}
+	switch step.Action {
+	case Assign:
+		for i, input := range step.Inputs {
+			if input.Constant == nil && t.function.isSet(input.Slot) {
+				t.alias(holder{asOutput, i}, slotOf(input))
+			}
+		}
+	case Put, Delete, Overlay:
+		t.change(slotOf(step.Inputs[0]), step.Blame)
+		t.alias(output, slotOf(step.Inputs[0]))
+	case Append, AppendAny:
+		t.overwrite(slotOf(step.Inputs[0]), step.Blame)
+		t.roomy[output] = true
+		t.derive(output, slotOf(step.Inputs[0]), longer)
+		if step.Action == AppendAny {
+			t.derive(output, slotOf(step.Inputs[0]), same)
+		}
+	case Clone:
+		t.roomy[output] = true
+		step.Action = Assign
+	case Reslice:
+		t.roomy[output] = true
+		t.derive(output, slotOf(step.Inputs[0]), anyOrder)
+		step.Action, step.Inputs = Unknown, nil
+	case Escape:
+		t.change(slotOf(step.Inputs[0]), step.Blame)
+		return
+	}
+	t.steps = append(t.steps, step)
+}
+
+// settle puts a step's outputs in their slots, and loses the other sets that it may have changed.
+func (t *tracer) settle(outputs, dying []int) {
+	t.forget(func(each holder) bool { return each.role == inSlot && slices.Contains(outputs, each.index) })
+	for i, slot := range outputs {
+		if t.function.isSet(slot) {
+			t.alias(holder{inSlot, slot}, holder{asOutput, i})
+			delete(t.lost, slot)
+		}
+	}
+	t.forget(func(each holder) bool {
+		return each.role == asOutput || each.role == inSlot && slices.Contains(dying, each.index)
+	})
+	t.emitLosses()
+}
+
+func (t *tracer) emitLosses() {
+	for _, slot := range slices.Sorted(maps.Keys(t.lost)) {
+		t.steps = append(t.steps, Step{Action: Unknown, Index: t.lost[slot], Outputs: []int{slot}})
+	}
+	clear(t.lost)
+}
+
+// change is for a set that may now have any contents.
+func (t *tracer) change(changed holder, blame int) {
+	for other := range t.relatives(changed) {
+		t.lose(other, blame)
+	}
+}
+
+// overwrite is for an append, which writes over the end of any longer slice in the same storage.
+func (t *tracer) overwrite(extended holder, blame int) {
+	if !t.roomy[extended] {
+		return
+	}
+	for other, how := range t.relatives(extended) {
+		if how&shorter != 0 {
+			t.lose(other, blame)
+		}
+	}
+}
+
+func (t *tracer) lose(which holder, blame int) { t.lost[which.index] = blame }

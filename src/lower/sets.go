@@ -1,0 +1,254 @@
+package lower
+
+import (
+	"go/ast"
+	"go/types"
+	"slices"
+)
+
+// If the list has a label set, a map or a slice of strings has one more leaf, for its contents. A
+// value that lacks it is lost. Only variables keep it, and it's lost wherever else it's put.
+
+var setKind = Kind{Class: LabelSet}
+
+const (
+	whenPassedOn = "a label set that's changed or passed on in a way that isn't followed"
+	whenChanged  = "a label set that may be changed by way of another variable"
+	whenAppended = "a list that shares its storage with an append"
+	whenShifted  = "a list that's appended to one that ends with a key"
+)
+
+func (l *lowering) setKinds(typ types.Type) (kinds []Kind) {
+	if l.hasSets && isLabelSet(typ.Underlying()) {
+		kinds = append(kinds, setKind)
+	}
+	return kinds
+}
+
+// variableKinds is kindsOf, and then the kinds of any sets.
+func (l *lowering) variableKinds(typ types.Type) []Kind {
+	return append(kindsOf(typ), l.setKinds(typ)...)
+}
+
+func (v value) sets() []Operand {
+	switch v.typ.Underlying().(type) {
+	case *types.Map, *types.Slice:
+		return v.leaves[1:]
+	}
+	return nil
+}
+
+func (v value) withoutSets() value {
+	count := len(v.leaves) - len(v.sets())
+	return value{v.typ, v.leaves[:count:count]}
+}
+
+// setsOf returns the sets that a value has as this type. If they aren't known, `from` is to blame.
+func (b *builder) setsOf(v value, typ types.Type, from origin) (sets []Operand) {
+	if len(v.sets()) > 0 {
+		return v.sets()
+	}
+	for _, kind := range b.setKinds(typ) {
+		if reference := v.leaves[0].Constant; reference != nil && reference.Sign() == 0 {
+			sets = append(sets, b.produce(Step{Action: List}, kind)...)
+		} else {
+			sets = append(sets, b.produce(Step{Action: Unknown, Index: b.originIndex(from)}, kind)...)
+		}
+	}
+	return sets
+}
+
+func (b *builder) withSets(v value, from origin) value {
+	return value{v.typ, slices.Concat(v.withoutSets().leaves, b.setsOf(v, v.typ, from))}
+}
+
+// pass is convert for a value that's still followed where it's going.
+func (b *builder) pass(v value, to types.Type, from origin) value {
+	if len(b.setKinds(to)) == 0 {
+		return b.convert(v, to, from)
+	}
+	return value{to, slices.Concat(b.convert(v.withoutSets(), to, from).leaves, b.setsOf(v, to, from))}
+}
+
+// escape is for a value that anything may change from now on.
+func (b *builder) escape(v value, from origin) value {
+	for _, set := range v.sets() {
+		b.emit(Step{Action: Escape, Blame: b.blame(whenPassedOn, from), Inputs: []Operand{set}})
+	}
+	return v.withoutSets()
+}
+
+func (l *lowering) blame(what string, from origin) int { return l.originIndex(origin{what, from.at}) }
+
+// changeMap does a Put, a Delete or an Overlay in place.
+func (b *builder) changeMap(action Action, changed value, from origin, operands ...Operand) {
+	for _, set := range changed.sets() {
+		inputs := append([]Operand{set}, operands...)
+		b.emit(Step{Action: action, Blame: b.blame(whenChanged, from), Inputs: inputs, Outputs: []int{set.Slot}})
+	}
+}
+
+// cloned returns sets that have the same contents, and storage of their own.
+func (b *builder) cloned(sets []Operand) (clones []Operand) {
+	for _, set := range sets {
+		clones = append(clones, b.produce(Step{Action: Clone, Inputs: []Operand{set}}, b.function.Slots[set.Slot])...)
+	}
+	return clones
+}
+
+// joined takes an Append, or an AppendAny if there may be nothing to add.
+func (b *builder) joined(action Action, list, more Operand, from origin) Operand {
+	step := Step{Action: action, Index: b.blame(whenShifted, from), Blame: b.blame(whenAppended, from), Inputs: []Operand{list, more}}
+	return b.produce(step, b.function.Slots[list.Slot])[0]
+}
+
+// A longer list is made in pieces. The time that a step takes grows with the square of its inputs.
+const maxItems = 64
+
+// listOf returns the sets of a new slice, or with no items, of a new map.
+func (b *builder) listOf(typ types.Type, items []value, from origin) (sets []Operand) {
+	for _, kind := range b.setKinds(typ) {
+		var texts []Operand
+		for _, item := range items {
+			texts = append(texts, b.asText(item, from).leaves[0])
+		}
+		sets = append(sets, b.newList(kind, texts, from))
+	}
+	return sets
+}
+
+func (b *builder) newList(kind Kind, texts []Operand, from origin) Operand {
+	count := min(len(texts), maxItems)
+	list := b.produce(Step{Action: List, Inputs: texts[:count]}, kind)[0]
+	for piece := range slices.Chunk(texts[count:], maxItems) {
+		list = b.joined(Append, list, b.newList(kind, piece, from), from)
+	}
+	return list
+}
+
+// element is a part of a literal. A slice's key is a constant.
+type element struct {
+	key  Operand
+	item value
+}
+
+func (b *builder) literalSets(typ types.Type, elements []element, from origin) []Operand {
+	if len(b.setKinds(typ)) == 0 {
+		return nil
+	}
+	if shapeOf[*types.Map](typ) != nil {
+		return b.mapSets(typ, elements, from)
+	}
+	_, itemType := itemTypes(typ)
+	var items []value
+	for _, each := range elements {
+		position := int(each.key.Constant.Int64())
+		if position-len(elements) > maxGaps {
+			return nil
+		}
+		for len(items) <= position {
+			items = append(items, zeroOf(itemType))
+		}
+		items[position] = each.item
+	}
+	return b.listOf(typ, items, from)
+}
+
+// Go may set a literal's constant entries before the others, so those may have the last word.
+func (b *builder) mapSets(typ types.Type, elements []element, from origin) []Operand {
+	made := value{typ, append([]Operand{someObject}, b.listOf(typ, nil, from)...)}
+	putAll := func(elements []element) {
+		for _, each := range elements {
+			b.changeMap(Put, made, from, each.key, each.item.leaves[0])
+		}
+	}
+	putAll(elements)
+	if slices.ContainsFunc(elements, func(each element) bool { return each.key.Constant == nil }) {
+		computed := slices.DeleteFunc(slices.Clone(elements), func(each element) bool {
+			return each.key.Constant != nil && each.item.leaves[0].Constant != nil
+		})
+		b.either(func() {}, func() { putAll(computed) })
+	}
+	return made.sets()
+}
+
+// madeSets lowers make. Its arguments are any length and capacity.
+func (b *builder) madeSets(typ types.Type, arguments []value, from origin) []Operand {
+	if len(b.setKinds(typ)) == 0 || shapeOf[*types.Map](typ) != nil {
+		return b.listOf(typ, nil, from)
+	}
+	length := arguments[0].leaves[0].Constant
+	if length == nil {
+		return nil
+	}
+	_, itemType := itemTypes(typ)
+	count := min(length.Int64(), maxItems+length.Int64()%2) // More empty pairs would change nothing.
+	sets := b.listOf(typ, slices.Repeat([]value{zeroOf(itemType)}, int(count)), from)
+	if len(arguments) > 1 {
+		return b.cloned(sets) // A clone may have spare capacity.
+	}
+	return sets
+}
+
+func (b *builder) appendedSets(e *ast.CallExpr, arguments []value) (sets []Operand) {
+	typ, from := b.info.TypeOf(e), describe(e)
+	lists := b.setsOf(arguments[0], typ, from)
+	if len(lists) == 0 || len(arguments) == 1 {
+		return lists
+	}
+	action, more := Append, []Operand(nil)
+	if e.Ellipsis.IsValid() {
+		action, more = AppendAny, b.setsOf(arguments[1], typ, from)
+	} else {
+		more = b.listOf(typ, arguments[1:], from)
+	}
+	for i, list := range lists {
+		sets = append(sets, b.joined(action, list, more[i], from))
+	}
+	return sets
+}
+
+// slicedSets are lost, but still share their storage with the whole.
+func (b *builder) slicedSets(whole value, from origin) (sets []Operand) {
+	for _, set := range whole.sets() {
+		step := Step{Action: Reslice, Index: b.originIndex(from), Inputs: []Operand{set}}
+		sets = append(sets, b.produce(step, b.function.Slots[set.Slot])...)
+	}
+	return sets
+}
+
+// recordedSet gives a list an empty item at its end. That's the value of a last key that has none,
+// and is otherwise ignored.
+func (b *builder) recordedSet(path argumentPath, call invocation, from origin) Operand {
+	var set Operand
+	switch list := types.NewSlice(stringType); {
+	case path.argument == receiverArgument:
+		set = b.setsOf(*call.receiver, list, from)[0]
+	case path.isVariadic && !call.isSpread:
+		set = b.listOf(list, call.arguments[path.argument:], from)[0]
+	default:
+		set = b.setsOf(call.arguments[path.argument], list, from)[0]
+	}
+	return b.joined(Append, b.cloned([]Operand{set})[0], b.newList(setKind, []Operand{b.text("")}, from), from)
+}
+
+// later is aside for work that may be done at any time from now on, by when its sets may have changed.
+func (b *builder) later(from origin, work func()) {
+	if !b.hasSets {
+		b.aside(work)
+		return
+	}
+	before := &block{}
+	b.start(before)
+	slotCount := len(b.function.Slots)
+	b.aside(work)
+	for _, lowered := range b.blocks[before.index+1:] {
+		for _, step := range lowered.steps {
+			for _, slot := range b.function.setsIn(step.Inputs) {
+				if slot < slotCount {
+					before.steps = append(before.steps, Step{Action: Escape, Blame: b.blame(whenPassedOn, from), Inputs: []Operand{{Slot: slot}}})
+				}
+			}
+		}
+	}
+}
