@@ -9,6 +9,7 @@ import ./program { Kind, Program, Slot, Step }
 import ./pruning { Plan, PlannedStep }
 import ./sets
 import ./simplify
+import ./stored_sets { StoredSets }
 import ./tables
 import ./texts { Texts }
 import ./values { Values }
@@ -52,6 +53,7 @@ type Analysis {
   limits: Limits,
   findings: Findings,
   cells: Cells,
+  stored: StoredSets,
   work: Int,
   summaries: Map<Context, Frame> = Map(),
   context_counts: Map<Size, Int> = Map(),
@@ -87,9 +89,18 @@ fn attempt(whole: Program, limits: Limits) -> Findings? {
 // Runs the program in rounds, until one has read each cell's final values. Only that round counts.
 fn run_rounds(whole: Program, limits: Limits) -> Findings {
   plans = pruning.plan(whole)
-  var cells = Cells(), texts = Texts.of(whole.texts), work = 0
+  var cells = Cells(), stored = StoredSets(), texts = Texts.of(whole.texts), work = 0
   loop {
-    var analysis = Analysis { whole, plans, limits, cells, work, findings: Findings { texts } }
+    var analysis = Analysis {
+      whole,
+      plans,
+      limits,
+      cells,
+      stored,
+      work,
+      findings: Findings { texts },
+    }
+
     _ = analysis.enter(Context {
       function: 0,
       arguments: Frame { worlds: [World.of([])] },
@@ -105,6 +116,7 @@ fn run_rounds(whole: Program, limits: Limits) -> Findings {
 
     if not analysis.cells.end_round() { return analysis.findings }
     cells = analysis.cells
+    stored = analysis.stored
     work = analysis.work
     texts = analysis.findings.texts
   }
@@ -241,7 +253,7 @@ fn Analysis.advance(edit self, edit state: State, planned: PlannedStep) {
   })
 
   has_sets = (step.input_slots() + step.outputs.filter(slot => planned.after.has(slot))).any(
-    slot => @whole.functions[state.function].slots[slot] is :label_set
+    slot => @whole.functions[state.function].slots[slot].is_set()
   )
 
   var known = Map<(Frame, List<Size>), Frame>(), advanced = Map<List<Place>, List<World>>()
@@ -346,7 +358,7 @@ fn Analysis.outcomes(
   var extended = inputs
   done: List<World> = match step.action {
     :assign => return [given.select(kept + needed)]
-    :unknown(origin) if kinds[step.outputs[0]] is :label_set => {
+    :unknown(origin) if kinds[step.outputs[0]].is_set() => {
       return [sets.lost(given, origin).select(columns)]
     }
     :unknown(origin) => {
@@ -434,41 +446,56 @@ fn Analysis.enter(edit self, context: Context) -> Frame {
 fn Analysis.call_pooled(edit self, context: Context) -> Frame {
   function = @whole.functions[context.function]
   @pooled.push_unique(context.function)
-  @store_slots(context.function, 0, context.arguments.worlds)
-  var results = @load_slots(context.function, function.parameter_count, function.result_count)
-    else return Frame {}
-  for position in context.kept { results.add(context.arguments.worlds[0].values(position)) }
-  Frame { worlds: [results] }
+  @store_slots(context.function, positions(0, function.parameter_count), context.arguments)
+  results = positions(function.parameter_count, function.result_count)
+  kept = context.kept.map(position => copy context.arguments.worlds[0].values(position))
+  @load_slots(context.function, results, kept) else Frame {}
 }
 
 fn Analysis.run_pooled(edit self, index: Size) {
-  parameter_count = @whole.functions[index].parameter_count
-  arguments = @load_slots(index, 0, parameter_count) else panic("a pooled function has been called")
-  returned = @enter(Context { function: index, arguments: Frame { worlds: [arguments] }, kept: [] })
-  @store_slots(index, parameter_count, returned.worlds)
+  function = @whole.functions[index]
+  arguments = @load_slots(index, positions(0, function.parameter_count), [])
+    else panic("a pooled function has been called")
+  returned = @enter(Context { function: index, arguments, kept: [] })
+  @store_slots(index, positions(function.parameter_count, function.result_count), returned)
 }
 
-fn Analysis.store_slots(edit self, function: Size, first: Slot, stored: [World]) {
-  for world in stored {
-    for column in 0..world.width() {
-      slot = first + column
-      @cells.store(
-        :slot(function, slot),
-        @whole.functions[function].cell_for(slot),
-        world.values(column),
-      )
+fn Analysis.store_slots(edit self, function: Size, slots: [Slot], stored: Frame) {
+  for world in stored.worlds {
+    for column, slot in slots {
+      cell = @whole.functions[function].cell_for(slot)
+      values = if cell.kind.is_set() {
+        @stored.id((Frame { places: copy stored.places, worlds: [copy world] }).select([column]))
+      } else {
+        copy world.values(column)
+      }
+
+      @cells.store(:slot(function, slot), cell, values)
     }
   }
 }
 
-// Returns none if nothing has been stored yet.
-fn Analysis.load_slots(edit self, function: Size, first: Slot, count: Size) -> World? {
-  var world = World.of([])
-  for slot in positions(first, count) {
-    values = @cells.load(:slot(function, slot), @whole.functions[function].cell_for(slot))
+// Returns one world, with the slots and then `more`. It's none if nothing has been stored yet.
+fn Analysis.load_slots(edit self, function: Size, slots: [Slot], more: [Values]) -> Frame? {
+  var columns = List<Values>(), places = List<Place>(), parts = List<Values>()
+  for owner, slot in slots {
+    cell = @whole.functions[function].cell_for(slot)
+    values = @cells.load(:slot(function, slot), cell)
     if values.is_empty() { return none }
-    world.add(values)
+    if not cell.kind.is_set() {
+      columns.push(values)
+      continue
+    }
+
+    frame = @tidy(function, @stored.find(values, cell.origin), @limits.worlds)
+    var state = State { function, slots: [slot], kept_count: 0, frame }
+    @pair_up(edit state, [slot])
+    columns.push(Values.only(0))
+    for place in state.frame.places {
+      places.push(Place { owner, part: place.part, column: slots.size + more.size + parts.size })
+      parts.push(worlds.hull(state.frame.worlds, place.column))
+    }
   }
 
-  world
+  Frame { places, worlds: [World.of(columns + more + parts)] }
 }

@@ -164,3 +164,63 @@ test "no change to a list is missed" {
   start = `p := append(make(P, 0, 9), "a", "1"); q := append(p, "b", "2"); `
   expect found(start + change + "; pairs(q...)").contains("?")
 }
+
+const helpers = `
+  func fresh() L { return L{"a": "1"} }
+  func with(m L, k, v string) L { m[k] = v; return m }
+  func (m L) send() { count(m) }
+  func twice() (m, n L) { m = fresh(); return m, m }
+  func tagged(list ...string) { pairs(append(list, "z", "9")...) }
+  func more(list P, items ...string) P { return append(list, items...) }
+  func retry(m L, n int) L { if n == 0 { count(m); return m }; return retry(m, n-1) }
+  func deep(n int, list ...string) { if n == 0 { pairs(list...) } else { deep(n-1, append(list, "z", "9")...) } }
+  func setFirst(m, n L, v string) { m["a"] = v; count(n) }
+  func forked(p, q P, v string) { r := append(p, "b", "2"); _ = append(q, "b", v); pairs(r...) }
+  type maker interface{ make() L }
+  type plain struct{}
+  func (plain) make() L { return fresh() }
+  `
+
+test "a set is followed into and out of helpers" {
+  (body, series) = each(
+    (`m, n := fresh(), fresh(); m["b"] = "2"; count(m); n.send(); count(n)`, "a=1 a=1,b=2"),
+    (
+      `m := fresh(); if x { m = with(m, "b", "2") }; count(with(m, "c", "3"))`,
+      "a=1,b=2,c=3 a=1,c=3",
+    ),
+    (`tagged(); tagged("a", "1"); tagged("a")`, "9=,a=z a=1,z=9 z=9"),
+    (
+      `p := append(P{}, "a", "1"); q := append(p, "b", "2"); tagged(q...); tagged(q...); pairs(p...)`,
+      "a=1 a=1,b=2,z=9",
+    ),
+    (
+      `p := P{"a", "1"}; q, r := more(p, "b", "2"), more(p, "b", "3"); tagged(q...); tagged(r...)`,
+      "a=1,b=2,z=9 a=1,b=3,z=9",
+    ),
+    (`count(retry(fresh(), len(raw)))`, "a=1"),
+    (`deep(len(raw), "a", "1")`, "a=1 a=1,z=9"),
+    (`setFirst(fresh(), fresh(), raw)`, "a=1"),
+    (`count(maker(plain{}).make())`, "a=1"),
+    (`m := fresh(); send := func() { count(m) }; send(); m["a"] = "2"; send()`, "a=1 a=2"),
+  )
+
+  expect found(body, helpers) == series
+}
+
+test "no change by way of a helper is missed" {
+  body = each(
+    `m := fresh(); with(m, "a", raw); count(m)`,
+    `m := fresh(); n := with(m, "a", "1"); n["a"] = raw; count(m)`,
+    `m := fresh(); n := retry(m, 3); n["a"] = raw; count(m)`,
+    `m := fresh(); n := with(m, "a", "1"); m["a"] = raw; count(n)`,
+    `m, n := twice(); m["a"] = raw; count(n)`,
+    `m := fresh(); setFirst(m, m, raw)`,
+    `m := fresh(); f := with; f(m, "a", raw); count(m)`,
+    `m := fresh(); f := m.send; m["a"] = raw; f()`,
+    `p := make(P, 0, 9); q := append(p, "a", "1"); tagged(p...); pairs(q...)`,
+    `p := make(P, 0, 9); q := more(p, "a", "1"); more(p, "a", raw); pairs(q...)`,
+    `p := make(P, 0, 9); forked(p, p, raw)`,
+  )
+
+  expect found(body, helpers).contains("?")
+}

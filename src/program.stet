@@ -113,6 +113,8 @@ pub fn Program.table_cells(self) -> List<Size> {
 // No text or object is ever given this id, so only unknown values include it.
 pub const last_id: i128 = 1 << 64
 
+pub fn Kind.is_set(self) -> Bool { self is :label_set }
+
 pub fn Kind.range(self) -> Range {
   if self is :number(range) { range } else { Range { low: 0, high: last_id } }
 }

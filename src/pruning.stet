@@ -20,6 +20,7 @@ data Traits {
   has_effect: Bool = false,
   may_stop: Bool = false,
   read_slots: Set<Slot> = Set(),
+  used_results: Set<Size> = Set(),  // by position
 }
 
 data Facts { functions: List<Traits>, read_cells: Set<Size> = Set() }
@@ -80,6 +81,13 @@ fn Facts.has_effect(self, step: Step) -> Bool {
 fn Facts.plan_function(edit self, index: Size, function: Function) -> Plan {
   exit = function.blocks.size - 1
   results = List.filled_by(function.result_count, at => Slot(function.parameter_count + at))
+
+  // A label set can take many worlds, so one that no caller uses is returned empty.
+  unused = results.filter(slot => {
+    function.slots[slot].is_set()
+      and not @functions[index].used_results.has(slot - function.parameter_count)
+  })
+
   var needed = List.filled(function.blocks.size, Needs {})
   loop {
     var blocks = List<PlannedBlock>(), loop_starts = Set<Size>(), is_settled = true
@@ -95,7 +103,7 @@ fn Facts.plan_function(edit self, index: Size, function: Function) -> Plan {
         if needed[next].matters { needs.matters = true }
       }
 
-      steps = @plan_steps(block.steps, edit needs)
+      steps = @plan_steps(block.steps, unused, edit needs)
       loop_starts.extend(block.next.filter(next => next <= at))
       entry = needs.slots.keys().sorted()
       blocks.push(PlannedBlock { entry, steps, next: block.next, is_loop: loop_starts.has(at) })
@@ -111,14 +119,26 @@ fn Facts.plan_function(edit self, index: Size, function: Function) -> Plan {
 }
 
 // Takes what's needed after the steps, and leaves what's needed before them.
-fn Facts.plan_steps(edit self, steps: [Step], edit needs: Needs) -> List<PlannedStep> {
+fn Facts.plan_steps(
+  edit self,
+  steps: [Step],
+  unused: [Slot],
+  edit needs: Needs,
+) -> List<PlannedStep> {
   var planned = List<PlannedStep>()
   for original in reverse steps {
     if not @is_needed(original, needs) { continue }
-    step = @without_unread_inputs(original, needs)
+    step = @without_unread_inputs(original, unused, needs)
     planned.push(PlannedStep { step, after: needs.slots.keys().sorted() })
     needs.matters = true
-    for slot in step.outputs { _ = needs.slots.swap_remove(slot) }
+    for at, slot in step.outputs {
+      if step.action is :call(callee) and needs.slots.has(slot) {
+        @functions[callee].used_results.add(at)
+      }
+
+      _ = needs.slots.swap_remove(slot)
+    }
+
     needs.slots.extend(step.input_slots())
     if step.action is :call(callee) { @functions[callee].is_called = true }
     if step.action is :load(cell) { @read_cells.add(cell) }
@@ -137,11 +157,11 @@ fn Facts.is_needed(self, step: Step, needs: Needs) -> Bool {
 }
 
 // An input that isn't read becomes a constant, which costs nothing to track.
-fn Facts.without_unread_inputs(self, step: Step, needs: Needs) -> Step {
+fn Facts.without_unread_inputs(self, step: Step, unused: [Slot], needs: Needs) -> Step {
   var trimmed = step
   for at, edit input in trimmed.inputs {
     is_read = match step.action {
-      :assign => needs.slots.has(step.outputs[at])
+      :assign => needs.slots.has(step.outputs[at]) and not unused.has(step.outputs[at])
       :call(callee) => @functions[callee].read_slots.has(at)
       else => true
     }

@@ -591,7 +591,7 @@ test "a set from outside may have any key" {
   expect report(source, "count plays *labels device") == `
     plays: unbounded
       device   1 value: "tv"
-      any key  unbounded, from variable l (p.go:1)
+      any key  unbounded, from parameter l of Play, which other packages can call (p.go:1)
       drop any key to leave at most 1 series
 
     `

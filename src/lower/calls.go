@@ -116,19 +116,19 @@ func (b *builder) invoke(callee *types.Func, call invocation) []value {
 func (b *builder) callInside(function int, declared *types.Signature, call invocation) []value {
 	var inputs []value
 	if call.receiver != nil {
-		inputs = append(inputs, b.convert(*call.receiver, declared.Recv().Type(), call.from))
+		inputs = append(inputs, b.pass(*call.receiver, declared.Recv().Type(), call.from))
 	}
 	for i, argument := range b.parameters(call, declared) {
 		parameter := declared.Params().At(i)
 		from := origin{"generic parameter " + parameter.Name(), parameter.Pos()}
-		inputs = append(inputs, b.convert(argument, parameter.Type(), from))
+		inputs = append(inputs, b.pass(argument, parameter.Type(), from))
 	}
 
 	b.dependOn(functionIndex(function))
 	step := Step{Action: Call, Index: function, Inputs: leavesOf(append(inputs, call.captured...))}
-	results := split(declared.Results(), b.produce(step, kindsOf(declared.Results())...))
+	results := b.splitResults(declared, b.produce(step, b.resultKinds(declared)...))
 	for i := range results {
-		results[i] = b.convert(results[i], call.signature.Results().At(i).Type(), call.from)
+		results[i] = b.pass(results[i], call.signature.Results().At(i).Type(), call.from)
 	}
 	return results
 }
@@ -140,12 +140,16 @@ func (b *builder) callOutside(call invocation) []value {
 	if call.receiver != nil {
 		b.escape(*call.receiver, call.from)
 	}
-	b.parameters(call, nil)
+	b.escapeAll(b.parameters(call, nil), call.from)
 	return b.unknownResults(call.signature.Results(), call.from)
 }
 
 func (b *builder) unknownResults(results *types.Tuple, from origin) []value {
-	return split(results, b.unknown(results, from).leaves)
+	values := split(results, b.unknown(results, from).leaves)
+	for i := range values {
+		values[i] = b.withSets(values[i], from)
+	}
+	return values
 }
 
 // parameters returns a value for each of the call's parameters. `declared` is nil if the callee
@@ -154,7 +158,7 @@ func (b *builder) parameters(call invocation, declared *types.Signature) (values
 	for i := range call.signature.Params().Len() {
 		typ := call.signature.Params().At(i).Type()
 		if !call.signature.Variadic() || call.isSpread || i < call.signature.Params().Len()-1 {
-			values = append(values, b.convert(call.arguments[i], typ, call.from))
+			values = append(values, b.pass(call.arguments[i], typ, call.from))
 			continue
 		}
 		_, itemType := itemTypes(typ)
@@ -162,14 +166,17 @@ func (b *builder) parameters(call invocation, declared *types.Signature) (values
 		for key, item := range call.arguments[i:] {
 			rows = append(rows, b.newRow(number(key), b.convert(item, itemType, call.from), call.from))
 		}
+		packed := scalar(typ, someObject)
 		switch {
 		case len(rows) == 0:
-			values = append(values, zeroOf(typ))
+			packed = zeroOf(typ)
 		case declared != nil && b.readers().variableOnlyRead(declared.Params().At(i)):
-			values = append(values, b.newTable(typ, rows))
-		default:
-			values = append(values, scalar(typ, someObject))
+			packed = b.newTable(typ, rows)
 		}
+		if declared != nil {
+			packed.leaves = append(packed.leaves, b.listOf(typ, call.arguments[i:], call.from)...)
+		}
+		values = append(values, packed)
 	}
 	return values
 }
@@ -181,7 +188,7 @@ func isAbstract(function *types.Func) bool {
 
 // dispatch calls an interface's method, which any method that looks like it may answer.
 func (b *builder) dispatch(method *types.Func, call invocation) []value {
-	results := b.newSlots(kindsOf(call.signature.Results())...)
+	results := b.newSlots(b.resultKinds(call.signature)...)
 	var paths []func()
 	if method.Exported() {
 		paths = append(paths, func() { b.assign(results, leavesOf(b.callOutside(call))) })
@@ -195,7 +202,7 @@ func (b *builder) dispatch(method *types.Func, call invocation) []value {
 		})
 	}
 	b.either(paths...)
-	return split(call.signature.Results(), results)
+	return b.splitResults(call.signature, results)
 }
 
 // answers returns the package's methods that a call of an interface's method may run.
@@ -243,15 +250,15 @@ func (b *builder) callWithAnything(callee *types.Func, selection *types.Selectio
 		if call.receiver = receiver; receiver == nil {
 			call.receiver = b.unknownReceiver(callee, why)
 		}
-		b.invoke(callee, call)
+		b.escapeAll(b.invoke(callee, call), call.from)
 	})
 }
 
 func (b *builder) unknownCall(signature *types.Signature, whose string, at positioned) invocation {
 	call := invocation{signature: signature, isSpread: signature.Variadic(), from: origin{whose, at.Pos()}}
 	for parameter := range signature.Params().Variables() {
-		what := fmt.Sprintf("parameter %s of %s", parameter.Name(), whose)
-		call.arguments = append(call.arguments, b.unknown(parameter.Type(), origin{what, parameter.Pos()}))
+		from := origin{fmt.Sprintf("parameter %s of %s", parameter.Name(), whose), parameter.Pos()}
+		call.arguments = append(call.arguments, b.withSets(b.unknown(parameter.Type(), from), from))
 	}
 	return call
 }
@@ -261,6 +268,7 @@ func (b *builder) unknownReceiver(callee *types.Func, why string) *value {
 	if receiver == nil {
 		return nil
 	}
-	received := b.unknown(receiver.Type(), origin{"the receiver of " + nameOf(callee) + ", " + why, callee.Pos()})
+	from := origin{"the receiver of " + nameOf(callee) + ", " + why, callee.Pos()}
+	received := b.withSets(b.unknown(receiver.Type(), from), from)
 	return &received
 }

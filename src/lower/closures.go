@@ -14,7 +14,10 @@ func (b *builder) functionLiteral(e *ast.FuncLit) value {
 	signature := b.info.TypeOf(e).(*types.Signature)
 	if b.literalOf(b.variableSetTo(e)) == nil {
 		b.later(describe(e), func() {
-			b.asValue(e, func() { b.callLiteral(e, b.unknownCall(signature, "a function literal that's used as a value", e)) })
+			b.asValue(e, func() {
+				call := b.unknownCall(signature, "a function literal that's used as a value", e)
+				b.escapeAll(b.callLiteral(e, call), call.from)
+			})
 		})
 	}
 	return scalar(signature, someObject)
@@ -32,7 +35,7 @@ func (b *builder) callLiteral(e *ast.FuncLit, call invocation) []value {
 		b.program.Functions[index] = inner.finish()
 	}
 	for _, variable := range captured {
-		call.captured = append(call.captured, b.escape(b.load(b.variable(variable)), call.from))
+		call.captured = append(call.captured, b.withSets(b.load(b.variable(variable)), call.from))
 	}
 	return b.callInside(index, signature, call)
 }

@@ -9,14 +9,21 @@ import (
 // finds each slot whose set may be changed by way of another, and adds a step that loses it there.
 
 func (l *lowering) addLosses() {
-	for index, function := range l.program.Functions {
-		l.program.Functions[index].Blocks = newTracer(function).trace()
+	k := newKnowledge(slices.Clone(l.program.Functions))
+	var tracers []*tracer
+	for index := range k.functions {
+		tracers = append(tracers, newTracer(k, index))
+	}
+	for index, isLeft := k.next(); isLeft; index, isLeft = k.next() {
+		l.program.Functions[index].Blocks = tracers[index].trace()
 	}
 }
 
 // tracer follows what's shared through one function.
 type tracer struct {
 	sharing
+	*knowledge
+	index    int
 	function Function
 	entries  []map[int]bool // for each block, the sets that may still be read when it starts
 	dying    [][][]int      // for each step, the sets that are never read after it
@@ -35,9 +42,10 @@ func (f Function) setsIn(operands []Operand) (slots []int) {
 	return slots
 }
 
-func newTracer(function Function) *tracer {
-	count := len(function.Blocks)
-	t := &tracer{function: function, entries: make([]map[int]bool, count), dying: make([][][]int, count), lost: map[int]int{}}
+func newTracer(k *knowledge, index int) *tracer {
+	t := &tracer{knowledge: k, index: index, function: k.functions[index], lost: map[int]int{}}
+	count := len(t.function.Blocks)
+	t.entries, t.dying = make([]map[int]bool, count), make([][][]int, count)
 	for hasGrown := true; hasGrown; {
 		hasGrown = false
 		for at := count - 1; at >= 0; at-- {
@@ -54,6 +62,11 @@ func (t *tracer) findDying(at int) map[int]bool {
 	block, live := t.function.Blocks[at], map[int]bool{}
 	for _, next := range block.Next {
 		maps.Copy(live, t.entries[next])
+	}
+	if at == len(t.function.Blocks)-1 {
+		for result := range t.function.ResultCount {
+			live[t.function.ParameterCount+result] = true
+		}
 	}
 	t.dying[at] = make([][]int, len(block.Steps))
 	for i, step := range slices.Backward(block.Steps) {
@@ -80,6 +93,12 @@ func (t *tracer) trace() []Block {
 	for at := range blocks {
 		starts[at], isStale[at] = newSharing(), true
 	}
+	for slot := range t.function.ParameterCount {
+		if t.function.isSet(slot) {
+			starts[0].roomy[holder{asArgument, slot}] = true
+			starts[0].alias(holder{inSlot, slot}, holder{asArgument, slot})
+		}
+	}
 	for at := 0; at < len(blocks); {
 		current := at
 		at++
@@ -100,6 +119,7 @@ func (t *tracer) trace() []Block {
 			}
 		}
 	}
+	t.learnExit(t.sharing)
 	return blocks
 }
 
@@ -135,6 +155,8 @@ func (t *tracer) step(step Step) {
 	case Escape:
 		t.change(slotOf(step.Inputs[0]), step.Blame)
 		return
+	case Call:
+		t.call(step)
 	}
 	t.steps = append(t.steps, step)
 }
@@ -163,8 +185,8 @@ func (t *tracer) emitLosses() {
 
 // change is for a set that may now have any contents.
 func (t *tracer) change(changed holder, blame int) {
-	for other := range t.relatives(changed) {
-		t.lose(other, blame)
+	for other, how := range t.relatives(changed) {
+		t.lose(other, how, blame)
 	}
 }
 
@@ -175,9 +197,88 @@ func (t *tracer) overwrite(extended holder, blame int) {
 	}
 	for other, how := range t.relatives(extended) {
 		if how&shorter != 0 {
-			t.lose(other, blame)
+			t.lose(other, same, blame)
+		}
+		if other.role == asArgument {
+			t.learn(question{isAppendedTo, t.index, other.index}, same, blame)
 		}
 	}
 }
 
-func (t *tracer) lose(which holder, blame int) { t.lost[which.index] = blame }
+// lose takes how the slice that was changed compares with the holder's.
+func (t *tracer) lose(which holder, how order, blame int) {
+	switch which.role {
+	case inSlot:
+		t.lost[which.index] = blame
+	case asArgument:
+		t.learn(question{isChanged, t.index, which.index}, how, blame)
+	}
+}
+
+// call does to the arguments what the callee does to its parameters.
+func (t *tracer) call(step Step) {
+	arguments := map[int]holder{}
+	for i, input := range step.Inputs {
+		if input.Constant == nil && t.function.isSet(input.Slot) {
+			arguments[i] = slotOf(input)
+		}
+	}
+	positions := slices.Sorted(maps.Keys(arguments))
+	changes := func(i int) answer {
+		found := t.ask(question{isChanged, step.Index, i})
+		return answer{t.possible(found.how, arguments[i]), found.blame}
+	}
+	appends := func(i int) answer {
+		if !t.roomy[arguments[i]] {
+			return answer{}
+		}
+		return t.ask(question{isAppendedTo, step.Index, i})
+	}
+
+	// The callee takes its parameters to share nothing, so one is lost first if that would matter.
+	for _, i := range positions {
+		relatives := t.relatives(arguments[i])
+		for _, j := range positions {
+			switch how := relatives[arguments[j]]; {
+			case i == j || how == 0:
+			case changes(i).isSo():
+				t.lose(arguments[j], same, changes(i).blame)
+			case appends(i).isSo() && (how&shorter != 0 || appends(j).isSo()):
+				t.lose(arguments[j], same, appends(i).blame)
+			}
+		}
+	}
+	t.emitLosses()
+
+	for _, i := range positions {
+		if changes(i).isSo() {
+			t.change(arguments[i], changes(i).blame)
+		}
+		if appends(i).isSo() {
+			t.overwrite(arguments[i], appends(i).blame)
+		}
+	}
+	t.takeResults(step, arguments)
+}
+
+// takeResults relates a call's outputs to each other, and to the arguments that they may be made of.
+func (t *tracer) takeResults(step Step, arguments map[int]holder) {
+	exit, first := t.askExit(step.Index), t.functions[step.Index].ParameterCount
+	for i, slot := range step.Outputs {
+		if !t.function.isSet(slot) {
+			continue
+		}
+		output, result := holder{asOutput, i}, holder{inSlot, first + i}
+		if exit.roomy[result] {
+			t.roomy[output] = true
+		}
+		for other, how := range exit.relatives(result) {
+			switch {
+			case other.role == asArgument:
+				t.derive(output, arguments[other.index], how)
+			case other.role == inSlot && other.index < result.index:
+				t.relate(output, holder{asOutput, other.index - first}, how)
+			}
+		}
+	}
+}

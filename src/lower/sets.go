@@ -7,13 +7,13 @@ import (
 )
 
 // If the list has a label set, a map or a slice of strings has one more leaf, for its contents. A
-// value that lacks it is lost. Only variables keep it, and it's lost wherever else it's put.
+// value that lacks it is lost. Only variables and results keep it, and it's lost wherever else it's put.
 
 var setKind = Kind{Class: LabelSet}
 
 const (
 	whenPassedOn = "a label set that's changed or passed on in a way that isn't followed"
-	whenChanged  = "a label set that may be changed by way of another variable"
+	whenChanged  = "a label set that may be changed by way of another variable or a helper"
 	whenAppended = "a list that shares its storage with an append"
 	whenShifted  = "a list that's appended to one that ends with a key"
 )
@@ -28,6 +28,21 @@ func (l *lowering) setKinds(typ types.Type) (kinds []Kind) {
 // variableKinds is kindsOf, and then the kinds of any sets.
 func (l *lowering) variableKinds(typ types.Type) []Kind {
 	return append(kindsOf(typ), l.setKinds(typ)...)
+}
+
+func (l *lowering) resultKinds(signature *types.Signature) (kinds []Kind) {
+	for result := range signature.Results().Variables() {
+		kinds = append(kinds, l.variableKinds(result.Type())...)
+	}
+	return kinds
+}
+
+func (l *lowering) splitResults(signature *types.Signature, leaves []Operand) (results []value) {
+	for result := range signature.Results().Variables() {
+		width := len(l.variableKinds(result.Type()))
+		results, leaves = append(results, value{result.Type(), leaves[:width:width]}), leaves[width:]
+	}
+	return results
 }
 
 func (v value) sets() []Operand {
@@ -76,6 +91,12 @@ func (b *builder) escape(v value, from origin) value {
 		b.emit(Step{Action: Escape, Blame: b.blame(whenPassedOn, from), Inputs: []Operand{set}})
 	}
 	return v.withoutSets()
+}
+
+func (b *builder) escapeAll(values []value, from origin) {
+	for _, v := range values {
+		b.escape(v, from)
+	}
 }
 
 func (l *lowering) blame(what string, from origin) int { return l.originIndex(origin{what, from.at}) }

@@ -39,8 +39,9 @@ type holder struct {
 type role int
 
 const (
-	inSlot   role = iota
-	asOutput      // of the step that's under way, by its position
+	inSlot     role = iota
+	asOutput        // of the step that's under way, by its position
+	asArgument      // what the caller passed for the parameter in this slot
 )
 
 // sharing says which holders may have the same storage, at one point in a function.

@@ -16,10 +16,10 @@ func (b *builder) body(signature *types.Signature, captured []*types.Var, body *
 	}
 	var arguments []value
 	for _, parameter := range parameters {
-		arguments = append(arguments, value{parameter.Type(), b.newSlots(kindsOf(parameter.Type())...)})
+		arguments = append(arguments, value{parameter.Type(), b.newSlots(b.variableKinds(parameter.Type())...)})
 	}
 	b.function.ParameterCount = len(b.function.Slots)
-	b.results = b.newSlots(kindsOf(signature.Results())...)
+	b.results = b.newSlots(b.resultKinds(signature)...)
 	b.function.ResultCount = len(b.results)
 
 	for i, argument := range arguments {
@@ -146,7 +146,7 @@ func (b *builder) returnValues(values []value) {
 	}
 	var returned []value
 	for _, result := range results {
-		returned = append(returned, b.escape(b.load(*result), result.from))
+		returned = append(returned, b.withSets(b.load(*result), result.from))
 	}
 	b.assign(b.results, leavesOf(returned))
 	b.jump(b.exit)

@@ -49,7 +49,7 @@ func (b *builder) callFromOutside(recorder *types.Func, c copier) {
 	b.aside(func() {
 		call := b.unknownCall(recorder.Signature(), nameOf(recorder)+", "+why, recorder)
 		call.receiver = b.unknownReceiver(recorder, why)
-		b.callInside(copied, recorder.Signature(), call)
+		b.escapeAll(b.callInside(copied, recorder.Signature(), call), call.from)
 	})
 }
 
