@@ -369,12 +369,22 @@ fn Analysis.outcomes(
       operations.compute(operation, inputs, kinds[step.outputs[0]], origin, edit @findings.texts)
     }
     :assume(comparison) => comparisons.assume(comparison, inputs)
+    :load(cell) if @whole.cells[cell].kind.is_set() => {
+      ids = @cells.load(:declared(cell), @whole.cells[cell])
+      return @stored.find(ids, @whole.cells[cell].origin)
+    }
     :load(cell) => {
       extended.add(@cells.load(:declared(cell), @whole.cells[cell]))
       if extended.values(0).is_empty() { [] } else { [extended] }
     }
     :store(cell) => {
-      @cells.store(:declared(cell), @whole.cells[cell], inputs.values(0))
+      stored = if @whole.cells[cell].kind.is_set() {
+        @stored.id(given)
+      } else {
+        copy inputs.values(0)
+      }
+
+      @cells.store(:declared(cell), @whole.cells[cell], stored)
       [extended]
     }
     :change(how) => {

@@ -224,3 +224,101 @@ test "no change by way of a helper is missed" {
 
   expect found(body, helpers).contains("?")
 }
+
+const globals = `
+  var base = L{"a": "1"}
+  var same = base
+  var full = P{"a", "1"}
+  var roomy = append(make(P, 0, 9), "a", "1")
+  var chosen = choose(len(fmt.Sprint()) > 0)
+  func choose(flag bool) L { if flag { return L{"a": "1", "b": "1"} }; return L{"a": "2"} }
+  func current() L { return base }
+  func tagged(list ...string) { pairs(append(list, "z", "9")...) }
+  func extended(v string) P { return append(roomy, "b", v) }
+  func slowly(list P, v string) { list = append(list, "b", "2"); extended(v); pairs(list...) }
+  func spoiled(v string) P { defer extended(v); return append(roomy, "b", "2") }
+  `
+
+test "a set is followed through a package variable that's never changed" {
+  (body, series) = each(
+    (`count(base); count(same); count(current()); pairs(full...); pairs(roomy...)`, "a=1"),
+    (`count(chosen)`, "a=1,b=1 a=2"),
+    (
+      `p, q := append(full, "b", "2"), append(full, "b", "3"); fmt.Print(); tagged(p...); pairs(q...)`,
+      "a=1,b=2,z=9 a=1,b=3",
+    ),
+    (`p := append(append(full, P{}...), "b", "2"); fmt.Print(); pairs(p...)`, "a=1,b=2"),
+    (`tagged(roomy...); tagged(extended("2")...); pairs(roomy...)`, "a=1 a=1,b=2,z=9 a=1,z=9"),
+  )
+
+  expect found(body, globals) == series
+}
+
+test "no change to a package variable's set is missed" {
+  (body, more) = each(
+    (`count(base)`, `func Set(v string) { base["a"] = v }`),
+    (`count(base)`, `func Set(v string) { same["a"] = v }`),
+    (`count(same)`, `func Set(v string) { current()["a"] = v }`),
+    (`count(base)`, `func Get() L { return base }`),
+    (`count(base)`, `var Get = func() L { return base }`),
+    (`count(Base)`, `var Base = L{}`),
+    (`count(base)`, `func Set(v string) { m := L{}; base = m; m["a"] = v }`),
+    (
+      `count(base)`,
+      `func keep(m L) { base = m }; func Set(v string) { m := L{}; keep(m); m["a"] = v }`,
+    ),
+    (`m := L{}; base = m; set(raw); count(m)`, `func set(v string) { base["a"] = v }`),
+    (
+      `m := kept(); m["a"] = raw; count2()`,
+      `func kept() L { m := L{}; base = m; return m }; func count2() { count(base) }`,
+    ),
+    (`count(b); a["a"] = raw`, `var a, b = func() (L, L) { m := L{}; return m, m }()`),
+    (`pairs(full...)`, `func Set(v string) { _ = append(full[:1], v) }`),
+    (`p := extended("2"); extended(raw); pairs(p...)`, ""),
+    (`p := extended("2"); _ = append(roomy, "b", raw); pairs(p...)`, ""),
+    (`p := extended("2"); hook(raw); pairs(p...)`, `var hook, _ = extended, 0`),
+    (
+      `c := make(chan int); p := extended("2"); go func() { extended(raw); c <- 1 }(); <-c; pairs(p...)`,
+      "",
+    ),
+    (`slowly(roomy, raw)`, ""),
+    (`pairs(spoiled(raw)...)`, ""),
+    (`extended(raw); pairs(long...)`, `var long = extended("2")`),
+    (`p := make(P, 0, 9); q := append(p, "a", "1"); roomy = p; extended(raw); pairs(q...)`, ""),
+  )
+
+  expect found(body, "{globals}\n{more}").contains("?")
+}
+
+test "a call that's put off has its set as it is then, if nothing changes it" {
+  use = each(
+    `defer count(m)`,
+    `go count(m)`,
+    `defer func() { count(m) }()`,
+    `f := func() { count(m) }; g := f; defer g()`,
+  )
+
+  start = `m := L{}; m["a"] = "1"; `
+  expect found(start + use) == "a=1"
+  expect found(start + use + `; m["b"] = "2"; count(m)`) == "? a=1,b=2"
+}
+
+test "a deferred call is over once its function has returned" {
+  body = `m := L{}; send := func(n L) { defer count(n) }; send(m); m["a"] = "1"; send(m)`
+  expect found(body) == "- a=1"
+}
+
+test "a change that's put off is seen too" {
+  body = each(
+    `m := L{}; defer count(m); defer func() { m["a"] = raw }()`,
+    `count(func() L { m := L{}; defer delete(m, "a"); m["a"] = "1"; return m }())`,
+    `m := L{}; func(n L) { go count(n) }(m); m["a"] = raw`,
+    `m := L{}; func(n L) { defer func() { go count(n) }() }(m); m["a"] = raw`,
+    `m := L{}; func(n L) { defer func() { recover() }(); go count(n); panic(0) }(m); m["a"] = raw`,
+    `var m L; f := func() { m["a"] = raw }; m = L{}; f(); count(m)`,
+    `var m L; f := func() { count(m) }; m = L{}; m["a"] = raw; f()`,
+    `p := make(P, 0, 9); defer pairs(append(p, "a", "1")...); _ = append(p, "a", raw)`,
+  )
+
+  expect found(body).contains("?")
+}

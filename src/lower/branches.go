@@ -164,7 +164,7 @@ func (b *builder) inside(statement enclosing, body []ast.Stmt) {
 func (b *builder) leave(s *ast.BranchStmt) {
 	for _, statement := range slices.Backward(b.enclosing) {
 		if statement.hasIterator {
-			b.forgetReadings()
+			b.wait()
 		}
 		target := statement.end
 		switch s.Tok {

@@ -15,6 +15,7 @@ type builder struct {
 	current   *block   // nil after a jump
 	exit      *block
 	isGeneric bool
+	hasDefer  bool
 	signature *types.Signature
 	results   []Operand
 	variables map[*types.Var][]Operand
@@ -52,6 +53,11 @@ func (l *lowering) newBuilder(index int, name string, syntax ast.Node) *builder 
 }
 
 func (b *builder) finish() Function {
+	if b.hasDefer && b.hasSets {
+		b.start(b.exit)
+		b.yield() // The deferred calls run after the results have been worked out.
+		b.exit = &block{}
+	}
 	b.start(b.exit)
 	for _, built := range b.blocks {
 		finished := Block{Steps: built.steps}

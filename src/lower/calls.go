@@ -62,9 +62,9 @@ func (b *builder) prepare(e *ast.CallExpr) func() []value {
 }
 
 // callLater lowers the call of a defer or a go statement.
-func (b *builder) callLater(e *ast.CallExpr) {
+func (b *builder) callLater(e *ast.CallExpr, how Action) {
 	rest := b.prepare(e)
-	b.later(describe(e), func() { rest() })
+	b.later(how, func() { rest() })
 }
 
 // selectionOf returns nil unless the expression names a method or a field.
@@ -137,6 +137,7 @@ func (b *builder) callInside(function int, declared *types.Signature, call invoc
 // exposed method, and those are entry points.
 func (b *builder) callOutside(call invocation) []value {
 	b.dependOn(unseenCode{})
+	b.yield()
 	if call.receiver != nil {
 		b.escape(*call.receiver, call.from)
 	}
@@ -244,7 +245,7 @@ func (b *builder) functionValue(e ast.Expr, function *types.Func) value {
 
 // callWithAnything is for a function whose callers can't be seen. Its receiver may be known.
 func (b *builder) callWithAnything(callee *types.Func, selection *types.Selection, receiver *value, why string) {
-	b.later(origin{at: callee.Pos()}, func() {
+	b.later(Give, func() {
 		call := b.unknownCall(callee.Signature(), nameOf(callee)+", "+why, callee)
 		call.selection = selection
 		if call.receiver = receiver; receiver == nil {

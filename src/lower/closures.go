@@ -13,7 +13,7 @@ import (
 func (b *builder) functionLiteral(e *ast.FuncLit) value {
 	signature := b.info.TypeOf(e).(*types.Signature)
 	if b.literalOf(b.variableSetTo(e)) == nil {
-		b.later(describe(e), func() {
+		b.later(Give, func() {
 			b.asValue(e, func() {
 				call := b.unknownCall(signature, "a function literal that's used as a value", e)
 				b.escapeAll(b.callLiteral(e, call), call.from)
@@ -223,7 +223,8 @@ func (u *usage) statementOf(node ast.Node) ast.Node {
 
 // A deferred call that recovers makes its function return from any point after the defer.
 func (b *builder) deferStatement(s *ast.DeferStmt) {
-	b.callLater(s.Call)
+	b.callLater(s.Call, Lend)
+	b.hasDefer = true
 	if b.mayRecover(s.Call) {
 		b.aside(func() {
 			results := b.signature.Results()

@@ -23,7 +23,7 @@ func (b *builder) commaOK(e ast.Expr, pair *types.Tuple) []value {
 	switch e := e.(type) {
 	case *ast.UnaryExpr:
 		b.expression(e.X)
-		b.forgetReadings()
+		b.wait()
 	case *ast.TypeAssertExpr:
 		b.expression(e.X)
 		b.assertType(e.X, e.Type)

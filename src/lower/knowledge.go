@@ -5,7 +5,8 @@ package lower
 type knowledge struct {
 	functions []Function // as they were before any losses
 	answers   map[question]answer
-	exits     []sharing // what each function's results may share with
+	exits     []sharing    // what each function's results and arguments may share with
+	isLent    map[int]bool // by cell
 	askers    map[question][]int
 	hasAsked  map[asking]bool
 	current   int
@@ -15,8 +16,8 @@ type knowledge struct {
 
 type question struct {
 	topic topic
-	index int // of a function
-	slot  int // of one of its parameters
+	index int // of a function or a cell
+	slot  int // of a function's parameter
 }
 
 type asking struct {
@@ -27,9 +28,20 @@ type asking struct {
 type topic int
 
 const (
-	exitOf       topic = iota
-	isChanged          // The order is how the slice that's changed compares with the parameter.
-	isAppendedTo       // The parameter's spare capacity may be written to.
+	// These are about a function.
+	exitOf topic = iota
+	yields       // Other code may append to a cell's list while it runs.
+
+	// These are about a parameter. An order is how another slice compares with it.
+	isChanged    // That slice may be changed.
+	isAppendedTo // Its spare capacity may be written to.
+	isExposed    // That slice may be overwritten by other code, by way of a cell.
+
+	// These are about a cell.
+	isRoomy
+	isChangedByGiver
+	isChangedByTaker
+	isAppendedToByTaker
 )
 
 // answer is no unless it has an order. `blame` is the origin for a set that's lost because of it.
@@ -44,6 +56,7 @@ func newKnowledge(functions []Function) *knowledge {
 	k := &knowledge{
 		functions: functions,
 		answers:   map[question]answer{},
+		isLent:    map[int]bool{},
 		askers:    map[question][]int{},
 		hasAsked:  map[asking]bool{},
 	}

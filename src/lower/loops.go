@@ -26,6 +26,9 @@ func (b *builder) rangeStatement(s *ast.RangeStmt, label string) {
 	head, body, end := &block{}, &block{}, &block{}
 	whole := b.snapshot(b.rangedOver(s))
 	b.startLoop(head)
+	if shapeOf[*types.Chan](whole.typ) != nil || shapeOf[*types.Signature](whole.typ) != nil {
+		b.yield()
+	}
 	b.jump(body, end)
 	b.start(body)
 	places := b.places([]ast.Expr{s.Key, s.Value})
@@ -171,7 +174,7 @@ func (b *builder) selectStatement(s *ast.SelectStmt, label string) {
 			b.statement(clause.Comm)
 		}
 		paths = append(paths, func() {
-			b.forgetReadings()
+			b.wait()
 			receive()
 			b.inside(enclosing{label: label, end: end}, clause.Body)
 		})

@@ -157,6 +157,28 @@ func (t *tracer) step(step Step) {
 		return
 	case Call:
 		t.call(step)
+	case Load:
+		if t.function.isSet(step.Outputs[0]) {
+			if found := t.take(output, step.Index); found.isSo() {
+				step = Step{Action: Unknown, Index: found.blame, Outputs: step.Outputs}
+			}
+		}
+	case Store:
+		for _, slot := range t.function.setsIn(step.Inputs) {
+			t.give(holder{inSlot, slot}, step.Index)
+		}
+	case Give, Lend:
+		t.isLent[step.Index] = step.Action == Lend
+		t.give(slotOf(step.Inputs[0]), step.Index)
+		return
+	case Take:
+		if found := t.take(slotOf(step.Inputs[0]), step.Index); found.isSo() {
+			t.lose(slotOf(step.Inputs[0]), same, found.blame)
+		}
+		return
+	case Yield:
+		t.yield(holder{role: asOutput})
+		return
 	}
 	t.steps = append(t.steps, step)
 }
@@ -199,9 +221,15 @@ func (t *tracer) overwrite(extended holder, blame int) {
 		if how&shorter != 0 {
 			t.lose(other, same, blame)
 		}
-		if other.role == asArgument {
+		switch other.role {
+		case asArgument:
 			t.learn(question{isAppendedTo, t.index, other.index}, same, blame)
+		case asTaken:
+			t.learn(question{topic: isAppendedToByTaker, index: other.index}, same, blame)
 		}
+	}
+	if t.exposure(extended, longer).isSo() {
+		t.yield(extended) // The append may overwrite any other that was made by way of a cell.
 	}
 }
 
@@ -212,6 +240,10 @@ func (t *tracer) lose(which holder, how order, blame int) {
 		t.lost[which.index] = blame
 	case asArgument:
 		t.learn(question{isChanged, t.index, which.index}, how, blame)
+	case asGiven:
+		t.learn(question{topic: isChangedByGiver, index: which.index}, same, blame)
+	case asTaken:
+		t.learn(question{topic: isChangedByTaker, index: which.index}, same, blame)
 	}
 }
 
@@ -251,6 +283,11 @@ func (t *tracer) call(step Step) {
 	t.emitLosses()
 
 	for _, i := range positions {
+		for _, how := range []order{shorter, same, longer} {
+			if found := t.exposure(arguments[i], how); found.isSo() {
+				t.learn(question{isExposed, step.Index, i}, how, found.blame)
+			}
+		}
 		if changes(i).isSo() {
 			t.change(arguments[i], changes(i).blame)
 		}
@@ -258,12 +295,20 @@ func (t *tracer) call(step Step) {
 			t.overwrite(arguments[i], appends(i).blame)
 		}
 	}
+	if t.ask(question{topic: yields, index: step.Index}).isSo() {
+		t.yield(holder{role: asOutput})
+	}
 	t.takeResults(step, arguments)
 }
 
-// takeResults relates a call's outputs to each other, and to the arguments that they may be made of.
+// takeResults relates a call's outputs to each other, and those and its arguments to all that they share with.
 func (t *tracer) takeResults(step Step, arguments map[int]holder) {
 	exit, first := t.askExit(step.Index), t.functions[step.Index].ParameterCount
+	for pair, how := range maps.Clone(exit.orders) {
+		if cell := pair[0]; cell.role == asGiven && !t.isLent[cell.index] && pair[1].role == asArgument {
+			t.share(cell, arguments[pair[1].index], how)
+		}
+	}
 	for i, slot := range step.Outputs {
 		if !t.function.isSet(slot) {
 			continue
@@ -276,6 +321,8 @@ func (t *tracer) takeResults(step Step, arguments map[int]holder) {
 			switch {
 			case other.role == asArgument:
 				t.derive(output, arguments[other.index], how)
+			case other.isCell():
+				t.share(other, output, how.reversed())
 			case other.role == inSlot && other.index < result.index:
 				t.relate(output, holder{asOutput, other.index - first}, how)
 			}

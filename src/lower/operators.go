@@ -59,7 +59,7 @@ func (b *builder) unary(e *ast.UnaryExpr) value {
 	case token.ADD:
 		return x
 	case token.ARROW:
-		b.forgetReadings()
+		b.wait()
 	case token.SUB:
 		return b.operate(token.SUB, zeroOf(x.typ), x, describe(e))
 	}

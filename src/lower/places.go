@@ -80,7 +80,7 @@ func (b *builder) variable(v *types.Var) place {
 		p.storage, p.cells = inCells, b.cellsFor(v)
 	case !b.isShared(v):
 		p.storage, p.slots = inSlots, b.slotsFor(v)
-	case b.isOnlyWriter(v) && len(b.setKinds(v.Type())) == 0:
+	case b.isOnlyWriter(v):
 		p.storage, p.slots, p.cells = inSlots, b.slotsFor(v), b.cellsFor(v)
 	default:
 		p.storage, p.cells = inCells, b.cellsFor(v)
@@ -97,7 +97,7 @@ func (b *builder) slotsFor(v *types.Var) []Operand {
 
 func (l *lowering) cellsFor(v *types.Var) []int {
 	if l.cells[v] == nil {
-		l.cells[v] = l.newCells(origin{"variable " + v.Name() + ", which keeps changing", v.Pos()}, kindsOf(v.Type())...)
+		l.cells[v] = l.newCells(origin{"variable " + v.Name() + ", which keeps changing", v.Pos()}, l.variableKinds(v.Type())...)
 	}
 	return l.cells[v]
 }
@@ -130,7 +130,7 @@ func (b *builder) load(p place) value {
 }
 
 func (b *builder) store(p place, v value) {
-	if p.storage == inSlots && p.field == nil {
+	if p.storage != inMemory && p.field == nil {
 		v = b.pass(v, p.typ, p.from)
 	} else {
 		v = b.convert(v, p.typ, p.from)

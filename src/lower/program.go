@@ -88,6 +88,10 @@ const (
 	Clone   // is an Assign that shares no storage
 	Reslice // is an Unknown that shares its input's storage
 	Escape  // lets anything change its input from now on
+	Give    // puts its input in a cell, as a Store does, but only for what they then share
+	Lend    // is a Give that lasts only until the function returns
+	Take    // is the other end of a Give, for a set that's already in its slot
+	Yield   // lets code that can't be seen run
 )
 
 type Comparison string

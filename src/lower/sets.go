@@ -3,6 +3,7 @@ package lower
 import (
 	"go/ast"
 	"go/types"
+	"maps"
 	"slices"
 )
 
@@ -158,6 +159,9 @@ func (b *builder) literalSets(typ types.Type, elements []element, from origin) [
 		return nil
 	}
 	if shapeOf[*types.Map](typ) != nil {
+		if b.isUnfinished {
+			return nil // It may have only some of its entries.
+		}
 		return b.mapSets(typ, elements, from)
 	}
 	_, itemType := itemTypes(typ)
@@ -253,23 +257,44 @@ func (b *builder) recordedSet(path argumentPath, call invocation, from origin) O
 	return b.joined(Append, b.cloned([]Operand{set})[0], b.newList(setKind, []Operand{b.text("")}, from), from)
 }
 
-// later is aside for work that may be done at any time from now on, by when its sets may have changed.
-func (b *builder) later(from origin, work func()) {
+// later is aside for work that may be done at any time from now on. The sets that it's given may have
+// changed by then, and it may change them. So it shares each as if by a variable in a cell, with a
+// Give or a Lend.
+func (b *builder) later(how Action, work func()) {
 	if !b.hasSets {
 		b.aside(work)
 		return
 	}
-	before := &block{}
+	before, slotCount := &block{}, len(b.function.Slots)
 	b.start(before)
-	slotCount := len(b.function.Slots)
 	b.aside(work)
-	for _, lowered := range b.blocks[before.index+1:] {
-		for _, step := range lowered.steps {
+	lowered, isGiven := b.blocks[before.index+1:], map[int]bool{}
+	for _, each := range lowered {
+		for _, step := range each.steps {
 			for _, slot := range b.function.setsIn(step.Inputs) {
-				if slot < slotCount {
-					before.steps = append(before.steps, Step{Action: Escape, Blame: b.blame(whenPassedOn, from), Inputs: []Operand{{Slot: slot}}})
-				}
+				isGiven[slot] = slot < slotCount
 			}
 		}
 	}
+	for _, slot := range slices.Sorted(maps.Keys(isGiven)) {
+		if isGiven[slot] {
+			cell, inputs := len(b.program.Cells), []Operand{{Slot: slot}}
+			b.program.Cells = append(b.program.Cells, Cell{Kind: b.function.Slots[slot], Starts: StartsEmpty})
+			before.steps = append(before.steps, Step{Action: how, Index: cell, Inputs: inputs})
+			lowered[0].steps = slices.Insert(lowered[0].steps, 0, Step{Action: Take, Index: cell, Inputs: inputs})
+		}
+	}
+}
+
+// yield marks a point at which other code may run, such as a callback or another goroutine.
+func (b *builder) yield() {
+	if b.hasSets {
+		b.emit(Step{Action: Yield})
+	}
+}
+
+// wait is for an operation on a channel, or a turn of an iterator.
+func (b *builder) wait() {
+	b.forgetReadings()
+	b.yield()
 }

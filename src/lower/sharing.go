@@ -42,7 +42,11 @@ const (
 	inSlot     role = iota
 	asOutput        // of the step that's under way, by its position
 	asArgument      // what the caller passed for the parameter in this slot
+	asGiven         // what this function or one that it called has put in a cell
+	asTaken         // what they've got from a cell
 )
+
+func (h holder) isCell() bool { return h.role == asGiven || h.role == asTaken }
 
 // sharing says which holders may have the same storage, at one point in a function.
 type sharing struct {
@@ -83,7 +87,7 @@ func (s sharing) possible(how order, other holder) order {
 }
 
 func (s sharing) relate(a, b holder, how order) {
-	if how = s.possible(how, b); how != 0 && a != b {
+	if how = s.possible(how, b); how != 0 && a != b && !(a.isCell() && b.isCell()) {
 		s.orders[[2]holder{a, b}] |= how
 		s.orders[[2]holder{b, a}] |= how.reversed()
 	}

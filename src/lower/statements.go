@@ -76,13 +76,13 @@ func (b *builder) statement(s ast.Stmt) {
 	case *ast.BranchStmt:
 		b.branchStatement(s)
 	case *ast.GoStmt:
-		b.callLater(s.Call)
+		b.callLater(s.Call, Give)
 	case *ast.DeferStmt:
 		b.deferStatement(s)
 	case *ast.SendStmt:
 		channel := b.expression(s.Chan)
 		b.convert(b.expression(s.Value), shapeOf[*types.Chan](channel.typ).Elem(), describe(s.Value))
-		b.forgetReadings()
+		b.wait()
 	default:
 		b.refuse(s)
 	}
