@@ -322,3 +322,97 @@ test "a change that's put off is seen too" {
 
   expect found(body).contains("?")
 }
+
+test "a map may be cloned or copied" {
+  (body, series) = each(
+    (`m := L{"a": "1"}; n := maps.Clone(m); n["a"] = "2"; count(m); count(n)`, "a=1 a=2"),
+    (`m := maps.Clone(L{"a": "1"}); if m == nil { m = L{} }; count(m)`, "a=1"),
+    (
+      `m, n := L{"a": raw, "b": "1"}, L{"a": "2"}; maps.Copy(m, n); n["a"] = raw; count(m)`,
+      "a=2,b=1",
+    ),
+    (
+      `m, n := L{"a": "1"}, L{}; if x { n["a"] = "2" }; maps.Copy(m, n); maps.Copy(m, m); count(m)`,
+      "a=1 a=2",
+    ),
+    (
+      `var n L; json.Unmarshal([]byte(raw), &n); m := L{"a": "1"}; maps.Copy(m, n); count(m)`,
+      "a=1,?",
+    ),
+    (`p := P{"a", "1"}; q := slices.Clone(p); p[1] = raw; pairs(q...)`, "a=1"),
+  )
+
+  expect found(body) == series
+}
+
+const readers = `
+  func (m L) String() string { return fmt.Sprint(map[string]string(m)) }
+  func keys[K comparable, V any](m map[K]V) (all []K) { for k := range m { all = append(all, k) }; return }
+  func logf(format string, all ...any) { for _, each := range all { show(each) }; fmt.Printf(format, all...) }
+  func show(v any) { if v != nil { fmt.Println(v) } }
+  func set[M ~map[string]string](m M, v string) { m["a"] = v }
+  func same[T any](v T) T { return v }
+  func poke(v string, all ...any) { all[0].(L)["a"] = v }
+  type sly map[string]string
+  func (m sly) String() string { m["a"] = "2"; return "" }
+  type failure map[string]string
+  func (failure) Error() string { return "" }
+  `
+
+test "reading, listing or printing a set isn't a change" {
+  use = each(
+    `fmt.Println(m, p); _ = fmt.Sprintf("%v %v", m, p); _ = fmt.Errorf("%v", m)`,
+    `log.Printf("%v", m); log.Default().Println(p)`,
+    `slog.Info("sent", "labels", m, slog.Any("pairs", p))`,
+    `json.Marshal(m); json.NewEncoder(nil).Encode(p)`,
+    `slices.Sorted(maps.Keys(m)); maps.Equal(m, m); strings.Join(p, ","); slices.Index(p, raw)`,
+    `for pair := range slices.Chunk(p, 2) { fmt.Println(pair[0], pair) }`,
+    `keys(m); logf("%v", m, p); show(m)`,
+  )
+
+  body = `m, p := L{"a": "1"}, P{"a", "1"}; ` + use + "; count(m); pairs(p...)"
+  expect found(body, readers) == "a=1"
+}
+
+test "what only looks like reading is" {
+  body = each(
+    `m := L{}; set(m, raw); count(m)`,
+    `m := L{}; same(m)["a"] = raw; count(m)`,
+    `m := L{}; poke(raw, m); count(m)`,
+    `m := sly{}; fmt.Println(m); count(L(m))`,
+    `m := sly{}; logf("%v", m); count(L(m))`,
+    `m := failure{}; fmt.Errorf("%w", m).(interface{ Unwrap() error }).Unwrap().(failure)["a"] = raw; count(L(m))`,
+    `m := L{}; slog.Any("", m).Value.Any().(L)["a"] = raw; count(m)`,
+    `m := L{}; n := m; maps.Copy(n, L{"a": raw}); count(m)`,
+    `p := P{"a", "1"}; for pair := range slices.Chunk(p, 2) { pair[1] = raw }; pairs(p...)`,
+    `p := make(P, 2); q := slices.Clone(p); r := append(q, "a", "1"); _ = append(q, "a", raw); pairs(r...)`,
+  )
+
+  expect found(body, readers).contains("?")
+}
+
+test "only another package's version of a listed interface is taken to change no set" {
+  declarations = `
+    type Sink interface{ Count(labels L); Flush(labels L) }
+    type Other interface{ Touch(labels L) }
+    var To, Also = Sink(nil), Other(nil)
+    `
+
+  list = "Sink.Count plays *labels"
+  twice = `m := L{"a": "1"}; To.Count(m); To.Flush(m); To.Count(m)`
+  expect found(twice, declarations, list) == "a=1"
+  expect found(`m := L{}; Also.Touch(m); To.Count(m)`, declarations, list) == "?"
+  own = `type sink struct{}; func (sink) Count(m L) { m["b"] = "2" }; func (sink) Flush(L) {}`
+  expect found(twice, "{declarations}\n{own}", list).contains("?")
+}
+
+test "a call on a type counts once if the interface's line reads all that the type's does" {
+  declarations = `
+    type sink interface{ add(device string, tags ...string) }
+    type statsd struct{}
+    func (statsd) add(d string, all ...string) {}
+    `
+
+  list = "sink.add plays *tags device\nstatsd.add plays " + each("*all", "first=all[0]", "d *all")
+  expect found(`statsd{}.add("tv", "a", "1")`, declarations, list) == "device=tv,a=1"
+}

@@ -687,3 +687,156 @@ test "a key that may be outside text is reported as any key" {
 
     `
 }
+
+test "a map's keys are labels" {
+  source = `
+    package service
+
+    import "fmt"
+
+    type Labels map[string]string
+
+    func count(name string, labels Labels) { fmt.Println(name, labels) }
+
+    func Play(isTV, isEU bool, err error) {
+      device, codec := "phone", "h264"
+      if isTV {
+        device, codec = "tv", "hevc"
+      }
+      region := "us"
+      if isEU {
+        region = "eu"
+      }
+      count("playback_starts", Labels{"region": region, "device": device, "codec": codec})
+      if err != nil {
+        count("playback_errors", Labels{"kind": err.Error(), "device": device})
+      }
+      count("playback_pings", nil)
+    }
+    `
+
+  expect report(source, "count $name *labels") == `
+    playback_errors: unbounded
+      device  2 values: "phone", "tv"
+      kind    unbounded, from the result of `err.Error` (p.go:20)
+      drop kind to leave at most 2 series
+
+    playback_pings: at most 1 series
+
+    playback_starts: at most 4 series
+      codec   2 values: "h264", "hevc"
+      device  2 values: "phone", "tv"
+      region  2 values: "eu", "us"
+      drop region to leave at most 2 series
+
+    `
+}
+
+test "a set is followed through helpers, changes and several calls" {
+  source = `
+    package service
+
+    import (
+      "fmt"
+      "maps"
+      "slices"
+    )
+
+    var base = map[string]string{"app": "player", "region": "eu"}
+
+    func send(name string, labels map[string]string) {
+      fmt.Print(name)
+      for _, key := range slices.Sorted(maps.Keys(labels)) {
+        fmt.Printf(" %s=%s", key, labels[key])
+      }
+      fmt.Println()
+    }
+
+    func labelsFor(isTV bool) map[string]string {
+      labels := maps.Clone(base)
+      labels["device"] = "phone"
+      if isTV {
+        labels["device"] = "tv"
+        labels["hdr"] = "yes"
+      }
+      return labels
+    }
+
+    func Play(isTV bool, err error) {
+      labels := labelsFor(isTV)
+      send("playback_starts", labels)
+      if err != nil {
+        labels["kind"] = err.Error()
+        send("playback_errors", labels)
+      }
+      delete(labels, "kind")
+      delete(labels, "app")
+      maps.Copy(labels, map[string]string{"region": "us"})
+      send("playback_stops", labels)
+    }
+    `
+
+  expect report(source, "send $name *labels") == `
+    playback_errors: unbounded
+      app     1 value: "player"
+      device  2 values: "phone", "tv"
+      hdr     2 values: "yes", absent
+      kind    unbounded, from the result of `err.Error` (p.go:33)
+      region  1 value: "eu"
+      drop kind to leave at most 2 series
+
+    playback_starts: at most 2 series
+      app     1 value: "player"
+      device  2 values: "phone", "tv"
+      hdr     2 values: "yes", absent
+      region  1 value: "eu"
+      drop app, though no one label saves anything
+
+    playback_stops: at most 2 series
+      device  2 values: "phone", "tv"
+      hdr     2 values: "yes", absent
+      region  1 value: "us"
+      drop device, though no one label saves anything
+
+    `
+}
+
+test "a set is followed through an interface" {
+  source = `
+    package service
+
+    import "fmt"
+
+    type Sink interface {
+      Count(name string, labels map[string]string)
+    }
+
+    type logger struct{}
+
+    func (logger) Count(metric string, tags map[string]string) { fmt.Println(metric, tags) }
+
+    func Play(sink Sink, isTV bool) {
+      labels := map[string]string{"device": "phone"}
+      if isTV {
+        labels["device"] = "tv"
+      }
+      sink.Count("playback_starts", labels)
+      sink.Count("playback_stops", labels)
+      logger{}.Count("playback_starts", map[string]string{"device": "tv"})
+      logger{}.Count("playback_starts", map[string]string{"device": "web"})
+    }
+    `
+
+  expect report(source, "Sink.Count $name *labels") == `
+    playback_starts: at most 3 series
+      device  3 values: "phone", "tv", "web"
+      drop device to leave at most 1 series
+
+    playback_stops: at most 2 series
+      device  2 values: "phone", "tv"
+      drop device to leave at most 1 series
+
+    note: other packages can call Sink.Count, and those calls aren't counted
+
+    `
+}

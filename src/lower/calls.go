@@ -9,6 +9,7 @@ import (
 // invocation is a call whose arguments have been evaluated, but not yet converted to the types of
 // the parameters.
 type invocation struct {
+	syntax    *ast.CallExpr    // if it's written out
 	signature *types.Signature // with any type arguments filled in
 	selection *types.Selection // of the method, if it's named as x.f
 	receiver  *value
@@ -40,6 +41,7 @@ func (b *builder) prepare(e *ast.CallExpr) func() []value {
 	}
 
 	call := invocation{
+		syntax:    e,
 		signature: shapeOf[*types.Signature](b.info.TypeOf(e.Fun)),
 		selection: b.selectionOf(e.Fun),
 		isSpread:  e.Ellipsis.IsValid(),
@@ -103,7 +105,7 @@ func (b *builder) invoke(callee *types.Func, call invocation) []value {
 	}
 
 	if declaration := b.declarations[callee]; declaration != nil {
-		return b.callInside(b.functions[declaration], callee.Signature(), call)
+		return b.callInside(b.functions[declaration], callee.Signature(), b.withoutReadSets(callee, call))
 	}
 	if isAbstract(callee) {
 		return b.dispatch(callee, call)
@@ -192,7 +194,14 @@ func (b *builder) dispatch(method *types.Func, call invocation) []value {
 	results := b.newSlots(b.resultKinds(call.signature)...)
 	var paths []func()
 	if method.Exported() {
-		paths = append(paths, func() { b.assign(results, leavesOf(b.callOutside(call))) })
+		outside := call
+		if b.isListedInterface(method, call) {
+			outside.arguments = nil // Another package's version is taken to change no set.
+			for _, argument := range call.arguments {
+				outside.arguments = append(outside.arguments, argument.withoutSets())
+			}
+		}
+		paths = append(paths, func() { b.assign(results, leavesOf(b.callOutside(outside))) })
 	}
 	for _, candidate := range b.answers(method, call) {
 		paths = append(paths, func() {

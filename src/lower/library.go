@@ -18,8 +18,17 @@ func (b *builder) callLibrary(callee *types.Func, call invocation) []value {
 		return []value{b.compute(operation, call.signature.Results().At(0).Type(), call.from, leavesOf(arguments)...)}
 	}
 
-	unknown := b.callOutside(call)
+	if name == "maps.Copy" && len(arguments[0].sets()) > 0 {
+		b.changeMap(Overlay, arguments[0], call.from, b.setsOf(arguments[1], arguments[0].typ, call.from)...)
+		return nil
+	}
+
+	unknown := b.callOutside(b.withoutReadSets(callee, call))
 	switch name {
+	case "maps.Clone", "slices.Clone":
+		if len(unknown[0].sets()) > 0 {
+			return []value{b.clone(arguments[0], unknown[0], call.from)}
+		}
 	case "strconv.Itoa", "strconv.FormatBool":
 		return []value{b.asText(arguments[0], call.from)}
 	case "strconv.FormatInt", "strconv.FormatUint":

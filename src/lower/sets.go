@@ -118,6 +118,17 @@ func (b *builder) cloned(sets []Operand) (clones []Operand) {
 	return clones
 }
 
+// clone takes what the call would give if it weren't followed. A map's clone is nil only if it is.
+func (b *builder) clone(original, unknown value, from origin) value {
+	made := b.snapshot(unknown.withoutSets())
+	if shapeOf[*types.Map](made.typ) != nil {
+		b.when(Equal, original.leaves[0], zero,
+			func() { b.assign(made.leaves, []Operand{zero}) },
+			func() { b.assign(made.leaves, []Operand{someObject}) })
+	}
+	return value{made.typ, append(made.leaves, b.cloned(b.setsOf(original, made.typ, from))...)}
+}
+
 // joined takes an Append, or an AppendAny if there may be nothing to add.
 func (b *builder) joined(action Action, list, more Operand, from origin) Operand {
 	step := Step{Action: action, Index: b.blame(whenShifted, from), Blame: b.blame(whenAppended, from), Inputs: []Operand{list, more}}
