@@ -388,9 +388,10 @@ fn Analysis.outcomes(
       [extended]
     }
     :change(how) => {
-      changed = sets.change(how, given, step.inputs.size, @whole.functions[function].crowded)
+      changed = sets.change(how, given, kinds[step.outputs[0]], @whole.functions[function].crowded)
       return changed.map(frame => frame.select(columns))
     }
+    :item_at(position) => sets.item_at(given, position)
     :look_up => tables.look_up(inputs, step.outputs.size - 1, @whole, edit @cells)
     :record(recorder) => {
       has_set = step.inputs.last() is some(:slot(slot)) and kinds[slot] is :label_set

@@ -82,6 +82,9 @@ func toKind(kind lower.Kind) Kind {
 	case lower.Text:
 		return KindText{}
 	case lower.LabelSet:
+		if kind.Length > 0 {
+			return KindFirstItems{kind.Length}
+		}
 		return KindLabelSet{}
 	case lower.Number:
 		low, high := kind.Range()
@@ -122,6 +125,8 @@ func toAction(step lower.Step) Action {
 		return ActionChange{ChangeOverlay{}}
 	case lower.Append, lower.AppendAny:
 		return ActionChange{ChangeAppend{step.Index}}
+	case lower.ItemAt:
+		return ActionItemAt{step.Index}
 	case lower.LookUp:
 		return ActionLookUp{}
 	case lower.Call:

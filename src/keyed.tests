@@ -416,3 +416,43 @@ test "a call on a type counts once if the interface's line reads all that the ty
   list = "sink.add plays *tags device\nstatsd.add plays " + each("*all", "first=all[0]", "d *all")
   expect found(`statsd{}.add("tv", "a", "1")`, declarations, list) == "device=tv,a=1"
 }
+
+const by_position = `
+  type item struct{ kind string }
+  func anything(all ...any) {}
+  func items(all ...item) {}
+  func generic[T ~string](all ...T) {}
+  func passed(list ...string) { pairs(list...) }
+  var full = P{"tv"}
+  `
+
+const position_list = `
+  pairs plays a=list[0] b=list[2]
+  anything plays a=all[1]
+  items plays a=all[1].kind
+  generic plays a=all[0]
+  `
+
+test "an ordinary label follows a list that's passed on" {
+  (body, series) = each(
+    (`passed("tv", raw, "eu", raw); passed("web"); pairs(nil...)`, "a=,b= a=tv,b=eu a=web,b="),
+    (`p := full; for range raw { p = append(p, "x") }; passed(p...)`, "a=tv,b= a=tv,b=x"),
+    (`v := either(x, "1", "2"); passed(append(P{v}, "", v + v)...)`, "a=1,b=11 a=2,b=22"),
+    (`passed(append(full, strings.Fields(raw)...)...)`, "a=tv,b=*"),
+    (`p := P{"tv"}; p[0] = raw; passed(p...)`, "a=*,b=*"),
+    (
+      `all := []any{raw}; anything(append(all, 2)...); anything(append(all, x)...)`,
+      "a=2 a=false a=true",
+    ),
+    (`items([]item{{raw}, {"tv"}}...)`, "a=tv"),
+    (`all := []item{{"tv"}, {"tv"}}; all[1].kind = raw; items(all...)`, "a=*"),
+    (`generic(full...)`, "a=tv"),
+  )
+
+  expect found(body, by_position, position_list) == series
+}
+
+test "one list may be read both by key and by position" {
+  list = "pairs plays *list\npassed plays second=list[1]"
+  expect found(`passed(append(P{"a"}, "1")...)`, by_position, list) == "a=1 second=1"
+}

@@ -5,7 +5,12 @@ import ./values { Origin, Range, Values }
 
 // A Bool is a number from 0 to 1. Any other type is a reference, which is 0 if it's nil. A label
 // set has parts, as frames.stet explains, and the constant 0 is an empty one.
-pub type Kind = text | reference | number(Range) | label_set
+pub type Kind =
+  | text
+  | reference
+  | number(Range)
+  | label_set
+  | first_items(Size)  // a list that's a set of just this many items, which are never paired up
 
 pub type Slot = Size
 pub type Operand = slot(Slot) | constant(i128)
@@ -49,6 +54,8 @@ pub type Action =
   | load(Size)          // The output is any value of the cell at this position.
   | store(Size)
   | change(Change)
+  // Gives 0 if the list is lost by then, or else 1 and the item, which may be missing.
+  | item_at(Size)
   | look_up       // See tables.stet.
   | call(Size)    // Calls the function at this position.
   | record(Size)  // The inputs are texts, and then any set, for the recorder at this position.
@@ -113,7 +120,7 @@ pub fn Program.table_cells(self) -> List<Size> {
 // No text or object is ever given this id, so only unknown values include it.
 pub const last_id: i128 = 1 << 64
 
-pub fn Kind.is_set(self) -> Bool { self is :label_set }
+pub fn Kind.is_set(self) -> Bool { self is :label_set | :first_items(_) }
 
 pub fn Kind.range(self) -> Range {
   if self is :number(range) { range } else { Range { low: 0, high: last_id } }

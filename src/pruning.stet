@@ -73,7 +73,14 @@ fn Facts.has_effect(self, step: Step) -> Bool {
     :record(_) => true
     :call(callee) => @functions[callee].has_effect
     :store(cell) => @read_cells.has(cell)
-    :assign | :unknown(_) | :compute(_, _) | :assume(_) | :load(_) | :change(_) | :look_up => false
+    :assign
+      | :unknown(_)
+      | :compute(_, _)
+      | :assume(_)
+      | :load(_)
+      | :change(_)
+      | :item_at(_)
+      | :look_up => false
   }
 }
 

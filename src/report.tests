@@ -840,3 +840,56 @@ test "a set is followed through an interface" {
 
     `
 }
+
+test "a wrapper may append to a list, or pass it on to ordinary labels" {
+  source = `
+    package service
+
+    func emit(name string, pairs ...string) {}
+    func tagged(tags ...string)             {}
+
+    func count(name string, pairs ...string) { emit(name, append(pairs, "region", "eu")...) }
+    func stall(tags ...string)               { tagged(tags...) }
+
+    func source(isLive bool) (key, value string) {
+      if isLive {
+        return "channel", "news"
+      }
+      return "catalog", "films"
+    }
+
+    func Play(isLive, isTV bool) {
+      key, value := source(isLive)
+      pairs := []string{key, value}
+      if isTV {
+        pairs = append(pairs, "device", "tv")
+      }
+      count("playback_starts", pairs...)
+      stall("tv", "eu")
+      stall("tv", "us")
+      stall("tv")
+    }
+    `
+
+  expect report(source, "emit $name *pairs\ntagged playback_stalls device=tags[0] region=tags[1]")
+    == `
+      playback_stalls: at most 3 series
+        device  1 value: "tv"
+        region  3 values: "", "eu", "us"
+        drop region to leave at most 1 series
+
+      playback_starts: at most 4 series
+        catalog  2 values: "films", absent
+        channel  2 values: "news", absent
+        device   2 values: "tv", absent
+        region   1 value: "eu"
+        drop device to leave at most 2 series
+
+      `
+}
+
+test "a list that's lost to an ordinary label is blamed as a whole" {
+  source = `func tagged(tags ...string) {}; func Play(all []string) { tagged(all...) }`
+  expect report(source, "tagged plays a=tags[0]")
+    .contains("  a  unbounded, from a slice that's passed to tagged (p.go:1)\n")
+}

@@ -189,7 +189,7 @@ fn Machine.outputs(edit self, step: Step, inputs: [i128]) -> List<i128>? {
         :cell(cell) => [1, try @load(cell)]
       }
     }
-    :change(_) => panic("no label set is drawn")
+    :change(_) | :item_at(_) => panic("no label set is drawn")
     :call(callee) => [try @call(callee, inputs)]
     :record(recorder) => {
       @recorded.add((recorder, copy inputs))

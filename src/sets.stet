@@ -12,17 +12,11 @@ const max_overlays = 64
 // A set that's being made, with the column of each of its parts.
 data Draft { world: World, parts: Map<Part, Size> }
 
-// Takes a frame with one world, which has `count` inputs. Returns frames with a set after its
-// columns.
-pub fn change(how: Change, inputs: Frame, count: Size, crowded: Origin) -> List<Frame> {
+// Takes a frame that has one world. Returns frames with a set of this kind after its columns.
+pub fn change(how: Change, inputs: Frame, kind: Kind, crowded: Origin) -> List<Frame> {
   first = start(inputs)
-  drafts: List<Draft> = match how {
-    :list => [
-      Draft {
-        ..first,
-        parts: Map.of_pairs(List.filled_by(count, at => (Part.item(at), Size(at)))),
-      },
-    ]
+  var drafts: List<Draft> = match how {
+    :list => [first.with_items(List.filled_by(inputs.worlds[0].width(), at => at))]
     :pair =>
       first.with_each_length(first.parts).flat_map(((draft, items)) => draft.paired(items, crowded))
     :put => first.put(1, 2, crowded)
@@ -31,7 +25,35 @@ pub fn change(how: Change, inputs: Frame, count: Size, crowded: Origin) -> List<
     :append(origin) => first.appended(columns_of(inputs, 1), origin)
   }
 
+  if kind is :first_items(length) {
+    for edit draft in drafts {
+      draft.parts.retain((part, _) => not (part is :item(at) and at >= length))
+    }
+  }
+
   drafts.map(draft => draft.finished(inputs))
+}
+
+// Takes a frame that has one world, with a list in it. Adds columns for whether the item is known,
+// and for its text, which is empty if the list is too short.
+pub fn item_at(inputs: Frame, position: Size) -> List<World> {
+  parts = columns_of(inputs, 0)
+  (lacking, having) = by_presence(inputs.worlds[0], parts.get(:item(position)))
+  var outcomes = List<World>()
+  if having is some(world) {
+    var found = world
+    found.add(Values.only(1))
+    found.add_copy(parts[:item(position)])
+    outcomes.push(found)
+  }
+
+  (ended, open) = by_presence(lacking else return outcomes, parts.get(:rest))
+  for is_known, part in [open, ended] {
+    world = part else continue
+    outcomes.push(world.joined([], World.of([Values.only(is_known), Values.only(0)])))
+  }
+
+  outcomes
 }
 
 // Returns a frame with a set of which nothing is known, after the columns of the inputs.

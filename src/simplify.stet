@@ -58,6 +58,7 @@ fn moves(whole: Program, function: Size, step: Step) -> List<(Holder, Holder)> {
     to: Holder = match step.action {
       :assign => :slot(function, step.outputs[at])
       :compute(_, _) | :change(_) => :slot(function, step.outputs[0])
+      :item_at(_) => :slot(function, step.outputs[1])
       :store(cell) => :cell(cell)
       :call(callee) => :slot(callee, at)
       else => continue

@@ -53,7 +53,7 @@ func (l *lowering) newBuilder(index int, name string, syntax ast.Node) *builder 
 }
 
 func (b *builder) finish() Function {
-	if b.hasDefer && b.hasSets {
+	if b.hasDefer && b.followsSets() {
 		b.start(b.exit)
 		b.yield() // The deferred calls run after the results have been worked out.
 		b.exit = &block{}

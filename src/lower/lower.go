@@ -16,6 +16,7 @@ type lowering struct {
 	problems     []string
 	listings     []listing
 	hasSets      bool
+	views        []view
 	texts        map[string]int
 	origins      map[string]int
 	declarations map[*types.Func]*ast.FuncDecl // those with a body
@@ -50,6 +51,7 @@ func Lower(files []File, recorders []Recorder, goroot string, tags []string) (Pr
 		program:      Program{LeftOut: source.leftOut},
 		listings:     listings,
 		hasSets:      slices.ContainsFunc(listings, listing.hasSet),
+		views:        source.findViews(listings),
 		texts:        map[string]int{},
 		origins:      map[string]int{},
 		declarations: map[*types.Func]*ast.FuncDecl{},
@@ -79,7 +81,7 @@ func Lower(files []File, recorders []Recorder, goroot string, tags []string) (Pr
 	b.entryPoints()
 	l.program.Functions[entry] = b.finish()
 	l.markOpenFields()
-	if l.hasSets {
+	if l.followsSets() {
 		l.addLosses()
 	}
 	return l.program, l.problems

@@ -58,7 +58,7 @@ type Block struct {
 
 type Step struct {
 	Action  Action
-	Index   int    // of the action's origin, cell, function or recorder
+	Index   int    // of the action's origin, cell, function, recorder or position
 	Blame   int    // the origin of any other set that it changes
 	Name    string // of the action's comparison or operation
 	Inputs  []Operand
@@ -83,6 +83,7 @@ const (
 	Overlay
 	Append
 	AppendAny // is an Append whose second list may be empty
+	ItemAt
 
 	// These are gone once the losses have been added.
 	Clone   // is an Assign that shares no storage
@@ -135,6 +136,7 @@ type Kind struct {
 	Class    Class
 	Bits     uint // only for a Number
 	IsSigned bool
+	Length   int // for a LabelSet that has just its first items
 }
 
 type Class int

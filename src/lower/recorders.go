@@ -230,34 +230,33 @@ func (p argumentPath) isWithin(other argumentPath) bool {
 
 func (b *builder) record(listed listing, call invocation) {
 	var labels []Operand
+	from := origin{"an argument of " + nameOf(listed.function), call.from.at}
 	for _, path := range listed.inputs {
-		from := origin{"an argument of " + nameOf(listed.function), call.from.at}
-		var argument value
 		switch {
 		case path.isSet:
 			labels = append(labels, b.recordedSet(path, call, from))
-			continue
 		case path.argument == receiverArgument:
-			argument = *call.receiver
+			labels = append(labels, b.labelOf(*call.receiver, path, from))
 		case path.isVariadic && call.isSpread:
-			argument = b.unknown(path.typ, origin{"a slice that's passed to " + nameOf(listed.function), from.at})
+			labels = append(labels, b.spreadLabel(listed, path, call, from))
 		case path.argument >= len(call.arguments):
 			labels = append(labels, b.text(""))
-			continue
 		default:
-			argument = call.arguments[path.argument]
+			labels = append(labels, b.labelOf(call.arguments[path.argument], path, from))
 		}
-
-		// Otherwise it's left as it is, so that a string passed as an any is still followed.
-		if len(path.fields) > 0 {
-			argument = b.load(b.selectFields(placeOf(b.convert(argument, path.typ, from), from), path.fields))
-		}
-		if types.IsInterface(path.typ) {
-			argument = b.formatted(argument, from)
-		}
-		labels = append(labels, b.asText(argument, from).leaves[0])
 	}
 	b.emit(Step{Action: Record, Index: listed.index, Inputs: labels})
+}
+
+func (b *builder) labelOf(argument value, path argumentPath, from origin) Operand {
+	// Otherwise it's left as it is, so that a string passed as an any is still followed.
+	if len(path.fields) > 0 {
+		argument = b.load(b.selectFields(placeOf(b.convert(argument, path.typ, from), from), path.fields))
+	}
+	if types.IsInterface(path.typ) {
+		argument = b.formatted(argument, from)
+	}
+	return b.asText(argument, from).leaves[0]
 }
 
 func (l listing) hasSet() bool { return len(l.inputs) > 0 && l.inputs[len(l.inputs)-1].isSet }

@@ -9,6 +9,7 @@ import (
 
 // If the list has a label set, a map or a slice of strings has one more leaf, for its contents. A
 // value that lacks it is lost. Only variables and results keep it, and it's lost wherever else it's put.
+// A slice may have other sets after that one, as positions.go explains.
 
 var setKind = Kind{Class: LabelSet}
 
@@ -23,8 +24,13 @@ func (l *lowering) setKinds(typ types.Type) (kinds []Kind) {
 	if l.hasSets && isLabelSet(typ.Underlying()) {
 		kinds = append(kinds, setKind)
 	}
+	for _, each := range l.viewsOf(typ) {
+		kinds = append(kinds, Kind{Class: LabelSet, Length: each.length})
+	}
 	return kinds
 }
+
+func (l *lowering) followsSets() bool { return l.hasSets || len(l.views) > 0 }
 
 // variableKinds is kindsOf, and then the kinds of any sets.
 func (l *lowering) variableKinds(typ types.Type) []Kind {
@@ -140,12 +146,20 @@ const maxItems = 64
 
 // listOf returns the sets of a new slice, or with no items, of a new map.
 func (b *builder) listOf(typ types.Type, items []value, from origin) (sets []Operand) {
-	for _, kind := range b.setKinds(typ) {
+	kinds, views := b.setKinds(typ), b.viewsOf(typ)
+	if len(kinds) > len(views) {
 		var texts []Operand
 		for _, item := range items {
 			texts = append(texts, b.asText(item, from).leaves[0])
 		}
-		sets = append(sets, b.newList(kind, texts, from))
+		sets = append(sets, b.newList(setKind, texts, from))
+	}
+	for _, each := range views {
+		var texts []Operand
+		for _, item := range items[:min(len(items), each.length)] {
+			texts = append(texts, b.labelOf(item, each.path, from))
+		}
+		sets = append(sets, b.newList(kinds[len(sets)], texts, from))
 	}
 	return sets
 }
@@ -272,7 +286,7 @@ func (b *builder) recordedSet(path argumentPath, call invocation, from origin) O
 // changed by then, and it may change them. So it shares each as if by a variable in a cell, with a
 // Give or a Lend.
 func (b *builder) later(how Action, work func()) {
-	if !b.hasSets {
+	if !b.followsSets() {
 		b.aside(work)
 		return
 	}
@@ -299,7 +313,7 @@ func (b *builder) later(how Action, work func()) {
 
 // yield marks a point at which other code may run, such as a callback or another goroutine.
 func (b *builder) yield() {
-	if b.hasSets {
+	if b.followsSets() {
 		b.emit(Step{Action: Yield})
 	}
 }

@@ -50,7 +50,7 @@ func scalarKind(typ types.Type) Kind {
 	case isBasic && basic.Info()&types.IsBoolean != 0:
 		return boolKind
 	case isBasic && basic.Info()&types.IsInteger != 0:
-		return Kind{Number, uint(8 * sizes.Sizeof(basic)), basic.Info()&types.IsUnsigned == 0}
+		return Kind{Class: Number, Bits: uint(8 * sizes.Sizeof(basic)), IsSigned: basic.Info()&types.IsUnsigned == 0}
 	}
 	return Kind{Class: Reference}
 }
