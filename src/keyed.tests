@@ -456,3 +456,22 @@ test "one list may be read both by key and by position" {
   list = "pairs plays *list\npassed plays second=list[1]"
   expect found(`passed(append(P{"a"}, "1")...)`, by_position, list) == "a=1 second=1"
 }
+
+test "a set whose texts have a type parameter is lost" {
+  declarations = `
+    func made[T ~string]() map[T]T { return map[T]T{"a": "1"} }
+    func listed[T ~string](all ...T) []T { return append(all, "1") }
+    type box[T any] struct{}
+    func (box[T]) keep(list []string, other T) { pairs(list...) }
+    type keeper interface{ keep(labels L, other int) }
+    `
+
+  body = each(`count(made[string]())`, `pairs(listed("a")...)`, `keeper(nil).keep(L{"a": "1"}, 0)`)
+  expect found(body, declarations) == "?"
+}
+
+test "a generic recorder's set is followed" {
+  declarations = `func generic[M ~map[string]string](labels M) { fmt.Println(labels) }`
+  body = `m := L{"a": "1"}; generic(m); generic(m)`
+  expect found(body, declarations, "generic plays *labels") == "a=1"
+}

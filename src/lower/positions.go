@@ -49,10 +49,10 @@ func (l listing) positionOf(variadic argumentPath) int {
 
 func (l *lowering) viewsOf(typ types.Type) (views []view) {
 	list, isSlice := typ.Underlying().(*types.Slice)
+	if !isSlice || len(l.views) == 0 || hasTypeParameter(list) {
+		return nil
+	}
 	for _, each := range l.views {
-		if !isSlice {
-			break
-		}
 		_, isBasic := list.Elem().Underlying().(*types.Basic)
 		if types.IdenticalIgnoreTags(list.Elem(), each.path.typ) || isBasic && isTypeParameter(each.path.typ) {
 			views = append(views, each)

@@ -21,7 +21,7 @@ const (
 )
 
 func (l *lowering) setKinds(typ types.Type) (kinds []Kind) {
-	if l.hasSets && isLabelSet(typ.Underlying()) {
+	if l.hasSets && isLabelSet(typ.Underlying()) && !hasTypeParameter(typ.Underlying()) {
 		kinds = append(kinds, setKind)
 	}
 	for _, each := range l.viewsOf(typ) {
@@ -65,13 +65,18 @@ func (v value) withoutSets() value {
 	return value{v.typ, v.leaves[:count:count]}
 }
 
+// hasSetsOf is false for a value of quite another type, as when generic code calls a look-alike method.
+func (v value) hasSetsOf(typ types.Type) bool {
+	return len(v.sets()) > 0 && types.IdenticalIgnoreTags(v.typ.Underlying(), typ.Underlying())
+}
+
 // setsOf returns the sets that a value has as this type. If they aren't known, `from` is to blame.
 func (b *builder) setsOf(v value, typ types.Type, from origin) (sets []Operand) {
-	if len(v.sets()) > 0 {
+	if v.hasSetsOf(typ) {
 		return v.sets()
 	}
 	for _, kind := range b.setKinds(typ) {
-		if reference := v.leaves[0].Constant; reference != nil && reference.Sign() == 0 {
+		if len(v.leaves) == 1 && v.leaves[0] == zero {
 			sets = append(sets, b.produce(Step{Action: List}, kind)...)
 		} else {
 			sets = append(sets, b.produce(Step{Action: Unknown, Index: b.originIndex(from)}, kind)...)
@@ -86,10 +91,10 @@ func (b *builder) withSets(v value, from origin) value {
 
 // pass is convert for a value that's still followed where it's going.
 func (b *builder) pass(v value, to types.Type, from origin) value {
-	if len(b.setKinds(to)) == 0 {
-		return b.convert(v, to, from)
+	if !v.hasSetsOf(to) || len(b.setKinds(to)) == 0 {
+		return b.withSets(b.convert(v, to, from), from)
 	}
-	return value{to, slices.Concat(b.convert(v.withoutSets(), to, from).leaves, b.setsOf(v, to, from))}
+	return value{to, slices.Concat(b.convert(v.withoutSets(), to, from).leaves, v.sets())}
 }
 
 // escape is for a value that anything may change from now on.
@@ -270,15 +275,20 @@ func (b *builder) slicedSets(whole value, from origin) (sets []Operand) {
 // recordedSet gives a list an empty item at its end. That's the value of a last key that has none,
 // and is otherwise ignored.
 func (b *builder) recordedSet(path argumentPath, call invocation, from origin) Operand {
-	var set Operand
-	switch list := types.NewSlice(stringType); {
+	typ := types.Type(types.NewSlice(stringType))
+	var argument value
+	switch {
 	case path.argument == receiverArgument:
-		set = b.setsOf(*call.receiver, list, from)[0]
+		argument = *call.receiver
 	case path.isVariadic && !call.isSpread:
-		set = b.listOf(list, call.arguments[path.argument:], from)[0]
+		argument = value{typ, append([]Operand{someObject}, b.listOf(typ, call.arguments[path.argument:], from)...)}
 	default:
-		set = b.setsOf(call.arguments[path.argument], list, from)[0]
+		argument = call.arguments[path.argument]
 	}
+	if len(argument.sets()) > 0 && isLabelSet(argument.typ.Underlying()) {
+		typ = argument.typ
+	}
+	set := b.setsOf(argument, typ, from)[0]
 	return b.joined(Append, b.cloned([]Operand{set})[0], b.newList(setKind, []Operand{b.text("")}, from), from)
 }
 
