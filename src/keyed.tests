@@ -455,6 +455,8 @@ test "an ordinary label follows a list that's passed on" {
 test "one list may be read both by key and by position" {
   list = "pairs plays *list\npassed plays second=list[1]"
   expect found(`passed(append(P{"a"}, "1")...)`, by_position, list) == "a=1 second=1"
+  roomy = "{by_position}\nvar roomy = append(P\{}, \"a\")"
+  expect found(`passed(append(roomy, "1")...)`, roomy, list) == "a=1 second=1"
 }
 
 test "a set whose texts have a type parameter is lost" {

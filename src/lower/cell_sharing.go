@@ -68,15 +68,17 @@ func (t *tracer) exposure(set holder, how order) (first answer) {
 	return first
 }
 
-// yield loses each slice that other code may overwrite, but for the one that's spared. Only slots are
-// lost, since a caller yields for itself.
-func (t *tracer) yield(spared holder) {
+// yield loses each slice that other code may overwrite. Only slots are lost, since a caller yields for
+// itself.
+func (t *tracer) yield(isAtRisk func(slot int) bool) {
 	t.learn(question{topic: yields, index: t.index}, same, 0)
 	for pair := range t.orders {
-		if set := pair[0]; set.role == inSlot && set != spared && pair[1].role != inSlot {
+		if set := pair[0]; set.role == inSlot && pair[1].role != inSlot && isAtRisk(set.index) {
 			if found := t.exposure(set, same); found.isSo() {
 				t.lose(set, same, found.blame)
 			}
 		}
 	}
 }
+
+func anySlot(int) bool { return true }

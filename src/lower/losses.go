@@ -177,7 +177,7 @@ func (t *tracer) step(step Step) {
 		}
 		return
 	case Yield:
-		t.yield(holder{role: asOutput})
+		t.yield(anySlot)
 		return
 	}
 	t.steps = append(t.steps, step)
@@ -229,7 +229,10 @@ func (t *tracer) overwrite(extended holder, blame int) {
 		}
 	}
 	if t.exposure(extended, longer).isSo() {
-		t.yield(extended) // The append may overwrite any other that was made by way of a cell.
+		// It may overwrite any other that was made by way of a cell. A slice's other sets have other
+		// kinds, and appends of their own.
+		kinds := t.function.Slots
+		t.yield(func(slot int) bool { return slot != extended.index && kinds[slot] == kinds[extended.index] })
 	}
 }
 
@@ -296,7 +299,7 @@ func (t *tracer) call(step Step) {
 		}
 	}
 	if t.ask(question{topic: yields, index: step.Index}).isSo() {
-		t.yield(holder{role: asOutput})
+		t.yield(anySlot)
 	}
 	t.takeResults(step, arguments)
 }
