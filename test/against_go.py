@@ -9,7 +9,7 @@ import random
 import re
 import sys
 
-from reports import OUTSIDE, check_metric, output, report_for, write
+from reports import OUTSIDE, check_exactly, check_metric, output, report_for, write
 
 CASES_PER_PROGRAM = 30
 PLAIN_CASES = 15  # These come after the others.
@@ -271,23 +271,6 @@ def write_program(cases, is_library):
     write("service/service.go", "package service" + service if is_library else "package main" + service + main)
     write("caller/main.go", CALLER + main)
     return "./caller" if is_library else "./service"
-
-
-def check_exactly(where, real, ceiling, labels, advice):
-    """Checks that the report is no higher than the truth, and has the best advice."""
-    def without(dropped):
-        return len({tuple(series.get(label) for label in labels if label not in dropped) for series in real})
-
-    outside = [label for label in labels if any(OUTSIDE in series.get(label, "") for series in real)]
-    assert ceiling == (None if outside else len(real)), f"{where}: the ceiling isn't exact"
-    for label, (count, _) in labels.items():
-        exact = None if label in outside else len({series.get(label) for series in real})
-        assert count == exact, f"{where}: the count of {label} isn't exact"
-    if labels:
-        best = outside or [min(labels, key=lambda label: without([label]))]
-        saving = (", though no one label saves anything" if without(best) == ceiling
-                  else f" to leave at most {without(best)} series")
-        assert advice == f"drop {' and '.join(best)}{saving}", f"{where}: other advice is better"
 
 
 def check(seed, is_library):

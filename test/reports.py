@@ -22,7 +22,7 @@ def read_report(text):
     metrics = {}
     for section in text.split("\n\n"):
         name, verdict = section.splitlines()[0].split(": ", 1)
-        rows = re.findall(r"^  (\w+)  +(.*)", section, re.MULTILINE)
+        rows = re.findall(r"^  (\w+|any key)  +(.*)", section, re.MULTILINE)
         labels = {label: (count(words), words.split(": ")[-1].split(", ")) for label, words in rows}
         metrics[name] = count(verdict), labels, section.splitlines()[-1].strip()
     return metrics
@@ -51,3 +51,20 @@ def check_metric(where, real, ceiling, labels):
     if ceiling is not None:
         assert len(real) <= ceiling, f"{where}: too low"
         assert ceiling <= math.prod(counts), f"{where}: above the product"
+
+
+def check_exactly(where, real, ceiling, labels, advice):
+    """Checks that the report is no higher than the truth, and has the best advice."""
+    def without(dropped):
+        return len({tuple(series.get(label) for label in labels if label not in dropped) for series in real})
+
+    outside = [label for label in labels if any(OUTSIDE in series.get(label, "") for series in real)]
+    assert ceiling == (None if outside else len(real)), f"{where}: the ceiling isn't exact"
+    for label, (count, _) in labels.items():
+        exact = None if label in outside else len({series.get(label) for series in real})
+        assert count == exact, f"{where}: the count of {label} isn't exact"
+    if labels:
+        best = outside or [min(labels, key=lambda label: without([label]))]
+        saving = (", though no one label saves anything" if without(best) == ceiling
+                  else f" to leave at most {without(best)} series")
+        assert advice == f"drop {' and '.join(best)}{saving}", f"{where}: other advice is better"
