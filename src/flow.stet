@@ -210,7 +210,7 @@ fn State.lists_to_pair(self, step: Step) -> List<Slot> {
   has_entries = step.inputs.last() is some(:slot(last))
     and @frame.parts_of(@column(last)).any(part => part is :key(_) | :any_key)
   match step.action {
-    :record(_) => step.input_slots()
+    :record(_) | :change(:put | :delete | :overlay) => step.input_slots()
     :change(:append(_)) if has_entries => step.input_slots()
     else => []
   }
@@ -394,14 +394,16 @@ fn Analysis.outcomes(
     :item_at(position) => sets.item_at(given, position)
     :look_up => tables.look_up(inputs, step.outputs.size - 1, @whole, edit @cells)
     :record(recorder) => {
-      has_set = step.inputs.last() is some(:slot(slot)) and kinds[slot] is :label_set
-      calls = if has_set {
-        @calls_with_set(given, step.inputs.size - 1)
+      calls: List<Calls> = if step.inputs.last() is some(:slot(slot))
+          and kinds[slot] is :label_set {
+        set_column = step.inputs.size - 1
+        sets.closed(given, set_column, @whole.functions[function].crowded)
+          .map(frame => @calls_with_set(frame, set_column))
       } else {
-        Calls { world: inputs }
+        [Calls { world: inputs }]
       }
 
-      @findings.recorded.get_or_insert(recorder, []).push(calls)
+      @findings.recorded.get_or_insert(recorder, []).append(calls)
       [extended]
     }
     :call(callee) => {
@@ -413,14 +415,14 @@ fn Analysis.outcomes(
   [Frame { worlds: done.map(world => world.select(columns)) }]
 }
 
-// Takes a recorder's inputs, the last of which is a set that has been paired up.
+// Takes a recorder's inputs, the last of which is a set that has been closed.
 fn Analysis.calls_with_set(self, inputs: Frame, set_column: Size) -> Calls {
   var columns = positions(0, set_column), keys = List<LabelName>()
   for place in inputs.places {
     keys.push(match place.part {
       :key(id) => :named(@findings.texts.text(id))
       :any_key | :rest => :any_key
-      :item(_) => continue
+      :item(_) => panic("a closed set has no items")
     })
 
     columns.push(place.column)

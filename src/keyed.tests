@@ -82,6 +82,7 @@ test "keys are followed as values are" {
     (`m := L{"a": raw}; if raw == "1" { count(m) }`, "a=1"),
     (`if raw == "a" { pairs(raw, "1") }`, "a=1"),
     (`pairs("a", "1", raw, "2", "b", "3")`, "a=1,b=3,?"),
+    (`pairs(append(P{"a", "1", "b"}, strings.Fields(raw)...)...)`, "a=1,b=*,?"),
     (`k := "a"; count(L{"a": "1", k: "2"})`, "a=2"),
     (`k := "a"; count(L{k: "2", "a": "1"})`, "a=1 a=2"),
   )

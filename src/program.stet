@@ -39,8 +39,8 @@ pub type Operation =
 
 // Each of these gives a label set.
 pub type Change =
-  | list            // The inputs are its items.
-  | pair            // The input is a list, whose first two items become an entry.
+  | list            // The inputs are its items, or a map's keys and values in turn.
+  | pair            // The input is a list, whose first items become entries.
   | put             // The inputs are a map, a key and a value.
   | delete          // The inputs are a map and a key.
   | overlay         // The inputs are two maps, and the second's entries win.

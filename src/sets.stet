@@ -31,7 +31,7 @@ pub fn change(how: Change, inputs: Frame, kind: Kind, crowded: Origin) -> List<F
     }
   }
 
-  drafts.map(draft => draft.finished(inputs))
+  drafts.map(draft => draft.finished(inputs.worlds[0].width()))
 }
 
 // Takes a frame that has one world, with a list in it. Adds columns for whether the item is known,
@@ -56,11 +56,32 @@ pub fn item_at(inputs: Frame, position: Size) -> List<World> {
   outcomes
 }
 
+// Takes a frame that has one world, with a set in this column that has been paired up. Returns
+// frames in which that has no item left, since a last key has been given empty text, or the unknown
+// rest.
+pub fn closed(inputs: Frame, owner: Size, crowded: Origin) -> List<Frame> {
+  parts = columns_of(inputs, owner)
+  (even, odd) = by_presence(inputs.worlds[0], parts.get(:item(0)))
+  var drafts = List<Draft>()
+  if even is some(world) { drafts.push(Draft { world, parts }) }
+  if odd is some(world) {
+    var draft = Draft { world, parts }, value = Values.only(0)
+    if parts.get(:rest) is some(rest) {
+      value = value.union(world.values(rest).without(Values.only(absent)))
+    }
+
+    draft.world.add(value)
+    drafts.append(draft.put(parts[:item(0)], world.width(), crowded))
+  }
+
+  drafts.map(draft => draft.with_items([]).finished(owner))
+}
+
 // Returns a frame with a set of which nothing is known, after the columns of the inputs.
 pub fn lost(inputs: Frame, origin: Origin) -> Frame {
   var draft = start(inputs)
   draft.set(:rest, Kind.text.anything(origin))
-  draft.finished(inputs)
+  draft.finished(inputs.worlds[0].width())
 }
 
 // Starts from the first input, if that's a set.
@@ -74,8 +95,7 @@ fn columns_of(inputs: Frame, owner: Size) -> Map<Part, Size> {
   Map.of(inputs.places.filter(place => place.owner == owner), place => (place.part, place.column))
 }
 
-fn Draft.finished(self, inputs: Frame) -> Frame {
-  owner = inputs.worlds[0].width()
+fn Draft.finished(self, owner: Size) -> Frame {
   Frame { places: @parts.map((part, column) => Place { owner, part, column }), worlds: [@world] }
 }
 
@@ -113,10 +133,17 @@ fn Draft.with_items(take self, items: [Size]) -> Draft {
   self
 }
 
-// Turns the first two items into an entry.
+// Turns the first items into entries. It stops after a key that has several values, so that the
+// outcomes can be merged or limited before the next.
 fn Draft.paired(self, items: [Size], crowded: Origin) -> List<Draft> {
-  [key, value, ..] = items else return [@with_items(items)]
-  @with_items(items[2..]).put(key, value, crowded)
+  var draft = copy self, done = 0
+  while items.size - done > 3 and @world.values(items[done]).size() == 1 {
+    draft.parts[:key(@world.only_value(items[done]))] = items[done + 1]
+    done += 2
+  }
+
+  [key, value, ..] = items[done..] else return [draft.with_items(items[done..])]
+  draft.with_items(items[done + 2..]).put(key, value, crowded)
 }
 
 fn Draft.put(take self, key: Size, value: Size, crowded: Origin) -> List<Draft> {

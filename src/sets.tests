@@ -82,10 +82,7 @@ fn plain_step(step: Step, edit slots: Slots, edit seen: Set<Series>) {
     :change(_) => slots[step.outputs[0]] = inputs.flatten()
     else => {
       var series = inputs[0] + List.filled(words.size, i128(absent))
-      for pair in inputs[1].chunks(2) {
-        if pair is [key, value] { series[1 + Int(key)] = value }
-      }
-
+      for pair in inputs[1].chunks(2) { series[1 + Int(pair[0])] = pair.get(1) else 0 }
       seen.add(series)
     }
   }

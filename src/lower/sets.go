@@ -211,18 +211,19 @@ func (b *builder) literalSets(typ types.Type, elements []element, from origin) [
 
 // Go may set a literal's constant entries before the others, so those may have the last word.
 func (b *builder) mapSets(typ types.Type, elements []element, from origin) []Operand {
-	made := value{typ, append([]Operand{someObject}, b.listOf(typ, nil, from)...)}
-	putAll := func(elements []element) {
-		for _, each := range elements {
-			b.changeMap(Put, made, from, each.key, each.item.leaves[0])
-		}
+	var texts []Operand
+	for _, each := range elements {
+		texts = append(texts, each.key, each.item.leaves[0])
 	}
-	putAll(elements)
+	made := value{typ, []Operand{someObject, b.newList(setKind, texts, from)}}
 	if slices.ContainsFunc(elements, func(each element) bool { return each.key.Constant == nil }) {
-		computed := slices.DeleteFunc(slices.Clone(elements), func(each element) bool {
-			return each.key.Constant != nil && each.item.leaves[0].Constant != nil
+		b.either(func() {}, func() {
+			for _, each := range elements {
+				if each.key.Constant == nil || each.item.leaves[0].Constant == nil {
+					b.changeMap(Put, made, from, each.key, each.item.leaves[0])
+				}
+			}
 		})
-		b.either(func() {}, func() { putAll(computed) })
 	}
 	return made.sets()
 }
@@ -272,24 +273,22 @@ func (b *builder) slicedSets(whole value, from origin) (sets []Operand) {
 	return sets
 }
 
-// recordedSet gives a list an empty item at its end. That's the value of a last key that has none,
-// and is otherwise ignored.
 func (b *builder) recordedSet(path argumentPath, call invocation, from origin) Operand {
-	typ := types.Type(types.NewSlice(stringType))
-	var argument value
+	list := types.NewSlice(stringType)
+	if path.isVariadic && !call.isSpread {
+		return b.listOf(list, call.arguments[path.argument:], from)[0]
+	}
+	argument := call.receiver
+	if path.argument != receiverArgument {
+		argument = &call.arguments[path.argument]
+	}
 	switch {
-	case path.argument == receiverArgument:
-		argument = *call.receiver
-	case path.isVariadic && !call.isSpread:
-		argument = value{typ, append([]Operand{someObject}, b.listOf(typ, call.arguments[path.argument:], from)...)}
-	default:
-		argument = call.arguments[path.argument]
+	case len(argument.sets()) == 0 || !isLabelSet(argument.typ.Underlying()):
+		return b.setsOf(*argument, list, from)[0]
+	case shapeOf[*types.Map](argument.typ) != nil:
+		return argument.sets()[0]
 	}
-	if len(argument.sets()) > 0 && isLabelSet(argument.typ.Underlying()) {
-		typ = argument.typ
-	}
-	set := b.setsOf(argument, typ, from)[0]
-	return b.joined(Append, b.cloned([]Operand{set})[0], b.newList(setKind, []Operand{b.text("")}, from), from)
+	return b.cloned(argument.sets()[:1])[0] // Recording a list forgets its order.
 }
 
 // later is aside for work that may be done at any time from now on. The sets that it's given may have
