@@ -356,6 +356,8 @@ const readers = `
   func poke(v string, all ...any) { all[0].(L)["a"] = v }
   type sly map[string]string
   func (m sly) String() string { m["a"] = "2"; return "" }
+  type pad map[string]string
+  func (m pad) Write(text []byte) (int, error) { m["a"] = string(text); return 0, nil }
   type failure map[string]string
   func (failure) Error() string { return "" }
   `
@@ -381,6 +383,7 @@ test "what only looks like reading is" {
     `m := L{}; same(m)["a"] = raw; count(m)`,
     `m := L{}; poke(raw, m); count(m)`,
     `m := sly{}; fmt.Println(m); count(L(m))`,
+    `m := pad{}; fmt.Fprint(m, raw); count(L(m))`,
     `m := sly{}; logf("%v", m); count(L(m))`,
     `m := failure{}; fmt.Errorf("%w", m).(interface{ Unwrap() error }).Unwrap().(failure)["a"] = raw; count(L(m))`,
     `m := L{}; slog.Any("", m).Value.Any().(L)["a"] = raw; count(m)`,

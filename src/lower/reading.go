@@ -99,8 +99,10 @@ func (r *setReaders) argumentOnlyRead(callee *types.Func, call *ast.CallExpr, po
 	}
 	switch name := callee.FullName(); {
 	case printers.MatchString(name):
+		// Its other parameters, such as a writer, may be changed.
+		parameter, isPacked := parameterAt(callee.Signature(), position, false)
 		r.isPrinted = true
-		return true
+		return isPacked || types.Identical(parameter.Type(), anyType)
 	case isItem:
 		return false
 	case name == "log/slog.Any":
