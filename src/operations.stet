@@ -158,7 +158,13 @@ fn wrap(value: i128, kind: Kind) -> i128 {
   claim if kind is :number(whole) { result == wrapped(value, whole) }
 
   Range { low, high } = kind.range()
+  proof remainder_first(value, low, high - low + 1)
   (value.floor_mod(high - low + 1) - low).floor_mod(high - low + 1) + low
+}
+
+proof fn remainder_first(value: Int, low: Int, size: Int) {
+  require size > 0
+  claim (value.floor_mod(size) - low).floor_mod(size) == (value - low).floor_mod(size)
 }
 
 // Returns a range that has every result, or none if that may be anything of its kind.
