@@ -241,6 +241,9 @@ fn Analysis.tidy(edit self, function: Size, take untidy: List<Frame>, limit: Siz
   Frame { places, worlds: worlds.shrink(merged, limit) }
 }
 
+// What a step gives for some inputs. Once a world is joined to one, the next state is in `columns`.
+data Outcomes { worlds: List<World>, columns: List<Size>, frame: Size }
+
 // Does a step in every world. The step sees only its inputs, so worlds that agree on those share
 // its outcomes.
 fn Analysis.advance(edit self, edit state: State, planned: PlannedStep) {
@@ -256,7 +259,8 @@ fn Analysis.advance(edit self, edit state: State, planned: PlannedStep) {
     slot => @whole.functions[state.function].slots[slot].is_set()
   )
 
-  var known = Map<(Frame, List<Size>), Frame>(), advanced = Map<List<Place>, List<World>>()
+  var known = Map<(List<Place>, World, List<Size>), Outcomes>()
+  var advanced = Map<List<Place>, List<World>>()
   for world in state.frame.worlds {
     (places, read_columns) = with_parts(input_columns, state.frame.places, world)
     var kept = List<Size>(), kept_columns = List<Size>()
@@ -271,27 +275,27 @@ fn Analysis.advance(edit self, edit state: State, planned: PlannedStep) {
       }
     }
 
-    key = (Frame { places, worlds: [inputs_of(step, read_columns, world)] }, kept)
-    if not known.has(key) {
+    key = (places, inputs_of(step, read_columns, world), kept)
+    edit outcomes = known.get_or_insert_by(key, () => {
       // Every world is paired with each outcome, so the product needs a limit too.
       limit = min(@limits.worlds, max(1, 4 * @limits.worlds / state.frame.worlds.size))
-      outcomes = @outcomes(state.function, planned, key.0, kept)
-      known[key] = @tidy(state.function, outcomes, limit)
-    }
+      given = Frame { places: copy key.0, worlds: [copy key.1] }
+      found = @tidy(state.function, @outcomes(state.function, planned, given, key.2), limit)
+      added = found.places.map(place => {
+        Place { ..place, owner: world.width() + place.owner, column: world.width() + place.column }
+      })
 
-    outcomes = known[key]
-    added = outcomes.places.map(place => {
-      Place { ..place, owner: world.width() + place.owner, column: world.width() + place.column }
+      (moved, columns) = frames.selection(
+        copy state.frame.places + added,
+        columns_after(state, planned, world.width() + key.2.size),
+      )
+
+      Outcomes { worlds: found.worlds, columns, frame: advanced.position_or_insert(moved, []) }
     })
 
-    (moved, columns) = frames.selection(
-      copy state.frame.places + added,
-      columns_after(state, planned, world.width() + kept.size),
-    )
-
-    edit made = advanced.get_or_insert(moved, [])
     for outcome in outcomes.worlds {
-      made.push(world.joined(kept_columns, outcome).select(columns))
+      advanced.value_at(outcomes.frame)
+        .push(world.joined(kept_columns, outcome).select(outcomes.columns))
     }
   }
 

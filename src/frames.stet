@@ -54,6 +54,10 @@ pub fn is_absent(world: World, column: Size) -> Bool {
 // Puts the frames' worlds in one. Its places are `earlier`, and then those of any other parts that
 // a world may have. If a set then has too many keys, it's lost, and `crowded` is to blame.
 pub fn join(take frames: List<Frame>, crowded: Origin, earlier: [Place] = []) -> Frame {
+  if earlier.is_empty() and frames is [only] and only.places.is_empty() {
+    return frames.swap_remove(0)
+  }
+
   var joined = Frame {}
   if earlier.is_empty() and frames.all(frame => frame.places.is_empty()) {
     for frame in take frames { joined.worlds.append(take frame.worlds) }
