@@ -169,3 +169,42 @@ mkdir pairs
 echo 'count sockets port peer' > list
 timeout 30 "$PROGRAM" pairs list > out
 grep -qx 'sockets: at most 65,536 series' out
+
+# Writes a function that adds each of so many keys to a map and a list, or leaves it out.
+optional_keys() {
+  echo 'package keys'
+  echo 'func byMap(labels map[string]string) {}'
+  echo 'func byPairs(pairs ...string) {}'
+  echo 'func Play(has []bool) { labels := map[string]string{}'
+  seq "$1" | awk '{ printf "if has[%d] { labels[\"key%d\"] = \"yes\" }\n", $1, $1 }'
+  echo 'byMap(labels); var pairs []string'
+  seq "$1" | awk '{ printf "if has[%d] { pairs = append(pairs, \"key%d\", \"yes\") }\n", $1, $1 }'
+  echo 'byPairs(pairs...) }'
+}
+
+# The most keys that a set can have, and then one more.
+mkdir keys
+printf 'byMap plays *labels\nbyPairs plays *pairs\n' > list
+optional_keys 32 > keys/keys.go
+timeout 30 "$PROGRAM" keys list > out
+grep -qx 'plays: at most 4,294,967,296 series' out
+if grep -q '^note' out; then exit 1; fi
+optional_keys 33 > keys/keys.go
+timeout 30 "$PROGRAM" keys list > out
+grep -qx '  any key  *unbounded, from a label set with too many keys in Play (keys.go:4)' out
+
+# 3,000 metrics, each of which has a key of its own, by way of one helper and ten wrappers.
+mkdir sets
+{
+  echo 'package sets'
+  echo 'import "maps"'
+  echo 'type labels map[string]string'
+  echo 'var base = labels{"app": "player"}'
+  echo 'func with(key string) labels { all := maps.Clone(base); all[key] = "yes"; return all }'
+  seq 3000 | awk '{ printf "func Event%d() { step1(\"metric%d\", with(\"key%d\")) }\n", $1, $1, $1 }'
+  seq 10 | awk '{ printf "func step%d(name string, all labels) { step%d(name, all) }\n", $1, $1 + 1 }'
+  echo 'func step11(name string, all labels) {}'
+} > sets/sets.go
+echo 'step11 $name *all' > list
+timeout 30 "$PROGRAM" sets list > out
+test "$(grep -c ': at most 1 series$' out)" = 3000
