@@ -159,3 +159,17 @@ test "a file's name can't put control characters in the report" with scenarios {
     ("list", "count plays"),
   ]).stdout.ends_with("not counted: a\u{fffd}\u{fffd}_plan9.go\n")
 }
+
+test "a set that isn't of strings is a mistake in the list" with scenarios {
+  expect report_on([
+    (
+      "service/service.go",
+      "package service; func count(device string, weights map[string]int) \{}",
+    ),
+    ("list", "count playback_starts device *weights"),
+  ])
+    == CommandResult {
+      exit_code: 1,
+      stderr: "seriescount: line 1 of the recorders: count: a label set is a map or a list of strings, but weights is map[string]int\n",
+    }
+}

@@ -893,3 +893,38 @@ test "a list that's lost to an ordinary label is blamed as a whole" {
   expect report(source, "tagged plays a=tags[0]")
     .contains("  a  unbounded, from a slice that's passed to tagged (p.go:1)\n")
 }
+
+test "an exported recorder's set counts toward every metric but its own" {
+  source = `
+    package p
+    func Count(pairs ...string) { audit(pairs...) }
+    func audit(pairs ...string) {}
+    func Play() { Count("device", "tv") }
+    `
+
+  expect report(source, "Count plays *pairs\naudit audits *pairs") == `
+    audits: unbounded
+      device   2 values: "tv", absent
+      any key  unbounded, from parameter pairs of Count, which other packages can call (p.go:2)
+      drop any key to leave at most 2 series
+
+    plays: at most 1 series
+      device  1 value: "tv"
+      drop device, though no one label saves anything
+
+    note: other packages can call Count, and those calls aren't counted
+
+    `
+}
+
+test "keys that look alike, or like the report's own rows, are labels of their own" {
+  source = `
+    package p
+    func count(name string, pairs ...string) {}
+    func Play(raw string) { count(raw, "the name", "1", "", "2", "any key", "3", "\xfe", "4", "\xff", "5", raw) }
+    `
+
+  rows = report(source, "count $name *pairs").lines().map(line => copy line.trim().cut_text("  ").0)
+  expect rows[..8].join("|")
+    == "any name passed to count: unbounded|the name|\"\"|\"any key\"|\"the name\"|\u{fffd}|\u{fffd}|any key"
+}
