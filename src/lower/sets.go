@@ -8,8 +8,8 @@ import (
 )
 
 // If the list has a label set, a map or a slice of strings has one more leaf, for its contents. A
-// value that lacks it is lost. Only variables and results keep it, and it's lost wherever else it's put.
-// A slice may have other sets after that one, as positions.go explains.
+// value that lacks it is lost. Only variables and results keep it, and it's lost wherever else it's
+// put. A slice may have other sets after that one, as positions.go explains.
 
 var setKind = Kind{Class: LabelSet}
 
@@ -142,7 +142,8 @@ func (b *builder) clone(original, unknown value, from origin) value {
 
 // joined takes an Append, or an AppendAny if there may be nothing to add.
 func (b *builder) joined(action Action, list, more Operand, from origin) Operand {
-	step := Step{Action: action, Index: b.blame(whenShifted, from), Blame: b.blame(whenAppended, from), Inputs: []Operand{list, more}}
+	step := Step{Action: action, Inputs: []Operand{list, more}}
+	step.Index, step.Blame = b.blame(whenShifted, from), b.blame(whenAppended, from)
 	return b.produce(step, b.function.Slots[list.Slot])[0]
 }
 
