@@ -40,10 +40,11 @@ Each line has a function or a method, its metric, and its labels. `#` begins a c
     countStart    playback_starts  device codec region
     Player.stall  playback_stalls  device=p.device kind=event.Kind
     Sink.Count    $name            device=tags[0] region=tags[1]
+    send          $name            *labels
 
 A label is a parameter or the receiver, a field of one, or one variadic argument, and may be renamed
-with `=`. `$name` takes the metric's name from a parameter. Labels that are passed in a map aren't
-supported, so list a function that calls that recorder.
+with `=`. `$name` takes the metric's name from a parameter. `*labels` says that a parameter is
+a label set, as the section on those explains.
 
 A recorder may be an interface's method. That method of each of the package's types that satisfies
 the interface, itself or by its pointer, is then the same recorder, however it's called. So is a
@@ -86,6 +87,49 @@ empty. So may a variable that its own initializer can read by way of an interfac
 or through other variables' initializers. The report has a note if a package was too large to follow
 in full detail.
 
+## Label sets
+A label set is a map from strings to strings, or a slice or variadic list of strings in which keys and
+values alternate. Named types are fine. A line may have one set, beside its ordinary labels.
+
+Each key that a call may have is a label, which is "absent" in a call that lacks it. A key is the same
+label as an ordinary one of that name, and its value wins. A repeated key has its last value, and a
+last key with no value has empty text. The report has the ordinary labels, and then the other keys in
+byte order. If a key may be outside text, or a set is lost, the metric is unbounded, and a last row
+says why. The other rows then count each call as if it lacked the entries whose keys aren't known.
+
+    playback_errors: unbounded
+      device   2 values: "phone", "tv"
+      any key  unbounded, from the result of `err.Error` (service.go:12)
+      drop any key to leave at most 2 series
+
+A set counts as it stands when the recorder is called. It's followed if it's:
+- a literal, nil, made by `make` with a constant length, or in a package variable that's never changed;
+- changed in a local variable by setting or deleting a key, `append`, `maps.Clone`, `maps.Copy` or
+  `slices.Clone`;
+- returned by a helper, or passed on by a wrapper, which may append to it.
+
+Reading a set, listing its keys, or printing it with fmt, log, log/slog or encoding/json isn't a
+change. **It's assumed that another package's version of a listed interface doesn't change a set,** and
+that a slog handler doesn't.
+
+A set that's built or changed in any other way is lost, and so is one with more than 32 possible keys.
+That includes a set that's:
+- changed through a second variable, a helper or a closure, and then used by its first name;
+- put in a field, a collection, a channel or an interface, or given to a function value or to a
+  standard function that isn't known to only read it;
+- changed after a `defer`, a `go` or a function value has got it, when that call records it;
+- a slice of a list, or a list whose items are set by index, or whose end another append may overwrite;
+- appended to a package variable's list that has spare capacity, and then kept while other code runs.
+  If a wrapper keeps it, the lists of that wrapper's other callers may be lost too;
+- appended to a list that ends with a key, if it has been through a loop or many branches.
+
+What's read from a map or a list that changes is still outside text. So copying a map with a `range`
+loop can give `any key`, or a high ceiling, where `maps.Copy` is exact. A test of a set's length is
+taken both ways.
+
+An ordinary label such as `tags[0]` follows a list that's passed on in the same ways, as far as
+`tags[63]`.
+
 ## What's proved
 The analysis runs a package on sets of values. It's proved that each of these steps loses no
 combination that it's given:
@@ -105,10 +149,11 @@ combination that it's given:
 
 Whatever was found to reach a recorder is then counted (src/metrics.stet, src/sites.stet):
 - It counts toward its metric, with each value under its own label, and "absent" for the others. If
-  it passes a name, it counts toward every known metric that it could name, and there's always
-  one of those or an "any name".
+  it has a key and an ordinary label of one name, the key's value is counted. If it passes a name, it
+  counts toward every known metric that it could name, and there's always one of those or an "any
+  name".
 - No two metrics have the same known name, and equal texts are one value (src/texts.stet).
-- If outside text was found in a label, the metric has no ceiling.
+- If outside text was found as a key, or in a label that no key replaces, the metric has no ceiling.
 
 These hold for the combinations that each metric ends up with (src/series.stet):
 - Its ceiling is exactly the number of different combinations, so one that's recorded in several
@@ -134,6 +179,9 @@ emits more than its ceiling. These parts are only tested:
 - All of the Go code, including which files and calls count, and what other packages can reach.
 - Running the steps in order through branches, calls and rounds (src/flow.stet), and leaving out
   those that can't affect a label (src/pruning.stet, src/simplify.stet).
+- Following label sets as far as a recorder: what's in them, that no change to one is missed, and that
+  a map and a list with the same entries are the same (src/frames.stet, src/sets.stet). The order of
+  a metric's rows is only tested too.
 - What a function gives for known text, writing a number as text, and which table a reference names.
 - What a shared variable or a field holds before anything is stored in it, including which variables
   their own initializers read.
@@ -154,6 +202,10 @@ that read their own variables. test/embedding.py checks that the methods which c
 Go runs for the interface. test/build_tags.py checks the files that are counted, and those that are
 named, against `go list`.
 
+src/keyed.tests has examples of each way to make, change and share a label set. src/sets.tests checks
+random steps on sets against plain lists. test/label_sets.py runs random Go programs that share sets,
+and checks that no series is missed, and that the report is exact if they only do what's followed.
+
 A ceiling assumes no data races, no variables set by the linker or through package unsafe, and none
 read before its initializer has run, except by that initializer. Even that read is missed if it's in a
 callback that an earlier initializer registered as a side effect, as with `log.SetOutput`. If go.mod
@@ -162,5 +214,6 @@ assumes that no label changes the case of a letter that's newer than your Go's v
 
 ## Where things are
 src/lower/ is the Go code. It parses and checks the package in a sandbox, and turns it into the small
-language of src/program.stet. src/flow.stet runs that on sets of values, src/metrics.stet sorts what
-it finds, and src/series.stet counts it.
+language of src/program.stet. Its last pass, in losses.go, finds the label sets that may be changed
+by another name. src/flow.stet runs the program on sets of values, src/metrics.stet sorts what it
+finds, and src/series.stet counts it.
