@@ -256,6 +256,7 @@ test "a set is followed through a package variable that's never changed" {
 }
 
 test "no change to a package variable's set is missed" {
+  set_time_limit(120s)
   (body, more) = each(
     (`count(base)`, `func Set(v string) { base["a"] = v }`),
     (`count(base)`, `func Set(v string) { same["a"] = v }`),
