@@ -1,5 +1,11 @@
 # Notes
 
+## Open questions
+- May other packages put one exported counter in another's variable, as in `p.Titles = p.Starts`? It's
+  assumed that they don't, or any two exported counters would raise each other's ceilings. An exported
+  pointer or interface that isn't listed, and that the package never sets, may hold any counter that
+  they can get.
+
 ## Rules that must always hold
 1. The service never emits more series than the ceiling that I was given.
 2. A label fed by unrestricted outside text is always reported as unbounded, whether or not the call
@@ -14,6 +20,8 @@
 7. If the build leaves out one of my source files, the report names it.
 8. No change to a label set is missed, even one made through a second variable, a helper, or an append
    to shared storage.
+9. A variable's line counts every call of its method on that counter, by whatever name it's reached.
+10. Counters that are made and used separately don't raise the ceilings of each other's metrics.
 
 ## Other rules
 - A self-contained package is one folder that imports only Go's standard library. A package that
@@ -46,6 +54,11 @@
   through the interface still counts by the interface's line if another type may answer it.
 - A call through any interface that has a listed interface's method counts, whatever it holds.
 - Listing a method that a struct gets from an embedded interface lists that interface's method.
+- A variable's line counts its calls whichever other lines count them too. It never takes a call away
+  from a type's line or an interface's.
+- A variable of any type may be listed if it has the method. In package main it isn't exported.
+- If other packages can get a listed counter in any way, such as from an exported function, and its
+  method is exported, it's as if its variable were exported. So the report has the note.
 - If a metric has several recorders, it has all of their labels. A label that one of them lacks is
   "absent" there, which is a value of its own. A variadic argument that's left out is empty text.
 - A label set may be the receiver, or have a type parameter that allows only label sets. A field, an
@@ -58,6 +71,7 @@
 - If a map literal has a constant entry after a computed one with the same key, either value counts,
   since Go may set them in either order.
 - Another package's version of a listed interface is taken to change no set in any of its methods.
+  That covers the interface that a listed variable gets its method from.
 - If a metric's name is outside text, it's reported as "any name passed to" its recorder, and its
   combinations count toward every known metric that it could name.
 - If several labels are unbounded, the advice is to drop all of them. A tie goes to the label that's
