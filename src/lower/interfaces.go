@@ -13,7 +13,7 @@ import (
 
 // selects says whether a call is of a listed interface's method.
 func (b *builder) selects(listed listing, call invocation) bool {
-	if listed.contract == nil || call.selection == nil {
+	if !listed.isForInterface() || call.selection == nil {
 		return false
 	}
 	method := call.selection.Obj().(*types.Func)
@@ -27,7 +27,7 @@ func (b *builder) selects(listed listing, call invocation) bool {
 // implements says whether a type that satisfies a listed interface has this as the listed method.
 func (s *Source) implements(method *types.Func, listed listing) bool {
 	receiver := method.Signature().Recv()
-	if listed.contract == nil || receiver == nil || method.Id() != listed.function.Id() {
+	if !listed.isForInterface() || receiver == nil || method.Id() != listed.function.Id() {
 		return false
 	}
 	if listed.promoted[method.Origin()] {
@@ -71,7 +71,7 @@ func (s *Source) declaredTypes() (declared []types.Type) {
 // exposedMethods returns the methods by which other packages can call a listed interface's method on
 // this package's types, in the source's order.
 func (l *lowering) exposedMethods(listed listing) (methods []*types.Func) {
-	if listed.contract == nil || !listed.function.Exported() {
+	if !listed.isForInterface() || !listed.function.Exported() {
 		return nil
 	}
 	for typ := range l.exposed {

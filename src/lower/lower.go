@@ -137,16 +137,26 @@ func (b *builder) entryPoints() {
 	}
 	b.stop()
 	for _, listed := range b.listings {
-		public := b.exposedMethods(listed)
-		if b.isReachable(listed.function) {
-			public = slices.Insert(public, 0, listed.function)
-		}
-		for _, function := range public {
-			if name := nameOf(function); !slices.Contains(b.program.PublicRecorders, name) {
+		for _, name := range b.publicNames(listed) {
+			if !slices.Contains(b.program.PublicRecorders, name) {
 				b.program.PublicRecorders = append(b.program.PublicRecorders, name)
 			}
 		}
 	}
+}
+
+// publicNames returns the names by which other packages can call a recorder.
+func (l *lowering) publicNames(listed listing) (names []string) {
+	switch {
+	case listed.variable != nil && l.isPublic(listed.variable) && listed.function.Exported():
+		names = append(names, listed.name)
+	case listed.variable == nil && l.isReachable(listed.function):
+		names = append(names, nameOf(listed.function))
+	}
+	for _, method := range l.exposedMethods(listed) {
+		names = append(names, nameOf(method))
+	}
+	return names
 }
 
 func (b *builder) initializeVariables() {

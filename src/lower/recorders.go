@@ -25,8 +25,10 @@ type Input struct {
 
 // listing is a Recorder that has been found in the package.
 type listing struct {
-	index    int // its position in the list
+	index    int    // its position in the list
+	name     string // as it's listed
 	function *types.Func
+	variable *types.Var           // if the line is for just the counter that this holds
 	contract *types.Interface     // if the function is an interface's method
 	promoted map[*types.Func]bool // the methods that the contract's types get for it by embedding
 	metric   string
@@ -46,14 +48,15 @@ const receiverArgument = -1
 func (s *Source) resolve(recorders []Recorder) (listings []listing, problems []string) {
 	declared := s.declaredTypes()
 	for index, recorder := range recorders {
-		function, contract := s.findFunction(recorder.Function)
+		function, variable, contract := s.findFunction(recorder.Function)
 		if function == nil {
 			problems = append(problems, fmt.Sprintf(
 				"%s: package %s has no function %s", recorder.Place, s.pkg.Name(), recorder.Function))
 			continue
 		}
-		found := listing{index: index, function: function, contract: contract, metric: recorder.Metric}
-		if contract != nil {
+		found := listing{index: index, name: recorder.Function, metric: recorder.Metric}
+		found.function, found.variable, found.contract = function, variable, contract
+		if found.isForInterface() {
 			found.promoted = s.promotedMethods(found, declared)
 		}
 		add := func(path argumentPath, err error) {
@@ -73,15 +76,16 @@ func (s *Source) resolve(recorders []Recorder) (listings []listing, problems []s
 	return listings, problems
 }
 
-// findFunction takes a name such as "record" or "Sink.Count", and returns nil if there's none.
+// findFunction takes a name such as "record", "Sink.Count" or "starts.inc", and returns nil if there's none.
 // For an interface's method it returns the whole interface too, which may embed the method's own.
-func (s *Source) findFunction(name string) (_ *types.Func, contract *types.Interface) {
+func (s *Source) findFunction(name string) (_ *types.Func, variable *types.Var, contract *types.Interface) {
 	first, method, isMethod := strings.Cut(name, ".")
 	object := s.pkg.Scope().Lookup(first)
 	if isMethod {
-		owner, isType := object.(*types.TypeName)
-		if !isType {
-			return nil, nil
+		owner := object
+		variable, _ = owner.(*types.Var)
+		if _, isType := owner.(*types.TypeName); !isType && variable == nil {
+			return nil, nil, nil
 		}
 		var index []int
 		if object, index, _ = types.LookupFieldOrMethod(owner.Type(), true, s.pkg, method); object != nil {
@@ -89,10 +93,15 @@ func (s *Source) findFunction(name string) (_ *types.Func, contract *types.Inter
 		}
 	}
 	if function, isFunction := object.(*types.Func); isFunction {
-		return function.Origin(), contract
+		return function.Origin(), variable, contract
 	}
-	return nil, nil
+	return nil, nil, nil
 }
+
+// isFor says whether a line is for every call of a function.
+func (l listing) isFor(function *types.Func) bool { return l.function == function && l.variable == nil }
+
+func (l listing) isForInterface() bool { return l.contract != nil && l.variable == nil }
 
 func findParameter(signature *types.Signature, name string) (path argumentPath, _ error) {
 	if receiver := signature.Recv(); receiver != nil && receiver.Name() == name {
@@ -172,7 +181,7 @@ func (s *Source) findInput(signature *types.Signature, input Input) (argumentPat
 // passed name have the same one, which is empty.
 func (l *lowering) ownMetrics(function *types.Func) (metrics []string) {
 	for _, listed := range l.listings {
-		if listed.function == function || l.implements(function, listed) {
+		if listed.isFor(function) || l.implements(function, listed) {
 			metrics = append(metrics, listed.metric)
 		}
 	}
@@ -183,6 +192,9 @@ func (l *lowering) ownMetrics(function *types.Func) (metrics []string) {
 // counts says whether a line of the list counts a call. If the call has both an interface's line and
 // a type's, and one covers the other, just that one counts it. A tie goes to the interface's.
 func (b *builder) counts(listed listing, callee *types.Func, call invocation) bool {
+	if listed.variable != nil {
+		return b.mayBeOnCounter(listed, callee, call)
+	}
 	if listed.contract != nil {
 		return !call.isDispatched && b.selects(listed, call) && !b.isLeftToTypes(listed, callee, call)
 	}
@@ -195,7 +207,7 @@ func (b *builder) counts(listed listing, callee *types.Func, call invocation) bo
 func (b *builder) isLeftToTypes(listed listing, callee *types.Func, call invocation) bool {
 	hasFullerLine := func(method *types.Func) bool {
 		return slices.ContainsFunc(b.listings, func(own listing) bool {
-			return own.function == method && own.covers(listed) && !listed.covers(own)
+			return own.isFor(method) && own.covers(listed) && !listed.covers(own)
 		})
 	}
 	if !isAbstract(callee) {
