@@ -117,3 +117,157 @@ test "the note is for an exported variable with an exported method" {
   expect whole.public_recorders.join(" ") == if has_note { name } else { "" }
   expect combinations(source, "{name} plays label") == "tv"
 }
+
+const both_list = "starts.inc plays label\nfailures.inc errors label"
+
+// Returns what each line of the list records, as in "tv | *".
+fn by_line(source: Str, list: Str = both_list) -> Text {
+  findings = flow.analyze(samples.lowered(source, list))
+  List.filled_by(list.lines().size, line => samples.spelled(findings, [line])).join(" | ")
+}
+
+// Each of these calls the method on the counter NAME, with LABEL.
+const uses: List<Text> = [
+  `NAME.inc(LABEL)`,
+  `defer NAME.inc(LABEL)`,
+  `go (NAME.inc)(LABEL)`,
+  `{ c := NAME; c.inc(LABEL) }`,
+  `{ c := NAME; func() { c.inc(LABEL) }() }`,
+  `{ c := NAME; later = func() { c.inc(LABEL) } }`,
+]
+
+const helpers = `
+  var later func()
+  `
+
+fn used(use: Str, name: Str, label: Str) -> Text {
+  use.replace("NAME", name).replace("LABEL", label)
+}
+
+test "counters that are made separately count only their own calls" {
+  (declaration, use) =
+    (each(declarations).replace(`newCounter("NAME")`, "new(counter)"), each(uses))
+  source = """
+    {parts}{helpers}
+    {used(declaration, "starts", "")}; {used(declaration, "failures", "")}; {used(declaration, "titles", "")}
+    func Play(raw string) \{
+      {used(use, "starts", `"tv"`)}; {used(use, "failures", `"stall"`)}; {used(use, "titles", "raw")}
+    }
+    """
+
+  expect by_line(source) == "tv | stall"
+}
+
+// Each of these calls the method on `starts` by another name, with outside text.
+const other_names: List<Text> = [
+  `c := *starts; c.inc(raw)`,
+  `var c counter; p := &c; *p = *starts; c.inc(raw)`,
+  `var c *counter; p := &c; *p = starts; c.inc(raw)`,
+  `p := &starts; (*p).inc(raw)`,
+  `c := new(counter); p := &starts; *p = c; c.inc(raw)`,
+  `c := new(counter); starts = c; c.inc(raw)`,
+  `c := new(counter); *starts = *c; c.inc(raw)`,
+  `incrementer(starts).inc(raw)`,
+  `incrementer(starts).(*counter).inc(raw)`,
+  `any(starts).(incrementer).inc(raw)`,
+  `if c, ok := (incrementer(starts).(*counter)); ok { c.inc(raw) }`,
+  `switch c := incrementer(starts).(type) { case *counter: c.inc(raw) }`,
+  `switch c := incrementer(starts).(type) { case any: c.(*counter).inc(raw) }`,
+  `gauge{starts}.inc(raw)`,
+  `meter{gauge{starts}}.incrementer.inc(raw)`,
+  `g := &gauge{}; h := g; h.counter = starts; g.inc(raw)`,
+  `g := &gauge{}; p := &g.counter; *p = starts; g.inc(raw)`,
+  `t := timer{*starts}; (&t.counter).inc(raw)`,
+  `type both struct{ *counter; tally }; b := &both{counter: starts}; b.counter.inc(raw)`,
+  `type plain counter; (*counter)((*plain)(starts)).inc(raw)`,
+  `s := &struct{ c *counter }{starts}; s.c.inc(raw)`,
+  `type a struct{ c *counter }; type b struct{ c *counter }; b(a{starts}).c.inc(raw)`,
+  `slot[*counter]{starts}.get().inc(raw)`,
+  `[]*counter{starts}[0].inc(raw)`,
+  `for _, c := range append([]incrementer{}, starts) { c.inc(raw) }`,
+  `for c := range map[*counter]bool{starts: true} { c.inc(raw) }`,
+  `all := map[*counter]int{}; all[starts]++; for c := range all { c.inc(raw) }`,
+  `all := map[int]*counter{}; all[0] = starts; c, _ := all[0]; c.inc(raw)`,
+  `pipe := make(chan *counter, 1); pipe <- starts; select { case c := <-pipe: c.inc(raw) }`,
+  `defer func() { recover().(*counter).inc(raw) }(); panic(starts)`,
+  `f := starts.inc; f(raw)`,
+  `f := incrementer(starts).inc; f(raw)`,
+  `(*counter).inc(starts, raw)`,
+  `f := incrementer.inc; f(starts, raw)`,
+  `f := starts.self; f().inc(raw)`,
+  `f := []func(*counter){func(c *counter) { c.inc(raw) }}; f[0](starts)`,
+  `f := []func() *counter{func() *counter { return starts }}; f[0]().inc(raw)`,
+  `for c := range func(yield func(*counter) bool) { yield(starts) } { c.inc(raw) }`,
+  `func(c incrementer) { c.inc(raw) }(starts)`,
+  `func(all ...*counter) { all[0].inc(raw) }(starts)`,
+  `func(_ int, c *counter) { c.inc(raw) }(func() (_ int, c *counter) { c = starts; return }())`,
+  `starts.self().inc(raw)`,
+  `same(starts).inc(raw)`,
+  `same[any](starts).(*counter).inc(raw)`,
+  `via(starts, raw)`,
+]
+
+test "a call counts by whatever name the counter is reached" {
+  source = """
+    {parts}
+    var starts, failures = new(counter), new(counter)
+    func (c *counter) self() *counter \{ return c }
+    func same[T any](c T) T \{ return c }
+    func via[T incrementer](c T, label string) \{ c.inc(label) }
+    type slot[T any] struct\{ item T }
+    func (s slot[T]) get() T \{ return s.item }
+    func Play(raw string) \{ failures.inc("stall"); {each(other_names)} }
+    """
+
+  expect by_line(source) == "* | stall"
+}
+
+test "variables that may hold the same counter count each other's calls" {
+  declaration = each(
+    `var starts = new(counter); var failures = starts`,
+    `var starts counter; var failures = &starts`,
+    `var starts timer; var failures incrementer = &starts.counter`,
+    `var shared = new(counter); var starts, failures = gauge{shared}, &meter{shared}`,
+    `var starts, failures = new(counter), new(counter); func Merge() { failures = starts }`,
+    `var starts, failures *counter; func Set(a, b *counter) { starts, failures = a, b }`,
+    `var all [1]counter; var starts, failures = &all[0], &all[0]`,
+  )
+
+  source = `func Play() { starts.inc("tv"); failures.inc("stall") }`
+  expect by_line("{parts}{declaration}\n{source}") == "stall tv | stall tv"
+}
+
+test "a field, or an embedded counter whose method is overridden, isn't its owner" {
+  source = parts + `
+    type server struct{ starts, retries *counter }
+    type cleaner struct{ inner }
+    type inner = *counter
+    func (c cleaner) inc(label string) { c.inner.inc("inner") }
+    var shared, starts = new(counter), new(counter)
+    var failures incrementer = cleaner{shared}
+    func Play(raw string) {
+      s := &server{starts, new(counter)}
+      s.starts.inc("tv"); s.retries.inc(raw); failures.inc("stall"); shared.inc(raw)
+    }
+    `
+
+  expect by_line(source) == "tv | stall"
+}
+
+test "a counter may be another package's, which makes one in each call of a New function" {
+  source = `
+    import ("bufio"; "strings")
+    var starts, failures = bufio.NewWriter(nil), bufio.NewWriter(nil)
+    var stalls strings.Builder
+    var seeks interface{ WriteString(s string) (int, error) }
+    func Play(raw string) {
+      both := &bufio.ReadWriter{Writer: new(bufio.Writer)}
+      seeks = both
+      starts.WriteString("tv"); failures.WriteString(raw); stalls.WriteString("long"); both.WriteString("back")
+    }
+    `
+
+  list =
+    ["starts", "failures", "stalls", "seeks"].map(name => "{name}.WriteString {name} s").join("\n")
+  expect by_line(source, list) == "tv | * | long | back"
+}

@@ -1,5 +1,5 @@
 // Lets a test be written as a piece of Go.
-import ./flow { Limits }
+import ./flow { Findings, Limits }
 import ./go_source { File, GoSource }
 import ./program { Program }
 import ./recorders
@@ -23,8 +23,14 @@ pub fn lowered(source: Str, list: Str = usual_list) -> Program {
 // for unknown text.
 pub fn combinations(source: Str, list: Str = usual_list, limits: Limits = Limits {}) -> Text {
   findings = flow.analyze(lowered(source, list), limits)
+  spelled(findings, findings.recorded.keys())
+}
+
+// Returns the combinations of just these lines of the list.
+pub fn spelled(findings: Findings, lines: [Size]) -> Text {
   var found = Set<Text>()
-  for _, recorded in findings.recorded {
+  for line in lines {
+    recorded = findings.recorded.get(line) else continue
     for world in worlds.merge(recorded.map(calls => calls.world)) {
       found.extend(spell(world, 0, findings.texts).map(tail => copy tail[1..]))
     }

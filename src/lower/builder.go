@@ -40,7 +40,7 @@ func (l *lowering) newBuilder(index int, name string, syntax ast.Node) *builder 
 		lowering:  l,
 		syntax:    syntax,
 		dependent: functionIndex(index),
-		function:  Function{Name: name, Origin: changing},
+		function:  Function{Name: name, Origin: changing, outline: outline{syntax: syntax}},
 		labels:    map[string]*block{},
 		exit:      &block{},
 		variables: map[*types.Var][]Operand{},

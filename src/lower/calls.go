@@ -10,6 +10,7 @@ import (
 // the parameters.
 type invocation struct {
 	syntax    *ast.CallExpr    // if it's written out
+	named     ast.Expr         // the f or the x.f, unless it's another package's call
 	signature *types.Signature // with any type arguments filled in
 	selection *types.Selection // of the method, if it's named as x.f
 	receiver  *value
@@ -42,6 +43,7 @@ func (b *builder) prepare(e *ast.CallExpr) func() []value {
 
 	call := invocation{
 		syntax:    e,
+		named:     e.Fun,
 		signature: shapeOf[*types.Signature](b.info.TypeOf(e.Fun)),
 		selection: b.selectionOf(e.Fun),
 		isSpread:  e.Ellipsis.IsValid(),
@@ -128,6 +130,7 @@ func (b *builder) callInside(function int, declared *types.Signature, call invoc
 
 	b.dependOn(functionIndex(function))
 	step := Step{Action: Call, Index: function, Inputs: leavesOf(append(inputs, call.captured...))}
+	step.site = b.noteCall(function, call)
 	results := b.splitResults(declared, b.produce(step, b.resultKinds(declared)...))
 	for i := range results {
 		results[i] = b.pass(results[i], call.signature.Results().At(i).Type(), call.from)
@@ -139,6 +142,7 @@ func (b *builder) callInside(function int, declared *types.Signature, call invoc
 // exposed method, and those are entry points.
 func (b *builder) callOutside(call invocation) []value {
 	b.dependOn(unseenCode{})
+	b.noteCall(unseenCallee, call)
 	b.yield()
 	if call.receiver != nil {
 		b.escape(*call.receiver, call.from)
@@ -248,15 +252,15 @@ func isGeneric(signature *types.Signature) bool {
 // functionValue lowers a function that's named and not called. Where it goes isn't followed.
 func (b *builder) functionValue(e ast.Expr, function *types.Func) value {
 	receiver := b.receiver(e)
-	b.asValue(e, func() { b.callWithAnything(function.Origin(), b.selectionOf(e), receiver, "which is used as a value") })
+	b.asValue(e, func() { b.callWithAnything(function.Origin(), e, receiver, "which is used as a value") })
 	return scalar(b.info.TypeOf(e), someObject)
 }
 
 // callWithAnything is for a function whose callers can't be seen. Its receiver may be known.
-func (b *builder) callWithAnything(callee *types.Func, selection *types.Selection, receiver *value, why string) {
+func (b *builder) callWithAnything(callee *types.Func, named ast.Expr, receiver *value, why string) {
 	b.later(Give, func() {
 		call := b.unknownCall(callee.Signature(), nameOf(callee)+", "+why, callee)
-		call.selection = selection
+		call.named, call.selection = named, b.selectionOf(named)
 		if call.receiver = receiver; receiver == nil {
 			call.receiver = b.unknownReceiver(callee, why)
 		}

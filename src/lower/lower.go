@@ -15,6 +15,7 @@ type lowering struct {
 	program      Program
 	problems     []string
 	listings     []listing
+	counters     []listing // those that name a variable
 	hasSets      bool
 	views        []view
 	texts        map[string]int
@@ -50,6 +51,7 @@ func Lower(files []File, recorders []Recorder, goroot string, tags []string) (Pr
 		exposure:     exposure{map[types.Type]bool{}, map[types.Type][]types.Type{}},
 		program:      Program{LeftOut: source.leftOut},
 		listings:     listings,
+		counters:     findCounters(listings),
 		hasSets:      slices.ContainsFunc(listings, listing.hasSet),
 		views:        source.findViews(listings),
 		texts:        map[string]int{},
@@ -127,6 +129,9 @@ func (b *builder) entryPoints() {
 	b.initializeVariables()
 	b.markSelfReads()
 	b.storeUnfinishedLiterals()
+	if len(b.counters) > 0 {
+		b.separateCounters()
+	}
 	copies := b.newCopier()
 	for _, function := range b.declared {
 		if b.isEntryPoint(function) {

@@ -22,6 +22,8 @@ type Function struct {
 	ParameterCount int
 	ResultCount    int
 	Blocks         []Block
+
+	outline
 }
 
 type Cell struct {
@@ -63,6 +65,8 @@ type Step struct {
 	Name    string // of the action's comparison or operation
 	Inputs  []Operand
 	Outputs []int
+
+	site *callSite // for a Call or a Record that depends on which counter it's given
 }
 
 type Action int

@@ -29,6 +29,7 @@ type listing struct {
 	name     string // as it's listed
 	function *types.Func
 	variable *types.Var           // if the line is for just the counter that this holds
+	leader   int                  // the first such line that reads the same from a call
 	contract *types.Interface     // if the function is an interface's method
 	promoted map[*types.Func]bool // the methods that the contract's types get for it by embedding
 	metric   string
@@ -193,7 +194,7 @@ func (l *lowering) ownMetrics(function *types.Func) (metrics []string) {
 // a type's, and one covers the other, just that one counts it. A tie goes to the interface's.
 func (b *builder) counts(listed listing, callee *types.Func, call invocation) bool {
 	if listed.variable != nil {
-		return b.mayBeOnCounter(listed, callee, call)
+		return listed.leader == listed.index && b.mayBeOnCounter(listed, callee, call)
 	}
 	if listed.contract != nil {
 		return !call.isDispatched && b.selects(listed, call) && !b.isLeftToTypes(listed, callee, call)
@@ -257,7 +258,11 @@ func (b *builder) record(listed listing, call invocation) {
 			labels = append(labels, b.labelOf(call.arguments[path.argument], path, from))
 		}
 	}
-	b.emit(Step{Action: Record, Index: listed.index, Inputs: labels})
+	step := Step{Action: Record, Index: listed.index, Inputs: labels}
+	if listed.variable != nil {
+		step.site = &callSite{invocation: call}
+	}
+	b.emit(step)
 }
 
 func (b *builder) labelOf(argument value, path argumentPath, from origin) Operand {

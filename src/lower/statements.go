@@ -8,7 +8,7 @@ import (
 )
 
 func (b *builder) body(signature *types.Signature, captured []*types.Var, body *ast.BlockStmt) {
-	b.signature = signature
+	b.signature, b.function.signature = signature, signature
 	b.shareResults(signature.Results(), body)
 	parameters := append(slices.Collect(signature.Params().Variables()), captured...)
 	if signature.Recv() != nil {

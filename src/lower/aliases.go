@@ -1,0 +1,214 @@
+package lower
+
+import (
+	"go/types"
+	"slices"
+)
+
+// A counter may be reached by many names. Each place that may hold one is a node in a graph, whose
+// edges say where it may get one from, in any order of statements. Two places may have the same
+// counter if they lead to a common node. A struct, its copies, pointers to it and interfaces that hold
+// it are all one counter, and so is whatever gets a listed method by embedding it.
+
+type node struct{ sources map[*node]bool }
+
+func newNode(sources ...*node) *node {
+	n := &node{map[*node]bool{}}
+	for _, source := range sources {
+		n.sources[source] = true
+	}
+	return n
+}
+
+// reach returns the node and all that it leads to.
+func (n *node) reach() []*node {
+	found, isFound := []*node{n}, map[*node]bool{n: true}
+	for done := 0; done < len(found); done++ {
+		for source := range found[done].sources {
+			if !isFound[source] {
+				found, isFound[source] = append(found, source), true
+			}
+		}
+	}
+	return found
+}
+
+// held is a value or a place. If its type isn't a counter's, its node is `lost`.
+type held struct {
+	*node
+	typ        types.Type
+	isIndirect bool // Setting it changes each counter that the node may hold.
+}
+
+type aliases struct {
+	*lowering
+	given   *node // what other packages may have got from this one
+	foreign *node // what they may pass in
+	lost    *node // what's been put where it isn't followed, such as in a collection
+	unseen  *node // what unseen code may return, or pass to a function value
+
+	globals    map[any]*node // by package variable or fieldKey
+	overwrites [][2]*node    // a place that's indirect, and what's put there
+	listed     map[string]bool
+	isCounter  map[types.Type]bool
+	isPromoter map[fieldKey]bool // Some type gets a listed method through this embedded field.
+}
+
+func (l *lowering) newAliases() *aliases {
+	a := &aliases{
+		lowering:   l,
+		given:      newNode(),
+		globals:    map[any]*node{},
+		listed:     map[string]bool{},
+		isCounter:  map[types.Type]bool{nil: false},
+		isPromoter: map[fieldKey]bool{},
+	}
+	a.foreign, a.lost = newNode(a.given), newNode(a.given)
+	a.unseen = newNode(a.foreign, a.lost)
+	for _, listed := range l.counters {
+		a.listed[listed.function.Name()] = true
+	}
+	a.findPromoters()
+	a.findGenericHelpers()
+	a.giveExposed()
+	return a
+}
+
+// mayBeCounter says whether a type has a method with a listed name. Only such values are followed.
+func (a *aliases) mayBeCounter(typ types.Type) bool {
+	is, isKnown := a.isCounter[typ]
+	if !isKnown {
+		is = len(a.pathsToMethods(typ)) > 0
+		a.isCounter[typ] = is
+	}
+	return is
+}
+
+func (a *aliases) pathsToMethods(typ types.Type) (paths [][]int) {
+	for name := range a.listed {
+		object, index, _ := types.LookupFieldOrMethod(typ, true, a.pkg, name)
+		if _, isMethod := object.(*types.Func); isMethod {
+			paths = append(paths, index)
+		}
+	}
+	return paths
+}
+
+func (a *aliases) findPromoters() {
+	for _, typ := range a.declaredTypes() {
+		for _, path := range a.pathsToMethods(typ) {
+			for depth, owner := range owners(typ, path)[:len(path)-1] {
+				a.isPromoter[fieldOf(shapeOf[*types.Struct](owner), path[depth]).key] = true
+			}
+		}
+	}
+}
+
+// findGenericHelpers follows the type parameters of functions that are used with counters.
+func (a *aliases) findGenericHelpers() {
+	var parameters []types.Type
+	for name, instance := range a.info.Instances {
+		if function, _ := a.info.Uses[name].(*types.Func); a.declarations[function] != nil {
+			for at := range instance.TypeArgs.Len() {
+				if a.mayBeCounter(instance.TypeArgs.At(at)) {
+					parameters = append(parameters, function.Signature().TypeParams().At(at))
+				}
+			}
+		}
+	}
+	for _, parameter := range parameters {
+		a.isCounter[parameter] = true
+	}
+}
+
+// giveExposed covers the variables, fields and collections that other packages can get at.
+func (a *aliases) giveExposed() {
+	for _, name := range a.pkg.Scope().Names() {
+		if variable, is := a.pkg.Scope().Lookup(name).(*types.Var); is && a.isPublic(variable) && a.mayBeCounter(variable.Type()) {
+			a.given.sources[nodeIn(a.globals, variable)] = true
+		}
+	}
+	for typ := range a.exposed {
+		switch typ := typ.(type) {
+		case *types.Struct:
+			for index := range typ.NumFields() {
+				a.giveField(typ, index)
+			}
+		case *types.Slice, *types.Array, *types.Map, *types.Chan, *types.Pointer:
+			if !a.mayBeCounter(typ) && slices.ContainsFunc(partsOf(typ), a.mayBeCounter) {
+				a.given.sources[a.lost] = true
+			}
+		}
+	}
+}
+
+func (a *aliases) giveField(owner *types.Struct, index int) {
+	f := owner.Field(index)
+	part := a.fieldIn(held{node: a.lost, typ: owner}, index)
+	if !a.mayBeCounter(f.Type()) || part.isIndirect && a.mayBeCounter(owner) {
+		return // If it's a counter, it goes wherever its owner does.
+	}
+	if f.Exported() || f.Embedded() {
+		a.given.sources[part.node] = true
+	}
+	if f.Exported() {
+		part.sources[a.foreign] = true
+	}
+}
+
+func nodeIn(nodes map[any]*node, key any) *node {
+	if nodes[key] == nil {
+		nodes[key] = newNode()
+	}
+	return nodes[key]
+}
+
+// fieldIn gives an ordinary field the same node in every struct.
+func (a *aliases) fieldIn(owner held, index int) held {
+	shape := shapeOf[*types.Struct](pointee(owner.typ))
+	part := held{node: a.lost, typ: shape.Field(index).Type()}
+	if !a.mayBeCounter(part.typ) {
+		return part
+	}
+	f := fieldOf(shape, index)
+	if f.Embedded() && (a.isPromoter[f.key] || f.Pkg() != a.pkg) {
+		return held{owner.node, part.typ, true}
+	}
+	part.node = nodeIn(a.globals, f.key)
+	if f.Pkg() != a.pkg || isTypeParameter(f.Origin().Type()) {
+		part.sources[a.lost], a.lost.sources[part.node] = true, true
+	}
+	return part
+}
+
+// put notes that a value may be stored in a place.
+func (a *aliases) put(to, from held) {
+	switch {
+	case !a.mayBeCounter(from.typ) && (!a.mayBeCounter(to.typ) || isRawMaterial(from.typ)):
+	case !a.mayBeCounter(to.typ) && types.IsInterface(to.typ) && (!a.isOwnType(to.typ) || a.exposed[types.Unalias(to.typ)]):
+		a.given.sources[from.node] = true
+	case to.isIndirect:
+		a.overwrites = append(a.overwrites, [2]*node{to.node, from.node})
+	default:
+		to.sources[from.node] = true
+	}
+}
+
+// isRawMaterial covers nil, and what makes a new counter if it's converted, such as a name.
+func isRawMaterial(typ types.Type) bool {
+	basic := shapeOf[*types.Basic](typ)
+	return !isTypeParameter(typ) && (basic != nil && basic.Kind() != types.UnsafePointer || shapeOf[*types.Signature](typ) != nil)
+}
+
+// applyOverwrites has to come after all of the other edges have been added.
+func (a *aliases) applyOverwrites() {
+	for hasGrown := true; hasGrown; {
+		hasGrown = false
+		for _, overwrite := range a.overwrites {
+			for _, changed := range overwrite[0].reach() {
+				hasGrown = hasGrown || !changed.sources[overwrite[1]]
+				changed.sources[overwrite[1]] = true
+			}
+		}
+	}
+}

@@ -1,0 +1,204 @@
+package lower
+
+import (
+	"go/ast"
+	"go/types"
+	"slices"
+	"strings"
+)
+
+// callSite is a call that may move a counter, or be made on one.
+type callSite struct {
+	invocation
+	callee int // a function's index, or unseenCallee
+}
+
+const unseenCallee = -1
+
+// outline is what it takes to follow counters through a function.
+type outline struct {
+	syntax    ast.Node
+	signature *types.Signature
+	calls     []*callSite
+}
+
+// noteCall returns nil if no variable is listed.
+func (b *builder) noteCall(callee int, call invocation) *callSite {
+	if len(b.counters) == 0 {
+		return nil
+	}
+	site := &callSite{call, callee}
+	b.function.calls = append(b.function.calls, site)
+	return site
+}
+
+// instance is a function with nodes of its own. The first is the package's start-up.
+type instance struct {
+	*tracing
+	outline
+	index int
+	outer *instance // the one that a literal is in, or else the start-up
+	nodes map[any]*node
+}
+
+// instanceKey says which calls share an instance.
+type instanceKey struct {
+	index int
+	outer *instance
+}
+
+// tracing makes an instance of each function that may run.
+type tracing struct {
+	*aliases
+	instances map[instanceKey]*instance
+	waiting   []*instance
+}
+
+func (l *lowering) newTracing(startUp outline) (*tracing, *instance) {
+	t := &tracing{aliases: l.newAliases(), instances: map[instanceKey]*instance{}}
+	root := &instance{tracing: t, outline: startUp, nodes: t.globals}
+	for _, file := range l.files {
+		for _, declaration := range file.Decls {
+			if _, isFunction := declaration.(*ast.FuncDecl); !isFunction {
+				ast.Inspect(declaration, root.follow)
+			}
+		}
+	}
+	t.waiting = append(t.waiting, root)
+	return t, root
+}
+
+// complete follows the calls of each instance that's new.
+func (t *tracing) complete() {
+	for len(t.waiting) > 0 {
+		next := t.waiting[0]
+		t.waiting = t.waiting[1:]
+		for _, site := range next.calls {
+			if site.callee == unseenCallee {
+				next.callUnseen(site)
+			} else {
+				next.call(site)
+			}
+		}
+	}
+	t.applyOverwrites()
+}
+
+// around returns the innermost instance that a position is in.
+func (i *instance) around(at positioned) *instance {
+	for i.outer != nil && !contains(i.syntax, at.Pos()) {
+		i = i.outer
+	}
+	return i
+}
+
+// variable takes a constant too.
+func (i *instance) variable(v types.Object) held {
+	if !i.mayBeCounter(v.Type()) || v.Pkg() != i.pkg {
+		return i.lostAs(v.Type())
+	}
+	return held{node: nodeIn(i.around(v).nodes, v), typ: v.Type()}
+}
+
+// receiverOf is `unseen` unless the method is named as x.f.
+func (i *instance) receiverOf(call invocation) held {
+	if call.selection == nil || call.selection.Kind() != types.MethodVal {
+		return held{node: i.unseen, typ: call.receiver.typ}
+	}
+	path := call.selection.Index()
+	return i.selected(ast.Unparen(call.named).(*ast.SelectorExpr).X, path[:len(path)-1])
+}
+
+func parametersOf(signature *types.Signature) []*types.Var {
+	parameters := slices.Collect(signature.Params().Variables())
+	if signature.Recv() != nil {
+		return append(parameters, signature.Recv())
+	}
+	return parameters
+}
+
+func (i *instance) call(site *callSite) {
+	declared := i.program.Functions[site.callee].signature
+	arguments := argumentsFrom(i.unseen, declared)
+	if declared.Recv() != nil {
+		arguments[len(arguments)-1] = i.receiverOf(site.invocation)
+	}
+	if site.syntax != nil {
+		for at, argument := range i.valuesOf(site.syntax.Args) {
+			if parameter, isPacked := parameterAt(declared, at, site.isSpread); isPacked {
+				_, itemType := itemTypes(parameter.Type())
+				i.put(i.lostAs(itemType), argument)
+			} else {
+				arguments[at] = argument
+			}
+		}
+	}
+	i.takeResults(i.enter(site.callee, arguments), site.invocation)
+}
+
+// argumentsFrom returns a value for each of parametersOf.
+func argumentsFrom(source *node, signature *types.Signature) (arguments []held) {
+	for _, parameter := range parametersOf(signature) {
+		arguments = append(arguments, held{node: source, typ: parameter.Type()})
+	}
+	return arguments
+}
+
+// takeResults gives them to other packages if the call isn't written out.
+func (i *instance) takeResults(callee *instance, call invocation) {
+	for at := range callee.signature.Results().Len() {
+		taker := i.lostAs(anyType)
+		if call.syntax != nil {
+			taker = i.resultOf(call.syntax, at, call.signature.Results().At(at).Type())
+		}
+		i.put(taker, callee.variable(callee.signature.Results().At(at)))
+	}
+}
+
+// enter returns the instance that a call runs.
+func (i *instance) enter(index int, arguments []held) *instance {
+	function := i.program.Functions[index].outline
+	key := instanceKey{index: index, outer: i.around(function.syntax)}
+	if key.outer.syntax == function.syntax {
+		key.outer = key.outer.outer // It calls itself.
+	}
+	callee := i.instances[key]
+	if callee == nil {
+		callee = &instance{tracing: i.tracing, outline: function, index: index, outer: key.outer, nodes: map[any]*node{}}
+		i.instances[key], i.waiting = callee, append(i.waiting, callee)
+		ast.Inspect(function.syntax, callee.follow)
+	}
+	for at, parameter := range parametersOf(function.signature) {
+		i.put(callee.variable(parameter), arguments[at])
+	}
+	return callee
+}
+
+// callUnseen takes a function such as expvar.NewMap to make a new counter, which it may keep.
+func (i *instance) callUnseen(site *callSite) {
+	if site.syntax == nil {
+		if site.receiver != nil && slices.ContainsFunc(partsOf(site.signature.Results()), i.mayBeCounter) {
+			i.put(i.lostAs(site.receiver.typ), i.receiverOf(site.invocation))
+		}
+		return
+	}
+	function, isNamed := i.info.Uses[calleeName(site.named)].(*types.Func)
+	makesNew := isNamed && strings.HasPrefix(function.Name(), "New")
+	for _, argument := range i.valuesOf(site.syntax.Args) {
+		i.put(i.lostAs(anyType), argument)
+		makesNew = makesNew && !i.mayBeCounter(argument.typ)
+	}
+	for at, typ := range partsOf(site.signature.Results()) {
+		returned := i.resultOf(site.syntax, at, typ)
+		switch {
+		case !i.mayBeCounter(typ):
+		case makesNew:
+			i.put(i.lostAs(typ), returned)
+		default:
+			i.put(returned, held{node: i.unseen, typ: typ})
+			if site.receiver != nil {
+				i.put(returned, i.receiverOf(site.invocation))
+			}
+		}
+	}
+}
