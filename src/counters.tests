@@ -22,6 +22,11 @@ const parts = `
   func (tally) inc(label string) {}
   type box[T any] struct{}
   func (*box[T]) inc(label string) {}
+  func (g *gauge) start(name string) { g.counter = newCounter(name) }
+  var registry []*counter
+  func registered(name string) *counter { c := newCounter(name); registry = append(registry, c); return c }
+  func checked(name string) (*counter, error) { if name == "" { return nil, nil }; return newCounter(name), nil }
+  func must[T any](made T, err error) T { return made }
 
   `
 
@@ -46,6 +51,10 @@ const declarations: List<Text> = [
   `var NAME interface{ inc(label string) } = &timer{}`,
   `var NAME *counter; func init() { NAME = newCounter("NAME") }`,
   `var NAME gauge; func init() { NAME.counter = newCounter("NAME") }`,
+  `var NAME gauge; func init() { NAME.start("NAME") }`,
+  `var NAME = registered("NAME")`,
+  `var NAME = must(checked("NAME"))`,
+  `var NAME = func() *counter { return newCounter("NAME") }()`,
 ]
 
 fn with_starts(declaration: Str, rest: Str) -> Text {
@@ -145,8 +154,7 @@ fn used(use: Str, name: Str, label: Str) -> Text {
 }
 
 test "counters that are made separately count only their own calls" {
-  (declaration, use) =
-    (each(declarations).replace(`newCounter("NAME")`, "new(counter)"), each(uses))
+  (declaration, use) = (each(declarations), each(uses))
   source = """
     {parts}{helpers}
     {used(declaration, "starts", "")}; {used(declaration, "failures", "")}; {used(declaration, "titles", "")}
@@ -270,4 +278,60 @@ test "a counter may be another package's, which makes one in each call of a New 
   list =
     ["starts", "failures", "stalls", "seeks"].map(name => "{name}.WriteString {name} s").join("\n")
   expect by_line(source, list) == "tv | * | long | back"
+}
+
+test "a helper's calls count toward the counter that it's given each time" {
+  helper = each(
+    `func (c *counter) note(label string) { c.inc(label) }`,
+    `func (c counter) note(label string) { c.total++; c.inc(label) }`,
+    `func (c *counter) note(label string) { defer func() { c.inc(label) }() }`,
+    `func (c *counter) note(label string) { *c = counter{}; gauge{c}.inc(label) }`,
+    `func (c *counter) note(label string) { if c == nil { c = new(counter) }; c.inc(label) }`,
+    `func (c *counter) note(label string) { if c.total > 0 { c.note(label) }; c.inc(label) }`,
+    `func (c *counter) note(label string) { via(c, label) }; func via(c incrementer, s string) { c.inc(s) }`,
+    `func (c *counter) note(label string) { via(c, label) }; func via[T incrementer](c T, s string) { c.inc(s) }`,
+    `func (c *counter) note(label string) { c.self().inc(label) }; func (c *counter) self() *counter { return c }`,
+  )
+
+  source = `
+    var starts, failures = newCounter("starts"), newCounter("failures")
+    func Play(raw string) { starts.note("tv"); failures.note("stall"); newCounter("titles").note(raw) }
+    `
+
+  expect by_line("{parts}{helper}\n{source}") == "tv | stall"
+}
+
+test "a constructor that may return the same counter twice makes its variables count as one" {
+  constructor = each(
+    `var only counter; func find(name string) *counter { return &only }`,
+    `var last *counter; func find(name string) *counter { if last == nil { last = newCounter(name) }; return last }`,
+    `var all = map[string]*counter{}; func find(s string) *counter { if all[s] == nil { all[s] = newCounter(s) }; return all[s] }`,
+    `var only counter; func find(name string) *counter { if name == "" { return &only }; return find(name[1:]) }`,
+  )
+
+  source = `
+    var starts, failures = find("plays"), find("plays")
+    func Play() { starts.inc("tv"); failures.inc("stall") }
+    `
+
+  expect by_line("{parts}{constructor}\n{source}") == "stall tv | stall tv"
+}
+
+test "a recursive helper may swap its counters" {
+  source = parts + `
+    var starts, failures = newCounter("starts"), newCounter("failures")
+    func swap(a, b *counter, n int) { if n > 0 { c := a; swap(b, c, n-1) }; a.inc("tv") }
+    func Play(n int) { swap(starts, failures, n) }
+    `
+
+  expect by_line(source) == "tv | tv"
+}
+
+test "a call on any item of a registry counts toward just the counters that are in it" {
+  source = parts + `
+    var starts, failures = registered("starts"), newCounter("failures")
+    func Flush(raw string) { for _, c := range registry { c.inc(raw) }; failures.inc("stall") }
+    `
+
+  expect by_line(source) == "* | stall"
 }

@@ -41,26 +41,25 @@ func (b *builder) mayBeOnCounter(listed listing, callee *types.Func, call invoca
 	return listed.function == callee
 }
 
-// separateCounters comes after all of the functions and initializers have been lowered.
+// separateCounters comes after all of the functions and initializers have been lowered. It leaves the
+// start-up and the entry points with copies of the functions, whose calls count toward the right lines.
 func (b *builder) separateCounters() {
 	t, root := b.newTracing(b.function.outline)
+	var entries []*instance
 	for _, function := range b.declared {
 		if b.isEntryPoint(function) || b.isReachable(function) {
-			index := b.functions[b.declarations[function]]
-			root.takeResults(root.enter(index, argumentsFrom(t.foreign, function.Signature())), invocation{})
+			site := &callSite{callee: b.functions[b.declarations[function]]}
+			entries = append(entries, root.enter(site, argumentsFrom(t.foreign, function.Signature())))
 		}
 	}
 	t.complete()
 
-	lines := t.newLineFinder()
+	r := t.newResolver()
 	for _, built := range b.blocks {
-		built.steps = root.resolved(built.steps, lines)
+		built.steps = r.steps(root, built.steps)
 	}
-	for _, each := range t.instances {
-		blocks := b.program.Functions[each.index].Blocks
-		for at := range blocks {
-			blocks[at].Steps = each.resolved(blocks[at].Steps, lines)
-		}
+	for _, entry := range entries {
+		b.functions[entry.syntax] = r.copyOf(entry)
 	}
 }
 
@@ -90,17 +89,52 @@ func (f lineFinder) of(n *node) []int {
 	return lines
 }
 
-func (i *instance) resolved(steps []Step, lines lineFinder) (resolved []Step) {
-	for _, step := range steps {
+// resolver makes a copy of a function for each of its instances.
+type resolver struct {
+	*lowering
+	lines    lineFinder
+	affected map[int]bool // The other functions can't reach a counter's method, and need no copies.
+	copies   map[*instance]int
+}
+
+func (a *aliases) newResolver() resolver {
+	var metrics []string
+	for _, listed := range a.counters {
+		metrics = append(metrics, listed.metric)
+	}
+	return resolver{a.lowering, a.newLineFinder(), a.newCopier().omitting(metrics).affected, map[*instance]int{}}
+}
+
+func (r resolver) copyOf(i *instance) int {
+	if !r.affected[i.index] {
+		return i.index
+	}
+	if _, exists := r.copies[i]; !exists {
+		r.copies[i] = r.reserveFunction()
+		function := r.program.Functions[i.index]
+		function.Blocks = slices.Clone(function.Blocks)
+		for at, original := range function.Blocks {
+			function.Blocks[at].Steps = r.steps(i, original.Steps)
+		}
+		r.program.Functions[r.copies[i]] = function
+	}
+	return r.copies[i]
+}
+
+func (r resolver) steps(i *instance, originals []Step) (steps []Step) {
+	for _, step := range originals {
+		if step.Action == Call {
+			step.Index = r.copyOf(i.callees[step.site])
+		}
 		if step.Action != Record || step.site == nil {
-			resolved = append(resolved, step)
+			steps = append(steps, step)
 			continue
 		}
-		for _, index := range lines.of(i.receiverOf(step.site.invocation).node) {
-			if i.listings[index].leader == step.Index {
-				resolved = append(resolved, Step{Action: Record, Index: index, Inputs: step.Inputs})
+		for _, index := range r.lines.of(i.receiverOf(step.site.invocation).node) {
+			if r.listings[index].leader == step.Index {
+				steps = append(steps, Step{Action: Record, Index: index, Inputs: step.Inputs})
 			}
 		}
 	}
-	return resolved
+	return steps
 }

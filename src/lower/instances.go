@@ -1,6 +1,7 @@
 package lower
 
 import (
+	"fmt"
 	"go/ast"
 	"go/types"
 	"slices"
@@ -36,18 +37,23 @@ func (b *builder) noteCall(callee int, call invocation) *callSite {
 type instance struct {
 	*tracing
 	outline
-	index int
-	outer *instance // the one that a literal is in, or else the start-up
-	nodes map[any]*node
+	instanceKey
+	nodes   map[any]*node
+	callees map[*callSite]*instance
+	caller  *instance // the first, unless every caller shares this instance
 }
 
-// instanceKey says which calls share an instance.
+// instanceKey says which calls share an instance. A helper has one for each choice of counters, and
+// a constructor has one for each call.
 type instanceKey struct {
-	index int
-	outer *instance
+	index     int
+	outer     *instance // the one that a literal is in, or else the start-up
+	arguments string    // their nodes
+	maker     *instance
+	site      *callSite
 }
 
-// tracing makes an instance of each function that may run.
+// tracing makes the instances of each function that may run.
 type tracing struct {
 	*aliases
 	instances map[instanceKey]*instance
@@ -56,7 +62,7 @@ type tracing struct {
 
 func (l *lowering) newTracing(startUp outline) (*tracing, *instance) {
 	t := &tracing{aliases: l.newAliases(), instances: map[instanceKey]*instance{}}
-	root := &instance{tracing: t, outline: startUp, nodes: t.globals}
+	root := &instance{tracing: t, outline: startUp, nodes: t.globals, callees: map[*callSite]*instance{}}
 	for _, file := range l.files {
 		for _, declaration := range file.Decls {
 			if _, isFunction := declaration.(*ast.FuncDecl); !isFunction {
@@ -133,7 +139,7 @@ func (i *instance) call(site *callSite) {
 			}
 		}
 	}
-	i.takeResults(i.enter(site.callee, arguments), site.invocation)
+	i.callees[site] = i.enter(site, arguments)
 }
 
 // argumentsFrom returns a value for each of parametersOf.
@@ -144,34 +150,61 @@ func argumentsFrom(source *node, signature *types.Signature) (arguments []held) 
 	return arguments
 }
 
-// takeResults gives them to other packages if the call isn't written out.
-func (i *instance) takeResults(callee *instance, call invocation) {
-	for at := range callee.signature.Results().Len() {
-		taker := i.lostAs(anyType)
-		if call.syntax != nil {
-			taker = i.resultOf(call.syntax, at, call.signature.Results().At(at).Type())
+// enter returns the instance that a call runs. If that isn't written out, other packages get the results.
+func (i *instance) enter(site *callSite, arguments []held) *instance {
+	function := i.program.Functions[site.callee].outline
+	shared := instanceKey{index: site.callee, outer: i.around(function.syntax)}
+	if shared.outer.syntax == function.syntax {
+		shared.outer = shared.outer.outer
+	}
+	key, passed := shared, map[any]*node{}
+	for at, parameter := range parametersOf(function.signature) {
+		if i.mayBeCounter(parameter.Type()) {
+			key.arguments += fmt.Sprintf("%p ", arguments[at].node)
+			if i.mayBeCounter(arguments[at].typ) && !i.isChanged(parameter) {
+				passed[parameter] = arguments[at].node // So a chain of helpers makes no new nodes.
+			}
 		}
-		i.put(taker, callee.variable(callee.signature.Results().At(at)))
 	}
-}
+	if slices.ContainsFunc(partsOf(function.signature.Results()), i.mayBeCounter) {
+		key.maker, key.site = i, site
+	}
+	if i.instances[key] == nil && i.isCalledFrom(site.callee) {
+		key, passed = shared, map[any]*node{}
+	}
 
-// enter returns the instance that a call runs.
-func (i *instance) enter(index int, arguments []held) *instance {
-	function := i.program.Functions[index].outline
-	key := instanceKey{index: index, outer: i.around(function.syntax)}
-	if key.outer.syntax == function.syntax {
-		key.outer = key.outer.outer // It calls itself.
-	}
 	callee := i.instances[key]
 	if callee == nil {
-		callee = &instance{tracing: i.tracing, outline: function, index: index, outer: key.outer, nodes: map[any]*node{}}
+		callee = &instance{i.tracing, function, key, passed, map[*callSite]*instance{}, nil}
+		if key != shared || key.outer.outer != nil {
+			callee.caller = i
+		}
 		i.instances[key], i.waiting = callee, append(i.waiting, callee)
 		ast.Inspect(function.syntax, callee.follow)
 	}
 	for at, parameter := range parametersOf(function.signature) {
 		i.put(callee.variable(parameter), arguments[at])
 	}
+	for at := range function.signature.Results().Len() {
+		taker := i.lostAs(anyType)
+		if site.syntax != nil {
+			taker = i.resultOf(site.syntax, at, site.signature.Results().At(at).Type())
+		}
+		i.put(taker, callee.variable(function.signature.Results().At(at)))
+	}
 	return callee
+}
+
+func (u *usage) isChanged(v *types.Var) bool {
+	return slices.ContainsFunc(u.uses[v], func(use *ast.Ident) bool { return u.accessOf(use) != read })
+}
+
+// isCalledFrom finds recursion, whose calls have to share an instance or there would be no end to them.
+func (i *instance) isCalledFrom(function int) bool {
+	for i != nil && i.index != function {
+		i = i.caller
+	}
+	return i != nil
 }
 
 // callUnseen takes a function such as expvar.NewMap to make a new counter, which it may keep.
