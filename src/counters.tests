@@ -335,3 +335,126 @@ test "a call on any item of a registry counts toward just the counters that are 
 
   expect by_line(source) == "* | stall"
 }
+
+const exported_parts = `
+  type Counter struct{ name string }
+  func NewCounter(name string) *Counter { c := &Counter{name}; registry = append(registry, c); return c }
+  var registry []*Counter
+  func (c *Counter) Inc(label string) { c.Add(1, label) }
+  func (c *Counter) Add(n int, label string) {}
+  type Incrementer interface{ Inc(label string) }
+
+  `
+
+fn noted(source: Str, list: Str) -> Text {
+  samples.lowered(source, list).public_recorders.join(" ")
+}
+
+test "other packages' calls of an exported type's methods don't reach a counter that they can't get" {
+  source = exported_parts + `
+    var starts = NewCounter("starts")
+    var seeks Incrementer = NewCounter("seeks")
+    func Note(c *Counter, to Incrementer, raw string) { c.Inc(raw); to.Inc(raw) }
+    func Play() { starts.Inc("tv"); seeks.Inc("back") }
+    `
+
+  list = "starts.Add plays label\nseeks.Inc seeks label"
+  expect by_line(source, list) == "tv | back"
+  expect noted(source, list) == ""
+}
+
+test "nor do they reach one that's taken from a collection which the package keeps to itself" {
+  play = `var starts = registry[0]; func Play() { starts.Inc("tv") }`
+
+  // They may have made it.
+  expect noted(exported_parts + play, "starts.Add plays label") == "starts.Add"
+
+  source = exported_parts.replace("NewCounter", "newCounter") + play
+  expect by_line(source, "starts.Add plays label") == "tv"
+  expect noted(source, "starts.Add plays label") == ""
+}
+
+test "a counter that they can get in any way has the note, and counts what they pass to a helper" {
+  way = each(
+    `var Alias = starts`,
+    `var Alias Incrementer = starts`,
+    `func Get() *Counter { return starts }`,
+    `func Get() any { return starts }`,
+    `func All() []*Counter { return registry }`,
+    `func Each(visit func(*Counter)) { visit(starts) }`,
+    `func Getter() func() *Counter { return func() *Counter { return starts } }`,
+    `func Use(c *Counter) { starts = c }`,
+    `func Use(c any) { starts = c.(*Counter) }`,
+    `func Use(get func() *Counter) { starts = get() }`,
+    `type Metrics struct{ Starts *Counter }; func Get() Metrics { return Metrics{starts} }`,
+    `type wrapper struct{ *Counter }; func Get() wrapper { return wrapper{starts} }`,
+    `type Metric interface{}; func All() []Metric { return []Metric{starts} }`,
+  )
+
+  source = "{exported_parts}{way}\n" + `
+    var starts, failures = NewCounter("starts"), &Counter{}
+    func Play() { starts.Inc("tv"); failures.Inc("stall") }
+
+    `
+
+  list = "starts.Inc plays label\nfailures.Inc errors label"
+  expect noted(source, list) == "starts.Inc"
+  expect by_line(source, list) == "tv | stall"
+
+  helper = each(
+    `func Note(c *Counter, raw string) { c.Inc(raw) }`,
+    `func Note(c any, raw string) { c.(Incrementer).Inc(raw) }`,
+    `func (c *Counter) Note(raw string) { c.Inc(raw) }`,
+    `type Options struct{ To Incrementer }; func Note(o *Options, raw string) { o.To.Inc(raw) }`,
+    `var Sink Incrementer; func Note(raw string) { Sink.Inc(raw) }`,
+  )
+
+  expect by_line(source + helper, list) == "* | stall"
+}
+
+test "exported counters stay separate, whether or not they're listed" {
+  declaration = each(`= NewCounter("NAME")`, "Counter", `Incrementer = NewCounter("NAME")`)
+  variables =
+    ["Starts", "Failures", "Titles"].map(name => "var {name} {used(declaration, name, "")}")
+  play = `func Play(raw string) { Starts.Inc("tv"); Failures.Inc("stall"); Titles.Inc(raw) }`
+  source = "{exported_parts}{variables.join("\n")}\n{play}"
+  list = "Starts.Inc plays label\nFailures.Inc errors label"
+  expect by_line(source, list) == "tv | stall"
+  expect noted(source, list) == "Starts.Inc Failures.Inc"
+}
+
+test "their calls on an exported counter count toward every metric but its own" {
+  source = exported_parts + `
+    var Starts, Failures = NewCounter("starts"), NewCounter("failures")
+    func Play() { Starts.Inc("tv"); Failures.Inc("stall") }
+    `
+
+  lines = "Starts.Inc plays label\nFailures.Inc errors label\nStarts.Add"
+  expect by_line(source, "{lines} plays label") == "tv | stall | tv"
+  expect by_line(source, "{lines} errors label") == "tv | stall | *"
+  expect by_line(source, "Starts.Inc plays label\nFailures.Add plays label") == "tv | *"
+
+  passing = source.replace("c.Add(1, label)", "if c != Failures \{ Failures.Inc(label) }")
+  expect by_line(passing, "Starts.Inc plays label\nFailures.Inc errors label") == "tv | *"
+}
+
+test "their calls on any other counter count toward a metric that its method passes on to" {
+  (more, sent) = each(
+    ("", "tv"),
+    ("type Counter = counter", "*"),
+    ("type Timer struct\{ counter }", "*"),
+    ("var Titles counter", "*"),
+    ("func New() *counter \{ return new(counter) }", "*"),
+  )
+
+  source = `
+    type counter struct{}
+    func (c *counter) Inc(label string) { send(label) }
+    func send(label string) {}
+    var Starts = &counter{}
+    func Play() { Starts.Inc("tv") }
+
+    `
+
+  expect by_line(source + more, "Starts.Inc plays label\nsend plays label") == "tv | {sent}"
+}

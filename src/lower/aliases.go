@@ -185,13 +185,20 @@ func (a *aliases) fieldIn(owner held, index int) held {
 func (a *aliases) put(to, from held) {
 	switch {
 	case !a.mayBeCounter(from.typ) && (!a.mayBeCounter(to.typ) || isRawMaterial(from.typ)):
-	case !a.mayBeCounter(to.typ) && types.IsInterface(to.typ) && (!a.isOwnType(to.typ) || a.exposed[types.Unalias(to.typ)]):
+	case a.isOpenInterface(to.typ):
 		a.given.sources[from.node] = true
+	case a.isOpenInterface(from.typ):
+		a.put(to, held{node: a.unseen, typ: to.typ})
 	case to.isIndirect:
 		a.overwrites = append(a.overwrites, [2]*node{to.node, from.node})
-	default:
+	case to.node != from.node:
 		to.sources[from.node] = true
 	}
+}
+
+// isOpenInterface says whether what a type holds isn't followed, and may reach other packages.
+func (a *aliases) isOpenInterface(typ types.Type) bool {
+	return !a.mayBeCounter(typ) && types.IsInterface(typ) && (!a.isOwnType(typ) || a.exposed[types.Unalias(typ)])
 }
 
 // isRawMaterial covers nil, and what makes a new counter if it's converted, such as a name.

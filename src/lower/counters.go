@@ -30,11 +30,8 @@ func findCounters(listings []listing) (counters []listing) {
 	return counters
 }
 
-// mayBeOnCounter says whether a call has the method of a variable's line, whatever its receiver is.
-func (b *builder) mayBeOnCounter(listed listing, callee *types.Func, call invocation) bool {
-	if call.selection == nil {
-		return false // It's another package's call.
-	}
+// hasMethodOf says whether a call has the method of a variable's line, whatever its receiver is.
+func (b *builder) hasMethodOf(listed listing, callee *types.Func, call invocation) bool {
 	if listed.contract != nil {
 		return !call.isDispatched && b.mayAnswer(listed.function, callee, call)
 	}
@@ -43,14 +40,26 @@ func (b *builder) mayBeOnCounter(listed listing, callee *types.Func, call invoca
 
 // separateCounters comes after all of the functions and initializers have been lowered. It leaves the
 // start-up and the entry points with copies of the functions, whose calls count toward the right lines.
-func (b *builder) separateCounters() {
+// It returns other packages' calls of the methods that are recorders because of those lines.
+func (b *builder) separateCounters() map[*types.Func][]outsideCall {
+	if len(b.counters) == 0 {
+		return nil
+	}
 	t, root := b.newTracing(b.function.outline)
+	entryPoints := slices.DeleteFunc(slices.Clone(b.declared), func(function *types.Func) bool {
+		return !b.isEntryPoint(function) && !b.isReachable(function)
+	})
 	var entries []*instance
-	for _, function := range b.declared {
-		if b.isEntryPoint(function) || b.isReachable(function) {
-			site := &callSite{callee: b.functions[b.declarations[function]]}
-			entries = append(entries, root.enter(site, argumentsFrom(t.foreign, function.Signature())))
-		}
+	for _, function := range entryPoints {
+		entries = append(entries, root.callFrom(function, t.foreign))
+	}
+	t.complete()
+	t.injectVariables()
+
+	lines, calls := t.newLineFinder(), map[*types.Func][]outsideCall{}
+	public := t.findPublicCounters(lines)
+	for _, function := range entryPoints {
+		calls[function] = b.callsByCounter(root, function, public, lines)
 	}
 	t.complete()
 
@@ -58,9 +67,15 @@ func (b *builder) separateCounters() {
 	for _, built := range b.blocks {
 		built.steps = r.steps(root, built.steps)
 	}
-	for _, entry := range entries {
-		b.functions[entry.syntax] = r.copyOf(entry)
+	for at, function := range entryPoints {
+		for i, call := range calls[function] {
+			calls[function][i].index = r.copyOf(call.callee)
+		}
+		if len(calls[function]) == 0 {
+			b.functions[b.declarations[function]] = r.copyOf(entries[at])
+		}
 	}
+	return calls
 }
 
 // lineFinder says which lines are for a counter that a node may hold.
@@ -73,6 +88,7 @@ func (a *aliases) newLineFinder() lineFinder {
 			f.direct[source] = append(f.direct[source], listed.index)
 		}
 	}
+	delete(f.direct, a.given) // It has no counter of its own, so it's nothing to have in common.
 	return f
 }
 

@@ -129,15 +129,18 @@ func (b *builder) entryPoints() {
 	b.initializeVariables()
 	b.markSelfReads()
 	b.storeUnfinishedLiterals()
-	if len(b.counters) > 0 {
-		b.separateCounters()
-	}
+	byCounter := b.separateCounters()
 	copies := b.newCopier()
 	for _, function := range b.declared {
-		if b.isEntryPoint(function) {
+		switch {
+		case len(byCounter[function]) > 0:
+			for _, call := range byCounter[function] {
+				b.callFromOutside(function, call.index, call.metrics, copies)
+			}
+		case b.isEntryPoint(function):
 			b.callWithAnything(function, nil, nil, "which other packages can call")
-		} else if b.isReachable(function) {
-			b.callFromOutside(function, copies)
+		case b.isReachable(function):
+			b.callFromOutside(function, b.functions[b.declarations[function]], nil, copies)
 		}
 	}
 	b.stop()
@@ -153,7 +156,7 @@ func (b *builder) entryPoints() {
 // publicNames returns the names by which other packages can call a recorder.
 func (l *lowering) publicNames(listed listing) (names []string) {
 	switch {
-	case listed.variable != nil && l.isPublic(listed.variable) && listed.function.Exported():
+	case listed.isPublicCounter:
 		names = append(names, listed.name)
 	case listed.variable == nil && l.isReachable(listed.function):
 		names = append(names, nameOf(listed.function))

@@ -34,6 +34,8 @@ type listing struct {
 	promoted map[*types.Func]bool // the methods that the contract's types get for it by embedding
 	metric   string
 	inputs   []argumentPath // A label set comes last.
+
+	isPublicCounter bool // Other packages can call the method on the variable's counter.
 }
 
 type argumentPath struct {
@@ -194,7 +196,8 @@ func (l *lowering) ownMetrics(function *types.Func) (metrics []string) {
 // a type's, and one covers the other, just that one counts it. A tie goes to the interface's.
 func (b *builder) counts(listed listing, callee *types.Func, call invocation) bool {
 	if listed.variable != nil {
-		return listed.leader == listed.index && b.mayBeOnCounter(listed, callee, call)
+		// A call with no selection is another package's.
+		return listed.leader == listed.index && call.selection != nil && b.hasMethodOf(listed, callee, call)
 	}
 	if listed.contract != nil {
 		return !call.isDispatched && b.selects(listed, call) && !b.isLeftToTypes(listed, callee, call)

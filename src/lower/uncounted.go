@@ -42,10 +42,10 @@ func (l *lowering) newCopier() copier {
 	return c
 }
 
-// callFromOutside is for a recorder that other packages can call.
-func (b *builder) callFromOutside(recorder *types.Func, c copier) {
+// callFromOutside is for a recorder that other packages can call. Its receiver may own more metrics.
+func (b *builder) callFromOutside(recorder *types.Func, index int, more []string, c copier) {
 	const why = "which other packages can call"
-	copied := c.copyOf(b.functions[b.declarations[recorder]], c.omitting(b.ownMetrics(recorder)))
+	copied := c.copyOf(index, c.omitting(append(b.ownMetrics(recorder), more...)))
 	b.aside(func() {
 		call := b.unknownCall(recorder.Signature(), nameOf(recorder)+", "+why, recorder)
 		call.receiver = b.unknownReceiver(recorder, why)
