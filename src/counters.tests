@@ -54,6 +54,7 @@ const declarations: List<Text> = [
   `var NAME gauge; func init() { NAME.start("NAME") }`,
   `var NAME = registered("NAME")`,
   `var NAME = must(checked("NAME"))`,
+  `var NAME, _ = must(registered("NAME"), nil), must(new(int), nil)`,
   `var NAME = func() *counter { return newCounter("NAME") }()`,
 ]
 
@@ -175,6 +176,8 @@ const other_names: List<Text> = [
   `c := new(counter); p := &starts; *p = c; c.inc(raw)`,
   `c := new(counter); starts = c; c.inc(raw)`,
   `c := new(counter); *starts = *c; c.inc(raw)`,
+  `c := new(counter); slot[counter]{*c}.copyTo(starts); c.inc(raw)`,
+  `type plain counter; c := new(counter); *(*plain)(c) = plain(*starts); c.inc(raw)`,
   `incrementer(starts).inc(raw)`,
   `incrementer(starts).(*counter).inc(raw)`,
   `any(starts).(incrementer).inc(raw)`,
@@ -224,6 +227,7 @@ test "a call counts by whatever name the counter is reached" {
     func via[T incrementer](c T, label string) \{ c.inc(label) }
     type slot[T any] struct\{ item T }
     func (s slot[T]) get() T \{ return s.item }
+    func (s slot[T]) copyTo(to *T) \{ *to = s.item }
     func Play(raw string) \{ failures.inc("stall"); {each(other_names)} }
     """
 
@@ -457,4 +461,46 @@ test "their calls on any other counter count toward a metric that its method pas
     `
 
   expect by_line(source + more, "Starts.Inc plays label\nsend plays label") == "tv | {sent}"
+}
+
+test "counters stay separate when one statement may reset any of them" {
+  reset = each(
+    `func (c *Counter) Reset() { *c = Counter{name: c.name} }`,
+    `func Reset() { for _, c := range registry { *c = Counter{} } }`,
+  )
+
+  source = `
+    var Starts, Failures = NewCounter("starts"), NewCounter("failures")
+    func Play() { Starts.Inc("tv"); Failures.Inc("stall") }
+    `
+
+  list = "Starts.Inc plays label\nFailures.Inc errors label"
+  expect by_line("{exported_parts}{reset}\n{source}", list) == "tv | stall"
+}
+
+test "an interface may run a helper on a counter that its value embeds" {
+  use = each(`to.note(raw)`, `f := to.note; f(raw)`, `noter.note(to, raw)`, `wrapper.note(w, raw)`)
+  source = parts + `
+    type noter interface{ note(label string) }
+    func (c *counter) note(label string) { c.inc(label) }
+    type wrapper struct{ *counter; inc int }
+    var starts, failures = newCounter("starts"), newCounter("failures")
+
+    `
+
+  play = `func Play(raw string) { w := wrapper{counter: starts}; to := noter(w); _ = to; USE }`
+  expect by_line(source + play.replace("USE", use)) == "* | "
+}
+
+test "a look-alike method of another type doesn't get hold of a counter" {
+  source = parts + `
+    type flusher interface{ incrementer; flush() }
+    func (*counter) flush() {}
+    type file struct{}
+    func (*file) flush() {}
+    var starts, failures flusher = newCounter("starts"), newCounter("failures")
+    func Play() { starts.inc("tv"); starts.flush(); failures.inc("stall"); failures.flush() }
+    `
+
+  expect by_line(source) == "tv | stall"
 }

@@ -10,10 +10,13 @@ import (
 // counter if they lead to a common node. A struct, its copies, pointers to it and interfaces that hold
 // it are all one counter, and so is whatever gets a listed method by embedding it.
 
-type node struct{ sources map[*node]bool }
+type node struct {
+	sources  map[*node]bool
+	isHollow bool // It has no counter of its own, so it's nothing to have in common.
+}
 
 func newNode(sources ...*node) *node {
-	n := &node{map[*node]bool{}}
+	n := &node{sources: map[*node]bool{}}
 	for _, source := range sources {
 		n.sources[source] = true
 	}
@@ -47,8 +50,9 @@ type aliases struct {
 	lost    *node // what's been put where it isn't followed, such as in a collection
 	unseen  *node // what unseen code may return, or pass to a function value
 
-	globals    map[any]*node // by package variable or fieldKey
+	globals    map[any]*node // by package variable, fieldKey or method's Id
 	overwrites [][2]*node    // a place that's indirect, and what's put there
+	types      []types.Type
 	listed     map[string]bool
 	isCounter  map[types.Type]bool
 	isPromoter map[fieldKey]bool // Some type gets a listed method through this embedded field.
@@ -59,10 +63,12 @@ func (l *lowering) newAliases() *aliases {
 		lowering:   l,
 		given:      newNode(),
 		globals:    map[any]*node{},
+		types:      l.declaredTypes(),
 		listed:     map[string]bool{},
 		isCounter:  map[types.Type]bool{nil: false},
 		isPromoter: map[fieldKey]bool{},
 	}
+	a.given.isHollow = true
 	a.foreign, a.lost = newNode(a.given), newNode(a.given)
 	a.unseen = newNode(a.foreign, a.lost)
 	for _, listed := range l.counters {
@@ -95,7 +101,7 @@ func (a *aliases) pathsToMethods(typ types.Type) (paths [][]int) {
 }
 
 func (a *aliases) findPromoters() {
-	for _, typ := range a.declaredTypes() {
+	for _, typ := range a.types {
 		for _, path := range a.pathsToMethods(typ) {
 			for depth, owner := range owners(typ, path)[:len(path)-1] {
 				a.isPromoter[fieldOf(shapeOf[*types.Struct](owner), path[depth]).key] = true
@@ -181,6 +187,30 @@ func (a *aliases) fieldIn(owner held, index int) held {
 	return part
 }
 
+// embeddedFor returns the counters that any type gets such a method from, without being that counter.
+func (a *aliases) embeddedFor(method *types.Func) *node {
+	if parts := a.globals[method.Id()]; parts != nil {
+		return parts
+	}
+	parts := nodeIn(a.globals, method.Id())
+	for _, typ := range a.types {
+		if object, path, _ := types.LookupFieldOrMethod(typ, true, method.Pkg(), method.Name()); object != nil {
+			whole := held{node: newNode(), typ: typ}
+			if part := a.fieldsIn(whole, path[:len(path)-1]); part.node != whole.node && a.mayBeCounter(part.typ) {
+				parts.sources[part.node] = true
+			}
+		}
+	}
+	return parts
+}
+
+func (a *aliases) fieldsIn(owner held, path []int) held {
+	for _, index := range path {
+		owner = a.fieldIn(owner, index)
+	}
+	return owner
+}
+
 // put notes that a value may be stored in a place.
 func (a *aliases) put(to, from held) {
 	switch {
@@ -189,6 +219,9 @@ func (a *aliases) put(to, from held) {
 		a.given.sources[from.node] = true
 	case a.isOpenInterface(from.typ):
 		a.put(to, held{node: a.unseen, typ: to.typ})
+	case !a.mayBeCounter(to.typ) && isPointer(to.typ) && !isTypeParameter(from.typ): // as for a *T, through which a copy isn't seen
+		a.lost.sources[from.node] = true
+		a.overwrites = append(a.overwrites, [2]*node{from.node, a.lost})
 	case to.isIndirect:
 		a.overwrites = append(a.overwrites, [2]*node{to.node, from.node})
 	case to.node != from.node:

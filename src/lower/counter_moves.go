@@ -70,6 +70,9 @@ func (i *instance) assign(target ast.Expr, moved held) {
 
 func (i *instance) followLiteral(e *ast.CompositeLit) {
 	made := i.valueOf(e)
+	if target := i.targetOf(e); i.mayBeCounter(made.typ) && i.valueOf(target).isIndirect {
+		made.isHollow = true // Counters that are reset, as by *c = counter{}, stay separate.
+	}
 	keyType, itemType := itemTypes(pointee(made.typ))
 	for position, element := range e.Elts {
 		if keyed, isKeyed := element.(*ast.KeyValueExpr); isKeyed {
@@ -137,7 +140,7 @@ func (i *instance) valueOf(e ast.Expr) held {
 		return i.variable(i.info.ObjectOf(e))
 	case *ast.SelectorExpr:
 		if selection := i.info.Selections[e]; selection != nil && selection.Kind() == types.FieldVal {
-			return i.selected(e.X, selection.Index())
+			return i.fieldsIn(i.valueOf(e.X), selection.Index())
 		}
 	case *ast.StarExpr:
 		return held{i.valueOf(e.X).node, typ, !isPointer(typ) && (!types.IsInterface(typ) || isTypeParameter(typ))}
@@ -163,14 +166,6 @@ func (i *instance) resultOf(e ast.Expr, at int, typ types.Type) held {
 		}
 	}
 	return i.lostAs(typ)
-}
-
-func (i *instance) selected(e ast.Expr, path []int) held {
-	found := i.valueOf(e)
-	for _, index := range path {
-		found = i.fieldIn(found, index)
-	}
-	return found
 }
 
 func (a *aliases) lostAs(typ types.Type) held { return held{node: a.lost, typ: typ} }

@@ -85,10 +85,11 @@ func (a *aliases) newLineFinder() lineFinder {
 	f := lineFinder{map[*node][]int{}, map[*node][]int{}}
 	for _, listed := range a.counters {
 		for _, source := range nodeIn(a.globals, listed.variable).reach() {
-			f.direct[source] = append(f.direct[source], listed.index)
+			if !source.isHollow {
+				f.direct[source] = append(f.direct[source], listed.index)
+			}
 		}
 	}
-	delete(f.direct, a.given) // It has no counter of its own, so it's nothing to have in common.
 	return f
 }
 

@@ -106,13 +106,23 @@ func (i *instance) variable(v types.Object) held {
 	return held{node: nodeIn(i.around(v).nodes, v), typ: v.Type()}
 }
 
-// receiverOf is `unseen` unless the method is named as x.f.
+// receiverOf is `unseen` unless the method is named as x.f. If the type of x isn't known, the receiver
+// may also be something that x embeds.
 func (i *instance) receiverOf(call invocation) held {
-	if call.selection == nil || call.selection.Kind() != types.MethodVal {
-		return held{node: i.unseen, typ: call.receiver.typ}
+	found := held{node: i.unseen, typ: call.receiver.typ}
+	if call.selection == nil {
+		return found
 	}
-	path := call.selection.Index()
-	return i.selected(ast.Unparen(call.named).(*ast.SelectorExpr).X, path[:len(path)-1])
+	if path := call.selection.Index(); call.selection.Kind() == types.MethodVal {
+		found = i.fieldsIn(i.valueOf(ast.Unparen(call.named).(*ast.SelectorExpr).X), path[:len(path)-1])
+		if !call.isDispatched {
+			return found
+		}
+	}
+	if parts := i.embeddedFor(call.selection.Obj().(*types.Func)); len(parts.sources) > 0 {
+		return held{node: newNode(found.node, parts), typ: call.receiver.typ}
+	}
+	return found
 }
 
 func parametersOf(signature *types.Signature) []*types.Var {
@@ -126,7 +136,7 @@ func parametersOf(signature *types.Signature) []*types.Var {
 func (i *instance) call(site *callSite) {
 	declared := i.program.Functions[site.callee].signature
 	arguments := argumentsFrom(i.unseen, declared)
-	if declared.Recv() != nil {
+	if declared.Recv() != nil && i.mayBeCounter(declared.Recv().Type()) {
 		arguments[len(arguments)-1] = i.receiverOf(site.invocation)
 	}
 	if site.syntax != nil {
