@@ -98,7 +98,7 @@ fn run_rounds(whole: Program, limits: Limits) -> Findings {
       cells,
       stored,
       work,
-      findings: Findings { texts },
+      findings: Findings { texts, blurred: Set.of(whole.blurred) },
     }
 
     _ = analysis.enter(Context {

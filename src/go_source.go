@@ -29,6 +29,7 @@ func Lower(files []File, recorders []Recorder, goroot *[]byte, tags []string) (P
 		Origins:         each(program.Origins, validText),
 		PublicRecorders: program.PublicRecorders,
 		LeftOut:         program.LeftOut,
+		Blurred:         program.Blurred,
 	}, nil
 }
 

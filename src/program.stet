@@ -110,6 +110,7 @@ pub data Program {
   origins: List<Text>,
   public_recorders: List<Text>,  // those that other packages can call
   left_out: List<Text> = [],     // the source files that this build doesn't use
+  blurred: List<Size> = [],      // the functions that got too many counters to keep apart
 }
 
 pub fn Program.table_cells(self) -> List<Size> {

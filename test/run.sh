@@ -208,3 +208,40 @@ mkdir sets
 echo 'step11 $name *all' > list
 timeout 30 "$PROGRAM" sets list > out
 test "$(grep -c ': at most 1 series$' out)" = 3000
+
+# 3,000 counters of one type, each with its own metric. Half are exported, and one has a bad label.
+mkdir counters
+{
+  echo 'package counters'
+  echo 'type Counter struct{ name string }; var registry []*Counter'
+  echo 'func newCounter(name string) *Counter { c := &Counter{name}; registry = append(registry, c); return c }'
+  echo 'func (c *Counter) Inc(values ...string) { c.add(1, values...) }'
+  echo 'func (c *Counter) add(n int, values ...string) {}'
+  seq 1500 | awk '{
+    printf "var Open%d, closed%d = newCounter(\"open%d\"), newCounter(\"closed%d\"); ", $1, $1, $1, $1
+    printf "func Event%d() { Open%d.Inc(\"event%d\"); closed%d.Inc(\"event%d\") }\n", $1, $1, $1, $1, $1
+  }'
+  echo 'func Fail(err error) { closed1.Inc(err.Error()) }'
+} > counters/counters.go
+seq 1500 | awk '{ printf "Open%d.Inc open%d kind=values[0]\nclosed%d.add closed%d kind=values[0]\n", $1, $1, $1, $1 }' > list
+timeout 30 "$PROGRAM" counters list > out
+grep -qx 'closed1: unbounded' out
+test "$(grep -c ': at most 1 series$' out)" = 2999
+test "$(grep -c '^note' out)" = 1
+
+# 100 helpers, each of which passes two new names for its counter to the next. They can't all be kept apart.
+mkdir doubling
+{
+  echo 'package doubling'
+  echo 'type counter struct{}; func (*counter) inc(kind string) {}; var starts, failures counter'
+  echo 'func Play(raw string) { step1(&starts, raw); failures.inc("stall") }'
+  seq 100 | awk '{
+    printf "func step%d(c *counter, s string) { a, b := c, c; step%d(a, s); step%d(b, s) }\n", $1, $1 + 1, $1 + 1
+  }'
+  echo 'func step101(c *counter, s string) { c.inc(s) }'
+} > doubling/doubling.go
+printf 'starts.inc plays kind\nfailures.inc errors kind\n' > list
+timeout 30 "$PROGRAM" doubling list > out
+grep -qx 'plays: unbounded' out
+grep -qx 'errors: at most 1 series' out
+grep -q '^note: too many combinations to keep apart in .*step100' out

@@ -56,8 +56,9 @@ type instanceKey struct {
 // tracing makes the instances of each function that may run.
 type tracing struct {
 	*aliases
-	instances map[instanceKey]*instance
-	waiting   []*instance
+	instances   map[instanceKey]*instance
+	waiting     []*instance
+	tracedBytes int
 }
 
 func (l *lowering) newTracing(startUp outline) (*tracing, *instance) {
@@ -179,7 +180,7 @@ func (i *instance) enter(site *callSite, arguments []held) *instance {
 	if slices.ContainsFunc(partsOf(function.signature.Results()), i.mayBeCounter) {
 		key.maker, key.site = i, site
 	}
-	if i.instances[key] == nil && i.isCalledFrom(site.callee) {
+	if key != shared && i.instances[key] == nil && !i.mayAddInstance(site.callee) {
 		key, passed = shared, map[any]*node{}
 	}
 
@@ -209,12 +210,25 @@ func (u *usage) isChanged(v *types.Var) bool {
 	return slices.ContainsFunc(u.uses[v], func(use *ast.Ident) bool { return u.accessOf(use) != read })
 }
 
-// isCalledFrom finds recursion, whose calls have to share an instance or there would be no end to them.
-func (i *instance) isCalledFrom(function int) bool {
-	for i != nil && i.index != function {
-		i = i.caller
+// Instances may double with each helper in a chain, so together they're limited to this much source.
+const maxTracedBytes = 8 << 20
+
+// mayAddInstance is false if a call has to share one with the function's other callers. That forgets
+// which counter goes with which call, and it's what brings recursion to an end.
+func (i *instance) mayAddInstance(function int) bool {
+	for caller := i; caller != nil; caller = caller.caller {
+		if caller.index == function {
+			return false
+		}
 	}
-	return i != nil
+	syntax := i.program.Functions[function].syntax
+	if i.tracedBytes += int(syntax.End() - syntax.Pos()); i.tracedBytes <= maxTracedBytes {
+		return true
+	}
+	if !slices.Contains(i.program.Blurred, function) {
+		i.program.Blurred = append(i.program.Blurred, function)
+	}
+	return false
 }
 
 // callUnseen takes a function such as expvar.NewMap to make a new counter, which it may keep.

@@ -12,6 +12,7 @@ type Program struct {
 	Origins         []string
 	PublicRecorders []string
 	LeftOut         []string
+	Blurred         []int
 }
 
 type Function struct {
