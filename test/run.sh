@@ -245,3 +245,21 @@ timeout 30 "$PROGRAM" doubling list > out
 grep -qx 'plays: unbounded' out
 grep -qx 'errors: at most 1 series' out
 grep -q '^note: too many combinations to keep apart in .*step100' out
+
+# 20,000 statements, each of which copies one of 2,000 counters over any of them.
+mkdir copies
+{
+  echo 'package copies'
+  echo 'type counter struct{}; func (*counter) inc(kind string) {}; var all []*counter; var failures counter'
+  echo 'func Play(raw string) { c2000.inc(raw); failures.inc("stall") }'
+  seq 2000 | awk '{
+    printf "var c%d counter; func Copy%d(n int) { all = append(all, &c%d)", $1, $1, $1
+    for (i = 0; i < 10; i++) printf "; *all[n] = c%d", $1
+    print " }"
+  }'
+} > copies/copies.go
+printf 'c1.inc plays kind\nfailures.inc errors kind\n' > list
+timeout 30 "$PROGRAM" copies list > out
+grep -qx 'plays: unbounded' out
+grep -qx 'errors: at most 1 series' out
+grep -q '^note: too many combinations to keep apart' out

@@ -43,6 +43,9 @@ type held struct {
 	isIndirect bool // Setting it changes each counter that the node may hold.
 }
 
+// overwrite puts the source in each counter that the target may hold.
+type overwrite struct{ target, source *node }
+
 type aliases struct {
 	*lowering
 	given   *node // what other packages may have got from this one
@@ -51,7 +54,7 @@ type aliases struct {
 	unseen  *node // what unseen code may return, or pass to a function value
 
 	globals    map[any]*node // by package variable, fieldKey or method's Id
-	overwrites [][2]*node    // a place that's indirect, and what's put there
+	overwrites []overwrite
 	types      []types.Type
 	listed     map[string]bool
 	isCounter  map[types.Type]bool
@@ -221,9 +224,9 @@ func (a *aliases) put(to, from held) {
 		a.put(to, held{node: a.unseen, typ: to.typ})
 	case !a.mayBeCounter(to.typ) && isPointer(to.typ) && !isTypeParameter(from.typ): // as for a *T, through which a copy isn't seen
 		a.lost.sources[from.node] = true
-		a.overwrites = append(a.overwrites, [2]*node{from.node, a.lost})
+		a.overwrites = append(a.overwrites, overwrite{from.node, a.lost})
 	case to.isIndirect:
-		a.overwrites = append(a.overwrites, [2]*node{to.node, from.node})
+		a.overwrites = append(a.overwrites, overwrite{to.node, from.node})
 	case to.node != from.node:
 		to.sources[from.node] = true
 	}
@@ -240,15 +243,40 @@ func isRawMaterial(typ types.Type) bool {
 	return !isTypeParameter(typ) && (basic != nil && basic.Kind() != types.UnsafePointer || shapeOf[*types.Signature](typ) != nil)
 }
 
+// Once overwrites have come to this many nodes, each is taken to change all that any of them may.
+const maxOverwritten = 1 << 20
+
 // applyOverwrites has to come after all of the other edges have been added.
 func (a *aliases) applyOverwrites() {
-	for hasGrown := true; hasGrown; {
+	for hasGrown, work := true, 0; hasGrown; {
 		hasGrown = false
 		for _, overwrite := range a.overwrites {
-			for _, changed := range overwrite[0].reach() {
-				hasGrown = hasGrown || !changed.sources[overwrite[1]]
-				changed.sources[overwrite[1]] = true
+			for _, changed := range overwrite.target.reach() {
+				hasGrown = hasGrown || !changed.sources[overwrite.source]
+				changed.sources[overwrite.source] = true
+				work++
+			}
+			if work > maxOverwritten && len(a.overwrites) > 1 {
+				a.joinOverwrites()
+				hasGrown = true
+				break
 			}
 		}
+	}
+}
+
+func (a *aliases) joinOverwrites() {
+	joined := overwrite{newNode(), newNode()}
+	for _, each := range a.overwrites {
+		joined.target.sources[each.target], joined.source.sources[each.source] = true, true
+	}
+	a.overwrites = []overwrite{joined}
+	a.blur(0)
+}
+
+// blur has the report say that a function's counters weren't all kept apart.
+func (l *lowering) blur(function int) {
+	if !slices.Contains(l.program.Blurred, function) {
+		l.program.Blurred = append(l.program.Blurred, function)
 	}
 }

@@ -225,9 +225,7 @@ func (i *instance) mayAddInstance(function int) bool {
 	if i.tracedBytes += int(syntax.End() - syntax.Pos()); i.tracedBytes <= maxTracedBytes {
 		return true
 	}
-	if !slices.Contains(i.program.Blurred, function) {
-		i.program.Blurred = append(i.program.Blurred, function)
-	}
+	i.blur(function)
 	return false
 }
 
