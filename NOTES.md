@@ -57,8 +57,10 @@
 - A variable's line counts its calls whichever other lines count them too. It never takes a call away
   from a type's line or an interface's.
 - A variable of any type may be listed if it has the method. In package main it isn't exported.
-- If other packages can get a listed counter in any way, such as from an exported function, and its
-  method is exported, it's as if its variable were exported. So the report has the note.
+- Other packages can get a counter that's passed as an `any`, to the standard library or to a function
+  value. If they can get or set any collection of counters, they can get all that are in collections.
+- If other packages can make or get a counter that isn't listed, their calls on it count toward every
+  metric that its method passes them on to, even a listed counter's own.
 - If a metric has several recorders, it has all of their labels. A label that one of them lacks is
   "absent" there, which is a value of its own. A variadic argument that's left out is empty text.
 - A label set may be the receiver, or have a type parameter that allows only label sets. A field, an

@@ -41,10 +41,12 @@ Each line has a function or a method, its metric, and its labels. `#` begins a c
     Player.stall  playback_stalls  device=p.device kind=event.Kind
     Sink.Count    $name            device=tags[0] region=tags[1]
     send          $name            *labels
+    seeks.inc     playback_seeks   device=values[0]
 
 A label is a parameter or the receiver, a field of one, or one variadic argument, and may be renamed
 with `=`. `$name` takes the metric's name from a parameter. `*labels` says that a parameter is
-a label set, as the section on those explains.
+a label set, as the section on those explains. The name before a dot is a type, or a package variable
+that holds one counter, which has a section too.
 
 A recorder may be an interface's method. That method of each of the package's types that satisfies
 the interface, itself or by its pointer, is then the same recorder, however it's called. So is a
@@ -86,6 +88,36 @@ the arguments of a recursive call are each followed separately, and such a field
 empty. So may a variable that its own initializer can read by way of an interface's method, directly
 or through other variables' initializers. The report has a note if a package was too large to follow
 in full detail.
+
+## A line for one counter
+If counters of one type are kept in package variables, you can list them one by one:
+
+    starts.inc    playback_starts  device=values[0]
+    failures.inc  playback_errors  device=values[0] kind=values[1]
+
+The variable may hold a pointer, a struct or an interface, and may get the method by embedding. Local
+variables and fields can't be listed. If the type's method is listed too, both lines count the call.
+
+The line counts each call that may be made on the variable's counter, by any name: through another
+variable, a helper, a field or an interface. A copy of a counter is the same counter, and so is a
+struct that gets a listed method by embedding it. Each call of a constructor can make a different one,
+even if it's given the same name. A label such as `c.name` is still read from all of the type's values.
+
+Where it can't tell counters apart, a call counts toward each that it may be made on, so a ceiling can
+be high. That goes for counters that are:
+- put in the same variable or field, or copied from the same struct, at any time;
+- taken from a collection or a channel, such as by a constructor that looks them up by name. One of
+  those may be any that was put in any collection, or that other packages can get;
+- taken from an `any`, or returned by a function value, an exported interface method or the standard
+  library, which may give any of those too. But another package's function is taken to make a new
+  counter if its name begins with `New`, as `expvar.NewMap` does.
+
+Just putting counters in a registry doesn't join them.
+
+If the method is exported, and other packages can get the counter from its variable or in any other
+way, the report has the note about them. Their calls on that counter count toward every metric but its
+own. **It's assumed that other packages don't put one counter in place of another,** as by setting an
+exported variable.
 
 ## Label sets
 A label set is a map from strings to strings, or a slice or variadic list of strings in which keys and
@@ -176,7 +208,8 @@ outside text is never read as if it were known. The proofs rely on these checks.
 The steps above are proved one by one, and the code that joins them isn't. So from end to end it's
 tested, and not proved, that outside text is always found to be unlimited, and that a service never
 emits more than its ceiling. These parts are only tested:
-- All of the Go code, including which files and calls count, and what other packages can reach.
+- All of the Go code, including which files and calls count, which counters a call may be made on, and
+  what other packages can reach.
 - Running the steps in order through branches, calls and rounds (src/flow.stet), and leaving out
   those that can't affect a label (src/pruning.stet, src/simplify.stet).
 - Following label sets as far as a recorder: what's in them, that no change to one is missed, and that
@@ -206,6 +239,10 @@ src/keyed.tests has examples of each way to make, change and share a label set. 
 random steps on sets against plain lists. test/label_sets.py runs random Go programs that share sets,
 and checks that no series is missed, and that the report is exact if they only do what's followed.
 
+src/counters.tests has examples of each way to make and reach a counter. test/counters.py runs random
+Go programs that share counters, and checks that a variable's line misses no call on its counter, and
+that it counts no others if the counters are kept separate.
+
 A ceiling assumes no data races, no variables set by the linker or through package unsafe, and none
 read before its initializer has run, except by that initializer. Even that read is missed if it's in a
 callback that an earlier initializer registered as a side effect, as with `log.SetOutput`. If go.mod
@@ -215,5 +252,6 @@ assumes that no label changes the case of a letter that's newer than your Go's v
 ## Where things are
 src/lower/ is the Go code. It parses and checks the package in a sandbox, and turns it into the small
 language of src/program.stet. Its last pass, in losses.go, finds the label sets that may be changed
-by another name. src/flow.stet runs the program on sets of values, src/metrics.stet sorts what it
-finds, and src/series.stet counts it.
+by another name. Before that, if a variable is listed, counters.go and aliases.go find which counters
+each call may be made on. src/flow.stet runs the program on sets of values, src/metrics.stet sorts what
+it finds, and src/series.stet counts it.

@@ -1,6 +1,6 @@
 // Reads the list of functions that record metrics. Each line has a function, a metric and its
 // labels, as in `Sink.Count $name device region=event.Region kind=tags[0]` or
-// `count $name *labels`.
+// `count $name *labels`. The name before a dot is a type or a package variable.
 
 // Where a value is found in a call: a parameter, one of its arguments if it's variadic, and then
 // any fields.
