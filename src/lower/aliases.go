@@ -133,7 +133,8 @@ func (a *aliases) findGenericHelpers() {
 // giveExposed covers the variables, fields and collections that other packages can get at.
 func (a *aliases) giveExposed() {
 	for _, name := range a.pkg.Scope().Names() {
-		if variable, is := a.pkg.Scope().Lookup(name).(*types.Var); is && a.isPublic(variable) && a.mayBeCounter(variable.Type()) {
+		variable, isVariable := a.pkg.Scope().Lookup(name).(*types.Var)
+		if isVariable && a.isPublic(variable) && a.mayBeCounter(variable.Type()) {
 			a.given.sources[nodeIn(a.globals, variable)] = true
 		}
 	}
@@ -222,7 +223,8 @@ func (a *aliases) put(to, from held) {
 		a.given.sources[from.node] = true
 	case a.isOpenInterface(from.typ):
 		a.put(to, held{node: a.unseen, typ: to.typ})
-	case !a.mayBeCounter(to.typ) && isPointer(to.typ) && !isTypeParameter(from.typ): // as for a *T, through which a copy isn't seen
+	case !a.mayBeCounter(to.typ) && isPointer(to.typ) && !isTypeParameter(from.typ):
+		// Another counter could be copied over this one unseen, as through a *T.
 		a.lost.sources[from.node] = true
 		a.overwrites = append(a.overwrites, overwrite{from.node, a.lost})
 	case to.isIndirect:
@@ -240,7 +242,8 @@ func (a *aliases) isOpenInterface(typ types.Type) bool {
 // isRawMaterial covers nil, and what makes a new counter if it's converted, such as a name.
 func isRawMaterial(typ types.Type) bool {
 	basic := shapeOf[*types.Basic](typ)
-	return !isTypeParameter(typ) && (basic != nil && basic.Kind() != types.UnsafePointer || shapeOf[*types.Signature](typ) != nil)
+	isPlain := basic != nil && basic.Kind() != types.UnsafePointer
+	return !isTypeParameter(typ) && (isPlain || shapeOf[*types.Signature](typ) != nil)
 }
 
 // Once overwrites have come to this many nodes, each is taken to change all that any of them may.

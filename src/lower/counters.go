@@ -19,7 +19,8 @@ func findCounters(listings []listing) (counters []listing) {
 			continue
 		}
 		at := slices.IndexFunc(leaders, func(leader listing) bool {
-			return leader.function == listed.function && slices.EqualFunc(leader.inputs, listed.inputs, argumentPath.equals)
+			return leader.function == listed.function &&
+				slices.EqualFunc(leader.inputs, listed.inputs, argumentPath.equals)
 		})
 		if at < 0 {
 			at, leaders = len(leaders), append(leaders, *listed)

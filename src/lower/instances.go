@@ -126,6 +126,7 @@ func (i *instance) receiverOf(call invocation) held {
 	return found
 }
 
+// parametersOf puts any receiver last.
 func parametersOf(signature *types.Signature) []*types.Var {
 	parameters := slices.Collect(signature.Params().Variables())
 	if signature.Recv() != nil {
@@ -231,7 +232,7 @@ func (i *instance) mayAddInstance(function int) bool {
 
 // callUnseen takes a function such as expvar.NewMap to make a new counter, which it may keep.
 func (i *instance) callUnseen(site *callSite) {
-	if site.syntax == nil {
+	if site.syntax == nil { // It's used as a value, and a method may return its receiver.
 		if site.receiver != nil && slices.ContainsFunc(partsOf(site.signature.Results()), i.mayBeCounter) {
 			i.put(i.lostAs(site.receiver.typ), i.receiverOf(site.invocation))
 		}

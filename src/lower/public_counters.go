@@ -50,10 +50,12 @@ func (a *aliases) findPublicCounters(lines lineFinder) (public []listing) {
 }
 
 // callsByCounter returns nothing unless the function is the method of one of these lines.
-func (b *builder) callsByCounter(root *instance, function *types.Func, public []listing, lines lineFinder) (calls []outsideCall) {
+func (b *builder) callsByCounter(root *instance, function *types.Func, public []listing, lines lineFinder) []outsideCall {
+	var calls []outsideCall
+	anyCall := invocation{signature: function.Signature()}
 	positions, isOwnLine := map[*node]int{}, map[int]bool{}
 	for _, listed := range public {
-		if function.Signature().Recv() == nil || !b.hasMethodOf(listed, function, invocation{signature: function.Signature()}) {
+		if function.Signature().Recv() == nil || !b.hasMethodOf(listed, function, anyCall) {
 			continue
 		}
 		counter := root.variable(listed.variable).node
