@@ -163,6 +163,9 @@ An ordinary label such as `tags[0]` follows a list that's passed on in the same 
 `tags[63]`.
 
 ## What's proved
+The counting is proved, and so are some steps in finding what to count. The whole isn't: that a service
+never emits more than its ceiling, and that outside text is always found, are only tested.
+
 The analysis runs a package on sets of values. It's proved that each of these steps loses no
 combination that it's given:
 - Set operations, and merging the combinations found on different paths, which adds none either
@@ -185,13 +188,15 @@ Whatever was found to reach a recorder is then counted (src/metrics.stet, src/si
   counts toward every known metric that it could name, and there's always one of those or an "any
   name".
 - No two metrics have the same known name, and equal texts are one value (src/texts.stet).
-- If outside text was found as a key, or in a label that no key replaces, the metric has no ceiling.
+- If the value that's counted for a label is outside text, the metric has no ceiling. That includes
+  the `any key` row, but it's only tested that an outside key or a lost set gets that row.
 
-These hold for the combinations that each metric ends up with (src/series.stet):
-- Its ceiling is exactly the number of different combinations, so one that's recorded in several
+Each metric ends up with a collection of combinations, which may include some that the service never
+records. These hold for that collection (src/series.stet):
+- The ceiling is exactly the number of different combinations in it, so one that's recorded in several
   places counts once.
-- Its ceiling never exceeds the product of its labels' separate value counts.
-- It has no ceiling exactly when one of its labels was found to be unlimited.
+- The ceiling never exceeds the product of the labels' separate value counts.
+- There's no ceiling exactly when one of the labels was found to be unlimited.
 - If any labels are unlimited, the advice is to drop just those. Otherwise it's one label, no other
   would leave fewer series, and each one that's listed earlier would leave more. The number that it
   leaves is the ceiling without those labels.
@@ -205,9 +210,7 @@ one value for each label, that a set which is worked on as a single value has ju
 outside text is never read as if it were known. The proofs rely on these checks.
 
 ## What's only tested
-The steps above are proved one by one, and the code that joins them isn't. So from end to end it's
-tested, and not proved, that outside text is always found to be unlimited, and that a service never
-emits more than its ceiling. These parts are only tested:
+The steps above are proved one by one, and the code that joins them isn't. These parts are only tested:
 - All of the Go code, including which files and calls count, which counters a call may be made on, and
   what other packages can reach.
 - Running the steps in order through branches, calls and rounds (src/flow.stet), and leaving out
