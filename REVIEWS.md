@@ -127,3 +127,133 @@ with no note.
 - **A generic counter's labels can't be fields of its type argument.** For `starts` of type
   `*counter[startLabels]`, `device=l.device` is refused with "L has no field device". It's an error and
   not a wrong number.
+
+## 2027-01-09, at 9dabf2a
+The review above covers lines that name a variable, so this one used lists that name none. The code
+hasn't changed, so its bugs still stand.
+
+**Tried,** with the built program: about 100 small packages (changed tables, exposed fields, iterators,
+label types, wrappers, loops, and which source is blamed); about 60 large ones, most with label sets; 279
+of Go's own packages, with each function listed that takes text or a set; 60 new seeds each for
+test/label_sets.py and test/against_go.py; links, pipes, build lines and odd lists; changes of case
+against Go's; and repeated runs, which always gave the same report. Nothing panicked, and no outside
+text was missed, other than by the limits below.
+
+### Bug 1. Values of two enums are counted as the same, so the ceiling is too low
+```go
+package main
+
+import "fmt"
+
+type netError int
+type drmError int
+func (e netError) String() string { return [...]string{"timeout", "reset"}[e] }
+func (e drmError) String() string { return [...]string{"expired", "denied"}[e] }
+
+func countNet(kind netError) { fmt.Println("playback_errors", kind) }
+func countDRM(kind drmError) { fmt.Println("playback_errors", kind) }
+
+func main() { countNet(0); countNet(1); countDRM(0); countDRM(1) }
+```
+The list is `countNet playback_errors kind` and `countDRM playback_errors kind`.
+
+- **Right:** at least 4, by NOTES.md's rule 1. The real run records timeout, reset, expired and denied.
+  Neither README.md nor NOTES.md says that an enum is taken to be recorded as its number.
+- **Got:** `playback_errors: at most 2 series`, with the values `"0", "1"` and no note.
+
+It goes the other way too. If a second recorder takes a string, `countNet(0)` and `count("timeout")` make
+one series, and the report says 2, against rule 3.
+
+### Bug 2. A wrapper that only passes a call on gives each metric the others' labels
+```go
+package main
+
+import ("fmt"; "os")
+
+type sink interface{ count(name string, labels map[string]string) }
+type printer struct{}
+func (printer) count(name string, labels map[string]string) { fmt.Println(name, labels) }
+type wrapper struct{ next sink }
+func (w wrapper) count(name string, labels map[string]string) { w.next.count(name, labels) }
+
+func main() {
+	var to sink = wrapper{printer{}}
+	to.count("starts", map[string]string{"device": "tv"})
+	for _, title := range os.Args[1:] { to.count("views", map[string]string{"title": title}) }
+}
+```
+The list is `sink.count $name *labels`.
+
+- **Right:** `starts: at most 1 series`, as in the real run, and as the report says with `next printer`.
+  SPEC.md promises the label that's responsible, and `starts` never has a `title`. README.md warns of
+  recursive calls and of wrappers that clean up labels, but this program has neither.
+- **Got:** `starts: unbounded` and `drop title to leave at most 2 series`, with no note. `views` also
+  gains a `device`.
+
+README.md's advice to list the inner type, `printer.count`, gives the same report. It also happens if the
+wrapper is never made, with a slice of sinks that passes the call to each, and with ordinary labels.
+
+### Bug 3. A number with a plain range check is called unbounded
+Each has `func count(label int) {}` and the list `count m label`.
+
+a. A check against a table's length. `for i := 0; i < len(ladder); i++ { count(i) }` does the same.
+```go
+var ladder = []int{400, 800, 1600}
+func Play(rung int) { if rung >= 0 && rung < len(ladder) { count(rung) } }
+```
+b. A limit on retries.
+```go
+func Fetch(try func() error) { n := 0; for try() != nil && n < 20 { n++ }; count(n) }
+```
+- **Right:** 3 series for a, and 21 for b. README.md says that it follows loops, range checks and literal
+  slices that are never changed, and NOTES.md's limit of 16 turns is for text. With `[...]int`, a gives
+  3, and with `n < 16`, b gives 17.
+- **Got:** `m: unbounded`, with no note. For a it blames `parameter rung of Play`.
+
+### Bug 4. Label sets within the limit of 32 keys can take minutes and gigabytes
+Each has `func count(labels map[string]string) {}` and the list `count m *labels`.
+
+a. A copy of a constant map `base` that has 25 entries, from `"k0": "v0"` to `"k24": "v24"`.
+```go
+func Play() { labels := map[string]string{}; for k, v := range base { labels[k] = v }; count(labels) }
+```
+That took 92 s, and 13 s with 12 entries. With `maps.Copy` it takes 0.2 s. README.md warns that such a
+loop gives a high ceiling, but not that it's slow. The ceiling had 36 digits, where the truth is 1.
+
+b. N exported functions that share N optional keys. Function j starts with an empty map, has
+`if has[k] { m["k<k>"] = "y" }` for each k but j, and then calls `count(m)`.
+
+| N | Took | Memory |
+|-|-|-|
+| 20 | 3.5 s | under 0.3 GB |
+| 24 | 85 s | 3.3 GB |
+| 26 | I stopped it after 12 s | 5 GB by then |
+
+With 40 functions that each have a random 28 of 32 keys, I stopped it after 150 s.
+
+- **Right:** a report in seconds, with the note about too many combinations if need be.
+
+### Bug 5. A variadic argument that's left out is missed if the list is a slice of another
+```go
+func count(flags ...bool) { fmt.Println(flags[:min(1, len(flags))]) }
+func main() { all := []bool{true, false}; for i := range 3 { count(all[i:]...) } }
+```
+The list is `count m live=flags[0]`. This should be rare.
+
+- **Right:** 3, since NOTES.md says that an argument that's left out is empty text. The real run records
+  three, and `count(true); count(false); count()` is reported as 3.
+- **Got:** `m: at most 2 series`, with no note.
+
+### For the owner to decide
+The first two give a ceiling that's too low, with no note. The others are needlessly unbounded.
+- **A variable that the linker sets can hide a call.** README.md assumes that there are none, but `-X` is
+  common. With `var verbose string` and `if verbose != "" { count(title) }`, the report said "at most 1
+  series", and a build with `-ldflags "-X main.verbose=1"` recorded every title.
+- **A test of `runtime.GOOS` is settled for this machine.** Outside text under
+  `if runtime.GOOS == "windows"` wasn't counted on Linux. A file that's left out for its system gets a
+  note, but this doesn't, and someone may well run the command on one system and deploy on another.
+- **Importing embed makes each package variable with no initializer unbounded,** even an `int` that
+  `init` sets to 2, which can't be embedded. Importing unsafe, even just for `unsafe.String`, does the
+  same to fields behind pointers. The report says why, but README.md and NOTES.md don't give these rules.
+- **A long chain of states is unbounded.** A field that a `switch` moves through 21 constant states was
+  reported as one "which keeps changing". With 17 it had a ceiling.
