@@ -1212,3 +1212,51 @@ test "an exported variable's method has the note, by the name that it's listed w
 
     `
 }
+
+test "a counter in a generic holder gets the calls that are made through it" {
+  source = `
+    package service
+
+    type counter struct{ total int }
+
+    func (c *counter) inc(label string) { c.total++ }
+
+    type timer struct{ seconds int }
+
+    func (t *timer) observe(label string) { t.seconds++ }
+
+    type ref[T any] struct{ p *T }
+
+    func (r ref[T]) get() *T { return r.p }
+
+    type box[T any] struct{ item *T }
+
+    func some[T any](p *T) box[T] { return box[T]{p} }
+
+    var starts, seeks = &counter{}, &timer{}
+    var current = ref[counter]{starts}
+
+    func Play(title string) {
+      starts.inc("tv")
+      seeks.observe("tv")
+      current.get().inc(title)
+      some(seeks).item.observe(title)
+    }
+    `
+
+  list = `
+    starts.inc starts device=label
+    seeks.observe seeks device=label
+    `
+
+  expect report(source, list) == `
+    seeks: unbounded
+      device  unbounded, from parameter title of Play, which other packages can call (service.go:22)
+      drop device to leave at most 1 series
+
+    starts: unbounded
+      device  unbounded, from parameter title of Play, which other packages can call (service.go:22)
+      drop device to leave at most 1 series
+
+    `
+}
