@@ -504,3 +504,56 @@ test "a look-alike method of another type doesn't get hold of a counter" {
 
   expect by_line(source) == "tv | stall"
 }
+
+// Each has a field's type, the argument for its T, a value that has `starts` in it, and a way to
+// get the counter back from such a value V.
+const holdings: List<(Text, Text, Text, Text)> = [
+  ("T", "counter", "*starts", "V"),
+  ("T", "*counter", "starts", "V"),
+  ("T", "**counter", "&starts", "(*V)"),
+  ("T", "incrementer", "starts", "V"),
+  ("T", "any", "starts", "V.(*counter)"),
+  ("T", "[]*counter", `[]*counter{starts}`, "V[0]"),
+  ("*T", "counter", "starts", "V"),
+  ("*T", "*counter", "&starts", "(*V)"),
+  ("*T", "gauge", `&gauge{starts}`, "V"),
+  ("*T", "incrementer", `&[]incrementer{starts}[0]`, "(*V)"),
+  ("**T", "counter", "&starts", "(*V)"),
+  ("[]*T", "counter", `[]*counter{starts}`, "V[0]"),
+  ("func() *T", "counter", `func() *counter { return starts }`, "V()"),
+  ("cell[*T]", "counter", `cell[*counter]{starts}`, "V.item"),
+  ("*cell[T]", "counter", `&cell[counter]{*starts}`, "V.item"),
+  (`struct{ p *T }`, "counter", `struct{ p *counter }{starts}`, "V.p"),
+]
+
+const generic_holder = `
+  type cell[T any] struct{ item T }
+  type ref[T any] struct{ held FIELD }
+  func (r *ref[T]) set(v FIELD) { r.held = v }
+  func (r ref[T]) get() FIELD { return r.held }
+  func some[T any](v FIELD) ref[T] { return ref[T]{v} }
+  func open[T any](r *ref[T]) FIELD { return r.get() }
+  func place[T any](r *ref[T]) *FIELD { return &r.held }
+  var starts, failures = new(counter), new(counter)
+
+  `
+
+test "a counter in a generic holder is found, whether plain or generic code sets it or reads it" {
+  (field, argument, value, unwrapped) = each(holdings)
+  set = each("r.held = X", "r.set(X)", "r = some[ARGUMENT](X)", "*place(&r) = X")
+  get = each("r.held", "r.get()", "open(&r)", "(*place(&r))")
+
+  // What T stands for elsewhere changes how generic code is followed.
+  other = each("", "var _ ref[counter]; var _, _ = some[*counter], open[any]")
+  play = """
+    {other}
+    func Play(raw string) \{
+      var r ref[ARGUMENT]
+      {set.replace("X", value)}; c := {unwrapped.replace("V", get)}
+      c.inc(raw); failures.inc("stall")
+    }
+    """
+
+  source = generic_holder.replace("FIELD", field) + play.replace("ARGUMENT", argument)
+  expect by_line(parts + source) == "* | stall"
+}

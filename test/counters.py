@@ -61,6 +61,13 @@ func turn@(n int, a, b *C@) *C@ { if n == 0 { return a }; return turn@(n-1, b, a
 func last@(all ...*C@) *C@ { return all[len(all)-1] }
 func kept@() *C@ { c := new@(); all@ = append(all@, c); return c }
 func once@() *C@ { if spare@ == nil { spare@ = new@() }; return spare@ }
+type R@[T any] struct{ p *T }
+func (r R@[T]) get() *T { return r.p }
+func (r R@[T]) load() T { return *r.p }
+func (r R@[T]) store(v T) { *r.p = v }
+func some@[T any](p *T) R@[T] { return R@[T]{p} }
+func boxed@[T any](v T) *T { return &v }
+func put@[T any](to *T, v T) { *to = v }
 var all@ []*C@
 var spare@ *C@
 var p@, v@, i@, g@ = <made>, <made value>, I@(<made>), G@{<made>}
@@ -97,8 +104,11 @@ WILD = {
         "once@()", "(*C@)((*plain@)(<pointer>))", "[]*C@{<pointer>}[0]", "(&[]C@{<value>}[0])",
         "(&slot[*C@]{<pointer>}).get()", "slices.Clone([]*C@{<pointer>})[0]", "func() *C@ { return <pointer> }()",
         "same(<pointer>.self)()", "(*C@).self(<pointer>)", "[]G@{{<pointer>}}[0].C@",
+        "(R@[C@]{<pointer>}).get()", "some@(<pointer>).p", "some@(<address>).load()", "(*(R@[*C@]{<address>}).get())",
+        "boxed@(<value>)", "(*boxed@(<pointer>))",
     ],
-    "value": ["s.v", "C@(plain@(<value>))", "same(<value>)", "(S@{v: <value>}).v", "map[int]C@{0: <value>}[0]"],
+    "value": ["s.v", "C@(plain@(<value>))", "same(<value>)", "(S@{v: <value>}).v", "map[int]C@{0: <value>}[0]",
+              "(R@[C@]{<pointer>}).load()"],
     "interface": ["s.i", "I@(g)", "any(<interface>).(I@)", "same[I@](<pointer>)", "same[any](<pointer>).(I@)"],
     "call": [
         "{ f := <interface>.inc@; f(KEY) }", "(*C@).inc@(<pointer>, KEY)", "for _, c := range all@ { c.inc@(KEY) }",
@@ -116,15 +126,18 @@ WILD = {
         "*<pointer> = *new@()", "*(*plain@)(<pointer>) = plain@(<value>)", "*g = G@{<pointer>}",
         "{ pipe := make(chan I@, 1); pipe <- <interface>; i, _ = <-pipe }", "for _, p@ = range []*C@{<pointer>} {}",
         "defer func() { p = recover().(*C@) }(); panic(<pointer>)", "for _, h := range []*G@{g, &g@} { h.C@ = <pointer> }",
+        "(R@[C@]{<pointer>}).store(<value>)", "some@(<address>).store(<pointer>)", "*some@(<pointer>).p = <value>",
+        "put@(<pointer>, <value>)", "put@(<address>, <pointer>)", "put@(&i, <interface>)",
     ],
     "address": ["&p", "&p@", "&g.C@", "&g@.C@", "&s.p"],
 }
 
 
-def write_case(rng, number, is_wild):
+def write_case(rng, number, wildness):
     # A wild case has only a few of the wild choices, or nearly every call would count toward every line.
+    # The fewer it has, the more each is used, and the less one can make up for a call that another missed.
     allowed = {
-        kind: choices + [c for c in WILD[kind] if is_wild and rng.random() < 0.2] * 2
+        kind: choices + [c for c in WILD[kind] if rng.random() < wildness for _ in range(round(0.4 / wildness))]
         for kind, choices in TAME.items()
     } | {"address": WILD["address"]}
 
@@ -137,10 +150,10 @@ def write_case(rng, number, is_wild):
     return re.sub("KEY", lambda _: f'"k{next(keys)}"', expand(CASE, 0)).replace("@", str(number))
 
 
-def check(seed, is_wild):
+def check(seed, wildness):
     """Returns how many lines counted no other counter's calls."""
     rng = random.Random(seed)
-    cases = "".join(write_case(rng, n, is_wild) for n in range(CASES))
+    cases = "".join(write_case(rng, n, wildness) for n in range(CASES))
     calls = "".join(f"try(case{n})\n" for n in range(CASES))
     write("go.mod", "module check\ngo 1.24\n")
     write("service/service.go", SHARED + cases + "func main() {\n" + calls + "}\n")
@@ -152,11 +165,11 @@ def check(seed, is_wild):
     report = report_for("".join(f"{v}{n}.inc{n} {v}{n} *pairs\n" for n in range(CASES) for v in "pvig"))
     exact = 0
     for metric, keys in real.items():
-        where = f"seed {seed}, {metric}"
+        where = f"seed {seed}, wildness {wildness}, {metric}"
         ceiling, labels, advice = report[metric]
         assert "any key" in labels or keys <= labels.keys(), f"{where}: {keys - labels.keys()} aren't counted"
         exact += keys == labels.keys()
-        if not is_wild:
+        if not wildness:
             assert keys == labels.keys(), f"{where}: {labels.keys() - keys} are another counter's"
             check_exactly(where, [{key: ""} for key in keys], ceiling, labels, advice)
     return exact
@@ -167,9 +180,10 @@ os.makedirs("check", exist_ok=True)
 os.chdir("check")
 
 first, count = map(int, sys.argv[1:]) if len(sys.argv) > 1 else (0, 8)
-assert check(first, is_wild=False) == 4 * CASES
-exact_lines = sum(check(seed, is_wild=True) for seed in range(first, first + count))
-print(f"{exact_lines} of {count * 4 * CASES} lines in wild cases were exact")
+assert check(first, wildness=0) == 4 * CASES
+for wildness in [0.2, 0.04]:
+    exact_lines = sum(check(seed, wildness) for seed in range(first, first + count))
+    print(f"{exact_lines} of {count * 4 * CASES} lines in wild cases were exact")
 
-# A tool that counted every call of the method, except in the tame cases, would pass the checks above.
-assert exact_lines > count * CASES
+    # A tool that counted every call of the method, except in the tame cases, would pass the checks above.
+    assert exact_lines > count * CASES
