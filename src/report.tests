@@ -1251,11 +1251,11 @@ test "a counter in a generic holder gets the calls that are made through it" {
 
   expect report(source, list) == `
     seeks: unbounded
-      device  unbounded, from parameter title of Play, which other packages can call (service.go:22)
+      device  unbounded, from parameter title of Play, which other packages can call (p.go:22)
       drop device to leave at most 1 series
 
     starts: unbounded
-      device  unbounded, from parameter title of Play, which other packages can call (service.go:22)
+      device  unbounded, from parameter title of Play, which other packages can call (p.go:22)
       drop device to leave at most 1 series
 
     `

@@ -57,6 +57,7 @@ type aliases struct {
 	overwrites []overwrite
 	types      []types.Type
 	listed     map[string]bool
+	forms      map[types.Type]form // by type parameter
 	isCounter  map[types.Type]bool
 	isPromoter map[fieldKey]bool // Some type gets a listed method through this embedded field.
 }
@@ -68,6 +69,7 @@ func (l *lowering) newAliases() *aliases {
 		globals:    map[any]*node{},
 		types:      l.declaredTypes(),
 		listed:     map[string]bool{},
+		forms:      map[types.Type]form{},
 		isCounter:  map[types.Type]bool{nil: false},
 		isPromoter: map[fieldKey]bool{},
 	}
@@ -77,21 +79,23 @@ func (l *lowering) newAliases() *aliases {
 	for _, listed := range l.counters {
 		a.listed[listed.function.Name()] = true
 	}
+	a.findForms()
 	a.findPromoters()
-	a.findGenericHelpers()
 	a.giveExposed()
 	return a
 }
 
-// mayBeCounter says whether a type has a method with a listed name. Only such values are followed.
+// mayBeCounter says whether a type's values are followed.
 func (a *aliases) mayBeCounter(typ types.Type) bool {
 	is, isKnown := a.isCounter[typ]
 	if !isKnown {
-		is = len(a.pathsToMethods(typ)) > 0
+		is = a.hasListedMethod(typ) || a.isGenericCounter(typ)
 		a.isCounter[typ] = is
 	}
 	return is
 }
+
+func (a *aliases) hasListedMethod(typ types.Type) bool { return len(a.pathsToMethods(typ)) > 0 }
 
 func (a *aliases) pathsToMethods(typ types.Type) (paths [][]int) {
 	for name := range a.listed {
@@ -110,23 +114,6 @@ func (a *aliases) findPromoters() {
 				a.isPromoter[fieldOf(shapeOf[*types.Struct](owner), path[depth]).key] = true
 			}
 		}
-	}
-}
-
-// findGenericHelpers follows the type parameters of functions that are used with counters.
-func (a *aliases) findGenericHelpers() {
-	var parameters []types.Type
-	for name, instance := range a.info.Instances {
-		if function, _ := a.info.Uses[name].(*types.Func); a.declarations[function] != nil {
-			for at := range instance.TypeArgs.Len() {
-				if a.mayBeCounter(instance.TypeArgs.At(at)) {
-					parameters = append(parameters, function.Signature().TypeParams().At(at))
-				}
-			}
-		}
-	}
-	for _, parameter := range parameters {
-		a.isCounter[parameter] = true
 	}
 }
 
@@ -177,6 +164,9 @@ func nodeIn(nodes map[any]*node, key any) *node {
 func (a *aliases) fieldIn(owner held, index int) held {
 	shape := shapeOf[*types.Struct](pointee(owner.typ))
 	part := held{node: a.lost, typ: shape.Field(index).Type()}
+	if hasTypeParameter(part.typ) && a.formOf(part.typ)&concealed != 0 {
+		a.lose(nodeIn(a.globals, fieldOf(shape, index).key)) // Only some of the code that uses it follows it.
+	}
 	if !a.mayBeCounter(part.typ) {
 		return part
 	}
@@ -185,11 +175,14 @@ func (a *aliases) fieldIn(owner held, index int) held {
 		return held{owner.node, part.typ, true}
 	}
 	part.node = nodeIn(a.globals, f.key)
-	if f.Pkg() != a.pkg || isTypeParameter(f.Origin().Type()) {
-		part.sources[a.lost], a.lost.sources[part.node] = true, true
+	if f.Pkg() != a.pkg {
+		a.lose(part.node)
 	}
 	return part
 }
+
+// lose is for a place that code which isn't followed may read and set.
+func (a *aliases) lose(place *node) { place.sources[a.lost], a.lost.sources[place] = true, true }
 
 // embeddedFor returns the counters that any type gets such a method from, without being that counter.
 func (a *aliases) embeddedFor(method *types.Func) *node {

@@ -143,7 +143,7 @@ func (i *instance) valueOf(e ast.Expr) held {
 			return i.fieldsIn(i.valueOf(e.X), selection.Index())
 		}
 	case *ast.StarExpr:
-		return held{i.valueOf(e.X).node, typ, !isPointer(typ) && (!types.IsInterface(typ) || isTypeParameter(typ))}
+		return held{i.valueOf(e.X).node, typ, i.formOf(typ)&byValue != 0}
 	case *ast.UnaryExpr:
 		if e.Op == token.AND {
 			return held{node: i.valueOf(e.X).node, typ: typ}

@@ -143,10 +143,15 @@ func (i *instance) call(site *callSite) {
 	}
 	if site.syntax != nil {
 		for at, argument := range i.valuesOf(site.syntax.Args) {
-			if parameter, isPacked := parameterAt(declared, at, site.isSpread); isPacked {
-				_, itemType := itemTypes(parameter.Type())
+			parameter, isPacked := parameterAt(site.signature, at, site.isSpread)
+			switch typ := parameter.Type(); {
+			case isPacked:
+				_, itemType := itemTypes(typ)
 				i.put(i.lostAs(itemType), argument)
-			} else {
+			case types.IsInterface(typ) && !i.mayBeCounter(typ): // even if it's a T that's followed
+				arguments[at] = i.lostAs(typ)
+				i.put(arguments[at], argument)
+			default:
 				arguments[at] = argument
 			}
 		}
