@@ -130,11 +130,7 @@ test "the note is for an exported variable with an exported method" {
 
 const both_list = "starts.inc plays label\nfailures.inc errors label"
 
-// Returns what each line of the list records, as in "tv | *".
-fn by_line(source: Str, list: Str = both_list) -> Text {
-  findings = flow.analyze(samples.lowered(source, list))
-  List.filled_by(list.lines().size, line => samples.spelled(findings, [line])).join(" | ")
-}
+fn by_line(source: Str, list: Str = both_list) -> Text { samples.by_line(source, list) }
 
 // Each of these calls the method on the counter NAME, with LABEL.
 const uses: List<Text> = [

@@ -26,6 +26,12 @@ pub fn combinations(source: Str, list: Str = usual_list, limits: Limits = Limits
   spelled(findings, findings.recorded.keys())
 }
 
+// Returns what each line of the list records, as in "tv | *".
+pub fn by_line(source: Str, list: Str) -> Text {
+  findings = flow.analyze(lowered(source, list))
+  List.filled_by(list.lines().size, line => spelled(findings, [line])).join(" | ")
+}
+
 // Returns the combinations of just these lines of the list.
 pub fn spelled(findings: Findings, lines: [Size]) -> Text {
   var found = Set<Text>()
