@@ -110,7 +110,12 @@ be high. That goes for counters that are:
   those may be any that was put in any collection, or that other packages can get;
 - taken from an `any`, or returned by a function value, an exported interface method or the standard
   library, which may give any of those too. But another package's function is taken to make a new
-  counter if its name begins with `New`, as `expvar.NewMap` does.
+  counter if its name begins with `New`, as `expvar.NewMap` does;
+- written over by `errors.As`, or within reach of `reflect.ValueOf` in a package that calls reflect's
+  `Set`. One of those may be any that other packages can get, the standard library included;
+- decoded into, as by encoding/json. One of those may be any that's encoded.
+
+If such a function is given an `any`, that may point to any counter that's been put in one.
 
 Just putting counters in a registry doesn't join them.
 

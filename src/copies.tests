@@ -1,10 +1,8 @@
 // The standard library may copy one counter over another. Each way to copy is tried with each way
 // to hand over the place that's copied to.
-import ./samples { by_line }
+import ./samples
 
 const parts = `
-  import ("bytes"; "encoding/gob"; "encoding/json"; "errors"; "fmt"; "reflect"; "sync")
-  var _ = []any{bytes.Cut, gob.Register, json.Valid, errors.New, fmt.Sprint, reflect.TypeOf, sync.OnceFunc}
   type counter struct{ Name string }
   func (counter) inc(label string) {}
   func (c counter) Error() string { return c.Name }
@@ -16,7 +14,17 @@ const parts = `
 
   `
 
-const list = "starts.inc plays label\nfailures.inc errors label"
+// Checking a package takes time, so only those that are used are imported.
+fn found(source: Str) -> Text {
+  imports = ["bytes", "encoding/gob", "encoding/json", "errors", "fmt", "reflect", "sync"]
+    .filter(path => source.contains("{path.trim_prefix("encoding/")}."))
+    .map(path => "import \"{path}\"\n")
+
+  samples.by_line(
+    "{imports.join("")}{parts}{source}",
+    "starts.inc plays label\nfailures.inc errors label",
+  )
+}
 
 // Each of these copies `starts` to what the pointer TO points to.
 const copiers: List<Text> = [
@@ -43,8 +51,8 @@ const receivers: List<Text> = [
 
 test "outside text on a copy that the standard library makes is always found" {
   set_time_limit(300s)
-  source = parts + each(receivers).replace("COPY", each(copiers).replace("TO", "to"))
-  expect by_line(source, list).starts_with("* |")
+  source = each(receivers).replace("COPY", each(copiers).replace("TO", "to"))
+  expect found(source).starts_with("* |")
 }
 
 test "reflection may reach the copy from anything that has it" {
@@ -58,7 +66,7 @@ test "reflection may reach the copy from anything that has it" {
     (`func() *counter { return &c }`, ".Call(nil)[0]"),
   )
 
-  source = parts + """
+  source = """
     type chain[T any] struct\{ Next *chain[T]; To *counter }
     type outer struct\{ counter; To *counter }
     func Play(raw string) \{
@@ -68,7 +76,7 @@ test "reflection may reach the copy from anything that has it" {
     }
     """
 
-  expect by_line(source, list).starts_with("* |")
+  expect found(source).starts_with("* |")
 }
 
 test "a copy of one counter, or a call that copies none, leaves the others separate" {
@@ -85,5 +93,5 @@ test "a copy of one counter, or a call that copies none, leaves the others separ
   )
 
   play = `func Play(raw string) { starts.inc("tv"); failures.inc("stall"); titles.inc(raw); WORK }`
-  expect by_line(parts + play.replace("WORK", work), list) == "tv | stall"
+  expect found(play.replace("WORK", work)) == "tv | stall"
 }

@@ -13,6 +13,7 @@ import (
 type node struct {
 	sources  map[*node]bool
 	isHollow bool // It has no counter of its own, so it's nothing to have in common.
+	isCopied bool // It leads to what the library made a copy of, which its later copies don't change.
 }
 
 func newNode(sources ...*node) *node {
@@ -23,12 +24,20 @@ func newNode(sources ...*node) *node {
 	return n
 }
 
+func hollowNode(sources ...*node) *node {
+	n := newNode(sources...)
+	n.isHollow = true
+	return n
+}
+
 // reach returns the node and all that it leads to.
-func (n *node) reach() []*node {
+func (n *node) reach() []*node { return n.search(true) }
+
+func (n *node) search(withCopied bool) []*node {
 	found, isFound := []*node{n}, map[*node]bool{n: true}
 	for done := 0; done < len(found); done++ {
 		for source := range found[done].sources {
-			if !isFound[source] {
+			if !isFound[source] && (withCopied || !source.isCopied) {
 				found, isFound[source] = append(found, source), true
 			}
 		}
@@ -48,6 +57,7 @@ type overwrite struct{ target, source *node }
 
 type aliases struct {
 	*lowering
+	copying
 	given   *node // what other packages may have got from this one
 	foreign *node // what they may pass in
 	lost    *node // what's been put where it isn't followed, such as in a collection
@@ -65,7 +75,8 @@ type aliases struct {
 func (l *lowering) newAliases() *aliases {
 	a := &aliases{
 		lowering:   l,
-		given:      newNode(),
+		copying:    newCopying(),
+		given:      hollowNode(),
 		globals:    map[any]*node{},
 		types:      l.declaredTypes(),
 		listed:     map[string]bool{},
@@ -73,7 +84,6 @@ func (l *lowering) newAliases() *aliases {
 		isCounter:  map[types.Type]bool{nil: false},
 		isPromoter: map[fieldKey]bool{},
 	}
-	a.given.isHollow = true
 	a.foreign, a.lost = newNode(a.given), newNode(a.given)
 	a.unseen = newNode(a.foreign, a.lost)
 	for _, listed := range l.counters {
@@ -210,6 +220,9 @@ func (a *aliases) fieldsIn(owner held, path []int) held {
 
 // put notes that a value may be stored in a place.
 func (a *aliases) put(to, from held) {
+	if types.IsInterface(to.typ) {
+		a.box(to.typ, from)
+	}
 	switch {
 	case !a.mayBeCounter(from.typ) && (!a.mayBeCounter(to.typ) || isRawMaterial(from.typ)):
 	case a.isOpenInterface(to.typ):
@@ -224,6 +237,13 @@ func (a *aliases) put(to, from held) {
 		a.overwrites = append(a.overwrites, overwrite{to.node, from.node})
 	case to.node != from.node:
 		to.sources[from.node] = true
+	}
+}
+
+// give is for a value that's passed to another package's function.
+func (a *aliases) give(v held) {
+	if a.mayBeCounter(v.typ) {
+		a.given.sources[v.node] = true
 	}
 }
 
@@ -247,7 +267,7 @@ func (a *aliases) applyOverwrites() {
 	for hasGrown, work := true, 0; hasGrown; {
 		hasGrown = false
 		for _, overwrite := range a.overwrites {
-			for _, changed := range overwrite.target.reach() {
+			for _, changed := range overwrite.target.search(!overwrite.source.isCopied) {
 				hasGrown = hasGrown || !changed.sources[overwrite.source]
 				changed.sources[overwrite.source] = true
 				work++

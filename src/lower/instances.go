@@ -237,17 +237,27 @@ func (i *instance) mayAddInstance(function int) bool {
 
 // callUnseen takes a function such as expvar.NewMap to make a new counter, which it may keep.
 func (i *instance) callUnseen(site *callSite) {
+	function, isNamed := i.info.Uses[calleeName(site.named)].(*types.Func)
+	isLibrary := isNamed && !isAbstract(function) && function.Pkg() != i.pkg
 	if site.syntax == nil { // It's used as a value, and a method may return its receiver.
 		if site.receiver != nil && slices.ContainsFunc(partsOf(site.signature.Results()), i.mayBeCounter) {
 			i.put(i.lostAs(site.receiver.typ), i.receiverOf(site.invocation))
 		}
+		if isLibrary {
+			i.useLibrary(function, argumentsFrom(i.unseen, site.signature))
+		}
 		return
 	}
-	function, isNamed := i.info.Uses[calleeName(site.named)].(*types.Func)
+	arguments := i.valuesOf(site.syntax.Args)
 	makesNew := isNamed && strings.HasPrefix(function.Name(), "New")
-	for _, argument := range i.valuesOf(site.syntax.Args) {
-		i.put(i.lostAs(anyType), argument)
+	for _, argument := range arguments {
+		i.give(argument)
 		makesNew = makesNew && !i.mayBeCounter(argument.typ)
+	}
+	if isLibrary && (site.selection == nil || site.selection.Kind() != types.MethodExpr) {
+		i.useLibrary(function, arguments)
+	} else {
+		i.boxed.sources[i.within(arguments...)] = true
 	}
 	for at, typ := range partsOf(site.signature.Results()) {
 		returned := i.resultOf(site.syntax, at, typ)
