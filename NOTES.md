@@ -5,6 +5,8 @@
   assumed that they don't, or any two exported counters would raise each other's ceilings. An exported
   pointer or interface that isn't listed, and that the package never sets, may hold any counter that
   they can get.
+- Is an enum meant to be bounded if the recorder takes it as an `any`, an `error` or a type parameter?
+  The rule for enums is taken to go by the label's declared type, so that's still unbounded.
 
 ## Rules that must always hold
 1. The service never emits more series than the ceiling that I was given.
@@ -63,6 +65,8 @@
   metric that its method passes them on to, even a listed counter's own.
 - If a metric has several recorders, it has all of their labels. A label that one of them lacks is
   "absent" there, which is a value of its own. A variadic argument that's left out is empty text.
+- A type is an enum even if only its pointer has the `String` or `Error` method. A generic one is
+  unbounded where generic code records it, since each type argument makes another type.
 - A label set may be the receiver, or have a type parameter that allows only label sets. A field, an
   index or an `=` after `*` is a mistake. When lines are compared, a variadic set reads all of its
   arguments.

@@ -48,6 +48,11 @@ with `=`. `$name` takes the metric's name from a parameter. `*labels` says that 
 a label set, as the section on those explains. The name before a dot is a type, or a package variable
 that holds one counter, which has a section too.
 
+The list can't say how a recorder writes an enum, so there's one rule. If a label is a number or a
+boolean whose type has a `String` or `Error` method, its values differ from those of every other type.
+They're always shown with the type's name, as `"netError(0)"` or `"time.Month(1)"`. Other values, and
+passed metric names, go by their plain text, so the number 200 and the string "200" are one value.
+
 A recorder may be an interface's method. That method of each of the package's types that satisfies
 the interface, itself or by its pointer, is then the same recorder, however it's called. So is a
 method that such a type gets by embedding, at any depth, even when it's called on a value that's

@@ -85,7 +85,7 @@ fn at_most(count: Nat) -> Text { "at most {count.decimal().with_commas()} series
 fn examples(ids: [Int], texts: Texts) -> Text {
   var shown = ids
     .map(id => {
-      if id == labels.absent { "absent" } else { "\"{texts.text(id).utf8_lossy()}\"" }
+      if id == labels.absent { "absent" } else { "\"{labels.shown_value(texts.text(id))}\"" }
     })
     .sorted()
 

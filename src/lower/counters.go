@@ -20,7 +20,9 @@ func findCounters(listings []listing) (counters []listing) {
 		}
 		at := slices.IndexFunc(leaders, func(leader listing) bool {
 			return leader.function == listed.function &&
-				slices.EqualFunc(leader.inputs, listed.inputs, argumentPath.equals)
+				slices.EqualFunc(leader.inputs, listed.inputs, func(a, b argumentPath) bool {
+					return a.equals(b) && a.isEnum == b.isEnum
+				})
 		})
 		if at < 0 {
 			at, leaders = len(leaders), append(leaders, *listed)

@@ -16,7 +16,8 @@ type view struct {
 }
 
 func (v view) isFor(path argumentPath) bool {
-	return types.Identical(v.path.typ, path.typ) && slices.Equal(v.path.fields, path.fields)
+	return types.Identical(v.path.typ, path.typ) && slices.Equal(v.path.fields, path.fields) &&
+		v.path.isEnum == path.isEnum
 }
 
 // findViews leaves out recorders that are never given a whole slice, so that they cost nothing.

@@ -43,6 +43,7 @@ type argumentPath struct {
 	typ        types.Type // of the parameter, or of its items if it's variadic
 	isVariadic bool
 	isSet      bool  // If it's variadic too, it's all of those arguments.
+	isEnum     bool  // A metric's name never is.
 	fields     []int // as in types.Selection.Index
 }
 
@@ -68,8 +69,8 @@ func (s *Source) resolve(recorders []Recorder) (listings []listing, problems []s
 			}
 			found.inputs = append(found.inputs, path)
 		}
-		for _, input := range recorder.Inputs {
-			add(s.findInput(function.Signature(), input))
+		for at, input := range recorder.Inputs {
+			add(s.findInput(function.Signature(), input, at == 0 && recorder.Metric == ""))
 		}
 		if recorder.Set != nil {
 			add(findSet(function.Signature(), *recorder.Set))
@@ -148,7 +149,7 @@ func isAlways(typ types.Type, test func(shape types.Type) bool) bool {
 	return len(shapes) > 0 && !slices.ContainsFunc(shapes, func(shape types.Type) bool { return !test(shape) })
 }
 
-func (s *Source) findInput(signature *types.Signature, input Input) (argumentPath, error) {
+func (s *Source) findInput(signature *types.Signature, input Input, isName bool) (argumentPath, error) {
 	path, err := findParameter(signature, input.Parameter)
 	if err != nil {
 		return path, err
@@ -177,6 +178,7 @@ func (s *Source) findInput(signature *types.Signature, input Input) (argumentPat
 	if _, isBasic := typ.Underlying().(*types.Basic); !isBasic && !types.IsInterface(typ) {
 		return path, fmt.Errorf("a label is a string, a number or a bool, but this is %v", typ)
 	}
+	path.isEnum = !isName && isEnum(typ)
 	return path, nil
 }
 
@@ -272,6 +274,9 @@ func (b *builder) labelOf(argument value, path argumentPath, from origin) Operan
 	// Otherwise it's left as it is, so that a string passed as an any is still followed.
 	if len(path.fields) > 0 {
 		argument = b.load(b.selectFields(placeOf(b.convert(argument, path.typ, from), from), path.fields))
+	}
+	if path.isEnum && isEnum(argument.typ) { // Generic code may call a look-alike method.
+		return b.enumText(argument, from)
 	}
 	if types.IsInterface(path.typ) {
 		argument = b.formatted(argument, from)
