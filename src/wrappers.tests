@@ -1,0 +1,96 @@
+// A wrapper that only passes a call on leaves the report as it would be without the wrapper.
+import ./flow
+import ./recorders
+import ./report
+import ./samples
+
+// A sink's parameters, the arguments that pass them on, a line's labels, and some calls.
+data Shape { parameters: Text, passed: Text, labels: Text, calls: Text }
+
+const shapes: List<Shape> = [
+  Shape {
+    parameters: "device, codec string",
+    passed: "device, codec",
+    labels: "device codec",
+    calls: `CALL("starts", "tv", "av1"); CALL("starts", "web", "vp9"); CALL("views", raw, "av1"); CALL("seeks", some, some)`,
+  },
+  Shape {
+    parameters: "labels map[string]string",
+    passed: "labels",
+    labels: "*labels",
+    calls: `m := map[string]string{"a": "tv"}; CALL("starts", m); CALL("views", map[string]string{"b": raw}); CALL("seeks", nil)`,
+  },
+  Shape {
+    parameters: "tags ...string",
+    passed: "tags...",
+    labels: "*tags",
+    calls: `CALL("starts", "a", "tv", "b", some); CALL("starts", "a", "web"); CALL("views", "c", raw); CALL("seeks")`,
+  },
+  Shape {
+    parameters: "tags ...string",
+    passed: "tags...",
+    labels: "a=tags[0] b=tags[1]",
+    calls: `CALL("starts", "tv", some); CALL("starts", "web"); CALL("views", raw, "av1"); CALL("seeks")`,
+  },
+  Shape {
+    parameters: "e event, code int, live bool",
+    passed: "e, code, live",
+    labels: "e.device code live",
+    calls: `CALL("starts", event{"tv"}, 200, true); CALL("starts", event{some}, 404, false); CALL("views", event{raw}, 1, true)`,
+  },
+]
+
+// Each of these is the body of a wrapper's method. PASS calls `next`, a sink.
+const bodies: List<Text> = [
+  `next := w.next; return PASS`,
+  `for _, next := range w.all { if err := PASS; err != nil { return err } }; return nil`,
+  `if w.isOn && name != "debug" { next := w.next; PASS }; return nil`,
+  `next := w.next; defer PASS; go func() { PASS }(); return nil`,
+  `return forward(w.next, name, PASSED)`,
+  `return retry(w.next, 0, name, PASSED)`,
+  `if w.parent != nil { return w.parent.METHOD(name, PASSED) }; next := w.next; return PASS`,
+]
+
+const template = `
+  package main
+  type event struct{ device string }
+  type sink interface{ METHOD(name string, PARAMETERS) error }
+  type printer struct{}
+  func (printer) METHOD(name string, PARAMETERS) error { return nil }
+  func main() { raw, some := <-make(chan string), "x"; if raw == "" { some = "y" }; var to sink = MADE; CALLS }
+
+  `
+
+const wrappers = `
+  type wrapper struct{ next sink; all []sink; isOn bool; parent *wrapper }
+  func (w wrapper) METHOD(name string, PARAMETERS) error { BODY }
+  type outer struct{ next sink }
+  func (o *outer) METHOD(name string, PARAMETERS) error { next := o.next; return PASS }
+  func forward(next sink, name string, PARAMETERS) error { return PASS }
+  func retry(next sink, turn int, name string, PARAMETERS) error {
+    if PASS == nil || turn >= 3 { return nil }
+    return retry(next, turn+1, name, PASSED)
+  }
+  `
+
+fn report_on(source: Str, list: Str, shape: Shape, method: Str) -> Text {
+  filled = source
+    .replace("CALLS", shape.calls.replace("CALL", "to.METHOD"))
+    .replace("PASSED", shape.passed)
+    .replace("PASS", "next.METHOD(name, {shape.passed})")
+    .replace("PARAMETERS", shape.parameters)
+    .replace("METHOD", method)
+
+  whole = samples.lowered(filled, list)
+  report.write(whole, recorders.parse(list), flow.analyze(whole))
+}
+
+test "the report is as if the wrapper weren't there" {
+  set_time_limit(120s)
+  (shape, owner, method) = (each(shapes), each("sink", "printer"), each("count", "Count"))
+  list = "{owner}.{method} $name {shape.labels}"
+  made = `&outer{wrapper{next: printer{}, all: []sink{printer{}}, isOn: true}}`
+  wrapped = template.replace("MADE", made) + wrappers.replace("BODY", each(bodies))
+  expect report_on(wrapped, list, shape, method)
+    == report_on(template.replace("MADE", "printer\{}"), list, shape, method)
+}
