@@ -28,6 +28,12 @@ data TooMuchWork {}
 // A deeper call is pooled, so that the stack here can't overflow.
 const max_call_depth = 500
 
+// Each call of a sink may go through its wrapper, which so gets this many times the usual contexts.
+const wrapper_share = 16
+
+// A pool's run may make another, with values from cells that are still growing. That stops here.
+const max_pool_depth = 4
+
 // Lists are paired up once there are more worlds than this, or one has more items.
 const max_unpaired_worlds = 16
 const max_unpaired_items = 64
@@ -47,6 +53,9 @@ pub data Findings {
 // as isKnown(device) has to report what it learns about those, along with its results.
 data Context { function: Size, arguments: Frame, kept: List<Size> }
 
+// Calls that share one run. They have the same arguments in these slots, and the rest are in cells.
+data Pool { function: Size, slots: List<Slot>, arguments: Frame }
+
 type Analysis {
   whole: read Program,
   plans: [Plan],
@@ -58,7 +67,8 @@ type Analysis {
   summaries: Map<Context, Frame> = Map(),
   context_counts: Map<Size, Int> = Map(),
   stack: List<Size> = [],
-  pooled: List<Size> = [],
+  pools: Map<Pool, Size> = Map(),  // to how many pools' runs it took to get to each
+  pool_depth: Size = 0,
 }
 
 // The worlds at a point in a function. They have a column for each of the slots, then one for each
@@ -107,10 +117,10 @@ fn run_rounds(whole: Program, limits: Limits) -> Findings {
       kept: [],
     })
 
-    // One pooled function may pool another.
+    // One pool's run may add another.
     var done = 0
-    while done < analysis.pooled.size {
-      analysis.run_pooled(analysis.pooled[done])
+    while done < analysis.pools.size {
+      analysis.run_pool(done)
       done += 1
     }
 
@@ -281,12 +291,8 @@ fn Analysis.advance(edit self, edit state: State, planned: PlannedStep) {
       limit = min(@limits.worlds, max(1, 4 * @limits.worlds / state.frame.worlds.size))
       given = Frame { places: copy key.0, worlds: [copy key.1] }
       found = @tidy(state.function, @outcomes(state.function, planned, given, key.2), limit)
-      added = found.places.map(place => {
-        Place { ..place, owner: world.width() + place.owner, column: world.width() + place.column }
-      })
-
       (moved, columns) = frames.selection(
-        copy state.frame.places + added,
+        copy state.frame.places + frames.shifted(found.places, world.width()),
         columns_after(state, planned, world.width() + key.2.size),
       )
 
@@ -439,16 +445,22 @@ fn Analysis.calls_with_set(self, inputs: Frame, set_column: Size) -> Calls {
 fn Analysis.call(edit self, context: Context) -> Frame {
   if @summaries.get(context) is some(returned) { return returned }
   if @stack.has(context.function) { return @call_pooled(context) }
-  if @stack.size >= max_call_depth
-      or @context_counts.get_or_insert(context.function, 0) >= @limits.contexts {
+  if @stack.size >= max_call_depth or not @add_context(context.function) {
     @findings.blurred.add(context.function)
     return @call_pooled(context)
   }
 
-  @context_counts.increment(context.function)
   returned = @enter(context)
   @summaries[context] = returned
   returned
+}
+
+// Returns false if the function has had as many as it may.
+fn Analysis.add_context(edit self, function: Size) -> Bool {
+  share = if @whole.functions[function].passed_on.is_empty() { 1 } else { wrapper_share }
+  if @context_counts.get_or_insert(function, 0) >= share * @limits.contexts { return false }
+  @context_counts.increment(function)
+  true
 }
 
 fn Analysis.enter(edit self, context: Context) -> Frame {
@@ -458,23 +470,56 @@ fn Analysis.enter(edit self, context: Context) -> Frame {
   returned
 }
 
-// All of a function's pooled calls share one run, by way of cells. That ends any recursion, but
-// forgets which arguments and results go together.
+// A pool's calls share one run, by way of cells. That ends any recursion, but forgets which
+// arguments and results go together.
 fn Analysis.call_pooled(edit self, context: Context) -> Frame {
   function = @whole.functions[context.function]
-  @pooled.push_unique(context.function)
-  @store_slots(context.function, positions(0, function.parameter_count), context.arguments)
+  pool = @pool_for(context)
+  _ = @pools.get_or_insert(pool, @pool_depth + 1)
+  shared = pool.shared_slots(function)
+  @store_slots(context.function, shared, context.arguments.select(shared))
   results = positions(function.parameter_count, function.result_count)
   kept = context.kept.map(position => copy context.arguments.worlds[0].values(position))
   @load_slots(context.function, results, kept) else Frame {}
 }
 
-fn Analysis.run_pooled(edit self, index: Size) {
-  function = @whole.functions[index]
-  arguments = @load_slots(index, positions(0, function.parameter_count), [])
-    else panic("a pooled function has been called")
-  returned = @enter(Context { function: index, arguments, kept: [] })
-  @store_slots(index, positions(function.parameter_count, function.result_count), returned)
+// Arguments that are only passed on are kept out of the cells, so that no other call's mix with
+// them.
+fn Analysis.pool_for(edit self, context: Context) -> Pool {
+  slots = @whole.functions[context.function].passed_on
+  own = Pool { function: context.function, slots, arguments: context.arguments.select(slots) }
+  if slots.is_empty() or @pools.has(own) { return own }
+  if @pool_depth < max_pool_depth {
+    if @add_context(context.function) { return own }
+    @findings.blurred.add(context.function)
+  }
+
+  Pool { function: context.function, slots: [], arguments: context.arguments.select([]) }
+}
+
+fn Pool.shared_slots(self, function: program.Function) -> List<Slot> {
+  positions(0, function.parameter_count).filter(slot => not @slots.has(slot))
+}
+
+fn Analysis.run_pool(edit self, position: Size) {
+  pool = copy @pools.key_at(position)
+  @pool_depth = @pools.value_at(position)
+  function = @whole.functions[pool.function]
+  shared = pool.shared_slots(function)
+  loaded = @load_slots(pool.function, shared, []) else panic("a pooled function has been called")
+
+  own = pool.arguments.worlds[0]
+  both = Frame {
+    places: pool.arguments.places + frames.shifted(loaded.places, own.width()),
+    worlds: [own.joined([], loaded.worlds[0])],
+  }
+
+  columns: List<Size> = positions(0, function.parameter_count).map(slot => {
+    pool.slots.find(slot) else (own.width() + (shared.find(slot) else panic("the rest are shared")))
+  })
+
+  returned = @enter(Context { function: pool.function, arguments: both.select(columns), kept: [] })
+  @store_slots(pool.function, positions(function.parameter_count, function.result_count), returned)
 }
 
 fn Analysis.store_slots(edit self, function: Size, slots: [Slot], stored: Frame) {

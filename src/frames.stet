@@ -41,6 +41,11 @@ pub fn selection(places: [Place], columns: [Size]) -> (List<Place>, List<Size>) 
   (moved, selected)
 }
 
+// Returns the places as they are once their world has been joined to one of this width.
+pub fn shifted(places: [Place], width: Size) -> List<Place> {
+  places.map(place => Place { ..place, owner: width + place.owner, column: width + place.column })
+}
+
 // Returns these columns in this order. A set takes its parts with it.
 pub fn Frame.select(self, columns: [Size]) -> Frame {
   (places, selected) = selection(@places, columns)

@@ -59,6 +59,7 @@ func toFunction(function lower.Function) Function {
 		Slots:          each(function.Slots, toKind),
 		ParameterCount: function.ParameterCount,
 		ResultCount:    function.ResultCount,
+		PassedOn:       function.PassedOn,
 		Blocks:         each(function.Blocks, toBlock),
 	}
 }

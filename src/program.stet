@@ -78,6 +78,7 @@ pub data Function {
   slots: List<Kind>,
   parameter_count: Size,
   result_count: Size,
+  passed_on: List<Slot> = [],  // the parameters that its recursion passes back unchanged, if any
   blocks: List<Block>,
 }
 

@@ -3,7 +3,8 @@
 import random { Rng }
 import ./flow { Limits }
 import ./program {
-  Block, Cell, Comparison, Function, Item, Kind, Operand, Operation, Program, Row, Step, Table,
+  Block, Cell, Comparison, Function, Item, Kind, Operand, Operation, Program, Row, Slot, Step,
+  Table,
 }
 import ./values { Range }
 import ./worlds { World }
@@ -93,6 +94,7 @@ fn draw_function(edit rng: Rng, parameter_count: Size) -> Function {
     slots: List.filled(table_slot, number) + [Kind.reference],
     parameter_count,
     result_count: if parameter_count == 0 { 0 } else { 1 },
+    passed_on: List.filled_by(parameter_count, slot => Slot(slot)).filter(_ => rng.below(3) == 0),
     blocks: blocks + [Block { steps: [], next: [] }],
   }
 }

@@ -57,7 +57,7 @@ const template = `
   type sink interface{ METHOD(name string, PARAMETERS) error }
   type printer struct{}
   func (printer) METHOD(name string, PARAMETERS) error { return nil }
-  func main() { raw, some := <-make(chan string), "x"; if raw == "" { some = "y" }; var to sink = MADE; CALLS }
+  func main() { raw, some := <-make(chan string), "x"; if len(raw) > len(some) { some = "y" }; var to sink = MADE; CALLS }
 
   `
 

@@ -118,11 +118,7 @@ type resolver struct {
 }
 
 func (a *aliases) newResolver() resolver {
-	var metrics []string
-	for _, listed := range a.counters {
-		metrics = append(metrics, listed.metric)
-	}
-	return resolver{a.lowering, a.newLineFinder(), a.newCopier().omitting(metrics).affected, map[*instance]int{}}
+	return resolver{a.lowering, a.newLineFinder(), a.newCopier().reaching(a.counters), map[*instance]int{}}
 }
 
 func (r resolver) copyOf(i *instance) int {

@@ -86,6 +86,7 @@ func Lower(files []File, recorders []Recorder, goroot string, tags []string) (Pr
 	if l.followsSets() {
 		l.addLosses()
 	}
+	l.markPassedOn()
 	return l.program, l.problems
 }
 

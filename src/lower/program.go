@@ -22,6 +22,7 @@ type Function struct {
 	Slots          []Kind
 	ParameterCount int
 	ResultCount    int
+	PassedOn       []int
 	Blocks         []Block
 
 	outline

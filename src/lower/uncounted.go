@@ -53,6 +53,15 @@ func (b *builder) callFromOutside(recorder *types.Func, index int, more []string
 	})
 }
 
+// reaching returns the functions that can reach a step that records any of these lines' metrics.
+func (c copier) reaching(listings []listing) map[int]bool {
+	var metrics []string
+	for _, listed := range listings {
+		metrics = append(metrics, listed.metric)
+	}
+	return c.omitting(metrics).affected
+}
+
 func (c copier) omitting(metrics []string) *omission {
 	key := fmt.Sprintf("%q", metrics)
 	if c.omissions[key] == nil {

@@ -1,0 +1,89 @@
+package lower
+
+import "slices"
+
+// A wrapper may answer its own call of an interface's method, so it looks recursive. The parameters that
+// come back round unchanged can't grow, so flow.stet needn't pool them with other calls'.
+
+// slotIn names a slot in the whole program.
+type slotIn struct{ function, slot int }
+
+// markPassedOn comes last. It leaves out the functions that can't reach a recorder.
+func (l *lowering) markPassedOn() {
+	c := l.newCopier()
+	var recording []dependency
+	for function := range c.reaching(l.listings) {
+		recording = append(recording, function)
+	}
+	callers := func(function dependency) (found []dependency) {
+		for _, caller := range c.callers[function.(int)] {
+			found = append(found, caller)
+		}
+		return found
+	}
+	for _, group := range components(recording, callers) {
+		if len(group) > 1 || slices.Contains(callers(group[0]), group[0]) {
+			l.markPassedOnAmong(group)
+		}
+	}
+}
+
+// markPassedOnAmong takes functions that all lead to each other.
+func (l *lowering) markPassedOnAmong(group []dependency) {
+	isMember := map[int]bool{}
+	for _, function := range group {
+		isMember[function.(int)] = true
+	}
+	var parameters []dependency
+	moves, changes := map[dependency][]dependency{}, map[dependency][]dependency{}
+	for index := range isMember {
+		function := l.program.Functions[index]
+		for slot := range function.ParameterCount {
+			parameters = append(parameters, slotIn{index, slot})
+		}
+		for _, block := range function.Blocks {
+			for _, step := range block.Steps {
+				for at, input := range step.Inputs {
+					if input.Constant != nil {
+						continue
+					}
+					from := slotIn{index, input.Slot}
+					switch {
+					case step.Action == Assign:
+						moves[from] = append(moves[from], slotIn{index, step.Outputs[at]})
+					case step.Action == Call && isMember[step.Index]:
+						moves[from] = append(moves[from], slotIn{step.Index, at})
+					default:
+						for _, output := range step.Outputs {
+							changes[from] = append(changes[from], slotIn{index, output})
+						}
+					}
+				}
+			}
+		}
+	}
+
+	next := func(from dependency) []dependency { return slices.Concat(moves[from], changes[from]) }
+	for _, cycle := range components(parameters, next) {
+		if len(cycle) == 1 || hasChange(cycle, changes) {
+			continue
+		}
+		for _, member := range cycle {
+			place := member.(slotIn)
+			if function := &l.program.Functions[place.function]; place.slot < function.ParameterCount {
+				function.PassedOn = append(function.PassedOn, place.slot)
+				slices.Sort(function.PassedOn)
+			}
+		}
+	}
+}
+
+func hasChange(cycle []dependency, changes map[dependency][]dependency) bool {
+	isInCycle := map[dependency]bool{}
+	for _, member := range cycle {
+		isInCycle[member] = true
+	}
+	return slices.ContainsFunc(cycle, func(from dependency) bool {
+		return slices.ContainsFunc(changes[from], func(to dependency) bool { return isInCycle[to] })
+	})
+}
