@@ -24,6 +24,7 @@
    to shared storage.
 9. A variable's line counts every call of its method on that counter, by whatever name it's reached.
 10. Counters that are made and used separately don't raise the ceilings of each other's metrics.
+11. Passing a call on unchanged never mixes its labels with another call's.
 
 ## Other rules
 - A self-contained package is one folder that imports only Go's standard library. A package that
@@ -77,7 +78,10 @@
 - If a map literal has a constant entry after a computed one with the same key, either value counts,
   since Go may set them in either order.
 - Another package's version of a listed interface is taken to change no set in any of its methods.
-  That covers the interface that a listed variable gets its method from.
+  That covers the interface that a listed variable gets its method from. Its version of any other
+  exported method may change one, if a value that has such a method can come from another package.
+- A wrapper that other packages can call is taken to be called with anything, unless it's a recorder
+  itself. So with only the inner type listed, an exposed wrapper makes its metric unbounded.
 - If a metric's name is outside text, it's reported as "any name passed to" its recorder, and its
   combinations count toward every known metric that it could name.
 - If several labels are unbounded, the advice is to drop all of them. A tie goes to the label that's

@@ -62,7 +62,12 @@ parameters, whatever the type calls its own. You may list the type's method as w
 have the same metric, and one takes all the arguments that the other does, a call on the type counts
 once.
 
-So a wrapper that satisfies the interface and cleans up labels is counted by what it's given, as well
+A wrapper or a list of sinks that only passes calls on keeps each call's name and labels together,
+whether the interface or the inner type is listed. What it passes has to be followed, as for any helper,
+so a label that's an `any` becomes outside text there. Wrappers that change a name or a label may mix
+it with other calls'.
+
+A wrapper that satisfies the interface and cleans up labels is counted by what it's given, as well
 as by what it passes on, and may be reported as unbounded. To count only what it passes on, list the
 inner type's method instead of the interface's.
 
@@ -89,8 +94,8 @@ parameter or an exported interface method. The report says where. To bound such 
 through a `switch` or a table before it's recorded.
 
 A ceiling can be higher than the truth. Fields behind pointers, variables that functions share, and
-the arguments of a recursive call are each followed separately, and such a field may always be
-empty. So may a variable that its own initializer can read by way of an interface's method, directly
+the arguments that a recursive call changes are each followed separately, and such a field may always
+be empty. So may a variable that its own initializer can read by way of an interface's method, directly
 or through other variables' initializers. The report has a note if a package was too large to follow
 in full detail.
 

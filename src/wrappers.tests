@@ -94,3 +94,51 @@ test "the report is as if the wrapper weren't there" {
   expect report_on(wrapped, list, shape, method)
     == report_on(template.replace("MADE", "printer\{}"), list, shape, method)
 }
+
+test "a set is lost if a list of sinks may have another package's, which could change it" {
+  (way, verdict) = each(
+    ("", "at most 1 series"),
+    (`func Add(s sink) { all = append(all, s) }`, "unbounded"),
+    (`func Add(s any) { all = append(all, s.(sink)) }`, "unbounded"),
+    (`func Add(s interface{ Count(map[string]string) }) { all = append(all, s) }`, "unbounded"),
+    (
+      `func Note[S sink]() { var s S; m := map[string]string{}; s.Count(m); printer{}.Count(m) }`,
+      "unbounded",
+    ),
+    (`func Add[S sink](s S) { all = append(all, s) }`, "unbounded"),
+    (
+      `type Options struct{ To sink }; func Add(o Options) { all = append(all, o.To) }`,
+      "unbounded",
+    ),
+  )
+
+  source = `
+    type sink interface{ Count(labels map[string]string) }
+    type printer struct{}
+    func (printer) Count(labels map[string]string) {}
+    var all = []sink{printer{}}
+    func Play() { labels := map[string]string{"a": "tv"}; for _, s := range all { s.Count(labels) } }
+
+    `
+
+  list = "printer.Count plays *labels"
+  whole = samples.lowered(source + way, list)
+  expect report.write(whole, recorders.parse(list), flow.analyze(whole))
+    .starts_with("plays: {verdict}")
+}
+
+test "a wrapper whose own count keeps growing doesn't use up the limits" {
+  source = `
+    type sink interface{ count(name string, n int) }
+    type wrapper struct{ next sink; total int }
+    func (w *wrapper) count(name string, n int) {
+      if n > 0 { w.next.count(name, n) }
+      w.total++
+      w.next.count("calls", w.total)
+    }
+    func Play(w *wrapper) { w.count("starts", 1) }
+    `
+
+  findings = flow.analyze(samples.lowered(source, "sink.count $name"))
+  expect findings.blurred.is_empty() and not findings.is_simplified
+}

@@ -209,6 +209,23 @@ echo 'step11 $name *all' > list
 timeout 30 "$PROGRAM" sets list > out
 test "$(grep -c ': at most 1 series$' out)" = 3000
 
+# 5,000 metrics, each of which has a key of its own, by way of three types that pass calls on.
+mkdir passed
+{
+  echo 'package passed'
+  echo 'type labels = map[string]string; type sink interface{ count(name string, all labels) }; var to sink = fanout{}'
+  echo 'type fanout []sink; func (f fanout) count(name string, all labels) { for _, s := range f { s.count(name, all) } }'
+  seq 2 | awk '{
+    printf "type wrapper%d struct{ next sink }; ", $1
+    printf "func (w wrapper%d) count(name string, all labels) { w.next.count(name, all) }\n", $1
+  }'
+  seq 5000 | awk '{ printf "func Event%d() { to.count(\"metric%d\", labels{\"key%d\": \"yes\"}) }\n", $1, $1, $1 }'
+} > passed/passed.go
+echo 'sink.count $name *all' > list
+timeout 30 "$PROGRAM" passed list > out
+test "$(grep -c ': at most 1 series$' out)" = 5000
+if grep -q '^note' out; then exit 1; fi
+
 # 3,000 counters of one type, each with its own metric. Half are exported, and one has a bad label.
 mkdir counters
 {

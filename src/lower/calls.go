@@ -4,6 +4,7 @@ import (
 	"fmt"
 	"go/ast"
 	"go/types"
+	"slices"
 )
 
 // invocation is a call whose arguments have been evaluated, but not yet converted to the types of
@@ -198,14 +199,7 @@ func (b *builder) dispatch(method *types.Func, call invocation) []value {
 	results := b.newSlots(b.resultKinds(call.signature)...)
 	var paths []func()
 	if method.Exported() {
-		outside := call
-		if b.isListedInterface(method, call) {
-			outside.arguments = nil // Another package's version is taken to change no set.
-			for _, argument := range call.arguments {
-				outside.arguments = append(outside.arguments, argument.withoutSets())
-			}
-		}
-		paths = append(paths, func() { b.assign(results, leavesOf(b.callOutside(outside))) })
+		paths = append(paths, func() { b.assign(results, leavesOf(b.callForeignVersion(method, call))) })
 	}
 	for _, candidate := range b.answers(method, call) {
 		paths = append(paths, func() {
@@ -217,6 +211,26 @@ func (b *builder) dispatch(method *types.Func, call invocation) []value {
 	}
 	b.either(paths...)
 	return b.splitResults(call.signature, results)
+}
+
+// callForeignVersion calls another package's version of a method. That may change a set, unless it's a
+// listed interface's.
+func (b *builder) callForeignVersion(method *types.Func, call invocation) []value {
+	call.arguments = slices.Clone(call.arguments)
+	for i, argument := range call.arguments {
+		for _, set := range argument.sets() {
+			if b.isListedInterface(method, call) {
+				break
+			}
+			step := Step{Action: Escape, Blame: b.blame(whenPassedOn, call.from), Inputs: []Operand{set}}
+			if !b.isGeneric { // Another package may choose a type argument without passing any value.
+				step.method = method
+			}
+			b.emit(step)
+		}
+		call.arguments[i] = argument.withoutSets()
+	}
+	return b.callOutside(call)
 }
 
 // answers returns the package's methods that a call of an interface's method may run.

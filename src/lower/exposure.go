@@ -120,3 +120,20 @@ func (l *lowering) isReachable(function *types.Func) bool {
 	owner, isNamed := types.Unalias(pointee(receiver.Type())).(*types.Named)
 	return function.Exported() && (!isNamed || l.exposed[owner.Origin()])
 }
+
+// foreignMethods returns the Ids of the methods that another package's value may have here. It has to
+// come after all of the functions and initializers have been lowered.
+func (l *lowering) foreignMethods() map[string]bool {
+	ids := map[string]bool{}
+	for typ := range l.exposed {
+		if !types.IsInterface(typ) && !isPointer(typ) {
+			typ = types.NewPointer(typ)
+		}
+		for selection := range types.NewMethodSet(typ).Methods() {
+			if method := selection.Obj().(*types.Func); isAbstract(method) || method.Pkg() != l.pkg {
+				ids[method.Id()] = true
+			}
+		}
+	}
+	return ids
+}

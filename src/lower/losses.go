@@ -9,6 +9,15 @@ import (
 // finds each slot whose set may be changed by way of another, and adds a step that loses it there.
 
 func (l *lowering) addLosses() {
+	mayBeForeign := l.foreignMethods()
+	for _, function := range l.program.Functions {
+		for at, block := range function.Blocks {
+			function.Blocks[at].Steps = slices.DeleteFunc(block.Steps, func(step Step) bool {
+				return step.method != nil && !mayBeForeign[step.method.Id()]
+			})
+		}
+	}
+
 	k := newKnowledge(slices.Clone(l.program.Functions))
 	var tracers []*tracer
 	for index := range k.functions {

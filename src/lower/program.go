@@ -1,6 +1,9 @@
 package lower
 
-import "math/big"
+import (
+	"go/types"
+	"math/big"
+)
 
 // These types mirror those in program.stet, which says what they mean.
 
@@ -68,7 +71,8 @@ type Step struct {
 	Inputs  []Operand
 	Outputs []int
 
-	site *callSite // for a Call or a Record that depends on which counter it's given
+	site   *callSite   // for a Call or a Record that depends on which counter it's given
+	method *types.Func // for an Escape that happens only if another package can have a version of this
 }
 
 type Action int
