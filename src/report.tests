@@ -1446,3 +1446,196 @@ test "a list of sinks passes each call on with its own labels" {
 
     `
 }
+
+test "a stored time, a helper that sets a variable and a prefix leave counters separate" {
+  source = `
+    package service
+
+    import "time"
+
+    type counter struct{ total int }
+
+    func (c *counter) Add(label string) { c.total++ }
+
+    var all []*counter
+
+    func newCounter() *counter {
+      c := &counter{}
+      all = append(all, c)
+      return c
+    }
+
+    var starts, titles = newCounter(), newCounter()
+
+    type stamp struct{ time.Time }
+
+    var stamps = make([]stamp, 1)
+
+    func Touch() { stamps[0].Time = time.Now() }
+
+    var seeks, searches *counter
+
+    func define(p **counter) { *p = &counter{} }
+
+    func init() {
+      define(&seeks)
+      define(&searches)
+    }
+
+    type named string
+
+    func (n named) inc(label string) {}
+
+    const prefix = "playback_"
+
+    var stalls, errors = named(prefix + "stalls"), named(prefix + "errors")
+
+    func Play(title string) {
+      starts.Add("tv")
+      titles.Add(title)
+      seeks.Add("phone")
+      searches.Add(title)
+      stalls.inc("web")
+      errors.inc(title)
+    }
+    `
+
+  list = `
+    starts.Add starts device=label
+    titles.Add titles title=label
+    seeks.Add seeks device=label
+    stalls.inc stalls device=label
+    `
+
+  expect report(source, list) == `
+    seeks: at most 1 series
+      device  1 value: "phone"
+      drop device, though no one label saves anything
+
+    stalls: at most 1 series
+      device  1 value: "web"
+      drop device, though no one label saves anything
+
+    starts: at most 1 series
+      device  1 value: "tv"
+      drop device, though no one label saves anything
+
+    titles: unbounded
+      title  unbounded, from parameter title of Play, which other packages can call (p.go:42)
+      drop title to leave at most 1 series
+
+    `
+}
+
+test "a generic registry, look-alike structs and a method expression leave counters separate" {
+  source = `
+    package service
+
+    type counter struct{ total int }
+
+    func (c *counter) inc(values ...string) { c.total++ }
+
+    type registry[T any] struct{ items []T }
+
+    func (r *registry[T]) add(v T) T {
+      r.items = append(r.items, v)
+      return v
+    }
+
+    var all registry[*counter]
+    var starts, titles = all.add(&counter{}), all.add(&counter{})
+    var stalls, unused = all.add(&counter{}), all.add(&counter{})
+
+    type player struct{ c *counter }
+    type seeker struct{ c *counter }
+
+    var seeks, searches = &counter{}, &counter{}
+
+    func Play(title string) {
+      starts.inc("tv")
+      titles.inc(title)
+      (*counter).inc(stalls, "web")
+      player{seeks}.c.inc("phone")
+      seeker{searches}.c.inc(title)
+    }
+    `
+
+  list = `
+    starts.inc starts device=values[0]
+    titles.inc titles title=values[0]
+    unused.inc unused device=values[0]
+    seeks.inc seeks device=values[0]
+    `
+
+  expect report(source, list) == `
+    seeks: at most 1 series
+      device  1 value: "phone"
+      drop device, though no one label saves anything
+
+    starts: at most 1 series
+      device  1 value: "tv"
+      drop device, though no one label saves anything
+
+    titles: unbounded
+      title  unbounded, from parameter title of Play, which other packages can call (p.go:23)
+      drop title to leave at most 1 series
+
+    unused: never recorded
+
+    `
+}
+
+test "an exported registry that gives nothing out keeps its counters private" {
+  source = `
+    package service
+
+    type Counter struct{ total int }
+
+    func (c *Counter) Inc(values ...string)         { c.Add(1, values...) }
+    func (c *Counter) Add(by int, values ...string) { c.total += by }
+    func (c *Counter) Total() int                   { return c.total }
+
+    type Collector interface{ Total() int }
+
+    var counters []*Counter
+    var collectors []Collector
+
+    func Register(c ...*Counter) { counters = append(counters, c...) }
+    func Collect(c Collector)    { collectors = append(collectors, c) }
+
+    func Total() (n int) {
+      for _, c := range collectors {
+        n += c.Total()
+      }
+      return n
+    }
+
+    var starts, seeks = &Counter{}, &Counter{}
+
+    func init() {
+      Register(starts)
+      Collect(seeks)
+    }
+
+    func Play() {
+      starts.Inc("tv")
+      seeks.Add(1, "phone")
+    }
+    `
+
+  list = `
+    starts.Add starts device=values[0]
+    seeks.Add seeks device=values[0]
+    `
+
+  expect report(source, list) == `
+    seeks: at most 1 series
+      device  1 value: "phone"
+      drop device, though no one label saves anything
+
+    starts: at most 1 series
+      device  1 value: "tv"
+      drop device, though no one label saves anything
+
+    `
+}
