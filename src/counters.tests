@@ -27,6 +27,21 @@ const parts = `
   func registered(name string) *counter { c := newCounter(name); registry = append(registry, c); return c }
   func checked(name string) (*counter, error) { if name == "" { return nil, nil }; return newCounter(name), nil }
   func must[T any](made T, err error) T { return made }
+  func define(p **counter) { if p != nil { *p = &counter{}; registry = append(registry, *p) } }
+  func defineLater(p **counter) { func() { define(p) }() }
+  func defineAs(p *incrementer) { *p = new(counter) }
+  func defineNew[T any](p **T) { *p = new(T) }
+  func defineTo[T any](p *T, made T) { *p = made }
+  type named string
+  func (named) inc(label string) {}
+  const prefix, namedPrefix = "playback_", named("playback_")
+  type numbered int
+  func (numbered) inc(label string) {}
+  type list[T any] struct{ items []T }
+  func (l *list[T]) add(v T) T { l.items = append(l.items, v); return v }
+  type pool[T any] struct{ list[*T] }
+  func (p *pool[T]) fresh() *T { return p.add(new(T)) }
+  var listed, pooled = list[*counter]{}, pool[counter]{}
 
   `
 
@@ -56,6 +71,18 @@ const declarations: List<Text> = [
   `var NAME = must(checked("NAME"))`,
   `var NAME, _ = must(registered("NAME"), nil), must(new(int), nil)`,
   `var NAME = func() *counter { return newCounter("NAME") }()`,
+  `var NAME = listed.add(&counter{})`,
+  `var NAME = pooled.fresh()`,
+  `var NAME = named(prefix + "NAME")`,
+  `var NAME = namedPrefix + "NAME"`,
+  `var NAME = -numbered(len("NAME"))`,
+  `var NAME *counter; func init() { define(&NAME) }`,
+  `var NAME *counter; func init() { defineLater(&NAME) }`,
+  `var NAME gauge; func init() { define(&NAME.counter) }`,
+  `var NAME incrementer; func init() { defineAs(&NAME) }`,
+  `var NAME *counter; func init() { defineNew(&NAME) }`,
+  `var NAME *counter; func init() { defineTo(&NAME, registered("NAME")) }`,
+  `type hasNAME struct{ c *counter }; var NAME = hasNAME{new(counter)}.c`,
 ]
 
 fn with_starts(declaration: Str, rest: Str) -> Text {
@@ -163,6 +190,50 @@ test "counters that are made separately count only their own calls" {
   expect by_line(source) == "tv | stall"
 }
 
+// None of these uses a listed counter, other than to put it somewhere that nothing records from.
+const bystanders: List<Text> = [
+  `type clock struct{}; func (clock) inc(by int) {}; func Touch(all []struct{ clock }, now []clock) { all[0].clock = now[0] }`,
+  `type clock struct{}; func (clock) inc(by int) {}; func Note[T any](to interface{ inc(int) }, n int) { to.inc(n) }`,
+  `func Note(raw string) { (*counter).inc(registered("other"), raw) }`,
+  `func Note(raw string) { incrementer.inc(registered("other"), raw); (*timer).inc(new(timer), raw) }`,
+  `func (c *counter) note(s string) { c.inc(s) }; func Note(raw string) { (*counter).note(registered("other"), raw) }`,
+  `type a struct{ c incrementer }; type b struct{ c incrementer }; func Note(raw string) { c := starts; _ = a{ADDRESS}; b{new(counter)}.c.inc(raw) }`,
+  `var kept list[incrementer]; func Note(raw string) { c := starts; kept.add(ADDRESS); kept.add(new(counter)).inc(raw) }`,
+]
+
+test "nothing that's done with other values raises a counter's ceiling" {
+  set_time_limit(120s)
+  declaration = each(declarations)
+  variables = ["starts", "failures", "titles", "unused"].map(name => used(declaration, name, ""))
+  source = """
+    {parts}{variables.join("\n")}
+    func Play(raw string) \{ starts.inc("tv"); failures.inc("stall"); titles.inc(raw) }
+    """
+
+  is_value = ["NAME counter", "= *new", "NAME timer", "struct\{ timer", "NAME box"].any(
+    words => declaration.contains(words)
+  )
+
+  bystander = each(bystanders).replace("ADDRESS", if is_value { "&c" } else { "c" })
+  expect by_line("{source}\n{bystander}", "{both_list}\nunused.inc unused label") == "tv | stall | "
+}
+
+test "a look-alike method's type is no counter, if the variables' type is known" {
+  use = each(
+    `func Renew(all []*tally) { *all[0] = *all[1] }`,
+    `func Note(raw string) { incrementer(tally{}).inc(raw) }`,
+    `func Note(raw string) { if t, ok := incrementer(starts).(*tally); ok { t.inc(raw) } }`,
+  )
+
+  source = `
+    var starts, failures = registered("starts"), registered("failures")
+    func Play() { starts.inc("tv"); failures.inc("stall") }
+
+    `
+
+  expect by_line(parts + source + use) == "tv | stall"
+}
+
 // Each of these calls the method on `starts` by another name, with outside text.
 const other_names: List<Text> = [
   `c := *starts; c.inc(raw)`,
@@ -212,6 +283,23 @@ const other_names: List<Text> = [
   `same(starts).inc(raw)`,
   `same[any](starts).(*counter).inc(raw)`,
   `via(starts, raw)`,
+  `var c *counter; defineTo(&c, starts); c.inc(raw)`,
+  `var c *counter; func(p **counter) { *p = starts }(&c); c.inc(raw)`,
+  `func(p **counter) { (*p).inc(raw) }(&starts)`,
+  `var c *counter; *func(p **counter) **counter { return p }(&c) = starts; c.inc(raw)`,
+  `var c, d *counter; func(p **counter) { p = &d; *p = starts }(&c); d.inc(raw)`,
+  `var c *counter; func(p **counter) { f := []func(**counter){func(q **counter) { *q = starts }}; f[0](p) }(&c); c.inc(raw)`,
+  `var c *counter; *any(&c).(**counter) = starts; c.inc(raw)`,
+  `g := &gauge{}; h := g; defineTo(&h.counter, starts); g.inc(raw)`,
+  `(*counter).self(starts).inc(raw)`,
+  `slot[*counter].get(slot[*counter]{starts}).inc(raw)`,
+  `(*gauge).inc(func() (*gauge, string) { return &gauge{starts}, raw }())`,
+  `type a struct{ c *counter }; type b a; (*b)(&a{starts}).c.inc(raw)`,
+  `type a struct{ c *counter }; var x a = struct{ c *counter }{starts}; x.c.inc(raw)`,
+  `type a struct{ c *counter }; var x a; for _, x = range append([]struct{ c *counter }{}, struct{ c *counter }{starts}) {}; x.c.inc(raw)`,
+  `type p = struct{ c *counter }; type a p; a(p{starts}).c.inc(raw)`,
+  `type a struct{ c *counter }; holding[a](starts)[0].c.inc(raw)`,
+  `type own struct{ *counter; inc int }; type twin struct{ *counter; inc int }; twin(own{starts, 0}).counter.inc(raw)`,
 ]
 
 test "a call counts by whatever name the counter is reached" {
@@ -221,6 +309,7 @@ test "a call counts by whatever name the counter is reached" {
     func (c *counter) self() *counter \{ return c }
     func same[T any](c T) T \{ return c }
     func via[T incrementer](c T, label string) \{ c.inc(label) }
+    func holding[T ~struct\{ c *counter }](c *counter) []T \{ return []T\{\{c}} }
     type slot[T any] struct\{ item T }
     func (s slot[T]) get() T \{ return s.item }
     func (s slot[T]) copyTo(to *T) \{ *to = s.item }
@@ -389,6 +478,20 @@ test "a counter that they can get in any way has the note, and counts what they 
     `type Metrics struct{ Starts *Counter }; func Get() Metrics { return Metrics{starts} }`,
     `type wrapper struct{ *Counter }; func Get() wrapper { return wrapper{starts} }`,
     `type Metric interface{}; func All() []Metric { return []Metric{starts} }`,
+    `type Metric interface{}; var all []Metric; func Add(m Metric) { all = append(all, m, starts) }; func Get() Metric { return all[0] }`,
+    `type Metric interface{}; func Each(m Metric, visit func(Metric)) { visit(starts) }`,
+    `type Metric interface{}; type metric interface{}; func Get(m Metric) metric { m = starts; return m }`,
+    `type Metric interface{ Merge(Metric) }; func (*Counter) Merge(Metric) {}; func Add(m Metric) { m.Merge(starts) }`,
+    `type Metric interface{}; func Fill(all []Metric) { all[0] = starts }`,
+    `func Fill(all ...*Counter) { copy(all, registry) }`,
+    `func Fill(all []*Counter) { _ = append(all, starts) }`,
+    `func Fill(all [][]*Counter) { for _, row := range all { row[0] = starts } }`,
+    `func Fill(all map[string]*Counter) { fill(all) }; func fill(all map[string]*Counter) { all[""] = starts }`,
+    `func Send(to chan *Counter) { to <- starts }`,
+    `func Use(all ...*Counter) { starts = all[0] }`,
+    `func Get(to **Counter) { *to = starts }`,
+    `func Get() (c any) { pipe := make(chan *Counter, 1); pipe <- starts; for c = range pipe { break }; return }`,
+    `type own struct{ *Counter; Inc int }; func Get() *own { return &own{Counter: starts} }`,
   )
 
   source = "{exported_parts}{way}\n" + `
@@ -407,9 +510,48 @@ test "a counter that they can get in any way has the note, and counts what they 
     `func (c *Counter) Note(raw string) { c.Inc(raw) }`,
     `type Options struct{ To Incrementer }; func Note(o *Options, raw string) { o.To.Inc(raw) }`,
     `var Sink Incrementer; func Note(raw string) { Sink.Inc(raw) }`,
+    `type Noter interface{ note(string) }; func (c *Counter) note(s string) { c.Inc(s) }; func Note(to Noter, raw string) { to.note(raw) }`,
   )
 
   expect by_line(source + helper, list) == "* | stall"
+}
+
+test "an exported registry that gives nothing out doesn't let them get its counters" {
+  (parameter, keeping) = each(
+    ("c ...KIND", "all = append(all, c...)"),
+    ("c KIND", "all = append(all, c)"),
+    ("c ...KIND", "for _, each := range c \{ if each != nil \{ all = append(all, each) } }"),
+    ("c ...KIND", "all = make([]KIND, len(c)); copy(all, c)"),
+    ("c ...KIND", "add(c...) }; func add(c ...KIND) \{ all = append(all, c[0])"),
+  )
+
+  (owner, caller) = each(("", ""), ("(*Registry)", "Default."))
+  source = """
+    {exported_parts}
+    type Collector interface\{ Total() int }
+    func (*Counter) Total() int \{ return 0 }
+    type Registry struct\{}
+    var Default Registry
+    var all []KIND
+    func {owner} Register({parameter}) \{ {keeping} }
+    var starts = NewCounter("starts")
+    func Play() \{ {caller}Register(starts); starts.Inc("tv") }
+    """.replace("KIND", each("*Counter", "Incrementer", "Collector"))
+
+  expect by_line(source, "starts.Add plays label") == "tv"
+  expect noted(source, "starts.Add plays label") == ""
+}
+
+test "they may convert a struct that they can get to another that has the same fields" {
+  source = exported_parts + `
+    type Player struct{ c *Counter }
+    type Seeker struct{ c *Counter }
+    var starts = NewCounter("starts")
+    func NewPlayer() Player { return Player{starts} }
+    func (s Seeker) Search(raw string) { s.c.Inc(raw) }
+    `
+
+  expect by_line(source, "starts.Inc plays label") == "*"
 }
 
 test "exported counters stay separate, whether or not they're listed" {

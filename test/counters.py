@@ -68,6 +68,10 @@ func (r R@[T]) store(v T) { *r.p = v }
 func some@[T any](p *T) R@[T] { return R@[T]{p} }
 func boxed@[T any](v T) *T { return &v }
 func put@[T any](to *T, v T) { *to = v }
+type L@[T any] struct{ items []T }
+func (l *L@[T]) add(v T) T { l.items = append(l.items, v); return v }
+func define@(to **C@, from *C@) { *to = from }
+func defined@(from *C@) (c *C@) { define@(&c, from); return }
 var all@ []*C@
 var spare@ *C@
 var p@, v@, i@, g@ = <made>, <made value>, I@(<made>), G@{<made>}
@@ -82,7 +86,8 @@ func case@() {
 
 # The first two of each kind have no further choices.
 TAME = {
-    "made": ["new@()", "kept@()", "same(new@())", "new@().self()"],
+    "made": ["new@()", "kept@()", "same(new@())", "new@().self()", "new(L@[*C@]).add(<made>)", "defined@(<made>)",
+             "(*C@).self(<made>)"],
     "made value": ["*new@()", "*kept@()"],
     "pointer": ["p@", "p", "(&v@)", "(&v)", "g@.C@", "g.C@", "new@()", "<pointer>.self()", "<value>.clone()"],
     "value": ["v@", "v", "(*<pointer>)", "(T@{<value>}).C@"],
@@ -128,6 +133,7 @@ WILD = {
         "defer func() { p = recover().(*C@) }(); panic(<pointer>)", "for _, h := range []*G@{g, &g@} { h.C@ = <pointer> }",
         "(R@[C@]{<pointer>}).store(<value>)", "some@(<address>).store(<pointer>)", "*some@(<pointer>).p = <value>",
         "put@(<pointer>, <value>)", "put@(<address>, <pointer>)", "put@(&i, <interface>)",
+        "define@(<address>, <pointer>)",
     ],
     "address": ["&p", "&p@", "&g.C@", "&g@.C@", "&s.p"],
 }
