@@ -66,8 +66,8 @@ type aliases struct {
 	globals    map[any]*node // by package variable, fieldKey or method's Id
 	overwrites []overwrite
 	types      []types.Type
-	listed     map[string]bool
-	forms      map[types.Type]form // by type parameter
+	listed     map[*types.Func]bool // whether a line for it has an interface
+	forms      map[types.Type]form  // by type parameter
 	isCounter  map[types.Type]bool
 	isPromoter map[fieldKey]bool // Some type gets a listed method through this embedded field.
 }
@@ -79,7 +79,7 @@ func (l *lowering) newAliases() *aliases {
 		given:      hollowNode(),
 		globals:    map[any]*node{},
 		types:      l.declaredTypes(),
-		listed:     map[string]bool{},
+		listed:     map[*types.Func]bool{},
 		forms:      map[types.Type]form{},
 		isCounter:  map[types.Type]bool{nil: false},
 		isPromoter: map[fieldKey]bool{},
@@ -87,7 +87,7 @@ func (l *lowering) newAliases() *aliases {
 	a.foreign, a.lost = newNode(a.given), newNode(a.given)
 	a.unseen = newNode(a.foreign, a.lost)
 	for _, listed := range l.counters {
-		a.listed[listed.function.Name()] = true
+		a.listed[listed.function] = a.listed[listed.function] || listed.contract != nil
 	}
 	a.findForms()
 	a.findPromoters()
@@ -107,10 +107,13 @@ func (a *aliases) mayBeCounter(typ types.Type) bool {
 
 func (a *aliases) hasListedMethod(typ types.Type) bool { return len(a.pathsToMethods(typ)) > 0 }
 
+// pathsToMethods leaves out a look-alike, such as time.Time's Add, that no listed counter can have.
 func (a *aliases) pathsToMethods(typ types.Type) (paths [][]int) {
-	for name := range a.listed {
-		object, index, _ := types.LookupFieldOrMethod(typ, true, a.pkg, name)
-		if _, isMethod := object.(*types.Func); isMethod {
+	for listed, hasInterface := range a.listed {
+		object, index, _ := types.LookupFieldOrMethod(typ, true, a.pkg, listed.Name())
+		method, isMethod := object.(*types.Func)
+		if isMethod && (method.Origin() == listed ||
+			(hasInterface || isAbstract(method)) && mayBeIdentical(method.Signature(), listed.Signature())) {
 			paths = append(paths, index)
 		}
 	}
@@ -225,6 +228,7 @@ func (a *aliases) put(to, from held) {
 	}
 	switch {
 	case !a.mayBeCounter(from.typ) && (!a.mayBeCounter(to.typ) || isRawMaterial(from.typ)):
+	case a.isLookAlike(to.typ, from.typ) || a.isLookAlike(from.typ, to.typ):
 	case a.isOpenInterface(to.typ):
 		a.given.sources[from.node] = true
 	case a.isOpenInterface(from.typ):
@@ -238,6 +242,12 @@ func (a *aliases) put(to, from held) {
 	case to.node != from.node:
 		to.sources[from.node] = true
 	}
+}
+
+// isLookAlike says whether a type is no counter's, though it goes in an interface that's followed.
+func (a *aliases) isLookAlike(typ, holder types.Type) bool {
+	return !a.mayBeCounter(typ) && !types.IsInterface(typ) &&
+		a.mayBeCounter(holder) && types.IsInterface(holder) && !isTypeParameter(holder)
 }
 
 // give is for a value that's passed to another package's function.

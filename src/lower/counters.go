@@ -35,6 +35,9 @@ func findCounters(listings []listing) (counters []listing) {
 
 // hasMethodOf says whether a call has the method of a variable's line, whatever its receiver is.
 func (b *builder) hasMethodOf(listed listing, callee *types.Func, call invocation) bool {
+	if !mayBeIdentical(call.signature, listed.function.Signature()) {
+		return false
+	}
 	if listed.contract != nil {
 		return !call.isDispatched && b.mayAnswer(listed.function, callee, call)
 	}
