@@ -157,13 +157,18 @@ type result struct {
 	at int
 }
 
-// resultOf gives an expression a node of its own if `follow` or a call adds all of its sources.
+// resultOf gives an expression a node of its own if it makes a counter, or if `follow` or a call adds
+// all of its sources.
 func (i *instance) resultOf(e ast.Expr, at int, typ types.Type) held {
-	switch e := ast.Unparen(e).(type) {
-	case *ast.CallExpr, *ast.TypeAssertExpr, *ast.SliceExpr, *ast.CompositeLit, *ast.BasicLit:
-		if i.mayBeCounter(typ) {
-			return held{node: nodeIn(i.nodes, result{e, at}), typ: typ}
-		}
+	e, isOwn := ast.Unparen(e), i.info.Types[e].Value != nil
+	switch e := e.(type) {
+	case *ast.CallExpr, *ast.TypeAssertExpr, *ast.SliceExpr, *ast.CompositeLit, *ast.BinaryExpr:
+		isOwn = true
+	case *ast.UnaryExpr:
+		isOwn = e.Op != token.ARROW
+	}
+	if isOwn && i.mayBeCounter(typ) {
+		return held{node: nodeIn(i.nodes, result{e, at}), typ: typ}
 	}
 	return i.lostAs(typ)
 }
