@@ -290,6 +290,10 @@ const other_names: List<Text> = [
   `var c, d *counter; func(p **counter) { p = &d; *p = starts }(&c); d.inc(raw)`,
   `var c *counter; func(p **counter) { f := []func(**counter){func(q **counter) { *q = starts }}; f[0](p) }(&c); c.inc(raw)`,
   `var c *counter; *any(&c).(**counter) = starts; c.inc(raw)`,
+  `var c *counter; func(p **counter) { q := &p; **q = starts }(&c); c.inc(raw)`,
+  `var c *counter; func(p **counter) { q := &*p; *q = starts }(&c); c.inc(raw)`,
+  `var c *counter; p := &c; func(q ***counter) { **q = starts }(&p); c.inc(raw)`,
+  `var c *counter; for p := range map[**counter]bool{&c: true} { *p = starts }; c.inc(raw)`,
   `g := &gauge{}; h := g; defineTo(&h.counter, starts); g.inc(raw)`,
   `(*counter).self(starts).inc(raw)`,
   `slot[*counter].get(slot[*counter]{starts}).inc(raw)`,

@@ -49,7 +49,8 @@ func (n *node) search(withCopied bool) []*node {
 type held struct {
 	*node
 	typ        types.Type
-	isIndirect bool // Setting it changes each counter that the node may hold.
+	isIndirect bool  // Setting it changes each counter that the node may hold.
+	address    *held // the place that it points to, if it's a pointer to a pointer and that's known
 }
 
 // overwrite puts the source in each counter that the target may hold.
@@ -185,7 +186,7 @@ func (a *aliases) fieldIn(owner held, index int) held {
 	}
 	f := fieldOf(shape, index)
 	if f.Embedded() && (a.isPromoter[f.key] || f.Pkg() != a.pkg) {
-		return held{owner.node, part.typ, true}
+		return held{node: owner.node, typ: part.typ, isIndirect: true}
 	}
 	part.node = nodeIn(a.globals, f.key)
 	if f.Pkg() != a.pkg {
@@ -223,6 +224,7 @@ func (a *aliases) fieldsIn(owner held, path []int) held {
 
 // put notes that a value may be stored in a place.
 func (a *aliases) put(to, from held) {
+	a.loseAddress(from)
 	if types.IsInterface(to.typ) {
 		a.box(to.typ, from)
 	}
@@ -244,6 +246,14 @@ func (a *aliases) put(to, from held) {
 	}
 }
 
+// loseAddress is for an address that goes anywhere but to a helper's parameter.
+func (a *aliases) loseAddress(v held) {
+	if place := v.address; place != nil {
+		a.put(a.lostAs(place.typ), *place)
+		a.put(*place, a.lostAs(place.typ))
+	}
+}
+
 // isLookAlike says whether a type is no counter's, though it goes in an interface that's followed.
 func (a *aliases) isLookAlike(typ, holder types.Type) bool {
 	return !a.mayBeCounter(typ) && !types.IsInterface(typ) &&
@@ -252,6 +262,7 @@ func (a *aliases) isLookAlike(typ, holder types.Type) bool {
 
 // give is for a value that's passed to another package's function.
 func (a *aliases) give(v held) {
+	a.loseAddress(v)
 	if a.mayBeCounter(v.typ) {
 		a.given.sources[v.node] = true
 	}

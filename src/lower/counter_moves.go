@@ -48,12 +48,6 @@ func (i *instance) follow(syntax ast.Node) bool {
 			keyType, _ := itemTypes(i.info.TypeOf(s.X))
 			i.put(i.lostAs(keyType), i.valueOf(s.Index))
 		}
-	case *ast.UnaryExpr:
-		if s.Op == token.AND && !i.mayBeCounter(i.info.TypeOf(s)) { // as for a pointer to a pointer
-			target := i.valueOf(s.X)
-			i.put(i.lostAs(target.typ), target)
-			i.put(target, i.lostAs(target.typ))
-		}
 	case *ast.CompositeLit:
 		i.followLiteral(s)
 	case *ast.CallExpr:
@@ -133,7 +127,7 @@ func (i *instance) valuesOf(list []ast.Expr) (values []held) {
 func (i *instance) valueOf(e ast.Expr) held {
 	typ := i.info.TypeOf(e)
 	if !i.mayBeCounter(typ) {
-		return i.lostAs(typ)
+		return held{node: i.lost, typ: typ, address: i.addressIn(e)}
 	}
 	switch e := ast.Unparen(e).(type) {
 	case *ast.Ident:
@@ -143,13 +137,35 @@ func (i *instance) valueOf(e ast.Expr) held {
 			return i.fieldsIn(i.valueOf(e.X), selection.Index())
 		}
 	case *ast.StarExpr:
-		return held{i.valueOf(e.X).node, typ, i.formOf(typ)&byValue != 0}
+		pointer := i.valueOf(e.X)
+		if pointer.address != nil {
+			return held{node: pointer.address.node, typ: typ, isIndirect: pointer.address.isIndirect}
+		}
+		return held{node: pointer.node, typ: typ, isIndirect: i.formOf(typ)&byValue != 0}
 	case *ast.UnaryExpr:
 		if e.Op == token.AND {
 			return held{node: i.valueOf(e.X).node, typ: typ}
 		}
 	}
 	return i.resultOf(e, 0, typ)
+}
+
+// addressIn takes an expression that isn't followed, and returns nil unless it's known to point to a
+// place that is.
+func (i *instance) addressIn(e ast.Expr) *held {
+	switch e := ast.Unparen(e).(type) {
+	case *ast.Ident:
+		if v := i.info.Uses[e]; v != nil {
+			return i.around(v).addresses[v]
+		}
+	case *ast.UnaryExpr:
+		if e.Op == token.AND {
+			if place := i.valueOf(e.X); i.mayBeCounter(place.typ) {
+				return &place
+			}
+		}
+	}
+	return nil
 }
 
 type result struct {

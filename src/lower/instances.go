@@ -38,9 +38,10 @@ type instance struct {
 	*tracing
 	outline
 	instanceKey
-	nodes   map[any]*node
-	callees map[*callSite]*instance
-	caller  *instance // the first, unless every caller shares this instance
+	nodes     map[any]*node
+	addresses map[types.Object]*held // what its parameters point to, as in define(&starts)
+	callees   map[*callSite]*instance
+	caller    *instance // the first, unless every caller shares this instance
 }
 
 // instanceKey says which calls share an instance. A helper has one for each choice of counters, and
@@ -174,8 +175,12 @@ func (i *instance) enter(site *callSite, arguments []held) *instance {
 	if shared.outer.syntax == function.syntax {
 		shared.outer = shared.outer.outer
 	}
-	key, passed := shared, map[any]*node{}
+	key, passed, addresses := shared, map[any]*node{}, map[types.Object]*held{}
 	for at, parameter := range parametersOf(function.signature) {
+		if place := arguments[at].address; place != nil && i.mayTakeAddress(parameter) {
+			key.arguments += fmt.Sprintf("%d:%p,%t ", at, place.node, place.isIndirect)
+			addresses[parameter] = place
+		}
 		if i.mayBeCounter(parameter.Type()) {
 			key.arguments += fmt.Sprintf("%p ", arguments[at].node)
 			if i.mayBeCounter(arguments[at].typ) && !i.isChanged(parameter) {
@@ -187,12 +192,12 @@ func (i *instance) enter(site *callSite, arguments []held) *instance {
 		key.maker, key.site = i, site
 	}
 	if key != shared && i.instances[key] == nil && !i.mayAddInstance(site.callee) {
-		key, passed = shared, map[any]*node{}
+		key, passed, addresses = shared, map[any]*node{}, nil
 	}
 
 	callee := i.instances[key]
 	if callee == nil {
-		callee = &instance{i.tracing, function, key, passed, map[*callSite]*instance{}, nil}
+		callee = &instance{i.tracing, function, key, passed, addresses, map[*callSite]*instance{}, nil}
 		if key != shared || key.outer.outer != nil {
 			callee.caller = i
 		}
@@ -200,7 +205,9 @@ func (i *instance) enter(site *callSite, arguments []held) *instance {
 		ast.Inspect(function.syntax, callee.follow)
 	}
 	for at, parameter := range parametersOf(function.signature) {
-		i.put(callee.variable(parameter), arguments[at])
+		if addresses[parameter] == nil {
+			i.put(callee.variable(parameter), arguments[at])
+		}
 	}
 	for at := range function.signature.Results().Len() {
 		taker := i.lostAs(anyType)
@@ -210,6 +217,11 @@ func (i *instance) enter(site *callSite, arguments []held) *instance {
 		i.put(taker, callee.variable(function.signature.Results().At(at)))
 	}
 	return callee
+}
+
+// mayTakeAddress says whether a parameter always points to the same place, whose type is followed.
+func (a *aliases) mayTakeAddress(v *types.Var) bool {
+	return !a.mayBeCounter(v.Type()) && a.mayBeCounter(pointee(v.Type())) && !a.isChanged(v)
 }
 
 func (u *usage) isChanged(v *types.Var) bool {
