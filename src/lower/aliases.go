@@ -64,13 +64,13 @@ type aliases struct {
 	lost    *node // what's been put where it isn't followed, such as in a collection
 	unseen  *node // what unseen code may return, or pass to a function value
 
-	globals    map[any]*node // by package variable, fieldKey or method's Id
+	globals    map[any]*node // by package variable, ownedField or method's Id
 	overwrites []overwrite
 	types      []types.Type
 	listed     map[*types.Func]bool // whether a line for it has an interface
 	forms      map[types.Type]form  // by type parameter
 	isCounter  map[types.Type]bool
-	isPromoter map[fieldKey]bool // Some type gets a listed method through this embedded field.
+	isPromoter map[ownedField]bool // Some type gets a listed method through this embedded field.
 }
 
 func (l *lowering) newAliases() *aliases {
@@ -83,7 +83,7 @@ func (l *lowering) newAliases() *aliases {
 		listed:     map[*types.Func]bool{},
 		forms:      map[types.Type]form{},
 		isCounter:  map[types.Type]bool{nil: false},
-		isPromoter: map[fieldKey]bool{},
+		isPromoter: map[ownedField]bool{},
 	}
 	a.foreign, a.lost = newNode(a.given), newNode(a.given)
 	a.unseen = newNode(a.foreign, a.lost)
@@ -125,7 +125,7 @@ func (a *aliases) findPromoters() {
 	for _, typ := range a.types {
 		for _, path := range a.pathsToMethods(typ) {
 			for depth, owner := range owners(typ, path)[:len(path)-1] {
-				a.isPromoter[fieldOf(shapeOf[*types.Struct](owner), path[depth]).key] = true
+				a.isPromoter[a.keyOf(owner, path[depth])] = true
 			}
 		}
 	}
@@ -174,21 +174,35 @@ func nodeIn(nodes map[any]*node, key any) *node {
 	return nodes[key]
 }
 
-// fieldIn gives an ordinary field the same node in every struct.
+// ownedField has no owner for the structs that may be converted, which share their fields by name.
+type ownedField struct {
+	fieldKey
+	owner types.Type
+}
+
+func (a *aliases) keyOf(owner types.Type, index int) ownedField {
+	key := ownedField{fieldKey: fieldOf(shapeOf[*types.Struct](pointee(owner)), index).key}
+	if named := namedOwner(owner); named != nil && !a.converted[named] && !a.exposed[named] {
+		key.owner = named
+	}
+	return key
+}
+
+// fieldIn gives an ordinary field the same node in every struct of its type.
 func (a *aliases) fieldIn(owner held, index int) held {
-	shape := shapeOf[*types.Struct](pointee(owner.typ))
-	part := held{node: a.lost, typ: shape.Field(index).Type()}
+	f := shapeOf[*types.Struct](pointee(owner.typ)).Field(index)
+	part := held{node: a.lost, typ: f.Type()}
 	if hasTypeParameter(part.typ) && a.formOf(part.typ)&concealed != 0 {
-		a.lose(nodeIn(a.globals, fieldOf(shape, index).key)) // Only some of the code that uses it follows it.
+		a.lose(nodeIn(a.globals, a.keyOf(owner.typ, index))) // Only some of the code that uses it follows it.
 	}
 	if !a.mayBeCounter(part.typ) {
 		return part
 	}
-	f := fieldOf(shape, index)
-	if f.Embedded() && (a.isPromoter[f.key] || f.Pkg() != a.pkg) {
+	key := a.keyOf(owner.typ, index)
+	if f.Embedded() && (a.isPromoter[key] || f.Pkg() != a.pkg) {
 		return held{node: owner.node, typ: part.typ, isIndirect: true}
 	}
-	part.node = nodeIn(a.globals, f.key)
+	part.node = nodeIn(a.globals, key)
 	if f.Pkg() != a.pkg {
 		a.lose(part.node)
 	}

@@ -10,7 +10,9 @@ func (b *builder) compositeLiteral(e *ast.CompositeLit) value {
 	typ := b.info.TypeOf(e)
 	var built value
 	if shape := shapeOf[*types.Struct](pointee(typ)); shape != nil {
-		built = b.structLiteral(e, shape)
+		if built = b.structLiteral(e, shape); !isTypeParameter(typ) {
+			built.typ = typ // It isn't converted.
+		}
 	} else {
 		built = b.collectionLiteral(e, pointee(typ))
 	}

@@ -34,6 +34,22 @@ func fieldOf(shape *types.Struct, index int) *field {
 	return &field{shape.Field(index), fieldKey{strings.Join(names, " "), index}}
 }
 
+// noteConversion finds the named structs whose fields may be reached as another type's.
+func (l *lowering) noteConversion(from, to types.Type) {
+	isBoxing := types.IsInterface(to) && !isTypeParameter(to)
+	if a, b := namedOwner(from), namedOwner(to); a != b && !isBoxing {
+		l.converted[a], l.converted[b] = true, true
+	}
+}
+
+// namedOwner returns nil unless a type, or what it points to, has a name. It leaves out type arguments.
+func namedOwner(typ types.Type) *types.Named {
+	if named, isNamed := types.Unalias(pointee(typ)).(*types.Named); isNamed {
+		return named.Origin()
+	}
+	return nil
+}
+
 // selectField goes through a pointer if it has to.
 func (b *builder) selectField(p place, index int) place {
 	if isPointer(p.typ) {

@@ -67,6 +67,7 @@ func (b *builder) anyItem(whole value, places []*place, from origin) []value {
 		case types.IsInterface(target.typ):
 			item[i] = b.unknown(rangeTypes(whole.typ)[i], from) // Storing it may expose its type.
 		default:
+			b.noteConversion(rangeTypes(whole.typ)[i], target.typ)
 			item[i] = b.unknown(target.typ, from)
 		}
 	}

@@ -30,6 +30,7 @@ type lowering struct {
 	cells        map[*types.Var][]int
 	fieldCells   map[fieldCell]int
 	openFields   map[fieldKey]int // to an origin
+	converted    map[*types.Named]bool
 	dependencies map[dependency][]dependency
 
 	calls, changes search
@@ -65,6 +66,7 @@ func Lower(files []File, recorders []Recorder, goroot string, tags []string) (Pr
 		cells:        map[*types.Var][]int{},
 		fieldCells:   map[fieldCell]int{},
 		openFields:   map[fieldKey]int{},
+		converted:    map[*types.Named]bool{},
 		dependencies: map[dependency][]dependency{},
 	}
 	l.calls, l.changes = newSearch(l.isCall), newSearch(l.mayChangeMemory)

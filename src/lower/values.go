@@ -168,10 +168,11 @@ func split(tuple *types.Tuple, leaves []Operand) (parts []value) {
 // convert does any conversion, including the implicit one of an assignment or an argument. It loses
 // a set, which pass doesn't.
 func (b *builder) convert(v value, to types.Type, from origin) value {
-	v = b.escape(v, from)
-	switch {
-	case v.isNil():
+	if v = b.escape(v, from); v.isNil() {
 		return zeroOf(to)
+	}
+	b.noteConversion(v.typ, to)
+	switch {
 	case types.Identical(v.typ, to):
 		return v
 	case isTypeParameter(v.typ) || isTypeParameter(to):
