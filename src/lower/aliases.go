@@ -62,6 +62,7 @@ type aliases struct {
 	given   *node // what other packages may have got from this one
 	foreign *node // what they may pass in
 	lost    *node // what's been put where it isn't followed, such as in a collection
+	nothing *node // what an interface has if its value is no counter
 	unseen  *node // what unseen code may return, or pass to a function value
 
 	globals    map[any]*node // by package variable, ownedField or method's Id
@@ -78,6 +79,7 @@ func (l *lowering) newAliases() *aliases {
 		lowering:   l,
 		copying:    newCopying(),
 		given:      hollowNode(),
+		nothing:    hollowNode(),
 		globals:    map[any]*node{},
 		types:      l.declaredTypes(),
 		listed:     map[*types.Func]bool{},

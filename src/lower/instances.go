@@ -25,12 +25,48 @@ type outline struct {
 
 // noteCall returns nil if no variable is listed.
 func (b *builder) noteCall(callee int, call invocation) *callSite {
-	if len(b.counters) == 0 {
+	written := b.methodExpressionCall(call)
+	if len(b.counters) == 0 || written != nil && call.syntax != nil {
 		return nil
 	}
 	site := &callSite{call, callee}
+	if written != nil {
+		whole := shapeOf[*types.Signature](b.info.TypeOf(call.named))
+		rest := types.NewTuple(slices.Collect(whole.Params().Variables())[1:]...)
+		site.syntax, site.isSpread = written, written.Ellipsis.IsValid()
+		site.signature = types.NewSignatureType(nil, nil, nil, rest, whole.Results(), whole.Variadic())
+	}
 	b.function.calls = append(b.function.calls, site)
 	return site
+}
+
+// methodExpressionCall returns nil unless a method is called as in (*counter).inc(c). That's lowered as
+// a use of the method as a value, and then a call of that value. Counters go straight to the method.
+func (u *usage) methodExpressionCall(call invocation) *ast.CallExpr {
+	if call.selection == nil || call.selection.Kind() != types.MethodExpr {
+		return nil
+	}
+	for e := call.named; ; {
+		switch parent := u.parents[e].(type) {
+		case *ast.ParenExpr:
+			e = parent
+			continue
+		case *ast.CallExpr:
+			if parent.Fun == e {
+				return parent
+			}
+		}
+		return nil
+	}
+}
+
+// argumentsOf takes a call that's written out, and leaves out any receiver.
+func (i *instance) argumentsOf(site *callSite) []held {
+	arguments := i.valuesOf(site.syntax.Args)
+	if i.methodExpressionCall(site.invocation) != nil {
+		return arguments[1:]
+	}
+	return arguments
 }
 
 // instance is a function with nodes of its own. The first is the package's start-up.
@@ -108,16 +144,21 @@ func (i *instance) variable(v types.Object) held {
 	return held{node: nodeIn(i.around(v).nodes, v), typ: v.Type()}
 }
 
-// receiverOf is `unseen` unless the method is named as x.f. If the type of x isn't known, the receiver
-// may also be something that x embeds.
+// receiverOf is `unseen` unless the method is named as x.f, or called as T.f(x). If the type of x isn't
+// known, the receiver may also be something that x embeds.
 func (i *instance) receiverOf(call invocation) held {
 	found := held{node: i.unseen, typ: call.receiver.typ}
 	if call.selection == nil {
 		return found
 	}
-	if path := call.selection.Index(); call.selection.Kind() == types.MethodVal {
-		found = i.fieldsIn(i.valueOf(ast.Unparen(call.named).(*ast.SelectorExpr).X), path[:len(path)-1])
-		if !call.isDispatched {
+	var x held
+	if call.selection.Kind() == types.MethodVal {
+		x = i.valueOf(ast.Unparen(call.named).(*ast.SelectorExpr).X)
+	} else if written := i.methodExpressionCall(call); written != nil {
+		x = held{node: i.valuesOf(written.Args)[0].node, typ: call.selection.Recv()}
+	}
+	if path := call.selection.Index(); x.node != nil {
+		if found = i.fieldsIn(x, path[:len(path)-1]); !call.isDispatched {
 			return found
 		}
 	}
@@ -143,7 +184,7 @@ func (i *instance) call(site *callSite) {
 		arguments[len(arguments)-1] = i.receiverOf(site.invocation)
 	}
 	if site.syntax != nil {
-		for at, argument := range i.valuesOf(site.syntax.Args) {
+		for at, argument := range i.argumentsOf(site) {
 			parameter, isPacked := parameterAt(site.signature, at, site.isSpread)
 			switch typ := parameter.Type(); {
 			case isPacked:
@@ -152,6 +193,9 @@ func (i *instance) call(site *callSite) {
 			case types.IsInterface(typ) && !i.mayBeCounter(typ): // even if it's a T that's followed
 				arguments[at] = i.lostAs(typ)
 				i.put(arguments[at], argument)
+			case i.isLookAlike(argument.typ, typ):
+				i.box(typ, argument)
+				arguments[at] = held{node: i.nothing, typ: typ}
 			default:
 				arguments[at] = argument
 			}
@@ -260,13 +304,13 @@ func (i *instance) callUnseen(site *callSite) {
 		}
 		return
 	}
-	arguments := i.valuesOf(site.syntax.Args)
+	arguments := i.argumentsOf(site)
 	makesNew := isNamed && strings.HasPrefix(function.Name(), "New")
 	for _, argument := range arguments {
 		i.give(argument)
 		makesNew = makesNew && !i.mayBeCounter(argument.typ)
 	}
-	if isLibrary && (site.selection == nil || site.selection.Kind() != types.MethodExpr) {
+	if isLibrary {
 		i.useLibrary(function, arguments)
 	} else {
 		i.boxed.sources[i.within(arguments...)] = true
