@@ -142,21 +142,26 @@ func (a *aliases) giveExposed() {
 		}
 	}
 	for typ := range a.exposed {
-		switch typ := typ.(type) {
+		switch shape := typ.Underlying().(type) {
 		case *types.Struct:
-			for index := range typ.NumFields() {
+			for index := range shape.NumFields() {
 				a.giveField(typ, index)
 			}
 		case *types.Slice, *types.Array, *types.Map, *types.Chan, *types.Pointer:
-			if !a.mayBeCounter(typ) && slices.ContainsFunc(partsOf(typ), a.mayBeCounter) {
+			if a.mayBeCounter(typ) || !slices.ContainsFunc(partsOf(shape), a.mayBeCounter) {
+				continue
+			}
+			if a.handedOut[typ] {
 				a.given.sources[a.lost] = true
+			} else {
+				a.lost.sources[a.foreign] = true
 			}
 		}
 	}
 }
 
-func (a *aliases) giveField(owner *types.Struct, index int) {
-	f := owner.Field(index)
+func (a *aliases) giveField(owner types.Type, index int) {
+	f := shapeOf[*types.Struct](owner).Field(index)
 	part := a.fieldIn(held{node: a.lost, typ: owner}, index)
 	if !a.mayBeCounter(f.Type()) || part.isIndirect && a.mayBeCounter(owner) {
 		return // If it's a counter, it goes wherever its owner does.
@@ -247,7 +252,7 @@ func (a *aliases) put(to, from held) {
 	switch {
 	case !a.mayBeCounter(from.typ) && (!a.mayBeCounter(to.typ) || isRawMaterial(from.typ)):
 	case a.isLookAlike(to.typ, from.typ) || a.isLookAlike(from.typ, to.typ):
-	case a.isOpenInterface(to.typ):
+	case a.isOpenInterface(to.typ) && (!a.isOwnType(to.typ) || a.handedOut[types.Unalias(to.typ)]):
 		a.given.sources[from.node] = true
 	case a.isOpenInterface(from.typ):
 		a.put(to, held{node: a.unseen, typ: to.typ})
@@ -284,7 +289,7 @@ func (a *aliases) give(v held) {
 	}
 }
 
-// isOpenInterface says whether what a type holds isn't followed, and may reach other packages.
+// isOpenInterface says whether what a type holds isn't followed, and may come from other packages.
 func (a *aliases) isOpenInterface(typ types.Type) bool {
 	return !a.mayBeCounter(typ) && types.IsInterface(typ) && (!a.isOwnType(typ) || a.exposed[types.Unalias(typ)])
 }

@@ -25,8 +25,10 @@ func (i *instance) follow(syntax ast.Node) bool {
 			i.put(i.variable(i.signature.Results().At(at)), moved)
 		}
 	case *ast.RangeStmt:
-		for _, target := range []ast.Expr{s.Key, s.Value} {
-			i.assign(target, i.lostAs(i.info.TypeOf(target)))
+		for at, target := range []ast.Expr{s.Key, s.Value} {
+			if !isBlank(target) {
+				i.assign(target, i.lostAs(rangeTypes(i.info.TypeOf(s.X))[at]))
+			}
 		}
 	case *ast.SendStmt:
 		i.put(i.lostAs(shapeOf[*types.Chan](i.info.TypeOf(s.Chan)).Elem()), i.valueOf(s.Value))

@@ -9,16 +9,21 @@ import (
 // fields and call its exported methods, as encoding/json and net/http do even to package main.
 
 type exposure struct {
-	exposed  map[types.Type]bool
-	storedIn map[types.Type][]types.Type // what each of the package's own interfaces may hold
+	exposed   map[types.Type]bool
+	handedOut map[types.Type]bool         // the same, but for interfaces and collections that only come in
+	storedIn  map[types.Type][]types.Type // what each of the package's own interfaces may hold
 }
 
 // exposeDeclarations covers the package's API, and whatever it uses of another's. It covers type
 // arguments too, since what generic code does with them isn't followed.
 func (l *lowering) exposeDeclarations() {
 	for _, name := range l.pkg.Scope().Names() {
-		if object := l.pkg.Scope().Lookup(name); l.isPublic(object) {
-			l.expose(object.Type())
+		object := l.pkg.Scope().Lookup(name)
+		_, isType := object.(*types.TypeName)
+		if function, isFunction := object.(*types.Func); isFunction && l.isPublic(object) {
+			l.exposeFunction(function)
+		} else if l.isPublic(object) {
+			l.exposeAs(object.Type(), !isType || !types.IsInterface(object.Type()))
 		}
 	}
 	for _, file := range l.files {
@@ -34,24 +39,44 @@ func (l *lowering) exposeDeclarations() {
 	}
 }
 
-func (l *lowering) expose(typ types.Type) {
+// exposeFunction hands out no parameter that's an interface, or a collection that's only read.
+func (l *lowering) exposeFunction(function *types.Func) {
+	for parameter := range function.Signature().Params().Variables() {
+		isTakenIn := types.IsInterface(parameter.Type()) || l.isOnlyRead(parameter)
+		l.exposeAs(parameter.Type(), !isTakenIn || l.declarations[function] == nil)
+	}
+	l.expose(function.Signature().Results())
+}
+
+func (l *lowering) isOnlyRead(v *types.Var) bool {
+	switch v.Type().Underlying().(type) {
+	case *types.Slice, *types.Array, *types.Map:
+		return (&setReaders{lowering: l, visited: map[setHolder]bool{}}).variableOnlyRead(v, false)
+	}
+	return false
+}
+
+func (l *lowering) expose(typ types.Type) { l.exposeAs(typ, true) }
+
+func (l *lowering) exposeAs(typ types.Type, isHandedOut bool) {
 	typ = types.Unalias(typ)
-	if l.exposed[typ] {
+	if l.handedOut[typ] || l.exposed[typ] && !isHandedOut {
 		return
 	}
-	l.exposed[typ] = true
+	l.exposed[typ], l.handedOut[typ] = true, isHandedOut
+	exposeItem := func(item types.Type) { l.exposeAs(item, isHandedOut || !types.IsInterface(item)) }
 
 	switch typ := typ.(type) {
 	case *types.Named:
-		l.expose(typ.Origin())
-		l.expose(typ.Origin().Underlying())
+		l.exposeAs(typ.Origin(), isHandedOut)
+		l.exposeAs(typ.Origin().Underlying(), isHandedOut)
 		for method := range typ.Origin().Methods() {
 			if method.Exported() {
-				l.expose(method.Type())
+				l.exposeFunction(method)
 			}
 		}
 		for _, stored := range l.storedIn[typ] {
-			l.expose(stored)
+			l.exposeAs(stored, isHandedOut)
 		}
 	case *types.Struct:
 		for i := range typ.NumFields() {
@@ -75,10 +100,10 @@ func (l *lowering) expose(typ types.Type) {
 			l.expose(variable.Type())
 		}
 	case *types.Map:
-		l.expose(typ.Key())
-		l.expose(typ.Elem())
+		exposeItem(typ.Key())
+		exposeItem(typ.Elem())
 	case interface{ Elem() types.Type }:
-		l.expose(typ.Elem())
+		exposeItem(typ.Elem())
 	}
 }
 
@@ -91,7 +116,7 @@ func (b *builder) putInInterface(typ, holder types.Type) {
 	}
 	b.storedIn[holder] = append(b.storedIn[holder], typ)
 	if b.exposed[holder] {
-		b.expose(typ)
+		b.exposeAs(typ, b.handedOut[holder])
 	}
 }
 

@@ -158,7 +158,10 @@ func (i *instance) receiverOf(call invocation) held {
 		x = held{node: i.valuesOf(written.Args)[0].node, typ: call.selection.Recv()}
 	}
 	if path := call.selection.Index(); x.node != nil {
-		if found = i.fieldsIn(x, path[:len(path)-1]); !call.isDispatched {
+		if found = i.fieldsIn(x, path[:len(path)-1]); i.isOpenInterface(found.typ) {
+			found.node = i.unseen
+		}
+		if !call.isDispatched {
 			return found
 		}
 	}

@@ -49,7 +49,7 @@ func Lower(files []File, recorders []Recorder, goroot string, tags []string) (Pr
 
 	l := &lowering{
 		usage:        newUsage(source),
-		exposure:     exposure{map[types.Type]bool{}, map[types.Type][]types.Type{}},
+		exposure:     exposure{map[types.Type]bool{}, map[types.Type]bool{}, map[types.Type][]types.Type{}},
 		program:      Program{LeftOut: source.leftOut},
 		listings:     listings,
 		counters:     findCounters(listings),

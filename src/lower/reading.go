@@ -146,7 +146,9 @@ func (r *setReaders) onlyRead(e ast.Expr, isItem bool) bool {
 		position := slices.Index(parent.Args, e)
 		switch callee := r.info.Uses[calleeName(parent.Fun)].(type) {
 		case *types.Builtin:
-			return slices.Contains([]string{"len", "cap", "print", "println"}, callee.Name())
+			isSource := callee.Name() == "copy" || callee.Name() == "append" && parent.Ellipsis.IsValid()
+			return isSource && position == 1 && !isItem ||
+				slices.Contains([]string{"len", "cap", "print", "println"}, callee.Name())
 		case *types.Func:
 			selection := r.selectionOf(parent.Fun)
 			isPlain := selection == nil || selection.Kind() == types.MethodVal
