@@ -686,7 +686,8 @@ test "a counter in a generic holder is found, whether plain or generic code sets
   get = each("r.held", "r.get()", "open(&r)", "(*place(&r))")
 
   // What T stands for elsewhere changes how generic code is followed.
-  other = each("", "var _ ref[counter]; var _, _ = some[*counter], open[any]")
+  other =
+    each("", "var _ ref[*counter]", "var _ ref[counter]; var _, _ = some[*counter], open[any]")
   play = """
     {other}
     func Play(raw string) \{

@@ -94,6 +94,7 @@ func (l *lowering) newAliases() *aliases {
 	}
 	a.findForms()
 	a.findPromoters()
+	a.loseMixedFields()
 	a.giveExposed()
 	return a
 }
@@ -199,9 +200,6 @@ func (a *aliases) keyOf(owner types.Type, index int) ownedField {
 func (a *aliases) fieldIn(owner held, index int) held {
 	f := shapeOf[*types.Struct](pointee(owner.typ)).Field(index)
 	part := held{node: a.lost, typ: f.Type()}
-	if hasTypeParameter(part.typ) && a.formOf(part.typ)&concealed != 0 {
-		a.lose(nodeIn(a.globals, a.keyOf(owner.typ, index))) // Only some of the code that uses it follows it.
-	}
 	if !a.mayBeCounter(part.typ) {
 		return part
 	}

@@ -43,8 +43,10 @@ func (a *aliases) useLibrary(function *types.Func, arguments []held) {
 	case reflectCallers.MatchString(name):
 		a.reflected.sources[a.given] = true
 	case reflectSetters.MatchString(name):
-		a.boxed.sources[a.kept] = true
-		a.copyOver(a.reflected, a.foreign)
+		if !a.boxed.sources[a.kept] { // Every such call does the same.
+			a.boxed.sources[a.kept] = true
+			a.copyOver(a.reflected, a.foreign)
+		}
 	case encoders.MatchString(name):
 		a.encoded.sources[a.within(passedAsAny(function, arguments)...)] = true
 	case decoders.MatchString(name):

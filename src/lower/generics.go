@@ -64,6 +64,18 @@ func (a *aliases) findForms() {
 	}
 }
 
+// loseMixedFields is for the generic fields that only some of the code that uses them follows.
+func (a *aliases) loseMixedFields() {
+	for _, typ := range a.types {
+		shape, isStruct := typ.Underlying().(*types.Struct)
+		for index := 0; isStruct && index < shape.NumFields(); index++ {
+			if f := shape.Field(index).Type(); hasTypeParameter(f) && a.formOf(f)&concealed != 0 {
+				a.lose(nodeIn(a.globals, a.keyOf(typ, index)))
+			}
+		}
+	}
+}
+
 // typeArguments covers the package's own type parameters. A method's stand for its type's.
 func (l *lowering) typeArguments() map[types.Type][]types.Type {
 	arguments := map[types.Type][]types.Type{}
