@@ -63,9 +63,9 @@ have the same metric, and one takes all the arguments that the other does, a cal
 once.
 
 A wrapper or a list of sinks that only passes calls on keeps each call's name and labels together,
-whether the interface or the inner type is listed. What it passes has to be followed, as for any helper,
-so a label that's an `any` becomes outside text there. Wrappers that change a name or a label may mix
-it with other calls'.
+whether the interface or the inner type is listed. What goes through a function value or a channel on
+the way is outside text, and so is an `any` that goes through a helper or a closure. Wrappers that change
+a name or a label may mix it with other calls'.
 
 A wrapper that satisfies the interface and cleans up labels is counted by what it's given, as well
 as by what it passes on, and may be reported as unbounded. To count only what it passes on, list the

@@ -142,3 +142,22 @@ test "a wrapper whose own count keeps growing doesn't use up the limits" {
   findings = flow.analyze(samples.lowered(source, "sink.count $name"))
   expect findings.blurred.is_empty() and not findings.is_simplified
 }
+
+test "a label that's an any is passed on too, unless the wrapper changes it" {
+  source = `
+    type sink interface{ count(kind, code any) }
+    type printer struct{}
+    func (printer) count(kind, code any) {}
+    type wrapper struct{ next sink }
+    func (w wrapper) count(kind, code any) { BODY }
+    func Play() { wrapper{printer{}}.count("start", 200); sink(wrapper{}).count("stall", 404) }
+    `
+
+  list = "{each("sink", "printer")}.count plays kind code"
+  passing = each("", "defer ") + "w.next.count(kind, code)"
+  expect samples.combinations(source.replace("BODY", passing), list) == "stall/404 start/200"
+
+  change = each(`code = <-make(chan string)`, `func() { code = <-make(chan string) }()`)
+  changed = samples.combinations(source.replace("BODY", "{change}; {passing}"), list)
+  expect changed.contains("stall/*") and changed.contains("start/*")
+}

@@ -8,20 +8,21 @@ import (
 // builder lowers one function.
 type builder struct {
 	*lowering
-	syntax    ast.Node
-	dependent dependency // the function, or the initializer or function value in it
-	function  Function
-	blocks    []*block // in the order that they were started
-	current   *block   // nil after a jump
-	exit      *block
-	isGeneric bool
-	hasDefer  bool
-	signature *types.Signature
-	results   []Operand
-	variables map[*types.Var][]Operand
-	readings  readings
-	enclosing []enclosing
-	labels    map[string]*block
+	syntax     ast.Node
+	dependent  dependency // the function, or the initializer or function value in it
+	function   Function
+	blocks     []*block // in the order that they were started
+	current    *block   // nil after a jump
+	exit       *block
+	isGeneric  bool
+	hasDefer   bool
+	signature  *types.Signature
+	results    []Operand
+	variables  map[*types.Var][]Operand
+	boxedTexts map[Operand]Operand // from a parameter to its text, as boxedLabel explains
+	readings   readings
+	enclosing  []enclosing
+	labels     map[string]*block
 
 	isUnfinished bool // A literal's parts are zero if they need a call.
 }
@@ -37,13 +38,14 @@ type block struct {
 func (l *lowering) newBuilder(index int, name string, syntax ast.Node) *builder {
 	changing := l.originIndex(origin{"a value that keeps changing in " + name, syntax.Pos()})
 	b := &builder{
-		lowering:  l,
-		syntax:    syntax,
-		dependent: functionIndex(index),
-		function:  Function{Name: name, Origin: changing, outline: outline{syntax: syntax}},
-		labels:    map[string]*block{},
-		exit:      &block{},
-		variables: map[*types.Var][]Operand{},
+		lowering:   l,
+		syntax:     syntax,
+		dependent:  functionIndex(index),
+		function:   Function{Name: name, Origin: changing, outline: outline{syntax: syntax}},
+		labels:     map[string]*block{},
+		exit:       &block{},
+		boxedTexts: map[Operand]Operand{},
+		variables:  map[*types.Var][]Operand{},
 	}
 	if l.hasSets {
 		b.function.Crowded = l.originIndex(origin{"a label set with too many keys in " + name, syntax.Pos()})

@@ -128,6 +128,10 @@ func (b *builder) callInside(function int, declared *types.Signature, call invoc
 		from := origin{"generic parameter " + parameter.Name(), parameter.Pos()}
 		inputs = append(inputs, b.pass(argument, parameter.Type(), from))
 	}
+	for _, label := range b.boxedLabels[declared] {
+		from := origin{"an argument of " + nameOf(label.recorder), call.from.at}
+		inputs = append(inputs, scalar(stringType, b.labelOf(call.arguments[label.path.argument], label.path, from)))
+	}
 
 	b.dependOn(functionIndex(function))
 	step := Step{Action: Call, Index: function, Inputs: leavesOf(append(inputs, call.captured...))}

@@ -18,6 +18,7 @@ type lowering struct {
 	counters     []listing // those that name a variable
 	hasSets      bool
 	views        []view
+	boxedLabels  map[*types.Signature][]boxedLabel
 	texts        map[string]int
 	origins      map[string]int
 	declarations map[*types.Func]*ast.FuncDecl // those with a body
@@ -73,6 +74,7 @@ func Lower(files []File, recorders []Recorder, goroot string, tags []string) (Pr
 	l.text("")
 	entry := l.reserveFunction()
 	l.declareFunctions()
+	l.boxedLabels = l.findBoxedLabels()
 	l.exposeDeclarations()
 	for _, function := range l.declared {
 		declaration := l.declarations[function]

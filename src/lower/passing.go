@@ -1,6 +1,9 @@
 package lower
 
-import "slices"
+import (
+	"go/types"
+	"slices"
+)
 
 // A wrapper may answer its own call of an interface's method, so it looks recursive. The parameters that
 // come back round unchanged can't grow, so flow.stet needn't pool them with other calls'.
@@ -22,7 +25,7 @@ func (l *lowering) markPassedOn() {
 		return found
 	}
 	for _, group := range components(recording, callers) {
-		if len(group) > 1 || slices.Contains(callers(group[0]), group[0]) {
+		if isCycle(group, callers) {
 			l.markPassedOnAmong(group)
 		}
 	}
@@ -65,7 +68,7 @@ func (l *lowering) markPassedOnAmong(group []dependency) {
 
 	next := func(from dependency) []dependency { return slices.Concat(moves[from], changes[from]) }
 	for _, cycle := range components(parameters, next) {
-		if len(cycle) == 1 || hasChange(cycle, changes) {
+		if !isCycle(cycle, next) || hasChange(cycle, changes) {
 			continue
 		}
 		for _, member := range cycle {
@@ -78,6 +81,10 @@ func (l *lowering) markPassedOnAmong(group []dependency) {
 	}
 }
 
+func isCycle(component []dependency, next func(dependency) []dependency) bool {
+	return len(component) > 1 || slices.Contains(next(component[0]), component[0])
+}
+
 func hasChange(cycle []dependency, changes map[dependency][]dependency) bool {
 	isInCycle := map[dependency]bool{}
 	for _, member := range cycle {
@@ -86,4 +93,37 @@ func hasChange(cycle []dependency, changes map[dependency][]dependency) bool {
 	return slices.ContainsFunc(cycle, func(from dependency) bool {
 		return slices.ContainsFunc(changes[from], func(to dependency) bool { return isInCycle[to] })
 	})
+}
+
+// boxedLabel is a label that's an interface. Its text is known only where its value is put in that, so a
+// method that may pass the call on is given the text as an extra argument.
+type boxedLabel struct {
+	path     argumentPath
+	recorder *types.Func
+}
+
+// findBoxedLabels returns those of each method that has a listed one's name, by its signature.
+func (l *lowering) findBoxedLabels() map[*types.Signature][]boxedLabel {
+	found := map[*types.Signature][]boxedLabel{}
+	for _, listed := range l.listings {
+		for _, path := range listed.inputs {
+			if !types.IsInterface(path.typ) || path.isSet || path.isVariadic || len(path.fields) > 0 {
+				continue
+			}
+			for _, method := range l.methods[listed.function.Id()] {
+				signature := method.Signature()
+				isKnown := slices.ContainsFunc(found[signature], func(other boxedLabel) bool { return other.path.equals(path) })
+				if !isKnown && l.keepsInterface(signature, path.argument) {
+					found[signature] = append(found[signature], boxedLabel{path, listed.function})
+				}
+			}
+		}
+	}
+	return found
+}
+
+// keepsInterface says whether there's a parameter at this position that's an interface, and never changes.
+func (u *usage) keepsInterface(signature *types.Signature, at int) bool {
+	parameters := signature.Params()
+	return at >= 0 && at < parameters.Len() && types.IsInterface(parameters.At(at).Type()) && !u.isChanged(parameters.At(at))
 }

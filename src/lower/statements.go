@@ -18,12 +18,16 @@ func (b *builder) body(signature *types.Signature, captured []*types.Var, body *
 	for _, parameter := range parameters {
 		arguments = append(arguments, value{parameter.Type(), b.newSlots(b.variableKinds(parameter.Type())...)})
 	}
+	texts := b.newSlots(slices.Repeat([]Kind{textKind}, len(b.boxedLabels[signature]))...)
 	b.function.ParameterCount = len(b.function.Slots)
 	b.results = b.newSlots(b.resultKinds(signature)...)
 	b.function.ResultCount = len(b.results)
 
 	for i, argument := range arguments {
 		b.store(b.variable(parameters[i]), argument)
+	}
+	for i, label := range b.boxedLabels[signature] {
+		b.boxedTexts[b.slotsFor(signature.Params().At(label.path.argument))[0]] = texts[i]
 	}
 	for result := range signature.Results().Variables() {
 		if result.Name() != "" {
