@@ -67,7 +67,7 @@ type Analysis {
   summaries: Map<Context, Frame> = Map(),
   context_counts: Map<Size, Int> = Map(),
   stack: List<Size> = [],
-  pools: Map<Pool, Size> = Map(),  // to how many pools' runs it took to get to each
+  pools: Map<Pool, Size> = Map(),  // to the length of each one's chain of pools with arguments
   pool_depth: Size = 0,
 }
 
@@ -475,7 +475,7 @@ fn Analysis.enter(edit self, context: Context) -> Frame {
 fn Analysis.call_pooled(edit self, context: Context) -> Frame {
   function = @whole.functions[context.function]
   pool = @pool_for(context)
-  _ = @pools.get_or_insert(pool, @pool_depth + 1)
+  _ = @pools.get_or_insert(pool, if pool.slots.is_empty() { 0 } else { @pool_depth + 1 })
   shared = pool.shared_slots(function)
   @store_slots(context.function, shared, context.arguments.select(shared))
   results = positions(function.parameter_count, function.result_count)

@@ -161,3 +161,20 @@ test "a label that's an any is passed on too, unless the wrapper changes it" {
   changed = samples.combinations(source.replace("BODY", "{change}; {passing}"), list)
   expect changed.contains("stall/*") and changed.contains("start/*")
 }
+
+test "a wrapper keeps calls apart even if they come from deep in other recursion" {
+  steps = List.filled_by(6, at => """
+    func step{at}(turn int) \{ if turn == 0 \{ step{at}(turn+1) } else \{ step{at + 1}(0) } }
+    """)
+
+  source = `
+    type sink interface{ count(a, b string) }
+    type wrapper struct{ next sink }
+    func (w wrapper) count(a, b string) { w.next.count(a, b) }
+    func step6(turn int) { wrapper{}.count("tv", "av1"); wrapper{}.count("web", "vp9") }
+    func Play() { step0(0) }
+
+    `
+
+  expect samples.combinations(source + steps.join("\n"), "sink.count plays a b") == "tv/av1 web/vp9"
+}
