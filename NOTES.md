@@ -1,12 +1,12 @@
 # Notes
 
 ## Open questions
-- May other packages put one exported counter in another's variable, as in `p.Titles = p.Starts`? It's
-  assumed that they don't, or any two exported counters would raise each other's ceilings. An exported
-  pointer or interface that isn't listed, and that the package never sets, may hold any counter that
-  they can get.
 - Is an enum meant to be bounded if the recorder takes it as an `any`, an `error` or a type parameter?
   The rule for enums is taken to go by the label's declared type, so that's still unbounded.
+- Should other packages' calls of a wrapper be left out if only the inner type is listed? They count, by
+  rule 2, so a wrapper that they can reach makes its metric unbounded. Listing the interface avoids that.
+- Is a counter that's encoded and then decoded a copy, or rebuilt from fields? It's taken to be a copy,
+  since that can't make a ceiling too low.
 
 ## Rules that must always hold
 1. The service never emits more series than the ceiling that I was given.
@@ -22,8 +22,10 @@
 7. If the build leaves out one of my source files, the report names it.
 8. No change to a label set is missed, even one made through a second variable, a helper, or an append
    to shared storage.
-9. A variable's line counts every call of its method on that counter, by whatever name it's reached.
-10. Counters that are made and used separately don't raise the ceilings of each other's metrics.
+9. A variable's line counts every call of its method on that counter, by whatever name it's reached, and
+   however it's held or copied. So outside text that's recorded on it is always reported.
+10. Counters that are made and used separately don't raise the ceilings of each other's metrics, except
+    where README.md says that they can't be told apart.
 11. Passing a call on unchanged never mixes its labels with another call's.
 
 ## Other rules
@@ -41,7 +43,8 @@
   names no version while a go.mod in the package's folder does. A closure then sees all their values.
 - Other packages may set an exported variable, and may set the exported fields and call the exported
   methods of any type that reaches them. That covers a value passed as an `any`, even in package main.
-- A function that's used as a value is taken to be called with anything.
+- A function that's used as a value is taken to be called with anything. So is the method in a call
+  such as `(*counter).inc(c, "tv")`, though only on that counter.
 - An initializer that calls another package or a function value is taken to call the function values
   that it makes, and methods such as `String` on what it lets other packages have. That includes those
   from the initializers of the variables that it reads. If one reads its variable, that may be empty.
@@ -60,8 +63,10 @@
 - A variable's line counts its calls whichever other lines count them too. It never takes a call away
   from a type's line or an interface's.
 - A variable of any type may be listed if it has the method. In package main it isn't exported.
-- Other packages can get a counter that's passed as an `any`, to the standard library or to a function
-  value. If they can get or set any collection of counters, they can get all that are in collections.
+- If other packages can get or set any collection of counters, they can get all that are in collections.
+  That goes for an exported collection type too, but not for a parameter that's only read.
+- An exported pointer or interface that isn't listed, and that the package never sets, may hold any
+  counter that they can get.
 - If other packages can make or get a counter that isn't listed, their calls on it count toward every
   metric that its method passes them on to, even a listed counter's own.
 - If a metric has several recorders, it has all of their labels. A label that one of them lacks is
@@ -80,8 +85,6 @@
 - Another package's version of a listed interface is taken to change no set in any of its methods.
   That covers the interface that a listed variable gets its method from. Its version of any other
   exported method may change one, if a value that has such a method can come from another package.
-- A wrapper that other packages can call is taken to be called with anything, unless it's a recorder
-  itself. So with only the inner type listed, an exposed wrapper makes its metric unbounded.
 - If a metric's name is outside text, it's reported as "any name passed to" its recorder, and its
   combinations count toward every known metric that it could name.
 - If several labels are unbounded, the advice is to drop all of them. A tie goes to the label that's

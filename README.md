@@ -32,7 +32,8 @@ be read, and 3 if the report couldn't be written.
 Files are chosen as `go build` would on this machine, or with `--tags a,b` as `go build -tags a,b`
 would. If any are left out for their build line, or for a system or a processor in their name, the
 report's last line names them. They needn't compile. Tests, and names that begin with `.` or `_`, are
-never counted or named.
+never counted or named. **A test of the operating system is settled for this machine,** with no note, so
+calls under `if runtime.GOOS == "windows"` aren't counted on Linux.
 
 ## The list of recorders
 Each line has a function or a method, its metric, and its labels. `#` begins a comment.
@@ -93,6 +94,12 @@ includes what passes through a channel, a map or slice that changes, a function 
 parameter or an exported interface method. The report says where. To bound such a label, pass it
 through a `switch` or a table before it's recorded.
 
+These can make a label unbounded too:
+- Embedded files. If the package imports embed, any package variable with no initializer may hold anything.
+- Unsafe code. If it imports unsafe, so may any field that's behind a pointer.
+- A long chain of states. A variable or a field that goes through more than about 16 values, each of which
+  leads to the next, is taken to keep changing.
+
 A ceiling can be higher than the truth. Fields behind pointers, variables that functions share, and
 the arguments that a recursive call changes are each followed separately, and such a field may always
 be empty. So may a variable that its own initializer can read by way of an interface's method, directly
@@ -109,30 +116,43 @@ The variable may hold a pointer, a struct or an interface, and may get the metho
 variables and fields can't be listed. If the type's method is listed too, both lines count the call.
 
 The line counts each call that may be made on the variable's counter, by any name: through another
-variable, a helper, a field or an interface. A copy of a counter is the same counter, and so is a
-struct that gets a listed method by embedding it. Each call of a constructor can make a different one,
-even if it's given the same name. A label such as `c.name` is still read from all of the type's values.
+variable, a helper, a field, an interface or generic code. A copy of a counter is the same counter, even
+one that the standard library makes, and so is a struct that gets a listed method by embedding it. Each
+call of a constructor can make a different one, even if it's given the same name. There are three limits:
+- **A counter that's rebuilt from another's fields is a new one,** as in `&counter{name: c.name}`, so its
+  calls aren't counted on the first. So is one that's worked out from another's text or number.
+- `$c.name`, or a label such as `c.name`, is read from all of a type's counters.
+- A label can't be a field of a type argument. Such a line is refused.
 
 Where it can't tell counters apart, a call counts toward each that it may be made on, so a ceiling can
 be high. That goes for counters that are:
-- put in the same variable or field, or copied from the same struct, at any time;
+- put in the same variable or field, or copied from the same struct, at any time. A field is the same in
+  all values of its type, whatever their type arguments. Types whose fields have the same names share
+  them if each is converted, has no name, is a type argument or can reach other packages;
 - taken from a collection or a channel, such as by a constructor that looks them up by name. One of
-  those may be any that was put in any collection, or that other packages can get;
-- taken from an `any`, or returned by a function value, an exported interface method or the standard
-  library, which may give any of those too. But another package's function is taken to make a new
-  counter if its name begins with `New`, as `expvar.NewMap` does;
+  those may be any that was put in any collection, or that other packages can get, and writing over one
+  may change any of them;
+- taken from an interface that lacks the method, such as `any`, or returned by a function value, an
+  exported interface method or the standard library, which may give any of those too. But another
+  package's function is taken to make a new counter if its name begins with `New`, as `expvar.NewMap` does;
+- converted from a type that lacks the method, or reached through a pointer to a pointer, which are both
+  like a collection. But a helper such as `define(&starts)` is followed, unless it keeps the address;
+- in a generic `*T` or a generic field, if T also stands for an interface or, for `*T`, a pointer. That's
+  like a collection too;
 - written over by `errors.As`, or within reach of `reflect.ValueOf` in a package that calls reflect's
-  `Set`. One of those may be any that other packages can get, the standard library included;
-- decoded into, as by encoding/json. One of those may be any that's encoded.
+  `Set`. One of those may be any that other packages can get;
+- decoded into, as by encoding/json. One of those may be any that's encoded. If a function in these last
+  two items is given an `any`, that may point to any counter that's been put in one.
 
-If such a function is given an `any`, that may point to any counter that's been put in one.
-
-Just putting counters in a registry doesn't join them.
+Just putting counters in a registry doesn't join them. Nor does an exported registry give them to other
+packages, if it takes them as counters or as one of the package's own interfaces, and gives none out.
+They're taken to get a counter that's put in an `any` or in another package's interface, or passed to the
+standard library, a function value or an exported interface method.
 
 If the method is exported, and other packages can get the counter from its variable or in any other
 way, the report has the note about them. Their calls on that counter count toward every metric but its
-own. **It's assumed that other packages don't put one counter in place of another,** as by setting an
-exported variable.
+own. **It's assumed that other packages don't put one exported counter in another's variable,** or in any
+other way put one counter in place of another.
 
 ## Label sets
 A label set is a map from strings to strings, or a slice or variadic list of strings in which keys and
@@ -226,10 +246,10 @@ outside text is never read as if it were known. The proofs rely on these checks.
 
 ## What's only tested
 The steps above are proved one by one, and the code that joins them isn't. These parts are only tested:
-- All of the Go code, including which files and calls count, which counters a call may be made on, and
-  what other packages can reach.
-- Running the steps in order through branches, calls and rounds (src/flow.stet), and leaving out
-  those that can't affect a label (src/pruning.stet, src/simplify.stet).
+- All of the Go code, including which files and calls count, which counters a call may be made on,
+  telling enums apart, and what other packages can reach.
+- Running the steps in order through branches, calls and rounds, and keeping a wrapper's calls apart
+  (src/flow.stet). So is leaving out steps that can't affect a label (src/pruning.stet, src/simplify.stet).
 - Following label sets as far as a recorder: what's in them, that no change to one is missed, and that
   a map and a list with the same entries are the same (src/frames.stet, src/sets.stet). The order of
   a metric's rows is only tested too.
@@ -259,7 +279,9 @@ and checks that no series is missed, and that the report is exact if they only d
 
 src/counters.tests has examples of each way to make and reach a counter. test/counters.py runs random
 Go programs that share counters, and checks that a variable's line misses no call on its counter, and
-that it counts no others if the counters are kept separate.
+that it counts no others if the counters are kept separate. src/copies.tests has each way that the
+standard library copies one. src/wrappers.tests compares reports with and without a wrapper that passes
+calls on, and src/enums.tests tries each pair of kinds of value in one label.
 
 A ceiling assumes no data races, no variables set by the linker or through package unsafe, and none
 read before its initializer has run, except by that initializer. Even that read is missed if it's in a
@@ -269,7 +291,7 @@ assumes that no label changes the case of a letter that's newer than your Go's v
 
 ## Where things are
 src/lower/ is the Go code. It parses and checks the package in a sandbox, and turns it into the small
-language of src/program.stet. Its last pass, in losses.go, finds the label sets that may be changed
-by another name. Before that, if a variable is listed, counters.go and aliases.go find which counters
-each call may be made on. src/flow.stet runs the program on sets of values, src/metrics.stet sorts what
-it finds, and src/series.stet counts it.
+language of src/program.stet. Then, if a variable is listed, counters.go and aliases.go find which
+counters each call may be made on. losses.go finds the label sets that may be changed by another name,
+and passing.go the arguments that a wrapper only passes on. src/flow.stet runs the program on sets of
+values, src/metrics.stet sorts what it finds, and src/series.stet counts it.

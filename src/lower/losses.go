@@ -5,7 +5,7 @@ import (
 	"slices"
 )
 
-// In the small language each slot has a set of its own, but in Go they may share one. This last pass
+// In the small language each slot has a set of its own, but in Go they may share one. This late pass
 // finds each slot whose set may be changed by way of another, and adds a step that loses it there.
 
 func (l *lowering) addLosses() {
