@@ -145,9 +145,9 @@ be high. That goes for counters that are:
   two items is given an `any`, that may point to any counter that's been put in one.
 
 Just putting counters in a registry doesn't join them. Nor does an exported registry give them to other
-packages, if it takes them as counters or as one of the package's own interfaces, and gives none out.
-They're taken to get a counter that's put in an `any` or in another package's interface, or passed to the
-standard library, a function value or an exported interface method.
+packages, if it gives none out. But they're taken to get a counter that's passed to the standard library,
+a function value or an exported interface method. They also get one that's put in an interface that lacks
+the method, such as `any`, if a value of that type may go to them, or come from the library, anywhere.
 
 If the method is exported, and other packages can get the counter from its variable or in any other
 way, the report has the note about them. Their calls on that counter count toward every metric but its

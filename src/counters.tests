@@ -540,10 +540,41 @@ test "an exported registry that gives nothing out doesn't let them get its count
     func {owner} Register({parameter}) \{ {keeping} }
     var starts = NewCounter("starts")
     func Play() \{ {caller}Register(starts); starts.Inc("tv") }
-    """.replace("KIND", each("*Counter", "Incrementer", "Collector"))
+    """.replace(
+    "KIND",
+    each("*Counter", "Incrementer", "Collector", "any", "interface\{ Total() int }"),
+  )
 
   expect by_line(source, "starts.Add plays label") == "tv"
   expect noted(source, "starts.Add plays label") == ""
+}
+
+test "a counter that's in an interface gets out only if a value of that type does" {
+  set_time_limit(120s)
+  (use, note) = each(
+    (`fmt.Println(len(all))`, ""),
+    (`fmt.Println(all[0])`, "starts.Inc"),
+    (`fmt.Println(all)`, "starts.Inc"),
+    (`each := []any{all[0]}; fmt.Println(each...)`, "starts.Inc"),
+    (`show := fmt.Println; show(all[0])`, "starts.Inc"),
+    (`panic(all[0])`, "starts.Inc"),
+    (`Hook(all[0])`, "starts.Inc"),
+    (`_ = same(all[0])`, "starts.Inc"),
+  )
+
+  hook = if use.contains("Hook") { "var Hook func(KIND)" } else { "" }
+  source = """
+    import "fmt"
+    {exported_parts}{hook}
+    func (*Counter) String() string \{ return fmt.Sprintf("%d", 1) }
+    func same[T any](v T) T \{ return v }
+    var all []KIND
+    func Register(c KIND) \{ all = append(all, c) }
+    var starts = NewCounter("starts")
+    func Play() \{ Register(starts); {use} }
+    """.replace("KIND", each("any", "interface\{}", "fmt.Stringer"))
+
+  expect noted(source, "starts.Inc plays label") == note
 }
 
 test "they may convert a struct that they can get to another that has the same fields" {

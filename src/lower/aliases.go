@@ -68,6 +68,7 @@ type aliases struct {
 	globals    map[any]*node // by package variable, ownedField or method's Id
 	overwrites []overwrite
 	types      []types.Type
+	outgoing   []types.Type         // the interfaces with no name that are handed out
 	listed     map[*types.Func]bool // whether a line for it has an interface
 	forms      map[types.Type]form  // by type parameter
 	isCounter  map[types.Type]bool
@@ -147,6 +148,10 @@ func (a *aliases) giveExposed() {
 		case *types.Struct:
 			for index := range shape.NumFields() {
 				a.giveField(typ, index)
+			}
+		case *types.Interface:
+			if typ == shape && a.handedOut[typ] {
+				a.outgoing = append(a.outgoing, typ)
 			}
 		case *types.Slice, *types.Array, *types.Map, *types.Chan, *types.Pointer:
 			if a.mayBeCounter(typ) || !slices.ContainsFunc(partsOf(shape), a.mayBeCounter) {
@@ -250,7 +255,7 @@ func (a *aliases) put(to, from held) {
 	switch {
 	case !a.mayBeCounter(from.typ) && (!a.mayBeCounter(to.typ) || isRawMaterial(from.typ)):
 	case a.isLookAlike(to.typ, from.typ) || a.isLookAlike(from.typ, to.typ):
-	case a.isOpenInterface(to.typ) && (!a.isOwnType(to.typ) || a.handedOut[types.Unalias(to.typ)]):
+	case a.isOpenInterface(to.typ) && a.goesOut(types.Unalias(to.typ)):
 		a.given.sources[from.node] = true
 	case a.isOpenInterface(from.typ):
 		a.put(to, held{node: a.unseen, typ: to.typ})
@@ -279,7 +284,7 @@ func (a *aliases) isLookAlike(typ, holder types.Type) bool {
 		a.mayBeCounter(holder) && types.IsInterface(holder) && !isTypeParameter(holder)
 }
 
-// give is for a value that's passed to another package's function.
+// give is for a value that's passed or returned to code that can't be seen.
 func (a *aliases) give(v held) {
 	a.loseAddress(v)
 	if a.mayBeCounter(v.typ) {
@@ -290,6 +295,16 @@ func (a *aliases) give(v held) {
 // isOpenInterface says whether what a type holds isn't followed, and may come from other packages.
 func (a *aliases) isOpenInterface(typ types.Type) bool {
 	return !a.mayBeCounter(typ) && types.IsInterface(typ) && (!a.isOwnType(typ) || a.exposed[types.Unalias(typ)])
+}
+
+// goesOut says whether other packages may get a value of an interface type.
+func (a *aliases) goesOut(typ types.Type) bool {
+	if named, isNamed := typ.(*types.Named); isNamed {
+		return named.TypeArgs().Len() > 0 || a.handedOut[named]
+	}
+	return hasTypeParameter(typ) || slices.ContainsFunc(a.outgoing, func(other types.Type) bool {
+		return types.Identical(typ, other)
+	})
 }
 
 // isRawMaterial covers nil, and what makes a new counter if it's converted, such as a name.

@@ -29,6 +29,7 @@ func (b *builder) builtin(name string, e *ast.CallExpr, arguments []value) []val
 		return []value{b.extreme(name == "max", typ, arguments)}
 	case name == "panic":
 		b.convert(arguments[0], anyType, from)
+		b.expose(anyType) // Another package may recover it.
 		b.stop()
 	case name == "append":
 		if _, itemType := itemTypes(typ); !e.Ellipsis.IsValid() {

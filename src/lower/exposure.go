@@ -10,7 +10,7 @@ import (
 
 type exposure struct {
 	exposed   map[types.Type]bool
-	handedOut map[types.Type]bool         // the same, but for interfaces and collections that only come in
+	handedOut map[types.Type]bool         // false for an interface or a collection that only comes in
 	storedIn  map[types.Type][]types.Type // what each of the package's own interfaces may hold
 }
 
@@ -18,19 +18,15 @@ type exposure struct {
 // arguments too, since what generic code does with them isn't followed.
 func (l *lowering) exposeDeclarations() {
 	for _, name := range l.pkg.Scope().Names() {
-		object := l.pkg.Scope().Lookup(name)
-		_, isType := object.(*types.TypeName)
-		if function, isFunction := object.(*types.Func); isFunction && l.isPublic(object) {
-			l.exposeFunction(function)
-		} else if l.isPublic(object) {
-			l.exposeAs(object.Type(), !isType || !types.IsInterface(object.Type()))
+		if object := l.pkg.Scope().Lookup(name); l.isPublic(object) {
+			l.exposeObject(object)
 		}
 	}
 	for _, file := range l.files {
 		for node := range ast.Preorder(file) {
 			name, _ := node.(*ast.Ident)
 			if object := l.info.Uses[name]; object != nil && object.Pkg() != l.pkg {
-				l.expose(object.Type())
+				l.exposeObject(object)
 			}
 			for argument := range l.info.Instances[name].TypeArgs.Types() {
 				l.expose(argument)
@@ -39,13 +35,30 @@ func (l *lowering) exposeDeclarations() {
 	}
 }
 
-// exposeFunction hands out no parameter that's an interface, or a collection that's only read.
-func (l *lowering) exposeFunction(function *types.Func) {
-	for parameter := range function.Signature().Params().Variables() {
-		isTakenIn := types.IsInterface(parameter.Type()) || l.isOnlyRead(parameter)
-		l.exposeAs(parameter.Type(), !isTakenIn || l.declarations[function] == nil)
+func (l *lowering) exposeObject(object types.Object) {
+	if function, isFunction := object.(*types.Func); isFunction {
+		l.exposeFunction(function)
+		return
 	}
-	l.expose(function.Signature().Results())
+	_, isType := object.(*types.TypeName)
+	l.exposeAs(object.Type(), !isType || !types.IsInterface(object.Type()))
+}
+
+// exposeFunction hands out no parameter that's an interface, or a collection that's only read. If it's
+// the library's, callLibrary hands out the interfaces that it's really given.
+func (l *lowering) exposeFunction(function *types.Func) {
+	signature := function.Signature()
+	for at := range signature.Params().Len() {
+		parameter, isPacked := parameterAt(signature, at, false)
+		isTakenIn := types.IsInterface(parameter.Type())
+		if function.Pkg() == l.pkg {
+			isTakenIn = isTakenIn || l.isOnlyRead(parameter)
+		} else if _, item := itemTypes(parameter.Type()); isPacked {
+			isTakenIn = types.IsInterface(item)
+		}
+		l.exposeAs(parameter.Type(), !isTakenIn)
+	}
+	l.expose(signature.Results())
 }
 
 func (l *lowering) isOnlyRead(v *types.Var) bool {

@@ -257,11 +257,13 @@ func (i *instance) enter(site *callSite, arguments []held) *instance {
 		}
 	}
 	for at := range function.signature.Results().Len() {
-		taker := i.lostAs(anyType)
+		returned := callee.variable(function.signature.Results().At(at))
 		if site.syntax != nil {
-			taker = i.resultOf(site.syntax, at, site.signature.Results().At(at).Type())
+			i.put(i.resultOf(site.syntax, at, site.signature.Results().At(at).Type()), returned)
+		} else {
+			i.box(anyType, returned)
+			i.give(returned)
 		}
-		i.put(taker, callee.variable(function.signature.Results().At(at)))
 	}
 	return callee
 }

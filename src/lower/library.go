@@ -23,6 +23,11 @@ func (b *builder) callLibrary(callee *types.Func, call invocation) []value {
 		return nil
 	}
 
+	for at, argument := range arguments {
+		if types.IsInterface(argument.typ) || call.isSpread && at == len(arguments)-1 {
+			b.expose(argument.typ)
+		}
+	}
 	unknown := b.callOutside(b.withoutReadSets(callee, call))
 	switch name {
 	case "maps.Clone", "slices.Clone":
