@@ -1,13 +1,5 @@
 # Notes
 
-## Open questions
-- Is an enum meant to be bounded if the recorder takes it as an `any`, an `error` or a type parameter?
-  The rule for enums is taken to go by the label's declared type, so that's still unbounded.
-- Should other packages' calls of a wrapper be left out if only the inner type is listed? They count, by
-  rule 2, so a wrapper that they can reach makes its metric unbounded. Listing the interface avoids that.
-- Is a counter that's encoded and then decoded a copy, or rebuilt from fields? It's taken to be a copy,
-  since that can't make a ceiling too low.
-
 ## Rules that must always hold
 1. The service never emits more series than the ceiling that I was given.
 2. A label fed by unrestricted outside text is always reported as unbounded, whether or not the call
@@ -34,6 +26,8 @@
 - An exported function is taken to be called with anything. If it's a recorder, those calls don't count
   toward its own metric. But if it keeps an argument in a variable or a field, that may hold anything,
   whichever metric it then reaches.
+- If only the inner type is listed, other packages' calls of a wrapper count. So a wrapper that they can
+  reach makes the metric unbounded, which listing the interface avoids.
 - Counting starts from `init`, `main`, the variables' initializers, and whatever other packages can
   call. Code that nothing can reach adds no series.
 - Tags may also be separated by spaces, as for `go build`. They don't choose the standard library's
@@ -62,6 +56,7 @@
 - Listing a method that a struct gets from an embedded interface lists that interface's method.
 - A variable's line counts its calls whichever other lines count them too. It never takes a call away
   from a type's line or an interface's.
+- A counter that's encoded and then decoded is a copy.
 - A variable of any type may be listed if it has the method. In package main it isn't exported.
 - If other packages can get or set any collection of counters, they can get all that are in collections.
   That goes for an exported collection type too, but not for a parameter that's only read.
@@ -73,6 +68,7 @@
   "absent" there, which is a value of its own. A variadic argument that's left out is empty text.
 - A type is an enum even if only its pointer has the `String` or `Error` method. A generic one is
   unbounded where generic code records it, since each type argument makes another type.
+- An enum that a recorder takes as an interface or a type parameter is unbounded.
 - A label set may be the receiver, or have a type parameter that allows only label sets. A field, an
   index or an `=` after `*` is a mistake. When lines are compared, a variadic set reads all of its
   arguments.
