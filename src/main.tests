@@ -82,7 +82,7 @@ test "before Go 1.22, a closure sees the later values of a loop's variable" with
   })
 }
 
-fn report_on(files: [(Str, Str)], options: Str = "") -> CommandResult {
+fn run_on(files: [(Str, Str)], options: Str = "") -> CommandResult {
   var result = CommandResult {}
   scenarios.run(
     main,
@@ -95,7 +95,7 @@ fn report_on(files: [(Str, Str)], options: Str = "") -> CommandResult {
 }
 
 test "the report names the files that the build leaves out" with scenarios {
-  expect report_on([
+  expect run_on([
     (
       "service/service.go",
       `package service; func countStart(device string) {}; func Play() { countStart("tv") }`,
@@ -139,7 +139,7 @@ test "--tags chooses the files, and that note comes last" with scenarios {
     ("list", "Start playback_starts device"),
   ]
 
-  expect report_on(files, "--tags prod,eu") == CommandResult {
+  expect run_on(files, "--tags prod,eu") == CommandResult {
     stdout: `
       playback_starts: at most 2 series
         device  2 values: "phone", "tv"
@@ -153,7 +153,7 @@ test "--tags chooses the files, and that note comes last" with scenarios {
 }
 
 test "a file's name can't put control characters in the report" with scenarios {
-  expect report_on([
+  expect run_on([
     ("service/service.go", "package service; func count() \{}"),
     ("service/a\n\x1b_plan9.go", ""),
     ("list", "count plays"),
@@ -161,7 +161,7 @@ test "a file's name can't put control characters in the report" with scenarios {
 }
 
 test "a set that isn't of strings is a mistake in the list" with scenarios {
-  expect report_on([
+  expect run_on([
     (
       "service/service.go",
       "package service; func count(device string, weights map[string]int) \{}",
@@ -172,4 +172,252 @@ test "a set that isn't of strings is a mistake in the list" with scenarios {
       exit_code: 1,
       stderr: "seriescount: line 1 of the recorders: count: a label set is a map or a list of strings, but weights is map[string]int\n",
     }
+}
+
+// Runs the command on a package of one file.
+fn run_on_service(source: Str, list: Str) -> CommandResult {
+  run_on([("service/service.go", source), ("list", list)])
+}
+
+test "values that occur together are followed through a helper and a table, and counted once"
+    with scenarios {
+  source = `
+    package service
+
+    func countStart(device, codec, region string) {}
+
+    var regions = map[string]string{"de": "eu", "fr": "eu", "us": "us"}
+
+    func classify(agent string) (device, codec string) {
+      switch agent {
+      case "roku", "firetv":
+        return "tv", "hevc"
+      case "iphone":
+        return "phone", "hevc"
+      }
+      return "web", "h264"
+    }
+
+    func Play(agent, country string) {
+      device, codec := classify(agent)
+      region, ok := regions[country]
+      if !ok {
+        region = "other"
+      }
+      countStart(device, codec, region)
+    }
+
+    func Resume() { countStart("tv", "hevc", "eu") }
+    `
+
+  list = "# function  metric  labels\ncountStart playback_starts device codec region"
+  expect run_on_service(source, list) == CommandResult {
+    stdout: `
+      playback_starts: at most 9 series
+        device  3 values: "phone", "tv", "web"
+        codec   2 values: "h264", "hevc"
+        region  3 values: "eu", "other", "us"
+        drop region to leave at most 3 series
+
+      `,
+  }
+}
+
+test "a metric's name that's outside text is reported apart, and counts toward each known metric"
+    with scenarios {
+  source = `
+    package service
+
+    func count(name, device, title string) {}
+
+    func Play(agent, title, event string) {
+      count("starts", "tv", "none")
+      count("views", agent, title)
+      count(event, "web", "none")
+    }
+    `
+
+  list = "count $name device title"
+  expect run_on_service(source, list) == CommandResult {
+    stdout: `
+      starts: at most 2 series
+        device  2 values: "tv", "web"
+        title   1 value: "none"
+        drop device to leave at most 1 series
+
+      views: unbounded
+        device  unbounded, from parameter agent of Play, which other packages can call (service.go:5)
+        title   unbounded, from parameter title of Play, which other packages can call (service.go:5)
+        drop device and title to leave at most 1 series
+
+      any name passed to count: unbounded
+        the name  unbounded, from parameter event of Play, which other packages can call (service.go:5)
+        device    1 value: "web"
+        title     1 value: "none"
+        drop the name to leave at most 1 series
+
+      `,
+  }
+}
+
+test "a range check, a remainder and a bool bound their labels" with scenarios {
+  source = `
+    package service
+
+    func countSegment(status int, rung uint8, cached bool) {}
+
+    func Fetch(status int, rung uint8, cached bool) {
+      if status < 200 || status > 599 {
+        return
+      }
+      countSegment(status, rung%4, cached)
+    }
+    `
+
+  list = "countSegment segments status rung cached"
+  expect run_on_service(source, list) == CommandResult {
+    stdout: `
+      segments: at most 3,200 series
+        status  400 values: "200", "201", "202", "203", ...
+        rung    4 values: "0", "1", "2", "3"
+        cached  2 values: "false", "true"
+        drop status to leave at most 8 series
+
+      `,
+  }
+}
+
+test "an enum is shown with its type's name, and is unbounded if a recorder takes it as an interface"
+    with scenarios {
+  source = `
+    package service
+
+    import "time"
+
+    type live bool
+
+    func (l live) String() string {
+      if l {
+        return "live"
+      }
+      return "on demand"
+    }
+
+    type netError int
+
+    func (e netError) String() string { return [...]string{"timeout", "reset"}[e] }
+
+    func countDay(day time.Weekday, kind live) {}
+
+    func countError(kind any) {}
+
+    func Play() {
+      countDay(time.Sunday, true)
+      countDay(time.Saturday, false)
+      countError(netError(0))
+    }
+    `
+
+  list = "countDay days day kind\ncountError errors kind"
+  expect run_on_service(source, list) == CommandResult {
+    stdout: `
+      days: at most 2 series
+        day   2 values: "time.Weekday(0)", "time.Weekday(6)"
+        kind  2 values: "live(false)", "live(true)"
+        drop day, though no one label saves anything
+
+      errors: unbounded
+        kind  unbounded, from a call of netError.String that isn't written out (service.go:25)
+        drop kind to leave at most 1 series
+
+      `,
+  }
+}
+
+test "other packages' calls of a wrapper count if only the inner type is listed" with scenarios {
+  source = `
+    package service
+
+    type sink interface{ Count(device string) }
+
+    type printer struct{}
+
+    func (printer) Count(device string) {}
+
+    type Wrapper struct{ next sink }
+
+    func (w Wrapper) Count(device string) { w.next.Count(device) }
+
+    var to sink = Wrapper{printer{}}
+
+    func Play() { to.Count("tv") }
+    `
+
+  list = "printer.Count playback_starts device"
+  expect run_on_service(source, list) == CommandResult {
+    stdout: `
+      playback_starts: unbounded
+        device  unbounded, from parameter device of Wrapper.Count, which other packages can call (service.go:11)
+        drop device to leave at most 1 series
+
+      `,
+  }
+}
+
+test "a counter that's encoded and then decoded is a copy" with scenarios {
+  source = `
+    package service
+
+    import "encoding/json"
+
+    type counter struct{ Name string }
+
+    func (c *counter) inc(label string) {}
+
+    var starts, seeks = &counter{"starts"}, &counter{"seeks"}
+
+    func Play(title string) {
+      starts.inc("tv")
+      seeks.inc("phone")
+      saved, _ := json.Marshal(starts)
+      var restored counter
+      json.Unmarshal(saved, &restored)
+      restored.inc(title)
+    }
+    `
+
+  list = "starts.inc starts device=label\nseeks.inc seeks device=label"
+  expect run_on_service(source, list) == CommandResult {
+    stdout: `
+      seeks: at most 1 series
+        device  1 value: "phone"
+        drop device, though no one label saves anything
+
+      starts: unbounded
+        device  unbounded, from parameter title of Play, which other packages can call (service.go:11)
+        drop device to leave at most 1 series
+
+      `,
+  }
+}
+
+test "a package that imports more than the standard library is refused" with scenarios {
+  source = `
+    package service
+
+    import "example.com/metrics"
+
+    func countStart(device string) { metrics.Inc("playback_starts", device) }
+
+    func Play() { countStart("tv") }
+    `
+
+  result = run_on_service(source, "countStart playback_starts device")
+  expect result.exit_code == 1 and result.stdout == "" and result.stderr.contains("self-contained")
+}
+
+test "a list that isn't there is named in the error" with scenarios {
+  source = `package service; func countStart(device string) {}; func Play() { countStart("tv") }`
+  expect run_on([("service/service.go", source)])
+    == CommandResult { exit_code: 2, stderr: "seriescount: list: no such file or folder\n" }
 }
