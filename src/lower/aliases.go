@@ -252,21 +252,50 @@ func (a *aliases) put(to, from held) {
 	if types.IsInterface(to.typ) {
 		a.box(to.typ, from)
 	}
-	switch {
-	case !a.mayBeCounter(from.typ) && (!a.mayBeCounter(to.typ) || isRawMaterial(from.typ)):
-	case a.isLookAlike(to.typ, from.typ) || a.isLookAlike(from.typ, to.typ):
-	case a.isOpenInterface(to.typ) && a.goesOut(types.Unalias(to.typ)):
-		a.given.sources[from.node] = true
-	case a.isOpenInterface(from.typ):
+	switch isPlaceFollowed, isValueFollowed := a.mayBeCounter(to.typ), a.mayBeCounter(from.typ); {
+	case isPlaceFollowed && isValueFollowed:
+		a.link(to, from)
+	case isPlaceFollowed:
+		a.putFromUnfollowed(to, from)
+	case isValueFollowed:
+		a.putInUnfollowed(to, from)
+	}
+}
+
+// link lets a place have the counters that a value may have.
+func (a *aliases) link(to, from held) {
+	if to.isIndirect {
+		a.overwrites = append(a.overwrites, overwrite{to.node, from.node})
+	} else if to.node != from.node {
+		to.sources[from.node] = true
+	}
+}
+
+// putFromUnfollowed is for a counter's place that's given a value of another type, as by an assertion.
+func (a *aliases) putFromUnfollowed(to, from held) {
+	if isRawMaterial(from.typ) || a.isLookAlike(from.typ, to.typ) {
+		return // The value has no counter in it, so the place gets none that exists elsewhere.
+	}
+	if a.isOpenInterface(from.typ) {
 		a.put(to, held{node: a.unseen, typ: to.typ})
-	case !a.mayBeCounter(to.typ) && isPointer(to.typ) && !isTypeParameter(from.typ):
+	} else {
+		a.link(to, from)
+	}
+}
+
+// putInUnfollowed is for a value that may be a counter, and goes in a place of another type.
+func (a *aliases) putInUnfollowed(to, from held) {
+	if a.isLookAlike(to.typ, from.typ) {
+		return // The assertion succeeds only if the interface holds no counter.
+	}
+	if a.isOpenInterface(to.typ) && a.goesOut(types.Unalias(to.typ)) {
+		a.given.sources[from.node] = true
+	} else if isPointer(to.typ) && !isTypeParameter(from.typ) {
 		// Another counter could be copied over this one unseen, as through a *T.
 		a.lost.sources[from.node] = true
 		a.overwrites = append(a.overwrites, overwrite{from.node, a.lost})
-	case to.isIndirect:
-		a.overwrites = append(a.overwrites, overwrite{to.node, from.node})
-	case to.node != from.node:
-		to.sources[from.node] = true
+	} else {
+		a.link(to, from)
 	}
 }
 
