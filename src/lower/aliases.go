@@ -65,7 +65,10 @@ type aliases struct {
 	nothing *node // what an interface has if its value is no counter
 	unseen  *node // what unseen code may return, or pass to a function value
 
-	globals    map[any]*node // by package variable, ownedField or method's Id
+	globals  map[*types.Var]*node // the package's variables
+	fields   map[ownedField]*node
+	embedded map[string]*node // what embeddedFor has found, by the method's Id
+
 	overwrites []overwrite
 	types      []types.Type
 	outgoing   []types.Type         // the interfaces with no name that are handed out
@@ -81,7 +84,9 @@ func (l *lowering) newAliases() *aliases {
 		copying:    newCopying(),
 		given:      hollowNode(),
 		nothing:    hollowNode(),
-		globals:    map[any]*node{},
+		globals:    map[*types.Var]*node{},
+		fields:     map[ownedField]*node{},
+		embedded:   map[string]*node{},
 		types:      l.declaredTypes(),
 		listed:     map[*types.Func]bool{},
 		forms:      map[types.Type]form{},
@@ -180,7 +185,7 @@ func (a *aliases) giveField(owner types.Type, index int) {
 	}
 }
 
-func nodeIn(nodes map[any]*node, key any) *node {
+func nodeIn[Key comparable](nodes map[Key]*node, key Key) *node {
 	if nodes[key] == nil {
 		nodes[key] = newNode()
 	}
@@ -212,7 +217,7 @@ func (a *aliases) fieldIn(owner held, index int) held {
 	if f.Embedded() && (a.isPromoter[key] || f.Pkg() != a.pkg) {
 		return held{node: owner.node, typ: part.typ, isIndirect: true}
 	}
-	part.node = nodeIn(a.globals, key)
+	part.node = nodeIn(a.fields, key)
 	if f.Pkg() != a.pkg {
 		a.lose(part.node)
 	}
@@ -224,10 +229,10 @@ func (a *aliases) lose(place *node) { place.sources[a.lost], a.lost.sources[plac
 
 // embeddedFor returns the counters that any type gets such a method from, without being that counter.
 func (a *aliases) embeddedFor(method *types.Func) *node {
-	if parts := a.globals[method.Id()]; parts != nil {
+	if parts := a.embedded[method.Id()]; parts != nil {
 		return parts
 	}
-	parts := nodeIn(a.globals, method.Id())
+	parts := nodeIn(a.embedded, method.Id())
 	for _, typ := range a.types {
 		if object, path, _ := types.LookupFieldOrMethod(typ, true, method.Pkg(), method.Name()); object != nil {
 			whole := held{node: newNode(), typ: typ}

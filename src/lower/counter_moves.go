@@ -186,7 +186,7 @@ func (i *instance) resultOf(e ast.Expr, at int, typ types.Type) held {
 		isOwn = e.Op != token.ARROW
 	}
 	if isOwn && i.mayBeCounter(typ) {
-		return held{node: nodeIn(i.nodes, result{e, at}), typ: typ}
+		return held{node: nodeIn(i.results, result{e, at}), typ: typ}
 	}
 	return i.lostAs(typ)
 }

@@ -70,7 +70,7 @@ func (a *aliases) loseMixedFields() {
 		shape, isStruct := typ.Underlying().(*types.Struct)
 		for index := 0; isStruct && index < shape.NumFields(); index++ {
 			if f := shape.Field(index).Type(); hasTypeParameter(f) && a.formOf(f)&concealed != 0 {
-				a.lose(nodeIn(a.globals, a.keyOf(typ, index)))
+				a.lose(nodeIn(a.fields, a.keyOf(typ, index)))
 			}
 		}
 	}

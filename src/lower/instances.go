@@ -74,7 +74,8 @@ type instance struct {
 	*tracing
 	outline
 	instanceKey
-	nodes     map[any]*node
+	locals    map[types.Object]*node // its variables and constants
+	results   map[result]*node
 	addresses map[types.Object]*held // what its parameters point to, as in define(&starts)
 	callees   map[*callSite]*instance
 	caller    *instance // the first, unless every caller shares this instance
@@ -100,7 +101,7 @@ type tracing struct {
 
 func (l *lowering) newTracing(startUp outline) (*tracing, *instance) {
 	t := &tracing{aliases: l.newAliases(), instances: map[instanceKey]*instance{}}
-	root := &instance{tracing: t, outline: startUp, nodes: t.globals, callees: map[*callSite]*instance{}}
+	root := t.newInstance(instanceKey{}, startUp)
 	for _, file := range l.files {
 		for _, declaration := range file.Decls {
 			if _, isFunction := declaration.(*ast.FuncDecl); !isFunction {
@@ -108,8 +109,22 @@ func (l *lowering) newTracing(startUp outline) (*tracing, *instance) {
 			}
 		}
 	}
-	t.waiting = append(t.waiting, root)
 	return t, root
+}
+
+// newInstance leaves its calls for `complete` to follow.
+func (t *tracing) newInstance(key instanceKey, function outline) *instance {
+	made := &instance{
+		tracing:     t,
+		outline:     function,
+		instanceKey: key,
+		locals:      map[types.Object]*node{},
+		results:     map[result]*node{},
+		addresses:   map[types.Object]*held{},
+		callees:     map[*callSite]*instance{},
+	}
+	t.waiting = append(t.waiting, made)
+	return made
 }
 
 // complete follows the calls of each instance that's new.
@@ -141,7 +156,10 @@ func (i *instance) variable(v types.Object) held {
 	if !i.mayBeCounter(v.Type()) || v.Pkg() != i.pkg {
 		return i.lostAs(v.Type())
 	}
-	return held{node: nodeIn(i.around(v).nodes, v), typ: v.Type()}
+	if global, isVariable := v.(*types.Var); isVariable && isGlobal(global) {
+		return held{node: nodeIn(i.globals, global), typ: v.Type()}
+	}
+	return held{node: nodeIn(i.around(v).locals, v), typ: v.Type()}
 }
 
 // receiverOf is `unseen` unless the method is named as x.f, or called as T.f(x). If the type of x isn't
@@ -222,7 +240,7 @@ func (i *instance) enter(site *callSite, arguments []held) *instance {
 	if shared.outer.syntax == function.syntax {
 		shared.outer = shared.outer.outer
 	}
-	key, passed, addresses := shared, map[any]*node{}, map[types.Object]*held{}
+	key, passed, addresses := shared, map[types.Object]*node{}, map[types.Object]*held{}
 	for at, parameter := range parametersOf(function.signature) {
 		if place := arguments[at].address; place != nil && i.mayTakeAddress(parameter) {
 			key.arguments += fmt.Sprintf("%d:%p,%t ", at, place.node, place.isIndirect)
@@ -239,16 +257,17 @@ func (i *instance) enter(site *callSite, arguments []held) *instance {
 		key.maker, key.site = i, site
 	}
 	if key != shared && i.instances[key] == nil && !i.mayAddInstance(site.callee) {
-		key, passed, addresses = shared, map[any]*node{}, nil
+		key, passed, addresses = shared, map[types.Object]*node{}, nil
 	}
 
 	callee := i.instances[key]
 	if callee == nil {
-		callee = &instance{i.tracing, function, key, passed, addresses, map[*callSite]*instance{}, nil}
+		callee = i.newInstance(key, function)
+		callee.locals, callee.addresses = passed, addresses
 		if key != shared || key.outer.outer != nil {
 			callee.caller = i
 		}
-		i.instances[key], i.waiting = callee, append(i.waiting, callee)
+		i.instances[key] = callee
 		ast.Inspect(function.syntax, callee.follow)
 	}
 	for at, parameter := range parametersOf(function.signature) {

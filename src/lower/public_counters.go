@@ -26,10 +26,8 @@ func (i *instance) callFrom(function *types.Func, receiver *node) *instance {
 
 // injectVariables finds the exported variables that are nil unless other packages set them.
 func (a *aliases) injectVariables() {
-	for key, place := range a.globals {
-		v, isVariable := key.(*types.Var)
-		if isVariable && isGlobal(v) && a.isPublic(v) && len(place.sources) == 0 &&
-			(isPointer(v.Type()) || types.IsInterface(v.Type())) &&
+	for v, place := range a.globals {
+		if a.isPublic(v) && len(place.sources) == 0 && (isPointer(v.Type()) || types.IsInterface(v.Type())) &&
 			!slices.ContainsFunc(a.counters, func(listed listing) bool { return listed.variable == v }) {
 			place.sources[a.foreign] = true
 		}
