@@ -1,7 +1,6 @@
 package lower
 
 import (
-	"fmt"
 	"go/ast"
 	"go/types"
 	"slices"
@@ -84,23 +83,44 @@ type instance struct {
 // instanceKey says which calls share an instance. A helper has one for each choice of counters, and
 // a constructor has one for each call.
 type instanceKey struct {
-	index     int
-	outer     *instance // the one that a literal is in, or else the start-up
-	arguments string    // their nodes
-	maker     *instance
-	site      *callSite
+	index   int
+	outer   *instance // the one that a literal is in, or else the start-up
+	choices *choice   // the last, or nil if it's given no counters or takes any
+	maker   *instance // for a constructor, the caller
+	site    *callSite // and its call
+}
+
+// isShared says whether the instance is for all callers, whichever counters they pass.
+func (k instanceKey) isShared() bool { return k.choices == nil && k.site == nil }
+
+// choice is a counter, or the address of a place for one, that a call passes. It leads to the call's
+// earlier choices. Equal lists are made just once, so they can be compared by their pointers.
+type choice struct {
+	earlier    *choice
+	parameter  *types.Var
+	node       *node
+	isIndirect bool // as for the place, if it's an address
+}
+
+func (t *tracing) choose(next choice) *choice {
+	if t.choices[next] == nil {
+		made := next
+		t.choices[next] = &made
+	}
+	return t.choices[next]
 }
 
 // tracing makes the instances of each function that may run.
 type tracing struct {
 	*aliases
 	instances   map[instanceKey]*instance
+	choices     map[choice]*choice
 	waiting     []*instance
 	tracedBytes int
 }
 
 func (l *lowering) newTracing(startUp outline) (*tracing, *instance) {
-	t := &tracing{aliases: l.newAliases(), instances: map[instanceKey]*instance{}}
+	t := &tracing{aliases: l.newAliases(), instances: map[instanceKey]*instance{}, choices: map[choice]*choice{}}
 	root := t.newInstance(instanceKey{}, startUp)
 	for _, file := range l.files {
 		for _, declaration := range file.Decls {
@@ -233,50 +253,85 @@ func argumentsFrom(source *node, signature *types.Signature) (arguments []held) 
 	return arguments
 }
 
-// enter returns the instance that a call runs. If that isn't written out, other packages get the results.
+// enter returns the instance that a call runs.
 func (i *instance) enter(site *callSite, arguments []held) *instance {
+	key := i.keyFor(site, arguments)
+	if i.instances[key] == nil {
+		i.addCallee(key, arguments)
+	}
+	callee := i.instances[key]
+	i.passArguments(callee, arguments)
+	i.takeResults(callee, site)
+	return callee
+}
+
+// keyFor gives the function's shared instance to a call that can't have one of its own.
+func (i *instance) keyFor(site *callSite, arguments []held) instanceKey {
 	function := i.program.Functions[site.callee].outline
 	shared := instanceKey{index: site.callee, outer: i.around(function.syntax)}
 	if shared.outer.syntax == function.syntax {
 		shared.outer = shared.outer.outer
 	}
-	key, passed, addresses := shared, map[types.Object]*node{}, map[types.Object]*held{}
-	for at, parameter := range parametersOf(function.signature) {
-		if place := arguments[at].address; place != nil && i.mayTakeAddress(parameter) {
-			key.arguments += fmt.Sprintf("%d:%p,%t ", at, place.node, place.isIndirect)
-			addresses[parameter] = place
-		}
-		if i.mayBeCounter(parameter.Type()) {
-			key.arguments += fmt.Sprintf("%p ", arguments[at].node)
-			if i.mayBeCounter(arguments[at].typ) && !i.isChanged(parameter) {
-				passed[parameter] = arguments[at].node // So a chain of helpers makes no new nodes.
-			}
-		}
-	}
-	if slices.ContainsFunc(partsOf(function.signature.Results()), i.mayBeCounter) {
-		key.maker, key.site = i, site
-	}
-	if key != shared && i.instances[key] == nil && !i.mayAddInstance(site.callee) {
-		key, passed, addresses = shared, map[types.Object]*node{}, nil
-	}
 
-	callee := i.instances[key]
-	if callee == nil {
-		callee = i.newInstance(key, function)
-		callee.locals, callee.addresses = passed, addresses
-		if key != shared || key.outer.outer != nil {
-			callee.caller = i
-		}
-		i.instances[key] = callee
-		ast.Inspect(function.syntax, callee.follow)
+	own := shared
+	own.choices = i.choicesIn(function.signature, arguments)
+	if slices.ContainsFunc(partsOf(function.signature.Results()), i.mayBeCounter) {
+		own.maker, own.site = i, site
 	}
-	for at, parameter := range parametersOf(function.signature) {
-		if addresses[parameter] == nil {
+	if own.isShared() || i.instances[own] != nil || i.mayAddInstance(site.callee) {
+		return own
+	}
+	return shared
+}
+
+func (t *tracing) choicesIn(signature *types.Signature, arguments []held) (last *choice) {
+	for at, parameter := range parametersOf(signature) {
+		if place := arguments[at].address; place != nil && t.mayTakeAddress(parameter) {
+			last = t.choose(choice{last, parameter, place.node, place.isIndirect})
+		} else if t.mayBeCounter(parameter.Type()) {
+			last = t.choose(choice{earlier: last, parameter: parameter, node: arguments[at].node})
+		}
+	}
+	return last
+}
+
+func (i *instance) addCallee(key instanceKey, arguments []held) {
+	callee := i.newInstance(key, i.program.Functions[key.index].outline)
+	i.instances[key] = callee
+	if !key.isShared() || key.outer.outer != nil {
+		callee.caller = i
+	}
+	if !key.isShared() {
+		callee.bind(arguments)
+	}
+	ast.Inspect(callee.syntax, callee.follow)
+}
+
+// bind lets a parameter that never changes stand for its argument, so a chain of helpers makes no new
+// nodes. It has to come before the function's body is followed.
+func (i *instance) bind(arguments []held) {
+	for at, parameter := range parametersOf(i.signature) {
+		if argument := arguments[at]; argument.address != nil && i.mayTakeAddress(parameter) {
+			i.addresses[parameter] = argument.address
+		} else if i.mayBeCounter(parameter.Type()) && i.mayBeCounter(argument.typ) && !i.isChanged(parameter) {
+			i.locals[parameter] = argument.node
+		}
+	}
+}
+
+// passArguments leaves out an address that the callee is bound to, since a `put` would lose it.
+func (i *instance) passArguments(callee *instance, arguments []held) {
+	for at, parameter := range parametersOf(callee.signature) {
+		if callee.addresses[parameter] == nil {
 			i.put(callee.variable(parameter), arguments[at])
 		}
 	}
-	for at := range function.signature.Results().Len() {
-		returned := callee.variable(function.signature.Results().At(at))
+}
+
+// takeResults gives them to other packages if the call isn't written out.
+func (i *instance) takeResults(callee *instance, site *callSite) {
+	for at := range callee.signature.Results().Len() {
+		returned := callee.variable(callee.signature.Results().At(at))
 		if site.syntax != nil {
 			i.put(i.resultOf(site.syntax, at, site.signature.Results().At(at).Type()), returned)
 		} else {
@@ -284,7 +339,6 @@ func (i *instance) enter(site *callSite, arguments []held) *instance {
 			i.give(returned)
 		}
 	}
-	return callee
 }
 
 // mayTakeAddress says whether a parameter always points to the same place, whose type is followed.
