@@ -376,7 +376,7 @@ func (a *aliases) joinOverwrites() {
 		joined.target.sources[each.target], joined.source.sources[each.source] = true, true
 	}
 	a.overwrites = []overwrite{joined}
-	a.blur(0)
+	a.blur(a.startUp) // No one function is to blame.
 }
 
 // blur has the report say that a function's counters weren't all kept apart.

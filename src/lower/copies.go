@@ -23,10 +23,18 @@ type copying struct {
 	reflected *node // what a reflect.Value may refer to
 	encoded   *node
 	parts     map[types.Type]*node
+
+	isSetByReflection bool
 }
 
 func newCopying() copying {
-	return copying{hollowNode(), hollowNode(), hollowNode(), hollowNode(), map[types.Type]*node{}}
+	return copying{
+		boxed:     hollowNode(),
+		kept:      hollowNode(),
+		reflected: hollowNode(),
+		encoded:   hollowNode(),
+		parts:     map[types.Type]*node{},
+	}
 }
 
 // useLibrary takes a function of another package, with a value for each parameter or packed argument.
@@ -43,10 +51,7 @@ func (a *aliases) useLibrary(function *types.Func, arguments []held) {
 	case reflectCallers.MatchString(name):
 		a.reflected.sources[a.given] = true
 	case reflectSetters.MatchString(name):
-		if !a.boxed.sources[a.kept] { // Every such call does the same.
-			a.boxed.sources[a.kept] = true
-			a.copyOver(a.reflected, a.foreign)
-		}
+		a.setByReflection()
 	case encoders.MatchString(name):
 		a.encoded.sources[a.within(passedAsAny(function, arguments)...)] = true
 	case decoders.MatchString(name):
@@ -55,6 +60,16 @@ func (a *aliases) useLibrary(function *types.Func, arguments []held) {
 		a.kept.sources[a.within(arguments...)] = true
 		a.boxed.sources[a.within(passedAsAny(function, arguments)...)] = true
 	}
+}
+
+// setByReflection is done just once, since every call of a reflect.Value's setter does the same.
+func (a *aliases) setByReflection() {
+	if a.isSetByReflection {
+		return
+	}
+	a.isSetByReflection = true
+	a.boxed.sources[a.kept] = true
+	a.copyOver(a.reflected, a.foreign)
 }
 
 // passedAsAny leaves out a reader, a writer and the like.

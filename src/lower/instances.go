@@ -121,7 +121,7 @@ type tracing struct {
 
 func (l *lowering) newTracing(startUp outline) (*tracing, *instance) {
 	t := &tracing{aliases: l.newAliases(), instances: map[instanceKey]*instance{}, choices: map[choice]*choice{}}
-	root := t.newInstance(instanceKey{}, startUp)
+	root := t.newInstance(instanceKey{index: l.startUp}, startUp)
 	for _, file := range l.files {
 		for _, declaration := range file.Decls {
 			if _, isFunction := declaration.(*ast.FuncDecl); !isFunction {

@@ -13,6 +13,7 @@ type lowering struct {
 	*usage
 	exposure
 	program      Program
+	startUp      int // the index of the function that does all that can be done from outside
 	problems     []string
 	listings     []listing
 	counters     []listing // those that name a variable
@@ -72,7 +73,7 @@ func Lower(files []File, recorders []Recorder, goroot string, tags []string) (Pr
 	}
 	l.calls, l.changes = newSearch(l.isCall), newSearch(l.mayChangeMemory)
 	l.text("")
-	entry := l.reserveFunction()
+	l.startUp = l.reserveFunction()
 	l.declareFunctions()
 	l.boxedLabels = l.findBoxedLabels()
 	l.exposeDeclarations()
@@ -83,9 +84,9 @@ func Lower(files []File, recorders []Recorder, goroot string, tags []string) (Pr
 		b.body(function.Signature(), nil, declaration.Body)
 		l.program.Functions[l.functions[declaration]] = b.finish()
 	}
-	b := l.newBuilder(entry, "the package's start-up", l.files[0].Name)
+	b := l.newBuilder(l.startUp, "the package's start-up", l.files[0].Name)
 	b.entryPoints()
-	l.program.Functions[entry] = b.finish()
+	l.program.Functions[l.startUp] = b.finish()
 	l.markOpenFields()
 	if l.followsSets() {
 		l.addLosses()
