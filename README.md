@@ -279,7 +279,7 @@ and checks that no series is missed, and that the report is exact if they only d
 
 src/counters.tests has examples of each way to make and reach a counter. test/counters.py runs random
 Go programs that share counters, and checks that a variable's line misses no call on its counter, and
-that it counts no others if the counters are kept separate. src/copies.tests has each way that the
+that it counts no others if the counters are kept separate. src/library_copies.tests has each way that the
 standard library copies one. src/wrappers.tests compares reports with and without a wrapper that passes
 calls on, and src/enums.tests tries each pair of kinds of value in one label.
 

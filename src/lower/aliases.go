@@ -58,7 +58,7 @@ type overwrite struct{ target, source *node }
 
 type aliases struct {
 	*lowering
-	copying
+	libraryHoldings
 	given   *node // what other packages may have got from this one
 	foreign *node // what they may pass in
 	lost    *node // what's been put where it isn't followed, such as in a collection
@@ -80,18 +80,18 @@ type aliases struct {
 
 func (l *lowering) newAliases() *aliases {
 	a := &aliases{
-		lowering:   l,
-		copying:    newCopying(),
-		given:      hollowNode(),
-		nothing:    hollowNode(),
-		globals:    map[*types.Var]*node{},
-		fields:     map[ownedField]*node{},
-		embedded:   map[string]*node{},
-		types:      l.declaredTypes(),
-		listed:     map[*types.Func]bool{},
-		forms:      map[types.Type]form{},
-		isCounter:  map[types.Type]bool{nil: false},
-		isPromoter: map[ownedField]bool{},
+		lowering:        l,
+		libraryHoldings: newLibraryHoldings(),
+		given:           hollowNode(),
+		nothing:         hollowNode(),
+		globals:         map[*types.Var]*node{},
+		fields:          map[ownedField]*node{},
+		embedded:        map[string]*node{},
+		types:           l.declaredTypes(),
+		listed:          map[*types.Func]bool{},
+		forms:           map[types.Type]form{},
+		isCounter:       map[types.Type]bool{nil: false},
+		isPromoter:      map[ownedField]bool{},
 	}
 	a.foreign, a.lost = newNode(a.given), newNode(a.given)
 	a.unseen = newNode(a.foreign, a.lost)

@@ -16,8 +16,8 @@ var (
 	decoders       = regexp.MustCompile(`^(\(\*)?encoding/.*\.(Unmarshal|Decode|Read$)`)
 )
 
-// copying is where the standard library may find counters. None of these has one of its own.
-type copying struct {
+// libraryHoldings is where the standard library may find counters. No node here has one of its own.
+type libraryHoldings struct {
 	boxed     *node // what's in interfaces that aren't followed
 	kept      *node // what the library may give back in one that has methods
 	reflected *node // what a reflect.Value may refer to
@@ -27,8 +27,8 @@ type copying struct {
 	isSetByReflection bool
 }
 
-func newCopying() copying {
-	return copying{
+func newLibraryHoldings() libraryHoldings {
+	return libraryHoldings{
 		boxed:     hollowNode(),
 		kept:      hollowNode(),
 		reflected: hollowNode(),
