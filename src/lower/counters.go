@@ -121,7 +121,8 @@ type resolver struct {
 }
 
 func (a *aliases) newResolver() resolver {
-	return resolver{a.lowering, a.newLineFinder(), a.newCopier().reaching(a.counters), map[*instance]int{}}
+	affected := a.newCallGraph().reaching(metricsOf(a.counters))
+	return resolver{a.lowering, a.newLineFinder(), affected, map[*instance]int{}}
 }
 
 func (r resolver) copyOf(i *instance) int {

@@ -13,13 +13,13 @@ type slotIn struct{ function, slot int }
 
 // markPassedOn comes last. It leaves out the functions that can't reach a recorder.
 func (l *lowering) markPassedOn() {
-	c := l.newCopier()
+	graph := l.newCallGraph()
 	var recording []dependency
-	for function := range c.reaching(l.listings) {
+	for function := range graph.reaching(metricsOf(l.listings)) {
 		recording = append(recording, function)
 	}
 	callers := func(function dependency) (found []dependency) {
-		for _, caller := range c.callers[function.(int)] {
+		for _, caller := range graph.callers[function.(int)] {
 			found = append(found, caller)
 		}
 		return found

@@ -12,8 +12,7 @@ import (
 // copier makes the copies. All of the package's functions have to have been lowered.
 type copier struct {
 	*lowering
-	callers   map[int][]int
-	recording map[string][]int     // the functions that have a step that records each metric
+	graph     callGraph
 	omissions map[string]*omission // by their metrics
 }
 
@@ -25,21 +24,7 @@ type omission struct {
 }
 
 func (l *lowering) newCopier() copier {
-	c := copier{l, map[int][]int{}, map[string][]int{}, map[string]*omission{}}
-	for index, function := range l.program.Functions {
-		for _, block := range function.Blocks {
-			for _, step := range block.Steps {
-				switch step.Action {
-				case Call:
-					c.callers[step.Index] = append(c.callers[step.Index], index)
-				case Record:
-					metric := l.listings[step.Index].metric
-					c.recording[metric] = append(c.recording[metric], index)
-				}
-			}
-		}
-	}
-	return c
+	return copier{l, l.newCallGraph(), map[string]*omission{}}
 }
 
 // callFromOutside is for a recorder that other packages can call. Its receiver may own more metrics.
@@ -53,32 +38,10 @@ func (b *builder) callFromOutside(recorder *types.Func, index int, more []string
 	})
 }
 
-// reaching returns the functions that can reach a step that records any of these lines' metrics.
-func (c copier) reaching(listings []listing) map[int]bool {
-	var metrics []string
-	for _, listed := range listings {
-		metrics = append(metrics, listed.metric)
-	}
-	return c.omitting(metrics).affected
-}
-
 func (c copier) omitting(metrics []string) *omission {
 	key := fmt.Sprintf("%q", metrics)
 	if c.omissions[key] == nil {
-		affected := map[int]bool{}
-		var add func(functions []int)
-		add = func(functions []int) {
-			for _, function := range functions {
-				if !affected[function] {
-					affected[function] = true
-					add(c.callers[function])
-				}
-			}
-		}
-		for _, metric := range metrics {
-			add(c.recording[metric])
-		}
-		c.omissions[key] = &omission{metrics, affected, map[int]int{}}
+		c.omissions[key] = &omission{metrics, c.graph.reaching(metrics), map[int]int{}}
 	}
 	return c.omissions[key]
 }
