@@ -71,14 +71,14 @@ func (b *builder) separateCounters() map[*types.Func][]outsideCall {
 
 	r := t.newResolver()
 	for _, built := range b.blocks {
-		built.steps = r.steps(root, built.steps)
+		built.steps = r.rewritingFor(root).apply(built.steps)
 	}
 	for at, function := range entryPoints {
 		for i, call := range calls[function] {
-			calls[function][i].index = r.copyOf(call.callee)
+			calls[function][i].index = r.copyFor(call.callee)
 		}
 		if len(calls[function]) == 0 {
-			b.functions[b.declarations[function]] = r.copyOf(entries[at])
+			b.functions[b.declarations[function]] = r.copyFor(entries[at])
 		}
 	}
 	return calls
@@ -114,46 +114,38 @@ func (f lineFinder) of(n *node) []int {
 
 // resolver makes a copy of a function for each of its instances.
 type resolver struct {
-	*lowering
+	copier[*instance]
 	lines    lineFinder
 	affected map[int]bool // The other functions can't reach a counter's method, and need no copies.
-	copies   map[*instance]int
 }
 
 func (a *aliases) newResolver() resolver {
 	affected := a.newCallGraph().reaching(metricsOf(a.counters))
-	return resolver{a.lowering, a.newLineFinder(), affected, map[*instance]int{}}
+	return resolver{newCopier[*instance](a.lowering), a.newLineFinder(), affected}
 }
 
-func (r resolver) copyOf(i *instance) int {
+func (r resolver) copyFor(i *instance) int {
 	if !r.affected[i.index] {
 		return i.index
 	}
-	if _, exists := r.copies[i]; !exists {
-		r.copies[i] = r.reserveFunction()
-		function := r.program.Functions[i.index]
-		function.Blocks = slices.Clone(function.Blocks)
-		for at, original := range function.Blocks {
-			function.Blocks[at].Steps = r.steps(i, original.Steps)
-		}
-		r.program.Functions[r.copies[i]] = function
-	}
-	return r.copies[i]
+	return r.copyOnce(i, i.index, r.rewritingFor(i))
 }
 
-func (r resolver) steps(i *instance, originals []Step) (steps []Step) {
-	for _, step := range originals {
-		if step.Action == Call {
-			step.Index = r.copyOf(i.callees[step.site])
-		}
-		if step.Action != Record || step.site == nil {
-			steps = append(steps, step)
-			continue
-		}
-		for _, index := range r.lines.of(i.receiverOf(step.site.invocation).node) {
-			if r.listings[index].leader == step.Index {
-				steps = append(steps, Step{Action: Record, Index: index, Inputs: step.Inputs})
-			}
+func (r resolver) rewritingFor(i *instance) rewriting {
+	return rewriting{
+		callee:  func(call Step) int { return r.copyFor(i.callees[call.site]) },
+		records: func(record Step) []Step { return r.recordsIn(i, record) },
+	}
+}
+
+// recordsIn returns a step for each line whose counter the call may be made on.
+func (r resolver) recordsIn(i *instance, record Step) (steps []Step) {
+	if record.site == nil {
+		return []Step{record} // Its line doesn't name a variable.
+	}
+	for _, index := range r.lines.of(i.receiverOf(record.site.invocation).node) {
+		if r.listings[index].leader == record.Index {
+			steps = append(steps, Step{Action: Record, Index: index, Inputs: record.Inputs})
 		}
 	}
 	return steps

@@ -136,17 +136,17 @@ func (b *builder) entryPoints() {
 	b.markSelfReads()
 	b.storeUnfinishedLiterals()
 	byCounter := b.separateCounters()
-	copies := b.newCopier()
+	omitter := b.newOmitter()
 	for _, function := range b.declared {
 		switch {
 		case len(byCounter[function]) > 0:
 			for _, call := range byCounter[function] {
-				b.callFromOutside(function, call.index, call.metrics, copies)
+				b.callFromOutside(function, call.index, call.metrics, omitter)
 			}
 		case b.isEntryPoint(function):
 			b.callWithAnything(function, nil, nil, "which other packages can call")
 		case b.isReachable(function):
-			b.callFromOutside(function, b.functions[b.declarations[function]], nil, copies)
+			b.callFromOutside(function, b.functions[b.declarations[function]], nil, omitter)
 		}
 	}
 	b.stop()
