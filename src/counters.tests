@@ -1,14 +1,6 @@
 // A line may name a package variable, and is then for just the counter that it holds.
-import ./flow
 import ./go_source { Rejected }
-import ./recorders
-import ./report
-import ./samples { combinations }
-
-fn report_on(source: Str, list: Str) -> Text {
-  whole = samples.lowered(source, list)
-  report.write(whole, recorders.parse(list), flow.analyze(whole))
-}
+import ./samples { combinations, report_on }
 
 const parts = `
   type counter struct{ name string; total int }

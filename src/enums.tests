@@ -1,7 +1,4 @@
 // A number or a bool whose type has a String or an Error method is a value of just that type.
-import ./flow
-import ./recorders
-import ./report
 import ./samples
 
 const parts = `
@@ -50,10 +47,8 @@ const all: List<Sample> = [
   plain("string", `"net(0)"`, "net(0)"),
 ]
 
-fn report_on(source: Str, list: Str) -> Text {
-  imports = if source.contains("time.") { "import \"time\"\n" } else { "" }
-  whole = samples.lowered("{imports}{parts}var one = 1\n{source}", list)
-  report.write(whole, recorders.parse(list), flow.analyze(whole))
+fn report_with_enums(source: Str, list: Str) -> Text {
+  samples.report_on(samples.with_imports("{parts}var one = 1\n{source}"), list)
 }
 
 test "two recorders' values are one series only if they're the same value" {
@@ -66,7 +61,8 @@ test "two recorders' values are one series only if they're the same value" {
     """
 
   count = if a.shown == b.shown and a.is_enum == b.is_enum { 1 } else { 2 }
-  expect report_on(source, "first m kind\nsecond m kind").starts_with("m: at most {count} series")
+  expect report_with_enums(source, "first m kind\nsecond m kind")
+    .starts_with("m: at most {count} series")
 }
 
 // Each of these passes a value V of type K to `count`, and says where it's found.
@@ -88,7 +84,7 @@ test "a value is shown alike however it reaches its label, and a passed name has
     sample.shown[..]
   }
 
-  expect report_on(source, "count ${place} kind={place}")
+  expect report_with_enums(source, "count ${place} kind={place}")
     .starts_with("{name}: at most 1 series\n  kind  1 value: \"{sample.shown}\"\n")
 }
 
@@ -101,7 +97,7 @@ test "a receiver may be an enum, and one line's name may be another's label" {
     func Play() { net(1).note(); starts.inc(2); seeks.inc(1) }
     `
 
-  expect report_on(source, "net.note m kind=n\nstarts.inc $kind\nseeks.inc m kind")
+  expect report_with_enums(source, "net.note m kind=n\nstarts.inc $kind\nseeks.inc m kind")
     .starts_with("2: at most 1 series\n\nm: at most 1 series\n  kind  1 value: \"net(1)\"\n")
 }
 
@@ -112,7 +108,7 @@ test "an enum is unbounded if its value or its type isn't known" {
     `func count[T any](kind code[T]) {}; func note[T any]() { count(code[T](0)) }; func Play() { note[int](); note[net]() }`,
   )
 
-  expect report_on(source, "count m kind").starts_with("m: unbounded")
+  expect report_with_enums(source, "count m kind").starts_with("m: unbounded")
 }
 
 test "an enum's values stay with the labels that they occur with" {
@@ -121,5 +117,5 @@ test "an enum's values stay with the labels that they occur with" {
     func Play(n uint8) { count(drm(n), n) }
     `
 
-  expect report_on(source, "count m kind code").starts_with("m: at most 256 series")
+  expect report_with_enums(source, "count m kind code").starts_with("m: at most 256 series")
 }

@@ -20,15 +20,8 @@ const set_list = "count plays *labels\npairs plays *list"
 
 // Returns each series in order, as in "a=1,b=2 a=*". A star is unknown text, and "?" is any key.
 fn found(body: Str, declarations: Str = "", list: Str = set_list) -> Text {
-  imports = ["encoding/json", "fmt", "log", "log/slog", "maps", "slices", "sort", "strings"]
-    .filter(
-      path => "{body}{declarations}".contains(
-        "{path.trim_prefix("encoding/").trim_prefix("log/")}."
-      )
-    )
-    .filter(path => path != "log" or " {body} {declarations}".contains(" log."))
-    .map(path => "import \"{path}\"; ")
-  source = "{imports.join("")}{parts}{declarations}\nfunc Play(raw string, x, y bool) \{ {body} }"
+  play = "func Play(raw string, x, y bool) \{ {body} }"
+  source = samples.with_imports("{parts}{declarations}\n{play}")
   findings = flow.analyze(samples.lowered(source, list))
   var all = Set<Text>()
   for metric in metrics.collect(recorders.parse(list), findings) {

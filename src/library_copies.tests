@@ -14,16 +14,9 @@ const parts = `
 
   `
 
-// Checking a package takes time, so only those that are used are imported.
 fn found(source: Str) -> Text {
-  imports = ["bytes", "encoding/gob", "encoding/json", "errors", "fmt", "reflect", "sync"]
-    .filter(path => source.contains("{path.trim_prefix("encoding/")}."))
-    .map(path => "import \"{path}\"\n")
-
-  samples.by_line(
-    "{imports.join("")}{parts}{source}",
-    "starts.inc plays label\nfailures.inc errors label",
-  )
+  list = "starts.inc plays label\nfailures.inc errors label"
+  samples.by_line(samples.with_imports(parts + source), list)
 }
 
 // Each of these copies `starts` to what the pointer TO points to.

@@ -1,14 +1,4 @@
-import ./recorders
-import ./samples
-
-fn report(
-  source: Str,
-  list: Str = samples.usual_list,
-  limits: flow.Limits = flow.Limits {},
-) -> Text {
-  whole = samples.lowered(source, list)
-  write(whole, recorders.parse(list), flow.analyze(whole, limits))
-}
+import ./samples { report_on }
 
 test "a combination that's recorded in several places counts once" {
   source = `
@@ -17,7 +7,7 @@ test "a combination that's recorded in several places counts once" {
     func Pause() { record("tv", "eu"); also("eu", "web"); also("in", "tv") }
     `
 
-  expect report(source, "record plays a b\nalso plays b a") == `
+  expect report_on(source, "record plays a b\nalso plays b a") == `
     plays: at most 4 series
       a  2 values: "tv", "web"
       b  3 values: "eu", "in", "us"
@@ -27,7 +17,7 @@ test "a combination that's recorded in several places counts once" {
 }
 
 test "an unbounded label is shown with where its text comes from" {
-  expect report(`func Play(title string) { record("tv", title); record("web", "x") }`) == `
+  expect report_on(`func Play(title string) { record("tv", title); record("web", "x") }`) == `
     plays: unbounded
       a  2 values: "tv", "web"
       b  unbounded, from parameter title of Play, which other packages can call (p.go:1)
@@ -37,13 +27,13 @@ test "an unbounded label is shown with where its text comes from" {
 }
 
 test "if several labels are unbounded, all of them have to go" {
-  expect report(`func Play(x, y string) { record(x, y) }`)
+  expect report_on(`func Play(x, y string) { record(x, y) }`)
     .ends_with("  drop a and b to leave at most 1 series\n")
 }
 
 test "a label that one recorder lacks has a value of its own" {
   source = `func short(a string) {}; func Play() { record("tv", ""); short("tv") }`
-  expect report(source, "record plays a b\nshort plays a") == `
+  expect report_on(source, "record plays a b\nshort plays a") == `
     plays: at most 2 series
       a  1 value: "tv"
       b  2 values: "", absent
@@ -53,14 +43,14 @@ test "a label that one recorder lacks has a value of its own" {
 }
 
 test "a metric may have no labels, or never be recorded" {
-  expect report(`func tick() {}; func Play() { tick() }`, "tick ticks\nrecord plays a b")
+  expect report_on(`func tick() {}; func Play() { tick() }`, "tick ticks\nrecord plays a b")
     == "plays: never recorded\n\nticks: at most 1 series\n"
 }
 
 test "a recorder may be passed its metric's name, and unknown text may name any metric" {
   source =
     `func Play(name string) { record("plays", "tv"); record("stalls", "tv"); record(name, "x") }`
-  expect report(source, "record $a device=b") == `
+  expect report_on(source, "record $a device=b") == `
     plays: at most 2 series
       device  2 values: "tv", "x"
       drop device to leave at most 1 series
@@ -78,12 +68,13 @@ test "a recorder may be passed its metric's name, and unknown text may name any 
 }
 
 test "the source can't put control characters in the report" {
-  expect not report(`func Play() { record("\x1b[2J", "\x1b\xff") }`, "record $a b").contains("\x1b")
+  expect not report_on(`func Play() { record("\x1b[2J", "\x1b\xff") }`, "record $a b")
+    .contains("\x1b")
 }
 
 test "a label that's always equal to another adds no series" {
   source = `func Play(d string) { if d == "tv" || d == "web" { record(d, d) } }`
-  expect report(source) == `
+  expect report_on(source) == `
     plays: at most 2 series
       a  2 values: "tv", "web"
       b  2 values: "tv", "web"
@@ -94,7 +85,7 @@ test "a label that's always equal to another adds no series" {
 
 test "the report says when a limit has raised a ceiling" {
   source = `func Play(n int) { a, b := "a", "b"; if n == 1 { a, b = b, a }; record(a, b) }`
-  expect report(source, limits: flow.Limits { worlds: 1 })
+  expect report_on(source, limits: flow.Limits { worlds: 1 })
     .ends_with("note: too many combinations to keep apart in Play, so a ceiling may be high\n")
 }
 
@@ -116,7 +107,7 @@ test "two tables that have too many combinations still bound their keys" {
     }
     `
 
-  expect report(source, "count plays device model code country").contains("code     100 values")
+  expect report_on(source, "count plays device model code country").contains("code     100 values")
 }
 
 type RowCount = Int where 1 <= it <= 12
@@ -146,11 +137,11 @@ test "a limit on combinations doesn't make a checked label unbounded" (
     """
 
   list = "count plays {labels.replace(",", "")}"
-  expect report(source, list, flow.Limits { worlds }).starts_with("plays: at most")
+  expect report_on(source, list, flow.Limits { worlds }).starts_with("plays: at most")
 }
 
 test "the report says when numbers weren't followed" {
-  expect report(`func Play() { record("", "") }`, limits: flow.Limits { work: 0 })
+  expect report_on(`func Play() { record("", "") }`, limits: flow.Limits { work: 0 })
     .contains("note: too much work to follow numbers that aren't labels")
 }
 
@@ -182,7 +173,7 @@ test "outside text is unbounded when an interface's method is called straight on
     }
     `
 
-  expect report(service + source, sink_list) == """
+  expect report_on(service + source, sink_list) == """
     playback_errors: unbounded
       device  1 value: "tv"
       kind    unbounded, from the result of `err.Error` (p.go:17)
@@ -202,7 +193,7 @@ test "a combination that's recorded through an interface and on its type counts 
     }
     `
 
-  expect report(service + source, sink_list) == `
+  expect report_on(service + source, sink_list) == `
     playback_errors: at most 3 series
       device  2 values: "phone", "tv"
       kind    3 values: "decode", "drm", "stall"
@@ -225,7 +216,7 @@ test "an interface's method counts from other methods, by embedding and after an
     }
     `
 
-  expect report(service + source, sink_list) == `
+  expect report_on(service + source, sink_list) == `
     playback_errors: at most 4 series
       device  4 values: "phone", "server", "tv", "web"
       kind    2 values: "dropped", "stall"
@@ -241,7 +232,7 @@ test "a type that has the method but doesn't satisfy the interface records nothi
     func Run(raw string) { play(&statsd{}); tally{}.count(raw, raw) }
     `
 
-  expect report(service + source, sink_list) == `
+  expect report_on(service + source, sink_list) == `
     playback_errors: at most 1 series
       device  1 value: "tv"
       kind    1 value: "stall"
@@ -258,7 +249,7 @@ test "labels go by their position in the interface, whatever a type calls them" 
     func Run() { play(&statsd{}); logger{}.count("phone", "stall") }
     `
 
-  expect report(service + source, sink_list) == `
+  expect report_on(service + source, sink_list) == `
     playback_errors: at most 2 series
       device  2 values: "phone", "tv"
       kind    1 value: "stall"
@@ -282,7 +273,7 @@ test "so does a metric's name that's passed" {
     }
     `
 
-  expect report(source, "sink.count $name tag=tags[0]") == `
+  expect report_on(source, "sink.count $name tag=tags[0]") == `
     requests: unbounded
       tag  unbounded, from parameter path of Run, which other packages can call (p.go:5)
       drop tag to leave at most 1 series
@@ -296,13 +287,14 @@ test "so does a metric's name that's passed" {
 
 test "listing the type's method as well counts nothing twice" {
   source = `func Run() { s := &statsd{}; play(s); s.count("tv", "drm") }`
-  expect report(service + source, "{sink_list}\nstatsd.count playback_errors device=d kind=k") == `
-    playback_errors: at most 2 series
-      device  1 value: "tv"
-      kind    2 values: "drm", "stall"
-      drop kind to leave at most 1 series
+  expect report_on(service + source, "{sink_list}\nstatsd.count playback_errors device=d kind=k")
+    == `
+      playback_errors: at most 2 series
+        device  1 value: "tv"
+        kind    2 values: "drm", "stall"
+        drop kind to leave at most 1 series
 
-    `
+      `
 }
 
 const exported_list = "sink.Count plays a b"
@@ -336,7 +328,7 @@ test "if other packages can call a type's method, only this package's calls coun
     ),
   )
 
-  expect report(exported_sink + declarations, exported_list) == """
+  expect report_on(exported_sink + declarations, exported_list) == """
     plays: at most 1 series
       a  1 value: "tv"
       b  1 value: "hevc"
@@ -349,7 +341,7 @@ test "if other packages can call a type's method, only this package's calls coun
 
 test "there's no note for a type that they can't reach, or that doesn't satisfy the interface" {
   source = exported_sink + `type Tally struct{}; func (Tally) Count(x, y string) {}`
-  expect report(source, exported_list).ends_with("though no one label saves anything\n")
+  expect report_on(source, exported_list).ends_with("though no one label saves anything\n")
 }
 
 test "an exported method that isn't a recorder may still be called with anything" {
@@ -361,7 +353,7 @@ test "an exported method that isn't a recorder may still be called with anything
     func (client) Flush() {}
     `
 
-  expect report(exported_sink + source, exported_list)
+  expect report_on(exported_sink + source, exported_list)
     .contains("b  unbounded, from parameter y of Tally.Count, which other packages can call")
 }
 
@@ -370,20 +362,20 @@ const both_ways = `func Run() { s := &statsd{}; play(s); s.count("tv", "drm") }`
 test "nor does it if the type's line has other names, another order or fewer labels" {
   line = "statsd.count playback_errors {each("d k", "k d", "device=k kind=d", "device=d", "")}"
   list = each("{sink_list}\n{line}", "{line}\n{sink_list}")
-  expect report(service + both_ways, list) == report(service + both_ways, sink_list)
+  expect report_on(service + both_ways, list) == report_on(service + both_ways, sink_list)
 }
 
 test "nor if the metric's name is passed, and is outside text" {
   source = service + `func Run(raw string) { new(statsd).count(raw, "drm") }`
   list = "sink.count $device kind"
-  expect report(source, "{list}\nstatsd.count $d kind=k") == report(source, list)
+  expect report_on(source, "{list}\nstatsd.count $d kind=k") == report_on(source, list)
 }
 
 test "a type's line with more labels counts its calls, and the interface's counts the others" {
   list = "sink.count playback_errors device\nstatsd.count playback_errors device=d kind=k"
-  expect report(service + both_ways, list) == report(service + both_ways, sink_list)
+  expect report_on(service + both_ways, list) == report_on(service + both_ways, sink_list)
   logger = `; type logger struct{ *statsd }; func (logger) count(d, k string) {}`
-  expect report(service + both_ways + logger, list).contains(`3 values: "drm", "stall", absent`)
+  expect report_on(service + both_ways + logger, list).contains(`3 values: "drm", "stall", absent`)
 }
 
 test "a type's line counts for itself if it has another metric, or reads something else" {
@@ -394,7 +386,7 @@ test "a type's line counts for itself if it has another metric, or reads somethi
   )
 
   expect samples.combinations(service + both_ways, list) == expected
-  expect not report(service + both_ways, list).contains("never recorded")
+  expect not report_on(service + both_ways, list).contains("never recorded")
 }
 
 test "what an exported recorder passes on counts toward another metric" {
@@ -408,7 +400,7 @@ test "what an exported recorder passes on counts toward another metric" {
     func Demo() { Start("tv", "trailer") }
     `
 
-  expect report(source, "Start playback_starts device\ncountTitle playback_titles title") == `
+  expect report_on(source, "Start playback_starts device\ncountTitle playback_titles title") == `
     playback_starts: at most 1 series
       device  1 value: "tv"
       drop device, though no one label saves anything
@@ -438,7 +430,7 @@ test "an exported wrapper's own metric stays bounded" {
     `
 
   list = "Start playback_starts device\nsend playback_starts device\ncountTier playback_tiers tier"
-  expect report(source, list) == `
+  expect report_on(source, list) == `
     playback_starts: at most 1 series
       device  1 value: "tv"
       drop device, though no one label saves anything
@@ -467,18 +459,19 @@ test "two lines that take a passed name have the same metric" {
     func Demo() { Count("playback_starts", "tv") }
     `
 
-  expect report(source, "Count $name device\nsend $name device\ncountName metric_names name") == `
-    metric_names: unbounded
-      name  unbounded, from parameter name of Count, which other packages can call (p.go:6)
-      drop name to leave at most 1 series
+  expect report_on(source, "Count $name device\nsend $name device\ncountName metric_names name")
+    == `
+      metric_names: unbounded
+        name  unbounded, from parameter name of Count, which other packages can call (p.go:6)
+        drop name to leave at most 1 series
 
-    playback_starts: at most 1 series
-      device  1 value: "tv"
-      drop device, though no one label saves anything
+      playback_starts: at most 1 series
+        device  1 value: "tv"
+        drop device, though no one label saves anything
 
-    note: other packages can call Count, and those calls aren't counted
+      note: other packages can call Count, and those calls aren't counted
 
-    `
+      `
 }
 
 const embedding_service = `
@@ -513,7 +506,7 @@ test "a method that a satisfying type gets by embedding counts in the embedded t
     }
     `
 
-  expect report(embedding_service + source, sink_list) == """
+  expect report_on(embedding_service + source, sink_list) == """
     playback_errors: unbounded
       device  1 value: "tv"
       kind    unbounded, from the result of `err.Error` (p.go:18)
@@ -541,7 +534,7 @@ test "it counts once wherever it's called, and one that's overridden doesn't cou
 
   list =
     sink_list + each("", "\ntally.count playback_errors d k", "\nclient.count playback_errors k")
-  expect report(embedding_service + source, list) == `
+  expect report_on(embedding_service + source, list) == `
     playback_errors: at most 3 series
       device  2 values: "phone", "tv"
       kind    3 values: "decode", "drm", "stall"
@@ -578,7 +571,7 @@ test "what follows a read of a variable is counted, even if its own initializer 
     }
     `
 
-  expect report(source, "countTitle playback_titles title") == `
+  expect report_on(source, "countTitle playback_titles title") == `
     playback_titles: unbounded
       title  unbounded, from parameter title of Play, which other packages can call (p.go:20)
       drop title to leave at most 1 series
@@ -588,7 +581,7 @@ test "what follows a read of a variable is counted, even if its own initializer 
 
 test "a set from outside may have any key" {
   source = `func count(device string, labels map[string]string) {}; func Play(l map[string]string) { count("tv", l) }`
-  expect report(source, "count plays *labels device") == `
+  expect report_on(source, "count plays *labels device") == `
     plays: unbounded
       device   1 value: "tv"
       any key  unbounded, from parameter l of Play, which other packages can call (p.go:1)
@@ -615,7 +608,7 @@ test "a list has pairs, in any order" {
     }
     `
 
-  expect report(source, "count playback_starts *pairs") == `
+  expect report_on(source, "count playback_starts *pairs") == `
     playback_starts: at most 4 series
       device  2 values: "tv", absent
       region  4 values: "", "eu", "tv", absent
@@ -642,7 +635,7 @@ test "a key is the same label as an ordinary one, and its value wins" {
     }
     `
 
-  expect report(
+  expect report_on(
     source,
     "byMap playback_starts *labels\nplain playback_starts region device\nbyPairs playback_starts region *pairs",
   ) == `
@@ -677,7 +670,7 @@ test "a key that may be outside text is reported as any key" {
     }
     `
 
-  expect report(source, "count playback_errors *labels") == `
+  expect report_on(source, "count playback_errors *labels") == `
     playback_errors: unbounded
       device         3 values: "phone", "tv", "web"
       "error class"  2 values: "network", absent
@@ -715,7 +708,7 @@ test "a map's keys are labels" {
     }
     `
 
-  expect report(source, "count $name *labels") == `
+  expect report_on(source, "count $name *labels") == `
     playback_errors: unbounded
       device  2 values: "phone", "tv"
       kind    unbounded, from the result of `err.Error` (p.go:20)
@@ -776,7 +769,7 @@ test "a set is followed through helpers, changes and several calls" {
     }
     `
 
-  expect report(source, "send $name *labels") == `
+  expect report_on(source, "send $name *labels") == `
     playback_errors: unbounded
       app     1 value: "player"
       device  2 values: "phone", "tv"
@@ -827,7 +820,7 @@ test "a set is followed through an interface" {
     }
     `
 
-  expect report(source, "Sink.Count $name *labels") == `
+  expect report_on(source, "Sink.Count $name *labels") == `
     playback_starts: at most 3 series
       device  3 values: "phone", "tv", "web"
       drop device to leave at most 1 series
@@ -871,26 +864,28 @@ test "a wrapper may append to a list, or pass it on to ordinary labels" {
     }
     `
 
-  expect report(source, "emit $name *pairs\ntagged playback_stalls device=tags[0] region=tags[1]")
-    == `
-      playback_stalls: at most 3 series
-        device  1 value: "tv"
-        region  3 values: "", "eu", "us"
-        drop region to leave at most 1 series
+  expect report_on(
+    source,
+    "emit $name *pairs\ntagged playback_stalls device=tags[0] region=tags[1]",
+  ) == `
+    playback_stalls: at most 3 series
+      device  1 value: "tv"
+      region  3 values: "", "eu", "us"
+      drop region to leave at most 1 series
 
-      playback_starts: at most 4 series
-        catalog  2 values: "films", absent
-        channel  2 values: "news", absent
-        device   2 values: "tv", absent
-        region   1 value: "eu"
-        drop device to leave at most 2 series
+    playback_starts: at most 4 series
+      catalog  2 values: "films", absent
+      channel  2 values: "news", absent
+      device   2 values: "tv", absent
+      region   1 value: "eu"
+      drop device to leave at most 2 series
 
-      `
+    `
 }
 
 test "a list that's lost to an ordinary label is blamed as a whole" {
   source = `func tagged(tags ...string) {}; func Play(all []string) { tagged(all...) }`
-  expect report(source, "tagged plays a=tags[0]")
+  expect report_on(source, "tagged plays a=tags[0]")
     .contains("  a  unbounded, from a slice that's passed to tagged (p.go:1)\n")
 }
 
@@ -902,7 +897,7 @@ test "an exported recorder's set counts toward every metric but its own" {
     func Play() { Count("device", "tv") }
     `
 
-  expect report(source, "Count plays *pairs\naudit audits *pairs") == `
+  expect report_on(source, "Count plays *pairs\naudit audits *pairs") == `
     audits: unbounded
       device   2 values: "tv", absent
       any key  unbounded, from parameter pairs of Count, which other packages can call (p.go:2)
@@ -924,7 +919,8 @@ test "keys that look alike, or like the report's own rows, are labels of their o
     func Play(raw string) { count(raw, "the name", "1", "", "2", "any key", "3", "\xfe", "4", "\xff", "5", raw) }
     `
 
-  rows = report(source, "count $name *pairs").lines().map(line => copy line.trim().cut_text("  ").0)
+  rows =
+    report_on(source, "count $name *pairs").lines().map(line => copy line.trim().cut_text("  ").0)
   expect rows[..8].join("|")
     == "any name passed to count: unbounded|the name|\"\"|\"any key\"|\"the name\"|\u{fffd}|\u{fffd}|any key"
 }
@@ -973,7 +969,7 @@ test "counters of one type have their own labels, and one that isn't listed adds
     stalls.inc playback_stalls device=values[0]
     `
 
-  expect report(source, list) == """
+  expect report_on(source, list) == """
     playback_errors: unbounded
       device  3 values: "other", "phone", "tv"
       kind    unbounded, from the result of `err.Error` (p.go:30)
@@ -1027,7 +1023,7 @@ test "each counter has its own label set, and an exported type and method bring 
     failures.Inc playback_errors *labels
     `
 
-  expect report(source, list) == """
+  expect report_on(source, list) == """
     playback_errors: unbounded
       device  2 values: "phone", "tv"
       hdr     2 values: "yes", absent
@@ -1078,7 +1074,7 @@ test "counters may share a metric with each other and with a function" {
     countStart playback_starts device region
     `
 
-  expect report(source, list) == `
+  expect report_on(source, list) == `
     playback_starts: at most 4 series
       device  2 values: "phone", "tv"
       region  3 values: "apac", "eu", "us"
@@ -1126,7 +1122,7 @@ test "a struct, a struct that embeds one and an interface are separate counters"
     seeks.inc playback_seeks target=label
     `
 
-  expect report(source, list) == `
+  expect report_on(source, list) == `
     playback_seeks: at most 3 series
       target  3 values: "back", "forward", "live"
       drop target to leave at most 1 series
@@ -1171,7 +1167,7 @@ test "a variable's line may take a passed name, while its type's line counts eve
     client.count all_tags tag
     `
 
-  expect report(source, list) == `
+  expect report_on(source, list) == `
     all_tags: at most 3 series
       tag  3 values: "cold", "phone", "tv"
       drop tag to leave at most 1 series
@@ -1203,7 +1199,7 @@ test "an exported variable's method has the note, by the name that it's listed w
     Starts.Inc playback_starts device
     `
 
-  expect report(source, list) == `
+  expect report_on(source, list) == `
     playback_starts: at most 2 series
       device  2 values: "phone", "tv"
       drop device to leave at most 1 series
@@ -1249,7 +1245,7 @@ test "a counter in a generic holder gets the calls that are made through it" {
     seeks.observe seeks device=label
     `
 
-  expect report(source, list) == `
+  expect report_on(source, list) == `
     seeks: unbounded
       device  unbounded, from parameter title of Play, which other packages can call (p.go:22)
       drop device to leave at most 1 series
@@ -1299,7 +1295,7 @@ test "a copy that errors.As or reflection makes is the same counter" {
     failures.inc failures device=label
     `
 
-  expect report(source, list) == `
+  expect report_on(source, list) == `
     failures: unbounded
       device  unbounded, from parameter title of Play, which other packages can call (p.go:20)
       drop device to leave at most 1 series
@@ -1347,7 +1343,7 @@ test "values of two enums in one label are different" {
     countCode responses code
     `
 
-  expect report(source, list) == `
+  expect report_on(source, list) == `
     errors: at most 4 series
       kind  4 values: "drmError(0)", "drmError(1)", "netError(0)", "netError(1)"
       drop kind to leave at most 1 series
@@ -1387,7 +1383,7 @@ test "a wrapper that passes a label set on gives no metric another's labels" {
     sink.count $name *labels
     `
 
-  expect report(source, list) == `
+  expect report_on(source, list) == `
     starts: at most 1 series
       device  1 value: "tv"
       drop device, though no one label saves anything
@@ -1433,7 +1429,7 @@ test "a list of sinks passes each call on with its own labels" {
     printer.count $name device codec
     `
 
-  expect report(source, list) == `
+  expect report_on(source, list) == `
     stalls: at most 1 series
       device  1 value: "web"
       codec   1 value: "vp9"
@@ -1507,7 +1503,7 @@ test "a stored time, a helper that sets a variable and a prefix leave counters s
     stalls.inc stalls device=label
     `
 
-  expect report(source, list) == `
+  expect report_on(source, list) == `
     seeks: at most 1 series
       device  1 value: "phone"
       drop device, though no one label saves anything
@@ -1567,7 +1563,7 @@ test "a generic registry, look-alike structs and a method expression leave count
     seeks.inc seeks device=values[0]
     `
 
-  expect report(source, list) == `
+  expect report_on(source, list) == `
     seeks: at most 1 series
       device  1 value: "phone"
       drop device, though no one label saves anything
@@ -1628,7 +1624,7 @@ test "an exported registry that gives nothing out keeps its counters private" {
     seeks.Add seeks device=values[0]
     `
 
-  expect report(source, list) == `
+  expect report_on(source, list) == `
     seeks: at most 1 series
       device  1 value: "phone"
       drop device, though no one label saves anything

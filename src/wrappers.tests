@@ -1,8 +1,6 @@
 // A wrapper that only passes a call on leaves the report as it would be without the wrapper.
 import ./flow
-import ./recorders
-import ./report
-import ./samples
+import ./samples { report_on }
 
 // A sink's parameters, the arguments that pass them on, a line's labels, and some calls.
 data Shape { parameters: Text, passed: Text, labels: Text, calls: Text }
@@ -73,16 +71,13 @@ const wrappers = `
   }
   `
 
-fn report_on(source: Str, list: Str, shape: Shape, method: Str) -> Text {
-  filled = source
+fn filled(source: Str, shape: Shape, method: Str) -> Text {
+  source
     .replace("CALLS", shape.calls.replace("CALL", "to.METHOD"))
     .replace("PASSED", shape.passed)
     .replace("PASS", "next.METHOD(name, {shape.passed})")
     .replace("PARAMETERS", shape.parameters)
     .replace("METHOD", method)
-
-  whole = samples.lowered(filled, list)
-  report.write(whole, recorders.parse(list), flow.analyze(whole))
 }
 
 test "the report is as if the wrapper weren't there" {
@@ -91,8 +86,9 @@ test "the report is as if the wrapper weren't there" {
   list = "{owner}.{method} $name {shape.labels}"
   made = `&outer{wrapper{next: printer{}, all: []sink{printer{}}, isOn: true}}`
   wrapped = template.replace("MADE", made) + wrappers.replace("BODY", each(bodies))
-  expect report_on(wrapped, list, shape, method)
-    == report_on(template.replace("MADE", "printer\{}"), list, shape, method)
+  bare = template.replace("MADE", "printer\{}")
+  expect report_on(filled(wrapped, shape, method), list)
+    == report_on(filled(bare, shape, method), list)
 }
 
 test "a set is lost if a list of sinks may have another package's, which could change it" {
@@ -121,10 +117,7 @@ test "a set is lost if a list of sinks may have another package's, which could c
 
     `
 
-  list = "printer.Count plays *labels"
-  whole = samples.lowered(source + way, list)
-  expect report.write(whole, recorders.parse(list), flow.analyze(whole))
-    .starts_with("plays: {verdict}")
+  expect report_on(source + way, "printer.Count plays *labels").starts_with("plays: {verdict}")
 }
 
 test "a wrapper whose own count keeps growing doesn't use up the limits" {
