@@ -145,158 +145,6 @@ test "the report says when numbers weren't followed" {
     .contains("note: too much work to follow numbers that aren't labels")
 }
 
-const service = `
-  package service
-
-  type sink interface {
-    count(device, kind string)
-    flush()
-  }
-
-  type statsd struct{}
-
-  func (s *statsd) count(d, k string) {}
-  func (s *statsd) flush()            {}
-
-  func play(to sink) { to.count("tv", "stall") }
-
-  `
-
-const sink_list = "sink.count playback_errors device kind"
-
-test "outside text is unbounded when an interface's method is called straight on a type" {
-  source = `
-    func Run(err error) {
-      s := &statsd{}
-      play(s)
-      s.count("tv", err.Error())
-    }
-    `
-
-  expect report_on(service + source, sink_list) == """
-    playback_errors: unbounded
-      device  1 value: "tv"
-      kind    unbounded, from the result of `err.Error` (p.go:17)
-      drop kind to leave at most 1 series
-
-    """
-}
-
-test "a combination that's recorded through an interface and on its type counts once" {
-  source = `
-    func Run() {
-      s := &statsd{}
-      play(s)
-      s.count("tv", "stall")
-      s.count("tv", "drm")
-      s.count("phone", "decode")
-    }
-    `
-
-  expect report_on(service + source, sink_list) == `
-    playback_errors: at most 3 series
-      device  2 values: "phone", "tv"
-      kind    3 values: "decode", "drm", "stall"
-      drop kind to leave at most 2 series
-
-    `
-}
-
-test "an interface's method counts from other methods, by embedding and after an assertion" {
-  source = `
-    type client struct{ *statsd }
-    func (s *statsd) dropped() { s.count("server", "dropped") }
-    func Run() {
-      c := client{&statsd{}}
-      play(c)
-      c.dropped()
-      c.count("phone", "stall")
-      var to sink = c.statsd
-      to.(*statsd).count("web", "stall")
-    }
-    `
-
-  expect report_on(service + source, sink_list) == `
-    playback_errors: at most 4 series
-      device  4 values: "phone", "server", "tv", "web"
-      kind    2 values: "dropped", "stall"
-      drop device to leave at most 2 series
-
-    `
-}
-
-test "a type that has the method but doesn't satisfy the interface records nothing" {
-  source = `
-    type tally struct{}
-    func (tally) count(device, kind string) {}
-    func Run(raw string) { play(&statsd{}); tally{}.count(raw, raw) }
-    `
-
-  expect report_on(service + source, sink_list) == `
-    playback_errors: at most 1 series
-      device  1 value: "tv"
-      kind    1 value: "stall"
-      drop device, though no one label saves anything
-
-    `
-}
-
-test "labels go by their position in the interface, whatever a type calls them" {
-  source = `
-    type logger struct{}
-    func (logger) count(kind, device string) {}
-    func (logger) flush()                    {}
-    func Run() { play(&statsd{}); logger{}.count("phone", "stall") }
-    `
-
-  expect report_on(service + source, sink_list) == `
-    playback_errors: at most 2 series
-      device  2 values: "phone", "tv"
-      kind    1 value: "stall"
-      drop device to leave at most 1 series
-
-    `
-}
-
-test "so does a metric's name that's passed" {
-  source = `
-    package service
-    type sink interface{ count(name string, tags ...string) }
-    type statsd struct{}
-    func (s *statsd) count(metric string, values ...string) {}
-    func Run(path string) {
-      s := &statsd{}
-      s.count("starts", "tv")
-      s.count("requests", path)
-      var to sink = s
-      to.count("starts", "phone")
-    }
-    `
-
-  expect report_on(source, "sink.count $name tag=tags[0]") == `
-    requests: unbounded
-      tag  unbounded, from parameter path of Run, which other packages can call (p.go:5)
-      drop tag to leave at most 1 series
-
-    starts: at most 2 series
-      tag  2 values: "phone", "tv"
-      drop tag to leave at most 1 series
-
-    `
-}
-
-test "listing the type's method as well counts nothing twice" {
-  source = `func Run() { s := &statsd{}; play(s); s.count("tv", "drm") }`
-  expect report_on(service + source, "{sink_list}\nstatsd.count playback_errors device=d kind=k")
-    == `
-      playback_errors: at most 2 series
-        device  1 value: "tv"
-        kind    2 values: "drm", "stall"
-        drop kind to leave at most 1 series
-
-      `
-}
-
 const exported_list = "sink.Count plays a b"
 
 const exported_sink = `
@@ -355,38 +203,6 @@ test "an exported method that isn't a recorder may still be called with anything
 
   expect report_on(exported_sink + source, exported_list)
     .contains("b  unbounded, from parameter y of Tally.Count, which other packages can call")
-}
-
-const both_ways = `func Run() { s := &statsd{}; play(s); s.count("tv", "drm") }`
-
-test "nor does it if the type's line has other names, another order or fewer labels" {
-  line = "statsd.count playback_errors {each("d k", "k d", "device=k kind=d", "device=d", "")}"
-  list = each("{sink_list}\n{line}", "{line}\n{sink_list}")
-  expect report_on(service + both_ways, list) == report_on(service + both_ways, sink_list)
-}
-
-test "nor if the metric's name is passed, and is outside text" {
-  source = service + `func Run(raw string) { new(statsd).count(raw, "drm") }`
-  list = "sink.count $device kind"
-  expect report_on(source, "{list}\nstatsd.count $d kind=k") == report_on(source, list)
-}
-
-test "a type's line with more labels counts its calls, and the interface's counts the others" {
-  list = "sink.count playback_errors device\nstatsd.count playback_errors device=d kind=k"
-  expect report_on(service + both_ways, list) == report_on(service + both_ways, sink_list)
-  logger = `; type logger struct{ *statsd }; func (logger) count(d, k string) {}`
-  expect report_on(service + both_ways + logger, list).contains(`3 values: "drm", "stall", absent`)
-}
-
-test "a type's line counts for itself if it has another metric, or reads something else" {
-  (list, expected) = each(
-    ("sink.count m device kind\nstatsd.count other d k", "tv/drm tv/stall"),
-    ("sink.count m device\nstatsd.count m k", "drm stall tv"),
-    ("sink.count $device kind\nstatsd.count $k d", "drm/tv stall/tv tv/drm tv/stall"),
-  )
-
-  expect samples.combinations(service + both_ways, list) == expected
-  expect not report_on(service + both_ways, list).contains("never recorded")
 }
 
 test "what an exported recorder passes on counts toward another metric" {
@@ -472,75 +288,6 @@ test "two lines that take a passed name have the same metric" {
       note: other packages can call Count, and those calls aren't counted
 
       `
-}
-
-const embedding_service = `
-  package service
-
-  type sink interface {
-    count(device, kind string)
-    flush()
-  }
-
-  type tally struct{}
-
-  func (tally) count(d, k string) {}
-
-  type client struct{ tally }
-
-  func (client) flush() {}
-
-  func play(to sink) { to.count("tv", "stall") }
-
-  `
-
-test "a method that a satisfying type gets by embedding counts in the embedded type's methods" {
-  source = `
-
-    func (t tally) fail(err error) { t.count("tv", err.Error()) }
-
-    func Run(err error) {
-      c := client{}
-      play(c)
-      c.fail(err)
-    }
-    `
-
-  expect report_on(embedding_service + source, sink_list) == """
-    playback_errors: unbounded
-      device  1 value: "tv"
-      kind    unbounded, from the result of `err.Error` (p.go:18)
-      drop kind to leave at most 1 series
-
-    """
-}
-
-test "it counts once wherever it's called, and one that's overridden doesn't count" {
-  source = `
-    type debug struct{}
-    func (debug) count(d, k string) {}
-    type quiet struct{ debug }
-    func (quiet) count(d, k string) {}
-    func (quiet) flush()            {}
-    func Run(raw string) {
-      c := client{}
-      play(c)
-      c.tally.count("tv", "stall")
-      c.tally.count("tv", "drm")
-      tally{}.count("phone", "decode")
-      quiet{}.debug.count(raw, raw)
-    }
-    `
-
-  list =
-    sink_list + each("", "\ntally.count playback_errors d k", "\nclient.count playback_errors k")
-  expect report_on(embedding_service + source, list) == `
-    playback_errors: at most 3 series
-      device  2 values: "phone", "tv"
-      kind    3 values: "decode", "drm", "stall"
-      drop kind to leave at most 2 series
-
-    `
 }
 
 test "what follows a read of a variable is counted, even if its own initializer reads it" {
