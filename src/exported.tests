@@ -1,7 +1,8 @@
-// Draws packages whose functions pass outside text to each other, some of them exported recorders.
+// Other packages' calls of a recorder count toward every metric but its own. The first test draws
+// packages whose functions pass outside text to each other, some of them exported recorders.
 import ./flow
 import ./program
-import ./samples
+import ./samples { report_on }
 
 type Position = Int where 0 <= it < 5
 
@@ -78,6 +79,114 @@ test "other packages' calls count toward each metric that they reach, but the ca
   }
 }
 
+test "what an exported recorder passes on counts toward another metric" {
+  source = `
+    package service
+
+    func countTitle(title string) {}
+
+    func Start(device, title string) { countTitle(title) }
+
+    func Demo() { Start("tv", "trailer") }
+    `
+
+  expect report_on(source, "Start playback_starts device\ncountTitle playback_titles title") == `
+    playback_starts: at most 1 series
+      device  1 value: "tv"
+      drop device, though no one label saves anything
+
+    playback_titles: unbounded
+      title  unbounded, from parameter title of Start, which other packages can call (p.go:5)
+      drop title to leave at most 1 series
+
+    note: other packages can call Start, and those calls aren't counted
+
+    `
+}
+
+test "an exported wrapper's own metric stays bounded" {
+  source = `
+    func send(device string)    {}
+    func countTier(tier string) {}
+    func tierOf(device string) string {
+      if device == "tv" { return "large" }
+      return "small"
+    }
+    func Start(device string) {
+      defer countTier(tierOf(device))
+      send(device)
+    }
+    func Demo() { Start("tv") }
+    `
+
+  list = "Start playback_starts device\nsend playback_starts device\ncountTier playback_tiers tier"
+  expect report_on(source, list) == `
+    playback_starts: at most 1 series
+      device  1 value: "tv"
+      drop device, though no one label saves anything
+
+    playback_tiers: at most 2 series
+      tier  2 values: "large", "small"
+      drop tier to leave at most 1 series
+
+    note: other packages can call Start, and those calls aren't counted
+
+    `
+}
+
+test "two lines that take a passed name have the same metric" {
+  source = `
+    package service
+
+    func send(name, device string) {}
+    func countName(name string)    {}
+
+    func Count(name, device string) {
+      send(name, device)
+      countName(name)
+    }
+
+    func Demo() { Count("playback_starts", "tv") }
+    `
+
+  expect report_on(source, "Count $name device\nsend $name device\ncountName metric_names name")
+    == `
+      metric_names: unbounded
+        name  unbounded, from parameter name of Count, which other packages can call (p.go:6)
+        drop name to leave at most 1 series
+
+      playback_starts: at most 1 series
+        device  1 value: "tv"
+        drop device, though no one label saves anything
+
+      note: other packages can call Count, and those calls aren't counted
+
+      `
+}
+
+test "an exported recorder's set counts toward every metric but its own" {
+  source = `
+    package p
+    func Count(pairs ...string) { audit(pairs...) }
+    func audit(pairs ...string) {}
+    func Play() { Count("device", "tv") }
+    `
+
+  expect report_on(source, "Count plays *pairs\naudit audits *pairs") == `
+    audits: unbounded
+      device   2 values: "tv", absent
+      any key  unbounded, from parameter pairs of Count, which other packages can call (p.go:2)
+      drop any key to leave at most 2 series
+
+    plays: at most 1 series
+      device  1 value: "tv"
+      drop device, though no one label saves anything
+
+    note: other packages can call Count, and those calls aren't counted
+
+    `
+}
+
 // Each makes Player.Count a recorder for `plays`, and for no other metric.
 const method_lines: List<Text> = [
   "Player.Count plays s",
@@ -121,4 +230,64 @@ test "a recursive helper doesn't carry their text into the callee's own metric" 
 
   expect samples.combinations(source, "Start plays s\nsend plays s\nrecord others a b")
     == "other/* tv"
+}
+
+const exported_list = "sink.Count plays a b"
+
+const exported_sink = `
+  type sink interface{ Count(a, b string); Flush() }
+  type statsd struct{ next sink }
+  func (s *statsd) Count(x, y string) { s.next.Count(x, y) }
+  func (s *statsd) Flush() {}
+  func Play() { new(statsd).Count("tv", "hevc") }
+
+  `
+
+test "if other packages can call a type's method, only this package's calls count, with a note" {
+  (declarations, names) = each(
+    (`func New() *statsd { return nil }`, "statsd.Count"),
+    (`func New() any { return &statsd{} }`, "statsd.Count"),
+    (`func New() sink { return &statsd{} }`, "sink.Count, statsd.Count"),
+    (`type Client struct{ *statsd }`, "statsd.Count"),
+    (
+      `type Box[T any] struct{ *statsd }; func (Box[T]) Count(x, y T) {}`,
+      "statsd.Count, Box.Count",
+    ),
+    (
+      `type base int; func (base) Count(x, y string) {}; type Log struct{ base }; func (Log) Flush() {}`,
+      "base.Count",
+    ),
+    (
+      `type Base int; func (Base) Count(x, y string) { new(statsd).Count(x, y) }; type log struct{ Base }; func (log) Flush() {}`,
+      "Base.Count",
+    ),
+  )
+
+  expect report_on(exported_sink + declarations, exported_list) == """
+    plays: at most 1 series
+      a  1 value: "tv"
+      b  1 value: "hevc"
+      drop a, though no one label saves anything
+
+    note: other packages can call {names}, and those calls aren't counted
+
+    """
+}
+
+test "there's no note for a type that they can't reach, or that doesn't satisfy the interface" {
+  source = exported_sink + `type Tally struct{}; func (Tally) Count(x, y string) {}`
+  expect report_on(source, exported_list).ends_with("though no one label saves anything\n")
+}
+
+test "an exported method that isn't a recorder may still be called with anything" {
+  source = `
+    type Tally struct{}
+    func (Tally) Count(x, y string) { new(statsd).Count("tv", y) }
+    type client struct{ Tally }
+    func (client) Count(x, y string) {}
+    func (client) Flush() {}
+    `
+
+  expect report_on(exported_sink + source, exported_list)
+    .contains("b  unbounded, from parameter y of Tally.Count, which other packages can call")
 }
