@@ -1,11 +1,11 @@
 // Examples of each way that Go makes, changes and shares a label set.
+import ./flow
 import ./labels { absent }
 import ./metrics { Label }
 import ./recorders
-import ./samples
+import ./samples { report_on }
 import ./series { Choice }
 import ./texts { Texts }
-import ./flow
 
 const parts = `
   type L map[string]string
@@ -49,6 +49,119 @@ fn spell(label: Label, choice: Choice, texts: Texts) -> List<Text> {
       ""
     }
   })
+}
+
+test "a map's keys are labels" {
+  source = `
+    package service
+
+    import "fmt"
+
+    type Labels map[string]string
+
+    func count(name string, labels Labels) { fmt.Println(name, labels) }
+
+    func Play(isTV, isEU bool, err error) {
+      device, codec := "phone", "h264"
+      if isTV {
+        device, codec = "tv", "hevc"
+      }
+      region := "us"
+      if isEU {
+        region = "eu"
+      }
+      count("playback_starts", Labels{"region": region, "device": device, "codec": codec})
+      if err != nil {
+        count("playback_errors", Labels{"kind": err.Error(), "device": device})
+      }
+      count("playback_pings", nil)
+    }
+    `
+
+  expect report_on(source, "count $name *labels") == `
+    playback_errors: unbounded
+      device  2 values: "phone", "tv"
+      kind    unbounded, from the result of `err.Error` (p.go:20)
+      drop kind to leave at most 2 series
+
+    playback_pings: at most 1 series
+
+    playback_starts: at most 4 series
+      codec   2 values: "h264", "hevc"
+      device  2 values: "phone", "tv"
+      region  2 values: "eu", "us"
+      drop region to leave at most 2 series
+
+    `
+}
+
+test "a list has pairs, in any order" {
+  source = `
+    package service
+
+    import "fmt"
+
+    func count(pairs ...string) { fmt.Println(pairs) }
+
+    func Play(err error) {
+      count("device", "tv", "region", "eu")
+      count("region", "eu", "device", "tv")
+      count("device", err.Error(), "region", "eu", "device", "tv")
+      count("device", "tv")
+      count("device", "tv", "region")
+      count("region", "tv")
+    }
+    `
+
+  expect report_on(source, "count playback_starts *pairs") == `
+    playback_starts: at most 4 series
+      device  2 values: "tv", absent
+      region  4 values: "", "eu", "tv", absent
+      drop region to leave at most 2 series
+
+    `
+}
+
+test "a key is the same label as an ordinary one, and its value wins" {
+  source = `
+    package service
+
+    func plain(region, device string)           {}
+    func byMap(labels map[string]string)        {}
+    func byPairs(region string, pairs []string) {}
+
+    func Play(err error) {
+      plain("eu", "tv")
+      byMap(map[string]string{"device": "tv", "region": "eu"})
+      byPairs("eu", []string{"device", "tv"})
+      byPairs(err.Error(), []string{"device", "tv", "region", "eu"})
+      byMap(map[string]string{"device": "tv", "region": "us"})
+      byPairs("eu", []string{"cdn", "edge", "device", "tv"})
+    }
+    `
+
+  expect report_on(
+    source,
+    "byMap playback_starts *labels\nplain playback_starts region device\nbyPairs playback_starts region *pairs",
+  ) == `
+    playback_starts: at most 3 series
+      region  2 values: "eu", "us"
+      device  1 value: "tv"
+      cdn     2 values: "edge", absent
+      drop region to leave at most 2 series
+
+    `
+}
+
+test "a set from outside may have any key" {
+  source = `func count(device string, labels map[string]string) {}; func Play(l map[string]string) { count("tv", l) }`
+  expect report_on(source, "count plays *labels device") == `
+    plays: unbounded
+      device   1 value: "tv"
+      any key  unbounded, from parameter l of Play, which other packages can call (p.go:1)
+      drop any key to leave at most 1 series
+
+    `
 }
 
 test "a set may be a literal, nil or newly made" {
@@ -199,6 +312,75 @@ test "a set is followed into and out of helpers" {
   )
 
   expect found(body, helpers) == series
+}
+
+test "a set is followed through helpers, changes and several calls" {
+  source = `
+    package service
+
+    import (
+      "fmt"
+      "maps"
+      "slices"
+    )
+
+    var base = map[string]string{"app": "player", "region": "eu"}
+
+    func send(name string, labels map[string]string) {
+      fmt.Print(name)
+      for _, key := range slices.Sorted(maps.Keys(labels)) {
+        fmt.Printf(" %s=%s", key, labels[key])
+      }
+      fmt.Println()
+    }
+
+    func labelsFor(isTV bool) map[string]string {
+      labels := maps.Clone(base)
+      labels["device"] = "phone"
+      if isTV {
+        labels["device"] = "tv"
+        labels["hdr"] = "yes"
+      }
+      return labels
+    }
+
+    func Play(isTV bool, err error) {
+      labels := labelsFor(isTV)
+      send("playback_starts", labels)
+      if err != nil {
+        labels["kind"] = err.Error()
+        send("playback_errors", labels)
+      }
+      delete(labels, "kind")
+      delete(labels, "app")
+      maps.Copy(labels, map[string]string{"region": "us"})
+      send("playback_stops", labels)
+    }
+    `
+
+  expect report_on(source, "send $name *labels") == `
+    playback_errors: unbounded
+      app     1 value: "player"
+      device  2 values: "phone", "tv"
+      hdr     2 values: "yes", absent
+      kind    unbounded, from the result of `err.Error` (p.go:33)
+      region  1 value: "eu"
+      drop kind to leave at most 2 series
+
+    playback_starts: at most 2 series
+      app     1 value: "player"
+      device  2 values: "phone", "tv"
+      hdr     2 values: "yes", absent
+      region  1 value: "eu"
+      drop app, though no one label saves anything
+
+    playback_stops: at most 2 series
+      device  2 values: "phone", "tv"
+      hdr     2 values: "yes", absent
+      region  1 value: "us"
+      drop device, though no one label saves anything
+
+    `
 }
 
 test "no change by way of a helper is missed" {
@@ -389,6 +571,46 @@ test "what only looks like reading is" {
   expect found(body, readers).contains("?")
 }
 
+test "a set is followed through an interface" {
+  source = `
+    package service
+
+    import "fmt"
+
+    type Sink interface {
+      Count(name string, labels map[string]string)
+    }
+
+    type logger struct{}
+
+    func (logger) Count(metric string, tags map[string]string) { fmt.Println(metric, tags) }
+
+    func Play(sink Sink, isTV bool) {
+      labels := map[string]string{"device": "phone"}
+      if isTV {
+        labels["device"] = "tv"
+      }
+      sink.Count("playback_starts", labels)
+      sink.Count("playback_stops", labels)
+      logger{}.Count("playback_starts", map[string]string{"device": "tv"})
+      logger{}.Count("playback_starts", map[string]string{"device": "web"})
+    }
+    `
+
+  expect report_on(source, "Sink.Count $name *labels") == `
+    playback_starts: at most 3 series
+      device  3 values: "phone", "tv", "web"
+      drop device to leave at most 1 series
+
+    playback_stops: at most 2 series
+      device  2 values: "phone", "tv"
+      drop device to leave at most 1 series
+
+    note: other packages can call Sink.Count, and those calls aren't counted
+
+    `
+}
+
 test "only another package's version of a listed interface is taken to change no set" {
   declarations = `
     type Sink interface{ Count(labels L); Flush(labels L) }
@@ -448,6 +670,61 @@ test "an ordinary label follows a list that's passed on" {
   )
 
   expect found(body, by_position, position_list) == series
+}
+
+test "a wrapper may append to a list, or pass it on to ordinary labels" {
+  source = `
+    package service
+
+    func emit(name string, pairs ...string) {}
+    func tagged(tags ...string)             {}
+
+    func count(name string, pairs ...string) { emit(name, append(pairs, "region", "eu")...) }
+    func stall(tags ...string)               { tagged(tags...) }
+
+    func source(isLive bool) (key, value string) {
+      if isLive {
+        return "channel", "news"
+      }
+      return "catalog", "films"
+    }
+
+    func Play(isLive, isTV bool) {
+      key, value := source(isLive)
+      pairs := []string{key, value}
+      if isTV {
+        pairs = append(pairs, "device", "tv")
+      }
+      count("playback_starts", pairs...)
+      stall("tv", "eu")
+      stall("tv", "us")
+      stall("tv")
+    }
+    `
+
+  expect report_on(
+    source,
+    "emit $name *pairs\ntagged playback_stalls device=tags[0] region=tags[1]",
+  ) == `
+    playback_stalls: at most 3 series
+      device  1 value: "tv"
+      region  3 values: "", "eu", "us"
+      drop region to leave at most 1 series
+
+    playback_starts: at most 4 series
+      catalog  2 values: "films", absent
+      channel  2 values: "news", absent
+      device   2 values: "tv", absent
+      region   1 value: "eu"
+      drop device to leave at most 2 series
+
+    `
+}
+
+test "a list that's lost to an ordinary label is blamed as a whole" {
+  source = `func tagged(tags ...string) {}; func Play(all []string) { tagged(all...) }`
+  expect report_on(source, "tagged plays a=tags[0]")
+    .contains("  a  unbounded, from a slice that's passed to tagged (p.go:1)\n")
 }
 
 test "one list may be read both by key and by position" {
