@@ -51,6 +51,54 @@ fn report_with_enums(source: Str, list: Str) -> Text {
   samples.report_on(samples.with_imports("{parts}var one = 1\n{source}"), list)
 }
 
+test "values of two enums in one label are different" {
+  source = `
+    package service
+
+    type netError int
+    type drmError int
+    type status int
+
+    func (e netError) String() string { return [...]string{"timeout", "reset"}[e] }
+    func (e drmError) Error() string  { return [...]string{"expired", "denied"}[e] }
+
+    func countNet(kind netError)   {}
+    func countRetry(kind netError) {}
+    func countDRM(kind drmError)   {}
+    func countStatus(code status)  {}
+    func countCode(code int)       {}
+
+    func Play() {
+      countNet(0)
+      countNet(1)
+      countRetry(1)
+      countDRM(0)
+      countDRM(1)
+      countStatus(200)
+      countCode(200)
+    }
+    `
+
+  list = `
+    countNet errors kind
+    countRetry errors kind
+    countDRM errors kind
+    countStatus responses code
+    countCode responses code
+    `
+
+  expect samples.report_on(source, list) == `
+    errors: at most 4 series
+      kind  4 values: "drmError(0)", "drmError(1)", "netError(0)", "netError(1)"
+      drop kind to leave at most 1 series
+
+    responses: at most 1 series
+      code  1 value: "200"
+      drop code, though no one label saves anything
+
+    `
+}
+
 test "two recorders' values are one series only if they're the same value" {
   set_time_limit(120s)
   (a, b) = (each(all), each(all))

@@ -326,6 +326,42 @@ test "a variable that its own initializer reads may be empty too" {
   expect combinations(namer + source) == "/ eu/"
 }
 
+test "what follows a read of a variable is counted, even if its own initializer reads it" {
+  source = `
+    package service
+
+    func countTitle(title string) {}
+
+    type namer interface{ name() string }
+
+    type config struct{}
+
+    func (config) name() string { return region }
+
+    var region = pick(config{})
+
+    func pick(from namer) string {
+      if known := from.name(); known != "" {
+        return known
+      }
+      return "eu"
+    }
+
+    func Play(title string) {
+      if region == "eu" {
+        countTitle(title)
+      }
+    }
+    `
+
+  expect samples.report_on(source, "countTitle playback_titles title") == `
+    playback_titles: unbounded
+      title  unbounded, from parameter title of Play, which other packages can call (p.go:20)
+      drop title to leave at most 1 series
+
+    `
+}
+
 test "if its value is a literal, the parts that need no call may be there already" {
   expect combinations(`
     type config struct{}

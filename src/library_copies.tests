@@ -88,3 +88,53 @@ test "a copy of one counter, or a call that copies none, leaves the others separ
   play = `func Play(raw string) { starts.inc("tv"); failures.inc("stall"); titles.inc(raw); WORK }`
   expect found(play.replace("WORK", work)) == "tv | stall"
 }
+
+test "a copy that errors.As or reflection makes is the same counter" {
+  source = `
+    package service
+
+    import (
+      "errors"
+      "reflect"
+    )
+
+    type counter struct{ name string }
+
+    func (c *counter) inc(label string) {}
+
+    type failure struct{ name string }
+
+    func (f failure) inc(label string) {}
+    func (f failure) Error() string    { return f.name }
+
+    var starts = &counter{"starts"}
+    var failures = failure{"failures"}
+
+    func Play(title string) {
+      starts.inc("tv")
+      failures.inc("tv")
+      var c counter
+      reflect.ValueOf(&c).Elem().Set(reflect.ValueOf(*starts))
+      c.inc(title)
+      var f failure
+      errors.As(failures, &f)
+      f.inc(title)
+    }
+    `
+
+  list = `
+    starts.inc starts device=label
+    failures.inc failures device=label
+    `
+
+  expect samples.report_on(source, list) == `
+    failures: unbounded
+      device  unbounded, from parameter title of Play, which other packages can call (p.go:20)
+      drop device to leave at most 1 series
+
+    starts: unbounded
+      device  unbounded, from parameter title of Play, which other packages can call (p.go:20)
+      drop device to leave at most 1 series
+
+    `
+}

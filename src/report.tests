@@ -145,42 +145,6 @@ test "the report says when numbers weren't followed" {
     .contains("note: too much work to follow numbers that aren't labels")
 }
 
-test "what follows a read of a variable is counted, even if its own initializer reads it" {
-  source = `
-    package service
-
-    func countTitle(title string) {}
-
-    type namer interface{ name() string }
-
-    type config struct{}
-
-    func (config) name() string { return region }
-
-    var region = pick(config{})
-
-    func pick(from namer) string {
-      if known := from.name(); known != "" {
-        return known
-      }
-      return "eu"
-    }
-
-    func Play(title string) {
-      if region == "eu" {
-        countTitle(title)
-      }
-    }
-    `
-
-  expect report_on(source, "countTitle playback_titles title") == `
-    playback_titles: unbounded
-      title  unbounded, from parameter title of Play, which other packages can call (p.go:20)
-      drop title to leave at most 1 series
-
-    `
-}
-
 test "a key that may be outside text is reported as any key" {
   source = `
     package service
@@ -555,192 +519,6 @@ test "a counter in a generic holder gets the calls that are made through it" {
     starts: unbounded
       device  unbounded, from parameter title of Play, which other packages can call (p.go:22)
       drop device to leave at most 1 series
-
-    `
-}
-
-test "a copy that errors.As or reflection makes is the same counter" {
-  source = `
-    package service
-
-    import (
-      "errors"
-      "reflect"
-    )
-
-    type counter struct{ name string }
-
-    func (c *counter) inc(label string) {}
-
-    type failure struct{ name string }
-
-    func (f failure) inc(label string) {}
-    func (f failure) Error() string    { return f.name }
-
-    var starts = &counter{"starts"}
-    var failures = failure{"failures"}
-
-    func Play(title string) {
-      starts.inc("tv")
-      failures.inc("tv")
-      var c counter
-      reflect.ValueOf(&c).Elem().Set(reflect.ValueOf(*starts))
-      c.inc(title)
-      var f failure
-      errors.As(failures, &f)
-      f.inc(title)
-    }
-    `
-
-  list = `
-    starts.inc starts device=label
-    failures.inc failures device=label
-    `
-
-  expect report_on(source, list) == `
-    failures: unbounded
-      device  unbounded, from parameter title of Play, which other packages can call (p.go:20)
-      drop device to leave at most 1 series
-
-    starts: unbounded
-      device  unbounded, from parameter title of Play, which other packages can call (p.go:20)
-      drop device to leave at most 1 series
-
-    `
-}
-
-test "values of two enums in one label are different" {
-  source = `
-    package service
-
-    type netError int
-    type drmError int
-    type status int
-
-    func (e netError) String() string { return [...]string{"timeout", "reset"}[e] }
-    func (e drmError) Error() string  { return [...]string{"expired", "denied"}[e] }
-
-    func countNet(kind netError)   {}
-    func countRetry(kind netError) {}
-    func countDRM(kind drmError)   {}
-    func countStatus(code status)  {}
-    func countCode(code int)       {}
-
-    func Play() {
-      countNet(0)
-      countNet(1)
-      countRetry(1)
-      countDRM(0)
-      countDRM(1)
-      countStatus(200)
-      countCode(200)
-    }
-    `
-
-  list = `
-    countNet errors kind
-    countRetry errors kind
-    countDRM errors kind
-    countStatus responses code
-    countCode responses code
-    `
-
-  expect report_on(source, list) == `
-    errors: at most 4 series
-      kind  4 values: "drmError(0)", "drmError(1)", "netError(0)", "netError(1)"
-      drop kind to leave at most 1 series
-
-    responses: at most 1 series
-      code  1 value: "200"
-      drop code, though no one label saves anything
-
-    `
-}
-
-test "a wrapper that passes a label set on gives no metric another's labels" {
-  source = `
-    package service
-
-    type sink interface {
-      count(name string, labels map[string]string)
-    }
-
-    type printer struct{}
-
-    func (printer) count(name string, labels map[string]string) {}
-
-    type wrapper struct{ next sink }
-
-    func (w wrapper) count(name string, labels map[string]string) { w.next.count(name, labels) }
-
-    var to sink = wrapper{printer{}}
-
-    func Play(title string) {
-      to.count("starts", map[string]string{"device": "tv"})
-      to.count("views", map[string]string{"title": title})
-    }
-    `
-
-  list = `
-    sink.count $name *labels
-    `
-
-  expect report_on(source, list) == `
-    starts: at most 1 series
-      device  1 value: "tv"
-      drop device, though no one label saves anything
-
-    views: unbounded
-      title  unbounded, from parameter title of Play, which other packages can call (p.go:17)
-      drop title to leave at most 1 series
-
-    `
-}
-
-test "a list of sinks passes each call on with its own labels" {
-  source = `
-    package service
-
-    type sink interface {
-      count(name, device, codec string)
-    }
-
-    type printer struct{}
-
-    func (printer) count(name, device, codec string) {}
-
-    type fanout []sink
-
-    func (f fanout) count(name, device, codec string) {
-      for _, s := range f {
-        s.count(name, device, codec)
-      }
-    }
-
-    var to sink = fanout{printer{}, fanout{printer{}}}
-
-    func Play() {
-      to.count("starts", "tv", "av1")
-      to.count("starts", "phone", "h264")
-      to.count("starts", "tv", "h264")
-      to.count("stalls", "web", "vp9")
-    }
-    `
-
-  list = `
-    printer.count $name device codec
-    `
-
-  expect report_on(source, list) == `
-    stalls: at most 1 series
-      device  1 value: "web"
-      codec   1 value: "vp9"
-      drop device, though no one label saves anything
-
-    starts: at most 3 series
-      device  2 values: "phone", "tv"
-      codec   2 values: "av1", "h264"
-      drop device to leave at most 2 series
 
     `
 }

@@ -91,6 +91,94 @@ test "the report is as if the wrapper weren't there" {
     == report_on(filled(bare, shape, method), list)
 }
 
+test "a wrapper that passes a label set on gives no metric another's labels" {
+  source = `
+    package service
+
+    type sink interface {
+      count(name string, labels map[string]string)
+    }
+
+    type printer struct{}
+
+    func (printer) count(name string, labels map[string]string) {}
+
+    type wrapper struct{ next sink }
+
+    func (w wrapper) count(name string, labels map[string]string) { w.next.count(name, labels) }
+
+    var to sink = wrapper{printer{}}
+
+    func Play(title string) {
+      to.count("starts", map[string]string{"device": "tv"})
+      to.count("views", map[string]string{"title": title})
+    }
+    `
+
+  list = `
+    sink.count $name *labels
+    `
+
+  expect report_on(source, list) == `
+    starts: at most 1 series
+      device  1 value: "tv"
+      drop device, though no one label saves anything
+
+    views: unbounded
+      title  unbounded, from parameter title of Play, which other packages can call (p.go:17)
+      drop title to leave at most 1 series
+
+    `
+}
+
+test "a list of sinks passes each call on with its own labels" {
+  source = `
+    package service
+
+    type sink interface {
+      count(name, device, codec string)
+    }
+
+    type printer struct{}
+
+    func (printer) count(name, device, codec string) {}
+
+    type fanout []sink
+
+    func (f fanout) count(name, device, codec string) {
+      for _, s := range f {
+        s.count(name, device, codec)
+      }
+    }
+
+    var to sink = fanout{printer{}, fanout{printer{}}}
+
+    func Play() {
+      to.count("starts", "tv", "av1")
+      to.count("starts", "phone", "h264")
+      to.count("starts", "tv", "h264")
+      to.count("stalls", "web", "vp9")
+    }
+    `
+
+  list = `
+    printer.count $name device codec
+    `
+
+  expect report_on(source, list) == `
+    stalls: at most 1 series
+      device  1 value: "web"
+      codec   1 value: "vp9"
+      drop device, though no one label saves anything
+
+    starts: at most 3 series
+      device  2 values: "phone", "tv"
+      codec   2 values: "av1", "h264"
+      drop device to leave at most 2 series
+
+    `
+}
+
 test "a set is lost if a list of sinks may have another package's, which could change it" {
   (way, verdict) = each(
     ("", "at most 1 series"),
