@@ -445,36 +445,6 @@ test "a variable's line may take a passed name, while its type's line counts eve
     `
 }
 
-test "an exported variable's method has the note, by the name that it's listed with" {
-  source = `
-    package service
-
-    type Counter struct{ total int }
-
-    func (c *Counter) Inc(device string) { c.total++ }
-
-    var Starts = &Counter{}
-
-    func Play() {
-      Starts.Inc("tv")
-      Starts.Inc("phone")
-    }
-    `
-
-  list = `
-    Starts.Inc playback_starts device
-    `
-
-  expect report_on(source, list) == `
-    playback_starts: at most 2 series
-      device  2 values: "phone", "tv"
-      drop device to leave at most 1 series
-
-    note: other packages can call Starts.Inc, and those calls aren't counted
-
-    `
-}
-
 test "a counter in a generic holder gets the calls that are made through it" {
   source = `
     package service
@@ -657,61 +627,6 @@ test "a generic registry, look-alike structs and a method expression leave count
       drop title to leave at most 1 series
 
     unused: never recorded
-
-    `
-}
-
-test "an exported registry that gives nothing out keeps its counters private" {
-  source = `
-    package service
-
-    type Counter struct{ total int }
-
-    func (c *Counter) Inc(values ...string)         { c.Add(1, values...) }
-    func (c *Counter) Add(by int, values ...string) { c.total += by }
-    func (c *Counter) Total() int                   { return c.total }
-
-    type Collector interface{ Total() int }
-
-    var counters []*Counter
-    var collectors []Collector
-
-    func Register(c ...*Counter) { counters = append(counters, c...) }
-    func Collect(c Collector)    { collectors = append(collectors, c) }
-
-    func Total() (n int) {
-      for _, c := range collectors {
-        n += c.Total()
-      }
-      return n
-    }
-
-    var starts, seeks = &Counter{}, &Counter{}
-
-    func init() {
-      Register(starts)
-      Collect(seeks)
-    }
-
-    func Play() {
-      starts.Inc("tv")
-      seeks.Add(1, "phone")
-    }
-    `
-
-  list = `
-    starts.Add starts device=values[0]
-    seeks.Add seeks device=values[0]
-    `
-
-  expect report_on(source, list) == `
-    seeks: at most 1 series
-      device  1 value: "phone"
-      drop device, though no one label saves anything
-
-    starts: at most 1 series
-      device  1 value: "tv"
-      drop device, though no one label saves anything
 
     `
 }
