@@ -1,6 +1,6 @@
 // A line may name a package variable, and is then for just the counter that it holds. These tests
 // are of which calls are made on that counter.
-import ./samples { combinations }
+import ./samples { combinations, report_on }
 
 pub const parts = `
   type counter struct{ name string; total int }
@@ -147,6 +147,144 @@ test "nothing that's done with other values raises a counter's ceiling" {
 
   bystander = each(bystanders).replace("ADDRESS", if is_value { "&c" } else { "c" })
   expect by_line("{source}\n{bystander}", "{both_list}\nunused.inc unused label") == "tv | stall | "
+}
+
+test "a stored time, a helper that sets a variable and a prefix leave counters separate" {
+  source = `
+    package service
+
+    import "time"
+
+    type counter struct{ total int }
+
+    func (c *counter) Add(label string) { c.total++ }
+
+    var all []*counter
+
+    func newCounter() *counter {
+      c := &counter{}
+      all = append(all, c)
+      return c
+    }
+
+    var starts, titles = newCounter(), newCounter()
+
+    type stamp struct{ time.Time }
+
+    var stamps = make([]stamp, 1)
+
+    func Touch() { stamps[0].Time = time.Now() }
+
+    var seeks, searches *counter
+
+    func define(p **counter) { *p = &counter{} }
+
+    func init() {
+      define(&seeks)
+      define(&searches)
+    }
+
+    type named string
+
+    func (n named) inc(label string) {}
+
+    const prefix = "playback_"
+
+    var stalls, errors = named(prefix + "stalls"), named(prefix + "errors")
+
+    func Play(title string) {
+      starts.Add("tv")
+      titles.Add(title)
+      seeks.Add("phone")
+      searches.Add(title)
+      stalls.inc("web")
+      errors.inc(title)
+    }
+    `
+
+  list = `
+    starts.Add starts device=label
+    titles.Add titles title=label
+    seeks.Add seeks device=label
+    stalls.inc stalls device=label
+    `
+
+  expect report_on(source, list) == `
+    seeks: at most 1 series
+      device  1 value: "phone"
+      drop device, though no one label saves anything
+
+    stalls: at most 1 series
+      device  1 value: "web"
+      drop device, though no one label saves anything
+
+    starts: at most 1 series
+      device  1 value: "tv"
+      drop device, though no one label saves anything
+
+    titles: unbounded
+      title  unbounded, from parameter title of Play, which other packages can call (p.go:42)
+      drop title to leave at most 1 series
+
+    `
+}
+
+test "a generic registry, look-alike structs and a method expression leave counters separate" {
+  source = `
+    package service
+
+    type counter struct{ total int }
+
+    func (c *counter) inc(values ...string) { c.total++ }
+
+    type registry[T any] struct{ items []T }
+
+    func (r *registry[T]) add(v T) T {
+      r.items = append(r.items, v)
+      return v
+    }
+
+    var all registry[*counter]
+    var starts, titles = all.add(&counter{}), all.add(&counter{})
+    var stalls, unused = all.add(&counter{}), all.add(&counter{})
+
+    type player struct{ c *counter }
+    type seeker struct{ c *counter }
+
+    var seeks, searches = &counter{}, &counter{}
+
+    func Play(title string) {
+      starts.inc("tv")
+      titles.inc(title)
+      (*counter).inc(stalls, "web")
+      player{seeks}.c.inc("phone")
+      seeker{searches}.c.inc(title)
+    }
+    `
+
+  list = `
+    starts.inc starts device=values[0]
+    titles.inc titles title=values[0]
+    unused.inc unused device=values[0]
+    seeks.inc seeks device=values[0]
+    `
+
+  expect report_on(source, list) == `
+    seeks: at most 1 series
+      device  1 value: "phone"
+      drop device, though no one label saves anything
+
+    starts: at most 1 series
+      device  1 value: "tv"
+      drop device, though no one label saves anything
+
+    titles: unbounded
+      title  unbounded, from parameter title of Play, which other packages can call (p.go:23)
+      drop title to leave at most 1 series
+
+    unused: never recorded
+
+    `
 }
 
 test "a look-alike method's type is no counter, if the variables' type is known" {
@@ -439,4 +577,52 @@ test "a counter in a generic holder is found, whether plain or generic code sets
 
   source = generic_holder.replace("FIELD", field) + play.replace("ARGUMENT", argument)
   expect by_line(parts + source) == "* | stall"
+}
+
+test "a counter in a generic holder gets the calls that are made through it" {
+  source = `
+    package service
+
+    type counter struct{ total int }
+
+    func (c *counter) inc(label string) { c.total++ }
+
+    type timer struct{ seconds int }
+
+    func (t *timer) observe(label string) { t.seconds++ }
+
+    type ref[T any] struct{ p *T }
+
+    func (r ref[T]) get() *T { return r.p }
+
+    type box[T any] struct{ item *T }
+
+    func some[T any](p *T) box[T] { return box[T]{p} }
+
+    var starts, seeks = &counter{}, &timer{}
+    var current = ref[counter]{starts}
+
+    func Play(title string) {
+      starts.inc("tv")
+      seeks.observe("tv")
+      current.get().inc(title)
+      some(seeks).item.observe(title)
+    }
+    `
+
+  list = `
+    starts.inc starts device=label
+    seeks.observe seeks device=label
+    `
+
+  expect report_on(source, list) == `
+    seeks: unbounded
+      device  unbounded, from parameter title of Play, which other packages can call (p.go:22)
+      drop device to leave at most 1 series
+
+    starts: unbounded
+      device  unbounded, from parameter title of Play, which other packages can call (p.go:22)
+      drop device to leave at most 1 series
+
+    `
 }
