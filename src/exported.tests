@@ -201,7 +201,7 @@ const player = `
   func send(s string) {}
   `
 
-test "so do their calls of a method, whether it's listed itself or by an interface" {
+test "other packages' calls of a method count toward other metrics, however it's listed" {
   list = "{each(method_lines)}\nsend plays s\nrecord stalls a b"
   expect samples.combinations(player, list) == "stalls/*"
 }
@@ -220,7 +220,7 @@ test "a method owns the metrics of its own line and of its interface's" {
   expect samples.combinations(player, list) == ""
 }
 
-test "a recursive helper doesn't carry their text into the callee's own metric" {
+test "a recursive helper doesn't carry other packages' text into the callee's own metric" {
   source = `
     func repeat(s string, n int) string { if n > 0 { return repeat(s, n-1) }; return s }
     func send(s string) {}
@@ -274,7 +274,7 @@ test "if other packages can call a type's method, only this package's calls coun
     """
 }
 
-test "there's no note for a type that they can't reach, or that doesn't satisfy the interface" {
+test "there's no note for a type that other packages can't reach, or that doesn't satisfy the interface" {
   source = exported_sink + `type Tally struct{}; func (Tally) Count(x, y string) {}`
   expect report_on(source, exported_list).ends_with("though no one label saves anything\n")
 }

@@ -48,7 +48,7 @@ test "a recorder that's exported counts only this package's calls" {
     == "tv"
 }
 
-test "but what other packages pass to it may be kept, and reach a call that's counted" {
+test "what other packages pass to a recorder may be kept, and reach a call that's counted" {
   (recorder, list) = each(
     (`func Count(a string) { last = a }`, "Count plays a"),
     (`func Count(a string) { keep(a, 2) }`, "Count plays a"),
@@ -69,7 +69,7 @@ test "but what other packages pass to it may be kept, and reach a call that's co
   expect combinations("{declarations}\n{recorder}", "{list}\nrecord stops a b") == "*/stop"
 }
 
-test "the recorders that it calls in turn count only this package's calls, if they share its metric" {
+test "the recorders that an exported one calls count only this package's calls, if they share its metric" {
   source = `
     var last string
     func Count(a string) { last = "set"; note(a) }
@@ -362,7 +362,7 @@ test "what follows a read of a variable is counted, even if its own initializer 
     `
 }
 
-test "if its value is a literal, the parts that need no call may be there already" {
+test "a literal that reads its own variable may find the parts that need no call there already" {
   expect combinations(`
     type config struct{}
     func (config) name() string { return regions[0] }
@@ -373,7 +373,7 @@ test "if its value is a literal, the parts that need no call may be there alread
     == "*/"
 }
 
-test "no other variable gains an empty value" {
+test "a variable that its own initializer doesn't read gains no empty value" {
   source = each(
     `var region = eu(namer(config{}).name())`,
     `var region = eu(fmt.Sprint(config{}))`,
@@ -884,7 +884,7 @@ test "a field behind a pointer that has been tested is the same when it's read a
   ) == "box/switch tv/helper web/switch"
 }
 
-test "it isn't the same if anything between may have changed it" {
+test "a tested field isn't the same when it's read again, if anything between may have changed it" {
   use = each(
     `other.Device = raw; record(e.Device, "")`,
     `*other = Event{raw}; record(e.Device, "")`,
@@ -914,7 +914,7 @@ test "it isn't the same if anything between may have changed it" {
     == "*/"
 }
 
-test "a call that's deferred or started doesn't come between" {
+test "a call that's deferred or started doesn't come between a field's test and its next read" {
   use = each(`defer change(raw)`, `go change(raw)`, `defer func() { change(raw) }()`)
   source =
     "func Play(e *Event, raw string) \{ if e.Device == \"tv\" \{ {use}; record(e.Device, \"\") } }"

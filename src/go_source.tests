@@ -72,7 +72,7 @@ test "a label set is a map or a list of strings, of any name" {
   expect list_problems(line) == ""
 }
 
-test "any other parameter is refused as a set" {
+test "a parameter that isn't a map or a list of strings is refused as a set" {
   (function, parameter) = each(
     ("Sink.Count", "name"),
     ("counter.add", "e"),

@@ -88,7 +88,7 @@ test "every call of a satisfying type's method is counted" {
   expect found(declaration, call, "raw") == "tv/*"
 }
 
-test "so is every use of its method as a value" {
+test "every use of a satisfying type's method as a value is counted" {
   expect found(each(recording_types), each(uses_as_value), "raw") == "*/*"
 }
 
@@ -310,7 +310,7 @@ test "labels go by their position in the interface, whatever a type calls them" 
     `
 }
 
-test "so does a metric's name that's passed" {
+test "a passed name goes by its position in the interface, whatever a type calls it" {
   source = `
     package service
     type sink interface{ count(name string, tags ...string) }
@@ -378,7 +378,7 @@ test "a method that a satisfying type gets by embedding counts in the embedded t
     """
 }
 
-test "it counts once wherever it's called, and one that's overridden doesn't count" {
+test "an embedded method counts once wherever it's called, and an overridden one doesn't count" {
   source = `
     type debug struct{}
     func (debug) count(d, k string) {}
@@ -408,7 +408,7 @@ test "it counts once wherever it's called, and one that's overridden doesn't cou
 
 const both_ways = `func Run() { s := &statsd{}; play(s); s.count("tv", "drm") }`
 
-test "listing the type's method as well counts nothing twice" {
+test "listing a type's method beside the interface's counts nothing twice" {
   source = `func Run() { s := &statsd{}; play(s); s.count("tv", "drm") }`
   expect report_on(service + source, "{errors_list}\nstatsd.count playback_errors device=d kind=k")
     == `
@@ -420,13 +420,13 @@ test "listing the type's method as well counts nothing twice" {
       `
 }
 
-test "nor does it if the type's line has other names, another order or fewer labels" {
+test "a type's line with other names, another order or fewer labels adds nothing to the interface's" {
   line = "statsd.count playback_errors {each("d k", "k d", "device=k kind=d", "device=d", "")}"
   list = each("{errors_list}\n{line}", "{line}\n{errors_list}")
   expect report_on(service + both_ways, list) == report_on(service + both_ways, errors_list)
 }
 
-test "nor if the metric's name is passed, and is outside text" {
+test "a type's line adds nothing to the interface's if the passed name is outside text" {
   source = service + `func Run(raw string) { new(statsd).count(raw, "drm") }`
   list = "sink.count $device kind"
   expect report_on(source, "{list}\nstatsd.count $d kind=k") == report_on(source, list)

@@ -95,7 +95,7 @@ test "a map's keys are labels" {
     `
 }
 
-test "a list has pairs, in any order" {
+test "a list that's a label set has pairs, in any order" {
   source = `
     package service
 
@@ -485,7 +485,7 @@ test "a deferred call is over once its function has returned" {
   expect found(body) == "- a=1"
 }
 
-test "a change that's put off is seen too" {
+test "no change to a set is missed if it's put off, or its call is" {
   body = each(
     `m := L{}; defer count(m); defer func() { m["a"] = raw }()`,
     `count(func() L { m := L{}; defer delete(m, "a"); m["a"] = "1"; return m }())`,
@@ -553,7 +553,7 @@ test "reading, listing or printing a set isn't a change" {
   expect found(body, readers) == "a=1"
 }
 
-test "what only looks like reading is" {
+test "a use of a set that only looks like reading is a change" {
   body = each(
     `m := L{}; set(m, raw); count(m)`,
     `m := L{}; same(m)["a"] = raw; count(m)`,

@@ -48,7 +48,7 @@ test "outside text on a copy that the standard library makes is always found" {
   expect found(source).starts_with("* |")
 }
 
-test "reflection may reach the copy from anything that has it" {
+test "reflection may copy over a counter by way of anything that has it" {
   set_time_limit(120s)
   (whole, path) = each(
     (`struct{ To *counter }{&c}`, ".Field(0)"),

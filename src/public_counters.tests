@@ -2,7 +2,7 @@
 import ./counters { used }
 import ./samples { by_line, combinations, report_on }
 
-test "the note is for an exported variable with an exported method" {
+test "the note about other packages is for an exported variable with an exported method" {
   (clause, name, has_note) = each(
     ("p", "Starts.Inc", true),
     ("p", "Starts.inc", false),
@@ -81,7 +81,7 @@ test "other packages' calls of an exported type's methods don't reach a counter 
   expect noted(source, list) == ""
 }
 
-test "nor do they reach one that's taken from a collection which the package keeps to itself" {
+test "other packages don't reach a counter from a collection that the package keeps to itself" {
   play = `var starts = registry[0]; func Play() { starts.Inc("tv") }`
 
   // They may have made it.
@@ -92,7 +92,7 @@ test "nor do they reach one that's taken from a collection which the package kee
   expect noted(source, "starts.Add plays label") == ""
 }
 
-test "a counter that they can get in any way has the note, and counts what they pass to a helper" {
+test "a counter that other packages can get in any way has the note, and counts what they pass to a helper" {
   way = each(
     `var Alias = starts`,
     `var Alias Incrementer = starts`,
@@ -145,7 +145,7 @@ test "a counter that they can get in any way has the note, and counts what they 
   expect by_line(source + helper, list) == "* | stall"
 }
 
-test "an exported registry that gives nothing out doesn't let them get its counters" {
+test "an exported registry that gives nothing out doesn't let other packages get its counters" {
   (parameter, keeping) = each(
     ("c ...KIND", "all = append(all, c...)"),
     ("c KIND", "all = append(all, c)"),
@@ -257,7 +257,7 @@ test "a counter that's in an interface gets out only if a value of that type doe
   expect noted(source, "starts.Inc plays label") == note
 }
 
-test "they may convert a struct that they can get to another that has the same fields" {
+test "other packages may convert a struct that they can get to another that has the same fields" {
   source = exported_parts + `
     type Player struct{ c *Counter }
     type Seeker struct{ c *Counter }
@@ -280,7 +280,7 @@ test "exported counters stay separate, whether or not they're listed" {
   expect noted(source, list) == "Starts.Inc Failures.Inc"
 }
 
-test "their calls on an exported counter count toward every metric but its own" {
+test "other packages' calls on an exported counter count toward every metric but its own" {
   source = exported_parts + `
     var Starts, Failures = NewCounter("starts"), NewCounter("failures")
     func Play() { Starts.Inc("tv"); Failures.Inc("stall") }
@@ -295,7 +295,7 @@ test "their calls on an exported counter count toward every metric but its own" 
   expect by_line(passing, "Starts.Inc plays label\nFailures.Inc errors label") == "tv | *"
 }
 
-test "their calls on any other counter count toward a metric that its method passes on to" {
+test "other packages' calls on an unlisted counter count toward a metric that its method passes on to" {
   (more, sent) = each(
     ("", "tv"),
     ("type Counter = counter", "*"),

@@ -255,7 +255,7 @@ test "whatever its limits, the analysis finds all that a run records" (seed: u32
   _ = check(seed, limits)
 }
 
-test "the drawn programs record enough for that to show something" {
+test "the drawn programs record enough to test the analysis" {
   counts = List.filled_by(40, seed => check(seed, Limits { worlds: 2, contexts: 2 }))
   expect counts.count(count => count > 1) > 15
 }

@@ -136,7 +136,7 @@ test "the analysis finds exactly the series that the paths record" (seed: u32) {
   if found is some(series) { expect series == real }
 }
 
-test "under tight limits, it still finds them all" (seed: u32) {
+test "under tight limits, the analysis still finds every series that the paths record" (seed: u32) {
   (real, found) = compare(seed, Limits { worlds: each(1, 3) })
   if found is some(series) { expect series.has_all(real) }
 }

@@ -80,7 +80,7 @@ fn filled(source: Str, shape: Shape, method: Str) -> Text {
     .replace("METHOD", method)
 }
 
-test "the report is as if the wrapper weren't there" {
+test "a wrapper that only passes a call on leaves the report as it was" {
   set_time_limit(120s)
   (shape, owner, method) = (each(shapes), each("sink", "printer"), each("count", "Count"))
   list = "{owner}.{method} $name {shape.labels}"
