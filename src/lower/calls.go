@@ -182,7 +182,7 @@ func (b *builder) parameters(call invocation, declared *types.Signature) (values
 		switch {
 		case len(rows) == 0:
 			packed = zeroOf(typ)
-		case declared != nil && b.readers().variableOnlyRead(declared.Params().At(i)):
+		case declared != nil && b.newTableChecker().variableNeverChanges(declared.Params().At(i)):
 			packed = b.newTable(typ, rows)
 		}
 		if declared != nil {
@@ -191,6 +191,12 @@ func (b *builder) parameters(call invocation, declared *types.Signature) (values
 		values = append(values, packed)
 	}
 	return values
+}
+
+// parameterAt returns the parameter that an argument goes to, and whether it's packed in a slice there.
+func parameterAt(signature *types.Signature, position int, isSpread bool) (_ *types.Var, isPacked bool) {
+	last := signature.Params().Len() - 1
+	return signature.Params().At(min(position, last)), signature.Variadic() && !isSpread && position >= last
 }
 
 func isAbstract(function *types.Func) bool {

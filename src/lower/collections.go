@@ -25,7 +25,7 @@ func (b *builder) compositeLiteral(e *ast.CompositeLit) value {
 func (b *builder) collectionLiteral(e *ast.CompositeLit, typ types.Type) value {
 	keyType, itemType := itemTypes(typ)
 	isMap := shapeOf[*types.Map](typ) != nil
-	isTable := mayBeTable(b.info.TypeOf(e)) && b.readers().onlyRead(e)
+	isTable := mayBeTable(b.info.TypeOf(e)) && b.newTableChecker().neverChanges(e)
 	var rows []Row
 	var elements []element
 	key, from := number(-1), describe(e)

@@ -64,7 +64,7 @@ func (l *lowering) exposeFunction(function *types.Func) {
 func (l *lowering) isOnlyRead(v *types.Var) bool {
 	switch v.Type().Underlying().(type) {
 	case *types.Slice, *types.Array, *types.Map:
-		return (&setReaders{lowering: l, visited: map[setHolder]bool{}}).variableOnlyRead(v, false)
+		return l.newReadChecker().variableOnlyRead(v, false)
 	}
 	return false
 }
