@@ -5,7 +5,7 @@ package lower
 // reaches into that is only known until other code runs.
 
 // share takes how the cell's slice compares with the other's.
-func (t *tracer) share(cell, with holder, how order) {
+func (t *setTracer) share(cell, with holder, how order) {
 	if t.ask(question{topic: isRoomy, index: cell.index}).isSo() {
 		t.roomy[cell] = true
 	}
@@ -20,7 +20,7 @@ func (t *tracer) share(cell, with holder, how order) {
 	}
 }
 
-func (t *tracer) give(set holder, cell int) {
+func (t *setTracer) give(set holder, cell int) {
 	if t.roomy[set] {
 		t.learn(question{topic: isRoomy, index: cell}, same, 0)
 	}
@@ -38,7 +38,7 @@ func (t *tracer) give(set holder, cell int) {
 }
 
 // take says whether the set may have changed.
-func (t *tracer) take(set holder, cell int) answer {
+func (t *setTracer) take(set holder, cell int) answer {
 	if t.ask(question{topic: isRoomy, index: cell}).isSo() {
 		t.roomy[set] = true
 	}
@@ -50,7 +50,7 @@ func (t *tracer) take(set holder, cell int) answer {
 }
 
 // exposure says whether other code may overwrite a slice that compares with this one in this way.
-func (t *tracer) exposure(set holder, how order) (first answer) {
+func (t *setTracer) exposure(set holder, how order) (first answer) {
 	for other, further := range t.relatives(set) {
 		var found answer
 		switch {
@@ -70,7 +70,7 @@ func (t *tracer) exposure(set holder, how order) (first answer) {
 
 // yield loses each slice that other code may overwrite. Only slots are lost, since a caller yields for
 // itself.
-func (t *tracer) yield(isAtRisk func(slot int) bool) {
+func (t *setTracer) yield(isAtRisk func(slot int) bool) {
 	t.learn(question{topic: yields, index: t.index}, same, 0)
 	for pair := range t.orders {
 		if set := pair[0]; set.role == inSlot && pair[1].role != inSlot && isAtRisk(set.index) {

@@ -51,7 +51,7 @@ func (b *builder) separateCounters() map[*types.Func][]outsideCall {
 	if len(b.counters) == 0 {
 		return nil
 	}
-	t, root := b.newTracing(b.function.outline)
+	t, root := b.newCounterTracer(b.function.outline)
 	entryPoints := slices.DeleteFunc(slices.Clone(b.declared), func(function *types.Func) bool {
 		return !b.isEntryPoint(function) && !b.isReachable(function)
 	})

@@ -70,7 +70,7 @@ func (i *instance) argumentsOf(site *callSite) []held {
 
 // instance is a function with nodes of its own. The first is the package's start-up.
 type instance struct {
-	*tracing
+	*counterTracer
 	outline
 	instanceKey
 	locals    map[types.Object]*node // its variables and constants
@@ -102,7 +102,7 @@ type choice struct {
 	isIndirect bool // as for the place, if it's an address
 }
 
-func (t *tracing) choose(next choice) *choice {
+func (t *counterTracer) choose(next choice) *choice {
 	if t.choices[next] == nil {
 		made := next
 		t.choices[next] = &made
@@ -110,8 +110,8 @@ func (t *tracing) choose(next choice) *choice {
 	return t.choices[next]
 }
 
-// tracing makes the instances of each function that may run.
-type tracing struct {
+// counterTracer makes the instances of each function that may run.
+type counterTracer struct {
 	*aliases
 	instances   map[instanceKey]*instance
 	choices     map[choice]*choice
@@ -119,8 +119,8 @@ type tracing struct {
 	tracedBytes int
 }
 
-func (l *lowering) newTracing(startUp outline) (*tracing, *instance) {
-	t := &tracing{aliases: l.newAliases(), instances: map[instanceKey]*instance{}, choices: map[choice]*choice{}}
+func (l *lowering) newCounterTracer(startUp outline) (*counterTracer, *instance) {
+	t := &counterTracer{aliases: l.newAliases(), instances: map[instanceKey]*instance{}, choices: map[choice]*choice{}}
 	root := t.newInstance(instanceKey{index: l.startUp}, startUp)
 	for _, file := range l.files {
 		for _, declaration := range file.Decls {
@@ -133,22 +133,22 @@ func (l *lowering) newTracing(startUp outline) (*tracing, *instance) {
 }
 
 // newInstance leaves its calls for `complete` to follow.
-func (t *tracing) newInstance(key instanceKey, function outline) *instance {
+func (t *counterTracer) newInstance(key instanceKey, function outline) *instance {
 	made := &instance{
-		tracing:     t,
-		outline:     function,
-		instanceKey: key,
-		locals:      map[types.Object]*node{},
-		results:     map[result]*node{},
-		addresses:   map[types.Object]*held{},
-		callees:     map[*callSite]*instance{},
+		counterTracer: t,
+		outline:       function,
+		instanceKey:   key,
+		locals:        map[types.Object]*node{},
+		results:       map[result]*node{},
+		addresses:     map[types.Object]*held{},
+		callees:       map[*callSite]*instance{},
 	}
 	t.waiting = append(t.waiting, made)
 	return made
 }
 
 // complete follows the calls of each instance that's new.
-func (t *tracing) complete() {
+func (t *counterTracer) complete() {
 	for len(t.waiting) > 0 {
 		next := t.waiting[0]
 		t.waiting = t.waiting[1:]
@@ -284,7 +284,7 @@ func (i *instance) keyFor(site *callSite, arguments []held) instanceKey {
 	return shared
 }
 
-func (t *tracing) choicesIn(signature *types.Signature, arguments []held) (last *choice) {
+func (t *counterTracer) choicesIn(signature *types.Signature, arguments []held) (last *choice) {
 	for at, parameter := range parametersOf(signature) {
 		if place := arguments[at].address; place != nil && t.mayTakeAddress(parameter) {
 			last = t.choose(choice{last, parameter, place.node, place.isIndirect})

@@ -1,6 +1,6 @@
 package lower
 
-// knowledge is what the tracing of one function needs to know about the others. It only grows, and a
+// knowledge is what one function's setTracer needs to know about the others. It only grows, and a
 // function is traced again whenever an answer that it was given changes.
 type knowledge struct {
 	functions []Function // as they were before any losses

@@ -19,17 +19,17 @@ func (l *lowering) addLosses() {
 	}
 
 	k := newKnowledge(slices.Clone(l.program.Functions))
-	var tracers []*tracer
+	var tracers []*setTracer
 	for index := range k.functions {
-		tracers = append(tracers, newTracer(k, index))
+		tracers = append(tracers, newSetTracer(k, index))
 	}
 	for index, isLeft := k.next(); isLeft; index, isLeft = k.next() {
 		l.program.Functions[index].Blocks = tracers[index].trace()
 	}
 }
 
-// tracer follows what's shared through one function.
-type tracer struct {
+// setTracer follows which sets share their storage, through one function.
+type setTracer struct {
 	sharing
 	*knowledge
 	index    int
@@ -51,8 +51,8 @@ func (f Function) setsIn(operands []Operand) (slots []int) {
 	return slots
 }
 
-func newTracer(k *knowledge, index int) *tracer {
-	t := &tracer{knowledge: k, index: index, function: k.functions[index], lost: map[int]int{}}
+func newSetTracer(k *knowledge, index int) *setTracer {
+	t := &setTracer{knowledge: k, index: index, function: k.functions[index], lost: map[int]int{}}
 	count := len(t.function.Blocks)
 	t.entries, t.dying = make([]map[int]bool, count), make([][][]int, count)
 	for hasGrown := true; hasGrown; {
@@ -67,7 +67,7 @@ func newTracer(k *knowledge, index int) *tracer {
 }
 
 // findDying returns the sets that may still be read when the block starts.
-func (t *tracer) findDying(at int) map[int]bool {
+func (t *setTracer) findDying(at int) map[int]bool {
 	block, live := t.function.Blocks[at], map[int]bool{}
 	for _, next := range block.Next {
 		maps.Copy(live, t.entries[next])
@@ -96,7 +96,7 @@ func (t *tracer) findDying(at int) map[int]bool {
 }
 
 // trace returns the function's blocks, with only steps that the small language has.
-func (t *tracer) trace() []Block {
+func (t *setTracer) trace() []Block {
 	blocks := slices.Clone(t.function.Blocks)
 	starts, isStale := make([]sharing, len(blocks)), make([]bool, len(blocks))
 	for at := range blocks {
@@ -135,7 +135,7 @@ func (t *tracer) trace() []Block {
 func slotOf(operand Operand) holder { return holder{inSlot, operand.Slot} }
 
 // step leaves its outputs to be settled. One that nothing is said about is new, and fills its storage.
-func (t *tracer) step(step Step) {
+func (t *setTracer) step(step Step) {
 	output := holder{asOutput, 0}
 	switch step.Action {
 	case Assign:
@@ -193,7 +193,7 @@ func (t *tracer) step(step Step) {
 }
 
 // settle puts a step's outputs in their slots, and loses the other sets that it may have changed.
-func (t *tracer) settle(outputs, dying []int) {
+func (t *setTracer) settle(outputs, dying []int) {
 	t.forget(func(each holder) bool { return each.role == inSlot && slices.Contains(outputs, each.index) })
 	for i, slot := range outputs {
 		if t.function.isSet(slot) {
@@ -207,7 +207,7 @@ func (t *tracer) settle(outputs, dying []int) {
 	t.emitLosses()
 }
 
-func (t *tracer) emitLosses() {
+func (t *setTracer) emitLosses() {
 	for _, slot := range slices.Sorted(maps.Keys(t.lost)) {
 		t.steps = append(t.steps, Step{Action: Unknown, Index: t.lost[slot], Outputs: []int{slot}})
 	}
@@ -215,14 +215,14 @@ func (t *tracer) emitLosses() {
 }
 
 // change is for a set that may now have any contents.
-func (t *tracer) change(changed holder, blame int) {
+func (t *setTracer) change(changed holder, blame int) {
 	for other, how := range t.relatives(changed) {
 		t.lose(other, how, blame)
 	}
 }
 
 // overwrite is for an append, which writes over the end of any longer slice in the same storage.
-func (t *tracer) overwrite(extended holder, blame int) {
+func (t *setTracer) overwrite(extended holder, blame int) {
 	if !t.roomy[extended] {
 		return
 	}
@@ -246,7 +246,7 @@ func (t *tracer) overwrite(extended holder, blame int) {
 }
 
 // lose takes how the slice that was changed compares with the holder's.
-func (t *tracer) lose(which holder, how order, blame int) {
+func (t *setTracer) lose(which holder, how order, blame int) {
 	switch which.role {
 	case inSlot:
 		t.lost[which.index] = blame
@@ -260,7 +260,7 @@ func (t *tracer) lose(which holder, how order, blame int) {
 }
 
 // call does to the arguments what the callee does to its parameters.
-func (t *tracer) call(step Step) {
+func (t *setTracer) call(step Step) {
 	arguments := map[int]holder{}
 	for i, input := range step.Inputs {
 		if input.Constant == nil && t.function.isSet(input.Slot) {
@@ -314,7 +314,7 @@ func (t *tracer) call(step Step) {
 }
 
 // takeResults relates a call's outputs to each other, and those and its arguments to all that they share with.
-func (t *tracer) takeResults(step Step, arguments map[int]holder) {
+func (t *setTracer) takeResults(step Step, arguments map[int]holder) {
 	exit, first := t.askExit(step.Index), t.functions[step.Index].ParameterCount
 	for pair, how := range maps.Clone(exit.orders) {
 		if cell := pair[0]; cell.role == asGiven && !t.isLent[cell.index] && pair[1].role == asArgument {
