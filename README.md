@@ -293,5 +293,5 @@ assumes that no label changes the case of a letter that's newer than your Go's v
 src/lower/ is the Go code. It parses and checks the package in a sandbox, and turns it into the small
 language of src/program.stet. Then, if a variable is listed, counters.go and aliases.go find which
 counters each call may be made on. losses.go finds the label sets that may be changed by another name,
-and passing.go the arguments that a wrapper only passes on. src/flow.stet runs the program on sets of
+and passed_on.go the arguments that a wrapper only passes on. src/flow.stet runs the program on sets of
 values, src/metrics.stet sorts what it finds, and src/series.stet counts it.

@@ -160,38 +160,3 @@ func (l *library) interfaceMethods() map[string]bool {
 	}
 	return ids
 }
-
-// components puts all that the roots lead to in groups whose members lead to each other. A group
-// comes after those that it leads to. It's Tarjan's search for strongly connected components.
-func components(roots []dependency, next func(dependency) []dependency) (found [][]dependency) {
-	var stack []dependency
-	depths, isFinished := map[dependency]int{}, map[dependency]bool{}
-
-	// visit returns the lowest place on the stack that a node leads back to.
-	var visit func(node dependency) int
-	visit = func(node dependency) int {
-		if isFinished[node] {
-			return len(stack)
-		}
-		if depth, isOnStack := depths[node]; isOnStack {
-			return depth
-		}
-		depth := len(stack)
-		depths[node], stack = depth, append(stack, node)
-		lowest := depth
-		for _, other := range next(node) {
-			lowest = min(lowest, visit(other))
-		}
-		if lowest == depth {
-			for _, member := range stack[depth:] {
-				isFinished[member] = true
-			}
-			found, stack = append(found, slices.Clone(stack[depth:])), stack[:depth]
-		}
-		return lowest
-	}
-	for _, root := range roots {
-		visit(root)
-	}
-	return found
-}
