@@ -116,25 +116,35 @@ func (b *builder) invoke(callee *types.Func, call invocation) []value {
 	return b.callLibrary(callee, call)
 }
 
+// inputs is all that a function is given: the values at a call, or the variables in its body.
+type inputs[T any] struct {
+	receiver   []T // one, if it's a method
+	parameters []T
+	captured   []T // if it's a literal
+	boxedTexts []T // as boxedLabel explains
+}
+
+// inOrder gives the order of a Call's inputs, and so of the callee's first slots.
+func (in inputs[T]) inOrder() []T {
+	return slices.Concat(in.receiver, in.parameters, in.captured, in.boxedTexts)
+}
+
 // callInside calls one of the package's own functions. A generic one is declared with other types
 // than it's called with, and values that cross between the two become unknown.
 func (b *builder) callInside(function int, declared *types.Signature, call invocation) []value {
-	var inputs []value
+	passed := inputs[value]{captured: call.captured}
 	if call.receiver != nil {
-		inputs = append(inputs, b.pass(*call.receiver, declared.Recv().Type(), call.from))
+		passed.receiver = []value{b.pass(*call.receiver, declared.Recv().Type(), call.from)}
 	}
 	for i, argument := range b.parameters(call, declared) {
 		parameter := declared.Params().At(i)
 		from := origin{"generic parameter " + parameter.Name(), parameter.Pos()}
-		inputs = append(inputs, b.pass(argument, parameter.Type(), from))
+		passed.parameters = append(passed.parameters, b.pass(argument, parameter.Type(), from))
 	}
-	for _, label := range b.boxedLabels[declared] {
-		from := origin{"an argument of " + nameOf(label.recorder), call.from.at}
-		inputs = append(inputs, scalar(stringType, b.labelOf(call.arguments[label.path.argument], label.path, from)))
-	}
+	passed.boxedTexts = b.boxedTextArguments(declared, call)
 
 	b.dependOn(functionIndex(function))
-	step := Step{Action: Call, Index: function, Inputs: leavesOf(append(inputs, call.captured...))}
+	step := Step{Action: Call, Index: function, Inputs: leavesOf(passed.inOrder())}
 	step.site = b.noteCall(function, call)
 	results := b.splitResults(declared, b.produce(step, b.resultKinds(declared)...))
 	for i := range results {

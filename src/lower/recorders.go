@@ -278,10 +278,8 @@ func (b *builder) labelOf(argument value, path argumentPath, from origin) Operan
 	if path.isEnum && isEnum(argument.typ) { // Generic code may call a look-alike method.
 		return b.enumText(argument, from)
 	}
-	if types.IsInterface(argument.typ) {
-		if text, isKnown := b.boxedTexts[argument.leaves[0]]; isKnown {
-			return text
-		}
+	if text, isKnown := b.boxedTextOf(argument); isKnown {
+		return text
 	}
 	if types.IsInterface(path.typ) {
 		argument = b.formatted(argument, from)

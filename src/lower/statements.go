@@ -10,25 +10,26 @@ import (
 func (b *builder) body(signature *types.Signature, captured []*types.Var, body *ast.BlockStmt) {
 	b.signature, b.function.signature = signature, signature
 	b.shareResults(signature.Results(), body)
-	parameters := append(slices.Collect(signature.Params().Variables()), captured...)
+	given := inputs[*types.Var]{
+		parameters: slices.Collect(signature.Params().Variables()),
+		captured:   captured,
+		boxedTexts: b.boxedTextParameters(signature),
+	}
 	if signature.Recv() != nil {
-		parameters = slices.Insert(parameters, 0, signature.Recv())
+		given.receiver = []*types.Var{signature.Recv()}
 	}
-	var arguments []value
-	for _, parameter := range parameters {
-		arguments = append(arguments, value{parameter.Type(), b.newSlots(b.variableKinds(parameter.Type())...)})
+	received := map[*types.Var]value{}
+	for _, v := range given.inOrder() {
+		received[v] = value{v.Type(), b.newSlots(b.variableKinds(v.Type())...)}
 	}
-	texts := b.newSlots(slices.Repeat([]Kind{textKind}, len(b.boxedLabels[signature]))...)
 	b.function.ParameterCount = len(b.function.Slots)
 	b.results = b.newSlots(b.resultKinds(signature)...)
 	b.function.ResultCount = len(b.results)
 
-	for i, argument := range arguments {
-		b.store(b.variable(parameters[i]), argument)
+	for _, v := range slices.Concat(given.receiver, given.parameters, given.captured) {
+		b.store(b.variable(v), received[v])
 	}
-	for i, label := range b.boxedLabels[signature] {
-		b.boxedTexts[b.slotsFor(signature.Params().At(label.path.argument))[0]] = texts[i]
-	}
+	b.receiveBoxedTexts(received)
 	for result := range signature.Results().Variables() {
 		if result.Name() != "" {
 			b.store(b.variable(result), zeroOf(result.Type()))
