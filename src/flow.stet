@@ -5,6 +5,7 @@ import ./frames { Frame, Place }
 import ./labels { LabelName }
 import ./loops
 import ./operations
+import ./pools { Pool, Pools }
 import ./program { Kind, Program, Slot, Step }
 import ./pruning { Plan, PlannedStep }
 import ./sets
@@ -31,9 +32,6 @@ const max_call_depth = 500
 // Each call of a sink may go through its wrapper, which so gets this many times the usual contexts.
 const wrapper_share = 16
 
-// A pool's run may make another, with values from cells that are still growing. That stops here.
-const max_pool_depth = 4
-
 // Lists are paired up once there are more worlds than this, or one has more items.
 const max_unpaired_worlds = 16
 const max_unpaired_items = 64
@@ -53,9 +51,6 @@ pub data Findings {
 // as isKnown(device) has to report what it learns about those, along with its results.
 data Context { function: Size, arguments: Frame, kept: List<Size> }
 
-// Calls that share one run. They have the same arguments in these slots, and the rest are in cells.
-data Pool { function: Size, slots: List<Slot>, arguments: Frame }
-
 type Analysis {
   whole: read Program,
   plans: [Plan],
@@ -67,8 +62,7 @@ type Analysis {
   summaries: Map<Context, Frame> = Map(),
   context_counts: Map<Size, Int> = Map(),
   stack: List<Size> = [],
-  pools: Map<Pool, Size> = Map(),  // to the length of each one's chain of pools with arguments
-  pool_depth: Size = 0,
+  pools: Pools = Pools(),
 }
 
 // The worlds at a point in a function. They have a column for each of the slots, then one for each
@@ -118,11 +112,7 @@ fn run_rounds(whole: Program, limits: Limits) -> Findings {
     })
 
     // One pool's run may add another.
-    var done = 0
-    while done < analysis.pools.size {
-      analysis.run_pool(done)
-      done += 1
-    }
+    while analysis.pools.start_next() is some(pool) { analysis.run_pool(pool) }
 
     if not analysis.cells.end_round() { return analysis.findings }
     cells = analysis.cells
@@ -457,7 +447,7 @@ fn Analysis.call(edit self, context: Context) -> Frame {
 
 // Returns false if the function has had as many as it may.
 fn Analysis.add_context(edit self, function: Size) -> Bool {
-  share = if @whole.functions[function].passed_on.is_empty() { 1 } else { wrapper_share }
+  share = if @whole.functions[function].is_wrapper() { wrapper_share } else { 1 }
   if @context_counts.get_or_insert(function, 0) >= share * @limits.contexts { return false }
   @context_counts.increment(function)
   true
@@ -470,12 +460,11 @@ fn Analysis.enter(edit self, context: Context) -> Frame {
   returned
 }
 
-// A pool's calls share one run, by way of cells. That ends any recursion, but forgets which
-// arguments and results go together.
+// Adds the arguments to a pool's, and returns the results that its runs have had so far.
 fn Analysis.call_pooled(edit self, context: Context) -> Frame {
   function = @whole.functions[context.function]
   pool = @pool_for(context)
-  _ = @pools.get_or_insert(pool, if pool.slots.is_empty() { 0 } else { @pool_depth + 1 })
+  @pools.add(pool)
   shared = pool.shared_slots(function)
   @store_slots(context.function, shared, context.arguments.select(shared))
   results = positions(function.parameter_count, function.result_count)
@@ -483,43 +472,46 @@ fn Analysis.call_pooled(edit self, context: Context) -> Frame {
   @load_slots(context.function, results, kept) else Frame {}
 }
 
-// Arguments that are only passed on are kept out of the cells, so that no other call's mix with
-// them.
+// A wrapper's call goes in the ordinary pool if the limits leave no room for one of its own.
 fn Analysis.pool_for(edit self, context: Context) -> Pool {
-  slots = @whole.functions[context.function].passed_on
-  own = Pool { function: context.function, slots, arguments: context.arguments.select(slots) }
-  if slots.is_empty() or @pools.has(own) { return own }
-  if @pool_depth < max_pool_depth {
-    if @add_context(context.function) { return own }
-    @findings.blurred.add(context.function)
-  }
+  function = @whole.functions[context.function]
+  ordinary = Pool { function: context.function, members: :ordinary }
+  if not function.is_wrapper() { return ordinary }
 
-  Pool { function: context.function, slots: [], arguments: context.arguments.select([]) }
+  own = Pool { ..ordinary, members: :wrapper(context.arguments.select(function.passed_on)) }
+  if @pools.has(own) { return own }
+  if not @pools.may_add_wrapper() { return ordinary }
+  if @add_context(context.function) { return own }
+  @findings.blurred.add(context.function)
+  ordinary
 }
 
-fn Pool.shared_slots(self, function: program.Function) -> List<Slot> {
-  positions(0, function.parameter_count).filter(slot => not @slots.has(slot))
-}
-
-fn Analysis.run_pool(edit self, position: Size) {
-  pool = copy @pools.key_at(position)
-  @pool_depth = @pools.value_at(position)
+fn Analysis.run_pool(edit self, pool: Pool) {
   function = @whole.functions[pool.function]
   shared = pool.shared_slots(function)
   loaded = @load_slots(pool.function, shared, []) else panic("a pooled function has been called")
-
-  own = pool.arguments.worlds[0]
-  both = Frame {
-    places: pool.arguments.places + frames.shifted(loaded.places, own.width()),
-    worlds: [own.joined([], loaded.worlds[0])],
+  arguments = match pool.members {
+    :ordinary => loaded
+    :wrapper(passed_on) => in_slot_order(passed_on, loaded, function.passed_on, shared)
   }
 
-  columns: List<Size> = positions(0, function.parameter_count).map(slot => {
-    pool.slots.find(slot) else (own.width() + (shared.find(slot) else panic("the rest are shared")))
+  returned = @enter(Context { function: pool.function, arguments, kept: [] })
+  @store_slots(pool.function, positions(function.parameter_count, function.result_count), returned)
+}
+
+// Joins two frames of one world each, which between them have all of a function's parameters.
+fn in_slot_order(first: Frame, second: Frame, first_slots: [Slot], second_slots: [Slot]) -> Frame {
+  width = first.worlds[0].width()
+  both = Frame {
+    places: first.places + frames.shifted(second.places, width),
+    worlds: [first.worlds[0].joined([], second.worlds[0])],
+  }
+
+  columns: List<Size> = positions(0, first_slots.size + second_slots.size).map(slot => {
+    first_slots.find(slot) else (width + (second_slots.find(slot) else panic("one has each slot")))
   })
 
-  returned = @enter(Context { function: pool.function, arguments: both.select(columns), kept: [] })
-  @store_slots(pool.function, positions(function.parameter_count, function.result_count), returned)
+  both.select(columns)
 }
 
 fn Analysis.store_slots(edit self, function: Size, slots: [Slot], stored: Frame) {

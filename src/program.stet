@@ -88,6 +88,9 @@ pub type Start = empty | zero | unknown
 // `origin` is for a value that's unknown from the start, or that grows without end.
 pub data Cell { kind: Kind, starts: Start, origin: Origin }
 
+// A wrapper may answer its own call of an interface's method, with the arguments that it was given.
+pub fn Function.is_wrapper(self) -> Bool { not @passed_on.is_empty() }
+
 pub fn Function.cell_for(self, slot: Slot) -> Cell {
   Cell { kind: @slots[slot], starts: :empty, origin: @origin }
 }
